@@ -1,0 +1,123 @@
+// Follows a role through the script, to find where it is at every beat. Any doubt is settled in
+// favor of being present, since that can cost a doubling but can't strand an actor.
+import ./script { Beat, Event, Role }
+
+// Where a role is between two beats. `left` means that it was on earlier in this scene.
+pub type Place = away | left | on | maybe_on
+
+pub fn Place.is_present(self) -> Bool { self is :on | :maybe_on }
+
+// Whether the event only makes sense if the role is already on stage.
+fn shows_on_stage(event: Event, role: Role) -> Bool {
+  event is :speech(roles) | :business(roles) and roles.has(role)
+}
+
+fn takes_off(event: Event, role: Role) -> Bool {
+  match event {
+    :exit(roles) => roles.has(role)
+    :exit_all_but(roles) => not roles.has(role)
+    else => event is :new_scene
+  }
+}
+
+pub fn Place.after(self, event: Event, role: Role) -> Place {
+  // After an unclear exit, the character counts as still present.
+  claim if event is :unclear_exit(_) { result.is_present() == @is_present() }
+
+  // Dialogue moves nobody but its speaker, and a voice from offstage doesn't even do that.
+  claim if event is :speech(speakers) {
+    result == if speakers.has(role) { :on } else { self }
+  }
+
+  claim if event is :voice(_) | :mention(_) { result == self }
+
+  // Whoever may have entered is present, until a clear exit or a new scene takes them off.
+  claim if event is :entrance(roles) | :possible_entrance(roles) and roles.has(role) {
+    result.is_present()
+  }
+
+  claim if @is_present() { result.is_present() == not takes_off(event, role) }
+
+  match event {
+    :speech(roles) | :business(roles) | :entrance(roles) => if roles.has(role) { :on } else { self }
+    :voice(_) | :mention(_) => self
+    :possible_entrance(roles) => if roles.has(role) and self != :on { :maybe_on } else { self }
+    :unnamed_entrance => if self == :left { :maybe_on } else { self }
+    :exit(_) | :exit_all_but(_) => if @is_present() and takes_off(event, role) {
+      :left
+    } else {
+      self
+    }
+    :unclear_exit(roles) => {
+      if self == :on and (roles.is_empty() or roles.has(role)) { :maybe_on } else { self }
+    }
+    :new_scene => :away
+  }
+}
+
+// Where the role is once the first `count` beats are over.
+pub spec fn place_after(beats: [Beat], role: Role, count: Int) -> Place {
+  if count <= 0 or count > beats.size { return :away }
+  place_after(beats, role, count - 1).after(beats[count - 1].event, role)
+}
+
+// Whether the role needs its actor at this beat, because it's on stage or because it's heard.
+pub spec fn is_needed(beats: [Beat], role: Role, at: Int) -> Bool {
+  0 <= at < beats.size
+    and (place_after(beats, role, at + 1).is_present()
+      or (beats[at].event is :voice(roles) and roles.has(role)))
+}
+
+// What a role is doing during one beat. `presumed` counts as present, though the script is unclear.
+pub type Presence = absent | heard | presumed | present
+
+fn presence_during(event: Event, role: Role, before: Place) -> Presence {
+  // A role is still on stage while it makes its exit.
+  place = if event is :exit(_) | :exit_all_but(_) { before } else { before.after(event, role) }
+  match place {
+    :on => :present
+    :maybe_on => :presumed
+    :away | :left => if event is :voice(roles) and roles.has(role) { :heard } else { :absent }
+  }
+}
+
+// A role that turns up with no entrance could have come on at any time since it was last known to
+// be off, so it's presumed to be there for all of that time.
+fn presume_missing_entrances(edit presence: List<Presence>, beats: [Beat], role: Role) {
+  require presence.size == beats.size
+  claim presence.size == beats.size
+  claim every at, was in old presence {
+    if was != :absent { presence[at] == was }
+  }
+
+  var lacks_entrance = false
+  for at, beat in reverse beats {
+    if presence[at] != :absent or takes_off(beat.event, role) {
+      lacks_entrance = shows_on_stage(beat.event, role)
+    } else if lacks_entrance {
+      presence[at] = :presumed
+    }
+  }
+}
+
+// Returns the role's presence at each beat.
+pub fn follow(beats: [Beat], role: Role) -> List<Presence> {
+  claim result.size == beats.size
+  claim every at in 0..beats.size {
+    if is_needed(beats, role, at) { result[at] != :absent }
+  }
+
+  var presence = List<Presence>(), place = Place.away
+  for done, beat in beats {
+    invariant presence.size == done and place == place_after(beats, role, done)
+    invariant every at in 0..done {
+      if is_needed(beats, role, at) { presence[at] != :absent }
+    }
+
+    presence.push(presence_during(beat.event, role, place))
+    place = place.after(beat.event, role)
+  }
+
+  presume_missing_entrances(edit presence, beats, role)
+  presence
+}
