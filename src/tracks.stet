@@ -1,0 +1,120 @@
+// A role's track is the list of its appearances. Comparing two tracks says whether the roles ever
+// meet, and if they don't, how quickly an actor would have to change between them.
+import ./script { Beat, Role, words_before }
+import ./stage { is_needed }
+
+// A run of beats, from `first` through `last`, in which a role is on stage or is heard. `start`
+// and `end` are the words that have been spoken in the play when it begins and when it's over.
+pub data Appearance { first: Size, last: Size, start: Size, end: Size }
+  where first <= last and start <= end
+
+spec fn is_in_order(appearances: [Appearance]) -> Bool {
+  every later in 0..appearances.size {
+    every earlier in 0..later {
+      appearances[earlier].last < appearances[later].first
+        and appearances[earlier].end <= appearances[later].start
+    }
+  }
+}
+
+pub type Track { pub readonly appearances: List<Appearance> }
+  claim is_in_order(@appearances)
+
+pub spec fn Appearance.covers(self, beats: [Beat], at: Int) -> Bool {
+  @first <= at <= @last
+    and @start <= words_before(beats, at)
+    and words_before(beats, at + 1) <= @end
+}
+
+pub spec fn is_covered(appearances: [Appearance], beats: [Beat], at: Int) -> Bool {
+  any appearance in appearances { appearance.covers(beats, at) }
+}
+
+pub fn Track.new(beats: [Beat], role: Role) -> Track {
+  claim every at in 0..beats.size {
+    if is_needed(beats, role, at) { is_covered(result.appearances, beats, at) }
+  }
+
+  presence = stage.follow(beats, role)
+  var appearances = List<Appearance>(), spoken: Size = 0
+  for now, beat in beats {
+    invariant spoken == words_before(beats, now) and is_in_order(appearances)
+    invariant every appearance in appearances { appearance.last < now and appearance.end <= spoken }
+    invariant every at in 0..now {
+      if presence[at] != :absent { is_covered(appearances, beats, at) }
+    }
+
+    start = spoken
+    spoken += beat.words
+    if presence[now] == :absent { continue }
+    if appearances.last() is some(latest) and latest.last + 1 == now {
+      appearances[appearances.size - 1] = Appearance { ..latest, last: now, end: spoken }
+    } else {
+      appearances.push(Appearance { first: now, last: now, start, end: spoken })
+    }
+  }
+
+  Track { appearances }
+}
+
+// Whether this is over at least `gap` words before `next` begins.
+pub spec fn Appearance.precedes(self, next: Appearance, gap: Int) -> Bool {
+  @last < next.first and next.start - @end >= gap
+}
+
+// What `words_between` gives for appearances that overlap. It's less than any gap.
+pub const overlap = -1
+
+pub fn words_between(one: Appearance, other: Appearance) -> Int {
+  claim every gap: Size {
+    (result >= gap) == (one.precedes(other, gap) or other.precedes(one, gap))
+  }
+
+  if one.last < other.first { return other.start - one.end }
+  if other.last < one.first { return one.start - other.end }
+  overlap
+}
+
+// Returns an appearance from each track: the first two that overlap, or else the two that have the
+// fewest words between them.
+pub fn closest(one: Track, other: Track) -> (Appearance, Appearance)? {
+  claim (result is none) == (one.appearances.is_empty() or other.appearances.is_empty())
+  claim if result is some((a, b)) { one.appearances.has(a) and other.appearances.has(b) }
+  claim if result is some((a, b)) and words_between(a, b) >= 0 {
+    every x in one.appearances {
+      every y in other.appearances { words_between(a, b) <= words_between(x, y) }
+    }
+  }
+
+  var best = (try one.appearances.first(), try other.appearances.first())
+  var i = 0, j = 0
+  while i < one.appearances.size and j < other.appearances.size {
+    invariant one.appearances.has(best.0) and other.appearances.has(best.1)
+    invariant every m, x in one.appearances {
+      every n, y in other.appearances {
+        if m < i or n < j { words_between(best.0, best.1) <= words_between(x, y) }
+      }
+    }
+
+    a = one.appearances[i]
+    b = other.appearances[j]
+    if words_between(a, b) < 0 { return (a, b) }
+    if words_between(a, b) < words_between(best.0, best.1) { best = (a, b) }
+    if a.last < b.first { i += 1 } else { j += 1 }
+  }
+
+  best
+}
+
+pub fn can_double(one: Track, other: Track, gap: Size) -> Bool {
+  claim result == are_apart(one, other, gap)
+
+  (a, b) = closest(one, other) else return true
+  words_between(a, b) >= gap
+}
+
+pub spec fn are_apart(one: Track, other: Track, gap: Int) -> Bool {
+  every a in one.appearances {
+    every b in other.appearances { a.precedes(b, gap) or b.precedes(a, gap) }
+  }
+}
