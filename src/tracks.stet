@@ -30,10 +30,15 @@ pub spec fn is_covered(appearances: [Appearance], beats: [Beat], at: Int) -> Boo
   any appearance in appearances { appearance.covers(beats, at) }
 }
 
-pub fn Track.new(beats: [Beat], role: Role) -> Track {
-  claim every at in 0..beats.size {
-    if is_needed(beats, role, at) { is_covered(result.appearances, beats, at) }
+// Whether every beat at which the role is needed falls inside one of the appearances.
+pub spec fn Track.follows(self, beats: [Beat], role: Role) -> Bool {
+  every at in 0..beats.size {
+    if is_needed(beats, role, at) { is_covered(@appearances, beats, at) }
   }
+}
+
+pub fn Track.new(beats: [Beat], role: Role) -> Track {
+  claim result.follows(beats, role)
 
   presence = stage.follow(beats, role)
   var appearances = List<Appearance>(), spoken: Size = 0
@@ -55,6 +60,13 @@ pub fn Track.new(beats: [Beat], role: Role) -> Track {
   }
 
   Track { appearances }
+}
+
+pub fn of_every_role(beats: [Beat], role_count: Size) -> List<Track> {
+  claim result.size == role_count
+  claim every role, track in result { track.follows(beats, role) }
+
+  List.filled_by(role_count, role => Track(beats, role))
 }
 
 // Whether this is over at least `gap` words before `next` begins.

@@ -1,0 +1,70 @@
+// Gives the roles to actors. The claims here are the program's promise about doubling.
+import ./script { Beat, Role, words_before }
+import ./stage { is_needed }
+import ./tracks { Track, are_apart, can_double }
+
+// The roles that one person plays.
+pub type Actor = List<Role>
+
+// An actor can go from one role to the other: they're never needed at the same beat, and whenever
+// `to` is needed after `from`, at least `gap` words are spoken in between.
+spec fn can_change(beats: [Beat], from: Role, to: Role, gap: Int) -> Bool {
+  every off in 0..beats.size {
+    every on in off..beats.size {
+      if is_needed(beats, from, off) and is_needed(beats, to, on) {
+        off < on and words_before(beats, on) - words_before(beats, off + 1) >= gap
+      }
+    }
+  }
+}
+
+// Takes the roles in the given order, and gives each to the first actor who is free for it.
+fn first_fit(all_tracks: [Track], order: [Role], gap: Size) -> List<Actor> {
+  require every role in order { role < all_tracks.size }
+  claim every role: Role {
+    result.sum(actor => actor.count(each => each == role)) == order.count(each => each == role)
+  }
+
+  claim every actor in result { is_playable(all_tracks, actor, gap) }
+
+  var actors = List<Actor>()
+  for done, next in order {
+    invariant every role: Role {
+      actors.sum(actor => actor.count(each => each == role))
+        == order[..done].count(each => each == role)
+    }
+
+    invariant every actor in actors { is_playable(all_tracks, actor, gap) }
+
+    free = actors.find_where(
+      actor => actor.all(role => can_double(all_tracks[role], all_tracks[next], gap))
+    )
+    if free is some(at) { actors[at].push(next) } else { actors.push([next]) }
+  }
+
+  actors
+}
+
+spec fn is_playable(all_tracks: [Track], actor: [Role], gap: Int) -> Bool {
+  (every role in actor { role < all_tracks.size }) and every one in actor {
+    every other in actor {
+      one == other or are_apart(all_tracks[one], all_tracks[other], gap)
+    }
+  }
+}
+
+pub fn propose(beats: [Beat], role_count: Size, gap: Size) -> List<Actor> {
+  // Every role is given to exactly one actor.
+  claim every role in 0..role_count { result.sum(actor => actor.count(each => each == role)) == 1 }
+
+  // No actor has two roles that share the stage, or that leave less than the gap for a change.
+  claim every actor in result {
+    every from in actor {
+      every to in actor { from == to or can_change(beats, from, to, gap) }
+    }
+  }
+
+  all_tracks = tracks.of_every_role(beats, role_count)
+  order: List<Role> = List.filled_by(role_count, role => role)
+  first_fit(all_tracks, order, gap)
+}
