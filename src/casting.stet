@@ -1,10 +1,16 @@
 // Gives the roles to actors. The claims here are the program's promise about doubling.
 import ./script { Beat, Role, words_before }
+import ./search
 import ./stage { is_needed }
 import ./tracks { Track, are_apart, can_double }
 
 // The roles that one person plays.
 pub type Actor = List<Role>
+
+pub data Casting {
+  actors: List<Actor>,
+  is_smallest: Bool,  // This is false if a smaller company might be possible.
+}
 
 // An actor can go from one role to the other: they're never needed at the same beat, and whenever
 // `to` is needed after `from`, at least `gap` words are spoken in between.
@@ -53,18 +59,29 @@ spec fn is_playable(all_tracks: [Track], actor: [Role], gap: Int) -> Bool {
   }
 }
 
-pub fn propose(beats: [Beat], role_count: Size, gap: Size) -> List<Actor> {
+// Taken a group at a time, the roles need no more actors than there are groups.
+fn grouped_order(role_count: Size, grouping: search.Grouping) -> List<Role> {
+  claim every role in 0..role_count { result.count(each => each == role) == 1 }
+
+  script.all_roles(role_count).sorted_by(role => grouping.actor_of[role])
+}
+
+pub fn propose(beats: [Beat], role_count: Size, gap: Size) -> Casting {
   // Every role is given to exactly one actor.
-  claim every role in 0..role_count { result.sum(actor => actor.count(each => each == role)) == 1 }
+  claim every role in 0..role_count {
+    result.actors.sum(actor => actor.count(each => each == role)) == 1
+  }
 
   // No actor has two roles that share the stage, or that leave less than the gap for a change.
-  claim every actor in result {
+  claim every actor in result.actors {
     every from in actor {
       every to in actor { from == to or can_change(beats, from, to, gap) }
     }
   }
 
   all_tracks = tracks.of_every_role(beats, role_count)
-  order: List<Role> = List.filled_by(role_count, role => role)
-  first_fit(all_tracks, order, gap)
+  leeway = all_tracks.map(one => all_tracks.map(other => tracks.leeway(one, other)))
+  grouping = search.group(leeway, gap)
+  actors = first_fit(all_tracks, grouped_order(role_count, grouping), gap)
+  Casting { actors, is_smallest: grouping.is_smallest }
 }

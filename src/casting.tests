@@ -12,13 +12,18 @@ fn play(scenes: [List<Role>]) -> List<Beat> {
 
 test "a longer gap takes more actors" {
   beats = play([[0], [1], [2]])
-  expect propose(beats, 3, 0) == [[0, 1, 2]]
-  expect propose(beats, 3, 10) == [[0, 2], [1]]
-  expect propose(beats, 3, 11) == [[0], [1], [2]]
+  expect propose(beats, 3, 0).actors.sorted() == [[0, 1, 2]]
+  expect propose(beats, 3, 10).actors.sorted() == [[0, 2], [1]]
+  expect propose(beats, 3, 11).actors.sorted() == [[0], [1], [2]]
 }
 
 test "a role has to suit all of an actor's other roles" {
-  expect propose(play([[0], [1, 2]]), 3, 0).size == 2
+  expect propose(play([[0], [1, 2]]), 3, 0).actors.size == 2
 }
 
-expect propose([], 0, 300).is_empty()
+expect propose([], 0, 300).actors.is_empty()
+
+test "two actors are found where taking the roles in order would need three" {
+  casting = propose(play([[0, 2], [2, 3], [3, 1]]), 4, 0)
+  expect casting.is_smallest and casting.actors.sorted() == [[0, 3], [1, 2]]
+}

@@ -4,6 +4,23 @@
 // A position in the script's list of roles.
 pub type Role = Size
 
+pub fn all_roles(count: Size) -> List<Role> {
+  claim every role: Role {
+    result.count(each => each == role) == if role < count { 1 } else { 0 }
+  }
+
+  var roles = List<Role>()
+  for next in 0..count {
+    invariant every role: Role {
+      roles.count(each => each == role) == if role < next { 1 } else { 0 }
+    }
+
+    roles.push(next)
+  }
+
+  roles
+}
+
 pub type Event =
   | speech(List<Role>)    // The list is empty for a label such as ALL.
   | voice(List<Role>)     // They're heard from offstage.

@@ -118,11 +118,16 @@ pub fn closest(one: Track, other: Track) -> (Appearance, Appearance)? {
   best
 }
 
+// The longest gap at which the two roles can be doubled.
+pub fn leeway(one: Track, other: Track) -> Int {
+  (a, b) = closest(one, other) else return Int.max_value()
+  words_between(a, b)
+}
+
 pub fn can_double(one: Track, other: Track, gap: Size) -> Bool {
   claim result == are_apart(one, other, gap)
 
-  (a, b) = closest(one, other) else return true
-  words_between(a, b) >= gap
+  leeway(one, other) >= gap
 }
 
 pub spec fn are_apart(one: Track, other: Track, gap: Int) -> Bool {

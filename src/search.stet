@@ -1,0 +1,120 @@
+// Looks for a small company, which is a matter of coloring a graph. Its answer is only advice to
+// casting.stet, so a mistake here can cost an actor but can't double two roles that clash.
+import ./script { Role }
+
+// Coloring can take exponential time, so an attempt is given up after this many dead ends.
+const max_dead_ends = 50_000
+
+pub data Grouping {
+  actor_of: List<Size>,  // Actors are numbered from 0, with none left out.
+  is_smallest: Bool,     // This is false if the search for a smaller company was given up.
+}
+
+// An attempt to fit all the roles into a company of `size` actors.
+type Attempt {
+  clashes: [List<Role>],
+  size: Size,
+  actor_of: List<Size?>,
+  // For each role and actor, how many of the actor's roles clash with it.
+  blockers: List<List<Int>>,
+  choices: List<Int>,  // For each role, how many actors have no blockers.
+  dead_ends_left: Int,
+}
+
+type Outcome = found(List<Size>) | impossible | gave_up
+
+fn Attempt.give(edit self, role: Role, actor: Size) {
+  @actor_of[role] = actor
+  for other in @clashes[role] {
+    if @blockers[other][actor] == 0 { @choices[other] -= 1 }
+    @blockers[other][actor] += 1
+  }
+}
+
+fn Attempt.take_back(edit self, role: Role, actor: Size) {
+  @actor_of[role] = none
+  for other in @clashes[role] {
+    @blockers[other][actor] -= 1
+    if @blockers[other][actor] == 0 { @choices[other] += 1 }
+  }
+}
+
+// The role without an actor that has the fewest choices, and then the most clashes.
+fn Attempt.hardest_role(self) -> Role? {
+  var hardest: Role? = none, lowest = (Int.max_value(), 0)
+  for role, actor in @actor_of {
+    rank = (@choices[role], -@clashes[role].size)
+    if actor is none and rank < lowest {
+      hardest = role
+      lowest = rank
+    }
+  }
+
+  hardest
+}
+
+// Casts the remaining roles, given that the first `hired` actors have a role already.
+fn Attempt.complete(edit self, hired: Size) -> Outcome {
+  role = @hardest_role() else return :found(@actor_of.filter_map(actor => actor))
+
+  // Actors with no role yet are all alike, so only one of them is tried.
+  for actor in 0..min(hired + 1, @size) {
+    if @blockers[role][actor] > 0 { continue }
+    @give(role, actor)
+    outcome = @complete(max(hired, actor + 1))
+    if outcome is not :impossible { return outcome }
+    @take_back(role, actor)
+  }
+
+  @dead_ends_left -= 1
+  if @dead_ends_left < 0 { :gave_up } else { :impossible }
+}
+
+fn fit(clashes: [List<Role>], size: Size, dead_ends: Int) -> Outcome {
+  var attempt = Attempt {
+    clashes,
+    size,
+    actor_of: List.filled(clashes.size, none),
+    blockers: List.filled(clashes.size, List.filled(size, 0)),
+    choices: List.filled(clashes.size, size),
+    dead_ends_left: dead_ends,
+  }
+
+  attempt.complete(0)
+}
+
+// For each role, the others that it can't be doubled with.
+fn clashes_at(leeway: [List<Int>], gap: Int) -> List<List<Role>> {
+  roles = script.all_roles(leeway.size)
+  roles.map(role => roles.filter(other => other != role and leeway[role][other] < gap))
+}
+
+// Whether a quick look finds `size` roles that all clash, which rules out any smaller company.
+fn finds_crowd(leeway: [List<Int>], gap: Int, clashes: [List<Role>], size: Size) -> Bool {
+  clashes.any(rivals => {
+    var crowd = List<Role>()
+    for rival in rivals.sorted_by(role => -clashes[role].size) {
+      if crowd.all(role => leeway[rival][role] < gap) { crowd.push(rival) }
+    }
+
+    crowd.size + 1 >= size
+  })
+}
+
+fn company_size(actor_of: [Size]) -> Size { Set.of(actor_of).size }
+
+// `leeway[a][b]` is the longest gap at which roles a and b can be doubled.
+pub fn group(leeway: [List<Int>], gap: Size, dead_ends: Int = max_dead_ends) -> Grouping {
+  clashes = clashes_at(leeway, gap)
+  var actor_of: List<Size> = List.filled_by(leeway.size, role => role)
+  while company_size(actor_of) > 1
+      and not finds_crowd(leeway, gap, clashes, company_size(actor_of)) {
+    match fit(clashes, company_size(actor_of) - 1, dead_ends) {
+      :found(smaller) => actor_of = smaller
+      :impossible => break
+      :gave_up => return Grouping { actor_of, is_smallest: false }
+    }
+  }
+
+  Grouping { actor_of, is_smallest: true }
+}
