@@ -24,21 +24,18 @@ spec fn can_change(beats: [Beat], from: Role, to: Role, gap: Int) -> Bool {
   }
 }
 
+spec fn times_cast(actors: [Actor], role: Role) -> Int { actors.sum(actor => actor.count_of(role)) }
+
 // Takes the roles in the given order, and gives each to the first actor who is free for it.
 fn first_fit(all_tracks: [Track], order: [Role], gap: Size) -> List<Actor> {
   require every role in order { role < all_tracks.size }
-  claim every role: Role {
-    result.sum(actor => actor.count(each => each == role)) == order.count(each => each == role)
-  }
+  claim every role: Role { times_cast(result, role) == order.count_of(role) }
 
   claim every actor in result { is_playable(all_tracks, actor, gap) }
 
   var actors = List<Actor>()
   for done, next in order {
-    invariant every role: Role {
-      actors.sum(actor => actor.count(each => each == role))
-        == order[..done].count(each => each == role)
-    }
+    invariant every role: Role { times_cast(actors, role) == order[..done].count_of(role) }
 
     invariant every actor in actors { is_playable(all_tracks, actor, gap) }
 
@@ -61,16 +58,14 @@ spec fn is_playable(all_tracks: [Track], actor: [Role], gap: Int) -> Bool {
 
 // Taken a group at a time, the roles need no more actors than there are groups.
 fn grouped_order(role_count: Size, grouping: search.Grouping) -> List<Role> {
-  claim every role in 0..role_count { result.count(each => each == role) == 1 }
+  claim every role in 0..role_count { result.count_of(role) == 1 }
 
   script.all_roles(role_count).sorted_by(role => grouping.actor_of[role])
 }
 
 pub fn propose(beats: [Beat], role_count: Size, gap: Size) -> Casting {
   // Every role is given to exactly one actor.
-  claim every role in 0..role_count {
-    result.actors.sum(actor => actor.count(each => each == role)) == 1
-  }
+  claim every role in 0..role_count { times_cast(result.actors, role) == 1 }
 
   // No actor has two roles that share the stage, or that leave less than the gap for a change.
   claim every actor in result.actors {
@@ -82,6 +77,6 @@ pub fn propose(beats: [Beat], role_count: Size, gap: Size) -> Casting {
   all_tracks = tracks.of_every_role(beats, role_count)
   leeway = all_tracks.map(one => all_tracks.map(other => tracks.leeway(one, other)))
   grouping = search.group(leeway, gap)
-  actors = first_fit(all_tracks, grouped_order(role_count, grouping), gap)
+  actors = first_fit(all_tracks, grouped_order(role_count, grouping), gap + grouping.spare_words)
   Casting { actors, is_smallest: grouping.is_smallest }
 }

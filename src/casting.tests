@@ -27,3 +27,7 @@ test "two actors are found where taking the roles in order would need three" {
   casting = propose(play([[0, 2], [2, 3], [3, 1]]), 4, 0)
   expect casting.is_smallest and casting.actors.sorted() == [[0, 3], [1, 2]]
 }
+
+test "of two companies of the same size, the one with more time to change is chosen" {
+  expect propose(play([[0, 1], [0], [2]]), 3, 0).actors.sorted() == [[0], [1, 2]]
+}

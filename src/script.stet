@@ -6,13 +6,13 @@ pub type Role = Size
 
 pub fn all_roles(count: Size) -> List<Role> {
   claim every role: Role {
-    result.count(each => each == role) == if role < count { 1 } else { 0 }
+    result.count_of(role) == if role < count { 1 } else { 0 }
   }
 
   var roles = List<Role>()
   for next in 0..count {
     invariant every role: Role {
-      roles.count(each => each == role) == if role < next { 1 } else { 0 }
+      roles.count_of(role) == if role < next { 1 } else { 0 }
     }
 
     roles.push(next)

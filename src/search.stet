@@ -7,6 +7,7 @@ const max_dead_ends = 50_000
 
 pub data Grouping {
   actor_of: List<Size>,  // Actors are numbered from 0, with none left out.
+  spare_words: Size,     // Every change has this many words more than the required gap.
   is_smallest: Bool,     // This is false if the search for a smaller company was given up.
 }
 
@@ -103,18 +104,41 @@ fn finds_crowd(leeway: [List<Int>], gap: Int, clashes: [List<Role>], size: Size)
 
 fn company_size(actor_of: [Size]) -> Size { Set.of(actor_of).size }
 
-// `leeway[a][b]` is the longest gap at which roles a and b can be doubled.
-pub fn group(leeway: [List<Int>], gap: Size, dead_ends: Int = max_dead_ends) -> Grouping {
+fn smallest_grouping(leeway: [List<Int>], gap: Size, dead_ends: Int) -> Grouping {
   clashes = clashes_at(leeway, gap)
-  var actor_of: List<Size> = List.filled_by(leeway.size, role => role)
-  while company_size(actor_of) > 1
-      and not finds_crowd(leeway, gap, clashes, company_size(actor_of)) {
-    match fit(clashes, company_size(actor_of) - 1, dead_ends) {
+  var actor_of = script.all_roles(leeway.size)
+  loop {
+    size = company_size(actor_of)
+    if size == 0 or finds_crowd(leeway, gap, clashes, size) { break }
+    match fit(clashes, size - 1, dead_ends) {
       :found(smaller) => actor_of = smaller
       :impossible => break
-      :gave_up => return Grouping { actor_of, is_smallest: false }
+      :gave_up => return Grouping { actor_of, spare_words: 0, is_smallest: false }
     }
   }
 
-  Grouping { actor_of, is_smallest: true }
+  Grouping { actor_of, spare_words: 0, is_smallest: true }
+}
+
+// Looks for the fewest actors, and then for the most time in their tightest change.
+// `leeway[a][b]` is the longest gap at which roles a and b can be doubled.
+pub fn group(leeway: [List<Int>], gap: Size, dead_ends: Int = max_dead_ends) -> Grouping {
+  var best = smallest_grouping(leeway, gap, dead_ends)
+  var longer_gaps = leeway.flat_map(row => row.filter(words => gap < words < Int.max_value()))
+  longer_gaps.sort()
+  longer_gaps.dedup()
+
+  var low = 0, high = longer_gaps.size
+  while low < high {
+    middle = (low + high) / 2
+    clashes = clashes_at(leeway, longer_gaps[middle])
+    if fit(clashes, company_size(best.actor_of), dead_ends) is :found(actor_of) {
+      best = Grouping { ..best, actor_of, spare_words: longer_gaps[middle] - gap }
+      low = middle + 1
+    } else {
+      high = middle
+    }
+  }
+
+  best
 }

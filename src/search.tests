@@ -38,6 +38,10 @@ test "the search does as well as trying every grouping" (count: Few) {
   found = group(leeway, gap)
   expect found.is_smallest and least_leeway(leeway, found.actor_of) >= gap
   expect allowed.map(each => Set.of(each).size).min() == Set.of(found.actor_of).size
+
+  smallest = allowed.filter(each => Set.of(each).size == Set.of(found.actor_of).size)
+  expect smallest.map(each => least_leeway(leeway, each)).max()
+    == least_leeway(leeway, found.actor_of)
 }
 
 test "a search that's given up says so" {

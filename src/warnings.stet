@@ -1,0 +1,63 @@
+// Finds the places where a script's directions don't account for who is on stage.
+import ./script { Beat, Event, Role }
+import ./stage { Place, place_after }
+
+pub table Problem         | message: Str {
+  speaks_without_entering | "speaks without entering"
+  acts_without_entering   | "on stage without entering"
+  named_while_off         | "named in a direction, but not counted as present"
+  enters_twice            | "enters without having left"
+  may_have_entered        | "unclear entrance, counted as present"
+  may_have_left           | "unclear exit, counted as still present"
+  never_left              | "no exit, counted as present until this heading"
+}
+
+// `at` is the position of a beat.
+pub data Warning { at: Size, problem: Problem }
+
+fn problem_with(event: Event, role: Role, before: Place) -> Problem? {
+  is_off = not before.is_present()
+  match event {
+    :speech(roles) if is_off and roles.has(role) => :speaks_without_entering
+    :business(roles) if is_off and roles.has(role) => :acts_without_entering
+    :mention(roles) if is_off and roles.has(role) => :named_while_off
+    :entrance(roles) if before == :on and roles.has(role) => :enters_twice
+    :possible_entrance(_) | :unnamed_entrance
+      if is_off and before.after(event, role).is_present() => :may_have_entered
+    :unclear_exit(roles) if not is_off and (roles.is_empty() or roles.has(role)) => :may_have_left
+    :new_scene if not is_off => :never_left
+    else => none
+  }
+}
+
+spec fn speaks_while_off(beats: [Beat], role: Role, at: Int) -> Bool {
+  0 <= at < beats.size
+    and beats[at].event is :speech(speakers)
+    and speakers.has(role)
+    and not place_after(beats, role, at).is_present()
+}
+
+pub fn for_role(beats: [Beat], role: Role) -> List<Warning> {
+  // A speech is reported if, and only if, its speaker isn't present when it begins.
+  claim every at: Size {
+    result.has(Warning { at, problem: :speaks_without_entering })
+      == speaks_while_off(beats, role, at)
+  }
+
+  var warnings = List<Warning>(), place = Place.away
+  for now, beat in beats {
+    invariant place == place_after(beats, role, now)
+    invariant every at: Size {
+      warnings.has(Warning { at, problem: :speaks_without_entering })
+        == (at < now and speaks_while_off(beats, role, at))
+    }
+
+    if problem_with(beat.event, role, place) is some(problem) {
+      warnings.push(Warning { at: now, problem })
+    }
+
+    place = place.after(beat.event, role)
+  }
+
+  warnings
+}
