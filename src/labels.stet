@@ -1,0 +1,109 @@
+// Recognizes speaker labels and headings, a line at a time.
+import unicode
+import ./words { Token }
+
+// The ways to write a label. Where a script has as many of two, the earlier is taken.
+pub type Style =
+  | colon       // ANN: Hello.
+  | mixed_case  // Ann: Hello.
+  | period      // ANN. Hello.
+  | own_line    // ANN, with her speech below.
+
+// `notes` is whatever is in brackets or parentheses after the name, as in `ANN (off): Hello.`
+pub data Label { style: Style, name: Str, notes: Str, speech: Str }
+
+fn is_connector(token: Token) -> Bool {
+  token.key is "and" | "," | "of" | "the" | "de" | "van" | "von"
+}
+
+fn is_name(name: Str) -> Bool {
+  tokens = words.split(name)
+  tokens.any(token => token.is_capitalized())
+    and tokens.all(token => token.is_capitalized() or token.is_numeric() or is_connector(token))
+    and tokens.last() is some(last)
+    and last.is_word()
+}
+
+// This allows for a name such as McDUFF.
+fn is_in_capitals(name: Str) -> Bool {
+  words.split(name).filter(token => token.is_capitalized()).all(token => {
+    letters = token.text.char_list()
+    letters.count(c => unicode.is_upper(c)) > letters.count(c => unicode.is_lower(c))
+  })
+}
+
+fn name_size(line: Str) -> Size {
+  var word_start = 0
+  for at, byte in line.bytes {
+    if byte is ':' | '(' | '[' { return at }
+    if byte == '.' and not words.is_abbreviation(line[word_start..at]) { return at }
+    if byte is ' ' | '.' { word_start = at + 1 }
+  }
+
+  line.size
+}
+
+fn after_notes(text: Str) -> Str? {
+  var rest = text
+  while rest.get(0) is some('(' | '[') {
+    rest = unicode.trim(try rest.cut(if rest[0] == '(' { ')' } else { ']' }).1)
+  }
+
+  rest
+}
+
+// Reads the start of a trimmed line as a label, in whichever style fits.
+pub fn parse(line: Str) -> Label? {
+  name = line[..name_size(line)]
+  if not is_name(name) { return none }
+  rest = try after_notes(line[name.size..])
+  style: Style = match (rest.get(0), is_in_capitals(name)) {
+    (some(':'), true) => :colon
+    (some(':'), false) => :mixed_case
+    (some('.'), true) => :period
+    (none, true) => :own_line
+    else => return none
+  }
+
+  notes = line[name.size..line.size - rest.size]
+  Label {
+    style,
+    name: name.trim(),
+    notes,
+    speech: if style == :own_line { rest } else { rest[1..] },
+  }
+}
+
+// A script keeps to one style, so that a line of dialogue such as "BOB." isn't taken for a label.
+pub fn usual_style(lines: [Str]) -> Style {
+  styles = lines.filter(line => not is_heading(line)).filter_map(line => parse(line)?.style)
+  Style.all.min_by(style => -styles.count(each => each == style)) else panic("there are styles")
+}
+
+fn is_numeral(token: Token) -> Bool {
+  token.number() is not none or token.key.bytes.all(byte => byte is 'i' | 'v' | 'x' | 'l')
+}
+
+// A heading clears the stage, so dialogue such as "Act one part, then another" mustn't pass for
+// one. Unless it's in capitals, it can only have a title if it `starts_paragraph`.
+pub fn is_heading(line: Str, starts_paragraph: Bool = true) -> Bool {
+  if line.trim_suffix(".") is "PROLOGUE" | "EPILOGUE" | "INTERVAL" | "INTERMISSION" | "CURTAIN"
+      | "THE END" {
+    return true
+  }
+
+  if line.starts_with("SCENE:") or line.starts_with("SCENE.") { return true }
+  if line.first_bytes(3).lower_ascii() is not "act" | "sce" { return false }
+
+  tokens = words.split(line)
+  [keyword, number, ..] = tokens else return false
+  if keyword.key is not "act" | "scene" or not is_numeral(number) { return false }
+  next = tokens.get(2) else return keyword.is_capitalized()
+  if tokens[2..].first_where(token => token.is_word())?.text == "Scene" { return true }
+
+  match keyword.text {
+    "ACT" | "SCENE" => next.key is "." | "," | "scene"
+    "Act" | "Scene" => starts_paragraph and next.text is "." | ":" | "-" | "–" | "—" | "("
+    else => false
+  }
+}

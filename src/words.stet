@@ -1,0 +1,75 @@
+// Splits text into words and marks, in the same way for names, directions and dialogue.
+import unicode
+
+// A word or a punctuation mark. Tokens are compared by `key`, which ignores case.
+pub data Token { text: Text, key: Text }
+
+// Other punctuation, such as the underscores that stand for italics, is dropped.
+table mark_key(mark: Char) -> Str? {
+  '.' or ';' or ':' or '!' => "."
+  ',' or '/' or '(' or ')' or '-' or '–' or '—' => ","
+  '?'                      => "?"
+  '&'                      => "and"
+  else                     => none
+}
+
+fn is_word_char(c: Char) -> Bool { not c.is_space() and not unicode.is_punctuation_or_symbol(c) }
+
+// Whether a period after this word belongs to it, and so ends no sentence or label.
+pub fn is_abbreviation(word: Str) -> Bool {
+  word.lower_ascii() is "mr" | "mrs" | "ms" | "dr" | "st" | "mme" | "mlle" | "prof" | "rev" | "capt"
+    | "sgt" | "lt"
+}
+
+// The size of the word that the text starts with, including any apostrophe or hyphen inside it.
+fn word_size(text: Str) -> Size {
+  var size = 0
+  for (at, c) in unicode.char_indices(text) {
+    if is_word_char(c) {
+      size = at + c.utf8_size()
+    } else if size == 0 or size != at or c is not '\'' | '’' | '-' {
+      break
+    }
+  }
+
+  size
+}
+
+pub fn split(text: Str) -> List<Token> {
+  var tokens = List<Token>(), rest = text
+  loop {
+    word = rest[..word_size(rest)]
+    if word.is_empty() {
+      c = rest.next_char() else return tokens
+      if mark_key(c) is some(key) { tokens.push(Token { text: "{c}", key }) }
+    } else {
+      tokens.push(Token { text: word, key: unicode.name_key(word).replace("’", "'") })
+      rest = rest[word.size..]
+      if is_abbreviation(word) { rest = rest.trim_prefix(".") }
+    }
+  }
+}
+
+pub fn Token.is_word(self) -> Bool {
+  @text.char_list().any(c => unicode.is_letter(c) or unicode.is_digit(c))
+}
+
+pub fn Token.is_capitalized(self) -> Bool { @text.char_list().any(c => unicode.is_upper(c)) }
+
+// As in 2 or 2nd.
+pub fn Token.is_numeric(self) -> Bool { @key.get(0) is some('0'..='9') }
+
+const number_words: List<Text> =
+  "one two three four five six seven eight nine ten eleven twelve".words().map(word => "{word}")
+
+// The value of a number that's written as 3 or as three.
+pub fn Token.number(self) -> Int? { @key.to_int() else number_words.find(@key).map(at => at + 1) }
+
+pub fn phrase_key(tokens: [Token]) -> Text { tokens.map(token => token.key[..]).join(" ") }
+
+pub fn count(text: Str) -> Size { split(text).count(token => token.is_word()) }
+
+expect count("") == 0 and count(" ... — !") == 0
+expect count("'Tis o’er, good-night--sweet prince—adieu") == 6
+expect phrase_key(split("_Exit_ Mrs. O’Neil & RENÉE; why?")) == "exit mrs o'neil and renée . why ?"
+expect split("Two 14 2nd").map(token => token.number()) == [2, 14, none]
