@@ -1,0 +1,129 @@
+// Cuts a script's text into headings, labels, dialogue and directions, without yet asking who
+// anyone is.
+import unicode
+import ./labels { Style }
+import ./words
+
+pub type Content =
+  | heading(Text)
+  | label(Text)
+  | dialogue(words: Size)
+  | direction(Text)        // in brackets
+  | note(Text)             // in parentheses
+  | label_lookalike(Text)  // This dialogue starts like a label in another style.
+  | direction_lookalike    // This dialogue or note reads like an entrance or an exit.
+
+pub data Piece { line: Size, content: Content }
+pub data BadScript { line: Size, reason: Text }
+
+type OpenDirection { line: Size, text: Text }
+
+type Cutter { style: Style, pieces: List<Piece> = [], line: Size = 0, open: OpenDirection? = none }
+
+fn Cutter.add(edit self, take content: Content) { @pieces.push(Piece { line: @line, content }) }
+
+fn Cutter.add_words(edit self, text: Str) {
+  count = words.count(text)
+  if count > 0 { @add(:dialogue(count)) }
+}
+
+fn reads_like_direction(note: Str) -> Bool {
+  words.split(note).any(token => token.key is "enter" | "enters" | "exit" | "exits" | "exeunt")
+}
+
+fn Cutter.add_dialogue(edit self, text: Str) {
+  if text.has(']') {
+    fail BadScript { line: @line, reason: "this ] has no [ before it" }
+  }
+
+  var rest = text
+  while rest.cut('(') is (spoken, some(inside)) and inside.cut(')') is (note, some(after)) {
+    @add_words(spoken)
+    @add(:note(note))
+    if reads_like_direction(note) { @add(:direction_lookalike) }
+    rest = after
+  }
+
+  @add_words(rest)
+}
+
+fn OpenDirection.never_closed(self) -> BadScript {
+  BadScript { line: @line, reason: "this [ is never closed" }
+}
+
+// Reads on to the end of the open direction, if there is one, and returns the rest of the line.
+fn Cutter.finish_direction(edit self, text: Str) -> Str {
+  from text
+
+  var open = @open.take() else return text
+  (inside, after) = text.cut(']')
+  if inside.has('[') { fail open.never_closed() }
+  open.text.add(" {inside}")
+  rest = after else {
+    @open = open
+    return ""
+  }
+
+  direction = unicode.words(open.text).join(" ")
+  if labels.is_heading(direction) {
+    @pieces.push(Piece { line: open.line, content: :heading(direction) })
+  }
+
+  @pieces.push(Piece { line: open.line, content: :direction(direction) })
+  unicode.trim(rest)
+}
+
+fn Cutter.start_direction(edit self, text: Str) -> Str {
+  from text
+
+  @open = OpenDirection { line: @line, text: "" }
+  @finish_direction(text)
+}
+
+// Adds text in which dialogue and directions alternate.
+fn Cutter.add_speech(edit self, text: Str) {
+  var rest = text
+  while rest.cut('[') is (dialogue, some(after)) {
+    @add_dialogue(dialogue)
+    rest = @start_direction(after)
+  }
+
+  @add_dialogue(rest)
+}
+
+fn Cutter.add_line(edit self, line: Str, starts_paragraph: Bool) {
+  var rest = @finish_direction(line)
+  while rest.strip_prefix("[") is some(after) { rest = @start_direction(after) }
+
+  opening = rest.cut('[').0
+  if labels.is_heading(opening.trim(), starts_paragraph) {
+    @add(:heading(opening.trim()))
+    rest = rest[opening.size..]
+  } else if labels.parse(rest) is some(label) {
+    if label.style == @style or label.style == :colon {
+      @add(:label(label.name))
+      @add_speech(label.notes)
+      rest = label.speech
+    } else {
+      @add(:label_lookalike(label.name))
+    }
+  } else if ["Enter ", "Re-enter ", "Exit", "Exeunt"].any(verb => rest.starts_with(verb)) {
+    @add(:direction_lookalike)
+  }
+
+  @add_speech(rest)
+}
+
+fn is_comment(line: Str) -> Bool { line == "#" or line.starts_with("# ") }
+
+pub fn cut(text: Str) -> List<Piece> {
+  lines = text.lines().map(line => unicode.trim(line))
+  var cutter = Cutter { style: labels.usual_style(lines.filter(line => not is_comment(line))) }
+  for at, line in lines {
+    cutter.line = at + 1
+    if not is_comment(line) { cutter.add_line(line, at == 0 or lines[at - 1].is_empty()) }
+  }
+
+  if cutter.open is some(open) { fail open.never_closed() }
+  cutter.pieces
+}
