@@ -1,0 +1,160 @@
+// The roles in a script, and every name that stands for one or more of them.
+import unicode
+import ./layout { BadScript, Piece }
+import ./script { Role }
+import ./words { Token }
+
+pub type Names {
+  pub readonly roles: List<Text> = [],
+  meanings: Map<Text, List<Role>> = Map(),
+  families: Map<Text, List<Role>> = Map(),  // FIRST WITCH and SECOND WITCH are under "witch".
+  pub readonly longest: Size = 0,           // No name has more tokens than this.
+}
+
+// THE KING and King are the same name.
+fn key_of(name: [Token]) -> Text {
+  words.phrase_key(if name.size > 1 and name[0].key == "the" { name[1..] } else { name })
+}
+
+pub fn Names.meaning(self, name: [Token]) -> List<Role>? { @meanings.get(key_of(name)) }
+
+// The numbered roles that a name such as Witch could be any one of.
+pub fn Names.family(self, name: [Token]) -> List<Role>? { @families.get(key_of(name)) }
+
+fn Names.define(edit self, name: [Token], take roles: List<Role>) {
+  @meanings[key_of(name)] = roles
+  @longest = max(@longest, name.size)
+}
+
+// Returns what the name stands for, which is a new role if it's unknown.
+pub fn Names.find_or_add(edit self, name: [Token]) -> List<Role> {
+  if @meaning(name) is some(roles) { return roles }
+  role = @roles.size
+  @roles.push(unicode.upper(name.map(token => token.text[..]).join(" ")))
+  @define(name, [role])
+  [role]
+}
+
+// Splits a list such as "ANN, BOB and CY".
+fn listed_names(list: [Token]) -> List<List<Token>> {
+  var listed = List<List<Token>>()
+  for name in list.split_where(token => token.key is "," | "and") {
+    if not name.is_empty() { listed.push(name) }
+  }
+
+  listed
+}
+
+// The name in a label such as VOICE OF ANN or ANN'S VOICE.
+pub fn voice_owner(label: Str) -> Text? {
+  upper = unicode.upper(label)
+  owner = try (upper.strip_prefix("VOICE OF ")
+    else upper.strip_suffix("'S VOICE")
+    else upper.strip_suffix("’S VOICE"))
+  owner
+}
+
+// ALL and BOTH stand for people who are already there, so they name nobody.
+fn speaker_names(label: Str) -> List<List<Token>> {
+  listed_names(words.split(voice_owner(label) else "{label}"))
+    .filter(name => key_of(name) is not "all" | "both" | "everyone" | "omnes")
+}
+
+// The roles that a label names.
+pub fn Names.speakers(self, label: Str) -> List<Role> {
+  var speakers = List<Role>()
+  for roles in speaker_names(label).filter_map(name => @meaning(name)) {
+    for role in roles { speakers.push_unique(role) }
+  }
+
+  speakers
+}
+
+fn is_ordinal(token: Token) -> Bool {
+  token.is_numeric()
+    or token.key is "first" | "second" | "third" | "fourth" | "fifth" | "sixth" | "seventh"
+      | "eighth" | "ninth" | "tenth"
+}
+
+// This is "witch" for FIRST WITCH, 1 WITCH or WITCH 1.
+fn family_key(name: [Token]) -> Text? {
+  if name.size < 2 { return none }
+  if is_ordinal(name[0]) { return key_of(name[1..]) }
+  if name[name.size - 1].number() is none { none } else { key_of(name[..name.size - 1]) }
+}
+
+fn plural(noun: Str) -> Text {
+  for (one, many) in [
+    ("man", "men"),
+    ("child", "children"),
+    ("thief", "thieves"),
+    ("wife", "wives"),
+  ] {
+    if noun.strip_suffix(one) is some(stem) { return "{stem}{many}" }
+  }
+
+  if ["s", "x", "ch", "sh"].any(ending => noun.ends_with(ending)) { return "{noun}es" }
+  if noun.strip_suffix("y") is some(stem) and stem.bytes.last() is not some('a' | 'e' | 'o' | 'u') {
+    return "{stem}ies"
+  }
+
+  "{noun}s"
+}
+
+// A direction such as [LOVERS = Hermia, Lysander].
+data Definition { line: Size, name: Text, members: List<List<Token>> }
+
+pub fn is_definition(direction: Str) -> Bool { direction.has('=') }
+
+fn definition_in(piece: Piece) -> Definition? {
+  :direction(text) = piece.content else return none
+  (name, members) = text.cut('=')
+  Definition {
+    line: piece.line,
+    name: name.trim(),
+    members: listed_names(words.split(try members)),
+  }
+}
+
+fn Names.add_definition(edit self, definition: Definition) {
+  name = words.split(definition.name)
+  if name.is_empty() or definition.members.is_empty() {
+    fail BadScript { line: definition.line, reason: "= needs a name on each side" }
+  }
+
+  var roles = Set<Role>()
+  for member in definition.members { roles.extend(@find_or_add(member)) }
+  if @meaning(name) is not none {
+    fail BadScript {
+      line: definition.line,
+      reason: "{definition.name} is already used in a definition",
+    }
+  }
+
+  @define(name, roles.keys())
+}
+
+// Collects the names in labels and definitions. Silent roles are added later, as they enter.
+pub fn Names.new(pieces: [Piece]) -> Names {
+  speakers =
+    pieces.flat_map(piece => if piece.content is :label(label) { speaker_names(label) } else { [] })
+  definitions = pieces.filter_map(piece => definition_in(piece))
+  defined = Set.of(definitions.map(definition => key_of(words.split(definition.name))))
+  plurals = Set.of(speakers.filter_map(name => family_key(name).map(key => plural(key))))
+
+  var names = Names {}
+  for name in speakers {
+    if defined.has(key_of(name)) or plurals.has(key_of(name)) or names.meaning(name) is not none {
+      continue
+    }
+
+    role = names.find_or_add(name)
+    if family_key(name) is some(key) {
+      names.families.get_or_insert(key, []).extend(role)
+      if not defined.has(plural(key)) { names.meanings.get_or_insert(plural(key), []).extend(role) }
+    }
+  }
+
+  for definition in definitions { names.add_definition(definition) }
+  names
+}
