@@ -6,11 +6,11 @@ pub data Token { text: Text, key: Text }
 
 // Other punctuation, such as the underscores that stand for italics, is dropped.
 table mark_key(mark: Char) -> Str? {
-  '.' or ';' or ':' or '!' => "."
-  ',' or '/' or '(' or ')' or '-' or '–' or '—' => ","
-  '?'                      => "?"
-  '&'                      => "and"
-  else                     => none
+  '.' or ';' or '!' => "."
+  ',' or ':' or '/' or '(' or ')' or '-' or '–' or '—' => ","
+  '?'               => "?"
+  '&'               => "and"
+  else              => none
 }
 
 fn is_word_char(c: Char) -> Bool { not c.is_space() and not unicode.is_punctuation_or_symbol(c) }
@@ -66,6 +66,8 @@ const number_words: List<Text> =
 pub fn Token.number(self) -> Int? { @key.to_int() else number_words.find(@key).map(at => at + 1) }
 
 pub fn phrase_key(tokens: [Token]) -> Text { tokens.map(token => token.key[..]).join(" ") }
+
+pub fn set(list: Str) -> Set<Text> { Set.of(list.words().map(word => "{word}")) }
 
 pub fn count(text: Str) -> Size { split(text).count(token => token.is_word()) }
 

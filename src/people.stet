@@ -1,0 +1,185 @@
+// Finds the people in a direction: those that it lists, and any others that it names in passing.
+import ./names { Names }
+import ./script { Role }
+import ./words { Token }
+
+// One entry in a list of people.
+pub type Party =
+  | known(List<Role>)      // a role, or the whole of a group
+  | some_of(List<Role>)    // "two Witches", when there are three
+  | stranger(List<Token>)  // a name that's new
+
+// `rest` is whatever follows the list.
+pub data Listing { parties: List<Party>, rest: [Token] }
+
+// A word that says how or where someone moves, and leaves no doubt that they do.
+pub fn is_manner(token: Token) -> Bool { manner_words.has(token.key) }
+
+const manner_words = words.set("""
+  left right center centre stage upstage downstage upstairs downstairs above below l r c
+  together severally separately again too also now both suddenly slowly quickly quietly silently
+  hastily hurriedly angrily sadly reluctantly finally presently meanwhile later
+  """)
+
+// These are never part of a new name, even in a direction that's all in capitals.
+const function_words = words.set("""
+  a an the and or but not of to from for with without by in into on at as out off through about
+  then while when who except save followed all everyone everybody omnes others rest some several
+  he she they it him her his them their someone somebody one perhaps maybe
+  """)
+
+fn could_be_name(token: Token) -> Bool {
+  token.is_word() and not function_words.has(token.key) and not is_manner(token)
+}
+
+// The size of the run of capitalized words at the start, as in "Duke of York".
+fn title_size(tokens: [Token]) -> Size {
+  var size = 0
+  for at, token in tokens {
+    if could_be_name(token) and (token.is_capitalized() or (size > 0 and token.is_numeric())) {
+      size = at + 1
+    } else if size == 0 or token.key != "of" {
+      break
+    }
+  }
+
+  size
+}
+
+// Tells "a torch" and "A Servant" from a role that's called A.
+fn starts_with_article(tokens: [Token]) -> Bool {
+  tokens[0].text == "a" or (tokens[0].text == "A" and title_size(tokens[1..]) > 0)
+}
+
+// The longest known name at the start, and its size.
+fn known_name(names: Names, tokens: [Token]) -> (List<Role>, Size)? {
+  for size in reverse 1..=min(names.longest, tokens.size) {
+    if size == 1 and starts_with_article(tokens) { break }
+    if names.meaning(tokens[..size]) is some(roles) { return (roles, size) }
+  }
+
+  none
+}
+
+// Reads a name with no article or number in front of it.
+fn read_name(names: Names, tokens: [Token]) -> (Party, Size)? {
+  title = tokens[..title_size(tokens)]
+
+  // A known name has to be the whole title, since King Lear's Fool isn't the King.
+  if known_name(names, tokens) is some((roles, size)) and size >= title.size {
+    return (:known(roles), size)
+  }
+
+  if (try title.last()).key.ends_with("'s") { return none }
+  if names.family(title) is some(roles) { return (:some_of(roles), title.size) }
+  (:stranger(title), title.size)
+}
+
+fn is_separator(token: Token) -> Bool { token.key is "," | "and" | "with" | "then" }
+
+// Reads a name after a word such as "a" or "two". If `takes_nouns`, "a servant" is a name too.
+fn read_counted(names: Names, count: Token, tokens: [Token], takes_nouns: Bool) -> (Party, Size)? {
+  if read_name(names, tokens) is some((party, size)) {
+    if party is :known(roles) and roles.size > 1 and count.number() != roles.size {
+      return (:some_of(roles), size)
+    }
+
+    return (party, size)
+  }
+
+  noun = try tokens.first()
+  if names.family([noun]) is some(roles) { return (:some_of(roles), 1) }
+  stands_alone = tokens.size == 1 or is_separator(tokens[1])
+  if takes_nouns and could_be_name(noun) and stands_alone { (:stranger([noun]), 1) } else { none }
+}
+
+fn read_party(names: Names, tokens: [Token], takes_nouns: Bool) -> (Party, Size)? {
+  whole = read_name(names, tokens)
+  if whole is some((:known(_), _)) { return whole }
+
+  first = try tokens.first()
+  if first.key == "the" and tokens.get(1) is some(count) and count.number() is not none {
+    return read_counted(names, count, tokens[2..], false).map(((party, size)) => (party, size + 2))
+  }
+
+  (party, size) = if first.key is "the" | "his" | "her" | "their" {
+    try read_name(names, tokens[1..])
+  } else if first.number() is not none
+      or first.key is "a" | "an" | "another" | "some" | "several" | "other" {
+    try read_counted(names, first, tokens[1..], takes_nouns)
+  } else {
+    return whole
+  }
+
+  (party, size + 1)
+}
+
+pub fn after_separators(tokens: [Token]) -> [Token] {
+  var rest = tokens
+  loop {
+    if rest is [first, ..] and is_separator(first) {
+      rest = rest[1..]
+    } else if rest is [first, second, ..]
+        and first.key is "followed" | "attended" | "accompanied"
+        and second.key == "by" {
+      rest = rest[2..]
+    } else {
+      return rest
+    }
+  }
+}
+
+// Reads the list at the start, such as "the King, two Lords and Ann, followed by Bob".
+pub fn read_list(names: Names, tokens: [Token]) -> Listing {
+  from tokens
+
+  var listing = Listing { parties: [], rest: tokens }, next = tokens, takes_nouns = true
+  while read_party(names, next, takes_nouns) is some((party, size)) {
+    listing.parties.push(party)
+    listing.rest = next[size..]
+    next = after_separators(listing.rest)
+    separators = listing.rest[..listing.rest.size - next.size]
+    if separators.is_empty() { break }
+
+    // What comes after "with" is as likely to be a torch.
+    if separators.any(token => token.key == "with") { takes_nouns = false }
+  }
+
+  listing
+}
+
+// `seen` may be on stage. `spoken_of` are only named as in "a letter from Ann" or "Ann's hat".
+pub data Named { seen: List<Role> = [], spoken_of: List<Role> = [] }
+
+// This is Ann for "Ann's".
+fn owner_in(token: Token) -> List<Token>? {
+  [Token { text: token.text, key: try token.key.strip_suffix("'s") }]
+}
+
+// Finds every known name, wherever it is.
+pub fn named_in(names: Names, tokens: [Token]) -> Named {
+  var named = Named {}, at = 0
+  while at < tokens.size {
+    owner = owner_in(tokens[at])
+    (roles, size) = known_name(names, tokens[at..])
+      else names.family(tokens[at..at + 1]).map(family => (family, 1))
+      else known_name(names, owner else [])
+      else ([], 1)
+
+    is_indirect =
+      owner is not none or (at > 0 and tokens[at - 1].key is "of" | "from" | "for" | "about" | "to")
+    nearby = tokens[max(at - 2, 0)..min(at + size + 1, tokens.size)]
+    is_bodily = nearby.any(token => token.key is "body" | "bodies" | "corpse" | "ghost")
+    for role in roles {
+      if is_indirect and not is_bodily {
+        named.spoken_of.push_unique(role)
+      } else {
+        named.seen.push_unique(role)
+      }
+    }
+
+    at += size
+  }
+
+  named
+}
