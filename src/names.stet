@@ -8,7 +8,8 @@ pub type Names {
   pub readonly roles: List<Text> = [],
   meanings: Map<Text, List<Role>> = Map(),
   families: Map<Text, List<Role>> = Map(),  // FIRST WITCH and SECOND WITCH are under "witch".
-  pub readonly longest: Size = 0,           // No name has more tokens than this.
+  namesakes: Map<Role, List<Role>> = Map(),
+  pub readonly longest: Size = 0,  // No name has more tokens than this.
 }
 
 // THE KING and King are the same name.
@@ -27,13 +28,23 @@ fn Names.define(edit self, name: [Token], take roles: List<Role>) {
 }
 
 // Returns what the name stands for, which is a new role if it's unknown.
-pub fn Names.find_or_add(edit self, name: [Token]) -> List<Role> {
+fn Names.find_or_add(edit self, name: [Token]) -> List<Role> {
   if @meaning(name) is some(roles) { return roles }
   role = @roles.size
   @roles.push(unicode.upper(name.map(token => token.text[..]).join(" ")))
   @define(name, [role])
   [role]
 }
+
+// Adds a role that has no label. A "Duke of York" may be one, or may be whoever is labeled YORK,
+// so such namesakes are kept, to be counted as present whenever he enters.
+pub fn Names.add_silent(edit self, name: [Token], namesakes: [Role]) -> List<Role> {
+  roles = @find_or_add(name)
+  for role in roles { @namesakes.get_or_insert(role, []).extend(namesakes) }
+  roles
+}
+
+pub fn Names.namesakes_of(self, role: Role) -> List<Role> { @namesakes.get(role) else [] }
 
 // Splits a list such as "ANN, BOB and CY".
 fn listed_names(list: [Token]) -> List<List<Token>> {

@@ -151,6 +151,8 @@ pub fn read_list(names: Names, tokens: [Token]) -> Listing {
 // `seen` may be on stage. `spoken_of` are only named as in "a letter from Ann" or "Ann's hat".
 pub data Named { seen: List<Role> = [], spoken_of: List<Role> = [] }
 
+pub fn Named.all(self) -> List<Role> { @seen + @spoken_of }
+
 // This is Ann for "Ann's".
 fn owner_in(token: Token) -> List<Token>? {
   [Token { text: token.text, key: try token.key.strip_suffix("'s") }]

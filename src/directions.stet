@@ -1,0 +1,143 @@
+// Turns a bracketed direction into events. Anyone who may have come on is counted, while an exit
+// only takes people off if it has one of a few plain forms.
+import ./clauses { Clause }
+import ./names { Names }
+import ./people { Party }
+import ./script { Event, Role }
+import ./words { Token }
+
+fn known_roles(parties: [Party]) -> List<Role> {
+  parties.flat_map(party => if party is :known(roles) { roles } else { [] })
+}
+
+// Naming a group doesn't show that every one of its members is on stage.
+fn individuals(parties: [Party]) -> List<Role> {
+  parties.filter_map(party => if party is :known([role]) { some(role) } else { none })
+}
+
+fn is_everyone(token: Token) -> Bool { token.key is "all" | "omnes" | "everyone" | "everybody" }
+
+fn after_manner(tokens: [Token]) -> [Token] {
+  tokens[
+    tokens.find_where(token => not people.is_manner(token) and token.key != ",") else tokens.size..
+  ]
+}
+
+// The people in a phrase that has nothing else, such as "suddenly Ann and Bob both".
+fn only_people(names: Names, phrase: [Token]) -> List<Party>? {
+  listing = people.read_list(names, after_manner(phrase))
+  if listing.parties.is_empty() or not after_manner(listing.rest).is_empty() { return none }
+  listing.parties
+}
+
+// Who a clause's verb is about. `lead_in` is any earlier part that's about something else.
+data Subject { parties: List<Party>, lead_in: [Token] = [] }
+
+fn subject_of(names: Names, clause: Clause) -> Subject {
+  from clause
+
+  before = clause.before
+  if only_people(names, before) is some(parties) { return Subject { parties } }
+  unknown = Subject { parties: [], lead_in: before }
+
+  // Ann sits as Bob and Cy exit.
+  if before.find_last_where(clauses.is_conjunction) is some(at) {
+    parties = only_people(names, before[at + 1..]) else return unknown
+    return Subject { parties, lead_in: before[..at] }
+  }
+
+  // Ann sits, and Bob exits.
+  joiner = before.find_last_where(clauses.is_joiner) else return unknown
+  if not clause.verb[0].key.ends_with("s") { return unknown }
+  if only_people(names, before[joiner + 1..]) is some(parties) {
+    return Subject { parties, lead_in: before[..joiner] }
+  }
+
+  // Ann takes her bag and exits.
+  lead = people.read_list(names, after_manner(before))
+  has_rival = not people.named_in(names, lead.rest).seen.is_empty()
+    or lead.rest.any(token => token.key is "he" | "she" | "who" | "which")
+  if has_rival or not after_manner(before[joiner + 1..]).is_empty() { return unknown }
+  if lead.parties is [:known([_])] { Subject { parties: lead.parties } } else { unknown }
+}
+
+// Leaves out an event that would be about nobody.
+fn add(edit events: List<Event>, take event: Event) {
+  if event is not :business([])
+      | :mention([])
+      | :voice([])
+      | :entrance([])
+      | :possible_entrance([])
+      | :exit([]) {
+    events.push(event)
+  }
+}
+
+fn add_named_in_passing(edit events: List<Event>, names: Names, tokens: [Token], listed: [Role]) {
+  named = people.named_in(names, tokens)
+  add(edit events, :possible_entrance(named.seen.filter(role => not listed.has(role))))
+  add(edit events, :mention(named.spoken_of.filter(role => not listed.has(role))))
+}
+
+fn is_offstage(tokens: [Token]) -> Bool {
+  tokens.any(token => token.key is "offstage" | "off-stage")
+    or tokens.last()?.key is some("within" | "heard")
+    or words.phrase_key(tokens.last_items(2)) is "off stage" | ", off"
+}
+
+// Adds a clause in which nobody comes or goes.
+fn add_business(edit events: List<Event>, names: Names, tokens: [Token]) {
+  lead = people.read_list(names, after_manner(tokens))
+
+  // In "Ann sits as a shot is heard", it isn't Ann who is offstage.
+  middle = lead.rest[..max(lead.rest.size - 2, 0)]
+  if is_offstage(tokens) and not middle.any(clauses.is_joiner) {
+    add(edit events, :voice(people.named_in(names, tokens).all()))
+    return
+  }
+
+  actors = individuals(lead.parties)
+  add(edit events, :business(actors))
+  add_named_in_passing(edit events, names, tokens, actors)
+}
+
+fn add_entrance(edit events: List<Event>, edit names: Names, clause: Clause) {
+  var parties = subject_of(names, clause).parties
+  has_company = clause.after.first_where(token => token.is_word())?.key is some("with" | "followed")
+  following = people.read_list(names, people.after_separators(clause.after)).parties
+  is_unnamed = parties.is_empty() and (has_company or following.is_empty())
+  if parties.is_empty() or has_company { parties.extend(following) }
+
+  var certain = known_roles(parties), possible = List<Role>()
+  for party in parties {
+    match party {
+      :known(_) => {}
+      :some_of(roles) => possible.extend(roles)
+      :stranger(name) => certain.extend(names.add_silent(name, people.named_in(names, name).all()))
+    }
+  }
+
+  possible.extend(certain.flat_map(role => names.namesakes_of(role)))
+
+  tokens = clause.before + clause.after
+  if is_unnamed and tokens.any(is_everyone) { possible = script.all_roles(names.roles.size) }
+  add(edit events, :entrance(certain))
+  add(edit events, :possible_entrance(possible))
+  add_named_in_passing(edit events, names, tokens, certain + possible)
+  if is_unnamed { events.push(:unnamed_entrance) }
+}
+
+// Adds a role to `names` for each newcomer.
+pub fn interpret(edit names: Names, direction: Str) -> List<Event> {
+  tokens = words.split(direction)
+  var events = List<Event>()
+  for clause in clauses.split(tokens) {
+    match clause.movement {
+      some(:comes) => add_entrance(edit events, edit names, clause)
+      some(:goes) => events.push(:unclear_exit([]))
+      some(:stays) | none => add_business(edit events, names, clause.before + clause.after)
+    }
+  }
+
+  events
+}
