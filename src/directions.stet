@@ -1,5 +1,7 @@
 // Turns a bracketed direction into events. Anyone who may have come on is counted, while an exit
 // only takes people off if it has one of a few plain forms.
+part exits
+
 import ./clauses { Clause }
 import ./names { Names }
 import ./people { Party }
@@ -30,6 +32,17 @@ fn only_people(names: Names, phrase: [Token]) -> List<Party>? {
   listing.parties
 }
 
+// Whether the words bring in someone new, whom a later verb could be about.
+fn may_have_subject(names: Names, tokens: [Token]) -> Bool {
+  for at, token in tokens {
+    if token.key is "he" | "she" | "who" | "which" { return true }
+    starts_noun = token.is_capitalized() or token.key is "the" | "a" | "an" | "his" | "her"
+    if starts_noun and at > 0 and clauses.is_joiner(tokens[at - 1]) { return true }
+  }
+
+  not people.named_in(names, tokens).seen.is_empty()
+}
+
 // Who a clause's verb is about. `lead_in` is any earlier part that's about something else.
 data Subject { parties: List<Party>, lead_in: [Token] = [] }
 
@@ -55,9 +68,10 @@ fn subject_of(names: Names, clause: Clause) -> Subject {
 
   // Ann takes her bag and exits.
   lead = people.read_list(names, after_manner(before))
-  has_rival = not people.named_in(names, lead.rest).seen.is_empty()
-    or lead.rest.any(token => token.key is "he" | "she" | "who" | "which")
-  if has_rival or not after_manner(before[joiner + 1..]).is_empty() { return unknown }
+  if may_have_subject(names, lead.rest) or not after_manner(before[joiner + 1..]).is_empty() {
+    return unknown
+  }
+
   if lead.parties is [:known([_])] { Subject { parties: lead.parties } } else { unknown }
 }
 
@@ -101,12 +115,16 @@ fn add_business(edit events: List<Event>, names: Names, tokens: [Token]) {
   add_named_in_passing(edit events, names, tokens, actors)
 }
 
+// Whether the verb has others after it, as in "Ann exits with Bob".
+fn has_company(clause: Clause) -> Bool {
+  clause.after.first_where(token => token.is_word())?.key is some("with" | "followed")
+}
+
 fn add_entrance(edit events: List<Event>, edit names: Names, clause: Clause) {
   var parties = subject_of(names, clause).parties
-  has_company = clause.after.first_where(token => token.is_word())?.key is some("with" | "followed")
   following = people.read_list(names, people.after_separators(clause.after)).parties
-  is_unnamed = parties.is_empty() and (has_company or following.is_empty())
-  if parties.is_empty() or has_company { parties.extend(following) }
+  is_unnamed = parties.is_empty() and (has_company(clause) or following.is_empty())
+  if parties.is_empty() or has_company(clause) { parties.extend(following) }
 
   var certain = known_roles(parties), possible = List<Role>()
   for party in parties {
@@ -127,16 +145,45 @@ fn add_entrance(edit events: List<Event>, edit names: Names, clause: Clause) {
   if is_unnamed { events.push(:unnamed_entrance) }
 }
 
-// Adds a role to `names` for each newcomer.
-pub fn interpret(edit names: Names, direction: Str) -> List<Event> {
+// In "Ann exits as Bob enters", the two pass on stage, so the entrance goes before the exit.
+fn add_crossing_entrance(edit events: List<Event>, edit names: Names, clause: Clause) {
+  departure = if events.last() is some(:exit(_) | :exit_all_but(_)) { events.pop() } else { none }
+  first = events.size
+  add_entrance(edit events, edit names, clause)
+  arrivals = events[first..].flat_map(event => {
+    if event is :entrance(roles) | :possible_entrance(roles) { roles } else { [] }
+  })
+
+  if departure is some(event) {
+    is_unnamed = events.last() == :unnamed_entrance
+    events.push(sparing(event, arrivals))
+    if is_unnamed { events.push(:unnamed_entrance) }
+  }
+}
+
+// `speaker` is whoever a bare "Exit" would mean. A role is added to `names` for each newcomer.
+pub fn interpret(edit names: Names, direction: Str, speaker: Role? = none) -> List<Event> {
   tokens = words.split(direction)
-  var events = List<Event>()
-  for clause in clauses.split(tokens) {
+  all_clauses = clauses.split(tokens)
+  var events = List<Event>(), implied = Implied { speaker, everyone: true }
+  for clause in all_clauses {
+    earlier = events.size
     match clause.movement {
+      some(:comes) if clause.is_simultaneous =>
+        add_crossing_entrance(edit events, edit names, clause)
       some(:comes) => add_entrance(edit events, edit names, clause)
-      some(:goes) => events.push(:unclear_exit([]))
+      some(:goes) => add_exit(edit events, names, clause, implied)
       some(:stays) | none => add_business(edit events, names, clause.before + clause.after)
     }
+
+    // Once the direction has been about somebody, an exit with no names may be theirs.
+    if events.size > earlier and clause.movement != :stays {
+      implied = Implied { speaker: none, everyone: false }
+    }
+  }
+
+  for clause in all_clauses {
+    if clause.movement == :stays { apply_stay(edit events, names, clause) }
   }
 
   events

@@ -1,4 +1,5 @@
 import ./layout
+import ./stage { Place }
 
 const ann = 0
 const bob = 1
@@ -35,6 +36,8 @@ test "a newcomer is a silent role, but a place isn't" {
 }
 
 test "anyone who may have entered is counted" {
+  expect events_of("Enter Ann and one of the Lords")
+    == [:entrance([ann]), :possible_entrance(lords)]
   expect events_of("Enter a Lord") == [:possible_entrance(lords)]
   expect events_of("Enter Ann, carrying Bob") == [:entrance([ann]), :possible_entrance([bob])]
   expect events_of("She returns with Bob") == [:entrance([bob]), :unnamed_entrance]
@@ -56,4 +59,111 @@ test "other directions" {
   expect events_of("Ann reads a letter from Cy") == [:business([ann]), :mention([cy])]
   expect events_of(each("Bob cries within", "Bob's voice is heard", "Bob sings offstage"))
     == [:voice([bob])]
+}
+
+// Who is left after a direction that follows Ann's speech, with everyone on stage. A and B are Ann
+// and Bob, and so on, and the Lords are L and M. Lower case is for those who may have gone.
+fn left_after(direction: Str) -> Text {
+  var known = company(), remaining = ""
+  events = interpret(edit known, direction, ann)
+  for role, letter in ["A", "B", "C", "L", "M"] {
+    var place = Place.on
+    for event in events { place = place.after(event, role) }
+    if place == :on { remaining.add(letter) }
+    if place == :maybe_on { remaining.add(letter.lower_ascii()) }
+  }
+
+  remaining
+}
+
+fn check_exits(cases: Str) {
+  for line in cases.lines() {
+    direction = line[line.find_or_end(' ')..]
+    expect left_after(direction) + direction == line
+  }
+}
+
+test "clear exits" {
+  check_exits("""
+    ACLM  Exit Bob
+    ACLM  Exit Bob, pursued by a bear
+    ACLM  Bob slowly leaves the room
+    ACLM  Bob crosses to the door and exits
+    ACLM  Ann sits, and Bob storms off
+    ALM   Exeunt Bob and Cy laughing
+    ALM   Bob exits with Cy
+    ALM   Ann weeps as Bob and Cy go out
+    AC    Exeunt Bob and the Lords, left
+    """)
+}
+
+test "a bare exit is the speaker's, unless someone else has been named" {
+  check_exits("""
+    BCLM  Exit
+    BCLM  Thunder. Exit, weeping.
+    CLM   Exit with Bob
+    abclm Stabs Bob. Exit.
+    """)
+  expect events_of("Exit") == [:unclear_exit([])]
+}
+
+test "everyone, and all but some" {
+  expect left_after(each("Exeunt", "Exeunt omnes", "All exit", "Flourish. Exeunt severally.")) == ""
+  check_exits("""
+    BC    Exeunt all but Bob and Cy
+    B     All but Bob exit
+    B     Everyone leaves, except for Bob, who sits
+    B     Exeunt all but Bob, who remains
+    LM    Exeunt all save the Lords
+    B     Exeunt. Manet Bob.
+    BC    Bob and Cy remain; exeunt
+    ABCL  Exeunt Lords; First Lord stays
+    """)
+}
+
+test "unclear exits take nobody off" {
+  check_exits("""
+    abclm He exits
+    abclm They go out
+    abclm Exeunt some
+    abclm Exeunt, fighting
+    abclm Exit Bobb
+    abclm Exit the boy
+    abclm Exit Bob's servant
+    abclm Exeunt all but the boy
+    abclm Exeunt. A few remain.
+    abclm Exeunt all but Bob and his friend
+    abclm Exeunt both
+    abclm Both exit
+    abclm Bob and Cy fight. Exeunt.
+    AbCLM Bob rings, the maid curtsies and exits
+    AbCLM Exit Young Bob
+    AbCLM Exit Bob?
+    AbCLM Exit Bob behind the arras
+    AbCLM Bob starts to leave
+    AbCLM Bob does not exit
+    AbCLM Bob tries to rise and leave
+    AbcLM Exit Bob or Cy
+    AbcLM Bob kisses Cy and exits
+    AbCLM Exit, Bob watching
+    ABClm Exit a Lord
+    ABClm One of the Lords exits
+    ABClm Exeunt Lords except First Lord
+    """)
+}
+
+test "an exit may be clear for some and not for others" {
+  check_exits("""
+    AcLM  Exit Bob, dragging Cy
+    AcLM  Exit Bob, Cy watching
+    AcLM  Exit Bob and Cy sits down
+    AcLM  Exit Bob, leaving Cy alone
+    """)
+}
+
+test "people who pass each other share the stage" {
+  expect events_of("Ann exits as Bob enters") == [:business([ann]), :entrance([bob]), :exit([ann])]
+  expect events_of("Exeunt as Bob enters") == [:entrance([bob]), :exit_all_but([bob])]
+  expect events_of("Exit Ann. Enter Bob") == [:business([ann]), :exit([ann]), :entrance([bob])]
+  expect left_after("Bob exits and re-enters") == "AbCLM"
 }

@@ -158,6 +158,16 @@ fn owner_in(token: Token) -> List<Token>? {
   [Token { text: token.text, key: try token.key.strip_suffix("'s") }]
 }
 
+// Whether a name that follows is only referred to. In "one of the Lords", it's more than that.
+fn leads_to_reference(before: [Token]) -> Bool {
+  if before.last_items(2) is [part, word] and word.key == "of" {
+    return part.number() is none
+      and part.key is not "some" | "several" | "few" | "rest" | "all" | "both"
+  }
+
+  before.last()?.key is some("from" | "for" | "about" | "to")
+}
+
 // Finds every known name, wherever it is.
 pub fn named_in(names: Names, tokens: [Token]) -> Named {
   var named = Named {}, at = 0
@@ -168,8 +178,7 @@ pub fn named_in(names: Names, tokens: [Token]) -> Named {
       else known_name(names, owner else [])
       else ([], 1)
 
-    is_indirect =
-      owner is not none or (at > 0 and tokens[at - 1].key is "of" | "from" | "for" | "about" | "to")
+    is_indirect = owner is not none or leads_to_reference(tokens[..at])
     nearby = tokens[max(at - 2, 0)..min(at + size + 1, tokens.size)]
     is_bodily = nearby.any(token => token.key is "body" | "bodies" | "corpse" | "ghost")
     for role in roles {

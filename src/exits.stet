@@ -1,0 +1,130 @@
+// Exits. Each plain form is recognized in full, and whatever is left over is an unclear exit.
+part of directions
+
+const hedges = words.set("""
+  ? or perhaps maybe possibly probably apparently seemingly almost nearly not never if unless
+  but except save behind hide hides hiding false later
+  """)
+
+// Who an exit with no names would mean: "Exit" the speaker, and "Exeunt" everyone.
+data Implied { speaker: Role?, everyone: Bool }
+
+fn is_all_manner(tokens: [Token]) -> Bool { after_manner(tokens).is_empty() }
+
+// Who stays behind in an exit of everyone, such as "Exeunt" or "All but Ann exit". Returns none
+// for any other exit, or if it isn't certain who is excepted.
+fn exceptions(names: Names, clause: Clause, implied: Implied) -> List<Party>? {
+  tokens = clause.before + clause.after
+  var rest = after_manner(tokens)
+  if rest is [first, ..] and is_everyone(first) {
+    rest = after_manner(rest[1..])
+  } else if clause.verb[0].key != "exeunt" or not implied.everyone {
+    return none
+  } else if tokens.any(token => token.key is "both" | "together" | "above" | "below") {
+    return none
+  }
+
+  if rest.is_empty() { return some([]) }
+  if rest[0].key is not "but" | "except" | "save" { return none }
+  kept = people.read_list(names, rest[if rest.get(1)?.key == "for" { 2 } else { 1 }..])
+  is_whole = kept.rest.is_empty() or words.phrase_key(kept.rest.first_items(2)) == ", who"
+  if is_whole and are_known(kept.parties) { kept.parties } else { none }
+}
+
+fn are_known(parties: [Party]) -> Bool {
+  not parties.is_empty() and parties.all(party => party is :known(_))
+}
+
+// The people who are listed after the verb, as far as it's certain that they leave. In "Exit Ann,
+// Bob watching", the list runs on into something else, so only the first `at_least` are certain.
+fn listed_leavers(names: Names, after: [Token], at_least: Size) -> List<Party> {
+  listing = people.read_list(names, people.after_separators(after))
+  is_whole = after_manner(listing.rest).first()?.key is none | some("through" | "and" | "with")
+  if is_whole { listing.parties } else { listing.parties.first_items(at_least) }
+}
+
+// Those who certainly leave, in an exit that isn't of everyone.
+fn leavers(names: Names, clause: Clause, subject: Subject, speaker: Role?) -> List<Party> {
+  tokens = clause.before + clause.after
+  if tokens.any(token => hedges.has(token.key)) { return [] }
+  companions: List<Party> = if has_company(clause) {
+    listed_leavers(names, clause.after, 0)
+  } else {
+    []
+  }
+
+  if not subject.parties.is_empty() { return subject.parties + companions }
+
+  verb = clause.verb[0].key
+  if not is_all_manner(clause.before) or verb is not "exit" | "exits" | "exeunt" { return [] }
+  is_bare = has_company(clause)
+    or is_all_manner(clause.after)
+    or (clause.after[0].key == ","
+      and people.read_list(names, clause.after[1..]).parties.is_empty())
+  if is_bare {
+    is_plural = verb == "exeunt" or tokens.any(token => token.key is "both" | "together")
+    return if not is_plural and speaker is some(role) {
+      [Party.known([role])] + companions
+    } else {
+      []
+    }
+  }
+
+  at_least = if clause.after[0].key is "," | "and" | "then" {
+    0
+  } else if verb == "exeunt" {
+    2
+  } else {
+    1
+  }
+
+  listed_leavers(names, clause.after, at_least)
+}
+
+fn add_exit(edit events: List<Event>, names: Names, clause: Clause, implied: Implied) {
+  if exceptions(names, clause, implied) is some(kept) {
+    add(edit events, :business(individuals(kept)))
+    events.push(:exit_all_but(known_roles(kept)))
+    return
+  }
+
+  subject = subject_of(names, clause)
+  parties = leavers(names, clause, subject, implied.speaker)
+  leaving = known_roles(parties)
+  add_business(edit events, names, subject.lead_in)
+  add(edit events, :business(individuals(parties)))
+
+  tokens = clause.before[if subject.parties.is_empty() { 0 } else { subject.lead_in.size }..]
+    + clause.after
+  add_named_in_passing(edit events, names, tokens, leaving)
+  doubtful = people.named_in(names, tokens).seen.filter(role => not leaving.has(role))
+  if not doubtful.is_empty() or not are_known(parties) {
+    events.push(:unclear_exit(if tokens.any(is_everyone) { [] } else { doubtful }))
+  }
+
+  add(edit events, :exit(leaving))
+}
+
+// Keeps these roles on stage through an exit.
+fn sparing(event: Event, kept: [Role]) -> Event {
+  match event {
+    :exit(roles) => :exit(roles.filter(role => not kept.has(role)))
+    :exit_all_but(roles) => :exit_all_but(roles + kept)
+    else => event
+  }
+}
+
+// Applies a clause such as "Manet Ann" or "Ann remains" to the exits in the same direction.
+fn apply_stay(edit events: List<Event>, names: Names, clause: Clause) {
+  if clause.before.last()?.key == "who" { return }
+  stayers =
+    only_people(names, if clause.before.is_empty() { clause.after } else { clause.before }) else []
+  named = people.named_in(names, clause.before + clause.after).all()
+  for edit event in events {
+    event = if event is :exit_all_but(_) and not are_known(stayers) {
+      :unclear_exit([])
+    } else {
+      sparing(event, named)
+    }
+  }
+}
