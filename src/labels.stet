@@ -32,11 +32,19 @@ fn is_in_capitals(name: Str) -> Bool {
   })
 }
 
+// Tells "CAPT. HOOK: Go on" from "CAPT. Go on", where the abbreviation is the whole name.
+fn is_title(word: Str, after: Str) -> Bool {
+  next = after.words().first() else return false
+  words.is_abbreviation(word)
+    and next.size > 1
+    and (is_in_capitals(next) or not is_in_capitals(word))
+}
+
 fn name_size(line: Str) -> Size {
   var word_start = 0
   for at, byte in line.bytes {
     if byte is ':' | '(' | '[' { return at }
-    if byte == '.' and not words.is_abbreviation(line[word_start..at]) { return at }
+    if byte == '.' and not is_title(line[word_start..at], line[at + 1..]) { return at }
     if byte is ' ' | '.' { word_start = at + 1 }
   }
 

@@ -4,6 +4,7 @@ test "each style of label" {
   expect parse("Duke of York: Hi")?.style == :mixed_case
   expect parse("MRS. McGEE. O GOD: no")
     == Label { style: :period, name: "MRS. McGEE", notes: "", speech: " O GOD: no" }
+  expect parse("CAPT. Go softly on.")?.name == "CAPT"
   expect parse("1st WITCH and ÉLISE")?.style == :own_line
 }
 

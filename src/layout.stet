@@ -11,7 +11,8 @@ pub type Content =
   | direction(Text)        // in brackets
   | note(Text)             // in parentheses
   | label_lookalike(Text)  // This dialogue starts like a label in another style.
-  | direction_lookalike    // This dialogue or note reads like an entrance or an exit.
+  | unreadable_label       // It has capitals and a colon, but no name, as in "J. DOE:".
+  | direction_lookalike    // This dialogue reads like an entrance or an exit.
 
 pub data Piece { line: Size, content: Content }
 pub data BadScript { line: Size, reason: Text }
@@ -27,10 +28,6 @@ fn Cutter.add_words(edit self, text: Str) {
   if count > 0 { @add(:dialogue(count)) }
 }
 
-fn reads_like_direction(note: Str) -> Bool {
-  words.split(note).any(token => token.key is "enter" | "enters" | "exit" | "exits" | "exeunt")
-}
-
 fn Cutter.add_dialogue(edit self, text: Str) {
   if text.has(']') {
     fail BadScript { line: @line, reason: "this ] has no [ before it" }
@@ -40,7 +37,6 @@ fn Cutter.add_dialogue(edit self, text: Str) {
   while rest.cut('(') is (spoken, some(inside)) and inside.cut(')') is (note, some(after)) {
     @add_words(spoken)
     @add(:note(note))
-    if reads_like_direction(note) { @add(:direction_lookalike) }
     rest = after
   }
 
@@ -91,22 +87,27 @@ fn Cutter.add_speech(edit self, text: Str) {
   @add_dialogue(rest)
 }
 
+fn is_all_capitals(text: Str) -> Bool {
+  text == unicode.upper(text) and text != unicode.lower(text)
+}
+
 fn Cutter.add_line(edit self, line: Str, starts_paragraph: Bool) {
   var rest = @finish_direction(line)
   while rest.strip_prefix("[") is some(after) { rest = @start_direction(after) }
 
   opening = rest.cut('[').0
+  parsed = labels.parse(rest)
   if labels.is_heading(opening.trim(), starts_paragraph) {
     @add(:heading(opening.trim()))
     rest = rest[opening.size..]
-  } else if labels.parse(rest) is some(label) {
-    if label.style == @style or label.style == :colon {
-      @add(:label(label.name))
-      @add_speech(label.notes)
-      rest = label.speech
-    } else {
-      @add(:label_lookalike(label.name))
-    }
+  } else if parsed is some(label) and (label.style == @style or label.style == :colon) {
+    @add(:label(label.name))
+    @add_speech(label.notes)
+    rest = label.speech
+  } else if opening.cut(':') is (name, some(_)) and is_all_capitals(name) {
+    @add(:unreadable_label)
+  } else if parsed is some(label) {
+    @add(:label_lookalike(label.name))
   } else if ["Enter ", "Re-enter ", "Exit", "Exeunt"].any(verb => rest.starts_with(verb)) {
     @add(:direction_lookalike)
   }

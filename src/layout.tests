@@ -30,7 +30,7 @@ test "a heading may be in brackets, or have a direction after it" {
 test "dialogue that looks like a label or a direction is still dialogue" {
   expect contents("ANN: Who?\nBOB.\nEnter Bob, I said.")[2..]
     == [:label_lookalike("BOB"), :dialogue(1), :direction_lookalike, :dialogue(4)]
-  expect contents("(Bob exits)") == [:note("Bob exits"), :direction_lookalike]
+  expect contents("(Bob exits)") == [:note("Bob exits")]
 }
 
 test "brackets have to match" {

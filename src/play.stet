@@ -1,0 +1,147 @@
+// Reads a whole script into its roles and beats.
+import ./directions
+import ./layout { Piece }
+import ./names { Names }
+import ./script { Beat, Event, Role }
+import ./words
+
+// Text that may not have been read as its author meant.
+pub table Remark   | message: Str {
+  no_speaker       | "text with no speaker, not counted"
+  like_a_label     | "looks like a label, but was read as dialogue"
+  like_a_direction | "looks like a direction, but moves nobody without [ ]"
+  unnamed_entrance | "can't tell who enters"
+}
+
+pub data Play {
+  roles: List<Text>,
+  beats: List<Beat>,
+  headings: Map<Size, Text>,      // by the position of their beats
+  remarks: List<(Size, Remark)>,  // with their lines
+}
+
+// The latest label. `is_pending` is true until it has a beat.
+data Speech { line: Size, speakers: List<Role>, is_offstage: Bool, is_pending: Bool = true }
+
+type Reader {
+  names: Names,
+  beats: List<Beat> = [],
+  headings: Map<Size, Text> = Map(),
+  remarks: List<(Size, Remark)> = [],
+  speech: Speech? = none,
+  soloist: Role? = none,  // This role has just spoken on stage, and nothing has happened since.
+}
+
+fn Speech.soloist(self) -> Role? {
+  if not @is_offstage and @speakers is [role] { role } else { none }
+}
+
+fn Reader.speak(edit self, line: Size, count: Size) {
+  edit speech = @speech else {
+    // Whatever comes before the play begins is its title page.
+    if not @beats.is_empty() { @remarks.push((line, :no_speaker)) }
+    return
+  }
+
+  event: Event = if speech.is_offstage { :voice(speech.speakers) } else { :speech(speech.speakers) }
+  speech.is_pending = false
+  @soloist = speech.soloist()
+  @beats.push(Beat { line, event, words: count })
+}
+
+// A label with no words, as in "ANN: ...", still shows that its speaker is there.
+fn Reader.finish_pending(edit self) {
+  if @speech is some(speech) and speech.is_pending { @speak(speech.line, 0) }
+}
+
+const offstage_words = words.set("off offstage off-stage within unseen os vo")
+
+const voice_words =
+  words.set("from stage still voice heard calling calls shouting singing left right")
+
+// As in "within" or "angrily, from offstage", but not "taking off her hat".
+fn says_offstage(note: Str) -> Bool {
+  words.split(note.replace(".", "")).split_where(token => token.key == ",").any(phrase => {
+    phrase.any(token => offstage_words.has(token.key))
+      and phrase.all(token => offstage_words.has(token.key) or voice_words.has(token.key))
+  })
+}
+
+// Applies a note that says where the speaker is, or returns false if this isn't one.
+fn Reader.place_speaker(edit self, line: Size, note: Str) -> Bool {
+  edit speech = @speech else return false
+  if says_offstage(note) {
+    speech.is_offstage = true
+    @soloist = none
+    return true
+  }
+
+  is_entering = words.phrase_key(words.split(note.replace(".", ""))) is "entering" | "enters"
+  if not is_entering or not (speech.is_pending or speech.is_offstage) { return false }
+  speech.is_offstage = false
+  @beats.push(Beat { line, event: :entrance(speech.speakers) })
+  true
+}
+
+fn Reader.direct(edit self, line: Size, direction: Str) {
+  if names.is_definition(direction) or @place_speaker(line, direction) { return }
+  for event in directions.interpret(edit @names, direction, @soloist) {
+    if event is not :entrance(_) { @finish_pending() }
+    if event is :unnamed_entrance { @remarks.push((line, :unnamed_entrance)) }
+    @beats.push(Beat { line, event })
+    @soloist = none
+  }
+}
+
+fn reads_like_direction(note: Str) -> Bool {
+  words.split(note).any(token => token.key is "enter" | "enters" | "exit" | "exits" | "exeunt")
+}
+
+fn Reader.add(edit self, piece: Piece) {
+  line = piece.line
+  match piece.content {
+    :heading(title) => {
+      @finish_pending()
+      @speech = none
+      @soloist = none
+      @headings[@beats.size] = title
+      @beats.push(Beat { line, event: :new_scene })
+    }
+    :label(label) => {
+      @finish_pending()
+      speech = Speech {
+        line,
+        speakers: @names.speakers(label),
+        is_offstage: names.voice_owner(label) is not none,
+      }
+
+      @soloist = speech.soloist()
+      @speech = speech
+    }
+    :dialogue(count) => @speak(line, count)
+    :direction(direction) => @direct(line, direction)
+    :note(note) => {
+      if not @place_speaker(line, note) and reads_like_direction(note) {
+        @remarks.push((line, :like_a_direction))
+      }
+    }
+    :label_lookalike(name) => if not @names.speakers(name).is_empty() {
+      @remarks.push((line, :like_a_label))
+    }
+    :unreadable_label => @remarks.push((line, :like_a_label))
+    :direction_lookalike => @remarks.push((line, :like_a_direction))
+  }
+}
+
+pub fn Play.new(text: Str) -> Play {
+  pieces = layout.cut(text.trim_prefix("\u{feff}"))
+  var reader = Reader { names: Names(pieces) }
+  for piece in pieces { reader.add(piece) }
+  reader.finish_pending()
+  Play {
+    roles: reader.names.roles,
+    beats: reader.beats,
+    headings: reader.headings,
+    remarks: reader.remarks,
+  }
+}
