@@ -8,8 +8,19 @@ import ./reports
 type Command =
   | check(script: cli.FileOrDash)  // report speakers who never entered, and unclear directions
   | lines(script: cli.FileOrDash)  // show who is present at every spoken line
+  | roles(script: cli.FileOrDash)  // list each role's appearances, and the words between them
+  | pairs(script: cli.FileOrDash, Pairs)  // list the pairs of roles that can be doubled
+
+// About two minutes of speech.
+const default_gap = 300
+
+data Pairs {
+  gap: Size = default_gap,  // spoken words that an actor needs between two roles
+  all: Bool,                // also list the pairs that can't be doubled
+}
 
 Command is cli.Cli
+Pairs is cli.Cli { gap as "--gap WORDS" }
 
 type Unreadable { message: Text }
 
@@ -35,6 +46,10 @@ fn run(command: Command) -> Output {
       Output { text: reports.check(doubts), exit_code: if doubts.is_empty() { 0 } else { 1 } }
     }
     :lines(file) => Output { text: reports.lines(read_play(file)) }
+    :roles(file) => Output { text: reports.appearances(read_play(file)) }
+    :pairs(file, options) => Output {
+      text: reports.pairs(read_play(file), options.gap, options.all),
+    }
   }
 }
 

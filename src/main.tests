@@ -49,6 +49,44 @@ test "lines shows who is present" with scenarios {
   })
 }
 
+const relay = """
+  [Enter Ann]
+  ANN: One. [Exit]
+  [Enter Bob]
+  BOB: One two three.
+  CY (off): One two.
+  [Exeunt]
+  [Enter Ann]
+  """
+
+test "roles measures the words between appearances" with scenarios {
+  expected = """
+    Role  From line  To line  Words since last  Appearance
+    ANN           1        2                 -  on stage
+    ANN           7        7                 5  on stage
+    BOB           3        6                 -  on stage
+    CY            5        5                 -  voice only
+    """
+  with_tool(() => {
+    expect run_command("roles -", input: relay) == prints(expected)
+  })
+}
+
+test "pairs says why roles can or can't be doubled" with scenarios {
+  expected = """
+    Role  With  Doubles  Closest
+    ANN   BOB   yes      0 words, from line 2 to 3
+    ANN   CY    yes      0 words, from line 5 to 7
+    """
+  with_tool(() => {
+    expect run_command("pairs - --gap 0", input: relay) == prints(expected)
+    expect run_command("pairs - --gap 0 --all", input: relay)
+      == prints("{expected}\nBOB   CY    no       together at line 5")
+    expect run_command("pairs - --gap 1", input: relay) == prints("No two roles can be doubled.")
+    expect run_command("pairs - --gap -1", input: relay).exit_code == 2
+  })
+}
+
 test "a script that can't be read is refused" with scenarios {
   with_tool(() => {
     write_file("latin", [0xe9])

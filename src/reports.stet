@@ -4,7 +4,8 @@ import printf
 import unicode
 import ./play { Play }
 import ./script { Role }
-import ./stage
+import ./stage { Presence }
+import ./tracks { Appearance, Track }
 import ./warnings { Problem }
 
 fn list_roles(play: Play, roles: [Role]) -> Text {
@@ -70,4 +71,64 @@ pub fn lines(play: Play) -> Text {
   }
 
   unicode.format_table(rows, [:right])
+}
+
+fn first_line(play: Play, appearance: Appearance) -> Size { play.beats[appearance.first].line }
+fn last_line(play: Play, appearance: Appearance) -> Size { play.beats[appearance.last].line }
+
+fn describe(during: [Presence]) -> Str {
+  if during.has(:presumed) {
+    "partly presumed"
+  } else if during.has(:present) {
+    "on stage"
+  } else {
+    "voice only"
+  }
+}
+
+pub fn appearances(play: Play) -> Text {
+  var rows: List<List<Text>> = [["Role", "From line", "To line", "Words since last", "Appearance"]]
+  for role, name in play.roles {
+    presence = stage.follow(play.beats, role)
+    track = Track(play.beats, role)
+    if track.appearances.is_empty() { rows.push([name, "-", "-", "-", "never appears"]) }
+    for at, appearance in track.appearances {
+      rows.push([
+        name,
+        "{first_line(play, appearance)}",
+        "{last_line(play, appearance)}",
+        if at == 0 {
+          "-"
+        } else {
+          "{tracks.words_between(track.appearances[at - 1], appearance)}"
+        },
+        describe(presence[appearance.first..appearance.last + 1]),
+      ])
+    }
+  }
+
+  unicode.format_table(rows, [:left, :right, :right, :right])
+}
+
+fn describe_closest(play: Play, one: Track, other: Track) -> Text {
+  (a, b) = tracks.closest(one, other) else return "one never appears"
+  (earlier, later) = if a.first <= b.first { (a, b) } else { (b, a) }
+  between = tracks.words_between(a, b)
+  if between == tracks.overlap { return "together at line {first_line(play, later)}" }
+  "{between.with_noun("word", "words")}, from line {last_line(play, earlier)} to {first_line(play, later)}"
+}
+
+pub fn pairs(play: Play, gap: Size, shows_all: Bool) -> Text {
+  all_tracks = tracks.of_every_role(play.beats, play.roles.size)
+  var rows: List<List<Text>> = [["Role", "With", "Doubles", "Closest"]]
+  for a, one in all_tracks {
+    for b in a + 1..all_tracks.size {
+      doubles = tracks.can_double(one, all_tracks[b], gap)
+      if not doubles and not shows_all { continue }
+      closest = describe_closest(play, one, all_tracks[b])
+      rows.push([play.roles[a], play.roles[b], if doubles { "yes" } else { "no" }, closest])
+    }
+  }
+
+  if rows.size == 1 { "No two roles can be doubled.\n" } else { unicode.format_table(rows, []) }
 }
