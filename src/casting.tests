@@ -31,3 +31,8 @@ test "two actors are found where taking the roles in order would need three" {
 test "of two companies of the same size, the one with more time to change is chosen" {
   expect propose(play([[0, 1], [0], [2]]), 3, 0).actors.sorted() == [[0], [1, 2]]
 }
+
+test "a change back counts too, but a return in the same role doesn't" {
+  found = changes(play([[0], [], [0], [], [], [1], [], [0]]), [[0, 1]])
+  expect found.map(change => (change.from, change.to, change.words())) == [(1, 0, 10), (0, 1, 20)]
+}

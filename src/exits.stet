@@ -106,7 +106,7 @@ fn add_exit(edit events: List<Event>, names: Names, clause: Clause, implied: Imp
 }
 
 // Keeps these roles on stage through an exit.
-fn sparing(event: Event, kept: [Role]) -> Event {
+fn sparing(take event: Event, kept: [Role]) -> Event {
   match event {
     :exit(roles) => :exit(roles.filter(role => not kept.has(role)))
     :exit_all_but(roles) => :exit_all_but(roles + kept)

@@ -6,6 +6,7 @@ import ./reports
 
 // Follows a play's stage directions, to find who is on stage and which roles can be doubled.
 type Command =
+  | cast(script: cli.FileOrDash, Cast)  // share out the roles, and list the tightest changes
   | check(script: cli.FileOrDash)  // report speakers who never entered, and unclear directions
   | lines(script: cli.FileOrDash)  // show who is present at every spoken line
   | roles(script: cli.FileOrDash)  // list each role's appearances, and the words between them
@@ -14,12 +15,18 @@ type Command =
 // About two minutes of speech.
 const default_gap = 300
 
+data Cast {
+  gap: Size = default_gap,  // spoken words that an actor needs between two roles
+  changes: Size = 10,       // how many costume changes to list
+}
+
 data Pairs {
   gap: Size = default_gap,  // spoken words that an actor needs between two roles
   all: Bool,                // also list the pairs that can't be doubled
 }
 
 Command is cli.Cli
+Cast is cli.Cli { gap as "--gap WORDS" }
 Pairs is cli.Cli { gap as "--gap WORDS" }
 
 type Unreadable { message: Text }
@@ -41,6 +48,9 @@ data Output { text: Text, exit_code: u8 = 0 }
 
 fn run(command: Command) -> Output {
   match command {
+    :cast(file, options) => Output {
+      text: reports.cast(read_play(file), options.gap, options.changes),
+    }
     :check(file) => {
       doubts = reports.doubts(read_play(file))
       Output { text: reports.check(doubts), exit_code: if doubts.is_empty() { 0 } else { 1 } }

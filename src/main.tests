@@ -14,6 +14,29 @@ fn refuses(message: Str) -> CommandResult {
   CommandResult { exit_code: 2, stderr: "doubling: {message}\n" }
 }
 
+test "cast shares out the roles, and lists the tightest changes" with scenarios {
+  expected = """
+    5 actors can play 8 roles, with a changing gap of 25 words.
+
+    Actor  Roles
+        1  QUEEN, DUKE
+        2  MARA
+        3  FIRST GUARD, COOK
+        4  SECOND GUARD, BOY
+        5  FERRYMAN
+
+    Tightest costume changes (2 of 3):
+    Words  Actor  Off as        At line  On as  At line
+       53      4  SECOND GUARD       12  BOY         22
+       97      1  QUEEN              12  DUKE        33
+
+    The script has 2 warnings. See `doubling check`.
+    """
+  with_tool(() => {
+    expect run_command("cast ferry --gap 25 --changes 2") == prints(expected)
+  })
+}
+
 test "check lists the warnings, and exits with 1 if there are any" with scenarios {
   expected = """
     line 25: MARA, FERRYMAN, BOY: unclear exit, counted as still present
@@ -104,7 +127,7 @@ test "damaged input doesn't crash or hang the program" (position: u16, new_char:
   input: Text = if new_char is some(c) { "{ferry[..at]}{c}{ferry[at + 1..]}" } else { ferry[..at] }
   _ = tasks.isolated(limits: tasks.Limits { cpu: :total(1s), memory: 1 << 28 }, () => {
     damaged = Play(input) catch _ { return 0 }
-    reports.lines(damaged).size + reports.doubts(damaged).size
+    reports.lines(damaged).size + reports.cast(damaged, 25, 10).size
   })
 }
 

@@ -2,6 +2,7 @@
 // `replace_control_chars`, so that it can't send commands to a terminal.
 import printf
 import unicode
+import ./casting { Actor, Change }
 import ./play { Play }
 import ./script { Role }
 import ./stage { Presence }
@@ -131,4 +132,52 @@ pub fn pairs(play: Play, gap: Size, shows_all: Bool) -> Text {
   }
 
   if rows.size == 1 { "No two roles can be doubled.\n" } else { unicode.format_table(rows, []) }
+}
+
+fn company_table(play: Play, actors: [Actor]) -> Text {
+  var rows: List<List<Text>> = [["Actor", "Roles"]]
+  for at, actor in actors { rows.push(["{at + 1}", list_roles(play, actor)]) }
+  unicode.format_table(rows, [:right])
+}
+
+fn changes_table(play: Play, actors: [Actor], changes: [Change]) -> Text {
+  var rows: List<List<Text>> = [["Words", "Actor", "Off as", "At line", "On as", "At line"]]
+  for change in changes {
+    actor = actors.find_where(roles => roles.has(change.from)) else panic("every role has an actor")
+    rows.push([
+      "{change.words()}",
+      "{actor + 1}",
+      play.roles[change.from],
+      "{last_line(play, change.off)}",
+      play.roles[change.to],
+      "{first_line(play, change.on)}",
+    ])
+  }
+
+  unicode.format_table(rows, [:right, :right, :left, :right, :left, :right])
+}
+
+pub fn cast(play: Play, gap: Size, max_changes: Size) -> Text {
+  proposal = casting.propose(play.beats, play.roles.size, gap)
+  actors = proposal.actors.map(actor => actor.sorted()).sorted()
+  var report = "{actors.size.with_noun("actor", "actors")} can play {play.roles.size.with_noun("role", "roles")}"
+  report.add(", with a changing gap of {gap.with_noun("word", "words")}.\n")
+  if not proposal.is_smallest { report.add("The search was cut short, so fewer might do.\n") }
+  report.add("\n{company_table(play, actors)}")
+
+  changes = casting.changes(play.beats, actors)
+  shown = changes.first_items(max_changes)
+  if not shown.is_empty() {
+    report.add("\nTightest costume changes ({shown.size} of {changes.size}):\n")
+    report.add(changes_table(play, actors, shown))
+  }
+
+  doubt_count = doubts(play).size
+  if doubt_count > 0 {
+    report.add(
+      "\nThe script has {doubt_count.with_noun("warning", "warnings")}. See `doubling check`.\n"
+    )
+  }
+
+  report
 }
