@@ -122,9 +122,11 @@ fn has_company(clause: Clause) -> Bool {
 
 fn add_entrance(edit events: List<Event>, edit names: Names, clause: Clause) {
   var parties = subject_of(names, clause).parties
-  following = people.read_list(names, people.after_separators(clause.after)).parties
-  is_unnamed = parties.is_empty() and (has_company(clause) or following.is_empty())
-  if parties.is_empty() or has_company(clause) { parties.extend(following) }
+  following = people.read_list(names, people.after_separators(clause.after))
+  is_unnamed = parties.is_empty() and (has_company(clause) or following.parties.is_empty())
+  if parties.is_empty() or has_company(clause) {
+    parties.extend(following.parties + people.later_strangers(names, following.rest))
+  }
 
   var certain = known_roles(parties), possible = List<Role>()
   for party in parties {

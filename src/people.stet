@@ -148,6 +148,18 @@ pub fn read_list(names: Names, tokens: [Token]) -> Listing {
   listing
 }
 
+// Finds the new names that come after a list has broken off, as in ", reading, and Bob".
+pub fn later_strangers(names: Names, tokens: [Token]) -> List<Party> {
+  var strangers = List<Party>()
+  for at, token in tokens {
+    if is_separator(token) and read_party(names, tokens[at + 1..], false) is some((party, _)) {
+      if party is :stranger(_) { strangers.push(party) }
+    }
+  }
+
+  strangers
+}
+
 // `seen` may be on stage. `spoken_of` are only named as in "a letter from Ann" or "Ann's hat".
 pub data Named { seen: List<Role> = [], spoken_of: List<Role> = [] }
 

@@ -133,9 +133,22 @@ fn Reader.add(edit self, piece: Piece) {
   }
 }
 
+// The directions are read once just for their silent roles. Otherwise one that's first recognized
+// late in the play would be missed in the earlier directions that name it.
+fn find_names(pieces: [Piece]) -> Names {
+  var found = Names(pieces)
+  for piece in pieces {
+    if piece.content is :direction(text) and not names.is_definition(text) {
+      _ = directions.interpret(edit found, text)
+    }
+  }
+
+  found
+}
+
 pub fn Play.new(text: Str) -> Play {
   pieces = layout.cut(text.trim_prefix("\u{feff}"))
-  var reader = Reader { names: Names(pieces) }
+  var reader = Reader { names: find_names(pieces) }
   for piece in pieces { reader.add(piece) }
   reader.finish_pending()
   Play {

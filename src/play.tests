@@ -79,3 +79,9 @@ test "doubtful text is remarked on" {
     (10, :unnamed_entrance),
   ]
 }
+
+test "silent roles are found wherever they enter" {
+  expect Play("[Enter Ann, reading, and Bob]").roles == ["ANN", "BOB"]
+  expect events_in("[Enter Ann dragging Bob]\n[Enter Bob]")
+    == [:entrance([0]), :possible_entrance([1]), :entrance([1])]
+}
