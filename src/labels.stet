@@ -73,6 +73,8 @@ pub fn parse(line: Str) -> Label? {
     else => return none
   }
 
+  // "O." and "I." are likelier to be dialogue.
+  if style != :colon and name.trim() is "I" | "O" { return none }
   notes = line[name.size..line.size - rest.size]
   Label {
     style,

@@ -13,8 +13,9 @@ test "notes may come before a label's mark" {
     == Label { style: :colon, name: "GHOST", notes: "(O.S.) [sadly]", speech: " Swear." }
 }
 
-expect parse(each("", ": a", "I told Bob: no", "Bob.", "Bob", "BOB!", "BOB,", "10:30", "BOB (a: b"))
-  is none
+expect parse(
+  each("", ": a", "I told Bob: no", "Bob.", "Bob", "BOB!", "I. Who?", "BOB,", "10:30", "BOB (a: b")
+) is none
 
 test "the commonest style is the script's" {
   expect usual_style(["ANN: Who?", "BOB."]) == :colon

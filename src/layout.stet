@@ -110,6 +110,8 @@ fn Cutter.add_line(edit self, line: Str, starts_paragraph: Bool) {
     @add(:label_lookalike(label.name))
   } else if ["Enter ", "Re-enter ", "Exit", "Exeunt"].any(verb => rest.starts_with(verb)) {
     @add(:direction_lookalike)
+  } else if rest.has(':') and rest.words().first() is some(first) and is_all_capitals(first) {
+    @add(:label_lookalike(first))
   }
 
   @add_speech(rest)
@@ -118,7 +120,8 @@ fn Cutter.add_line(edit self, line: Str, starts_paragraph: Bool) {
 fn is_comment(line: Str) -> Bool { line == "#" or line.starts_with("# ") }
 
 pub fn cut(text: Str) -> List<Piece> {
-  lines = text.lines().map(line => unicode.trim(line))
+  with_line_feeds = text.replace("\r\n", "\n").replace("\r", "\n")
+  lines = with_line_feeds.lines().map(line => unicode.trim(line))
   var cutter = Cutter { style: labels.usual_style(lines.filter(line => not is_comment(line))) }
   for at, line in lines {
     cutter.line = at + 1

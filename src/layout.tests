@@ -30,6 +30,7 @@ test "a heading may be in brackets, or have a direction after it" {
 test "dialogue that looks like a label or a direction is still dialogue" {
   expect contents("ANN: Who?\nBOB.\nEnter Bob, I said.")[2..]
     == [:label_lookalike("BOB"), :dialogue(1), :direction_lookalike, :dialogue(4)]
+  expect contents("BOB, aside: No")[0] == :label_lookalike("BOB,")
   expect contents("(Bob exits)") == [:note("Bob exits")]
 }
 
@@ -42,3 +43,5 @@ test "brackets have to match" {
   expect cut("[Exit\nBOB: Hi\n[Exit]") fails BadScript { line: 1, .. }
   expect cut("\nExit]") fails BadScript { line: 2, reason: "this ] has no [ before it" }
 }
+
+expect cut("ANN: Hi\rBOB: Hi") == cut("ANN: Hi\nBOB: Hi")
