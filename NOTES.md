@@ -19,3 +19,22 @@
 4. A name that's only mentioned in dialogue moves nobody.
 5. After an unclear exit, the character counts as still present.
 6. Everyone who speaks on stage without entering is reported, and counts as present.
+
+## Other rules
+- Someone who speaks, acts or exits without entering is presumed present since the latest heading,
+  exit that would have taken them off, or line of theirs from offstage.
+- A direction that names a role counts it as present, unless the name is possessive or follows "of",
+  "from", "for", "about" or "to". A role's body or ghost counts as the role. Dying isn't an exit.
+- An entrance that names nobody, such as `[She returns]`, brings back all who left in that scene.
+- A bare "Exit" or "Exeunt" is unclear if its direction has already been about someone.
+- An unknown name that contains a known one, such as "Young Siward", is a silent role, and its
+  entrance counts the known one as present too.
+- A silent crowd, such as "Attendants", is one role.
+- Words in parentheses within a line aren't counted as spoken, and move nobody but the speaker, as
+  in `(entering)`. Words from offstage are counted. A hyphenated word is one.
+- An offstage mark lasts to the end of its speech.
+- Exactly the gap is enough. With `--gap 0`, roles only have to avoid meeting.
+- Among the smallest companies, `cast` looks for the one whose tightest change is longest. If it
+  gives up the search for a smaller company, it says so.
+- A script is refused if its brackets don't match, it has no roles, or a definition is empty,
+  repeated or used by an earlier one.
