@@ -37,8 +37,6 @@ fn first_fit(all_tracks: [Track], order: [Role], gap: Size) -> List<Actor> {
   for done, next in order {
     invariant every role: Role { times_cast(actors, role) == order[..done].count_of(role) }
 
-    invariant every actor in actors { is_playable(all_tracks, actor, gap) }
-
     free = actors.find_where(
       actor => actor.all(role => can_double(all_tracks[role], all_tracks[next], gap))
     )

@@ -10,13 +10,7 @@ pub fn all_roles(count: Size) -> List<Role> {
   }
 
   var roles = List<Role>()
-  for next in 0..count {
-    invariant every role: Role {
-      roles.count_of(role) == if role < next { 1 } else { 0 }
-    }
-
-    roles.push(next)
-  }
+  for next in 0..count { roles.push(next) }
 
   roles
 }

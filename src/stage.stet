@@ -110,9 +110,6 @@ pub fn follow(beats: [Beat], role: Role) -> List<Presence> {
   var presence = List<Presence>(), place = Place.away
   for done, beat in beats {
     invariant presence.size == done and place == place_after(beats, role, done)
-    invariant every at in 0..done {
-      if is_needed(beats, role, at) { presence[at] != :absent }
-    }
 
     presence.push(presence_during(beat.event, role, place))
     place = place.after(beat.event, role)

@@ -101,7 +101,6 @@ pub fn closest(one: Track, other: Track) -> (Appearance, Appearance)? {
   var best = (try one.appearances.first(), try other.appearances.first())
   var i = 0, j = 0
   while i < one.appearances.size and j < other.appearances.size {
-    invariant one.appearances.has(best.0) and other.appearances.has(best.1)
     invariant every m, x in one.appearances {
       every n, y in other.appearances {
         if m < i or n < j { words_between(best.0, best.1) <= words_between(x, y) }

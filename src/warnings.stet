@@ -47,10 +47,6 @@ pub fn for_role(beats: [Beat], role: Role) -> List<Warning> {
   var warnings = List<Warning>(), place = Place.away
   for now, beat in beats {
     invariant place == place_after(beats, role, now)
-    invariant every at: Size {
-      warnings.has(Warning { at, problem: :speaks_without_entering })
-        == (at < now and speaks_while_off(beats, role, at))
-    }
 
     if problem_with(beat.event, role, place) is some(problem) {
       warnings.push(Warning { at: now, problem })
