@@ -37,6 +37,11 @@ pub fn Place.after(self, event: Event, role: Role) -> Place {
   }
 
   claim if @is_present() { result.is_present() == not takes_off(event, role) }
+  claim if event is :business(roles) and roles.has(role) { result == :on }
+
+  // Nobody is taken off by someone else's exit, or by one that makes an exception of them.
+  claim if event is :exit(roles) and not roles.has(role) { result == self }
+  claim if event is :exit_all_but(roles) and roles.has(role) { result == self }
 
   match event {
     :speech(roles) | :business(roles) | :entrance(roles) => if roles.has(role) { :on } else { self }
