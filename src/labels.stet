@@ -16,7 +16,7 @@ fn is_connector(token: Token) -> Bool {
   token.key is "and" | "," | "of" | "the" | "de" | "van" | "von"
 }
 
-fn is_name(name: Str) -> Bool {
+pub fn is_name(name: Str) -> Bool {
   tokens = words.split(name)
   tokens.any(token => token.is_capitalized())
     and tokens.all(token => token.is_capitalized() or token.is_numeric() or is_connector(token))

@@ -1,5 +1,6 @@
 // The roles in a script, and every name that stands for one or more of them.
 import unicode
+import ./labels
 import ./layout { BadScript, Piece }
 import ./script { Role }
 import ./words { Token }
@@ -115,10 +116,15 @@ fn plural(noun: Str) -> Text {
 // A direction such as [LOVERS = Hermia, Lysander].
 data Definition { line: Size, name: Text, members: List<List<Token>> }
 
-pub fn is_definition(direction: Str) -> Bool { direction.has('=') }
+// An ordinary direction may have an equals sign too, as in [Enter Ann, who writes x = 2].
+pub fn is_definition(direction: Str) -> Bool {
+  (name, some(_)) = direction.cut('=') else return false
+  words.count(name) <= 1 or labels.is_name(name)
+}
 
 fn definition_in(piece: Piece) -> Definition? {
   :direction(text) = piece.content else return none
+  if not is_definition(text) { return none }
   (name, members) = text.cut('=')
   Definition {
     line: piece.line,

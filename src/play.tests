@@ -85,3 +85,8 @@ test "silent roles are found wherever they enter" {
   expect events_in("[Enter Ann dragging Bob]\n[Enter Bob]")
     == [:entrance([0]), :possible_entrance([1]), :entrance([1])]
 }
+
+test "only a name before an equals sign makes a definition" {
+  expect Play("ANN: Hi\n[Ann = Enter]").roles == ["ENTER"]
+  expect events_in("[Enter Ann, who writes x = 2]") == [:entrance([0])]
+}

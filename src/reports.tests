@@ -126,5 +126,8 @@ test "no jumble of words in a direction crashes the program" (picks: List<u8>) {
     return
   }
 
-  expect cast(parsed, 0, 10).contains("ANN")
+  // A definition may have made ANN a second name for some other role.
+  expect parsed.roles.has("ANN") or direction.has('=')
+  company = cast(parsed, 0, 10)
+  expect parsed.roles.all(role => company.contains(role))
 }
