@@ -138,3 +138,55 @@ test "a reader that goes away ends the tool with 141" with scenarios {
     expect process.wait_for_exit(1m) == 141
   })
 }
+
+// Ann and Bob are on stage for the direction, and Cy enters after it.
+fn errand(direction: Str) -> Text {
+  """
+    [Enter ANN and BOB]
+    BOB: I will fetch the tea.
+    [{direction}]
+    ANN: Put it down there and wait.
+    [Enter CY]
+    CY: Good morning to you both.
+    [Exeunt]
+    """
+}
+
+test "someone who goes out and comes back is present, with a warning" with scenarios {
+  input = errand(
+    each(
+      "Bob goes out and returns.",
+      "Bob goes out and returns carrying a tray.",
+      "Exit Bob. He comes back a moment later.",
+      "Bob exits and returns immediately.",
+      "Bob exits, returning at once with a tray.",
+      "Bob goes out and comes in carrying a lamp.",
+    )
+  )
+  present = """
+    Line  Speaker  On stage
+       2  BOB      BOB, ANN
+       4  ANN      BOB?, ANN
+       6  CY       BOB?, ANN, CY
+    """
+  with_tool(() => {
+    expect run_command("pairs - --gap 0", input: input) == prints("No two roles can be doubled.")
+    expect run_command("lines -", input: input) == prints(present)
+    expect run_command("check -", input: input).stdout
+      == "line 3: can't tell who enters\nline 3: BOB: unclear entrance, counted as present\n"
+  })
+}
+
+test "an exit stays clear if it's someone else who returns" with scenarios {
+  input = errand("Exit Bob by the back door. Ann returns to her book.")
+  present = """
+    Line  Speaker  On stage
+       2  BOB      BOB, ANN
+       4  ANN      ANN
+       6  CY       ANN, CY
+    """
+  with_tool(() => {
+    expect run_command("lines -", input: input) == prints(present)
+    expect run_command("check -", input: input) == prints("No warnings.")
+  })
+}
