@@ -167,3 +167,19 @@ test "people who pass each other share the stage" {
   expect events_of("Exit Ann. Enter Bob") == [:business([ann]), :exit([ann]), :entrance([bob])]
   expect left_after("Bob exits and re-enters") == "AbCLM"
 }
+
+test "nobody is lost who goes out and comes back, whatever else the direction says" {
+  going = each(
+    "Bob goes out and",
+    "Bob exits, then",
+    "Exit Bob. He",
+    "Exit Bob. Moments later",
+    "Bob goes out while Ann reads, and",
+    "Bob exits before Ann, and soon",
+    "Exit Bob. Ann waits until he",
+    "Bob goes out and Bob",
+  )
+  verb = each("returns", "reappears", "re-enters", "comes back", "comes running in", "comes on")
+  tail = each("", " the book", " to Ann", ", Cy behind him", ", and Ann smiles", " wet as Cy exits")
+  expect left_after("{going} {verb}{tail}").lower_ascii().has('b')
+}

@@ -7,14 +7,41 @@ type Gap = Int where 0 <= it <= 9
 type Step =
   | enter(Person, Person)
   | leave(Person)
+  | errand(Person)  // They come on, go out and come back.
   | all_but(Person)
   | exeunt
+  | exeunt_and_return
   | unclear_exit(Person)
   | speak(speaker: Person, about: Person)
   | call(speaker: Person, about: Person)
   | scene
 
 fn Person.label(self) -> Text { @name.upper_ascii() }
+
+// A return, such as "comes back at once". `ending` is "s", "" or "ing".
+fn coming_back(ending: Str) -> Text {
+  come = if ending == "ing" { "coming" } else { "come{ending}" }
+  verbs: List<Text> = [
+    "return{ending}",
+    "reappear{ending}",
+    "re-enter{ending}",
+    "{come} back",
+    "{come} straight back",
+    "{come} in",
+    "{come} on",
+  ]
+  tails: List<Text> = [
+    "",
+    " at once",
+    " a moment later",
+    " carrying a tray",
+    " the way it was planned",
+    " to the table",
+    " soaked, and sits",
+    ", smiling",
+  ]
+  sim.one_of(verbs) + sim.one_of(tails)
+}
 
 // Each step takes one line, and each speech has three words.
 fn Step.written(self) -> Text {
@@ -24,6 +51,15 @@ fn Step.written(self) -> Text {
       "[{a.label()} enters with {b.label()}]",
     ]
     :leave(a) => ["[Exit {a.label()}]", "[{a.label()} bows and goes out.]"]
+    :errand(a) => [
+      "[Enter {a.label()}] [{a.label()} goes out and {coming_back("s")}]",
+      "[Enter {a.label()}] [{a.label()} exits, {coming_back("ing")}]",
+      "[Enter {a.label()}] [Exit {a.label()}. She {coming_back("s")}.]",
+    ]
+    :exeunt_and_return => [
+      "[Exeunt. They {coming_back("")}.]",
+      "[All exit; both {coming_back("")}]",
+    ]
     :all_but(a) => ["[Exeunt all but {a.label()}]", "[All except {a.label()} leave]"]
     :exeunt => ["[Exeunt]", "[All exit]"]
     :unclear_exit(a) => ["[Someone exits]", "[Exit {a.label()}'s shadow]", "[Exeunt all but a few]"]
@@ -42,7 +78,7 @@ fn Step.written(self) -> Text {
 data Snapshot { present: Set<Person>, heard: Person?, known_off: List<Person>, words: Int }
 
 fn perform(steps: [Step]) -> List<Snapshot> {
-  var moments = List<Snapshot>(), on = Set<Person>()
+  var moments = List<Snapshot>(), on = Set<Person>(), seen_in_scene = Set<Person>()
   for step in steps {
     if step is :speak(a, _) | :leave(a) | :all_but(a) and not on.has(a) {
       on.add(a)
@@ -53,11 +89,21 @@ fn perform(steps: [Step]) -> List<Snapshot> {
     }
 
     if step is :enter(a, b) { on.extend([a, b]) }
-    if step is :scene { on = Set() }
+    if step is :errand(a) { on.add(a) }
+    seen_in_scene.add_all(on)
+
+    // A return with no name could be that of anyone who has left the scene.
+    if step is :errand(_) | :exeunt_and_return { on.add_all(seen_in_scene) }
+    if step is :scene {
+      on = Set()
+      seen_in_scene = Set()
+    }
+
     known_off = Person.all.filter(person => match step {
       :leave(a) => person == a
       :all_but(a) => person != a
       :call(a, _) => person == a and not on.has(a)
+      :exeunt_and_return => not on.has(person)
       else => step is :exeunt | :scene
     })
 
