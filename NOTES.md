@@ -4,7 +4,8 @@
 None.
 
 ## Rules that must always hold
-1. No actor is given two roles that are on stage together.
+1. No actor is given two roles that are on stage together, even if one of them has just come back
+   or come on without a word.
 2. No actor has less than the required gap to change from one role to another.
 3. Every role is given to exactly one actor.
 4. A name that's only mentioned in dialogue moves nobody.
@@ -21,6 +22,9 @@ None.
 - A direction that names a role counts it as present, unless the name is possessive or follows "of",
   "from", "for", "about" or "to". A role's body or ghost counts as the role. Dying isn't an exit.
 - An entrance that names nobody, such as `[She returns]`, brings back all who left in that scene.
+- After an exit, a word for returning in the same direction is such an entrance, whatever follows
+  it, unless it's plainly about named roles. It isn't plain where it could be about either of two,
+  as in `[Bob exits as Ann sits and returns]`, and "Ann returns with him" isn't only about Ann.
 - A bare "Exit" or "Exeunt" is unclear if its direction has already been about someone.
 - An unknown name that contains a known one, such as "Young Siward", is a silent role, and its
   entrance counts the known one as present too.

@@ -56,6 +56,19 @@ Directions are in English, and doubt is settled in favor of being present. After
 `[Exit a Guard]` everyone still counts as there, and `[Enter a Guard]` brings on every guard it could
 mean. That can cost a doubling, so run `check` and reword what it points to.
 
+### Returning
+
+The words for returning are *return*, *reappear* and *re-enter*, and *come* with *back*, *in*,
+*into*, *inside*, *on*, *onto* or *onstage*. Any tense will do, and so will "comes straight back".
+
+If a direction takes someone off and goes on to use one, they count as present, whatever words
+follow. So does anyone else who has left that scene. `lines` marks them `?`, and `check` warns. The
+exit stays clear if the verb is plainly about another role, as in
+`[Exit Bob. Ann returns to her book]`.
+
+With any other wording, such as `[Exit Bob. He is soon with us again]`, the exit stands and there's
+no warning. To be sure, write `[Re-enter Bob]`.
+
 ## What's proved, and what's tested
 
 Once a script has been read into entrances, exits and speeches, these are proved for every script:

@@ -2,7 +2,8 @@
 import ./people
 import ./words { Token }
 
-pub type Movement = comes | goes | stays
+// `may_come` is for a verb that could mean something else, as in "returns a book".
+pub type Movement = comes | goes | stays | may_come
 
 // With no such verb, the whole clause is in `before`.
 pub data Clause {
@@ -11,6 +12,8 @@ pub data Clause {
   after: [Token] = [],
   movement: Movement? = none,
   is_simultaneous: Bool = false,  // It happens "as" or "while" the previous clause does.
+  earlier: [Token] = [],          // all of the sentence that comes before the verb
+  follows_exit: Bool = false,     // There's a verb of going in `earlier`.
 }
 
 // A word that always starts a new clause.
@@ -74,6 +77,40 @@ fn verb_at(sentence: [Token], start: Size) -> Verb? {
   if has_no_object(sentence[verb.end..]) { verb } else { none }
 }
 
+const return_verbs = words.set("""
+  return returns returned returning reappear reappears reappeared reappearing
+  re-appear re-appears re-appeared re-appearing
+  re-enter re-enters re-entered re-entering reenter reenters reentered reentering
+  """)
+
+fn is_come(word: Str) -> Bool { word is "come" | "comes" | "came" | "coming" }
+
+// Whether it speaks of returning, reappearing, or coming back, in or on.
+pub fn Clause.is_return(self) -> Bool {
+  @movement is some(:comes | :may_come)
+    and (return_verbs.has(@verb[0].key) or is_come(@verb[0].key))
+}
+
+// A word that can stand inside a verb, as in "comes straight back" or "comes running in".
+fn is_adverb(token: Token) -> Bool {
+  people.is_manner(token)
+    or token.key is "straight" | ","
+    or token.key.ends_with("ly")
+    or token.key.ends_with("ing")
+}
+
+// Like `verb_at`, but also finds a verb that may bring someone on, whatever follows it.
+fn possible_verb_at(sentence: [Token], start: Size) -> Verb? {
+  if verb_at(sentence, start) is some(verb) { return verb }
+  word = sentence[start].key
+  if return_verbs.has(word) { return Verb { movement: :may_come, end: start + 1 } }
+  if not is_come(word) { return none }
+  last = start + 1 + try sentence[start + 1..].find_where(token => not is_adverb(token))
+  is_inward = particle(sentence[last].key) == :comes
+    or sentence[last].key is "on" | "onto" | "on-stage" | "into" | "inside"
+  if is_inward { Verb { movement: :may_come, end: last + 1 } } else { none }
+}
+
 // Finds the word that ends one clause, among those between two verbs. In "Exit Ann, Bob and Cy
 // enter", Bob could belong to either, so he goes with the verb that keeps him on stage.
 fn boundary(between: [Token], next: Movement) -> Size? {
@@ -85,10 +122,11 @@ fn boundary(between: [Token], next: Movement) -> Size? {
   }
 }
 
-fn split_sentence(sentence: [Token]) -> List<Clause> {
+fn split_sentence(sentence: [Token], find_verb: fn([Token], Size) -> Verb?) -> List<Clause> {
   var clauses = List<Clause>(), clause = Clause { before: sentence }
   for at in 0..sentence.size {
-    verb = verb_at(sentence, at) else continue
+    if at < clause.earlier.size + clause.verb.size { continue }
+    verb = find_verb(sentence, at) else continue
     var before = sentence[..at], is_simultaneous = false
     if clause.movement is not none {
       between = sentence[sentence.size - clause.after.size..at]
@@ -104,6 +142,8 @@ fn split_sentence(sentence: [Token]) -> List<Clause> {
       after: sentence[verb.end..],
       movement: verb.movement,
       is_simultaneous,
+      earlier: sentence[..at],
+      follows_exit: clause.follows_exit or clause.movement == :goes,
     }
   }
 
@@ -111,10 +151,16 @@ fn split_sentence(sentence: [Token]) -> List<Clause> {
   clauses
 }
 
+// A doubtful verb mustn't change how the rest is read, as it would in "Ann returns a book and
+// exits". So it gets a clause of its own, whose words are in the other clauses too.
 pub fn split(direction: [Token]) -> List<Clause> {
   var clauses = List<Clause>()
   for sentence in direction.split_where(token => token.key == ".") {
-    if not sentence.is_empty() { clauses.append(split_sentence(sentence)) }
+    if sentence.is_empty() { continue }
+    doubtful = split_sentence(sentence, possible_verb_at).filter(each => each.movement == :may_come)
+    clauses.append(
+      (split_sentence(sentence, verb_at) + doubtful).sorted_by(each => each.earlier.size)
+    )
   }
 
   clauses

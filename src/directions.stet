@@ -1,6 +1,6 @@
 // Turns a bracketed direction into events. Anyone who may have come on is counted, while an exit
 // only takes people off if it has one of a few plain forms.
-part exits
+part exits, returns
 
 import ./clauses { Clause }
 import ./names { Names }
@@ -176,7 +176,10 @@ pub fn interpret(edit names: Names, direction: Str, speaker: Role? = none) -> Li
       some(:comes) => add_entrance(edit events, edit names, clause)
       some(:goes) => add_exit(edit events, names, clause, implied)
       some(:stays) | none => add_business(edit events, names, clause.before + clause.after)
+      some(:may_come) => {}
     }
+
+    if clause.is_return() and events.any(is_departure) { add_return(edit events, names, clause) }
 
     // Once the direction has been about somebody, an exit with no names may be theirs.
     if events.size > earlier and clause.movement != :stays {

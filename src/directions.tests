@@ -183,3 +183,36 @@ test "nobody is lost who goes out and comes back, whatever else the direction sa
   tail = each("", " the book", " to Ann", ", Cy behind him", ", and Ann smiles", " wet as Cy exits")
   expect left_after("{going} {verb}{tail}").lower_ascii().has('b')
 }
+
+test "a return may be that of anyone who left" {
+  check_exits("""
+    abclm Exeunt. They return at once.
+    abclm Exeunt. Back in a moment, they reappear soaked.
+    aBclm Exeunt. Bob comes back at once with the others.
+    AbcLM Exeunt Bob and Cy and return at once
+    AbcLM Exeunt Bob and Cy returning at once
+    AbCLM Exit Bob. Ann returns with him.
+    AbCLM Exit Bob. He and Ann come back at once.
+    AbCLM Exit Bob. Ann watches the man turn and come back at once.
+    abCLM Bob exits as Ann sits and returns at once
+    aBCLM Exit, returning at once
+    """)
+}
+
+test "a return that's plainly someone else's leaves an exit clear" {
+  check_exits("""
+    ACLM  Exit Bob by the back door
+    ACLM  Exit Bob. Ann returns to her book.
+    ACLM  Exit Bob. After a long pause Ann wearily returns to her book.
+    ACLM  Exit Bob. Ann sighs and comes back to the table.
+    ACLM  Exit Bob. Ann sits, returning to her book.
+    ACLM  Exit Bob. Then Ann and Cy return to their game.
+    ACLM  Exit Bob. Ann comes back with her book.
+    ACLM  Exit Bob. Re-enter Ann.
+    ACLM  Exit Bob. Enter Ann, returning from the garden.
+    ACLM  Exit Bob as Ann comes in
+    ACLM  Bob returns the book and exits
+    aCLM  Exit Bob, Ann returning to her book
+    ABLM  Exeunt Bob and Cy. Bob returns at once.
+    """)
+}

@@ -1,0 +1,102 @@
+// Returns. An exit is undone by a later word for returning, unless that's plainly someone else's.
+part of directions
+
+fn is_departure(event: Event) -> Bool { event is :exit(_) | :exit_all_but(_) | :unclear_exit(_) }
+
+fn is_pronoun(token: Token) -> Bool { token.key is "he" | "she" | "they" | "him" | "them" }
+
+const time_words = words.set("""
+  at once last after pause moment moments minute minutes seconds soon immediately
+  """)
+
+// Leaves out words such as "a moment later" and "wearily".
+fn without_adverbs(tokens: [Token]) -> List<Token> {
+  var kept = List<Token>()
+  for token in tokens {
+    if time_words.has(token.key) {
+      while kept.last()?.key is some("a" | "few" | "short" | "long") { _ = kept.pop() }
+    } else if not people.is_manner(token)
+        and (token.is_capitalized() or not token.key.ends_with("ly")) {
+      kept.push(token)
+    }
+  }
+
+  kept
+}
+
+// The words after the last comma, "and" or the like.
+fn last_phrase(tokens: [Token]) -> [Token] {
+  tokens[tokens.find_last_where(clauses.is_joiner).map(at => at + 1) else 0..]
+}
+
+// Who the sentence has been about, as in "Ann sits, returning to her book".
+fn continuing_subject(names: Names, clause: Clause) -> List<Party> {
+  tokens = without_adverbs(clause.earlier).filter(token => token.key is not "enter" | "who")
+  lead = people.read_list(names, people.after_separators(tokens))
+  if may_have_subject(names, lead.rest) or lead.rest.any(is_pronoun) { return [] }
+  verb = clause.verb[0].key
+  agrees = verb.ends_with("s") or verb.ends_with("ing") or lead.parties.size > 1
+  if agrees { lead.parties } else { [] }
+}
+
+// Who a verb of coming is plainly about. It's nobody if it could be about someone who has just
+// left, as in "Bob exits while Ann reads, and returns" or "Exeunt Bob and Cy returning at once".
+fn plain_subject(names: Names, clause: Clause) -> List<Party> {
+  verb = clause.verb[0].key
+  before = without_adverbs(clause.before)
+  if words.phrase_key(last_phrase(before)) is "" | "who" {
+    if verb is "re-enter" | "reenter" and clause.after.first()?.text != "," {
+      after = without_adverbs(clause.after)
+      return people.read_list(names, after_manner(after)).parties
+    }
+
+    return if clause.follows_exit { [] } else { continuing_subject(names, clause) }
+  }
+
+  if clause.follows_exit and verb.ends_with("ing") {
+    comma = clause.earlier.find_last_where(clauses.is_joiner) else return []
+    if clause.earlier[comma].key is "and" | "before" { return [] }
+    return only_people(names, clause.earlier[comma + 1..]) else []
+  }
+
+  start = before.find_where(token => not clauses.is_joiner(token)) else 0
+  subject_of(names, Clause { ..clause, before: before[start..] }).parties
+}
+
+// As in "Ann returns with him" or "followed by the others".
+fn has_unnamed_company(after: [Token]) -> Bool {
+  tokens = after.filter(token => token.key != "the")
+  for at, token in tokens {
+    if token.key is not "with" | "by" { continue }
+    [who, ..] = tokens[at + 1..] else continue
+    if who.key is "him" | "them" | "others" | "rest" | "everyone" | "everybody" { return true }
+    if who.key == "her" and tokens.get(at + 2)?.key is none | some("," | "and" | "in") {
+      return true
+    }
+  }
+
+  false
+}
+
+fn has_left(events: [Event], role: Role) -> Bool {
+  events.any(event => match event {
+    :exit(roles) => roles.has(role)
+    :exit_all_but(roles) => not roles.has(role)
+    else => false
+  })
+}
+
+// Adds a clause that speaks of returning, when the direction has already taken someone off.
+fn add_return(edit events: List<Event>, names: Names, clause: Clause) {
+  subject = plain_subject(names, clause)
+  roles =
+    subject.flat_map(party => if party is :known(roles) | :some_of(roles) { roles } else { [] })
+  if clause.movement == :may_come {
+    add(edit events, :possible_entrance(roles.filter(role => has_left(events, role))))
+  }
+
+  is_plain = not subject.is_empty()
+    and not subject.any(party => party is :stranger(_))
+    and not has_unnamed_company(clause.after)
+  if not is_plain and events.last() != :unnamed_entrance { events.push(:unnamed_entrance) }
+}
