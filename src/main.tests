@@ -190,3 +190,36 @@ test "an exit stays clear if it's someone else who returns" with scenarios {
     expect run_command("check -", input: input) == prints("No warnings.")
   })
 }
+
+test "props aren't cast" with scenarios {
+  input = """
+    [Enter ANN]
+    ANN: Where is my tea?
+    [Bob enters with a tray.]
+    BOB: Here, madam.
+    [Cy comes in with a letter and a candle.]
+    CY: And your post.
+    [Exeunt]
+    """
+  company = """
+    3 actors can play 3 roles, with a changing gap of 300 words.
+
+    Actor  Roles
+        1  ANN
+        2  BOB
+        3  CY
+    """
+  with_servant = input
+    .replace("with a tray", "with a Servant and a tray")
+    .replace("comes in with a letter and a candle", "enters with two cups")
+  present = """
+    Line  Speaker  On stage
+       2  ANN      ANN
+       4  BOB      ANN, BOB, SERVANT
+       6  CY       ANN, BOB, CY, SERVANT
+    """
+  with_tool(() => {
+    expect run_command("cast -", input: input) == prints(company)
+    expect run_command("lines -", input: with_servant) == prints(present)
+  })
+}
