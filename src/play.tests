@@ -90,3 +90,62 @@ test "only a name before an equals sign makes a definition" {
   expect Play("ANN: Hi\n[Ann = Enter]").roles == ["ENTER"]
   expect events_in("[Enter Ann, who writes x = 2]") == [:entrance([0])]
 }
+
+// Each prop is a plain word in lower case, so only BOB and CY are people.
+test "what someone comes on with is never a role, and the people with them are" {
+  things = each(
+    "a tray",
+    "two cups",
+    "some wine, a tray and a candle",
+    "a silver tray and a candle",
+    "his hat, a stick, and another bag",
+  )
+  direction = each(
+    "Enter Bob with {things}",
+    "Enter, with {things}, Bob",
+    "Bob enters with {things}",
+    "Bob rushes in, with {things}",
+    "Bob enters slowly with {things}",
+    "Bob enters, followed by Cy with {things}",
+    "Bob enters with Cy and {things}",
+    "Bob enters with {things} and Cy",
+    "He returns with {things}",
+    "Bob with {things} enters",
+    "Bob, with {things}, enters",
+    "Bob enters with {things} and Cy enters",
+    "Bob enters with {things}, then Cy enters",
+    "Bob enters carrying {things} and Cy enters",
+    "Enter Bob with {things} brought in",
+    "Bob goes out and comes back with {things}",
+  )
+  play = Play("[{direction}]\nBOB: Hi\nCY: Hi")
+  expect play.roles == ["BOB", "CY"]
+
+  is_cy_on = play.beats.any(
+    beat => beat.event is :entrance(roles) | :possible_entrance(roles) and roles.has(1)
+  )
+  expect is_cy_on == direction.contains("Cy")
+}
+
+test "a known role or a capital is still found after with" {
+  entrance = each("Enter Bob", "Bob enters")
+  expect events_in("[{entrance} with a servant]\nBOB: Hi\nSERVANT: Hi")[0] == :entrance([0, 1])
+  expect Play("[{entrance} with a tray and a Servant]").roles == ["BOB", "SERVANT"]
+  expect events_in("[Bob enters with a tray and Cy]\nBOB: Hi\nCY: Hi")[0] == :entrance([0, 1])
+}
+
+test "a plain noun that isn't carried is still a person" {
+  direction = each(
+    "Bob enters, followed by a servant with a tray",
+    "Enter Bob. Enter a servant with a tray.",
+    "Bob enters with a tray and a servant enters",
+    "Bob enters with a tray as a servant enters",
+    "Enter Bob. Bob plays with a doll, and a servant enters.",
+  )
+  expect Play("[{direction}]").roles == ["BOB", "SERVANT"]
+}
+
+test "leaving with a prop is a clear exit" {
+  expect events_in("[Bob enters with a tray]\n[Bob exits with a tray]")
+    == [:entrance([0]), :business([0]), :exit([0])]
+}
