@@ -11,6 +11,7 @@ None.
 4. A name that's only mentioned in dialogue moves nobody.
 5. After an unclear exit, the character counts as still present, until a clear exit or a heading.
 6. Everyone who speaks on stage without entering is reported, and counts as present.
+7. A prop in lower case that someone enters with never costs an actor.
 
 ## Other rules
 - A heading clears the stage, even after an unclear exit. `check` lists everyone it takes off.
@@ -28,6 +29,9 @@ None.
 - A bare "Exit" or "Exeunt" is unclear if its direction has already been about someone.
 - An unknown name that contains a known one, such as "Young Siward", is a silent role, and its
   entrance counts the known one as present too.
+- "Carrying", "holding" and "bearing" lead to props as "with" does. A noun with a verb of its own
+  isn't one, as in `[Bob enters with a tray and a servant enters]`. Leaving with a prop is a clear
+  exit.
 - A silent crowd, such as "Attendants", is one role.
 - Words in parentheses within a line aren't counted as spoken, and move nobody but the speaker, as
   in `(entering)`. Words from offstage are counted. A hyphenated word is one.

@@ -69,6 +69,13 @@ exit stays clear if the verb is plainly about another role, as in
 With any other wording, such as `[Exit Bob. He is soon with us again]`, the exit stands and there's
 no warning. To be sure, write `[Re-enter Bob]`.
 
+### Props
+
+After *with*, and for the rest of that list, a word in lower case never makes a new role, and a word
+with a capital does. `[Bob enters with a Servant and a tray]` adds SERVANT and no TRAY. So write
+props in lower case, even "a bible", and silent people with a capital. A role that's already known
+is found there in either case.
+
 ## What's proved, and what's tested
 
 Once a script has been read into entrances, exits and speeches, these are proved for every script:

@@ -16,6 +16,11 @@ pub data Clause {
   follows_exit: Bool = false,     // There's a verb of going in `earlier`.
 }
 
+// As in "returning" or "brought in".
+pub fn Clause.is_participle(self) -> Bool {
+  ["ing", "ed", "ought"].any(ending => @verb[0].key.ends_with(ending))
+}
+
 // A word that always starts a new clause.
 pub fn is_conjunction(token: Token) -> Bool { token.key is "as" | "while" | "when" | "before" }
 

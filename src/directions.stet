@@ -120,9 +120,27 @@ fn has_company(clause: Clause) -> Bool {
   clause.after.first_where(token => token.is_word())?.key is some("with" | "followed")
 }
 
+// Leaves out what only seems to come on by itself, as the candle does in "Bob with a tray and a
+// candle enters". In "Bob enters with a tray and a servant enters", the servant has his own verb.
+fn subject_without_props(subject: [Party], clause: Clause) -> List<Party> {
+  earlier = clause.earlier
+  phrase = earlier[earlier.find_last_where(clauses.is_conjunction) else 0..]
+  [.., last] = subject else return []
+  at = phrase.find_where(people.leads_to_props) else return subject
+  has_earlier_verb = phrase[..at].any(token => {
+    token.key is "enter" | "exit" or (token.key.ends_with("s") and not token.is_capitalized())
+  })
+
+  if has_earlier_verb and not clause.is_participle() {
+    people.without_props(subject[..subject.size - 1], phrase) + [last]
+  } else {
+    people.without_props(subject, phrase)
+  }
+}
+
 fn add_entrance(edit events: List<Event>, edit names: Names, clause: Clause) {
-  var parties = subject_of(names, clause).parties
-  following = people.read_list(names, people.after_separators(clause.after))
+  var parties = subject_without_props(subject_of(names, clause).parties, clause)
+  following = people.read_following(names, clause.after)
   is_unnamed = parties.is_empty() and (has_company(clause) or following.parties.is_empty())
   if parties.is_empty() or has_company(clause) {
     parties.extend(following.parties + people.later_strangers(names, following.rest))

@@ -38,7 +38,7 @@ fn are_known(parties: [Party]) -> Bool {
 // The people who are listed after the verb, as far as it's certain that they leave. In "Exit Ann,
 // Bob watching", the list runs on into something else, so only the first `at_least` are certain.
 fn listed_leavers(names: Names, after: [Token], at_least: Size) -> List<Party> {
-  listing = people.read_list(names, people.after_separators(after))
+  listing = people.read_following(names, after)
   is_whole = after_manner(listing.rest).first()?.key is none | some("through" | "and" | "with")
   if is_whole { listing.parties } else { listing.parties.first_items(at_least) }
 }

@@ -148,6 +148,27 @@ pub fn read_list(names: Names, tokens: [Token]) -> Listing {
   listing
 }
 
+pub fn leads_to_props(token: Token) -> Bool {
+  token.key is "with" | "carrying" | "holding" | "bearing"
+}
+
+// Leaves out any new name that's in lower case and comes after "with" in `phrase`. A list can't
+// always tell that by itself, since it may start after the "with".
+pub fn without_props(parties: [Party], phrase: [Token]) -> List<Party> {
+  carried = phrase[phrase.find_where(leads_to_props) else phrase.size..]
+  parties.filter(party => {
+    not (party is :stranger([noun]) and not noun.is_capitalized() and carried.has(noun))
+  })
+}
+
+// Reads the list that follows a verb, as in "enters with Ann and a torch".
+pub fn read_following(names: Names, after: [Token]) -> Listing {
+  from after
+
+  listing = read_list(names, after_separators(after))
+  Listing { ..listing, parties: without_props(listing.parties, after) }
+}
+
 // Finds the new names that come after a list has broken off, as in ", reading, and Bob".
 pub fn later_strangers(names: Names, tokens: [Token]) -> List<Party> {
   var strangers = List<Party>()
