@@ -223,3 +223,11 @@ test "props aren't cast" with scenarios {
     expect run_command("lines -", input: with_servant) == prints(present)
   })
 }
+
+test "someone who comes back in a later direction isn't doubled with those beside them"
+    with scenarios {
+  input = errand("Exit Bob.] [He comes back a moment later.")
+  with_tool(() => {
+    expect run_command("pairs - --gap 0", input: input) == prints("No two roles can be doubled.")
+  })
+}
