@@ -1,3 +1,5 @@
+import ./stage
+
 fn events_in(text: Str) -> List<Event> { Play(text).beats.map(beat => beat.event) }
 
 test "each line of dialogue is a beat" {
@@ -148,4 +150,89 @@ test "a plain noun that isn't carried is still a person" {
 test "leaving with a prop is a clear exit" {
   expect events_in("[Bob enters with a tray]\n[Bob exits with a tray]")
     == [:entrance([0]), :business([0]), :exit([0])]
+}
+
+// Who is present once the direction is over. Before it, Bob has left, and Ann is on stage alone.
+fn present_after(direction: Str) -> Set<Text> {
+  play = Play("CY: Hi\nSCENE 2\n[Enter Ann and Bob]\n[Exit Bob]\n[{direction}]\nANN: Hi")
+  var present = Set<Text>()
+  for role, name in play.roles {
+    if stage.follow(play.beats, role).last() is some(:present | :presumed) { present.add(name) }
+  }
+
+  present
+}
+
+// Each has a ~ where more words can go.
+const entrances = """
+  Enter Cy~
+  Enter Cy~, followed by a Servant
+  Cy enters~ with a Servant
+  Cy comes in~, followed by a servant
+  Cy appears~
+  Queen Cy comes in~
+  He enters~
+  He returns~
+  He reappears~
+  He comes back~
+  He hurries in~
+  They arrive~
+  All come in~
+  The butler comes in~
+  A Servant appears~
+  A servant rushes in~
+  Tom walks in~
+  Ann exits as he comes in~
+  """
+
+fn how_or_when() -> Text {
+  each(
+    " at once",
+    " a moment later",
+    " the next morning",
+    " carrying a lamp",
+    " soaked",
+    " at the window",
+    " to great applause",
+    " looking offstage",
+    ", Ann watching",
+  )
+}
+
+test "more words after the verb of an entrance never make anyone absent" {
+  form = each(entrances.lines())
+  short = present_after(form.replace("~", ""))
+  expect short.any(name => name != "ANN")
+  expect present_after(form.replace("~", how_or_when())).has_all(short)
+}
+
+test "nor do more words elsewhere in it" {
+  (short, long) = each(
+    ("He comes in", "He comes running in"),
+    ("He hurries back", "He hurries straight back"),
+    ("A Servant enters", "A moment later a Servant enters"),
+    ("A Servant enters", "A Servant, soaked, enters"),
+    ("A Servant enters", "A Servant with a tray enters"),
+    ("Tom enters", "At last Tom wearily enters"),
+    ("Enter a Servant", "Enter slowly a Servant"),
+    ("Enter a servant", "Enter, from the left, a servant"),
+  )
+  expect present_after(long).has_all(present_after(short))
+}
+
+test "a verb that only looks like an entrance brings nobody on" {
+  direction = each(
+    "Ann returns a book",
+    "Ann appears nervous",
+    "Ann walks back to the window and appears to listen",
+    "Ann looks at her watch and appears worried",
+    "She returns the book",
+    "She goes back to her knitting",
+    "She appears to be asleep",
+    "She goes on reading",
+    "The lights come on",
+    "Silence returns to the house",
+  )
+  expect present_after(direction) == Set.of(["ANN"])
+  expect Play("[Enter Ann]\n[{direction}]").remarks.is_empty()
 }
