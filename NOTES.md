@@ -12,6 +12,7 @@ None.
 5. After an unclear exit, the character counts as still present, until a clear exit or a heading.
 6. Everyone who speaks on stage without entering is reported, and counts as present.
 7. A prop in lower case that someone enters with never costs an actor.
+8. More words about how or when someone comes on never turn them from present to absent.
 
 ## Other rules
 - A heading clears the stage, even after an unclear exit. `check` lists everyone it takes off.
@@ -23,6 +24,9 @@ None.
 - A direction that names a role counts it as present, unless the name is possessive or follows "of",
   "from", "for", "about" or "to". A role's body or ghost counts as the role. Dying isn't an exit.
 - An entrance that names nobody, such as `[She returns]`, brings back all who left in that scene.
+- So does a verb that only may be an entrance, as in `[She appears at the window]`, unless it has a
+  plain object or goal: "returns the book", "goes back to her chair", "appears to be". With a name,
+  as in `[Ann comes in carrying a lamp]`, it shows that she's on stage, but isn't her entrance.
 - After an exit, a word for returning in the same direction is such an entrance, whatever follows
   it, unless it's plainly about named roles. It isn't plain where it could be about either of two,
   as in `[Bob exits as Ann sits and returns]`, and "Ann returns with him" isn't only about Ann.

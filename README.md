@@ -56,6 +56,10 @@ Directions are in English, and doubt is settled in favor of being present. After
 `[Exit a Guard]` everyone still counts as there, and `[Enter a Guard]` brings on every guard it could
 mean. That can cost a doubling, so run `check` and reword what it points to.
 
+An entrance may say how or when, as in `[She comes in carrying a lamp]`, and still count. But a role
+with no speeches is only recognized from a plain wording, so bring it on as `[Enter a Servant]` at
+least once.
+
 ### Returning
 
 The words for returning are *return*, *reappear* and *re-enter*, and *come* with *back*, *in*,

@@ -108,11 +108,15 @@ fn is_adverb(token: Token) -> Bool {
 fn possible_verb_at(sentence: [Token], start: Size) -> Verb? {
   if verb_at(sentence, start) is some(verb) { return verb }
   word = sentence[start].key
-  if return_verbs.has(word) { return Verb { movement: :may_come, end: start + 1 } }
-  if not is_come(word) { return none }
+  if return_verbs.has(word) or everyday_verb(word) == :comes {
+    return Verb { movement: :may_come, end: start + 1 }
+  }
+
+  if not is_come(word) and not motion_verbs.has(word) { return none }
   last = start + 1 + try sentence[start + 1..].find_where(token => not is_adverb(token))
   is_inward = particle(sentence[last].key) == :comes
-    or sentence[last].key is "on" | "onto" | "on-stage" | "into" | "inside"
+    or (sentence[last].key == "on" and word is not "go" | "goes")
+    or (sentence[last].key is "onto" | "on-stage" | "into" | "inside" and is_come(word))
   if is_inward { Verb { movement: :may_come, end: last + 1 } } else { none }
 }
 

@@ -1,6 +1,6 @@
 // Turns a bracketed direction into events. Anyone who may have come on is counted, while an exit
 // only takes people off if it has one of a few plain forms.
-part exits, returns
+part arrivals, exits, returns
 
 import ./clauses { Clause }
 import ./names { Names }
@@ -141,7 +141,11 @@ fn subject_without_props(subject: [Party], clause: Clause) -> List<Party> {
 fn add_entrance(edit events: List<Event>, edit names: Names, clause: Clause) {
   var parties = subject_without_props(subject_of(names, clause).parties, clause)
   following = people.read_following(names, clause.after)
-  is_unnamed = parties.is_empty() and (has_company(clause) or following.parties.is_empty())
+
+  // In "He enters, Ann watching", the name that follows isn't the subject.
+  is_aside = clause.after.first()?.text is some("," | "and") and not is_all_manner(clause.before)
+  is_unnamed =
+    parties.is_empty() and (has_company(clause) or following.parties.is_empty() or is_aside)
   if parties.is_empty() or has_company(clause) {
     parties.extend(following.parties + people.later_strangers(names, following.rest))
   }
@@ -155,9 +159,9 @@ fn add_entrance(edit events: List<Event>, edit names: Names, clause: Clause) {
     }
   }
 
-  possible.extend(certain.flat_map(role => names.namesakes_of(role)))
-
+  add_newcomers(edit names, clause, is_unnamed and not is_aside)
   tokens = clause.before + clause.after
+  possible.extend(namesakes_in(names, tokens))
   if is_unnamed and tokens.any(is_everyone) { possible = script.all_roles(names.roles.size) }
   add(edit events, :entrance(certain))
   add(edit events, :possible_entrance(possible))
@@ -194,10 +198,10 @@ pub fn interpret(edit names: Names, direction: Str, speaker: Role? = none) -> Li
       some(:comes) => add_entrance(edit events, edit names, clause)
       some(:goes) => add_exit(edit events, names, clause, implied)
       some(:stays) | none => add_business(edit events, names, clause.before + clause.after)
-      some(:may_come) => {}
+      some(:may_come) => add_doubtful_entrance(edit events, edit names, clause)
     }
 
-    if clause.is_return() and events.any(is_departure) { add_return(edit events, names, clause) }
+    if may_undo_exit(events, clause) { add_return(edit events, names, clause) }
 
     // Once the direction has been about somebody, an exit with no names may be theirs.
     if events.size > earlier and clause.movement != :stays {

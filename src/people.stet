@@ -172,9 +172,11 @@ pub fn read_following(names: Names, after: [Token]) -> Listing {
 // Finds the new names that come after a list has broken off, as in ", reading, and Bob".
 pub fn later_strangers(names: Names, tokens: [Token]) -> List<Party> {
   var strangers = List<Party>()
-  for at, token in tokens {
-    if is_separator(token) and read_party(names, tokens[at + 1..], false) is some((party, _)) {
-      if party is :stranger(_) { strangers.push(party) }
+  for at in 0..tokens.size {
+    next = after_separators(tokens[at..])
+    if next.size == tokens.size - at { continue }
+    if read_party(names, next, false) is some((party, _)) {
+      if party is :stranger(_) { strangers.push_unique(party) }
     }
   }
 

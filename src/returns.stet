@@ -1,7 +1,10 @@
 // Returns. An exit is undone by a later word for returning, unless that's plainly someone else's.
 part of directions
 
-fn is_departure(event: Event) -> Bool { event is :exit(_) | :exit_all_but(_) | :unclear_exit(_) }
+fn may_undo_exit(events: [Event], clause: Clause) -> Bool {
+  clause.is_return()
+    and events.any(event => event is :exit(_) | :exit_all_but(_) | :unclear_exit(_))
+}
 
 fn is_pronoun(token: Token) -> Bool { token.key is "he" | "she" | "they" | "him" | "them" }
 
@@ -78,23 +81,9 @@ fn has_unnamed_company(after: [Token]) -> Bool {
   false
 }
 
-fn has_left(events: [Event], role: Role) -> Bool {
-  events.any(event => match event {
-    :exit(roles) => roles.has(role)
-    :exit_all_but(roles) => not roles.has(role)
-    else => false
-  })
-}
-
 // Adds a clause that speaks of returning, when the direction has already taken someone off.
 fn add_return(edit events: List<Event>, names: Names, clause: Clause) {
   subject = plain_subject(names, clause)
-  roles =
-    subject.flat_map(party => if party is :known(roles) | :some_of(roles) { roles } else { [] })
-  if clause.movement == :may_come {
-    add(edit events, :possible_entrance(roles.filter(role => has_left(events, role))))
-  }
-
   is_plain = not subject.is_empty()
     and not subject.any(party => party is :stranger(_))
     and not has_unnamed_company(clause.after)

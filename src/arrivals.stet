@@ -1,0 +1,112 @@
+// Entrances that have more words than the plain forms. Whoever a shorter wording would bring on is
+// still counted, though perhaps only as presumed.
+part of directions
+
+// The strangers who may be the subject, as in "A moment later a Servant enters".
+fn new_subjects(names: Names, clause: Clause) -> List<Party> {
+  subject = plain_subject(names, clause)
+  moves = clause.movement == :comes or (clause.verb.size > 1 and not clause.is_participle())
+  if moves
+      and not subject.is_empty()
+      and not last_phrase(without_adverbs(clause.before)).is_empty() {
+    return subject_without_props(subject, clause)
+  }
+
+  // Enter, from the left, a servant.
+  if clause.earlier.is_empty() and clause.verb[0].key.ends_with("enter") {
+    at = clause.after.find_where(token => people.is_manner(token) or token.key is "once" | "last")
+    rest = after_manner(clause.after[(at else return []) + 1..])
+    return people.without_props(people.read_list(names, rest).parties, clause.after)
+  }
+
+  // "A smile appears on her face" and "Smoke appears under the door" have no people in them.
+  (if subject.is_empty() { continuing_subject(names, clause) } else { subject }).filter(party => {
+    party is :stranger([word, ..]) and word.is_capitalized() and clause.earlier.first() != word
+  })
+}
+
+// Adds the silent roles that other words have parted from the verb, as in "Ann enters at once with
+// a Servant". From then on they're found like any other name.
+fn add_newcomers(edit names: Names, clause: Clause, lacks_subject: Bool) {
+  after = clause.after
+  company = after[after.find_where(token => token.key is "with" | "followed") else after.size..]
+  var parties =
+    people.read_following(names, company).parties + people.later_strangers(names, company)
+  if lacks_subject { parties.extend(new_subjects(names, clause)) }
+  for party in parties {
+    if party is :stranger(name) {
+      _ = names.add_silent(name, people.named_in(names, name).all())
+    }
+  }
+}
+
+// The roles that the people in these words may also be, such as Ann for "Queen Ann".
+fn namesakes_in(names: Names, tokens: [Token]) -> List<Role> {
+  people.named_in(names, tokens).seen.flat_map(role => names.namesakes_of(role))
+}
+
+const circumstances = words.set("""
+  room stage way same next following moment instant later time worse sound
+  """)
+
+// As in "returns the book" or "goes back to her chair", but not "returns the next day".
+fn has_object_or_goal(clause: Clause) -> Bool {
+  if clause.after.first_items(4).any(token => circumstances.has(token.key)) { return false }
+  verb = clause.verb[0].key
+  match clause.after.first_items(2).map(token => token.key[..]) {
+    ["to", "the" | "his" | "her" | "their" | "be"] => {
+      verb is "return" | "returns" | "appear" | "appears" or clause.verb.last()?.key == "back"
+    }
+    ["to", _] => verb is "go" | "goes"
+    ["the" | "his" | "her" | "their" | "it" | "them", ..] => verb is "return" | "returns"
+    else => false
+  }
+}
+
+fn is_anyone(token: Token) -> Bool { token.key is "he" | "she" | "they" or is_everyone(token) }
+
+// Whether a doubtful verb would be an entrance, if fewer words came after it.
+fn reads_like_entrance(names: Names, clause: Clause) -> Bool {
+  if clause.verb[0].key.ends_with("ing") or has_object_or_goal(clause) { return false }
+
+  // "She comes on" is an entrance, but "Lights come on" isn't.
+  clause.verb.size == 1
+    or clause.verb.last()?.key is some("in" | "back" | "onstage")
+    or clause.before.any(is_anyone)
+    or not people.named_in(names, clause.before).seen.is_empty()
+}
+
+// Whether the events leave the role off the stage, even if they name it.
+fn puts_off(events: [Event], role: Role) -> Bool {
+  events.any(event => match event {
+    :exit(roles) | :voice(roles) => roles.has(role)
+    :exit_all_but(roles) => not roles.has(role)
+    else => false
+  })
+}
+
+// Adds a clause such as "She comes in carrying a lamp". The names in it are counted by the other
+// clause that has its words, so this only adds whoever that would miss.
+fn add_doubtful_entrance(edit events: List<Event>, edit names: Names, clause: Clause) {
+  is_entrance = reads_like_entrance(names, clause)
+  if not is_entrance and not may_undo_exit(events, clause) { return }
+  if is_entrance { add_newcomers(edit names, clause, true) }
+
+  subject = plain_subject(names, clause)
+  roles =
+    subject.flat_map(party => if party is :known(group) | :some_of(group) { group } else { [] })
+  possible = if subject.is_empty() and last_phrase(clause.before).any(is_everyone) {
+    script.all_roles(names.roles.size)
+  } else {
+    roles.filter(role => puts_off(events, role)) + namesakes_in(names, clause.before + clause.after)
+  }
+
+  add(edit events, :possible_entrance(possible))
+
+  // In "Ann looks at Bob and appears worried", the verb can only be about those who are named.
+  own = last_phrase(without_adverbs(clause.before))
+  about: [Token] = if words.phrase_key(own) is "" | "who" { clause.earlier } else { own }
+  is_named =
+    not people.named_in(names, about).seen.is_empty() and not (about + clause.before).any(is_anyone)
+  if is_entrance and roles.is_empty() and not is_named { events.push(:unnamed_entrance) }
+}
