@@ -191,6 +191,8 @@ test "a return may be that of anyone who left" {
     aBclm Exeunt. Bob comes back at once with the others.
     AbcLM Exeunt Bob and Cy and return at once
     AbcLM Exeunt Bob and Cy returning at once
+    AbcLM Exeunt Bob and Cy, who return at once
+    AbCLM Exit Bob, who returns at once
     AbCLM Exit Bob. Ann returns with him.
     AbCLM Exit Bob. He and Ann come back at once.
     AbCLM Exit Bob. Ann watches the man turn and come back at once.
@@ -213,6 +215,7 @@ test "a return that's plainly someone else's leaves an exit clear" {
     ACLM  Exit Bob as Ann comes in
     ACLM  Bob returns the book and exits
     aCLM  Exit Bob, Ann returning to her book
+    A     Exeunt all but Ann, who returns to her book
     ABLM  Exeunt Bob and Cy. Bob returns at once.
     """)
 }

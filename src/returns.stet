@@ -42,11 +42,27 @@ fn continuing_subject(names: Names, clause: Clause) -> List<Party> {
   if agrees { lead.parties } else { [] }
 }
 
+// This is Ann for "Exeunt all but Ann, who".
+fn antecedent(names: Names, earlier: [Token]) -> Role? {
+  if words.phrase_key(earlier.last_items(2)) != ", who" { return none }
+  phrase = last_phrase(earlier[..earlier.size - 2])
+  if not (try phrase.last()).is_capitalized() { return none }
+  if people.named_in(names, phrase) is people.Named { seen: [role], spoken_of: [] } {
+    role
+  } else {
+    none
+  }
+}
+
 // Who a verb of coming is plainly about. It's nobody if it could be about someone who has just
 // left, as in "Bob exits while Ann reads, and returns" or "Exeunt Bob and Cy returning at once".
 fn plain_subject(names: Names, clause: Clause) -> List<Party> {
   verb = clause.verb[0].key
   before = without_adverbs(clause.before)
+  if verb.ends_with("s") and antecedent(names, clause.earlier) is some(role) {
+    return [Party.known([role])]
+  }
+
   if words.phrase_key(last_phrase(before)) is "" | "who" {
     if verb is "re-enter" | "reenter" and clause.after.first()?.text != "," {
       after = without_adverbs(clause.after)
