@@ -231,3 +231,37 @@ test "someone who comes back in a later direction isn't doubled with those besid
     expect run_command("pairs - --gap 0", input: input) == prints("No two roles can be doubled.")
   })
 }
+
+fn arrival(direction: Str) -> Text {
+  """
+    [Enter ANN]
+    ANN: Where is he?
+    [Bob calls from offstage.]
+    {direction}
+    ANN: There you are.
+    [Enter CY]
+    CY: Good morning to you both.
+    [Exeunt]
+    [Enter BOB]
+    BOB: Alone at last.
+    [Exit]
+    """
+}
+
+test "someone who comes on from offstage is present" with scenarios {
+  input = arrival(each("[Bob runs on from offstage.]", "[Bob staggers in from offstage, soaked.]"))
+  present = """
+    Line  Speaker    On stage
+       2  ANN        ANN
+       3  BOB (off)  ANN
+       5  ANN        ANN, BOB
+       7  CY         ANN, CY, BOB
+      10  BOB        BOB
+    """
+  after_a_line = arrival("ANN: That is his voice.\n[Bob staggers in from offstage, soaked.]")
+  with_tool(() => {
+    expect run_command("lines -", input: input) == prints(present)
+    expect run_command("pairs - --gap 0", input: after_a_line)
+      == prints("No two roles can be doubled.")
+  })
+}
