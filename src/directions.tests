@@ -219,3 +219,58 @@ test "a return that's plainly someone else's leaves an exit clear" {
     ABLM  Exeunt Bob and Cy. Bob returns at once.
     """)
 }
+
+fn from_offstage() -> Text { each(" from offstage", " from off stage", " from Off-Stage") }
+
+test "with no word for a sound, from offstage changes nothing" {
+  form = each(
+    "Bob runs on~",
+    "Bob staggers in~, soaked",
+    "Bob carries Cy in~",
+    "Bob emerges~",
+    "Bob throws a shoe~",
+    "Bob comes in~ carrying a lamp",
+    "He runs on~",
+    "Enter~ Bob and a Servant",
+    "Bob enters~ with Cy",
+    "Bob goes out and returns~",
+    "A cry is heard. Bob runs on~",
+  )
+  expect events_of(form.replace("~", from_offstage())) == events_of(form.replace("~", ""))
+}
+
+test "a sound from offstage is a voice" {
+  form = each(
+    "Bob calls~",
+    "Bob shouts angrily~",
+    "Bob sings~",
+    "Bob is heard~",
+    "Bob is heard coming in~",
+    "Bob's voice~",
+    "Bob's voice drifts in~",
+    "Bob's voice comes in faintly~",
+    "Bob calls in~",
+    "Bob goes on singing~",
+    "Bob~ calls",
+    "~ comes the voice of Bob",
+  )
+  expect events_of(form.replace("~", from_offstage())) == [:voice([bob])]
+}
+
+test "someone who comes on isn't a voice, whatever sound they make" {
+  form = each(
+    "Bob runs on~, shouting",
+    "Bob emerges~ with a cry",
+    "Bob staggers in~ and shouts",
+    "Bob staggers in singing~",
+    "Bob dances singing in~",
+    "Bob staggers in at a call~",
+    "~ Bob staggers in singing",
+    "Bob staggers in from within",
+    "Bob staggers in from far offstage",
+    "Bob creeps in without being heard",
+  )
+  var place = Place.away
+  for event in events_of(form.replace("~", from_offstage())) { place = place.after(event, bob) }
+  expect place.is_present()
+}
