@@ -39,6 +39,8 @@ None.
 - A silent crowd, such as "Attendants", is one role.
 - Words in parentheses within a line aren't counted as spoken, and move nobody but the speaker, as
   in `(entering)`. Words from offstage are counted. A hyphenated word is one.
+- A word for a sound only makes a voice of "from offstage" in its own sentence, and never of someone
+  who comes on, as in `[Bob runs on from offstage, shouting]`.
 - An offstage mark lasts to the end of its speech.
 - Exactly the gap is enough. With `--gap 0`, roles only have to avoid meeting.
 - Among the smallest companies, `cast` looks for the one whose tightest change is longest. If it

@@ -73,6 +73,18 @@ exit stays clear if the verb is plainly about another role, as in
 With any other wording, such as `[Exit Bob. He is soon with us again]`, the exit stands and there's
 no warning. To be sure, write `[Re-enter Bob]`.
 
+### Sounds
+
+In a direction, "from offstage", "from off stage" and "from off-stage" make a voice only with a word
+for a sound: *voice*, *sound*, *noise*, *song*, *laughter*, *hear* or *heard*, or *call*, *shout*,
+*sing*, *cry*, *scream*, *yell*, *speak*, *say*, *talk*, *answer*, *reply*, *whisper*, *laugh*, *sob*,
+*groan*, *moan*, *cough*, *whistle* or *knock*, as they are or ending in -s or -ing. Someone who comes
+on is present even so, as in `[Bob runs on from offstage, shouting]`.
+
+With any other wording, the direction is read as if "from offstage" weren't there. So
+`[Bob yodels from offstage]` puts Bob on stage, and `check` warns if he hasn't entered. A mark on a
+speech, such as `BOB [from offstage]:`, needs no such word.
+
 ### Props
 
 After *with*, and for the rest of that list, a word in lower case never makes a new role, and a word

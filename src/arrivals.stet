@@ -68,6 +68,7 @@ fn is_anyone(token: Token) -> Bool { token.key is "he" | "she" | "they" or is_ev
 // Whether a doubtful verb would be an entrance, if fewer words came after it.
 fn reads_like_entrance(names: Names, clause: Clause) -> Bool {
   if clause.verb[0].key.ends_with("ing") or has_object_or_goal(clause) { return false }
+  if clause.before.last() is some(last) and is_main_sound(last) { return false }
 
   // "She comes on" is an entrance, but "Lights come on" isn't.
   clause.verb.size == 1

@@ -1,6 +1,6 @@
 // Turns a bracketed direction into events. Anyone who may have come on is counted, while an exit
 // only takes people off if it has one of a few plain forms.
-part arrivals, exits, returns
+part arrivals, exits, returns, voices
 
 import ./clauses { Clause }
 import ./names { Names }
@@ -105,7 +105,10 @@ fn add_business(edit events: List<Event>, names: Names, tokens: [Token]) {
 
   // In "Ann sits as a shot is heard", it isn't Ann who is offstage.
   middle = lead.rest[..max(lead.rest.size - 2, 0)]
-  if is_offstage(tokens) and not middle.any(clauses.is_joiner) {
+
+  // Nor is she in "Ann runs on from within" or "Ann creeps in without being heard".
+  arrives = tokens.any(token => token.key is "from" | "without") and comes_on(names, tokens)
+  if is_offstage(tokens) and not middle.any(clauses.is_joiner) and not arrives {
     add(edit events, :voice(people.named_in(names, tokens).all()))
     return
   }
@@ -187,7 +190,7 @@ fn add_crossing_entrance(edit events: List<Event>, edit names: Names, clause: Cl
 
 // `speaker` is whoever a bare "Exit" would mean. A role is added to `names` for each newcomer.
 pub fn interpret(edit names: Names, direction: Str, speaker: Role? = none) -> List<Event> {
-  tokens = words.split(direction)
+  tokens = without_from_offstage(names, words.split(direction))
   all_clauses = clauses.split(tokens)
   var events = List<Event>(), implied = Implied { speaker, everyone: true }
   for clause in all_clauses {

@@ -1,0 +1,70 @@
+// Voices. "From offstage" can say where a sound comes from, or where a person does.
+part of directions
+
+const sound_words = words.set("""
+  voice voices sound sounds noise noises hear hears heard call calls calling shout shouts shouting
+  sing sings singing song cry cries crying scream screams screaming yell yells yelling
+  speak speaks speaking say says saying talk talks talking answer answers answering
+  reply replies replying whisper whispers whispering laugh laughs laughing laughter
+  sob sobs sobbing groan groans groaning moan moans moaning cough coughs coughing
+  whistle whistles whistling knock knocks knocking
+  """)
+
+fn is_sound(token: Token) -> Bool { sound_words.has(token.key) }
+
+// What follows is about this sound, as in "calls in" or "voice drifts in", but not "singing".
+fn is_main_sound(token: Token) -> Bool {
+  is_sound(token) and (token.key == "sing" or not token.key.ends_with("ing"))
+}
+
+// As in "Bob staggers in singing", but not "Bob calls in" or "Bob goes on singing".
+fn comes_on(names: Names, tokens: [Token]) -> Bool {
+  lead = people.read_list(names, after_manner(tokens))
+  if lead.parties.is_empty() { return false }
+  for at, token in lead.rest {
+    if is_main_sound(token) { return false }
+    if token.key is "go" | "goes" | "keep" | "keeps" | "join" | "joins" | "is" | "are" { continue }
+    if lead.rest.get(at + 1)?.key is some("in" | "on" | "onto" | "into" | "onstage") { return true }
+  }
+
+  false
+}
+
+// Whether "from offstage" belongs to a sound, given the words on each side of it. In "Bob emerges
+// from offstage with a cry", it belongs to "emerges".
+fn places_a_sound(names: Names, before: [Token], after: [Token]) -> Bool {
+  has_no_verb = is_all_manner(before) or only_people(names, before) is not none
+  (before.any(is_sound) or (has_no_verb and after.any(is_sound)))
+    and not comes_on(names, before + after)
+}
+
+// The words before and after the first "from offstage", however it's spelled.
+fn cut_from_offstage(tokens: [Token]) -> ([Token], [Token])? {
+  for at, token in tokens {
+    if token.key != "from" { continue }
+    rest = tokens[at + 1..]
+    if rest.first()?.key is some("offstage" | "off-stage") { return (tokens[..at], rest[1..]) }
+    if words.phrase_key(rest.first_items(2)) == "off stage" { return (tokens[..at], rest[2..]) }
+  }
+
+  none
+}
+
+// Takes "from offstage" out of a direction, except where it belongs to a sound.
+fn without_from_offstage(names: Names, direction: [Token]) -> List<Token> {
+  var kept = List<Token>()
+  for sentence in direction.split_where(token => token.key == ".") {
+    start = kept.size
+    var rest = sentence
+    while cut_from_offstage(rest) is some((before, after)) {
+      kept.extend(before)
+      if places_a_sound(names, kept[start..], after) { kept.append(words.split("from offstage")) }
+      rest = after
+    }
+
+    kept.extend(rest)
+    kept.push(Token { text: ".", key: "." })
+  }
+
+  kept
+}
