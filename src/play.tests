@@ -152,9 +152,9 @@ test "leaving with a prop is a clear exit" {
     == [:entrance([0]), :business([0]), :exit([0])]
 }
 
-// Who is present once the direction is over. Before it, Bob has left, and Ann is on stage alone.
+// Who is present once the direction is over. Before it, Bob has left, and Ann has spoken.
 fn present_after(direction: Str) -> Set<Text> {
-  play = Play("CY: Hi\nSCENE 2\n[Enter Ann and Bob]\n[Exit Bob]\n[{direction}]\nANN: Hi")
+  play = Play("CY: Hi\nSCENE 2\n[Enter Ann and Bob]\n[Exit Bob]\nANN: Hi\n[{direction}]\nANN: Hi")
   var present = Set<Text>()
   for role, name in play.roles {
     if stage.follow(play.beats, role).last() is some(:present | :presumed) { present.add(name) }
@@ -235,4 +235,8 @@ test "a verb that only looks like an entrance brings nobody on" {
   )
   expect present_after(direction) == Set.of(["ANN"])
   expect Play("[Enter Ann]\n[{direction}]").remarks.is_empty()
+}
+
+test "an entrance isn't taken for an offstage mark on the speech before it" {
+  expect present_after("Enter Cy, from offstage").has("CY")
 }
