@@ -170,6 +170,7 @@ const entrances = """
   Cy enters~ with a Servant
   Cy comes in~, followed by a servant
   Cy appears~
+  Cy staggers in~
   Queen Cy comes in~
   He enters~
   He returns~
@@ -196,6 +197,9 @@ fn how_or_when() -> Text {
     " to great applause",
     " looking offstage",
     ", Ann watching",
+    " from offstage",
+    ", from off stage",
+    ", unseen",
   )
 }
 
@@ -239,4 +243,19 @@ test "a verb that only looks like an entrance brings nobody on" {
 
 test "an entrance isn't taken for an offstage mark on the speech before it" {
   expect present_after("Enter Cy, from offstage").has("CY")
+}
+
+test "a speaker who enters is on stage, whatever more the note says" {
+  note = "entering{how_or_when()}"
+  script = each("ANN (off): Hi ({note}) Hi", "ANN (off): Hi [{note}] Hi", "ANN [{note}]: Hi")
+  expect events_in(script).last() == :speech([0])
+}
+
+test "an offstage mark is told from someone else's voice" {
+  mark = each("from offstage", "to Bob, from offstage", "returning, off")
+  expect events_in("ANN [{mark}]: Hi\nBOB: Hi") == [:voice([0]), :speech([1])]
+
+  call = each("Bob calls, from offstage", "From offstage, Bob calls", "Bob, from offstage, calls")
+  expect events_in("ANN: Hi [{call}] Hi\nBOB: Hi")
+    == [:speech([0]), :voice([1]), :speech([0]), :speech([1])]
 }
