@@ -99,16 +99,19 @@ fn is_offstage(tokens: [Token]) -> Bool {
     or words.phrase_key(tokens.last_items(2)) is "off stage" | ", off"
 }
 
+// Tells "Ann runs on from within" and "Ann creeps in looking offstage" from "Ann waits in silence
+// offstage".
+fn arrives(names: Names, tokens: [Token]) -> Bool {
+  tokens.any(token => token.key == "from" or token.key.ends_with("ing")) and comes_on(names, tokens)
+}
+
 // Adds a clause in which nobody comes or goes.
 fn add_business(edit events: List<Event>, names: Names, tokens: [Token]) {
   lead = people.read_list(names, after_manner(tokens))
 
   // In "Ann sits as a shot is heard", it isn't Ann who is offstage.
   middle = lead.rest[..max(lead.rest.size - 2, 0)]
-
-  // Nor is she in "Ann runs on from within" or "Ann creeps in without being heard".
-  arrives = tokens.any(token => token.key is "from" | "without") and comes_on(names, tokens)
-  if is_offstage(tokens) and not middle.any(clauses.is_joiner) and not arrives {
+  if is_offstage(tokens) and not middle.any(clauses.is_joiner) and not arrives(names, tokens) {
     add(edit events, :voice(people.named_in(names, tokens).all()))
     return
   }

@@ -57,8 +57,14 @@ test "other directions" {
   expect events_of("Thunder. A long pause.").is_empty()
   expect events_of("Ann sits as a shot is heard") == [:business([ann])]
   expect events_of("Ann reads a letter from Cy") == [:business([ann]), :mention([cy])]
-  expect events_of(each("Bob cries within", "Bob's voice is heard", "Bob sings offstage"))
-    == [:voice([bob])]
+  expect events_of(
+    each(
+      "Bob waits in silence offstage",
+      "Bob cries within",
+      "Bob's voice is heard",
+      "Bob sings offstage",
+    )
+  ) == [:voice([bob])]
 }
 
 // Who is left after a direction that follows Ann's speech, with everyone on stage. A and B are Ann
@@ -266,6 +272,7 @@ test "someone who comes on isn't a voice, whatever sound they make" {
     "Bob dances singing in~",
     "Bob staggers in at a call~",
     "~ Bob staggers in singing",
+    "Hearing a shout Bob runs on~",
     "Bob staggers in from within",
     "Bob staggers in from far offstage",
     "Bob creeps in without being heard",

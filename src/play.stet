@@ -67,20 +67,23 @@ fn says_offstage(note: Str) -> Bool {
   })
 }
 
-// Applies a note that says where the speaker is, or returns false if this isn't one.
+// Applies a note that says where the speaker is, and returns whether that's all that it says.
 fn Reader.place_speaker(edit self, line: Size, note: Str) -> Bool {
   edit speech = @speech else return false
-  if says_offstage(note) {
+  if says_offstage(note) and not directions.is_more_than_a_mark(@names, note, speech.is_pending) {
     speech.is_offstage = true
     @soloist = none
     return true
   }
 
-  is_entering = words.phrase_key(words.split(note.replace(".", ""))) is "entering" | "enters"
-  if not is_entering or not (speech.is_pending or speech.is_offstage) { return false }
+  tokens =
+    directions.without_from_offstage(@names, words.split(note)).filter(token => token.is_word())
+  if tokens.first()?.key is not some("entering" | "enters") { return false }
+  is_whole = tokens.size == 1
+  if not speech.is_offstage and not (speech.is_pending and is_whole) { return false }
   speech.is_offstage = false
   @beats.push(Beat { line, event: :entrance(speech.speakers) })
-  true
+  is_whole
 }
 
 fn Reader.direct(edit self, line: Size, direction: Str) {

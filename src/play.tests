@@ -252,7 +252,7 @@ test "a speaker who enters is on stage, whatever more the note says" {
 }
 
 test "an offstage mark is told from someone else's voice" {
-  mark = each("from offstage", "to Bob, from offstage", "returning, off")
+  mark = each("from offstage", "to Bob, from offstage", "returning, off", "off, Bob listening")
   expect events_in("ANN [{mark}]: Hi\nBOB: Hi") == [:voice([0]), :speech([1])]
 
   call = each("Bob calls, from offstage", "From offstage, Bob calls", "Bob, from offstage, calls")

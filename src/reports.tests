@@ -161,6 +161,7 @@ test "the reports agree with a model" (middle: List<Step>, gap: Gap) {
 
 const vocabulary: Str = """
   Enter enters exit exits Exeunt leaves runs in out all but except Manet remains and as with then
+  returns returning comes back on from offstage off stage calls appears followed by he carrying later
   who the a two of Ann Bob's Lords Lord Stranger slowly within , . ? = ( ) ][ Scene 1
   """
 

@@ -17,8 +17,18 @@ fn is_main_sound(token: Token) -> Bool {
   is_sound(token) and (token.key == "sing" or not token.key.ends_with("ing"))
 }
 
+fn has_verb_of_coming(clause: Clause) -> Bool {
+  clause.movement == :comes or (clause.movement == :may_come and not clause.is_participle())
+}
+
 // As in "Bob staggers in singing", but not "Bob calls in" or "Bob goes on singing".
 fn comes_on(names: Names, tokens: [Token]) -> Bool {
+  for clause in clauses.split(tokens) {
+    if has_verb_of_coming(clause) and not people.named_in(names, clause.before).seen.is_empty() {
+      return true
+    }
+  }
+
   lead = people.read_list(names, after_manner(tokens))
   if lead.parties.is_empty() { return false }
   for at, token in lead.rest {
@@ -51,15 +61,20 @@ fn cut_from_offstage(tokens: [Token]) -> ([Token], [Token])? {
 }
 
 // Takes "from offstage" out of a direction, except where it belongs to a sound.
-fn without_from_offstage(names: Names, direction: [Token]) -> List<Token> {
+pub fn without_from_offstage(names: Names, direction: [Token]) -> List<Token> {
   var kept = List<Token>()
   for sentence in direction.split_where(token => token.key == ".") {
     start = kept.size
     var rest = sentence
     while cut_from_offstage(rest) is some((before, after)) {
       kept.extend(before)
-      if places_a_sound(names, kept[start..], after) { kept.append(words.split("from offstage")) }
       rest = after
+      if not places_a_sound(names, kept[start..], after) { continue }
+
+      // In "Bob, from offstage, calls", the commas don't start another clause.
+      if not kept[start..].any(is_sound) and rest.first()?.key == "," { rest = rest[1..] }
+      if kept.last()?.key == "," { _ = kept.pop() }
+      kept.append(words.split("from offstage"))
     }
 
     kept.extend(rest)
@@ -67,4 +82,15 @@ fn without_from_offstage(names: Names, direction: [Token]) -> List<Token> {
   }
 
   kept
+}
+
+// Tells "Enter Bob, unseen" and "Bob calls, from offstage" from a mark on the current speech, such
+// as "to Bob, from offstage". Beside a label, only an entrance is more than a mark.
+pub fn is_more_than_a_mark(names: Names, note: Str, follows_label: Bool) -> Bool {
+  tokens = without_adverbs(words.split(note))
+  if clauses.split(tokens).any(has_verb_of_coming) { return true }
+  tokens.split_where(token => token.key is "," | ".").any(phrase => {
+    not known_roles(people.read_list(names, phrase).parties).is_empty()
+      and (not follows_label or comes_on(names, phrase))
+  })
 }
