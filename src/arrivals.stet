@@ -19,8 +19,18 @@ fn new_subjects(names: Names, clause: Clause) -> List<Party> {
     return people.without_props(people.read_list(names, rest).parties, clause.after)
   }
 
-  // "A smile appears on her face" and "Smoke appears under the door" have no people in them.
-  (if subject.is_empty() { continuing_subject(names, clause) } else { subject }).filter(party => {
+  // In "A Servant with a tray enters", the props stand between the subject and the verb.
+  has_props = last_phrase(clause.before).any(people.leads_to_props)
+  parties = if subject.is_empty() and has_props {
+    continuing_subject(names, clause)
+  } else {
+    subject
+  }
+
+  // Only a capital tells "A Ghost appears on the wall" from "A smile appears on her face", and it
+  // tells nothing in "Smoke appears under the door" or in a direction that's all in capitals.
+  if clause.verb[0].is_capitalized() { return [] }
+  parties.filter(party => {
     party is :stranger([word, ..]) and word.is_capitalized() and clause.earlier.first() != word
   })
 }
@@ -40,9 +50,9 @@ fn add_newcomers(edit names: Names, clause: Clause, lacks_subject: Bool) {
   }
 }
 
-// The roles that the people in these words may also be, such as Ann for "Queen Ann".
-fn namesakes_in(names: Names, tokens: [Token]) -> List<Role> {
-  people.named_in(names, tokens).seen.flat_map(role => names.namesakes_of(role))
+// The roles that these may also be, such as Ann for "Queen Ann".
+fn namesakes(names: Names, roles: [Role]) -> List<Role> {
+  Set.of(roles).keys().flat_map(role => names.namesakes_of(role))
 }
 
 const circumstances = words.set("""
@@ -99,7 +109,8 @@ fn add_doubtful_entrance(edit events: List<Event>, edit names: Names, clause: Cl
   possible = if subject.is_empty() and last_phrase(clause.before).any(is_everyone) {
     script.all_roles(names.roles.size)
   } else {
-    roles.filter(role => puts_off(events, role)) + namesakes_in(names, clause.before + clause.after)
+    named = people.named_in(names, clause.before + clause.after).seen
+    roles.filter(role => puts_off(events, role)) + namesakes(names, roles + named)
   }
 
   add(edit events, :possible_entrance(possible))

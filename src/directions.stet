@@ -167,7 +167,7 @@ fn add_entrance(edit events: List<Event>, edit names: Names, clause: Clause) {
 
   add_newcomers(edit names, clause, is_unnamed and not is_aside)
   tokens = clause.before + clause.after
-  possible.extend(namesakes_in(names, tokens))
+  possible.extend(namesakes(names, certain + people.named_in(names, tokens).seen))
   if is_unnamed and tokens.any(is_everyone) { possible = script.all_roles(names.roles.size) }
   add(edit events, :entrance(certain))
   add(edit events, :possible_entrance(possible))

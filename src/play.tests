@@ -259,3 +259,17 @@ test "an offstage mark is told from someone else's voice" {
   expect events_in("ANN: Hi [{call}] Hi\nBOB: Hi")
     == [:speech([0]), :voice([1]), :speech([0]), :speech([1])]
 }
+
+test "a capital near a verb of coming isn't always a new role" {
+  direction = each(
+    "The Door opens and someone enters",
+    "THE MAID OPENS THE DOOR AND ENTERS",
+    "Smoke appears under the door",
+    "A smile appears on her face",
+  )
+  expect Play("ANN: Hi\n[{direction}]").roles == ["ANN"]
+}
+
+test "a possessive in a new name still counts its owner as present" {
+  expect present_after("Enter Cy's Double").has("CY")
+}
