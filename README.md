@@ -43,7 +43,7 @@ has warnings, 2 for a bad command line or script, and 3 if the output can't be w
 |-|-|
 | A speech | `ANN: Hello.`, on as many lines as it needs. A whole script may use `Ann:`, `ANN.` or `ANN` on its own line instead, though those are easier to confuse with dialogue |
 | Several speakers | `ANN and BOB:`, or `ALL:` |
-| A voice from offstage | `ANN [within]:`, `ANN (off):`, `ANN (O.S.):` or `ANN'S VOICE:` |
+| A voice from offstage | `ANN [within]:`, `ANN (off):`, `ANN (O.S.):`, `ANN'S VOICE:` or `[Ann calls from offstage]` |
 | An entrance | `[Enter Ann, Bob and a Servant]` or `[Ann enters]`. A name with no speeches is a silent role |
 | An exit | `[Exit Ann]`, `[Ann and Bob go out]`, or `[Exit]` for whoever has just spoken |
 | Everyone's exit | `[Exeunt]`, `[Exeunt all but Ann]`, `[All except Ann leave]` or `[Exeunt. Manet Ann]` |
@@ -107,4 +107,5 @@ Once a script has been read into entrances, exits and speeches, these are proved
 Reading the text is only tested: telling labels and directions from dialogue, what each direction
 means, and counting words. So are the printed reports, including the list of changes, and that the
 company is the smallest. Presence and pairs are compared with a plain model on generated scripts,
-and the search with trying every grouping.
+and the search with trying every grouping. The rules above for returning, sounds and props are only
+tested, on many combinations of wordings, and so is that more words never make someone absent.

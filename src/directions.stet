@@ -93,18 +93,6 @@ fn add_named_in_passing(edit events: List<Event>, names: Names, tokens: [Token],
   add(edit events, :mention(named.spoken_of.filter(role => not listed.has(role))))
 }
 
-fn is_offstage(tokens: [Token]) -> Bool {
-  tokens.any(token => token.key is "offstage" | "off-stage")
-    or tokens.last()?.key is some("within" | "heard")
-    or words.phrase_key(tokens.last_items(2)) is "off stage" | ", off"
-}
-
-// Tells "Ann runs on from within" and "Ann creeps in looking offstage" from "Ann waits in silence
-// offstage".
-fn arrives(names: Names, tokens: [Token]) -> Bool {
-  tokens.any(token => token.key == "from" or token.key.ends_with("ing")) and comes_on(names, tokens)
-}
-
 // Adds a clause in which nobody comes or goes.
 fn add_business(edit events: List<Event>, names: Names, tokens: [Token]) {
   lead = people.read_list(names, after_manner(tokens))

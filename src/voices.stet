@@ -40,6 +40,18 @@ fn comes_on(names: Names, tokens: [Token]) -> Bool {
   false
 }
 
+fn is_offstage(tokens: [Token]) -> Bool {
+  tokens.any(token => token.key is "offstage" | "off-stage")
+    or tokens.last()?.key is some("within" | "heard")
+    or words.phrase_key(tokens.last_items(2)) is "off stage" | ", off"
+}
+
+// Tells "Ann runs on from within" and "Ann creeps in looking offstage" from "Ann waits in silence
+// offstage".
+fn arrives(names: Names, tokens: [Token]) -> Bool {
+  tokens.any(token => token.key == "from" or token.key.ends_with("ing")) and comes_on(names, tokens)
+}
+
 // Whether "from offstage" belongs to a sound, given the words on each side of it. In "Bob emerges
 // from offstage with a cry", it belongs to "emerges".
 fn places_a_sound(names: Names, before: [Token], after: [Token]) -> Bool {
