@@ -98,8 +98,7 @@ Once a script has been read into entrances, exits and speeches, these are proved
 
 - The proposed casting gives every role to exactly one actor.
 - No actor has two roles that are on stage or heard together, or that have less than the gap between
-  them. For a role with no entrance, the proof counts from when it first speaks or acts. The earlier
-  time for which it's presumed present is only tested.
+  them. That includes the time for which a role with no entrance is presumed present.
 - An unclear exit takes nobody off. A speech moves nobody but its speaker, and a voice from offstage
   moves nobody.
 - A speaker gets the warning "speaks without entering" exactly when they aren't counted as present.

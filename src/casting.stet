@@ -1,7 +1,7 @@
 // Gives the roles to actors. The claims here are the program's promise about doubling.
-import ./script { Beat, Role, words_before }
+import ./rules { can_change }
+import ./script { Beat, Role }
 import ./search
-import ./stage { is_needed }
 import ./tracks { Appearance, Track, are_apart, can_double }
 
 // The roles that one person plays.
@@ -10,18 +10,6 @@ pub type Actor = List<Role>
 pub data Casting {
   actors: List<Actor>,
   is_smallest: Bool,  // This is false if a smaller company might be possible.
-}
-
-// An actor can go from one role to the other: they're never needed at the same beat, and whenever
-// `to` is needed after `from`, at least `gap` words are spoken in between.
-spec fn can_change(beats: [Beat], from: Role, to: Role, gap: Int) -> Bool {
-  every off in 0..beats.size {
-    every on in off..beats.size {
-      if is_needed(beats, from, off) and is_needed(beats, to, on) {
-        off < on and words_before(beats, on) - words_before(beats, off + 1) >= gap
-      }
-    }
-  }
 }
 
 spec fn times_cast(actors: [Actor], role: Role) -> Int { actors.sum(actor => actor.count_of(role)) }

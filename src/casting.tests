@@ -21,6 +21,11 @@ test "a role has to suit all of an actor's other roles" {
   expect propose(play([[0], [1, 2]]), 3, 0).actors.size == 2
 }
 
+test "a role with no entrance isn't doubled with one that left before it spoke" {
+  beats = play([[0]]) + [Beat { line: 2, event: :exit([0]) }, Beat { line: 3, event: :speech([1]) }]
+  expect propose(beats, 2, 0).actors.size == 2
+}
+
 expect propose([], 0, 300).actors.is_empty()
 
 test "two actors are found where taking the roles in order would need three" {

@@ -1,5 +1,6 @@
 // Follows a role through the script, to find where it is at every beat. Any doubt is settled in
 // favor of being present, since that can cost a doubling but can't strand an actor.
+import ./rules
 import ./script { Beat, Event, Role }
 
 // Where a role is between two beats. `left` means that it was on earlier in this scene.
@@ -60,17 +61,10 @@ pub fn Place.after(self, event: Event, role: Role) -> Place {
   }
 }
 
-// Where the role is once the first `count` beats are over.
-pub spec fn place_after(beats: [Beat], role: Role, count: Int) -> Place {
-  if count <= 0 or count > beats.size { return :away }
-  place_after(beats, role, count - 1).after(beats[count - 1].event, role)
-}
-
-// Whether the role needs its actor at this beat, because it's on stage or because it's heard.
-pub spec fn is_needed(beats: [Beat], role: Role, at: Int) -> Bool {
-  0 <= at < beats.size
-    and (place_after(beats, role, at + 1).is_present()
-      or (beats[at].event is :voice(roles) and roles.has(role)))
+// Whether this is where the rules put the role, once the first `count` beats are over.
+pub spec fn Place.is_right(self, beats: [Beat], role: Role, count: Int) -> Bool {
+  @is_present() == rules.is_on(beats, role, count)
+    and (self != :away) == rules.has_been_on(beats, role, count)
 }
 
 // What a role is doing during one beat. `presumed` counts as present, though the script is unclear.
@@ -86,17 +80,31 @@ fn presence_during(event: Event, role: Role, before: Place) -> Presence {
   }
 }
 
+// Whether the script itself accounts for the role at this beat, with no entrance presumed.
+spec fn is_accounted_for(beats: [Beat], role: Role, at: Int) -> Bool {
+  rules.is_needed(beats, role, at) and not rules.lacks_entrance(beats, role, at)
+}
+
 // A role that turns up with no entrance could have come on at any time since it was last known to
 // be off, so it's presumed to be there for all of that time.
 fn presume_missing_entrances(edit presence: List<Presence>, beats: [Beat], role: Role) {
   require presence.size == beats.size
+  proved require every at, was in presence { (was != :absent) == is_accounted_for(beats, role, at) }
   claim presence.size == beats.size
   claim every at, was in old presence {
-    if was != :absent { presence[at] == was }
+    presence[at] == if rules.lacks_entrance(beats, role, at) { :presumed } else { was }
   }
 
   var lacks_entrance = false
   for at, beat in reverse beats {
+    invariant presence.size == beats.size
+    invariant lacks_entrance
+      == (at < beats.size
+        and (rules.is_seen(beats[at].event, role) or rules.lacks_entrance(beats, role, at)))
+    invariant every k, was in old presence {
+      presence[k] == if k >= at and rules.lacks_entrance(beats, role, k) { :presumed } else { was }
+    }
+
     if presence[at] != :absent or takes_off(beat.event, role) {
       lacks_entrance = shows_on_stage(beat.event, role)
     } else if lacks_entrance {
@@ -108,13 +116,12 @@ fn presume_missing_entrances(edit presence: List<Presence>, beats: [Beat], role:
 // Returns the role's presence at each beat.
 pub fn follow(beats: [Beat], role: Role) -> List<Presence> {
   claim result.size == beats.size
-  claim every at in 0..beats.size {
-    if is_needed(beats, role, at) { result[at] != :absent }
-  }
+  claim every at in 0..beats.size { (result[at] != :absent) == rules.is_needed(beats, role, at) }
 
   var presence = List<Presence>(), place = Place.away
   for done, beat in beats {
-    invariant presence.size == done and place == place_after(beats, role, done)
+    invariant presence.size == done and place.is_right(beats, role, done)
+    invariant every at, was in presence { (was != :absent) == is_accounted_for(beats, role, at) }
 
     presence.push(presence_during(beat.event, role, place))
     place = place.after(beat.event, role)

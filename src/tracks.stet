@@ -1,7 +1,8 @@
 // A role's track is the list of its appearances. Comparing two tracks says whether the roles ever
 // meet, and if they don't, how quickly an actor would have to change between them.
+import ./rules { is_needed }
 import ./script { Beat, Role, words_before }
-import ./stage { is_needed }
+import ./stage
 
 // A run of beats, from `first` through `last`, in which a role is on stage or is heard. `start`
 // and `end` are the words that have been spoken in the play when it begins and when it's over.

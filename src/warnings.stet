@@ -1,6 +1,7 @@
 // Finds the places where a script's directions don't account for who is on stage.
+import ./rules
 import ./script { Beat, Event, Role }
-import ./stage { Place, place_after }
+import ./stage { Place }
 
 pub table Problem         | message: Str {
   speaks_without_entering | "speaks without entering"
@@ -34,7 +35,7 @@ spec fn speaks_while_off(beats: [Beat], role: Role, at: Int) -> Bool {
   0 <= at < beats.size
     and beats[at].event is :speech(speakers)
     and speakers.has(role)
-    and not place_after(beats, role, at).is_present()
+    and not rules.is_on(beats, role, at)
 }
 
 pub fn for_role(beats: [Beat], role: Role) -> List<Warning> {
@@ -46,7 +47,7 @@ pub fn for_role(beats: [Beat], role: Role) -> List<Warning> {
 
   var warnings = List<Warning>(), place = Place.away
   for now, beat in beats {
-    invariant place == place_after(beats, role, now)
+    invariant place.is_right(beats, role, now)
 
     if problem_with(beat.event, role, place) is some(problem) {
       warnings.push(Warning { at: now, problem })
