@@ -45,6 +45,16 @@ pub spec fn is_on(beats: [Beat], role: Role, count: Int) -> Bool {
     or (is_on(beats, role, count - 1) and not is_dismissed(beats[count - 1].event, role))
 }
 
+// Whether the script leaves no doubt that the role is on, once the first `count` beats are over.
+pub spec fn is_surely_on(beats: [Beat], role: Role, count: Int) -> Bool {
+  if count <= 0 or count > beats.size { return false }
+  event = beats[count - 1].event
+  may_leave = event is :unclear_exit(roles) and (roles.is_empty() or roles.has(role))
+  is_seen(event, role)
+    or (event is :entrance(roles) and roles.has(role))
+    or (is_surely_on(beats, role, count - 1) and not is_dismissed(event, role) and not may_leave)
+}
+
 // Whether the role is about to turn up with no entrance: it's off during this beat, and is seen
 // before anything says that it's off or that it comes on.
 pub spec fn lacks_entrance(beats: [Beat], role: Role, at: Int) -> Bool {
@@ -80,4 +90,36 @@ pub spec fn can_change(beats: [Beat], from: Role, to: Role, gap: Int) -> Bool {
       }
     }
   }
+}
+
+// The harms that the rules above must never do, put without reference to how they work.
+
+// Whoever speaks, acts or may have entered is on stage until a clear exit or a heading, whatever
+// unclear exits come between.
+pub proof fn nobody_is_lost(beats: [Beat], role: Role, since: Size, at: Size) {
+  require since <= at < beats.size, is_placed(beats[since].event, role)
+  require every k in since + 1..=at { not is_dismissed(beats[k].event, role) }
+  claim is_on(beats, role, at + 1) and is_on_stage(beats, role, at)
+}
+
+// A role is only on stage in a scene that has a speech of its own or a direction that puts it
+// there.
+pub proof fn nobody_strays_into_a_scene(beats: [Beat], role: Role, first: Size, end: Size) {
+  require first <= end <= beats.size
+  require first == 0 or beats[first - 1].event is :new_scene
+  require end == beats.size or beats[end].event is :new_scene
+  require every at in first..end { not is_placed(beats[at].event, role) }
+  claim every at in first..end { not is_on_stage(beats, role, at) }
+}
+
+// After a clear exit, a role is off right up to its next entrance, unless something in between
+// shows that it may be back.
+pub proof fn nobody_lingers(beats: [Beat], role: Role, exit: Size, end: Size) {
+  require exit < end <= beats.size, is_dismissed(beats[exit].event, role)
+  require end == beats.size or beats[end].event is :entrance(roles) and roles.has(role)
+  require every at in exit..end {
+    not is_placed(beats[at].event, role) and beats[at].event is not :unnamed_entrance
+  }
+
+  claim every at in exit + 1..end { not is_on_stage(beats, role, at) }
 }

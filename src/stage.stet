@@ -64,6 +64,7 @@ pub fn Place.after(self, event: Event, role: Role) -> Place {
 // Whether this is where the rules put the role, once the first `count` beats are over.
 pub spec fn Place.is_right(self, beats: [Beat], role: Role, count: Int) -> Bool {
   @is_present() == rules.is_on(beats, role, count)
+    and (self == :on) == rules.is_surely_on(beats, role, count)
     and (self != :away) == rules.has_been_on(beats, role, count)
 }
 
@@ -117,6 +118,16 @@ fn presume_missing_entrances(edit presence: List<Presence>, beats: [Beat], role:
 pub fn follow(beats: [Beat], role: Role) -> List<Presence> {
   claim result.size == beats.size
   claim every at in 0..beats.size { (result[at] != :absent) == rules.is_needed(beats, role, at) }
+  claim every at in 0..beats.size {
+    (result[at] is :present | :presumed) == rules.is_on_stage(beats, role, at)
+  }
+
+  // Nobody is shown as certainly present at a spoken line if the script leaves any doubt.
+  claim every at, beat in beats {
+    if beat.event is :speech(_) | :voice(_) {
+      (result[at] == :present) == rules.is_surely_on(beats, role, at + 1)
+    }
+  }
 
   var presence = List<Presence>(), place = Place.away
   for done, beat in beats {
