@@ -1,6 +1,6 @@
 // A role's track is the list of its appearances. Comparing two tracks says whether the roles ever
 // meet, and if they don't, how quickly an actor would have to change between them.
-import ./rules { is_needed }
+import ./rules { can_change, is_needed }
 import ./script { Beat, Role, words_before }
 import ./stage
 
@@ -21,21 +21,26 @@ spec fn is_in_order(appearances: [Appearance]) -> Bool {
 pub type Track { pub readonly appearances: List<Appearance> }
   claim is_in_order(@appearances)
 
-pub spec fn Appearance.covers(self, beats: [Beat], at: Int) -> Bool {
-  @first <= at <= @last
-    and @start <= words_before(beats, at)
-    and words_before(beats, at + 1) <= @end
+// Whether the role is needed all through this and not at the beat before, and its words are right.
+spec fn Appearance.is_run_of(self, beats: [Beat], role: Role) -> Bool {
+  @start == words_before(beats, @first)
+    and @end == words_before(beats, @last + 1)
+    and not is_needed(beats, role, @first - 1)
+    and is_needed(beats, role, @first)
+    and is_needed(beats, role, @last)
+    and every at in @first..@last { is_needed(beats, role, at) }
 }
 
-pub spec fn is_covered(appearances: [Appearance], beats: [Beat], at: Int) -> Bool {
-  any appearance in appearances { appearance.covers(beats, at) }
+spec fn is_covered(appearances: [Appearance], at: Int) -> Bool {
+  any appearance in appearances { appearance.first <= at <= appearance.last }
 }
 
-// Whether every beat at which the role is needed falls inside one of the appearances.
+// Whether the appearances are exactly the runs of beats at which the role is needed.
 pub spec fn Track.follows(self, beats: [Beat], role: Role) -> Bool {
-  every at in 0..beats.size {
-    if is_needed(beats, role, at) { is_covered(@appearances, beats, at) }
-  }
+  (every appearance in @appearances { appearance.is_run_of(beats, role) })
+    and every at in 0..beats.size {
+      if is_needed(beats, role, at) { is_covered(@appearances, at) }
+    }
 }
 
 pub fn Track.new(beats: [Beat], role: Role) -> Track {
@@ -46,8 +51,11 @@ pub fn Track.new(beats: [Beat], role: Role) -> Track {
   for now, beat in beats {
     invariant spoken == words_before(beats, now) and is_in_order(appearances)
     invariant every appearance in appearances { appearance.last < now and appearance.end <= spoken }
+    invariant every appearance in appearances { appearance.is_run_of(beats, role) }
+    invariant is_needed(beats, role, now - 1)
+      == (appearances.last() is some(latest) and latest.last + 1 == now)
     invariant every at in 0..now {
-      if presence[at] != :absent { is_covered(appearances, beats, at) }
+      if presence[at] != :absent { is_covered(appearances, at) }
     }
 
     start = spoken
@@ -134,4 +142,14 @@ pub spec fn are_apart(one: Track, other: Track, gap: Int) -> Bool {
   every a in one.appearances {
     every b in other.appearances { a.precedes(b, gap) or b.precedes(a, gap) }
   }
+}
+
+// Tracks allow a doubling when the script does, and only then.
+pub proof fn tracks_decide(beats: [Beat], a: Role, one: Track, b: Role, other: Track, gap: Size) {
+  about one.follows(beats, a), other.follows(beats, b), are_apart(one, other, gap)
+
+  require one.follows(beats, a), other.follows(beats, b)
+
+  claim are_apart(one, other, gap)
+    == (can_change(beats, a, b, gap) and can_change(beats, b, a, gap))
 }
