@@ -14,28 +14,56 @@ pub data Casting {
 
 spec fn times_cast(actors: [Actor], role: Role) -> Int { actors.sum(actor => actor.count_of(role)) }
 
-// Takes the roles in the given order, and gives each to the first actor who is free for it.
-fn first_fit(all_tracks: [Track], order: [Role], gap: Size) -> List<Actor> {
-  require every role in order { role < all_tracks.size }
-  claim every role: Role { times_cast(result, role) == order.count_of(role) }
-
+// Takes the workloads in the given order, and gives each to the first actor who is free for all of
+// its roles.
+fn first_fit(all_tracks: [Track], workloads: [Actor], gap: Size) -> List<Actor> {
+  proved require every roles in workloads { is_playable(all_tracks, roles, gap) }
+  claim every role: Role { times_cast(result, role) == times_cast(workloads, role) }
   claim every actor in result { is_playable(all_tracks, actor, gap) }
+  claim all_clash(all_tracks, result, gap)
 
   var actors = List<Actor>()
-  for done, next in order {
-    invariant every role: Role { times_cast(actors, role) == order[..done].count_of(role) }
+  for done, next in workloads {
+    invariant every role: Role {
+      times_cast(actors, role) == times_cast(workloads[..done], role)
+    }
 
-    free = actors.find_where(
-      actor => actor.all(role => can_double(all_tracks[role], all_tracks[next], gap))
-    )
-    if free is some(at) { actors[at].push(next) } else { actors.push([next]) }
+    invariant every actor in actors { is_playable(all_tracks, actor, gap) }
+    invariant all_clash(all_tracks, actors, gap)
+
+    free = actors.find_where(actor => can_take_on(all_tracks, actor, next, gap))
+    if free is some(at) { actors[at].extend(next) } else { actors.push(next) }
   }
 
   actors
 }
 
+fn can_take_on(all_tracks: [Track], actor: [Role], more: [Role], gap: Size) -> Bool {
+  proved require every role in actor { role < all_tracks.size }
+  proved require every role in more { role < all_tracks.size }
+  claim result == not clash(all_tracks, actor, more, gap)
+
+  actor.all(one => more.all(other => can_double(all_tracks[one], all_tracks[other], gap)))
+}
+
+spec fn clash(all_tracks: [Track], actor: [Role], more: [Role], gap: Int) -> Bool {
+  any one in actor {
+    any other in more {
+      one < all_tracks.size
+        and other < all_tracks.size
+        and not are_apart(all_tracks[one], all_tracks[other], gap)
+    }
+  }
+}
+
+spec fn all_clash(all_tracks: [Track], actors: [Actor], gap: Int) -> Bool {
+  every later in 0..actors.size {
+    every earlier in 0..later { clash(all_tracks, actors[earlier], actors[later], gap) }
+  }
+}
+
 spec fn is_playable(all_tracks: [Track], actor: [Role], gap: Int) -> Bool {
-  (every role in actor { role < all_tracks.size }) and every one in actor {
+  not actor.is_empty() and (every role in actor { role < all_tracks.size }) and every one in actor {
     every other in actor {
       one == other or are_apart(all_tracks[one], all_tracks[other], gap)
     }
@@ -44,9 +72,34 @@ spec fn is_playable(all_tracks: [Track], actor: [Role], gap: Int) -> Bool {
 
 // Taken a group at a time, the roles need no more actors than there are groups.
 fn grouped_order(role_count: Size, grouping: search.Grouping) -> List<Role> {
-  claim every role in 0..role_count { result.count_of(role) == 1 }
+  claim every role: Role {
+    result.count_of(role) == if role < role_count { 1 } else { 0 }
+  }
 
   script.all_roles(role_count).sorted_by(role => grouping.actor_of[role])
+}
+
+fn one_each(roles: [Role]) -> List<Actor> {
+  claim every role: Role { times_cast(result, role) == roles.count_of(role) }
+  claim every actor in result { actor is [role] and roles.has(role) }
+
+  var actors = List<Actor>()
+  for done, next in roles {
+    invariant every role: Role { times_cast(actors, role) == roles[..done].count_of(role) }
+
+    actors.push([next])
+  }
+
+  actors
+}
+
+// Whether one person could play the roles of both actors.
+spec fn could_merge(beats: [Beat], actor: [Role], colleague: [Role], gap: Int) -> Bool {
+  every one in actor {
+    every other in colleague {
+      can_change(beats, one, other, gap) and can_change(beats, other, one, gap)
+    }
+  }
 }
 
 pub fn propose(beats: [Beat], role_count: Size, gap: Size) -> Casting {
@@ -60,11 +113,23 @@ pub fn propose(beats: [Beat], role_count: Size, gap: Size) -> Casting {
     }
   }
 
+  // Nobody is hired in vain: every actor has a role, and no two could be replaced by one.
+  claim every actor in result.actors {
+    not actor.is_empty() and every role in actor { role < role_count }
+  }
+
+  claim every later, actor in result.actors {
+    every earlier in 0..later { not could_merge(beats, result.actors[earlier], actor, gap) }
+  }
+
   all_tracks = tracks.of_every_role(beats, role_count)
   leeway = all_tracks.map(one => all_tracks.map(other => tracks.leeway(one, other)))
   grouping = search.group(leeway, gap)
-  actors = first_fit(all_tracks, grouped_order(role_count, grouping), gap + grouping.spare_words)
-  Casting { actors, is_smallest: grouping.is_smallest }
+  singles = one_each(grouped_order(role_count, grouping))
+  advised = first_fit(all_tracks, singles, gap + grouping.spare_words)
+
+  // If the search was cut short, it may have left two actors whose roles one could play.
+  Casting { actors: first_fit(all_tracks, advised, gap), is_smallest: grouping.is_smallest }
 }
 
 // An actor finishes an appearance as one role, and next appears as another.

@@ -37,6 +37,12 @@ test "of two companies of the same size, the one with more time to change is cho
   expect propose(play([[0, 1], [0], [2]]), 3, 0).actors.sorted() == [[0], [1, 2]]
 }
 
+test "two actors are replaced by one who can play all of their roles" {
+  all_tracks = tracks.of_every_role(play([[0, 1], [2], [], [], [3]]), 4)
+  expect first_fit(all_tracks, [[0], [1], [2, 3]], 0) == [[0, 2, 3], [1]]
+  expect first_fit(all_tracks, [[0], [1], [2, 3]], 1) == [[0], [1], [2, 3]]
+}
+
 test "a change back counts too, but a return in the same role doesn't" {
   found = changes(play([[0], [], [0], [], [], [1], [], [0]]), [[0, 1]])
   expect found.map(change => (change.from, change.to, change.words())) == [(1, 0, 10), (0, 1, 20)]
