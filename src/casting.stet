@@ -93,6 +93,24 @@ fn one_each(roles: [Role]) -> List<Actor> {
   actors
 }
 
+// Sorts each actor's roles, and then the actors by their first roles.
+fn in_order(actors: [Actor]) -> List<Actor> {
+  claim every role: Role { times_cast(result, role) == times_cast(actors, role) }
+  claim every actor in result {
+    any same in actors { is_permutation(actor, same) }
+  }
+
+  var tidy = List<Actor>()
+  for done, actor in actors {
+    invariant every role: Role { times_cast(tidy, role) == times_cast(actors[..done], role) }
+    invariant tidy.size == done and every at, roles in tidy { is_permutation(roles, actors[at]) }
+
+    tidy.push(actor.sorted())
+  }
+
+  tidy.sorted()
+}
+
 // Whether one person could play the roles of both actors.
 spec fn could_merge(beats: [Beat], actor: [Role], colleague: [Role], gap: Int) -> Bool {
   every one in actor {
@@ -126,7 +144,7 @@ pub fn propose(beats: [Beat], role_count: Size, gap: Size) -> Casting {
   leeway = all_tracks.map(one => all_tracks.map(other => tracks.leeway(one, other)))
   grouping = search.group(leeway, gap)
   singles = one_each(grouped_order(role_count, grouping))
-  advised = first_fit(all_tracks, singles, gap + grouping.spare_words)
+  advised = in_order(first_fit(all_tracks, singles, gap + grouping.spare_words))
 
   // If the search was cut short, it may have left two actors whose roles one could play.
   Casting { actors: first_fit(all_tracks, advised, gap), is_smallest: grouping.is_smallest }

@@ -159,7 +159,7 @@ fn changes_table(play: Play, actors: [Actor], changes: [Change]) -> Text {
 
 pub fn cast(play: Play, gap: Size, max_changes: Size) -> Text {
   proposal = casting.propose(play.beats, play.roles.size, gap)
-  actors = proposal.actors.map(actor => actor.sorted()).sorted()
+  actors = proposal.actors
   var report = "{actors.size.with_noun("actor", "actors")} can play {play.roles.size.with_noun("role", "roles")}"
   report.add(", with a changing gap of {gap.with_noun("word", "words")}.\n")
   if not proposal.is_smallest { report.add("The search was cut short, so fewer might do.\n") }
