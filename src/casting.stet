@@ -2,7 +2,7 @@
 import ./rules { can_change }
 import ./script { Beat, Role }
 import ./search
-import ./tracks { Appearance, Track, are_apart, can_double }
+import ./tracks { Track, are_apart, can_double }
 
 // The roles that one person plays.
 pub type Actor = List<Role>
@@ -148,26 +148,4 @@ pub fn propose(beats: [Beat], role_count: Size, gap: Size) -> Casting {
 
   // If the search was cut short, it may have left two actors whose roles one could play.
   Casting { actors: first_fit(all_tracks, advised, gap), is_smallest: grouping.is_smallest }
-}
-
-// An actor finishes an appearance as one role, and next appears as another.
-pub data Change { from: Role, off: Appearance, to: Role, on: Appearance }
-
-pub fn Change.words(self) -> Int { tracks.words_between(@off, @on) }
-
-// Lists every costume change, the tightest first.
-pub fn changes(beats: [Beat], actors: [Actor]) -> List<Change> {
-  var all = List<Change>()
-  for actor in actors {
-    evening = actor
-      .flat_map(role => Track(beats, role).appearances.map(appearance => (role, appearance)))
-      .sorted_by(((_, appearance)) => appearance.first)
-    for at in 1..evening.size {
-      (from, off) = evening[at - 1]
-      (to, on) = evening[at]
-      if from != to { all.push(Change { from, off, to, on }) }
-    }
-  }
-
-  all.sorted_by(change => (change.words(), change.off.last))
 }

@@ -1,3 +1,5 @@
+import ./changes
+
 // A play in which each scene has these roles on stage, and ten words.
 fn play(scenes: [List<Role>]) -> List<Beat> {
   var beats = List<Beat>()
@@ -44,6 +46,6 @@ test "two actors are replaced by one who can play all of their roles" {
 }
 
 test "a change back counts too, but a return in the same role doesn't" {
-  found = changes(play([[0], [], [0], [], [], [1], [], [0]]), [[0, 1]])
-  expect found.map(change => (change.from, change.to, change.words())) == [(1, 0, 10), (0, 1, 20)]
+  found = changes.list(play([[0], [], [0], [], [], [1], [], [0]]), [[0, 1]])
+  expect found.map(change => (change.from, change.to, change.words)) == [(1, 0, 10), (0, 1, 20)]
 }

@@ -2,7 +2,8 @@
 // `replace_control_chars`, so that it can't send commands to a terminal.
 import printf
 import unicode
-import ./casting { Actor, Change }
+import ./casting { Actor }
+import ./changes { Change }
 import ./play { Play }
 import ./script { Role }
 import ./stage { Presence }
@@ -140,17 +141,16 @@ fn company_table(play: Play, actors: [Actor]) -> Text {
   unicode.format_table(rows, [:right])
 }
 
-fn changes_table(play: Play, actors: [Actor], changes: [Change]) -> Text {
+fn changes_table(play: Play, shown: [Change]) -> Text {
   var rows: List<List<Text>> = [["Words", "Actor", "Off as", "At line", "On as", "At line"]]
-  for change in changes {
-    actor = actors.find_where(roles => roles.has(change.from)) else panic("every role has an actor")
+  for change in shown {
     rows.push([
-      "{change.words()}",
-      "{actor + 1}",
+      "{change.words}",
+      "{change.actor + 1}",
       play.roles[change.from],
-      "{last_line(play, change.off)}",
+      "{play.beats[change.off].line}",
       play.roles[change.to],
-      "{first_line(play, change.on)}",
+      "{play.beats[change.on].line}",
     ])
   }
 
@@ -165,11 +165,11 @@ pub fn cast(play: Play, gap: Size, max_changes: Size) -> Text {
   if not proposal.is_smallest { report.add("The search was cut short, so fewer might do.\n") }
   report.add("\n{company_table(play, actors)}")
 
-  changes = casting.changes(play.beats, actors)
-  shown = changes.first_items(max_changes)
+  all_changes = changes.list(play.beats, actors)
+  shown = all_changes.first_items(max_changes)
   if not shown.is_empty() {
-    report.add("\nTightest costume changes ({shown.size} of {changes.size}):\n")
-    report.add(changes_table(play, actors, shown))
+    report.add("\nTightest costume changes ({shown.size} of {all_changes.size}):\n")
+    report.add(changes_table(play, shown))
   }
 
   doubt_count = doubts(play).size

@@ -92,6 +92,27 @@ pub spec fn can_change(beats: [Beat], from: Role, to: Role, gap: Int) -> Bool {
   }
 }
 
+// An actor with these roles is needed as `from` at the beat `off`, and next as `to` at the beat
+// `on`.
+pub spec fn is_change(
+  beats: [Beat],
+  actor: [Role],
+  from: Role,
+  off: Int,
+  to: Role,
+  on: Int,
+) -> Bool {
+  from != to
+    and actor.has(from)
+    and actor.has(to)
+    and off < on
+    and is_needed(beats, from, off)
+    and is_needed(beats, to, on)
+    and every role in actor {
+      every at in off + 1..on { not is_needed(beats, role, at) }
+    }
+}
+
 // The harms that the rules above must never do, put without reference to how they work.
 
 // Whoever speaks, acts or may have entered is on stage until a clear exit or a heading, whatever

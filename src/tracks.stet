@@ -31,13 +31,18 @@ spec fn Appearance.is_run_of(self, beats: [Beat], role: Role) -> Bool {
     and every at in @first..@last { is_needed(beats, role, at) }
 }
 
+// Whether this is a run that goes on for as long as the role is needed.
+pub spec fn Appearance.belongs_to(self, beats: [Beat], role: Role) -> Bool {
+  @is_run_of(beats, role) and not is_needed(beats, role, @last + 1)
+}
+
 spec fn is_covered(appearances: [Appearance], at: Int) -> Bool {
   any appearance in appearances { appearance.first <= at <= appearance.last }
 }
 
 // Whether the appearances are exactly the runs of beats at which the role is needed.
 pub spec fn Track.follows(self, beats: [Beat], role: Role) -> Bool {
-  (every appearance in @appearances { appearance.is_run_of(beats, role) })
+  (every appearance in @appearances { appearance.belongs_to(beats, role) })
     and every at in 0..beats.size {
       if is_needed(beats, role, at) { is_covered(@appearances, at) }
     }
@@ -52,6 +57,10 @@ pub fn Track.new(beats: [Beat], role: Role) -> Track {
     invariant spoken == words_before(beats, now) and is_in_order(appearances)
     invariant every appearance in appearances { appearance.last < now and appearance.end <= spoken }
     invariant every appearance in appearances { appearance.is_run_of(beats, role) }
+    invariant every appearance in appearances {
+      appearance.last + 1 == now or not is_needed(beats, role, appearance.last + 1)
+    }
+
     invariant is_needed(beats, role, now - 1)
       == (appearances.last() is some(latest) and latest.last + 1 == now)
     invariant every at in 0..now {
