@@ -24,6 +24,10 @@ pub spec fn is_dismissed(event: Event, role: Role) -> Bool {
     or (event is :exit_all_but(staying) and not staying.has(role))
 }
 
+pub spec fn may_leave(event: Event, role: Role) -> Bool {
+  event is :unclear_exit(roles) and (roles.is_empty() or roles.has(role))
+}
+
 // Whether the role has been on in the current scene, once the first `count` beats are over.
 pub spec fn has_been_on(beats: [Beat], role: Role, count: Int) -> Bool {
   if count <= 0 or count > beats.size { return false }
@@ -49,10 +53,11 @@ pub spec fn is_on(beats: [Beat], role: Role, count: Int) -> Bool {
 pub spec fn is_surely_on(beats: [Beat], role: Role, count: Int) -> Bool {
   if count <= 0 or count > beats.size { return false }
   event = beats[count - 1].event
-  may_leave = event is :unclear_exit(roles) and (roles.is_empty() or roles.has(role))
   is_seen(event, role)
     or (event is :entrance(roles) and roles.has(role))
-    or (is_surely_on(beats, role, count - 1) and not is_dismissed(event, role) and not may_leave)
+    or (is_surely_on(beats, role, count - 1)
+      and not is_dismissed(event, role)
+      and not may_leave(event, role))
 }
 
 // Whether the role is about to turn up with no entrance: it's off during this beat, and is seen

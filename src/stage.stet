@@ -37,7 +37,7 @@ pub fn Place.after(self, event: Event, role: Role) -> Place {
     result.is_present()
   }
 
-  claim if @is_present() { result.is_present() == not takes_off(event, role) }
+  claim if @is_present() { result.is_present() == not rules.is_dismissed(event, role) }
   claim if event is :business(roles) and roles.has(role) { result == :on }
 
   // Nobody is taken off by someone else's exit, or by one that makes an exception of them.

@@ -38,6 +38,17 @@ spec fn speaks_while_off(beats: [Beat], role: Role, at: Int) -> Bool {
     and not rules.is_on(beats, role, at)
 }
 
+// Whether the role has been on since a clear entrance, or since a beat that has a warning.
+spec fn is_explained(beats: [Beat], role: Role, warnings: [Warning], count: Int) -> Bool {
+  any since in 0..min(count, beats.size) {
+    ((beats[since].event is :entrance(roles) and roles.has(role))
+        or any warning in warnings { warning.at == since })
+      and every at in since + 1..min(count, beats.size) {
+        not rules.is_dismissed(beats[at].event, role)
+      }
+  }
+}
+
 pub fn for_role(beats: [Beat], role: Role) -> List<Warning> {
   // A speech is reported if, and only if, its speaker isn't present when it begins.
   claim every at: Size {
@@ -45,9 +56,28 @@ pub fn for_role(beats: [Beat], role: Role) -> List<Warning> {
       == speaks_while_off(beats, role, at)
   }
 
+  // Nobody gets on stage unnoticed, even if a doubtful direction stands in for their entrance.
+  claim every at, beat in beats {
+    if rules.is_placed(beat.event, role) { is_explained(beats, role, result, at + 1) }
+  }
+
+  // An unclear exit is reported for those whom it could move, and a heading for those it takes off.
+  claim every at, beat in beats {
+    result.has(Warning { at, problem: :may_have_left })
+      == (rules.may_leave(beat.event, role) and rules.is_on(beats, role, at))
+  }
+
+  claim every at, beat in beats {
+    result.has(Warning { at, problem: :never_left })
+      == (beat.event is :new_scene and rules.is_on(beats, role, at))
+  }
+
   var warnings = List<Warning>(), place = Place.away
   for now, beat in beats {
     invariant place.is_right(beats, role, now)
+    invariant every count in 0..=now {
+      if rules.is_on(beats, role, count) { is_explained(beats, role, warnings, count) }
+    }
 
     if problem_with(beat.event, role, place) is some(problem) {
       warnings.push(Warning { at: now, problem })
