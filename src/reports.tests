@@ -1,5 +1,6 @@
 // Writes scripts at random, and compares the printed reports with a plain model of the stage.
 import sim
+import ./model { Stage }
 
 type Person = ann | bob | cy | di
 type Gap = Int where 0 <= it <= 9
@@ -11,7 +12,8 @@ type Step =
   | all_but(Person)
   | exeunt
   | exeunt_and_return
-  | unclear_exit(Person)
+  | unclear_exit
+  | shadow_exit(Person)
   | speak(speaker: Person, about: Person)
   | call(speaker: Person, about: Person)
   | scene
@@ -62,7 +64,8 @@ fn Step.written(self) -> Text {
     ]
     :all_but(a) => ["[Exeunt all but {a.label()}]", "[All except {a.label()} leave]"]
     :exeunt => ["[Exeunt]", "[All exit]"]
-    :unclear_exit(a) => ["[Someone exits]", "[Exit {a.label()}'s shadow]", "[Exeunt all but a few]"]
+    :unclear_exit => ["[Someone exits]", "[Exeunt all but a few]"]
+    :shadow_exit(a) => ["[Exit {a.label()}'s shadow]"]
     :speak(a, b) => [
       "{a.label()}: Exit {b.label()}, now.",
       "{a.label()}: Enter {b.label()}: quick!",
@@ -74,87 +77,149 @@ fn Step.written(self) -> Text {
   sim.one_of(forms)
 }
 
-// Who is needed during one line, and who is known to be off once it's over.
-data Snapshot { present: Set<Person>, heard: Person?, known_off: List<Person>, words: Int }
-
-fn perform(steps: [Step]) -> List<Snapshot> {
-  var moments = List<Snapshot>(), on = Set<Person>(), seen_in_scene = Set<Person>()
-  for step in steps {
-    if step is :speak(a, _) | :leave(a) | :all_but(a) and not on.has(a) {
-      on.add(a)
-      for at in reverse 0..moments.size {
-        if moments[at].known_off.has(a) { break }
-        moments[at].present.add(a)
-      }
-    }
-
-    if step is :enter(a, b) { on.extend([a, b]) }
-    if step is :errand(a) { on.add(a) }
-    seen_in_scene.add_all(on)
-
-    // A return with no name could be that of anyone who has left the scene.
-    if step is :errand(_) | :exeunt_and_return { on.add_all(seen_in_scene) }
-    if step is :scene {
-      on = Set()
-      seen_in_scene = Set()
-    }
-
-    known_off = Person.all.filter(person => match step {
-      :leave(a) => person == a
-      :all_but(a) => person != a
-      :call(a, _) => person == a and not on.has(a)
-      :exeunt_and_return => not on.has(person)
-      else => step is :exeunt | :scene
-    })
-
-    heard: Person? = if step is :call(a, _) { a } else { none }
-    words = if step is :speak(_, _) | :call(_, _) { 3 } else { 0 }
-    moments.push(Snapshot { present: on, heard, known_off, words })
-    on.retain(person => not known_off.has(person))
-  }
-
-  moments
+// "Later" makes an exit unclear, unless a period or a plain "re-enters" comes between them.
+fn is_hedged(errand: Str) -> Bool {
+  errand.contains("later") and not errand.contains(". She") and not errand.contains("re-enters")
 }
 
-fn Snapshot.needs(self, person: Person) -> Bool { @present.has(person) or @heard == person }
-
-fn could_double(moments: [Snapshot], a: Person, b: Person, gap: Int) -> Bool {
-  for i, first in moments {
-    for j, second in moments {
-      if not first.needs(a) or not second.needs(b) { continue }
-      if i == j or moments[min(i, j) + 1..max(i, j)].sum(each => each.words) < gap { return false }
+fn Step.perform(self, edit stage: Stage, written: Str) {
+  match self {
+    :enter(a, b) => stage.enter([a.label(), b.label()])
+    :leave(a) => {
+      stage.discover([a.label()])
+      stage.leave([a.label()])
     }
+    :errand(a) => {
+      stage.enter([a.label()])
+      if is_hedged(written) { stage.may_leave([a.label()]) } else { stage.leave([a.label()]) }
+      stage.someone_returns()
+    }
+    :exeunt_and_return => {
+      stage.all_leave_but([])
+      stage.someone_returns()
+    }
+    :all_but(a) => {
+      stage.discover([a.label()])
+      stage.all_leave_but([a.label()])
+    }
+    :exeunt => stage.all_leave_but([])
+    :unclear_exit => stage.may_leave(copy stage.cast)
+    :shadow_exit(a) => {
+      stage.mention([a.label()])
+      stage.may_leave(copy stage.cast)
+    }
+    :speak(a, _) => stage.speak([a.label()], 3)
+    :call(a, _) => stage.call([a.label()], 3)
+    :scene => stage.new_scene()
   }
-
-  true
 }
 
-test "the reports agree with a model" (middle: List<Step>, gap: Gap) {
+// Reads the script that these steps make, and performs them on the model.
+fn rehearse(middle: [Step]) -> (Play, Stage) {
   // Everyone calls out first, which puts the roles in a known order, and a pause follows.
   var steps = Person.all.map(person => Step.call(person, person))
   steps.extend([Step.call(:di, :di); 3])
   steps.extend(middle)
-  moments = perform(steps)
-  parsed = Play(steps.map(step => step.written()).join("\n"))
-
-  rows = lines(parsed).lines()[1..].filter(row => not row.contains("SCENE")).map(row => "{row}")
-  expect rows.size == moments.count(moment => moment.words > 0)
-  for row in rows {
-    line = row.words().first()?.to_int() else panic("a row starts with its line")
-    on_stage = row.cut_last_text("  ").1 else panic("a row has columns")
-    expect Set.of(Person.all.filter(person => on_stage.contains(person.label())))
-      == moments[line - 1].present
+  var stage = Stage { cast: Person.all.map(person => person.label()) }
+  script = steps.map(step => step.written())
+  for at, step in steps {
+    stage.line = at + 1
+    step.perform(edit stage, script[at])
   }
 
+  (Play(script.join("\n")), stage)
+}
+
+// The rows of a printed table, without its heading.
+fn rows_of(printed: Str) -> List<List<Text>> {
+  printed.lines()[1..].map(row => {
+    row.split_text("  ").filter(cell => not cell.is_blank()).map(cell => "{cell.trim()}")
+  })
+}
+
+test "lines agrees with the model" (steps: List<Step>) {
+  (parsed, stage) = rehearse(steps)
+  var expected = List<List<Text>>()
+  for moment in stage.moments {
+    if moment.is_heading { expected.push(["{moment.line}", "--", "SCENE 1"]) }
+    if moment.words == 0 { continue }
+    present = stage.cast
+      .filter(person => moment.present.has(person))
+      .map(person => if moment.certain.has(person) { "{person}" } else { "{person}?" })
+    expected.push([
+      "{moment.line}",
+      moment.speakers.join(", ") + if moment.is_offstage { " (off)" } else { "" },
+      if present.is_empty() { "nobody" } else { present.join(", ") },
+    ])
+  }
+
+  expect rows_of(lines(parsed)) == expected
+}
+
+// The warnings in any order. People who have the same one on a line share it.
+fn warnings_of(stage: Stage) -> List<Text> {
+  var expected = List<Text>()
+  for complaint in stage.complaints {
+    people =
+      stage.cast.filter(person => stage.complaints.has(model.Complaint { ..complaint, person }))
+    about = if people.is_empty() { "" } else { "{people.join(", ")}: " }
+    expected.push_unique("line {complaint.line}: {about}{complaint.message}")
+  }
+
+  expected
+}
+
+test "check agrees with the model" (steps: List<Step>) {
+  (parsed, stage) = rehearse(steps)
+  found = doubts(parsed)
+  expected: List<Text> = if stage.complaints.is_empty() {
+    ["No warnings."]
+  } else {
+    warnings_of(stage)
+  }
+
+  expect check(found).lines().map(row => "{row}").sorted() == expected.sorted()
+  expect found.map(doubt => doubt.line).is_sorted()
+}
+
+test "roles agrees with the model" (steps: List<Step>) {
+  (parsed, stage) = rehearse(steps)
+  var expected = List<List<Text>>()
+  for person in stage.cast {
+    times = stage.times_needed(person)
+    firsts = times.filter(at => not times.has(at - 1))
+    lasts = times.filter(at => not times.has(at + 1))
+    for count, first in firsts {
+      during = stage.moments[first..lasts[count] + 1].filter(moment => moment.present.has(person))
+      expected.push([
+        person,
+        "{stage.moments[first].line}",
+        "{stage.moments[lasts[count]].line}",
+        if count == 0 { "-" } else { "{stage.words_between(lasts[count - 1], first)}" },
+        if during.is_empty() {
+          "voice only"
+        } else if during.all(moment => moment.certain.has(person)) {
+          "on stage"
+        } else {
+          "partly presumed"
+        },
+      ])
+    }
+  }
+
+  expect rows_of(appearances(parsed)) == expected
+}
+
+test "pairs and cast agree with the model" (steps: List<Step>, gap: Gap) {
+  (parsed, stage) = rehearse(steps)
   listed = pairs(parsed, gap, false).words().list().join(" ")
   company = cast(parsed, gap, 0)
-  for at, a in Person.all {
-    expect company.count(a.label()) == 1
-    for b in Person.all[at + 1..] {
-      allowed = could_double(moments, a, b, gap)
-      expect listed.contains("{a.label()} {b.label()} yes") == allowed
-      expect allowed
-        or not company.lines().any(row => row.contains(a.label()) and row.contains(b.label()))
+  for at, a in stage.cast {
+    expect company.count(a) == 1
+    for b in stage.cast[at + 1..] {
+      allowed = stage.leeway(a, b) >= gap
+      expect listed.contains("{a} {b} yes") == allowed
+      expect allowed or not company.lines().any(row => row.contains(a) and row.contains(b))
     }
   }
 }

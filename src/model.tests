@@ -1,0 +1,138 @@
+// A slow, plain model of the stage, written from README.md and NOTES.md. It shares no code with the
+// program, and knows people by their names.
+
+// Who is on stage at one moment, and who is known to be off once it's over.
+pub data Snapshot {
+  line: Int,
+  present: Set<Text>,
+  certain: Set<Text>,
+  known_off: List<Text>,
+  speakers: List<Text> = [],
+  is_offstage: Bool = false,
+  is_heading: Bool = false,
+  words: Int = 0,
+}
+
+pub fn Snapshot.needs(self, person: Str) -> Bool {
+  @present.has(person) or (@is_offstage and @speakers.has(person))
+}
+
+// A warning about nobody in particular has no `person`.
+pub data Complaint { line: Int, person: Text?, message: Text }
+
+pub data Stage {
+  cast: List<Text>,
+  line: Int = 0,
+  on: Set<Text> = Set(),
+  certain: Set<Text> = Set(),
+  seen_in_scene: Set<Text> = Set(),
+  moments: List<Snapshot> = [],
+  complaints: List<Complaint> = [],
+}
+
+fn Stage.snapshot(self, known_off: [Text] = []) -> Snapshot {
+  Snapshot { line: @line, present: @on, certain: @certain, known_off }
+}
+
+fn Stage.complain(edit self, people: [Text], message: Str) {
+  for person in people { @complaints.push(Complaint { line: @line, person, message }) }
+}
+
+fn Stage.those_off(self, people: [Text]) -> List<Text> {
+  people.filter(person => not @on.has(person))
+}
+
+fn Stage.put_on(edit self, people: [Text], is_certain: Bool) {
+  @on.extend(people)
+  @seen_in_scene.extend(people)
+  if is_certain { @certain.extend(people) }
+}
+
+pub fn Stage.enter(edit self, people: [Text]) {
+  @complain(people.filter(person => @certain.has(person)), "enters without having left")
+  @put_on(people, true)
+  @moments.push(@snapshot())
+}
+
+pub fn Stage.may_enter(edit self, people: [Text]) {
+  @complain(@those_off(people), "unclear entrance, counted as present")
+  @put_on(people, false)
+  @moments.push(@snapshot())
+}
+
+// A return with no name could be that of anyone who has left the scene.
+pub fn Stage.someone_returns(edit self) {
+  @complaints.push(Complaint { line: @line, person: none, message: "can't tell who enters" })
+  @may_enter(@seen_in_scene.keys())
+}
+
+// Any of them who hasn't entered has been there since they were last known to be off.
+pub fn Stage.discover(edit self, people: [Text], message: Str = "on stage without entering") {
+  for person in @those_off(people) {
+    @complain([person], message)
+    for at in reverse 0..@moments.size {
+      if @moments[at].known_off.has(person) { break }
+      @moments[at].present.add(person)
+    }
+  }
+
+  @put_on(people, true)
+}
+
+pub fn Stage.mention(edit self, people: [Text]) {
+  @complain(@those_off(people), "named in a direction, but not counted as present")
+}
+
+pub fn Stage.leave(edit self, people: [Text]) {
+  @moments.push(@snapshot(people))
+  @on.retain(person => not people.has(person))
+  @certain.retain(person => not people.has(person))
+}
+
+pub fn Stage.all_leave_but(edit self, people: [Text]) {
+  @leave(@cast.filter(person => not people.has(person)))
+}
+
+pub fn Stage.may_leave(edit self, people: [Text]) {
+  @complain(people.filter(person => @on.has(person)), "unclear exit, counted as still present")
+  @certain.retain(person => not people.has(person))
+  @moments.push(@snapshot())
+}
+
+pub fn Stage.speak(edit self, speakers: [Text], words: Int) {
+  @discover(speakers, "speaks without entering")
+  @moments.push(Snapshot { ..@snapshot(), speakers, words })
+}
+
+pub fn Stage.call(edit self, speakers: [Text], words: Int) {
+  @moments.push(Snapshot { ..@snapshot(@those_off(speakers)), speakers, words, is_offstage: true })
+}
+
+pub fn Stage.new_scene(edit self) {
+  @complain(@on.keys(), "no exit, counted as present until this heading")
+  @on = Set()
+  @certain = Set()
+  @seen_in_scene = Set()
+  @moments.push(Snapshot { ..@snapshot(@cast), is_heading: true })
+}
+
+// The words that are spoken between two moments, or -1 if they're the same one.
+pub fn Stage.words_between(self, one: Int, other: Int) -> Int {
+  if one == other { return -1 }
+  @moments[min(one, other) + 1..max(one, other)].sum(moment => moment.words)
+}
+
+pub fn Stage.times_needed(self, person: Str) -> List<Int> {
+  List.filled_by(@moments.size, at => at).filter(at => @moments[at].needs(person))
+}
+
+// The longest gap at which one actor could play both.
+pub fn Stage.leeway(self, one: Str, other: Str) -> Int {
+  var least = Int.max_value()
+  others = @times_needed(other)
+  for i in @times_needed(one) {
+    for j in others { least = min(least, @words_between(i, j)) }
+  }
+
+  least
+}
