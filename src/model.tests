@@ -136,3 +136,73 @@ pub fn Stage.leeway(self, one: Str, other: Str) -> Int {
 
   least
 }
+
+// The runs of moments at which someone is needed, each as its first and its last.
+pub fn Stage.appearances(self, person: Str) -> List<(Int, Int)> {
+  times = @times_needed(person)
+  lasts = times.filter(at => not times.has(at + 1))
+  firsts = times.filter(at => not times.has(at - 1))
+  List.filled_by(firsts.size, count => (firsts[count], lasts[count]))
+}
+
+// Every way to share out the roles that leaves each actor the gap. An actor is a list of positions
+// in the cast.
+fn companies(leeway: [List<Int>], count: Int, gap: Int) -> List<List<List<Int>>> {
+  if count == 0 { return [[]] }
+  last = count - 1
+  var found = List<List<List<Int>>>()
+  for company in companies(leeway, last, gap) {
+    found.push(company + [[last]])
+    for at, roles in company {
+      if roles.any(role => leeway[role][last] < gap) { continue }
+      found.push(company)
+      found[found.size - 1][at].push(last)
+    }
+  }
+
+  found
+}
+
+fn tightest_change(leeway: [List<Int>], company: [List<Int>]) -> Int {
+  var least = Int.max_value()
+  for roles in company {
+    for at, role in roles {
+      for other in roles[..at] { least = min(least, leeway[role][other]) }
+    }
+  }
+
+  least
+}
+
+// All of the smallest companies whose tightest change is longest.
+pub fn Stage.best_companies(self, gap: Int) -> List<List<List<Text>>> {
+  leeway = @cast.map(one => @cast.map(other => @leeway(one, other)))
+  allowed = companies(leeway, @cast.size, gap)
+  fewest = allowed.map(company => company.size).min()
+  smallest = allowed.filter(company => company.size == fewest)
+  longest = smallest.map(company => tightest_change(leeway, company)).max()
+  smallest
+    .filter(company => tightest_change(leeway, company) == longest)
+    .map(company => company.map(roles => roles.map(role => @cast[role])))
+}
+
+// `off` and `on` are moments, and actors are counted from 1.
+pub data Change { words: Int, off: Int, actor: Int, on: Int, from: Text, to: Text }
+
+// Watches each actor through the evening, and lists their changes, the tightest first.
+pub fn Stage.changes(self, company: [List<Text>]) -> List<Change> {
+  var found = List<Change>()
+  for at, roles in company {
+    var latest: (Int, Text)? = none
+    for on, moment in @moments {
+      to = roles.first_where(role => moment.needs(role)) else continue
+      if latest is some((off, from)) and from != to {
+        found.push(Change { words: @words_between(off, on), off, actor: at + 1, on, from, to })
+      }
+
+      latest = (on, to)
+    }
+  }
+
+  found.sorted_by(change => (change.words, change.off))
+}

@@ -186,16 +186,14 @@ test "roles agrees with the model" (steps: List<Step>) {
   (parsed, stage) = rehearse(steps)
   var expected = List<List<Text>>()
   for person in stage.cast {
-    times = stage.times_needed(person)
-    firsts = times.filter(at => not times.has(at - 1))
-    lasts = times.filter(at => not times.has(at + 1))
-    for count, first in firsts {
-      during = stage.moments[first..lasts[count] + 1].filter(moment => moment.present.has(person))
+    runs = stage.appearances(person)
+    for count, (first, last) in runs {
+      during = stage.moments[first..last + 1].filter(moment => moment.present.has(person))
       expected.push([
         person,
         "{stage.moments[first].line}",
-        "{stage.moments[lasts[count]].line}",
-        if count == 0 { "-" } else { "{stage.words_between(lasts[count - 1], first)}" },
+        "{stage.moments[last].line}",
+        if count == 0 { "-" } else { "{stage.words_between(runs[count - 1].1, first)}" },
         if during.is_empty() {
           "voice only"
         } else if during.all(moment => moment.certain.has(person)) {
@@ -210,18 +208,70 @@ test "roles agrees with the model" (steps: List<Step>) {
   expect rows_of(appearances(parsed)) == expected
 }
 
-test "pairs and cast agree with the model" (steps: List<Step>, gap: Gap) {
-  (parsed, stage) = rehearse(steps)
-  listed = pairs(parsed, gap, false).words().list().join(" ")
-  company = cast(parsed, gap, 0)
-  for at, a in stage.cast {
-    expect company.count(a) == 1
-    for b in stage.cast[at + 1..] {
-      allowed = stage.leeway(a, b) >= gap
-      expect listed.contains("{a} {b} yes") == allowed
-      expect allowed or not company.lines().any(row => row.contains(a) and row.contains(b))
+// What could truly be said of where two roles come closest. Several places may tie.
+fn closest_places(stage: Stage, a: Str, b: Str) -> List<Text> {
+  if stage.moments.first_where(moment => moment.needs(a) and moment.needs(b)) is some(meeting) {
+    return ["together at line {meeting.line}"]
+  }
+
+  least = stage.leeway(a, b)
+  var places = List<Text>()
+  for one in stage.appearances(a) {
+    for other in stage.appearances(b) {
+      (off, on) = if one < other { (one.1, other.0) } else { (other.1, one.0) }
+      if stage.words_between(off, on) != least { continue }
+      lines_between = "from line {stage.moments[off].line} to {stage.moments[on].line}"
+      places.push("{least.with_noun("word", "words")}, {lines_between}")
     }
   }
+
+  places
+}
+
+test "pairs agrees with the model" (steps: List<Step>, gap: Gap) {
+  (parsed, stage) = rehearse(steps)
+  var expected = List<List<Text>>()
+  for at, a in stage.cast {
+    for b in stage.cast[at + 1..] {
+      expected.push([a, b, if stage.leeway(a, b) >= gap { "yes" } else { "no" }])
+    }
+  }
+
+  rows = rows_of(pairs(parsed, gap, true))
+  expect rows.map(row => copy row[..3]) == expected
+  for row in rows { expect closest_places(stage, row[0], row[1]).has(row[3]) }
+  expect rows_of(pairs(parsed, gap, false)) == rows.filter(row => row[2] == "yes")
+}
+
+fn change_row(stage: Stage, change: model.Change) -> List<Text> {
+  (off, on) = (stage.moments[change.off].line, stage.moments[change.on].line)
+  ["{change.words}", "{change.actor}", change.from, "{off}", change.to, "{on}"]
+}
+
+test "cast agrees with the model" (steps: List<Step>, gap: Gap, max_changes: u8) {
+  (parsed, stage) = rehearse(steps)
+  var sections = cast(parsed, gap, max_changes).trim_end().split_text("\n\n").map(each => "{each}")
+  actors = rows_of(sections.remove(1))
+  company = actors.map(row => row[1].split_text(", ").map(role => "{role}"))
+  expect stage.best_companies(gap).has(company)
+  expect actors.map(row => row[0]) == List.filled_by(actors.size, at => "{at + 1}")
+
+  all_changes = stage.changes(company)
+  shown = all_changes.first_items(max_changes)
+  if not shown.is_empty() {
+    (title, printed) = sections.remove(1).cut('\n')
+    expect title == "Tightest costume changes ({shown.size} of {all_changes.size}):"
+    expect rows_of(printed else "") == shown.map(change => change_row(stage, change))
+  }
+
+  sizes = "{company.size.with_noun("actor", "actors")} can play {stage.cast.size} roles"
+  var expected: List<Text> = ["{sizes}, with a changing gap of {gap.with_noun("word", "words")}."]
+  count = warnings_of(stage).size
+  if count > 0 {
+    expected.push("The script has {count.with_noun("warning", "warnings")}. See `doubling check`.")
+  }
+
+  expect sections == expected
 }
 
 const vocabulary: Str = """
