@@ -188,9 +188,11 @@ pub data Named { seen: List<Role> = [], spoken_of: List<Role> = [] }
 
 pub fn Named.all(self) -> List<Role> { @seen + @spoken_of }
 
-// This is Ann for "Ann's".
-fn owner_in(token: Token) -> List<Token>? {
-  [Token { text: token.text, key: try token.key.strip_suffix("'s") }]
+// The owner in a possessive at the start, such as "Mrs Brown's", and its size.
+fn known_owner(names: Names, tokens: [Token]) -> (List<Role>, Size)? {
+  last = try tokens.first_items(names.longest).find_where(token => token.key.ends_with("'s"))
+  owner = tokens[..last] + [Token { ..tokens[last], key: tokens[last].key.trim_suffix("'s") }]
+  (try (names.meaning(owner) else names.family(owner)), owner.size)
 }
 
 // Whether a name that follows is only referred to. In "one of the Lords", it's more than that.
@@ -207,13 +209,14 @@ fn leads_to_reference(before: [Token]) -> Bool {
 pub fn named_in(names: Names, tokens: [Token]) -> Named {
   var named = Named {}, at = 0
   while at < tokens.size {
-    owner = owner_in(tokens[at])
-    (roles, size) = known_name(names, tokens[at..])
+    plain = known_name(names, tokens[at..])
       else names.family(tokens[at..at + 1]).map(family => (family, 1))
-      else known_name(names, owner else [])
-      else ([], 1)
+      else ([], 0)
+    owner = known_owner(names, tokens[at..]) else ([], 0)
+    is_possessive = owner.1 > plain.1
+    (roles, size) = if is_possessive { owner } else { (plain.0, max(plain.1, 1)) }
 
-    is_indirect = owner is not none or leads_to_reference(tokens[..at])
+    is_indirect = is_possessive or leads_to_reference(tokens[..at])
     nearby = tokens[max(at - 2, 0)..min(at + size + 1, tokens.size)]
     is_bodily = nearby.any(token => token.key is "body" | "bodies" | "corpse" | "ghost")
     for role in roles {

@@ -270,6 +270,20 @@ test "a capital near a verb of coming isn't always a new role" {
   expect Play("ANN: Hi\n[{direction}]").roles == ["ANN"]
 }
 
+test "a possessive is found, however many words the name has" {
+  name = each("Ann", "First Guard", "the First Guard", "Mrs. Brown", "Duke of York")
+  speech = "\n{name.upper_ascii()}: Hi"
+  expect events_in("[{name}'s voice is heard]{speech}") == [:voice([0]), :speech([0])]
+  expect events_in("[Lights up on {name}'s body]{speech}")
+    == [:possible_entrance([0]), :speech([0])]
+  expect events_in("[Lights up on {name}'s hat]{speech}") == [:mention([0]), :speech([0])]
+}
+
+test "a possessive may be that of any guard, or may be part of a name" {
+  expect events_in("[A Guard's voice is heard]\n1 GUARD: Hi\n2 GUARD: Hi")[0] == :voice([0, 1])
+  expect events_in("[Lights up on Ann's Father]\nANN'S FATHER: Hi")[0] == :possible_entrance([0])
+}
+
 test "a possessive in a new name still counts its owner as present" {
   expect present_after("Enter Cy's Double").has("CY")
 }
