@@ -51,9 +51,16 @@ fn starts_with_article(tokens: [Token]) -> Bool {
   tokens[0].text == "a" or (tokens[0].text == "A" and title_size(tokens[1..]) > 0)
 }
 
+// The tokens at the start that a known name could take up, along with any "the".
+fn name_reach(names: Names, tokens: [Token]) -> [Token] {
+  from tokens
+
+  tokens.first_items(names.longest + if tokens.first()?.key == "the" { 1 } else { 0 })
+}
+
 // The longest known name at the start, and its size.
 fn known_name(names: Names, tokens: [Token]) -> (List<Role>, Size)? {
-  for size in reverse 1..=min(names.longest, tokens.size) {
+  for size in reverse 1..=name_reach(names, tokens).size {
     if size == 1 and starts_with_article(tokens) { break }
     if names.meaning(tokens[..size]) is some(roles) { return (roles, size) }
   }
@@ -65,8 +72,15 @@ fn known_name(names: Names, tokens: [Token]) -> (List<Role>, Size)? {
 fn read_name(names: Names, tokens: [Token]) -> (Party, Size)? {
   title = tokens[..title_size(tokens)]
 
-  // A known name has to be the whole title, since King Lear's Fool isn't the King.
-  if known_name(names, tokens) is some((roles, size)) and size >= title.size {
+  // A known name has to be the whole title, since King Lear's Fool isn't the King, and nor is the
+  // King of France. After "THE", capitals don't show where a title ends.
+  title_end = if tokens.first()?.text is some("the" | "The") {
+    1 + title_size(tokens[1..])
+  } else {
+    title.size
+  }
+
+  if known_name(names, tokens) is some((roles, size)) and size >= title_end {
     return (:known(roles), size)
   }
 
@@ -190,7 +204,7 @@ pub fn Named.all(self) -> List<Role> { @seen + @spoken_of }
 
 // The owner in a possessive at the start, such as "Mrs Brown's", and its size.
 fn known_owner(names: Names, tokens: [Token]) -> (List<Role>, Size)? {
-  last = try tokens.first_items(names.longest).find_where(token => token.key.ends_with("'s"))
+  last = try name_reach(names, tokens).find_where(token => token.key.ends_with("'s"))
   owner = tokens[..last] + [Token { ..tokens[last], key: tokens[last].key.trim_suffix("'s") }]
   (try (names.meaning(owner) else names.family(owner)), owner.size)
 }

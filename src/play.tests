@@ -287,3 +287,15 @@ test "a possessive may be that of any guard, or may be part of a name" {
 test "a possessive in a new name still counts its owner as present" {
   expect present_after("Enter Cy's Double").has("CY")
 }
+
+test "an article in front of a name doesn't make it a shorter one" {
+  form =
+    each("Enter ~", "Exit ~", "~ sits", "Lights up on ~", "Exeunt all but ~", "~'s voice is heard")
+  labels = each("DUKE: Hi", "DUKE: Hi\nDUKE OF YORK: Hi")
+  expect Play("[{form.replace("~", "the Duke of York")}]\n{labels}")
+    == Play("[{form.replace("~", "Duke of York")}]\n{labels}")
+}
+
+test "in capitals, the word after a known name isn't taken for part of it" {
+  expect Play("[ENTER THE DUKE WEEPING]\nDUKE: Hi").roles == ["DUKE"]
+}
