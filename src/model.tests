@@ -79,6 +79,11 @@ pub fn Stage.discover(edit self, people: [Text], message: Str = "on stage withou
   @put_on(people, true)
 }
 
+pub fn Stage.act(edit self, people: [Text]) {
+  @discover(people)
+  @moments.push(@snapshot())
+}
+
 pub fn Stage.mention(edit self, people: [Text]) {
   @complain(@those_off(people), "named in a direction, but not counted as present")
 }
@@ -116,43 +121,36 @@ pub fn Stage.new_scene(edit self) {
   @moments.push(Snapshot { ..@snapshot(@cast), is_heading: true })
 }
 
-// The words that are spoken between two moments, or -1 if they're the same one.
-pub fn Stage.words_between(self, one: Int, other: Int) -> Int {
-  if one == other { return -1 }
-  @moments[min(one, other) + 1..max(one, other)].sum(moment => moment.words)
-}
-
-pub fn Stage.times_needed(self, person: Str) -> List<Int> {
-  List.filled_by(@moments.size, at => at).filter(at => @moments[at].needs(person))
-}
-
-// The longest gap at which one actor could play both.
-pub fn Stage.leeway(self, one: Str, other: Str) -> Int {
-  var least = Int.max_value()
-  others = @times_needed(other)
-  for i in @times_needed(one) {
-    for j in others { least = min(least, @words_between(i, j)) }
-  }
-
-  least
+// The words that are spoken between two moments.
+pub fn Stage.words_between(self, earlier: Int, later: Int) -> Int {
+  @moments[earlier + 1..later].sum(moment => moment.words)
 }
 
 // The runs of moments at which someone is needed, each as its first and its last.
 pub fn Stage.appearances(self, person: Str) -> List<(Int, Int)> {
-  times = @times_needed(person)
-  lasts = times.filter(at => not times.has(at + 1))
-  firsts = times.filter(at => not times.has(at - 1))
-  List.filled_by(firsts.size, count => (firsts[count], lasts[count]))
+  var runs = List<(Int, Int)>(), first = 0
+  for run in @moments.chunks_by(moment => moment.needs(person)) {
+    if run[0].needs(person) { runs.push((first, first + run.size - 1)) }
+    first += run.size
+  }
+
+  runs
 }
 
-// Every way to share out the roles that leaves each actor the gap. An actor is a list of positions
-// in the cast.
-fn companies(leeway: [List<Int>], count: Int, gap: Int) -> List<List<List<Int>>> {
+// The longest gap at which one actor could play both, or -1 if they meet.
+pub fn Stage.leeway(self, one: Str, other: Str) -> Int {
+  if @moments.any(moment => moment.needs(one) and moment.needs(other)) { return -1 }
+  @changes([["{one}", "{other}"]]).first()?.words else Int.max_value()
+}
+
+// Every way to share out the first `count` roles among at most `size` actors that leaves each the
+// gap. An actor is a list of positions in the cast.
+fn companies(leeway: [List<Int>], count: Int, size: Int, gap: Int) -> List<List<List<Int>>> {
   if count == 0 { return [[]] }
   last = count - 1
   var found = List<List<List<Int>>>()
-  for company in companies(leeway, last, gap) {
-    found.push(company + [[last]])
+  for company in companies(leeway, last, size, gap) {
+    if company.size < size { found.push(company + [[last]]) }
     for at, roles in company {
       if roles.any(role => leeway[role][last] < gap) { continue }
       found.push(company)
@@ -177,9 +175,9 @@ fn tightest_change(leeway: [List<Int>], company: [List<Int>]) -> Int {
 // All of the smallest companies whose tightest change is longest.
 pub fn Stage.best_companies(self, gap: Int) -> List<List<List<Text>>> {
   leeway = @cast.map(one => @cast.map(other => @leeway(one, other)))
-  allowed = companies(leeway, @cast.size, gap)
-  fewest = allowed.map(company => company.size).min()
-  smallest = allowed.filter(company => company.size == fewest)
+  var size = 1
+  while companies(leeway, @cast.size, size, gap).is_empty() { size += 1 }
+  smallest = companies(leeway, @cast.size, size, gap)
   longest = smallest.map(company => tightest_change(leeway, company)).max()
   smallest
     .filter(company => tightest_change(leeway, company) == longest)

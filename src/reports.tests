@@ -1,134 +1,8 @@
-// Writes scripts at random, and compares the printed reports with a plain model of the stage.
-import sim
+// Compares the printed reports with a plain model of the stage, on scripts written at random.
 import ./model { Stage }
+import ./rehearsal { Step, rehearse }
 
-type Person = ann | bob | cy | di
 type Gap = Int where 0 <= it <= 9
-
-type Step =
-  | enter(Person, Person)
-  | leave(Person)
-  | errand(Person)  // They come on, go out and come back.
-  | all_but(Person)
-  | exeunt
-  | exeunt_and_return
-  | unclear_exit
-  | shadow_exit(Person)
-  | speak(speaker: Person, about: Person)
-  | call(speaker: Person, about: Person)
-  | scene
-
-fn Person.label(self) -> Text { @name.upper_ascii() }
-
-// A return, such as "comes back at once". `ending` is "s", "" or "ing".
-fn coming_back(ending: Str) -> Text {
-  come = if ending == "ing" { "coming" } else { "come{ending}" }
-  verbs: List<Text> = [
-    "return{ending}",
-    "reappear{ending}",
-    "re-enter{ending}",
-    "{come} back",
-    "{come} straight back",
-    "{come} in",
-    "{come} on",
-  ]
-  tails: List<Text> = [
-    "",
-    " at once",
-    " a moment later",
-    " carrying a tray",
-    " the way it was planned",
-    " to the table",
-    " soaked, and sits",
-    ", smiling",
-  ]
-  sim.one_of(verbs) + sim.one_of(tails)
-}
-
-// Each step takes one line, and each speech has three words.
-fn Step.written(self) -> Text {
-  forms: List<Text> = match self {
-    :enter(a, b) => [
-      "[Enter {a.label()} and {b.label()}.]",
-      "[{a.label()} enters with {b.label()}]",
-    ]
-    :leave(a) => ["[Exit {a.label()}]", "[{a.label()} bows and goes out.]"]
-    :errand(a) => [
-      "[Enter {a.label()}] [{a.label()} goes out and {coming_back("s")}]",
-      "[Enter {a.label()}] [{a.label()} exits, {coming_back("ing")}]",
-      "[Enter {a.label()}] [Exit {a.label()}. She {coming_back("s")}.]",
-    ]
-    :exeunt_and_return => [
-      "[Exeunt. They {coming_back("")}.]",
-      "[All exit; both {coming_back("")}]",
-    ]
-    :all_but(a) => ["[Exeunt all but {a.label()}]", "[All except {a.label()} leave]"]
-    :exeunt => ["[Exeunt]", "[All exit]"]
-    :unclear_exit => ["[Someone exits]", "[Exeunt all but a few]"]
-    :shadow_exit(a) => ["[Exit {a.label()}'s shadow]"]
-    :speak(a, b) => [
-      "{a.label()}: Exit {b.label()}, now.",
-      "{a.label()}: Enter {b.label()}: quick!",
-    ]
-    :call(a, b) => ["{a.label()} [within]: Where is {b.label()}?"]
-    :scene => ["SCENE 1"]
-  }
-
-  sim.one_of(forms)
-}
-
-// "Later" makes an exit unclear, unless a period or a plain "re-enters" comes between them.
-fn is_hedged(errand: Str) -> Bool {
-  errand.contains("later") and not errand.contains(". She") and not errand.contains("re-enters")
-}
-
-fn Step.perform(self, edit stage: Stage, written: Str) {
-  match self {
-    :enter(a, b) => stage.enter([a.label(), b.label()])
-    :leave(a) => {
-      stage.discover([a.label()])
-      stage.leave([a.label()])
-    }
-    :errand(a) => {
-      stage.enter([a.label()])
-      if is_hedged(written) { stage.may_leave([a.label()]) } else { stage.leave([a.label()]) }
-      stage.someone_returns()
-    }
-    :exeunt_and_return => {
-      stage.all_leave_but([])
-      stage.someone_returns()
-    }
-    :all_but(a) => {
-      stage.discover([a.label()])
-      stage.all_leave_but([a.label()])
-    }
-    :exeunt => stage.all_leave_but([])
-    :unclear_exit => stage.may_leave(copy stage.cast)
-    :shadow_exit(a) => {
-      stage.mention([a.label()])
-      stage.may_leave(copy stage.cast)
-    }
-    :speak(a, _) => stage.speak([a.label()], 3)
-    :call(a, _) => stage.call([a.label()], 3)
-    :scene => stage.new_scene()
-  }
-}
-
-// Reads the script that these steps make, and performs them on the model.
-fn rehearse(middle: [Step]) -> (Play, Stage) {
-  // Everyone calls out first, which puts the roles in a known order, and a pause follows.
-  var steps = Person.all.map(person => Step.call(person, person))
-  steps.extend([Step.call(:di, :di); 3])
-  steps.extend(middle)
-  var stage = Stage { cast: Person.all.map(person => person.label()) }
-  script = steps.map(step => step.written())
-  for at, step in steps {
-    stage.line = at + 1
-    step.perform(edit stage, script[at])
-  }
-
-  (Play(script.join("\n")), stage)
-}
 
 // The rows of a printed table, without its heading.
 fn rows_of(printed: Str) -> List<List<Text>> {
@@ -137,23 +11,37 @@ fn rows_of(printed: Str) -> List<List<Text>> {
   })
 }
 
+// Nothing says in what order a group's members are listed as speakers.
+fn with_speakers_sorted(cell: Str) -> Text {
+  speakers = cell.trim_suffix(" (off)")
+  "{speakers.split_text(", ").list().sorted().join(", ")}{cell[speakers.size..]}"
+}
+
 test "lines agrees with the model" (steps: List<Step>) {
   (parsed, stage) = rehearse(steps)
   var expected = List<List<Text>>()
   for moment in stage.moments {
     if moment.is_heading { expected.push(["{moment.line}", "--", "SCENE 1"]) }
     if moment.words == 0 { continue }
+    speakers: Text = if moment.speakers.is_empty() {
+      "ALL"
+    } else {
+      moment.speakers.sorted().join(", ")
+    }
+
     present = stage.cast
       .filter(person => moment.present.has(person))
       .map(person => if moment.certain.has(person) { "{person}" } else { "{person}?" })
     expected.push([
       "{moment.line}",
-      moment.speakers.join(", ") + if moment.is_offstage { " (off)" } else { "" },
+      if moment.is_offstage { "{speakers} (off)" } else { speakers },
       if present.is_empty() { "nobody" } else { present.join(", ") },
     ])
   }
 
-  expect rows_of(lines(parsed)) == expected
+  var rows = rows_of(lines(parsed))
+  for edit row in rows { row[1] = with_speakers_sorted(row[1]) }
+  expect rows == expected
 }
 
 // The warnings in any order. People who have the same one on a line share it.
@@ -187,6 +75,7 @@ test "roles agrees with the model" (steps: List<Step>) {
   var expected = List<List<Text>>()
   for person in stage.cast {
     runs = stage.appearances(person)
+    if runs.is_empty() { expected.push([person, "-", "-", "-", "never appears"]) }
     for count, (first, last) in runs {
       during = stage.moments[first..last + 1].filter(moment => moment.present.has(person))
       expected.push([
@@ -215,6 +104,7 @@ fn closest_places(stage: Stage, a: Str, b: Str) -> List<Text> {
   }
 
   least = stage.leeway(a, b)
+  if least == Int.max_value() { return ["one never appears"] }
   var places = List<Text>()
   for one in stage.appearances(a) {
     for other in stage.appearances(b) {
