@@ -8,24 +8,41 @@ import ./words { Token }
 pub type Names {
   pub readonly roles: List<Text> = [],
   meanings: Map<Text, List<Role>> = Map(),
-  families: Map<Text, List<Role>> = Map(),  // FIRST WITCH and SECOND WITCH are under "witch".
+  families: Map<Text, List<Role>> = Map(),   // FIRST WITCH and SECOND WITCH are under "witch".
+  defined: Set<Text> = Set(),                // the names that definitions give a meaning to
+  listed_in: Map<Text, List<Text>> = Map(),  // the definitions that have each name as a member
   namesakes: Map<Role, List<Role>> = Map(),
   pub readonly longest: Size = 0,  // No name has more tokens than this.
 }
 
 // THE KING and King are the same name.
-fn key_of(name: [Token]) -> Text {
-  words.phrase_key(if name.size > 1 and name[0].key == "the" { name[1..] } else { name })
+fn without_the(name: [Token]) -> [Token] {
+  if name.size > 1 and name[0].key == "the" { name[1..] } else { name }
 }
+
+fn key_of(name: [Token]) -> Text { words.phrase_key(without_the(name)) }
 
 pub fn Names.meaning(self, name: [Token]) -> List<Role>? { @meanings.get(key_of(name)) }
 
 // The numbered roles that a name such as Witch could be any one of.
 pub fn Names.family(self, name: [Token]) -> List<Role>? { @families.get(key_of(name)) }
 
-fn Names.define(edit self, name: [Token], take roles: List<Role>) {
+// Adds roles to a group, and to every definition that lists the group.
+fn Names.widen(edit self, key: Str, roles: [Role]) {
+  edit members = @meanings.get_or_insert(key, [])
+  old_size = members.size
+  for role in roles { members.push_unique(role) }
+  if members.size == old_size { return }
+  for outer in copy (@listed_in.get(key) else []) { @widen(outer, roles) }
+}
+
+// A numbered name joins its family, whether it's from a label, a definition or an entrance.
+fn Names.define(edit self, name: [Token], roles: [Role]) {
   @meanings[key_of(name)] = roles
   @longest = max(@longest, name.size)
+  key = family_key(name) else return
+  for role in roles { @families.get_or_insert(key, []).push_unique(role) }
+  if not @defined.has(plural(key)) { @widen(plural(key), roles) }
 }
 
 // Returns what the name stands for, which is a new role if it's unknown.
@@ -41,7 +58,11 @@ fn Names.find_or_add(edit self, name: [Token]) -> List<Role> {
 // so such namesakes are kept, to be counted as present whenever he enters.
 pub fn Names.add_silent(edit self, name: [Token], namesakes: [Role]) -> List<Role> {
   roles = @find_or_add(name)
-  for role in roles { @namesakes.get_or_insert(role, []).extend(namesakes) }
+
+  // A silent Second Guard may be whoever is labeled GUARD 2, but not the silent First Guard.
+  family: List<Role> = if family_key(name) is some(key) { @families.get(key) else [] } else { [] }
+  others = namesakes.filter(role => not (family.has(role) and @namesakes.has(role)))
+  for role in roles { @namesakes.get_or_insert(role, []).extend(others) }
   roles
 }
 
@@ -89,7 +110,8 @@ fn is_ordinal(token: Token) -> Bool {
 }
 
 // This is "witch" for FIRST WITCH, 1 WITCH or WITCH 1.
-fn family_key(name: [Token]) -> Text? {
+fn family_key(full_name: [Token]) -> Text? {
+  name = without_the(full_name)
   if name.size < 2 { return none }
   if is_ordinal(name[0]) { return key_of(name[1..]) }
   if name[name.size - 1].number() is none { none } else { key_of(name[..name.size - 1]) }
@@ -148,6 +170,10 @@ fn Names.add_definition(edit self, definition: Definition) {
     }
   }
 
+  for member in definition.members {
+    @listed_in.get_or_insert(key_of(member), []).push(key_of(name))
+  }
+
   @define(name, roles.keys())
 }
 
@@ -159,16 +185,10 @@ pub fn Names.new(pieces: [Piece]) -> Names {
   defined = Set.of(definitions.map(definition => key_of(words.split(definition.name))))
   plurals = Set.of(speakers.filter_map(name => family_key(name).map(key => plural(key))))
 
-  var names = Names {}
+  var names = Names { defined }
   for name in speakers {
-    if defined.has(key_of(name)) or plurals.has(key_of(name)) or names.meaning(name) is not none {
-      continue
-    }
-
-    role = names.find_or_add(name)
-    if family_key(name) is some(key) {
-      names.families.get_or_insert(key, []).extend(role)
-      if not defined.has(plural(key)) { names.meanings.get_or_insert(plural(key), []).extend(role) }
+    if not defined.has(key_of(name)) and not plurals.has(key_of(name)) {
+      _ = names.find_or_add(name)
     }
   }
 

@@ -299,3 +299,27 @@ test "an article in front of a name doesn't make it a shorter one" {
 test "in capitals, the word after a known name isn't taken for part of it" {
   expect Play("[ENTER THE DUKE WEEPING]\nDUKE: Hi").roles == ["DUKE"]
 }
+
+test "a numbered role is in its group, however it came to be known" {
+  second = each(
+    "SECOND GUARD: Hi",
+    "THE SECOND GUARD: Hi",
+    "[Enter a Second Guard]",
+    "[SECOND GUARD = Bob]",
+    "[WATCH = Second Guard]",
+  )
+  expect events_in("[Enter the Guards]\nFIRST GUARD: Hi\n{second}")[0] == :entrance([0, 1])
+  expect events_in("[Enter a Guard]\nFIRST GUARD: Hi\n{second}")[0] is :possible_entrance(roles)
+    and Set.of(roles) == Set.of([0, 1])
+}
+
+test "silent numbered roles make a group, or join the crowd of that name" {
+  (numbered, crowd) = ("[Enter First Guard and Second Guard]", "[Enter Guards]")
+  expect events_in("{numbered}\n{crowd}") == [:entrance([0, 1]), :entrance([0, 1])]
+  expect events_in("{crowd}\n{numbered}") == [:entrance([0, 1, 2]), :entrance([1, 2])]
+  expect events_in("{numbered}\n[Enter Second Guard]").last() == :entrance([1])
+}
+
+test "a group that's defined takes in no numbered role" {
+  expect events_in("[GUARDS = Ann]\n[Enter Guards]\n[Enter First Guard]")[0] == :entrance([0])
+}

@@ -4,22 +4,25 @@ import ./model { Stage }
 import ./play { Play }
 
 // A role is silent in any script that happens to give it no speech.
-pub table Person | title: Str     | role: Str {
-  ann            | "Ann"          | "ANN"
-  lady_ann       | "Lady Ann"     | "ANN"
-  bob            | "Bob"          | "BOB"
-  cy             | "Cy"           | "CY"
-  captain        | "the Captain"  | "CY"
-  first_guard    | "First Guard"  | "FIRST GUARD"
-  second_guard   | "Second Guard" | "SECOND GUARD"
-  servant        | "a Servant"    | "SERVANT"
-  page           | "the Page"     | "PAGE"
+pub table Person | title: Str        | role: Str {
+  ann            | "Ann"             | "ANN"
+  lady_ann       | "Lady Ann"        | "ANN"
+  bob            | "Bob"             | "BOB"
+  cy             | "Cy"              | "CY"
+  captain        | "the Captain"     | "CY"
+  first_guard    | "First Guard"     | "FIRST GUARD"
+  second_guard   | "Second Guard"    | "SECOND GUARD"
+  third_guard    | "the Third Guard" | "THIRD GUARD"
+  fourth_guard   | "Fourth Guard"    | "CY"
+  servant        | "a Servant"       | "SERVANT"
+  page           | "the Page"        | "PAGE"
 }
 
 pub table Group | title: Str      | roles: Str {
   lovers        | "the Lovers"    | "ANN, BOB"
   household     | "the Household" | "ANN, BOB, PAGE"
-  guards        | "the Guards"    | "FIRST GUARD, SECOND GUARD"
+  guards        | "the Guards"    | "FIRST GUARD, SECOND GUARD, THIRD GUARD, CY"
+  watch         | "the Watch"     | "FIRST GUARD, SECOND GUARD, THIRD GUARD, CY, BOB"
 }
 
 const definitions = """
@@ -27,6 +30,9 @@ const definitions = """
   [The Captain = Cy]
   [LOVERS = Lady Ann, Bob]
   [HOUSEHOLD = Lovers and Page]
+  [WATCH = the Guards, Bob]
+  [Fourth Guard = Cy]
+  [SENTRY = Third Guard]
   """
 
 pub type Name = one(Person) | several(Group)
@@ -195,7 +201,7 @@ fn Step.perform(self, edit stage: Stage, written: Str) {
   }
 }
 
-// This makes every role known, however few steps came before. The Page is only in a definition.
+// This makes every role known, however few steps came before. The rest are in definitions.
 fn curtain_calls() -> List<Step> {
   var steps: List<Step> = [:scene]
   for person in [Person.ann, :bob, :first_guard, :second_guard] {
