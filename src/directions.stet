@@ -6,6 +6,7 @@ import ./clauses { Clause }
 import ./names { Names }
 import ./people { Party }
 import ./script { Event, Role }
+import ./stage { Place }
 import ./words { Token }
 
 fn known_roles(parties: [Party]) -> List<Role> {
@@ -179,8 +180,14 @@ fn add_crossing_entrance(edit events: List<Event>, edit names: Names, clause: Cl
   }
 }
 
-// `speaker` is whoever a bare "Exit" would mean. A role is added to `names` for each newcomer.
-pub fn interpret(edit names: Names, direction: Str, speaker: Role? = none) -> List<Event> {
+// `speaker` is whoever a bare "Exit" would mean, and `places` is where each role was before the
+// direction. A role is added to `names` for each newcomer.
+pub fn interpret(
+  edit names: Names,
+  direction: Str,
+  speaker: Role? = none,
+  places: [Place] = [],
+) -> List<Event> {
   tokens = without_from_offstage(names, words.split(direction))
   all_clauses = clauses.split(tokens)
   var events = List<Event>(), implied = Implied { speaker, everyone: true }
@@ -190,7 +197,7 @@ pub fn interpret(edit names: Names, direction: Str, speaker: Role? = none) -> Li
       some(:comes) if clause.is_simultaneous =>
         add_crossing_entrance(edit events, edit names, clause)
       some(:comes) => add_entrance(edit events, edit names, clause)
-      some(:goes) => add_exit(edit events, names, clause, implied)
+      some(:goes) => add_exit(edit events, names, clause, implied, places)
       some(:stays) | none => add_business(edit events, names, clause.before + clause.after)
       some(:may_come) => add_doubtful_entrance(edit events, edit names, clause)
     }

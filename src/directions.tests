@@ -1,5 +1,4 @@
 import ./layout
-import ./stage { Place }
 
 const ann = 0
 const bob = 1

@@ -81,9 +81,30 @@ fn leavers(names: Names, clause: Clause, subject: Subject, speaker: Role?) -> Li
   listed_leavers(names, clause.after, at_least)
 }
 
-fn add_exit(edit events: List<Event>, names: Names, clause: Clause, implied: Implied) {
+fn is_present(role: Role, places: [Place], events: [Event]) -> Bool {
+  var place = places.get(role) else Place.away
+  for event in events { place = place.after(event, role) }
+  place.is_present()
+}
+
+// Who must be on stage, for these to leave or stay behind. "Exeunt Lords" may mean just the lords
+// who are there, but if none has entered, it could be any of them.
+fn shown_on_stage(parties: [Party], places: [Place], events: [Event]) -> List<Role> {
+  known_roles(parties.filter(party => {
+    party is :known(roles)
+      and (roles.size == 1 or not roles.any(role => is_present(role, places, events)))
+  }))
+}
+
+fn add_exit(
+  edit events: List<Event>,
+  names: Names,
+  clause: Clause,
+  implied: Implied,
+  places: [Place],
+) {
   if exceptions(names, clause, implied) is some(kept) {
-    add(edit events, :business(individuals(kept)))
+    add(edit events, :business(shown_on_stage(kept, places, events)))
     events.push(:exit_all_but(known_roles(kept)))
     return
   }
@@ -92,7 +113,7 @@ fn add_exit(edit events: List<Event>, names: Names, clause: Clause, implied: Imp
   parties = leavers(names, clause, subject, implied.speaker)
   leaving = known_roles(parties)
   add_business(edit events, names, subject.lead_in)
-  add(edit events, :business(individuals(parties)))
+  add(edit events, :business(shown_on_stage(parties, places, events)))
 
   tokens = clause.before[if subject.parties.is_empty() { 0 } else { subject.lead_in.size }..]
     + clause.after

@@ -265,3 +265,21 @@ test "someone who comes on from offstage is present" with scenarios {
       == prints("No two roles can be doubled.")
   })
 }
+
+test "a group that leaves or stays without having entered was on stage" with scenarios {
+  direction = each("Exeunt Lovers", "Exeunt Ann and the Lovers", "Exeunt all but the Lovers")
+  input = "[LOVERS = Bob, Cy]\n[Enter Ann]\nANN: Go.\n[{direction}]"
+  with_tool(() => {
+    expect run_command("pairs - --gap 0", input: input) == prints("No two roles can be doubled.")
+    expect run_command("check -", input: input).stdout
+      == "line 4: BOB, CY: on stage without entering\n"
+  })
+}
+
+test "a group that leaves is just its members who are there, if any are" with scenarios {
+  between = each("] [", ". ")
+  input = "[LORDS = Ann, Bob, Cy]\n[Enter Ann and Bob{between}Exeunt Lords]"
+  with_tool(() => {
+    expect run_command("check -", input: input) == prints("No warnings.")
+  })
+}

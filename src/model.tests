@@ -79,6 +79,11 @@ pub fn Stage.discover(edit self, people: [Text], message: Str = "on stage withou
   @put_on(people, true)
 }
 
+// A group that leaves or stays behind may be just those of its members who are there.
+pub fn Stage.discover_unless_any_is_on(edit self, people: [Text]) {
+  if people.size == 1 or not people.any(person => @on.has(person)) { @discover(people) }
+}
+
 pub fn Stage.act(edit self, people: [Text]) {
   @discover(people)
   @moments.push(@snapshot())

@@ -3,6 +3,7 @@ import ./directions
 import ./layout { Piece }
 import ./names { Names }
 import ./script { Beat, Event, Role }
+import ./stage { Place }
 import ./words
 
 // Text that may not have been read as its author meant.
@@ -29,7 +30,14 @@ type Reader {
   headings: Map<Size, Text> = Map(),
   remarks: List<(Size, Remark)> = [],
   speech: Speech? = none,
-  soloist: Role? = none,  // This role has just spoken on stage, and nothing has happened since.
+  places: List<Place> = [],  // where each role is after the latest beat
+  soloist: Role? = none,     // This role has just spoken on stage, and nothing has happened since.
+}
+
+fn Reader.record(edit self, take beat: Beat) {
+  @places.grow_to(@names.roles.size, :away)
+  for role, edit place in @places { place = place.after(beat.event, role) }
+  @beats.push(beat)
 }
 
 fn Speech.soloist(self) -> Role? {
@@ -46,7 +54,7 @@ fn Reader.speak(edit self, line: Size, count: Size) {
   event: Event = if speech.is_offstage { :voice(speech.speakers) } else { :speech(speech.speakers) }
   speech.is_pending = false
   @soloist = speech.soloist()
-  @beats.push(Beat { line, event, words: count })
+  @record(Beat { line, event, words: count })
 }
 
 // A label with no words, as in "ANN: ...", still shows that its speaker is there.
@@ -82,16 +90,16 @@ fn Reader.place_speaker(edit self, line: Size, note: Str) -> Bool {
   is_whole = tokens.size == 1
   if not speech.is_offstage and not (speech.is_pending and is_whole) { return false }
   speech.is_offstage = false
-  @beats.push(Beat { line, event: :entrance(speech.speakers) })
+  @record(Beat { line, event: :entrance(speech.speakers) })
   is_whole
 }
 
 fn Reader.direct(edit self, line: Size, direction: Str) {
   if names.is_definition(direction) or @place_speaker(line, direction) { return }
-  for event in directions.interpret(edit @names, direction, @soloist) {
+  for event in directions.interpret(edit @names, direction, @soloist, @places) {
     if event is not :entrance(_) { @finish_pending() }
     if event is :unnamed_entrance { @remarks.push((line, :unnamed_entrance)) }
-    @beats.push(Beat { line, event })
+    @record(Beat { line, event })
     @soloist = none
   }
 }
@@ -108,7 +116,7 @@ fn Reader.add(edit self, piece: Piece) {
       @speech = none
       @soloist = none
       @headings[@beats.size] = title
-      @beats.push(Beat { line, event: :new_scene })
+      @record(Beat { line, event: :new_scene })
     }
     :label(label) => {
       @finish_pending()

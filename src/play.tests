@@ -1,5 +1,3 @@
-import ./stage
-
 fn events_in(text: Str) -> List<Event> { Play(text).beats.map(beat => beat.event) }
 
 test "each line of dialogue is a beat" {

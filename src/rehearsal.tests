@@ -162,7 +162,7 @@ fn Step.perform(self, edit stage: Stage, written: Str) {
       stage.may_enter(b.roles())
     }
     :leave(a) => {
-      if a is :one(_) { stage.discover(a.roles()) }
+      stage.discover_unless_any_is_on(a.roles())
       stage.leave(a.roles())
     }
     :errand(a) => {
@@ -175,7 +175,7 @@ fn Step.perform(self, edit stage: Stage, written: Str) {
       stage.someone_returns()
     }
     :all_but(a) => {
-      if a is :one(_) { stage.discover(a.roles()) }
+      stage.discover_unless_any_is_on(a.roles())
       stage.all_leave_but(a.roles())
     }
     :exeunt => stage.all_leave_but([])
