@@ -24,6 +24,11 @@ pub fn is_name(name: Str) -> Bool {
     and last.is_word()
 }
 
+// As in "and Bob: he's late", which can only be the next line of a speech.
+pub fn Label.continues_a_sentence(self) -> Bool {
+  words.split(@name).first()?.key is some("and" | "," | "of")
+}
+
 // This allows for a name such as McDUFF.
 fn is_in_capitals(name: Str) -> Bool {
   words.split(name).filter(token => token.is_capitalized()).all(token => {

@@ -100,7 +100,9 @@ fn Cutter.add_line(edit self, line: Str, starts_paragraph: Bool) {
   if labels.is_heading(opening.trim(), starts_paragraph) {
     @add(:heading(opening.trim()))
     rest = rest[opening.size..]
-  } else if parsed is some(label) and (label.style == @style or label.style == :colon) {
+  } else if parsed is some(label)
+      and (label.style == @style or label.style == :colon)
+      and not label.continues_a_sentence() {
     @add(:label(label.name))
     @add_speech(label.notes)
     rest = label.speech

@@ -321,3 +321,39 @@ test "silent numbered roles make a group, or join the crowd of that name" {
 test "a group that's defined takes in no numbered role" {
   expect events_in("[GUARDS = Ann]\n[Enter Guards]\n[Enter First Guard]")[0] == :entrance([0])
 }
+
+const dialogue_words = """
+  Ann BOB Cy Guards Servant Enter Exit Exeunt enters exits returns all but Manet offstage within
+  voice ACT Scene 2 , . : ! = 's
+  """
+
+// Everything but the number of words.
+fn without_words(play: Play) -> (List<Text>, List<(Size, Event)>) {
+  (play.roles, play.beats.map(beat => (beat.line, beat.event)))
+}
+
+test "nothing that's said in a speech moves anyone" (picks: List<u8>) {
+  choices = dialogue_words.words().list()
+  said = picks.map(pick => choices[Int(pick) % choices.size]).join(" ")
+  script = """
+    [Enter Ann and Bob]
+    ANN: Well, ~
+    and ~
+    1 GUARD (off): Well, ~ [Exit Bob] and ~
+    ANN: Well, ~ [Exit]
+    CY: Well, ~
+    """
+  expect without_words(Play(script.replace("~", said)))
+    == without_words(Play(script.replace("~", "")))
+}
+
+test "a speech that runs on into a name has no new speaker" {
+  script = each(
+    "ANN: I saw Cy\nand BOB: he ran.",
+    "Ann: I saw Cy\nAnd Bob: he ran.",
+    "ANN. I spoke\nof BOB. He ran.",
+  )
+  expect events_in(script) == [:speech([0]), :speech([0])]
+}
+
+expect Play("BOB: Hi\nANN: I saw Cy\nand BOB: he ran.").remarks == [(3, :like_a_label)]
