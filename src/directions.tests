@@ -280,3 +280,37 @@ test "someone who comes on isn't a voice, whatever sound they make" {
   for event in events_of(form.replace("~", from_offstage())) { place = place.after(event, bob) }
   expect place.is_present()
 }
+
+// The next two tests have their words from README.md, and not from the code.
+test "every listed word for returning undoes an exit" {
+  plain: List<Text> = ["return", "reappear", "re-enter"]
+  var verbs = List<Text>()
+  for verb in plain {
+    for ending in ["", "s", "ed", "ing"] { verbs.push("{verb}{ending}") }
+  }
+
+  for come in ["come", "comes", "came", "coming", "comes straight"] {
+    for way in "back in into inside on onto onstage".words() { verbs.push("{come} {way}") }
+  }
+
+  tail = each("", " the hall", " at once")
+  expect left_after("Exit Bob. He {each(verbs)}{tail}") == "AbCLM"
+}
+
+test "every listed word for a sound makes a voice" {
+  verbs = """
+    call shout sing scream yell speak say talk answer whisper laugh sob groan moan cough whistle knock
+    """
+  var sounds = "voice sound noise song laughter hear heard cry cries crying reply replies replying"
+  for verb in verbs.words() {
+    sounds.add(" {verb} {verb}s {verb.trim_suffix("e").replace("sob", "sobb")}ing")
+  }
+
+  expect events_of("Bob {each(sounds.words().list())} from offstage") == [:voice([bob])]
+}
+
+test "someone who is brought back in another's company isn't lost" {
+  company =
+    each("with her", "with them", "followed by her, weeping", "with the rest", "with everyone")
+  expect left_after("Exit Bob. Ann returns {company}") == "AbCLM"
+}

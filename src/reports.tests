@@ -183,3 +183,17 @@ test "no jumble of words in a direction crashes the program" (picks: List<u8>) {
   company = cast(parsed, 0, 10)
   expect parsed.roles.all(role => company.contains(role))
 }
+
+test "no report lets a script send commands to the terminal" {
+  control = each("\u{1b}c", "\u{7}", "\u{9b}2J")
+  parsed = Play("SCENE 1. A{control}B\n[Enter Ann{control}]\nANN: Hi [Exit]\nBOB{control}: Hi")
+  report = each(
+    lines(parsed),
+    appearances(parsed),
+    pairs(parsed, 0, true),
+    cast(parsed, 0, 10),
+    check(doubts(parsed)),
+  )
+  expect report.contains("BOB")
+  expect report.char_list().all(c => c == '\n' or not c.is_unsafe_to_print())
+}
