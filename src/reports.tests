@@ -197,3 +197,30 @@ test "no report lets a script send commands to the terminal" {
   expect report.contains("BOB")
   expect report.char_list().all(c => c == '\n' or not c.is_unsafe_to_print())
 }
+
+// Pairs of roles that meet. No three all meet each other, yet each round calls for one more actor,
+// which defeats the search. This is Mycielski's construction.
+fn awkward_meetings(rounds: Int) -> List<(Int, Int)> {
+  var meetings: List<(Int, Int)> = [(0, 1)], count = 2
+  for _ in 0..rounds {
+    for (a, b) in copy meetings { meetings.extend([(a, b + count), (a + count, b)]) }
+    for role in count..2 * count { meetings.push((role, 2 * count)) }
+    count = 2 * count + 1
+  }
+
+  meetings
+}
+
+test "cast says when it gives up the search, and still keeps apart those who meet" {
+  set_time_limit(120s)
+  meetings = awkward_meetings(4).map(((a, b)) => ("R{a.zero_pad(2)}", "R{b.zero_pad(2)}"))
+  script = meetings.map(((a, b)) => "[Enter {a} and {b}] [Exeunt]").join("\n")
+  report = cast(Play(script), 0, 0).lines().map(row => "{row}")
+  expect report[..2] == [
+    "6 actors can play 47 roles, with a changing gap of 0 words.",
+    "The search was cut short, so fewer might do.",
+  ]
+  for (a, b) in meetings {
+    expect not report.any(row => row.contains(a) and row.contains(b))
+  }
+}
