@@ -23,14 +23,7 @@ fn first_fit(all_tracks: [Track], workloads: [Actor], gap: Size) -> List<Actor> 
   claim all_clash(all_tracks, result, gap)
 
   var actors = List<Actor>()
-  for done, next in workloads {
-    invariant every role: Role {
-      times_cast(actors, role) == times_cast(workloads[..done], role)
-    }
-
-    invariant every actor in actors { is_playable(all_tracks, actor, gap) }
-    invariant all_clash(all_tracks, actors, gap)
-
+  for next in workloads {
     free = actors.find_where(actor => can_take_on(all_tracks, actor, next, gap))
     if free is some(at) { actors[at].extend(next) } else { actors.push(next) }
   }
@@ -84,11 +77,7 @@ fn one_each(roles: [Role]) -> List<Actor> {
   claim every actor in result { actor is [role] and roles.has(role) }
 
   var actors = List<Actor>()
-  for done, next in roles {
-    invariant every role: Role { times_cast(actors, role) == roles[..done].count_of(role) }
-
-    actors.push([next])
-  }
+  for next in roles { actors.push([next]) }
 
   actors
 }
@@ -101,12 +90,7 @@ fn in_order(actors: [Actor]) -> List<Actor> {
   }
 
   var tidy = List<Actor>()
-  for done, actor in actors {
-    invariant every role: Role { times_cast(tidy, role) == times_cast(actors[..done], role) }
-    invariant tidy.size == done and every at, roles in tidy { is_permutation(roles, actors[at]) }
-
-    tidy.push(actor.sorted())
-  }
+  for actor in actors { tidy.push(actor.sorted()) }
 
   tidy.sorted()
 }

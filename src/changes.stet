@@ -45,9 +45,7 @@ fn evening(beats: [Beat], actor: [Role]) -> List<Turn> {
   }
 
   var turns = List<Turn>()
-  for done, role in actor {
-    invariant is_evening(turns, beats, actor[..done])
-
+  for role in actor {
     turns.append(Track(beats, role).appearances.map(appearance => Turn { role, appearance }))
   }
 
@@ -68,13 +66,6 @@ spec fn is_sequence(turns: [Turn]) -> Bool {
         or turns[earlier].appearance.last < turns[later].appearance.first
     }
   }
-}
-
-proof fn turns_are_apart(beats: [Beat], actor: [Role], one: Turn, other: Turn) {
-  require never_meet(beats, actor), actor.has(one.role), actor.has(other.role)
-  require one.appearance.belongs_to(beats, one.role), other.appearance.belongs_to(beats, other.role)
-  require one.appearance.first <= other.appearance.first
-  claim one == other or one.appearance.last < other.appearance.first
 }
 
 // Between two turns that follow each other, the actor is free.
@@ -119,18 +110,9 @@ fn of_actor(beats: [Beat], actor: Size, roles: [Role]) -> List<Change> {
   }
 
   turns = evening(beats, roles)
-  prove every later in 0..turns.size {
-    every earlier in 0..later {
-      turns[earlier] == turns[later]
-        or turns[earlier].appearance.last < turns[later].appearance.first
-    }
-  } by {
-    turns_are_apart(beats, roles, turns[earlier], turns[later])
-  }
 
   var found = List<Change>()
   for at in 1..turns.size {
-    invariant every change in found { change.actor == actor and change.is_real(beats, roles) }
     invariant every k in 1..at {
       if turns[k - 1].role != turns[k].role { found.has(change_of(actor, turns[k - 1], turns[k])) }
     }

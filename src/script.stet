@@ -36,8 +36,3 @@ pub spec fn words_before(beats: [Beat], count: Int) -> Int {
   if count <= 0 or count > beats.size { return 0 }
   words_before(beats, count - 1) + beats[count - 1].words
 }
-
-pub proof fn words_only_grow(beats: [Beat], earlier: Int, later: Int) {
-  require earlier <= later <= beats.size
-  claim words_before(beats, earlier) <= words_before(beats, later)
-}

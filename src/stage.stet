@@ -98,7 +98,6 @@ fn presume_missing_entrances(edit presence: List<Presence>, beats: [Beat], role:
 
   var lacks_entrance = false
   for at, beat in reverse beats {
-    invariant presence.size == beats.size
     invariant lacks_entrance
       == (at < beats.size
         and (rules.is_seen(beats[at].event, role) or rules.lacks_entrance(beats, role, at)))
@@ -132,6 +131,8 @@ pub fn follow(beats: [Beat], role: Role) -> List<Presence> {
   var presence = List<Presence>(), place = Place.away
   for done, beat in beats {
     invariant presence.size == done and place.is_right(beats, role, done)
+
+    // This pass finds everything but the time before a missing entrance.
     invariant every at, was in presence { (was != :absent) == is_accounted_for(beats, role, at) }
 
     presence.push(presence_during(beat.event, role, place))

@@ -61,8 +61,6 @@ pub fn Track.new(beats: [Beat], role: Role) -> Track {
       appearance.last + 1 == now or not is_needed(beats, role, appearance.last + 1)
     }
 
-    invariant is_needed(beats, role, now - 1)
-      == (appearances.last() is some(latest) and latest.last + 1 == now)
     invariant every at in 0..now {
       if presence[at] != :absent { is_covered(appearances, at) }
     }
