@@ -57,8 +57,8 @@ pub fn for_role(beats: [Beat], role: Role) -> List<Warning> {
   }
 
   // Nobody gets on stage unnoticed, even if a doubtful direction stands in for their entrance.
-  claim every at, beat in beats {
-    if rules.is_placed(beat.event, role) { is_explained(beats, role, result, at + 1) }
+  claim every count in 0..=beats.size {
+    if rules.is_on(beats, role, count) { is_explained(beats, role, result, count) }
   }
 
   // An unclear exit is reported for those whom it could move, and a heading for those it takes off.
