@@ -1,7 +1,9 @@
 # Notes
 
 ## Open questions
-None.
+- When a group leaves and only some of its members have entered, as in `[Enter Bob]` and then
+  `[Exeunt Lovers]`, were the rest there too? For now they weren't, and there's no warning, since
+  `[Exeunt Lords]` so often means just the lords who are present.
 
 ## Rules that must always hold
 1. No actor is given two roles that are on stage together, even if one of them has just come back
@@ -21,6 +23,7 @@ None.
 - The gap is 300 spoken words unless `--gap` says otherwise. An interval adds nothing to it.
 - Someone who speaks, acts or exits without entering is presumed present since the latest heading,
   exit that would have taken them off, or line of theirs from offstage.
+- So is the whole of a group that leaves or stays behind when none of its members is on stage.
 - A direction that names a role counts it as present, unless the name is possessive or follows "of",
   "from", "for", "about" or "to". A role's body or ghost counts as the role. Dying isn't an exit.
 - An entrance that names nobody, such as `[She returns]`, brings back all who left in that scene.
@@ -32,7 +35,13 @@ None.
   as in `[Bob exits as Ann sits and returns]`, and "Ann returns with him" isn't only about Ann.
 - A bare "Exit" or "Exeunt" is unclear if its direction has already been about someone.
 - An unknown name that contains a known one, such as "Young Siward", is a silent role, and its
-  entrance counts the known one as present too.
+  entrance counts the known one as present too. "The" in front changes nothing, except that after
+  "THE" a known name is taken as soon as it's found.
+- A numbered name is in its group even if it's silent or a second name. Once there's a First Guard,
+  "a Guard" is one of the numbered guards and not a new role, unless GUARD is a role already. A
+  silent crowd of "Guards" that came on earlier stays a role, and the numbered guards come and go
+  with it.
+- A line that starts with "and" or "of" is never a label.
 - "Carrying", "holding" and "bearing" lead to props as "with" does. A noun with a verb of its own
   isn't one, as in `[Bob enters with a tray and a servant enters]`. Leaving with a prop is a clear
   exit.

@@ -47,7 +47,7 @@ has warnings, 2 for a bad command line or script, and 3 if the output can't be w
 | An entrance | `[Enter Ann, Bob and a Servant]` or `[Ann enters]`. A name with no speeches is a silent role |
 | An exit | `[Exit Ann]`, `[Ann and Bob go out]`, or `[Exit]` for whoever has just spoken |
 | Everyone's exit | `[Exeunt]`, `[Exeunt all but Ann]`, `[All except Ann leave]` or `[Exeunt. Manet Ann]` |
-| A group | `[LOVERS = Ann, Bob]`, and then `[Enter the Lovers]`. `FIRST GUARD` and `SECOND GUARD` are `Guards` already |
+| A group | `[LOVERS = Ann, Bob]`, and then `[Enter the Lovers]`. `FIRST GUARD` and `SECOND GUARD` are `Guards` already, even if they never speak |
 | A second name | `[King Claudius = KING]` |
 | A heading, which clears the stage | `ACT I`, `SCENE 2. A wood` or `[Scene 2]` |
 | Text to ignore, such as a cast list | `# ` at the start of each line |
@@ -94,17 +94,36 @@ is found there in either case.
 
 ## What's proved, and what's tested
 
-Once a script has been read into entrances, exits and speeches, these are proved for every script:
+Once a script has been read into entrances, exits and speeches, these are proved for every script.
+The claims judge the code by the rules in src/rules.stet, which call none of it.
 
-- The proposed casting gives every role to exactly one actor.
-- No actor has two roles that are on stage or heard together, or that have less than the gap between
-  them. That includes the time for which a role with no entrance is presumed present.
-- An unclear exit takes nobody off. A speech moves nobody but its speaker, and a voice from offstage
-  moves nobody.
-- A speaker gets the warning "speaks without entering" exactly when they aren't counted as present.
+- **Presence.** A role counts as present exactly from when it speaks, acts or may have entered until
+  a clear exit or a heading, and for the time before a missing entrance. So an unclear exit takes
+  nobody off, and neither a voice nor someone else's speech brings anyone on. A role is off stage
+  throughout a scene that never puts it there, and between a clear exit and its next entrance unless
+  something shows that it may be back. At a spoken line, it's marked certain exactly when there's no
+  doubt.
+- **Appearances** are exactly the stretches for which a role is on stage or heard, with the right
+  counts of words. Two roles can be doubled exactly when they never meet and always leave the gap.
+- **The casting** gives every role to exactly one actor. No actor has two roles that are on stage or
+  heard together, or that have less than the gap between them, and that includes presumed time.
+  Every actor has a role, and no two actors could be replaced by one who plays all of their roles.
+- **Costume changes.** Every change that an actor has to make is listed once, with the right number
+  of words, the tightest first. Nothing else is listed.
+- **Warnings.** A speaker gets "speaks without entering" exactly when they haven't come on, or have
+  been taken off since. Whoever is on had a clear entrance or has a warning. An unclear exit is
+  reported for exactly those who have come on and whom it could mean, and a heading for those whom
+  it takes off.
 
-Reading the text is only tested: telling labels and directions from dialogue, what each direction
-means, and counting words. So are the printed reports, including the list of changes, and that the
-company is the smallest. Presence and pairs are compared with a plain model on generated scripts,
-and the search with trying every grouping. The rules above for returning, sounds and props are only
-tested, on many combinations of wordings, and so is that more words never make someone absent.
+The proofs stop short of the text at both ends, and don't show that the program finishes or never
+panics. These are only tested:
+
+- **Reading the text:** telling labels and directions from dialogue, who a name or a group stands
+  for, what each direction means, and counting words. That a name in dialogue moves nobody is tried
+  on generated speeches. The rules above for returning, sounds and props are tried on many
+  combinations of wordings, and so is that more words never make someone absent.
+- **The printed reports,** with their names and line numbers, and the other kinds of warning. What
+  all five commands print is compared with a plain model, on generated scripts that have groups,
+  second names and silent roles.
+- **That the company is the smallest,** and its tightest change the longest. That's compared with
+  trying every grouping, for up to eight roles.
