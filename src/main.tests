@@ -283,3 +283,36 @@ test "a group that leaves is just its members who are there, if any are" with sc
     expect run_command("check -", input: input) == prints("No warnings.")
   })
 }
+
+// Whether `pairs` lets one actor play the two roles, even with no gap.
+fn may_double(input: Str, one: Str, other: Str) -> Bool {
+  rows = run_command("pairs - --gap 0 --all", input: input).stdout
+    .lines()
+    .map(row => row.words().list().join(" "))
+  answer = rows
+      .filter_map(row => row.strip_prefix("{one} {other} ") else row.strip_prefix("{other} {one} "))
+      .first()
+    else panic("both are roles")
+  answer.starts_with("yes")
+}
+
+// Di enters after the direction, so she can't be doubled with anyone whom it leaves on stage.
+fn before_di(direction: Str) -> Text {
+  """
+    [LORDS = Bob, Cy]
+    [Enter Ann and the Lords]
+    ANN: Leave me.
+    [{direction}]
+    [Enter Di]
+    DI: Here I am.
+    """
+}
+
+test "someone who stays behind isn't doubled with whoever enters next" with scenarios {
+  direction = each(
+    "Exeunt all but Ann, who kneels, and Cy",
+    "Exeunt Lords; one remains",
+    "Exeunt Bob, Cy watching",
+  )
+  with_tool(() => { expect not may_double(before_di(direction), "DI", "CY") })
+}
