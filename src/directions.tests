@@ -314,3 +314,36 @@ test "someone who is brought back in another's company isn't lost" {
     each("with her", "with them", "followed by her, weeping", "with the rest", "with everyone")
   expect left_after("Exit Bob. Ann returns {company}") == "AbCLM"
 }
+
+test "whoever is said to stay isn't taken off, whatever form the exit has" {
+  going = each("Exit Bob", "Exeunt Bob", "Exeunt Lords", "Exeunt Bob and the Lords", "Exeunt")
+  staying = each(
+    ", Cy watching",
+    " and Cy sits",
+    ", Cy with a book",
+    ", leaving Cy",
+    ". Cy remains",
+    ", Ann and Cy watching",
+  )
+  expect left_after("{going}{staying}").lower_ascii().has('c')
+}
+
+test "whoever is said to stay isn't taken off by an exit of all but someone else" {
+  going = each("Exeunt all but Ann", "All leave except Ann", "Everyone exits, save Ann")
+  staying = each("kneels, and Cy", "kisses Cy", "talks to Cy", "sits, and her son", "is with Cy")
+  expect left_after("{going}, who {staying}").lower_ascii().has('c')
+}
+
+test "whoever is said to stay isn't taken off, even if they aren't named" {
+  going = each("Exeunt Lords", "The Lords go out", "Exeunt Bob and the Lords", "Exeunt")
+  staying = each(
+    "; one remains",
+    ". One of them stays",
+    ". Only two remain",
+    ", and a few stay",
+    ". He remains",
+    ", one remaining",
+    ", leaving one on guard",
+  )
+  expect left_after("{going}{staying}").lower_ascii().contains("lm")
+}
