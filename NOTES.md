@@ -33,6 +33,8 @@
 - After an exit, a word for returning in the same direction is such an entrance, whatever follows
   it, unless it's plainly about named roles. It isn't plain where it could be about either of two,
   as in `[Bob exits as Ann sits and returns]`, and "Ann returns with him" isn't only about Ann.
+- An exit is unclear if someone who may be among the leavers stays, as in `[Exeunt Lords; one
+  remains]`, or if "all but Ann, who" goes on to anyone else.
 - A bare "Exit" or "Exeunt" is unclear if its direction has already been about someone.
 - An unknown name that contains a known one, such as "Young Siward", is a silent role, and its
   entrance counts the known one as present too. "The" in front changes nothing, except that after

@@ -33,12 +33,15 @@ fn only_people(names: Names, phrase: [Token]) -> List<Party>? {
   listing.parties
 }
 
+fn starts_noun(token: Token) -> Bool {
+  token.is_capitalized() or token.key is "the" | "a" | "an" | "his" | "her"
+}
+
 // Whether the words bring in someone new, whom a later verb could be about.
 fn may_have_subject(names: Names, tokens: [Token]) -> Bool {
   for at, token in tokens {
     if token.key is "he" | "she" | "who" | "which" { return true }
-    starts_noun = token.is_capitalized() or token.key is "the" | "a" | "an" | "his" | "her"
-    if starts_noun and at > 0 and clauses.is_joiner(tokens[at - 1]) { return true }
+    if starts_noun(token) and at > 0 and clauses.is_joiner(tokens[at - 1]) { return true }
   }
 
   not people.named_in(names, tokens).seen.is_empty()

@@ -96,6 +96,7 @@ test "clear exits" {
     ACLM  Bob crosses to the door and exits
     ACLM  Ann sits, and Bob storms off
     ALM   Exeunt Bob and Cy laughing
+    ALM   Exeunt Bob and Cy as the lights fade
     ALM   Bob exits with Cy
     ALM   Ann weeps as Bob and Cy go out
     AC    Exeunt Bob and the Lords, left

@@ -11,6 +11,16 @@ data Implied { speaker: Role?, everyone: Bool }
 
 fn is_all_manner(tokens: [Token]) -> Bool { after_manner(tokens).is_empty() }
 
+// Whether the words are only about the last person named, as ", who kneels and prays" is.
+fn is_about_nobody_else(names: Names, tokens: [Token]) -> Bool {
+  for at in 1..tokens.size {
+    if tokens[at - 1].key is "," | "and" and starts_noun(tokens[at]) { return false }
+  }
+
+  words.phrase_key(tokens.first_items(2)) == ", who"
+    and people.named_in(names, tokens).all().is_empty()
+}
+
 // Who stays behind in an exit of everyone, such as "Exeunt" or "All but Ann exit". Returns none
 // for any other exit, or if it isn't certain who is excepted.
 fn exceptions(names: Names, clause: Clause, implied: Implied) -> List<Party>? {
@@ -27,7 +37,7 @@ fn exceptions(names: Names, clause: Clause, implied: Implied) -> List<Party>? {
   if rest.is_empty() { return some([]) }
   if rest[0].key is not "but" | "except" | "save" { return none }
   kept = people.read_list(names, rest[if rest.get(1)?.key == "for" { 2 } else { 1 }..])
-  is_whole = kept.rest.is_empty() or words.phrase_key(kept.rest.first_items(2)) == ", who"
+  is_whole = kept.rest.is_empty() or is_about_nobody_else(names, kept.rest)
   if is_whole and are_known(kept.parties) { kept.parties } else { none }
 }
 
@@ -36,17 +46,40 @@ fn are_known(parties: [Party]) -> Bool {
 }
 
 // The people who are listed after the verb, as far as it's certain that they leave. In "Exit Ann,
-// Bob watching", the list runs on into something else, so only the first `at_least` are certain.
-fn listed_leavers(names: Names, after: [Token], at_least: Size) -> List<Party> {
+// Bob watching", the list runs on into something else, so at most the first `certain` are.
+fn listed_leavers(names: Names, after: [Token], certain: Size) -> List<Party> {
   listing = people.read_following(names, after)
-  is_whole = after_manner(listing.rest).first()?.key is none | some("through" | "and" | "with")
-  if is_whole { listing.parties } else { listing.parties.first_items(at_least) }
+  next = after_manner(listing.rest).first() else return listing.parties
+  listed = after[..after.size - listing.rest.size]
+  last_separator = listed.last_where(token => token.key is "," | "and" | "with" | "by")
+  if last_separator?.key != "," and next.key is "through" | "and" | "with" {
+    return listing.parties
+  }
+
+  // Both leave in "Exeunt Bob and Cy laughing", but not in "Exeunt Lords and Cy sits".
+  may_be_verb = next.key.ends_with("s") and next.key is not "as" | "across" | "towards"
+  is_pair = listing.parties.size == 2 and last_separator?.key == "and" and not may_be_verb
+  listing.parties.first_items(if is_pair { certain } else { min(certain, 1) })
+}
+
+fn is_count(token: Token) -> Bool {
+  token.number() is not none or token.key is "some" | "several" | "few"
+}
+
+// As in "Exeunt Lords, one remaining" or "leaving two on guard".
+fn leaves_some_behind(tokens: [Token]) -> Bool {
+  for at in 1..tokens.size {
+    if is_count(tokens[at - 1]) and tokens[at].key is "remaining" | "staying" { return true }
+    if tokens[at - 1].key == "leaving" and is_count(tokens[at]) { return true }
+  }
+
+  false
 }
 
 // Those who certainly leave, in an exit that isn't of everyone.
 fn leavers(names: Names, clause: Clause, subject: Subject, speaker: Role?) -> List<Party> {
   tokens = clause.before + clause.after
-  if tokens.any(token => hedges.has(token.key)) { return [] }
+  if tokens.any(token => hedges.has(token.key)) or leaves_some_behind(tokens) { return [] }
   companions: List<Party> = if has_company(clause) {
     listed_leavers(names, clause.after, 0)
   } else {
@@ -70,7 +103,7 @@ fn leavers(names: Names, clause: Clause, subject: Subject, speaker: Role?) -> Li
     }
   }
 
-  at_least = if clause.after[0].key is "," | "and" | "then" {
+  certain = if clause.after[0].key is "," | "and" | "then" {
     0
   } else if verb == "exeunt" {
     2
@@ -78,7 +111,7 @@ fn leavers(names: Names, clause: Clause, subject: Subject, speaker: Role?) -> Li
     1
   }
 
-  listed_leavers(names, clause.after, at_least)
+  listed_leavers(names, clause.after, certain)
 }
 
 fn is_present(role: Role, places: [Place], events: [Event]) -> Bool {
@@ -135,6 +168,12 @@ fn sparing(take event: Event, kept: [Role]) -> Event {
   }
 }
 
+// Whether a subject such as "one" or "he" could be among those who leave.
+fn may_be_among(subject: [Token], leaving: [Role]) -> Bool {
+  not leaving.is_empty()
+    and subject.any(token => is_count(token) or (token.key is "he" | "she" and leaving.size > 1))
+}
+
 // Applies a clause such as "Manet Ann" or "Ann remains" to the exits in the same direction.
 fn apply_stay(edit events: List<Event>, names: Names, clause: Clause) {
   if clause.before.last()?.key == "who" { return }
@@ -142,10 +181,11 @@ fn apply_stay(edit events: List<Event>, names: Names, clause: Clause) {
     only_people(names, if clause.before.is_empty() { clause.after } else { clause.before }) else []
   named = people.named_in(names, clause.before + clause.after).all()
   for edit event in events {
-    event = if event is :exit_all_but(_) and not are_known(stayers) {
-      :unclear_exit([])
-    } else {
-      sparing(event, named)
+    event = match event {
+      :exit_all_but(_) if not are_known(stayers) => :unclear_exit([])
+      :exit(roles) if not are_known(stayers) and may_be_among(clause.before, roles) =>
+        :unclear_exit(roles)
+      else => sparing(event, named)
     }
   }
 }
