@@ -316,3 +316,9 @@ test "someone who stays behind isn't doubled with whoever enters next" with scen
   )
   with_tool(() => { expect not may_double(before_di(direction), "DI", "CY") })
 }
+
+test "someone who turns back at the door isn't doubled with whoever enters next" with scenarios {
+  with_tool(() => {
+    expect not may_double(before_di("Cy, leaving, stops at the door"), "DI", "CY")
+  })
+}
