@@ -348,3 +348,14 @@ test "whoever is said to stay isn't taken off, even if they aren't named" {
   )
   expect left_after("{going}{staying}").lower_ascii().contains("lm")
 }
+
+test "an exit that's broken off is unclear, whatever form it has" {
+  going =
+    each("Bob, leaving,", "Bob, exiting,", "Bob goes out, then", "Bob exits and", "Exit Bob, who")
+  halt = each("stops at the door", "pauses", "hesitates", "turns back", "lingers", "is stopped")
+  expect left_after("{going} {halt}") == "AbCLM"
+}
+
+test "an exit that's broken off by someone else is unclear" {
+  expect left_after(each("As Bob exits, Ann stops him", "Bob leaves, and he halts")).has('b')
+}
