@@ -35,6 +35,8 @@
   as in `[Bob exits as Ann sits and returns]`, and "Ann returns with him" isn't only about Ann.
 - An exit is unclear if someone who may be among the leavers stays, as in `[Exeunt Lords; one
   remains]`, or if "all but Ann, who" goes on to anyone else.
+- An exit is unclear if its sentence goes on to say that the leaver stops, pauses, hesitates, halts,
+  lingers or turns back.
 - A bare "Exit" or "Exeunt" is unclear if its direction has already been about someone.
 - An unknown name that contains a known one, such as "Young Siward", is a silent role, and its
   entrance counts the known one as present too. "The" in front changes nothing, except that after

@@ -93,6 +93,8 @@ test "clear exits" {
     ACLM  Exit Bob
     ACLM  Exit Bob, pursued by a bear
     ACLM  Bob slowly leaves the room
+    ACLM  Bob stops, turns back and exits
+    ACLM  Exit Bob as the music stops
     ACLM  Bob crosses to the door and exits
     ACLM  Ann sits, and Bob storms off
     ALM   Exeunt Bob and Cy laughing

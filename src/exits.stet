@@ -6,6 +6,29 @@ const hedges = words.set("""
   but except save behind hide hides hiding false later
   """)
 
+const halts = words.set("""
+  stop stops stopped stopping pause pauses pausing hesitate hesitates hesitating
+  halt halts halted halting linger lingers lingering
+  """)
+
+// Tells "leaves, then stops at the door" from "leaves as the music stops".
+fn is_broken_off(names: Names, after: [Token]) -> Bool {
+  for at, token in after {
+    rest = after[at + 1..]
+    turns_back = token.key is "turn" | "turns" | "turning" and rest.first()?.key == "back"
+    if not halts.has(token.key) and not turns_back { continue }
+    if rest.first()?.key is some("him" | "her" | "them") { return true }
+
+    // In "Exit Bob, who stops", the words before the first comma are who leaves.
+    between = after[after[..at].find_where(clauses.is_joiner) else at..at]
+    if not may_have_subject(names, between.filter(word => word.key is not "he" | "she" | "who")) {
+      return true
+    }
+  }
+
+  false
+}
+
 // Who an exit with no names would mean: "Exit" the speaker, and "Exeunt" everyone.
 data Implied { speaker: Role?, everyone: Bool }
 
@@ -80,6 +103,7 @@ fn leaves_some_behind(tokens: [Token]) -> Bool {
 fn leavers(names: Names, clause: Clause, subject: Subject, speaker: Role?) -> List<Party> {
   tokens = clause.before + clause.after
   if tokens.any(token => hedges.has(token.key)) or leaves_some_behind(tokens) { return [] }
+  if is_broken_off(names, clause.after) { return [] }
   companions: List<Party> = if has_company(clause) {
     listed_leavers(names, clause.after, 0)
   } else {
