@@ -322,3 +322,8 @@ test "someone who turns back at the door isn't doubled with whoever enters next"
     expect not may_double(before_di("Cy, leaving, stops at the door"), "DI", "CY")
   })
 }
+
+test "a crowd isn't doubled while some of it is still on stage" with scenarios {
+  input = "[Enter Ann and four Guards]\nANN: Fetch Di.\n[Exeunt two Guards]\n[Enter Di]\nDI: Here."
+  with_tool(() => { expect not may_double(input, "DI", "GUARDS") })
+}
