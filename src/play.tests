@@ -357,3 +357,13 @@ test "a speech that runs on into a name has no new speaker" {
 }
 
 expect Play("BOB: Hi\nANN: I saw Cy\nand BOB: he ran.").remarks == [(3, :like_a_label)]
+
+test "part of a group never takes all of it off, however the group came to be known" {
+  group = each("[Enter Guards]", "1 GUARD: a\n2 GUARD: a\n3 GUARD: a", "[GUARDS = Bob, Cy, Di]")
+  form = each("Exeunt ~", "~ go out", "Exit Ann with ~", "Exeunt Ann and ~")
+  part = each("two Guards", "2 guards", "some Guards", "several Guards", "two of the Guards")
+  play = Play("{group}\n[Enter Ann and the Guards]\n[{form.replace("~", part)}]\nALL: Hi")
+  for role, name in play.roles {
+    if name != "ANN" { expect stage.follow(play.beats, role).last() == :presumed }
+  }
+}
