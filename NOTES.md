@@ -49,7 +49,8 @@
 - "Carrying", "holding" and "bearing" lead to props as "with" does. A noun with a verb of its own
   isn't one, as in `[Bob enters with a tray and a servant enters]`. Leaving with a prop is a clear
   exit.
-- A silent crowd, such as "Attendants", is one role.
+- A silent crowd, such as "Attendants", is one role. Its size isn't known, so `[Exeunt two
+  Attendants]` is an unclear exit, and `[Exeunt the two Attendants]` is a clear one.
 - Words in parentheses within a line aren't counted as spoken, and move nobody but the speaker, as
   in `(entering)`. Words from offstage are counted. A hyphenated word is one.
 - A word for a sound only makes a voice of "from offstage" in its own sentence, and never of someone

@@ -167,7 +167,8 @@ fn add_exit(
   }
 
   subject = subject_of(names, clause)
-  parties = leavers(names, clause, subject, implied.speaker)
+  crowds = people.partial_crowds(names, clause.before + clause.after)
+  parties = leavers(names, clause, subject, implied.speaker).filter(party => not crowds.has(party))
   leaving = known_roles(parties)
   add_business(edit events, names, subject.lead_in)
   add(edit events, :business(shown_on_stage(parties, places, events)))

@@ -107,6 +107,20 @@ fn read_counted(names: Names, count: Token, tokens: [Token], takes_nouns: Bool) 
   if takes_nouns and could_be_name(noun) and stands_alone { (:stranger([noun]), 1) } else { none }
 }
 
+// The silent crowds of which the words may mean only a part, as "two Guards" does.
+pub fn partial_crowds(names: Names, tokens: [Token]) -> List<Party> {
+  var crowds = List<Party>()
+  for at, token in tokens {
+    is_part = token.key is "some" | "several" | "other"
+      or ((token.number() else 0) > 1 and tokens[..at].last()?.key != "the")
+    if is_part and read_name(names, tokens[at + 1..]) is some((:known([role]), _)) {
+      crowds.push(:known([role]))
+    }
+  }
+
+  crowds
+}
+
 fn read_party(names: Names, tokens: [Token], takes_nouns: Bool) -> (Party, Size)? {
   whole = read_name(names, tokens)
   if whole is some((:known(_), _)) { return whole }

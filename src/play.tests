@@ -367,3 +367,8 @@ test "part of a group never takes all of it off, however the group came to be kn
     if name != "ANN" { expect stage.follow(play.beats, role).last() == :presumed }
   }
 }
+
+test "the whole of a crowd can leave" {
+  crowd = each("Guards", "the Guards", "the two Guards")
+  expect events_in("[Enter two Guards]\n[Exeunt {crowd}]").last() == :exit([0])
+}
