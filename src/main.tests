@@ -327,3 +327,9 @@ test "a crowd isn't doubled while some of it is still on stage" with scenarios {
   input = "[Enter Ann and four Guards]\nANN: Fetch Di.\n[Exeunt two Guards]\n[Enter Di]\nDI: Here."
   with_tool(() => { expect not may_double(input, "DI", "GUARDS") })
 }
+
+test "someone else's exit doesn't take off the last speaker" with scenarios {
+  direction = each("Exit C", "He bows. Exit.")
+  input = "[Enter Ann and C]\nC: Well?\nANN: Go.\n[{direction}]\n[Enter Di]\nDI: Here."
+  with_tool(() => { expect not may_double(input, "ANN", "DI") })
+}
