@@ -372,3 +372,15 @@ test "the whole of a crowd can leave" {
   crowd = each("Guards", "the Guards", "the two Guards")
   expect events_in("[Enter two Guards]\n[Exeunt {crowd}]").last() == :exit([0])
 }
+
+test "what a role is called doesn't change a plain direction" {
+  name = each("B", "C", "L", "R", "Center", "Will")
+  form = each("Exit ~", "~ exits", "Exeunt ~ and Ann", "~ and Ann go out", "~ enters", "~ sits")
+  script = "~: Hi\nANN: Hi\n[{form}]"
+  expect events_in(script.replace("~", name.upper_ascii())) == events_in(script.replace("~", "BOB"))
+}
+
+test "a pronoun doesn't change into the speaker when the exit has a sentence of its own" {
+  (who, verb) = each(("He bows", "Exit"), ("Slowly she rises", "Exits"), ("They fight", "Exeunt"))
+  expect events_in("ANN: Hi\n[{who}. {verb}.]").last() == :unclear_exit([])
+}
