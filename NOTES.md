@@ -37,7 +37,9 @@
   remains]`, or if "all but Ann, who" goes on to anyone else.
 - An exit is unclear if its sentence goes on to say that the leaver stops, pauses, hesitates, halts,
   lingers or turns back.
-- A bare "Exit" or "Exeunt" is unclear if its direction has already been about someone.
+- A bare "Exit" or "Exeunt" is unclear if its direction has already been about someone, by name or
+  as "he", "she" or "they".
+- L, R and C are places on the stage, unless a role has that name.
 - An unknown name that contains a known one, such as "Young Siward", is a silent role, and its
   entrance counts the known one as present too. "The" in front changes nothing, except that after
   "THE" a known name is taken as soon as it's found.

@@ -15,7 +15,7 @@ fn new_subjects(names: Names, clause: Clause) -> List<Party> {
   // Enter, from the left, a servant.
   if clause.earlier.is_empty() and clause.verb[0].key.ends_with("enter") {
     at = clause.after.find_where(token => people.is_manner(token) or token.key is "once" | "last")
-    rest = after_manner(clause.after[(at else return []) + 1..])
+    rest = after_manner(names, clause.after[(at else return []) + 1..])
     return people.without_props(people.read_list(names, rest).parties, clause.after)
   }
 

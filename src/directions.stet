@@ -20,16 +20,21 @@ fn individuals(parties: [Party]) -> List<Role> {
 
 fn is_everyone(token: Token) -> Bool { token.key is "all" | "omnes" | "everyone" | "everybody" }
 
-fn after_manner(tokens: [Token]) -> [Token] {
-  tokens[
-    tokens.find_where(token => not people.is_manner(token) and token.key != ",") else tokens.size..
-  ]
+// "C" stands for center, unless it's the name of a role.
+fn after_manner(names: Names, tokens: [Token]) -> [Token] {
+  from tokens
+
+  end = tokens.find_where(token => {
+    if people.is_manner(token) { names.meaning([token]) is not none } else { token.key != "," }
+  })
+
+  tokens[end else tokens.size..]
 }
 
 // The people in a phrase that has nothing else, such as "suddenly Ann and Bob both".
 fn only_people(names: Names, phrase: [Token]) -> List<Party>? {
-  listing = people.read_list(names, after_manner(phrase))
-  if listing.parties.is_empty() or not after_manner(listing.rest).is_empty() { return none }
+  listing = people.read_list(names, after_manner(names, phrase))
+  if listing.parties.is_empty() or not after_manner(names, listing.rest).is_empty() { return none }
   listing.parties
 }
 
@@ -71,8 +76,9 @@ fn subject_of(names: Names, clause: Clause) -> Subject {
   }
 
   // Ann takes her bag and exits.
-  lead = people.read_list(names, after_manner(before))
-  if may_have_subject(names, lead.rest) or not after_manner(before[joiner + 1..]).is_empty() {
+  lead = people.read_list(names, after_manner(names, before))
+  if may_have_subject(names, lead.rest)
+      or not after_manner(names, before[joiner + 1..]).is_empty() {
     return unknown
   }
 
@@ -99,7 +105,7 @@ fn add_named_in_passing(edit events: List<Event>, names: Names, tokens: [Token],
 
 // Adds a clause in which nobody comes or goes.
 fn add_business(edit events: List<Event>, names: Names, tokens: [Token]) {
-  lead = people.read_list(names, after_manner(tokens))
+  lead = people.read_list(names, after_manner(names, tokens))
 
   // In "Ann sits as a shot is heard", it isn't Ann who is offstage.
   middle = lead.rest[..max(lead.rest.size - 2, 0)]
@@ -141,7 +147,8 @@ fn add_entrance(edit events: List<Event>, edit names: Names, clause: Clause) {
   following = people.read_following(names, clause.after)
 
   // In "He enters, Ann watching", the name that follows isn't the subject.
-  is_aside = clause.after.first()?.text is some("," | "and") and not is_all_manner(clause.before)
+  is_aside =
+    clause.after.first()?.text is some("," | "and") and not is_all_manner(names, clause.before)
   is_unnamed =
     parties.is_empty() and (has_company(clause) or following.parties.is_empty() or is_aside)
   if parties.is_empty() or has_company(clause) {
@@ -208,7 +215,8 @@ pub fn interpret(
     if may_undo_exit(events, clause) { add_return(edit events, names, clause) }
 
     // Once the direction has been about somebody, an exit with no names may be theirs.
-    if events.size > earlier and clause.movement != :stays {
+    has_pronoun = clause.before.any(token => token.key is "he" | "she" | "they")
+    if (events.size > earlier or has_pronoun) and clause.movement != :stays {
       implied = Implied { speaker: none, everyone: false }
     }
   }

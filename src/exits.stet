@@ -32,7 +32,7 @@ fn is_broken_off(names: Names, after: [Token]) -> Bool {
 // Who an exit with no names would mean: "Exit" the speaker, and "Exeunt" everyone.
 data Implied { speaker: Role?, everyone: Bool }
 
-fn is_all_manner(tokens: [Token]) -> Bool { after_manner(tokens).is_empty() }
+fn is_all_manner(names: Names, tokens: [Token]) -> Bool { after_manner(names, tokens).is_empty() }
 
 // Whether the words are only about the last person named, as ", who kneels and prays" is.
 fn is_about_nobody_else(names: Names, tokens: [Token]) -> Bool {
@@ -48,9 +48,9 @@ fn is_about_nobody_else(names: Names, tokens: [Token]) -> Bool {
 // for any other exit, or if it isn't certain who is excepted.
 fn exceptions(names: Names, clause: Clause, implied: Implied) -> List<Party>? {
   tokens = clause.before + clause.after
-  var rest = after_manner(tokens)
+  var rest = after_manner(names, tokens)
   if rest is [first, ..] and is_everyone(first) {
-    rest = after_manner(rest[1..])
+    rest = after_manner(names, rest[1..])
   } else if clause.verb[0].key != "exeunt" or not implied.everyone {
     return none
   } else if tokens.any(token => token.key is "both" | "together" | "above" | "below") {
@@ -72,7 +72,7 @@ fn are_known(parties: [Party]) -> Bool {
 // Bob watching", the list runs on into something else, so at most the first `certain` are.
 fn listed_leavers(names: Names, after: [Token], certain: Size) -> List<Party> {
   listing = people.read_following(names, after)
-  next = after_manner(listing.rest).first() else return listing.parties
+  next = after_manner(names, listing.rest).first() else return listing.parties
   listed = after[..after.size - listing.rest.size]
   last_separator = listed.last_where(token => token.key is "," | "and" | "with" | "by")
   if last_separator?.key != "," and next.key is "through" | "and" | "with" {
@@ -113,9 +113,12 @@ fn leavers(names: Names, clause: Clause, subject: Subject, speaker: Role?) -> Li
   if not subject.parties.is_empty() { return subject.parties + companions }
 
   verb = clause.verb[0].key
-  if not is_all_manner(clause.before) or verb is not "exit" | "exits" | "exeunt" { return [] }
+  if not is_all_manner(names, clause.before) or verb is not "exit" | "exits" | "exeunt" {
+    return []
+  }
+
   is_bare = has_company(clause)
-    or is_all_manner(clause.after)
+    or is_all_manner(names, clause.after)
     or (clause.after[0].key == ","
       and people.read_list(names, clause.after[1..]).parties.is_empty())
   if is_bare {

@@ -66,7 +66,7 @@ fn plain_subject(names: Names, clause: Clause) -> List<Party> {
   if words.phrase_key(last_phrase(before)) is "" | "who" {
     if verb is "re-enter" | "reenter" and clause.after.first()?.text != "," {
       after = without_adverbs(clause.after)
-      return people.read_list(names, after_manner(after)).parties
+      return people.read_list(names, after_manner(names, after)).parties
     }
 
     return if clause.follows_exit { [] } else { continuing_subject(names, clause) }

@@ -29,7 +29,7 @@ fn comes_on(names: Names, tokens: [Token]) -> Bool {
     }
   }
 
-  lead = people.read_list(names, after_manner(tokens))
+  lead = people.read_list(names, after_manner(names, tokens))
   if lead.parties.is_empty() { return false }
   for at, token in lead.rest {
     if is_main_sound(token) { return false }
@@ -55,7 +55,7 @@ fn arrives(names: Names, tokens: [Token]) -> Bool {
 // Whether "from offstage" belongs to a sound, given the words on each side of it. In "Bob emerges
 // from offstage with a cry", it belongs to "emerges".
 fn places_a_sound(names: Names, before: [Token], after: [Token]) -> Bool {
-  has_no_verb = is_all_manner(before) or only_people(names, before) is not none
+  has_no_verb = is_all_manner(names, before) or only_people(names, before) is not none
   (before.any(is_sound) or (has_no_verb and after.any(is_sound)))
     and not comes_on(names, before + after)
 }
