@@ -333,3 +333,8 @@ test "someone else's exit doesn't take off the last speaker" with scenarios {
   input = "[Enter Ann and C]\nC: Well?\nANN: Go.\n[{direction}]\n[Enter Di]\nDI: Here."
   with_tool(() => { expect not may_double(input, "ANN", "DI") })
 }
+
+test "those who come back as the others aren't doubled with whoever brings them" with scenarios {
+  input = "[Enter Ann and Bob]\nANN: Find Di. [Exit Bob]\n[Enter Di and the others]\nDI: Here."
+  with_tool(() => { expect not may_double(input, "DI", "BOB") })
+}
