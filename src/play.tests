@@ -384,3 +384,20 @@ test "a pronoun doesn't change into the speaker when the exit has a sentence of 
   (who, verb) = each(("He bows", "Exit"), ("Slowly she rises", "Exits"), ("They fight", "Exeunt"))
   expect events_in("ANN: Hi\n[{who}. {verb}.]").last() == :unclear_exit([])
 }
+
+test "someone with no name comes on in company as they would alone" {
+  form = each(
+    "Enter Cy and ~",
+    "Enter Cy with ~",
+    "Enter Cy, a Servant, and ~",
+    "Cy enters, followed by ~",
+    "Cy enters slowly with ~",
+    "Cy and ~ enter",
+    "Cy comes in carrying a lamp, followed by ~",
+    "Cy appears at the window with ~",
+  )
+  direction =
+    form.replace("~", each("the others", "others", "all the rest", "everyone else", "them"))
+  expect present_after(direction).has("BOB")
+  expect Play("[{direction}]\nCY: Hi").remarks == [(1, :unnamed_entrance)]
+}
