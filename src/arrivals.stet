@@ -50,6 +50,25 @@ fn add_newcomers(edit names: Names, clause: Clause, lacks_subject: Bool) {
   }
 }
 
+// As in "Ann returns with him" or "Enter Ann and the others".
+fn has_unnamed_company(after: [Token]) -> Bool {
+  tokens = after.filter(token => token.key is not "the" | "all")
+  for at, token in tokens {
+    if token.key is not "with" | "by" | "and" { continue }
+    [who, ..] = tokens[at + 1..] else continue
+    next = tokens.get(at + 2)
+    stands_alone = next?.key is none | some("," | "and" | "in" | "with" | "else")
+      or (next is some(word) and (people.is_manner(word) or word.key.ends_with("ing")))
+    if who.key == "her" and next?.key is none | some("," | "and" | "in") { return true }
+    if who.key is not "him" | "them" | "others" | "rest" | "everyone" | "everybody" { continue }
+
+    // Nobody else comes on in "Ann enters and the others rise".
+    if token.key != "and" or stands_alone { return true }
+  }
+
+  false
+}
+
 // The roles that these may also be, such as Ann for "Queen Ann".
 fn namesakes(names: Names, roles: [Role]) -> List<Role> {
   Set.of(roles).keys().flat_map(role => names.namesakes_of(role))
@@ -120,5 +139,6 @@ fn add_doubtful_entrance(edit events: List<Event>, edit names: Names, clause: Cl
   about: [Token] = if words.phrase_key(own) is "" | "who" { clause.earlier } else { own }
   is_named =
     not people.named_in(names, about).seen.is_empty() and not (about + clause.before).any(is_anyone)
-  if is_entrance and roles.is_empty() and not is_named { events.push(:unnamed_entrance) }
+  is_unnamed = (roles.is_empty() and not is_named) or has_unnamed_company(clause.after)
+  if is_entrance and is_unnamed { events.push(:unnamed_entrance) }
 }

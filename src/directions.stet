@@ -171,7 +171,7 @@ fn add_entrance(edit events: List<Event>, edit names: Names, clause: Clause) {
   add(edit events, :entrance(certain))
   add(edit events, :possible_entrance(possible))
   add_named_in_passing(edit events, names, tokens, certain + possible)
-  if is_unnamed { events.push(:unnamed_entrance) }
+  if is_unnamed or has_unnamed_company(clause.after) { events.push(:unnamed_entrance) }
 }
 
 // In "Ann exits as Bob enters", the two pass on stage, so the entrance goes before the exit.

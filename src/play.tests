@@ -401,3 +401,9 @@ test "someone with no name comes on in company as they would alone" {
   expect present_after(direction).has("BOB")
   expect Play("[{direction}]\nCY: Hi").remarks == [(1, :unnamed_entrance)]
 }
+
+test "others who are already there don't come on with someone" {
+  direction =
+    each("Cy enters and the others rise", "Enter Cy, the rest watching", "Enter Cy with her hat")
+  expect present_after(direction) == Set.of(["ANN", "CY"])
+}

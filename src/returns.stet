@@ -82,21 +82,6 @@ fn plain_subject(names: Names, clause: Clause) -> List<Party> {
   subject_of(names, Clause { ..clause, before: before[start..] }).parties
 }
 
-// As in "Ann returns with him" or "followed by the others".
-fn has_unnamed_company(after: [Token]) -> Bool {
-  tokens = after.filter(token => token.key != "the")
-  for at, token in tokens {
-    if token.key is not "with" | "by" { continue }
-    [who, ..] = tokens[at + 1..] else continue
-    if who.key is "him" | "them" | "others" | "rest" | "everyone" | "everybody" { return true }
-    if who.key == "her" and tokens.get(at + 2)?.key is none | some("," | "and" | "in") {
-      return true
-    }
-  }
-
-  false
-}
-
 // Adds a clause that speaks of returning, when the direction has already taken someone off.
 fn add_return(edit events: List<Event>, names: Names, clause: Clause) {
   subject = plain_subject(names, clause)
