@@ -338,3 +338,15 @@ test "those who come back as the others aren't doubled with whoever brings them"
   input = "[Enter Ann and Bob]\nANN: Find Di. [Exit Bob]\n[Enter Di and the others]\nDI: Here."
   with_tool(() => { expect not may_double(input, "DI", "BOB") })
 }
+
+test "someone who looks offstage is on stage" with scenarios {
+  input = """
+    [Bob looks offstage]
+    [Enter Ann]
+    ANN: What is he looking at?
+    [Exeunt]
+    [Enter Bob]
+    BOB: Alone at last.
+    """
+  with_tool(() => { expect not may_double(input, "ANN", "BOB") })
+}
