@@ -361,3 +361,22 @@ test "an exit that's broken off is unclear, whatever form it has" {
 test "an exit that's broken off by someone else is unclear" {
   expect left_after(each("As Bob exits, Ann stops him", "Bob leaves, and he halts")).has('b')
 }
+
+test "whoever does something toward the wings is on stage, as if the place weren't given" {
+  action = each(
+    "looks",
+    "anxiously points",
+    "throws a shoe",
+    "waves to someone",
+    "hears a cry from",
+    "listens to a noise",
+    "jumps at a knock",
+  )
+  place = each("offstage", "off-stage", "off stage", "within")
+  expect events_of("Bob {action} {place}") == events_of("Bob {action}")
+}
+
+test "whoever listens to a voice is on stage, and its owner is heard" {
+  form = each("Ann hears Bob", "Ann hears Bob's voice from", "Ann listens to Bob singing")
+  expect events_of("{form} offstage") == [:business([ann]), :voice([bob])]
+}
