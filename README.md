@@ -85,6 +85,10 @@ With any other wording, the direction is read as if "from offstage" weren't ther
 `[Bob yodels from offstage]` puts Bob on stage, and `check` warns if he hasn't entered. A mark on a
 speech, such as `BOB [from offstage]:`, needs no such word.
 
+A direction that starts with a role and says "offstage" or "within" only puts that role there if it
+makes the sound, waits or has no verb. So `[Bob looks offstage]` and `[Bob hears a cry from offstage]`
+put Bob on stage.
+
 ### Props
 
 After *with*, and for the rest of that list, a word in lower case never makes a new role, and a word

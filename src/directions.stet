@@ -109,14 +109,20 @@ fn add_business(edit events: List<Event>, names: Names, tokens: [Token]) {
 
   // In "Ann sits as a shot is heard", it isn't Ann who is offstage.
   middle = lead.rest[..max(lead.rest.size - 2, 0)]
-  if is_offstage(tokens) and not middle.any(clauses.is_joiner) and not arrives(names, tokens) {
+  has_offstage =
+    is_offstage(tokens) and not middle.any(clauses.is_joiner) and not arrives(names, tokens)
+  if has_offstage and (lead.parties.is_empty() or puts_subject_offstage(lead.rest)) {
     add(edit events, :voice(people.named_in(names, tokens).all()))
     return
   }
 
+  // In "Ann hears Bob offstage", it's only Bob.
   actors = individuals(lead.parties)
+  has_voices = has_offstage and lead.rest.any(is_sound)
+  voices: List<Role> = if has_voices { people.named_in(names, lead.rest).all() } else { [] }
   add(edit events, :business(actors))
-  add_named_in_passing(edit events, names, tokens, actors)
+  add_named_in_passing(edit events, names, tokens, actors + voices)
+  add(edit events, :voice(voices))
 }
 
 // Whether the verb has others after it, as in "Ann exits with Bob".

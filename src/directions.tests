@@ -304,12 +304,13 @@ test "every listed word for a sound makes a voice" {
   verbs = """
     call shout sing scream yell speak say talk answer whisper laugh sob groan moan cough whistle knock
     """
-  var sounds = "voice sound noise song laughter hear heard cry cries crying reply replies replying"
+  var sounds = "voice sound noise song laughter heard cry cries crying reply replies replying"
   for verb in verbs.words() {
     sounds.add(" {verb} {verb}s {verb.trim_suffix("e").replace("sob", "sobb")}ing")
   }
 
   expect events_of("Bob {each(sounds.words().list())} from offstage") == [:voice([bob])]
+  expect events_of("We hear Bob from offstage") == [:voice([bob])]
 }
 
 test "someone who is brought back in another's company isn't lost" {
@@ -379,4 +380,10 @@ test "whoever does something toward the wings is on stage, as if the place weren
 test "whoever listens to a voice is on stage, and its owner is heard" {
   form = each("Ann hears Bob", "Ann hears Bob's voice from", "Ann listens to Bob singing")
   expect events_of("{form} offstage") == [:business([ann]), :voice([bob])]
+}
+
+test "someone who makes a sound offstage, or is just there, isn't on stage" {
+  action =
+    each("", "is", "remains", "can be heard", "is still singing", "angrily calls", "starts to sing")
+  expect events_of("Bob {action} offstage") == [:voice([bob])]
 }

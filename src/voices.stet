@@ -46,6 +46,18 @@ fn is_offstage(tokens: [Token]) -> Bool {
     or words.phrase_key(tokens.last_items(2)) is "off stage" | ", off"
 }
 
+// Whether the words after a subject say that it's offstage, as "calls offstage" and "waits within"
+// do, and "looks offstage" and "hears a cry within" don't.
+fn puts_subject_offstage(predicate: [Token]) -> Bool {
+  verb = without_adverbs(predicate).first_where(token => {
+    token.key is not "," | "from" | "still" | "is" | "are" | "can" | "be" | "go" | "goes" | "on"
+      | "keep" | "keeps" | "start" | "starts" | "begin" | "begins" | "to"
+  }) else return true
+
+  (is_sound(verb) and verb.key is not "hear" | "hears")
+    or verb.key is "offstage" | "off-stage" | "off" | "within" | "wait" | "waits" | "waiting"
+}
+
 // Tells "Ann runs on from within" and "Ann creeps in looking offstage" from "Ann waits in silence
 // offstage".
 fn arrives(names: Names, tokens: [Token]) -> Bool {
