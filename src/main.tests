@@ -350,3 +350,9 @@ test "someone who looks offstage is on stage" with scenarios {
     """
   with_tool(() => { expect not may_double(input, "ANN", "BOB") })
 }
+
+test "two who pass in the doorway aren't doubled" with scenarios {
+  with_tool(() => {
+    expect not may_double("[Enter Bob]\nBOB: Bye.\n[As Bob exits, Di enters]\nDI: Hi.", "BOB", "DI")
+  })
+}
