@@ -1,3 +1,5 @@
+import ./tracks
+
 fn events_in(text: Str) -> List<Event> { Play(text).beats.map(beat => beat.event) }
 
 test "each line of dialogue is a beat" {
@@ -406,4 +408,24 @@ test "others who are already there don't come on with someone" {
   direction =
     each("Cy enters and the others rise", "Enter Cy, the rest watching", "Enter Cy with her hat")
   expect present_after(direction) == Set.of(["ANN", "CY"])
+}
+
+test "all who go and come at the same time share the stage, however it's put" {
+  going = each("Bob exits", "Ann and Bob go out", "Bob exits and Ann leaves", "all exit")
+  coming = each("Cy enters", "Cy comes in", "a Servant enters and Cy enters")
+  direction = each(
+    "{going} as {coming}",
+    "{coming} as {going}",
+    "As {going}, {coming}",
+    "While {going}, {coming}",
+    "{going} whilst {coming}",
+    "{going}. Meanwhile {coming}",
+    "{going}. Simultaneously {coming}",
+    "{going}. At the same time, {coming}",
+    "{going}; {coming} at the same moment",
+    "{going}, Cy entering",
+  )
+  play = Play("[Enter Ann and Bob]\nBOB: Hi\n[{direction}]\nCY: Hi")
+  expect play.roles[..2] == ["BOB", "CY"]
+  expect not tracks.can_double(tracks.Track(play.beats, 0), tracks.Track(play.beats, 1), 0)
 }
