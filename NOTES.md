@@ -38,6 +38,8 @@
   remains]`, or if "all but Ann, who" goes on to anyone else.
 - An exit is unclear if its sentence goes on to say that the leaver stops, pauses, hesitates, halts,
   lingers or turns back.
+- An exit and then an entrance in one direction share the stage if it says "as", "while", "when",
+  "meanwhile", "at the same time" or the like. Otherwise they don't, and have 0 words between them.
 - A bare "Exit" or "Exeunt" is unclear if its direction has already been about someone, by name or
   as "he", "she" or "they".
 - L, R and C are places on the stage, unless a role has that name.

@@ -11,9 +11,9 @@ pub data Clause {
   verb: [Token] = [],
   after: [Token] = [],
   movement: Movement? = none,
-  is_simultaneous: Bool = false,  // It happens "as" or "while" the previous clause does.
-  earlier: [Token] = [],          // all of the sentence that comes before the verb
-  follows_exit: Bool = false,     // There's a verb of going in `earlier`.
+  sentence: [Token] = [],
+  earlier: [Token] = [],       // all of the sentence that comes before the verb
+  follows_exit: Bool = false,  // There's a verb of going in `earlier`.
 }
 
 // As in "returning" or "brought in".
@@ -21,8 +21,17 @@ pub fn Clause.is_participle(self) -> Bool {
   ["ing", "ed", "ought"].any(ending => @verb[0].key.ends_with(ending))
 }
 
+// Whether it may happen while what came before it is still going on.
+pub fn Clause.is_simultaneous(self) -> Bool {
+  @verb.any(token => token.key.ends_with("ing"))
+    or (@earlier + @before).any(token => is_conjunction(token) and token.key != "before")
+    or @sentence.any(token => token.key is "meanwhile" | "simultaneously" | "same")
+}
+
 // A word that always starts a new clause.
-pub fn is_conjunction(token: Token) -> Bool { token.key is "as" | "while" | "when" | "before" }
+pub fn is_conjunction(token: Token) -> Bool {
+  token.key is "as" | "while" | "whilst" | "when" | "before"
+}
 
 // A word that may start a new clause, or may only carry on a list.
 pub fn is_joiner(token: Token) -> Bool {
@@ -132,17 +141,16 @@ fn boundary(between: [Token], next: Movement) -> Size? {
 }
 
 fn split_sentence(sentence: [Token], find_verb: fn([Token], Size) -> Verb?) -> List<Clause> {
-  var clauses = List<Clause>(), clause = Clause { before: sentence }
+  var clauses = List<Clause>(), clause = Clause { before: sentence, sentence }
   for at in 0..sentence.size {
     if at < clause.earlier.size + clause.verb.size { continue }
     verb = find_verb(sentence, at) else continue
-    var before = sentence[..at], is_simultaneous = false
+    var before = sentence[..at]
     if clause.movement is not none {
       between = sentence[sentence.size - clause.after.size..at]
       joiner = boundary(between, verb.movement)
       clauses.push(Clause { ..clause, after: between[..joiner else between.size] })
       before = if joiner is some(found) { between[found + 1..] } else { [] }
-      is_simultaneous = joiner is some(found) and between[found].key is "as" | "while" | "when"
     }
 
     clause = Clause {
@@ -150,7 +158,7 @@ fn split_sentence(sentence: [Token], find_verb: fn([Token], Size) -> Verb?) -> L
       verb: sentence[at..verb.end],
       after: sentence[verb.end..],
       movement: verb.movement,
-      is_simultaneous,
+      sentence,
       earlier: sentence[..at],
       follows_exit: clause.follows_exit or clause.movement == :goes,
     }

@@ -180,19 +180,28 @@ fn add_entrance(edit events: List<Event>, edit names: Names, clause: Clause) {
   if is_unnamed or has_unnamed_company(clause.after) { events.push(:unnamed_entrance) }
 }
 
-// In "Ann exits as Bob enters", the two pass on stage, so the entrance goes before the exit.
-fn add_crossing_entrance(edit events: List<Event>, edit names: Names, clause: Clause) {
-  departure = if events.last() is some(:exit(_) | :exit_all_but(_)) { events.pop() } else { none }
-  first = events.size
-  add_entrance(edit events, edit names, clause)
-  arrivals = events[first..].flat_map(event => {
-    if event is :entrance(roles) | :possible_entrance(roles) { roles } else { [] }
-  })
+fn is_departure(event: Event) -> Bool { event is :exit(_) | :exit_all_but(_) }
 
-  if departure is some(event) {
-    is_unnamed = events.last() == :unnamed_entrance
-    events.push(sparing(event, arrivals))
-    if is_unnamed { events.push(:unnamed_entrance) }
+// Who the event puts on stage, or may.
+fn placed_by(event: Event) -> List<Role> {
+  if event is :entrance(roles) | :possible_entrance(roles) | :business(roles) { roles } else { [] }
+}
+
+// In "Ann exits as Bob enters", the two pass on stage. So the exits that lead up to a clause, whose
+// events start at `first`, are put off until after it.
+fn delay_exits(edit events: List<Event>, first: Size) {
+  last_entrance =
+    events[..first].find_last_where(event => event is :entrance(_) | :unnamed_entrance)
+  recent = events.split_off(last_entrance else 0)
+  events.append(recent.filter(event => not is_departure(event)))
+  for at, event in recent {
+    if is_departure(event) {
+      events.push(sparing(event, recent[at..].flat_map(placed_by)))
+    }
+  }
+
+  if recent.last() == :unnamed_entrance and recent.any(is_departure) {
+    events.push(:unnamed_entrance)
   }
 }
 
@@ -210,12 +219,14 @@ pub fn interpret(
   for clause in all_clauses {
     earlier = events.size
     match clause.movement {
-      some(:comes) if clause.is_simultaneous =>
-        add_crossing_entrance(edit events, edit names, clause)
       some(:comes) => add_entrance(edit events, edit names, clause)
       some(:goes) => add_exit(edit events, names, clause, implied, places)
       some(:stays) | none => add_business(edit events, names, clause.before + clause.after)
       some(:may_come) => add_doubtful_entrance(edit events, edit names, clause)
+    }
+
+    if clause.movement is some(:comes) | none and clause.is_simultaneous() {
+      delay_exits(edit events, earlier)
     }
 
     if may_undo_exit(events, clause) { add_return(edit events, names, clause) }

@@ -18,7 +18,7 @@ pub fn is_manner(token: Token) -> Bool { manner_words.has(token.key) }
 const manner_words = words.set("""
   left right center centre stage upstage downstage upstairs downstairs above below l r c
   together severally separately again too also now both suddenly slowly quickly quietly silently
-  hastily hurriedly angrily sadly reluctantly finally presently meanwhile later
+  hastily hurriedly angrily sadly reluctantly finally presently meanwhile later simultaneously
   """)
 
 // These are never part of a new name, even in a direction that's all in capitals.
