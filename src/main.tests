@@ -356,3 +356,17 @@ test "two who pass in the doorway aren't doubled" with scenarios {
     expect not may_double("[Enter Bob]\nBOB: Bye.\n[As Bob exits, Di enters]\nDI: Hi.", "BOB", "DI")
   })
 }
+
+test "someone who calls and then enters with no name isn't doubled with those he joins"
+    with scenarios {
+  input = """
+    [Enter Ann]
+    ANN: Bob!
+    BOB (off): Coming!
+    [He enters]
+    [Exit Ann]
+    [Enter Di]
+    DI: Hello, Bob.
+    """
+  with_tool(() => { expect not may_double(input, "BOB", "DI") })
+}
