@@ -149,3 +149,11 @@ pub proof fn nobody_lingers(beats: [Beat], role: Role, exit: Size, end: Size) {
 
   claim every at in exit + 1..end { not is_on_stage(beats, role, at) }
 }
+
+// An entrance that names nobody may be that of anyone who has been seen or heard in the scene.
+pub proof fn nobody_is_left_outside(beats: [Beat], role: Role, since: Size, at: Size) {
+  require since < at < beats.size, beats[at].event is :unnamed_entrance
+  require is_placed(beats[since].event, role) or is_voice(beats[since].event, role)
+  require every k in since..at { beats[k].event is not :new_scene }
+  claim is_on(beats, role, at + 1)
+}
