@@ -26,8 +26,8 @@
 - So is the whole of a group that leaves or stays behind when none of its members is on stage.
 - A direction that names a role counts it as present, unless the name is possessive or follows "of",
   "from", "for", "about" or "to". A role's body or ghost counts as the role. Dying isn't an exit.
-- An entrance that names nobody, such as `[She returns]`, brings back all who left in that scene.
-  So does company with no name, as in `[Enter Ann and the others]` or `[Ann enters with him]`.
+- An entrance that names nobody, such as `[She returns]`, brings on all who have left or been heard
+  in that scene. So does company with no name, as in `[Enter Ann and the others]` or `[Ann enters with him]`.
 - So does a verb that only may be an entrance, as in `[She appears at the window]`, unless it has a
   plain object or goal: "returns the book", "goes back to her chair", "appears to be". With a name,
   as in `[Ann comes in carrying a lamp]`, it shows that she's on stage, but isn't her entrance.

@@ -66,8 +66,8 @@ The words for returning are *return*, *reappear* and *re-enter*, and *come* with
 *into*, *inside*, *on*, *onto* or *onstage*. Any tense will do, and so will "comes straight back".
 
 If a direction takes someone off and goes on to use one, they count as present, whatever words
-follow. So does anyone else who has left that scene. `lines` marks them `?`, and `check` warns. The
-exit stays clear if the verb is plainly about another role, as in
+follow. So does anyone else who has left that scene or been heard in it. `lines` marks them `?`, and
+`check` warns. The exit stays clear if the verb is plainly about another role, as in
 `[Exit Bob. Ann returns to her book]`.
 
 With any other wording, such as `[Exit Bob. He is soon with us again]`, the exit stands and there's
@@ -103,7 +103,8 @@ The claims judge the code by the rules in src/rules.stet, which call none of it.
 
 - **Presence.** A role counts as present exactly from when it speaks, acts or may have entered until
   a clear exit or a heading, and for the time before a missing entrance. So an unclear exit takes
-  nobody off, and neither a voice nor someone else's speech brings anyone on. A role is off stage
+  nobody off, and neither a voice nor someone else's speech brings anyone on. An entrance with no
+  name counts for everyone who has been seen or heard in its scene. Otherwise a role is off stage
   throughout a scene that never puts it there, and between a clear exit and its next entrance unless
   something shows that it may be back. At a spoken line, it's marked certain exactly when there's no
   doubt.

@@ -25,7 +25,7 @@ pub data Stage {
   line: Int = 0,
   on: Set<Text> = Set(),
   certain: Set<Text> = Set(),
-  seen_in_scene: Set<Text> = Set(),
+  nearby: Set<Text> = Set(),
   moments: List<Snapshot> = [],
   complaints: List<Complaint> = [],
 }
@@ -44,7 +44,7 @@ fn Stage.those_off(self, people: [Text]) -> List<Text> {
 
 fn Stage.put_on(edit self, people: [Text], is_certain: Bool) {
   @on.extend(people)
-  @seen_in_scene.extend(people)
+  @nearby.extend(people)
   if is_certain { @certain.extend(people) }
 }
 
@@ -60,10 +60,10 @@ pub fn Stage.may_enter(edit self, people: [Text]) {
   @moments.push(@snapshot())
 }
 
-// A return with no name could be that of anyone who has left the scene.
+// A return with no name could be that of anyone who has left or been heard in the scene.
 pub fn Stage.someone_returns(edit self) {
   @complaints.push(Complaint { line: @line, person: none, message: "can't tell who enters" })
-  @may_enter(@seen_in_scene.keys())
+  @may_enter(@nearby.keys())
 }
 
 // Any of them who hasn't entered has been there since they were last known to be off.
@@ -115,6 +115,7 @@ pub fn Stage.speak(edit self, speakers: [Text], words: Int) {
 }
 
 pub fn Stage.call(edit self, speakers: [Text], words: Int) {
+  @nearby.extend(speakers)
   @moments.push(Snapshot { ..@snapshot(@those_off(speakers)), speakers, words, is_offstage: true })
 }
 
@@ -122,7 +123,7 @@ pub fn Stage.new_scene(edit self) {
   @complain(@on.keys(), "no exit, counted as present until this heading")
   @on = Set()
   @certain = Set()
-  @seen_in_scene = Set()
+  @nearby = Set()
   @moments.push(Snapshot { ..@snapshot(@cast), is_heading: true })
 }
 

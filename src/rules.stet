@@ -28,18 +28,20 @@ pub spec fn may_leave(event: Event, role: Role) -> Bool {
   event is :unclear_exit(roles) and (roles.is_empty() or roles.has(role))
 }
 
-// Whether the role has been on in the current scene, once the first `count` beats are over.
-pub spec fn has_been_on(beats: [Beat], role: Role, count: Int) -> Bool {
+// Whether the role has been on or heard in this scene, once the first `count` beats are over.
+pub spec fn is_nearby(beats: [Beat], role: Role, count: Int) -> Bool {
   if count <= 0 or count > beats.size { return false }
   event = beats[count - 1].event
-  is_placed(event, role) or (event is not :new_scene and has_been_on(beats, role, count - 1))
+  is_placed(event, role)
+    or is_voice(event, role)
+    or (event is not :new_scene and is_nearby(beats, role, count - 1))
 }
 
-// An entrance that names nobody brings back whoever has been on in the scene.
+// An entrance that names nobody brings on whoever has been on or heard in the scene.
 pub spec fn comes_on(beats: [Beat], role: Role, at: Int) -> Bool {
   0 <= at < beats.size
     and (is_placed(beats[at].event, role)
-      or (beats[at].event is :unnamed_entrance and has_been_on(beats, role, at)))
+      or (beats[at].event is :unnamed_entrance and is_nearby(beats, role, at)))
 }
 
 // Whether the role has come on and not been taken off, once the first `count` beats are over.
@@ -129,12 +131,18 @@ pub proof fn nobody_is_lost(beats: [Beat], role: Role, since: Size, at: Size) {
 }
 
 // A role is only on stage in a scene that has a speech of its own or a direction that puts it
-// there.
+// there, or in which its voice is followed by an entrance with no name.
 pub proof fn nobody_strays_into_a_scene(beats: [Beat], role: Role, first: Size, end: Size) {
   require first <= end <= beats.size
   require first == 0 or beats[first - 1].event is :new_scene
   require end == beats.size or beats[end].event is :new_scene
   require every at in first..end { not is_placed(beats[at].event, role) }
+  require every at in first..end {
+    if beats[at].event is :unnamed_entrance {
+      every k in first..at { not is_voice(beats[k].event, role) }
+    }
+  }
+
   claim every at in first..end { not is_on_stage(beats, role, at) }
 }
 

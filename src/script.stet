@@ -22,7 +22,7 @@ pub type Event =
   | mention(List<Role>)   // A direction names them, without saying where they are.
   | entrance(List<Role>)
   | possible_entrance(List<Role>)
-  | unnamed_entrance  // Someone comes on, and it may be anyone who left this scene.
+  | unnamed_entrance  // Someone comes on, and it may be anyone who left or was heard in this scene.
   | exit(List<Role>)
   | exit_all_but(List<Role>)
   | unclear_exit(List<Role>)  // The list is empty if it could be anyone.

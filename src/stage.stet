@@ -3,8 +3,8 @@
 import ./rules
 import ./script { Beat, Event, Role }
 
-// Where a role is between two beats. `left` means that it was on earlier in this scene.
-pub type Place = away | left | on | maybe_on
+// Where a role is between two beats. `nearby` means that it was on or heard earlier in this scene.
+pub type Place = away | nearby | on | maybe_on
 
 pub fn Place.is_present(self) -> Bool { self is :on | :maybe_on }
 
@@ -30,7 +30,8 @@ pub fn Place.after(self, event: Event, role: Role) -> Place {
     result == if speakers.has(role) { :on } else { self }
   }
 
-  claim if event is :voice(_) | :mention(_) { result == self }
+  claim if event is :voice(_) { result == self or (self == :away and result == :nearby) }
+  claim if event is :mention(_) { result == self }
 
   // Whoever may have entered is present, until a clear exit or a new scene takes them off.
   claim if event is :entrance(roles) | :possible_entrance(roles) and roles.has(role) {
@@ -46,11 +47,12 @@ pub fn Place.after(self, event: Event, role: Role) -> Place {
 
   match event {
     :speech(roles) | :business(roles) | :entrance(roles) => if roles.has(role) { :on } else { self }
-    :voice(_) | :mention(_) => self
+    :voice(roles) => if roles.has(role) and self == :away { :nearby } else { self }
+    :mention(_) => self
     :possible_entrance(roles) => if roles.has(role) and self != :on { :maybe_on } else { self }
-    :unnamed_entrance => if self == :left { :maybe_on } else { self }
+    :unnamed_entrance => if self == :nearby { :maybe_on } else { self }
     :exit(_) | :exit_all_but(_) => if @is_present() and takes_off(event, role) {
-      :left
+      :nearby
     } else {
       self
     }
@@ -65,7 +67,7 @@ pub fn Place.after(self, event: Event, role: Role) -> Place {
 pub spec fn Place.is_right(self, beats: [Beat], role: Role, count: Int) -> Bool {
   @is_present() == rules.is_on(beats, role, count)
     and (self == :on) == rules.is_surely_on(beats, role, count)
-    and (self != :away) == rules.has_been_on(beats, role, count)
+    and (self != :away) == rules.is_nearby(beats, role, count)
 }
 
 // What a role is doing during one beat. `presumed` counts as present, though the script is unclear.
@@ -77,7 +79,7 @@ fn presence_during(event: Event, role: Role, before: Place) -> Presence {
   match place {
     :on => :present
     :maybe_on => :presumed
-    :away | :left => if event is :voice(roles) and roles.has(role) { :heard } else { :absent }
+    :away | :nearby => if event is :voice(roles) and roles.has(role) { :heard } else { :absent }
   }
 }
 
