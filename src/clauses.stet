@@ -24,14 +24,15 @@ pub fn Clause.is_participle(self) -> Bool {
 // Whether it may happen while what came before it is still going on.
 pub fn Clause.is_simultaneous(self) -> Bool {
   @verb.any(token => token.key.ends_with("ing"))
-    or (@earlier + @before).any(token => is_conjunction(token) and token.key != "before")
+    or @earlier.any(means_while)
+    or @before.any(means_while)
     or @sentence.any(token => token.key is "meanwhile" | "simultaneously" | "same")
 }
 
+fn means_while(token: Token) -> Bool { token.key is "as" | "while" | "whilst" | "when" }
+
 // A word that always starts a new clause.
-pub fn is_conjunction(token: Token) -> Bool {
-  token.key is "as" | "while" | "whilst" | "when" | "before"
-}
+pub fn is_conjunction(token: Token) -> Bool { means_while(token) or token.key == "before" }
 
 // A word that may start a new clause, or may only carry on a list.
 pub fn is_joiner(token: Token) -> Bool {
