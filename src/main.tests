@@ -370,3 +370,14 @@ test "someone who calls and then enters with no name isn't doubled with those he
     """
   with_tool(() => { expect not may_double(input, "BOB", "DI") })
 }
+
+test "a role isn't doubled with those beside it because a direction shortens its name"
+    with scenarios {
+  input = """
+    [Enter Ann and Brown]
+    ANN: Not a word. [Exeunt]
+    [Enter Mr Brown]
+    MR. BROWN: At last I can speak.
+    """
+  with_tool(() => { expect not may_double(input, "ANN", "MR BROWN") })
+}
