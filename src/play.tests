@@ -429,3 +429,20 @@ test "all who go and come at the same time share the stage, however it's put" {
   expect play.roles[..2] == ["BOB", "CY"]
   expect not tracks.can_double(tracks.Track(play.beats, 0), tracks.Track(play.beats, 1), 0)
 }
+
+test "a name that may stand for a role counts it as present, until it clearly leaves" {
+  (known, name) = each(
+    ("MR. BROWN: Hi", "Brown"),
+    ("BROWN: Hi", "Mr Brown"),
+    ("INSPECTOR GOOLE: Hi", "the Inspector"),
+    ("DUKE OF YORK: Hi", "York"),
+    ("YORK: Hi", "the Duke of York"),
+    ("OLD SERVANT: Hi", "a servant"),
+    ("BOB: Hi [Sir Robert Grey = Bob]", "Sir Robert"),
+    ("BOB: Hi [GUARDS = Bob, Cy]", "a Guard"),
+  )
+  entrance = each("Enter ~", "Enter Ann and ~", "~ enters").replace("~", name)
+  later = each("Exit Ann", "Exeunt all but ~", "Exeunt. Manet ~").replace("~", name)
+  play = Play("{known}\nSCENE 2\n[{entrance}]\n[{later}]\nALL: Hi")
+  expect stage.follow(play.beats, 0).last() == :presumed
+}
