@@ -43,8 +43,11 @@
 - A bare "Exit" or "Exeunt" is unclear if its direction has already been about someone, by name or
   as "he", "she" or "they".
 - L, R and C are places on the stage, unless a role has that name.
-- An unknown name that contains a known one, such as "Young Siward", is a silent role, and its
-  entrance counts the known one as present too. "The" in front changes nothing, except that after
+- An unknown name that contains a known one, such as "Young Siward", or is part of one, as "Brown" is
+  of MR BROWN, is a silent role. Its entrance counts the known one as present too, and "all but"
+  spares both. `[Brown = Mr Brown]` makes them one role.
+- Once GUARDS is defined, "a Guard" may be any of its members, unless there are numbered guards.
+- "The" in front changes nothing, except that after
   "THE" a known name is taken as soon as it's found.
 - A numbered name is in its group even if it's silent or a second name. Once there's a First Guard,
   "a Guard" is one of the numbered guards and not a new role, unless GUARD is a role already. A

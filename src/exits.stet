@@ -165,7 +165,8 @@ fn add_exit(
 ) {
   if exceptions(names, clause, implied) is some(kept) {
     add(edit events, :business(shown_on_stage(kept, places, events)))
-    events.push(:exit_all_but(known_roles(kept)))
+    staying = known_roles(kept)
+    events.push(:exit_all_but(staying + namesakes(names, staying)))
     return
   }
 
@@ -213,7 +214,7 @@ fn apply_stay(edit events: List<Event>, names: Names, clause: Clause) {
       :exit_all_but(_) if not are_known(stayers) => :unclear_exit([])
       :exit(roles) if not are_known(stayers) and may_be_among(clause.before, roles) =>
         :unclear_exit(roles)
-      else => sparing(event, named)
+      else => sparing(event, named + namesakes(names, named))
     }
   }
 }

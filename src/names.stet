@@ -24,8 +24,21 @@ fn key_of(name: [Token]) -> Text { words.phrase_key(without_the(name)) }
 
 pub fn Names.meaning(self, name: [Token]) -> List<Role>? { @meanings.get(key_of(name)) }
 
-// The numbered roles that a name such as Witch could be any one of.
-pub fn Names.family(self, name: [Token]) -> List<Role>? { @families.get(key_of(name)) }
+// The roles that a name such as Witch could be any one of: those that are numbered, or else those
+// that a definition of WITCHES lists.
+pub fn Names.family(self, name: [Token]) -> List<Role>? {
+  key = key_of(name)
+  if @families.get(key) is some(roles) { return roles }
+  if @defined.has(plural(key)) { @meanings.get(plural(key)) } else { none }
+}
+
+// The roles that a name could be short for, as Brown could for MR BROWN.
+fn Names.with_longer_name(self, name: [Token]) -> List<Role> {
+  short = " {key_of(name)} "
+  @meanings.filter_map((key, roles) => {
+    if roles is [role] and " {key} ".contains(short) { some(role) } else { none }
+  })
+}
 
 // Adds roles to a group, and to every definition that lists the group.
 fn Names.widen(edit self, key: Str, roles: [Role]) {
@@ -55,8 +68,10 @@ fn Names.find_or_add(edit self, name: [Token]) -> List<Role> {
 }
 
 // Adds a role that has no label. A "Duke of York" may be one, or may be whoever is labeled YORK,
-// so such namesakes are kept, to be counted as present whenever he enters.
-pub fn Names.add_silent(edit self, name: [Token], namesakes: [Role]) -> List<Role> {
+// and so may "York" if the label is DUKE OF YORK. Such namesakes are kept, to be counted as present
+// whenever he enters. `contained` has the roles whose names are within this one.
+pub fn Names.add_silent(edit self, name: [Token], contained: [Role]) -> List<Role> {
+  namesakes = contained + @with_longer_name(name)
   roles = @find_or_add(name)
 
   // A silent Second Guard may be whoever is labeled GUARD 2, but not the silent First Guard.
