@@ -381,3 +381,9 @@ test "a role isn't doubled with those beside it because a direction shortens its
     """
   with_tool(() => { expect not may_double(input, "ANN", "MR BROWN") })
 }
+
+test "a role isn't taken off by the exit of someone who is named after it" with scenarios {
+  (role, direction) = each(("DUKE", "EXIT THE DUKE OF YORK"), ("JAMES", "Exit James' servant"))
+  input = "[Enter {role}]\n{role}: Go.\n[{direction}]\n[Enter Di]\nDI: Here."
+  with_tool(() => { expect not may_double(input, role, "DI") })
+}
