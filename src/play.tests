@@ -446,3 +446,22 @@ test "a name that may stand for a role counts it as present, until it clearly le
   play = Play("{known}\nSCENE 2\n[{entrance}]\n[{later}]\nALL: Hi")
   expect stage.follow(play.beats, 0).last() == :presumed
 }
+
+test "how a longer name is spelled doesn't change who is meant" {
+  (plain, other) = each(
+    ("James's servant", "James' servant"),
+    ("James's servant", "James’ servant"),
+    ("James's Ghost", "James' Ghost"),
+    ("the Duke of York", "THE DUKE OF YORK"),
+  )
+  form = each("Enter ~", "Exit ~", "~ sits", "Lights up on ~", "Exeunt all but ~", "~ calls within")
+  labels = "JAMES: Hi\nDUKE: Hi"
+  expect events_in("{labels}\n[{form.replace("~", other)}]")
+    == events_in("{labels}\n[{form.replace("~", plain)}]")
+}
+
+test "how a voice's label is spelled doesn't change who is heard" {
+  label =
+    each("JAMES'S VOICE", "JAMES' VOICE", "JAMES’ VOICE", "VOICE OF JAMES", "THE VOICE OF JAMES")
+  expect events_in("JAMES: Hi\n{label}: Hi") == [:speech([0]), :voice([0])]
+}
