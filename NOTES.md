@@ -47,8 +47,8 @@
   of MR BROWN, is a silent role. Its entrance counts the known one as present too, and "all but"
   spares both. `[Brown = Mr Brown]` makes them one role.
 - Once GUARDS is defined, "a Guard" may be any of its members, unless there are numbered guards.
-- "The" in front changes nothing, except that after
-  "THE" a known name is taken as soon as it's found.
+- "The" in front of a name changes nothing, except that after "THE" a known name is taken as soon as
+  it's found, unless "OF" and another name follow.
 - A numbered name is in its group even if it's silent or a second name. Once there's a First Guard,
   "a Guard" is one of the numbered guards and not a new role, unless GUARD is a role already. A
   silent crowd of "Guards" that came on earlier stays a role, and the numbered guards come and go

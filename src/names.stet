@@ -95,10 +95,10 @@ fn listed_names(list: [Token]) -> List<List<Token>> {
 
 // The name in a label such as VOICE OF ANN or ANN'S VOICE.
 pub fn voice_owner(label: Str) -> Text? {
-  upper = unicode.upper(label)
-  owner = try (upper.strip_prefix("VOICE OF ")
+  upper = unicode.upper(label).replace("’", "'")
+  owner = try (upper.trim_prefix("THE ").strip_prefix("VOICE OF ")
     else upper.strip_suffix("'S VOICE")
-    else upper.strip_suffix("’S VOICE"))
+    else upper.strip_suffix("' VOICE"))
   owner
 }
 

@@ -73,7 +73,8 @@ fn read_name(names: Names, tokens: [Token]) -> (Party, Size)? {
   title = tokens[..title_size(tokens)]
 
   // A known name has to be the whole title, since King Lear's Fool isn't the King, and nor is the
-  // King of France. After "THE", capitals don't show where a title ends.
+  // King of France. After "THE", capitals don't show where a title ends, but "OF" shows that it
+  // goes on.
   title_end = if tokens.first()?.text is some("the" | "The") {
     1 + title_size(tokens[1..])
   } else {
@@ -81,7 +82,8 @@ fn read_name(names: Names, tokens: [Token]) -> (Party, Size)? {
   }
 
   if known_name(names, tokens) is some((roles, size)) and size >= title_end {
-    return (:known(roles), size)
+    runs_on = tokens.get(size)?.key == "of" and title_size(tokens[size + 1..]) > 0
+    if not runs_on { return (:known(roles), size) }
   }
 
   if (try title.last()).key.ends_with("'s") { return none }

@@ -35,16 +35,29 @@ fn word_size(text: Str) -> Size {
   size
 }
 
+// Whether the text after a word makes it a possessive, as in "James' hat".
+fn is_bare_possessive(word: Str, after: Str) -> Bool {
+  word.bytes.last() is some('s' | 'S') and (after.starts_with("' ") or after.starts_with("’ "))
+}
+
+// "James'" gets the key of "James's", unless its mark may close a quotation.
 pub fn split(text: Str) -> List<Token> {
-  var tokens = List<Token>(), rest = text
+  var tokens = List<Token>(), rest = text, has_quote = false
   loop {
     word = rest[..word_size(rest)]
     if word.is_empty() {
       c = rest.next_char() else return tokens
+      if c is '\'' | '‘' { has_quote = true }
       if mark_key(c) is some(key) { tokens.push(Token { text: "{c}", key }) }
     } else {
-      tokens.push(Token { text: word, key: unicode.name_key(word).replace("’", "'") })
+      var token = Token { text: word, key: unicode.name_key(word).replace("’", "'") }
       rest = rest[word.size..]
+      if not has_quote and is_bare_possessive(word, rest) {
+        token = Token { text: "{word}'", key: "{token.key}'s" }
+        _ = rest.next_char()
+      }
+
+      tokens.push(token)
       if is_abbreviation(word) { rest = rest.trim_prefix(".") }
     }
   }
@@ -75,3 +88,6 @@ expect count("") == 0 and count(" ... — !") == 0
 expect count("'Tis o’er, good-night--sweet prince—adieu") == 6
 expect phrase_key(split("_Exit_ Mrs. O’Neil & RENÉE; why?")) == "exit mrs o'neil and renée . why ?"
 expect split("Two 14 2nd").map(token => token.number()) == [2, 14, none]
+
+expect phrase_key(split("James' and Boss’ men sing 'Bells' twice"))
+  == "james's and boss's men sing bells twice"
