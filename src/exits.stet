@@ -166,7 +166,9 @@ fn add_exit(
   if exceptions(names, clause, implied) is some(kept) {
     add(edit events, :business(shown_on_stage(kept, places, events)))
     staying = known_roles(kept)
-    events.push(:exit_all_but(staying + namesakes(names, staying)))
+    spared = namesakes(names, staying).filter(role => not staying.has(role))
+    if not spared.is_empty() { events.push(:unclear_exit(spared)) }
+    events.push(:exit_all_but(staying + spared))
     return
   }
 
@@ -209,12 +211,15 @@ fn apply_stay(edit events: List<Event>, names: Names, clause: Clause) {
   stayers =
     only_people(names, if clause.before.is_empty() { clause.after } else { clause.before }) else []
   named = people.named_in(names, clause.before + clause.after).all()
+  spared = namesakes(names, named).filter(role => not named.has(role))
+  if not spared.is_empty() and events.any(is_departure) { events.push(:unclear_exit(spared)) }
+  kept = named + spared
   for edit event in events {
     event = match event {
       :exit_all_but(_) if not are_known(stayers) => :unclear_exit([])
       :exit(roles) if not are_known(stayers) and may_be_among(clause.before, roles) =>
         :unclear_exit(roles)
-      else => sparing(event, named + namesakes(names, named))
+      else => sparing(event, kept)
     }
   }
 }

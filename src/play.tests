@@ -465,3 +465,9 @@ test "how a voice's label is spelled doesn't change who is heard" {
     each("JAMES'S VOICE", "JAMES' VOICE", "JAMES’ VOICE", "VOICE OF JAMES", "THE VOICE OF JAMES")
   expect events_in("JAMES: Hi\n{label}: Hi") == [:speech([0]), :voice([0])]
 }
+
+test "a namesake who is spared by an exit is only presumed to stay" {
+  going = each("Exeunt all but Young Siward", "Exeunt. Manet Young Siward")
+  play = Play("[Enter Young Siward]\nSIWARD: Hi\n[{going}]\nALL: Hi")
+  expect stage.follow(play.beats, 0).last() == :presumed
+}
