@@ -387,3 +387,12 @@ test "a role isn't taken off by the exit of someone who is named after it" with 
   input = "[Enter {role}]\n{role}: Go.\n[{direction}]\n[Enter Di]\nDI: Here."
   with_tool(() => { expect not may_double(input, role, "DI") })
 }
+
+test "a speaker who comes on by a note is present, and isn't reported" with scenarios {
+  speech = each("BOB (off): Wait! (coming in) Here.", "BOB (entering slowly): Here.")
+  input = "[Enter Ann]\nANN: Bob!\n{speech}\n[Exit Ann]\n[Enter Di]\nDI: Hello, Bob."
+  with_tool(() => {
+    expect not may_double(input, "BOB", "DI")
+    expect run_command("check -", input: input) == prints("No warnings.")
+  })
+}
