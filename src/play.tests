@@ -471,3 +471,13 @@ test "a namesake who is spared by an exit is only presumed to stay" {
   play = Play("[Enter Young Siward]\nSIWARD: Hi\n[{going}]\nALL: Hi")
   expect stage.follow(play.beats, 0).last() == :presumed
 }
+
+test "each note that brings its speaker on is their entrance" {
+  verb =
+    each("entering", "enters", "re-entering", "coming in", "rushes on", "appearing", "returning")
+  form = each("~", "slowly ~", "~ slowly", "~ with a tray", "~ from the garden", "~, soaked")
+  note = form.replace("~", verb)
+  expect events_in("ANN ({note}): Hi") == [:entrance([0]), :speech([0])]
+  expect events_in("ANN (off): Hi ({note}) Hi") == [:voice([0]), :entrance([0]), :speech([0])]
+  expect events_in("ANN [{note}]: Hi")[0] == :entrance([0])
+}
