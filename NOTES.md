@@ -63,7 +63,8 @@
   in `(entering)`. Words from offstage are counted. A hyphenated word is one.
 - A word for a sound only makes a voice of "from offstage" in its own sentence, and never of someone
   who comes on, as in `[Bob runs on from offstage, shouting]`.
-- An offstage mark lasts to the end of its speech, or until a note that starts with "entering".
+- An offstage mark lasts to the end of its speech, or until a note that starts with "entering",
+  "coming in", "returning" or the like. Beside a label, such a note is an entrance if it has no object.
   Words that have an entrance, as `[Enter Bob, unseen]` has, aren't a mark. Nor, once the speech has
   begun, are those with a named subject.
 - Exactly the gap is enough. With `--gap 0`, roles only have to avoid meeting.

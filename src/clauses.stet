@@ -66,7 +66,7 @@ table particle(word: Str) -> Movement? {
   else                         => none
 }
 
-fn has_no_object(after: [Token]) -> Bool {
+pub fn has_no_object(after: [Token]) -> Bool {
   next = after.first() else return true
   is_joiner(next)
     or people.is_manner(next)

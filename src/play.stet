@@ -84,14 +84,15 @@ fn Reader.place_speaker(edit self, line: Size, note: Str) -> Bool {
     return true
   }
 
-  tokens =
-    directions.without_from_offstage(@names, words.split(note)).filter(token => token.is_word())
-  if tokens.first()?.key is not some("entering" | "enters") { return false }
-  is_whole = tokens.size == 1
-  if not speech.is_offstage and not (speech.is_pending and is_whole) { return false }
+  entrance = directions.own_entrance(@names, note) else return false
+
+  // "Entering the figures" is no entrance, and nor is "returning" for someone who is on already.
+  is_on = speech.speakers.any(role => @places.get(role)?.is_present() == true)
+  is_plain = not entrance.has_object and (entrance.says_enter or not is_on)
+  if not speech.is_offstage and not (speech.is_pending and is_plain) { return false }
   speech.is_offstage = false
   @record(Beat { line, event: :entrance(speech.speakers) })
-  is_whole
+  entrance.says_enter and entrance.is_whole
 }
 
 fn Reader.direct(edit self, line: Size, direction: Str) {

@@ -481,3 +481,10 @@ test "each note that brings its speaker on is their entrance" {
   expect events_in("ANN (off): Hi ({note}) Hi") == [:voice([0]), :entrance([0]), :speech([0])]
   expect events_in("ANN [{note}]: Hi")[0] == :entrance([0])
 }
+
+test "a note that only looks like an entrance isn't one" {
+  note =
+    each("entering the figures", "returning the book", "coming back to the point", "cutting in")
+  expect events_in("ANN ({note}): Hi") == [:speech([0])]
+  expect events_in("ANN: Hi\nANN (returning): Hi") == [:speech([0]), :speech([0])]
+}
