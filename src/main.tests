@@ -396,3 +396,10 @@ test "a speaker who comes on by a note is present, and isn't reported" with scen
     expect run_command("check -", input: input) == prints("No warnings.")
   })
 }
+
+test "a speaker or an entrance that's read as dialogue is reported" with scenarios {
+  text =
+    each("(Pause) BOB: Hello.", "BOB [aside,\nquietly]: Hello.", "(Bob\ncomes in)", "_Enter Bob._")
+  input = "[Enter Ann]\nANN: Who is there?\n{text}\n[Exeunt]\n[Enter Bob]\nBOB: Alone."
+  with_tool(() => { expect run_command("check -", input: input).exit_code == 1 })
+}
