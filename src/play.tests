@@ -488,3 +488,22 @@ test "a note that only looks like an entrance isn't one" {
   expect events_in("ANN ({note}): Hi") == [:speech([0])]
   expect events_in("ANN: Hi\nANN (returning): Hi") == [:speech([0]), :speech([0])]
 }
+
+// Whether Bob is found to be on stage in this text, or else there's a remark on it.
+fn is_noticed(text: Str) -> Bool {
+  play = Play("BOB: Hi\nSCENE 2\nANN: Hi\n{text}\nANN: Hi")
+  stage.follow(play.beats, 0).last() != :absent or not play.remarks.is_empty()
+}
+
+test "wherever a label stands or is wrapped, it's read or else noticed" {
+  lead = each("", "(Pause) ", "[Thunder] ", "Well. [Thunder] ", "Well. ", "ANN: Well. ")
+  label = each("BOB:", "BOB (aside):", "BOB [aside,\nquietly]:", "BOB (aside,\nquietly):")
+  expect is_noticed("{lead}{label} Hello")
+}
+
+test "however an entrance is marked or wrapped, it's read or else noticed" {
+  form = each("[~]", "(~)", "~.", "_~._", "*~*", "(Pause.\n~)")
+    .replace("~", each("Enter Bob", "ENTER BOB", "Bob enters"))
+  expect is_noticed(form)
+  expect is_noticed(each("(Bob comes in)", "(Bob returns at once)", "ANN (entering with Bob): Hi"))
+}
