@@ -53,6 +53,9 @@
   "a Guard" is one of the numbered guards and not a new role, unless GUARD is a role already. A
   silent crowd of "Guards" that came on earlier stays a role, and the numbered guards come and go
   with it.
+- A label has to start its line, after any directions. Elsewhere it's dialogue, and `check` warns
+  if it starts a sentence and has capitals and a colon. It also warns of a parenthesis that isn't closed on its line, whose
+  words count as spoken, and of many entrances and exits that have no brackets.
 - A line that starts with "and" or "of" is never a label.
 - "Carrying", "holding" and "bearing" lead to props as "with" does. A noun with a verb of its own
   isn't one, as in `[Bob enters with a tray and a servant enters]`. Leaving with a prop is a clear

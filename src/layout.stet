@@ -11,19 +11,40 @@ pub type Content =
   | direction(Text)        // in brackets
   | note(Text)             // in parentheses
   | label_lookalike(Text)  // This dialogue starts like a label in another style.
-  | unreadable_label       // It has capitals and a colon, but no name, as in "J. DOE:".
+  | unreadable_label       // This dialogue has capitals and then a colon, as in "J. DOE:".
   | direction_lookalike    // This dialogue reads like an entrance or an exit.
+  | open_parenthesis       // It isn't closed on its line, so it's read as dialogue.
 
 pub data Piece { line: Size, content: Content }
 pub data BadScript { line: Size, reason: Text }
 
 type OpenDirection { line: Size, text: Text }
 
-type Cutter { style: Style, pieces: List<Piece> = [], line: Size = 0, open: OpenDirection? = none }
+type Cutter {
+  style: Style,
+  pieces: List<Piece> = [],
+  line: Size = 0,
+  open: OpenDirection? = none,
+  follows_capitals: Bool = false,  // The latest sentence is all in capitals so far.
+}
 
 fn Cutter.add(edit self, take content: Content) { @pieces.push(Piece { line: @line, content }) }
 
+const sentence_ends = ascii_set(".!?")
+
+// Notices a label that doesn't start its line, or that's parted from its colon by a wrapped note.
+fn Cutter.look_for_labels(edit self, text: Str) {
+  for at, part in text.split(':').list() {
+    if at > 0 and @follows_capitals { @add(:unreadable_label) }
+    sentence = (part.split_in(sentence_ends).last() else part).trim()
+    if not part.is_blank() {
+      @follows_capitals = sentence.size > 1 and is_all_capitals(sentence)
+    }
+  }
+}
+
 fn Cutter.add_words(edit self, text: Str) {
+  @look_for_labels(text)
   count = words.count(text)
   if count > 0 { @add(:dialogue(count)) }
 }
@@ -40,6 +61,7 @@ fn Cutter.add_dialogue(edit self, text: Str) {
     rest = after
   }
 
+  if rest.has('(') { @add(:open_parenthesis) }
   @add_words(rest)
 }
 
@@ -91,6 +113,15 @@ fn is_all_capitals(text: Str) -> Bool {
   text == unicode.upper(text) and text != unicode.lower(text)
 }
 
+// As in "Enter Bob" or "Bob enters".
+fn is_like_direction(text: Str) -> Bool {
+  tokens = words.split(text).filter(token => token.is_word())
+  first = tokens.first() else return false
+  first.is_capitalized()
+    and (first.key is "enter" | "re-enter" | "exit" | "exits" | "exeunt"
+      or tokens.last()?.key is some("enters" | "re-enters" | "exits"))
+}
+
 fn Cutter.add_line(edit self, line: Str, starts_paragraph: Bool) {
   var rest = @finish_direction(line)
   while rest.strip_prefix("[") is some(after) { rest = @start_direction(after) }
@@ -104,14 +135,15 @@ fn Cutter.add_line(edit self, line: Str, starts_paragraph: Bool) {
       and (label.style == @style or label.style == :colon)
       and not label.continues_a_sentence() {
     @add(:label(label.name))
+    @follows_capitals = false
     @add_speech(label.notes)
     rest = label.speech
   } else if opening.cut(':') is (name, some(_)) and is_all_capitals(name) {
     @add(:unreadable_label)
+  } else if is_like_direction(opening.cut('(').0) {
+    @add(:direction_lookalike)
   } else if parsed is some(label) {
     @add(:label_lookalike(label.name))
-  } else if ["Enter ", "Re-enter ", "Exit", "Exeunt"].any(verb => rest.starts_with(verb)) {
-    @add(:direction_lookalike)
   } else if rest.has(':') and rest.words().first() is some(first) and is_all_capitals(first) {
     @add(:label_lookalike(first))
   }

@@ -12,6 +12,7 @@ pub table Remark   | message: Str {
   like_a_label     | "looks like a label, but was read as dialogue"
   like_a_direction | "looks like a direction, but moves nobody without [ ]"
   unnamed_entrance | "can't tell who enters"
+  open_parenthesis | "this ( isn't closed on its line, so its words are counted as spoken"
 }
 
 pub data Play {
@@ -133,13 +134,18 @@ fn Reader.add(edit self, piece: Piece) {
     :dialogue(count) => @speak(line, count)
     :direction(direction) => @direct(line, direction)
     :note(note) => {
-      if not @place_speaker(line, note) and reads_like_direction(note) {
+      earlier = @beats.size
+      if @place_speaker(line, note) { return }
+      has_moved_speaker = @beats.size > earlier
+      if directions.may_bring_on_a_role(@names, note)
+          or (reads_like_direction(note) and not has_moved_speaker) {
         @remarks.push((line, :like_a_direction))
       }
     }
     :label_lookalike(name) => if not @names.speakers(name).is_empty() {
       @remarks.push((line, :like_a_label))
     }
+    :open_parenthesis => if @speech is not none { @remarks.push((line, :open_parenthesis)) }
     :unreadable_label => @remarks.push((line, :like_a_label))
     :direction_lookalike => @remarks.push((line, :like_a_direction))
   }
@@ -167,6 +173,6 @@ pub fn Play.new(text: Str) -> Play {
     roles: reader.names.roles,
     beats: reader.beats,
     headings: reader.headings,
-    remarks: reader.remarks,
+    remarks: Set.of(reader.remarks).keys(),
   }
 }

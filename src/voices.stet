@@ -146,3 +146,11 @@ pub fn own_entrance(names: Names, note: Str) -> OwnEntrance? {
     is_whole: is_all_manner(names, after),
   }
 }
+
+// As in "Bob comes in" or "entering with Bob", but not "coming back to Bob".
+pub fn may_bring_on_a_role(names: Names, note: Str) -> Bool {
+  clauses.split(words.split(note)).any(clause => {
+    clause.movement is some(:comes | :may_come)
+      and not people.named_in(names, clause.sentence).seen.is_empty()
+  })
+}
