@@ -403,3 +403,17 @@ test "a speaker or an entrance that's read as dialogue is reported" with scenari
   input = "[Enter Ann]\nANN: Who is there?\n{text}\n[Exeunt]\n[Enter Bob]\nBOB: Alone."
   with_tool(() => { expect run_command("check -", input: input).exit_code == 1 })
 }
+
+test "a speech that runs on to another line moves nobody" with scenarios {
+  more = each("the KING: he laughed.", "Act Two, Scene Three, and then we go home.")
+  input = "[Enter Ann and Bob]\nANN: I read it to\n{more}\nBOB: Good."
+  present = """
+    Line  Speaker  On stage
+       2  ANN      ANN, BOB
+       3  ANN      ANN, BOB
+       4  BOB      ANN, BOB
+    """
+  with_tool(() => {
+    expect run_command("lines -", input: input) == prints(present)
+  })
+}
