@@ -507,3 +507,21 @@ test "however an entrance is marked or wrapped, it's read or else noticed" {
   expect is_noticed(form)
   expect is_noticed(each("(Bob comes in)", "(Bob returns at once)", "ANN (entering with Bob): Hi"))
 }
+
+test "wrapping a sentence before any of its words moves nobody" {
+  sentence = each(
+    "I told the KING: he laughed",
+    "Ask the Duke of York: he knows",
+    "We rehearse Act Two, Scene Three, and go home",
+    "In Act 1 Scene 2 you die",
+    "I said Exit Bob and he went",
+  )
+    .words()
+    .list()
+  at = each(1..sentence.size)
+
+  // Nothing can tell a line that starts with a name and a colon from a label.
+  if sentence[at] == "KING:" { return }
+  text = "BOB: Hi\nANN: {sentence[..at].join(" ")}\n{sentence[at..].join(" ")}"
+  expect events_in(text) == [:speech([0]), :speech([1]), :speech([1])]
+}
