@@ -56,7 +56,8 @@
 - A label has to start its line, after any directions. Elsewhere it's dialogue, and `check` warns
   if it starts a sentence and has capitals and a colon. It also warns of a parenthesis that isn't closed on its line, whose
   words count as spoken, and of many entrances and exits that have no brackets.
-- A line that starts with "and" or "of" is never a label.
+- A line that starts with "and", "of" or a lower-case "the" is never a label. One that starts with
+  "Act 1, Scene 2" and goes on in lower case is only a heading after a blank line.
 - "Carrying", "holding" and "bearing" lead to props as "with" does. A noun with a verb of its own
   isn't one, as in `[Bob enters with a tray and a servant enters]`. Leaving with a prop is a clear
   exit.

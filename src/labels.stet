@@ -24,9 +24,10 @@ pub fn is_name(name: Str) -> Bool {
     and last.is_word()
 }
 
-// As in "and Bob: he's late", which can only be the next line of a speech.
+// As in "and Bob: he's late" or "the KING: he's late", which can only be the next line of a speech.
 pub fn Label.continues_a_sentence(self) -> Bool {
-  words.split(@name).first()?.key is some("and" | "," | "of")
+  first = words.split(@name).first() else return false
+  first.key is "and" | "," | "of" or first.text == "the"
 }
 
 // This allows for a name such as McDUFF.
@@ -114,7 +115,11 @@ pub fn is_heading(line: Str, starts_paragraph: Bool = true) -> Bool {
   [keyword, number, ..] = tokens else return false
   if keyword.key is not "act" | "scene" or not is_numeral(number) { return false }
   next = tokens.get(2) else return keyword.is_capitalized()
-  if tokens[2..].first_where(token => token.is_word())?.text == "Scene" { return true }
+  if tokens[2..].first_where(token => token.is_word())?.text == "Scene" {
+    // "Act 1, Scene 2, a wood" is a heading, but in the middle of a speech it's likelier dialogue.
+    title = tokens[2..].filter(token => token.is_word()).get(2) else return true
+    return starts_paragraph or keyword.text == "ACT" or title.is_capitalized()
+  }
 
   match keyword.text {
     "ACT" | "SCENE" => next.key is "." | "," | "scene"

@@ -143,7 +143,7 @@ fn Cutter.add_line(edit self, line: Str, starts_paragraph: Bool) {
   } else if is_like_direction(opening.cut('(').0) {
     @add(:direction_lookalike)
   } else if parsed is some(label) {
-    @add(:label_lookalike(label.name))
+    @add(if label.style == :colon { :unreadable_label } else { :label_lookalike(label.name) })
   } else if rest.has(':') and rest.words().first() is some(first) and is_all_capitals(first) {
     @add(:label_lookalike(first))
   }

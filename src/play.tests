@@ -525,3 +525,5 @@ test "wrapping a sentence before any of its words moves nobody" {
   text = "BOB: Hi\nANN: {sentence[..at].join(" ")}\n{sentence[at..].join(" ")}"
   expect events_in(text) == [:speech([0]), :speech([1]), :speech([1])]
 }
+
+expect Play("ANN: I told\nthe KING: he ran.").remarks == [(2, :like_a_label)]
