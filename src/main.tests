@@ -417,3 +417,10 @@ test "a speech that runs on to another line moves nobody" with scenarios {
     expect run_command("lines -", input: input) == prints(present)
   })
 }
+
+test "a scene after the twelfth has a heading too" with scenarios {
+  input = "[Enter Ann]\nANN: Hi. [Exit]\nSCENE THIRTEEN: A wood\n[Enter Bob]\nBOB: Hi."
+  with_tool(() => {
+    expect run_command("check -", input: input) == prints("No warnings.")
+  })
+}
