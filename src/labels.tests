@@ -48,3 +48,20 @@ expect not is_heading(
     "Scenery",
   )
 )
+
+test "any scene's number makes a heading" {
+  units = "one two three four five six seven eight nine".words().list()
+  var numbers: List<Text> = ["113", "2b", "14a", "xliv"]
+  for word in "ten eleven twelve thirteen fourteen fifteen sixteen seventeen eighteen nineteen".words() {
+    numbers.push(word)
+  }
+
+  for tens in "twenty thirty forty fifty sixty seventy eighty ninety".words() {
+    numbers.push(tens)
+    for unit in units { numbers.extend(["{tens}-{unit}", "{tens} {unit}"]) }
+  }
+
+  for number in numbers {
+    expect is_heading("SCENE {number.upper_ascii()}: A wood") and is_heading("Scene {number}")
+  }
+}
