@@ -96,8 +96,16 @@ pub fn usual_style(lines: [Str]) -> Style {
   Style.all.min_by(style => -styles.count(each => each == style)) else panic("there are styles")
 }
 
+const teen_words = words.set("thirteen fourteen fifteen sixteen seventeen eighteen nineteen")
+const tens_words = words.set("twenty thirty forty fifty sixty seventy eighty ninety")
+
+// As in 2, 2B, XIV, two or twenty-one.
 fn is_numeral(token: Token) -> Bool {
-  token.number() is not none or token.key.bytes.all(byte => byte is 'i' | 'v' | 'x' | 'l')
+  token.is_numeric()
+    or token.number() is not none
+    or teen_words.has(token.key)
+    or tens_words.has(token.key.cut('-').0)
+    or token.key.bytes.all(byte => byte is 'i' | 'v' | 'x' | 'l')
 }
 
 // A heading clears the stage, so dialogue such as "Act one part, then another" mustn't pass for
@@ -111,7 +119,14 @@ pub fn is_heading(line: Str, starts_paragraph: Bool = true) -> Bool {
   if line.starts_with("SCENE:") or line.starts_with("SCENE.") { return true }
   if line.first_bytes(3).lower_ascii() is not "act" | "sce" { return false }
 
-  tokens = words.split(line)
+  // In "SCENE TWENTY ONE", the number is two words.
+  var tokens = words.split(line)
+  if tokens is [_, first, second, ..]
+      and tens_words.has(first.key)
+      and second.number() is not none {
+    _ = tokens.remove(2)
+  }
+
   [keyword, number, ..] = tokens else return false
   if keyword.key is not "act" | "scene" or not is_numeral(number) { return false }
   next = tokens.get(2) else return keyword.is_capitalized()
