@@ -424,3 +424,10 @@ test "a scene after the twelfth has a heading too" with scenarios {
     expect run_command("check -", input: input) == prints("No warnings.")
   })
 }
+
+test "a silent role with a word to describe it is cast" with scenarios {
+  input = "[Bob enters with an old Servant]\nBOB: Sit down."
+  with_tool(() => {
+    expect run_command("cast -", input: input).stdout.contains("SERVANT")
+  })
+}
