@@ -527,3 +527,11 @@ test "wrapping a sentence before any of its words moves nobody" {
 }
 
 expect Play("ANN: I told\nthe KING: he ran.").remarks == [(2, :like_a_label)]
+
+test "an adjective in front of a silent role never makes anyone absent" {
+  form =
+    each("Enter ~", "Enter Cy and ~", "Cy enters with ~", "Enter Cy, followed by ~", "~ enters")
+  who = each("a ~Servant", "the ~Nurse", "two ~Soldiers", "her ~Maid", "a ~Lady Doctor")
+  short = present_after(form.replace("~", who.replace("~", "")))
+  expect present_after(form.replace("~", who.replace("~", "tall "))).has_all(short)
+}
