@@ -91,11 +91,20 @@ fn read_name(names: Names, tokens: [Token]) -> (Party, Size)? {
   (:stranger(title), title.size)
 }
 
+// Reads the name after an article or a number. A new one may have an adjective, as in "old
+// Servant".
+fn read_described(names: Names, tokens: [Token]) -> (Party, Size)? {
+  if read_name(names, tokens) is some(found) { return found }
+  if not could_be_name(try tokens.first()) or names.family(tokens[..1]) is not none { return none }
+  (party, size) = try read_name(names, tokens[1..])
+  if party is :stranger(_) { (party, size + 1) } else { none }
+}
+
 fn is_separator(token: Token) -> Bool { token.key is "," | "and" | "with" | "then" }
 
 // Reads a name after a word such as "a" or "two". If `takes_nouns`, "a servant" is a name too.
 fn read_counted(names: Names, count: Token, tokens: [Token], takes_nouns: Bool) -> (Party, Size)? {
-  if read_name(names, tokens) is some((party, size)) {
+  if read_described(names, tokens) is some((party, size)) {
     if party is :known(roles) and roles.size > 1 and count.number() != roles.size {
       return (:some_of(roles), size)
     }
@@ -133,7 +142,7 @@ fn read_party(names: Names, tokens: [Token], takes_nouns: Bool) -> (Party, Size)
   }
 
   (party, size) = if first.key is "the" | "his" | "her" | "their" {
-    try read_name(names, tokens[1..])
+    try read_described(names, tokens[1..])
   } else if first.number() is not none
       or first.key is "a" | "an" | "another" | "some" | "several" | "other" {
     try read_counted(names, first, tokens[1..], takes_nouns)
