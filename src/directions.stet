@@ -111,7 +111,8 @@ fn add_business(edit events: List<Event>, names: Names, tokens: [Token]) {
   middle = lead.rest[..max(lead.rest.size - 2, 0)]
   has_offstage =
     is_offstage(tokens) and not middle.any(clauses.is_joiner) and not arrives(names, tokens)
-  if has_offstage and (lead.parties.is_empty() or puts_subject_offstage(lead.rest)) {
+  has_subject = lead.parties.any(party => party is not :stranger(_))
+  if has_offstage and (not has_subject or puts_subject_offstage(lead.rest)) {
     add(edit events, :voice(people.named_in(names, tokens).all()))
     return
   }

@@ -387,3 +387,8 @@ test "someone who makes a sound offstage, or is just there, isn't on stage" {
     each("", "is", "remains", "can be heard", "is still singing", "angrily calls", "starts to sing")
   expect events_of("Bob {action} offstage") == [:voice([bob])]
 }
+
+test "a sound that starts its sentence isn't taken for someone on stage" {
+  sound = each("Laughter from Bob", "Shouts from Bob", "Sounds of Bob moving", "A scream from Bob")
+  expect events_of("{sound} offstage") == [:voice([bob])]
+}
