@@ -3,7 +3,18 @@
 ## Open questions
 - When a group leaves and only some of its members have entered, as in `[Enter Bob]` and then
   `[Exeunt Lovers]`, were the rest there too? For now they weren't, and there's no warning, since
-  `[Exeunt Lords]` so often means just the lords who are present.
+  `[Exeunt Lords]` so often means just the lords who are present. But an absent lover can then be
+  doubled with Bob. The alternative is to presume them all present, with a warning.
+- Should an entrance that has neither a known name nor a known verb get a warning? `[He steps in]`,
+  `[He is back]`, `[Everyone is on stage]` and `[Brown sits]`, where the label is MR BROWN, now move
+  nobody and get none. The alternative is to warn of every direction whose subject isn't known.
+- Should `[The boy bows. Exit.]` be the last speaker's exit? It is if there's no such role as BOY,
+  since it can't be told from `[The clock strikes. Exit.]`. The alternative is that both are
+  unclear.
+- Should the names in a heading count, as in `SCENE 2. Cy is asleep`? They only do in brackets,
+  since headings so often have `Cy's house` or `Before Cy arrives`.
+- Should extras be counted? `[Enter three Guards]` adds no role if only a First Guard is known, and
+  a silent crowd gets one actor, so the company can be too small, with no warning.
 
 ## Rules that must always hold
 1. No actor is given two roles that are on stage together, even if one of them has just come back
@@ -27,7 +38,8 @@
 - A direction that names a role counts it as present, unless the name is possessive or follows "of",
   "from", "for", "about" or "to". A role's body or ghost counts as the role. Dying isn't an exit.
 - An entrance that names nobody, such as `[She returns]`, brings on all who have left or been heard
-  in that scene. So does company with no name, as in `[Enter Ann and the others]` or `[Ann enters with him]`.
+  in that scene. So does company with no name, as in `[Enter Ann and the others]` or
+  `[Ann enters with him]`.
 - So does a verb that only may be an entrance, as in `[She appears at the window]`, unless it has a
   plain object or goal: "returns the book", "goes back to her chair", "appears to be". With a name,
   as in `[Ann comes in carrying a lamp]`, it shows that she's on stage, but isn't her entrance.
@@ -43,8 +55,8 @@
 - A bare "Exit" or "Exeunt" is unclear if its direction has already been about someone, by name or
   as "he", "she" or "they".
 - L, R and C are places on the stage, unless a role has that name.
-- An unknown name that contains a known one, such as "Young Siward", or is part of one, as "Brown" is
-  of MR BROWN, is a silent role. Its entrance counts the known one as present too, and "all but"
+- An unknown name that contains a known one, such as "Young Siward", or is part of one, as "Brown"
+  is of MR BROWN, is a silent role. Its entrance counts the known one as present too, and "all but"
   spares both. `[Brown = Mr Brown]` makes them one role.
 - Once GUARDS is defined, "a Guard" may be any of its members, unless there are numbered guards.
 - "The" in front of a name changes nothing, except that after "THE" a known name is taken as soon as
@@ -53,14 +65,17 @@
   "a Guard" is one of the numbered guards and not a new role, unless GUARD is a role already. A
   silent crowd of "Guards" that came on earlier stays a role, and the numbered guards come and go
   with it.
-- A label has to start its line, after any directions. Elsewhere it's dialogue, and `check` warns
-  if it starts a sentence and has capitals and a colon. It also warns of a parenthesis that isn't closed on its line, whose
-  words count as spoken, and of many entrances and exits that have no brackets.
+- A label has to start its line, after any directions. Elsewhere it's dialogue, and `check` warns if
+  it starts a sentence and has capitals and a colon. It also warns of a parenthesis that isn't
+  closed on its line, whose words count as spoken, and of many entrances and exits that have no
+  brackets.
 - A line that starts with "and", "of" or a lower-case "the" is never a label. One that starts with
   "Act 1, Scene 2" and goes on in lower case is only a heading after a blank line.
 - "Carrying", "holding" and "bearing" lead to props as "with" does. A noun with a verb of its own
   isn't one, as in `[Bob enters with a tray and a servant enters]`. Leaving with a prop is a clear
   exit.
+- A silent role may have one adjective after its article, as in "an old Servant". Its entrance is
+  then unclear.
 - A silent crowd, such as "Attendants", is one role. Its size isn't known, so `[Exeunt two
   Attendants]` is an unclear exit, and `[Exeunt the two Attendants]` is a clear one.
 - Words in parentheses within a line aren't counted as spoken, and move nobody but the speaker, as
@@ -68,9 +83,9 @@
 - A word for a sound only makes a voice of "from offstage" in its own sentence, and never of someone
   who comes on, as in `[Bob runs on from offstage, shouting]`.
 - An offstage mark lasts to the end of its speech, or until a note that starts with "entering",
-  "coming in", "returning" or the like. Beside a label, such a note is an entrance if it has no object.
-  Words that have an entrance, as `[Enter Bob, unseen]` has, aren't a mark. Nor, once the speech has
-  begun, are those with a named subject.
+  "coming in", "returning" or the like. Beside a label, such a note is an entrance if it has no
+  object. Words that have an entrance, as `[Enter Bob, unseen]` has, aren't a mark. Nor, once the
+  speech has begun, are those with a named subject.
 - Exactly the gap is enough. With `--gap 0`, roles only have to avoid meeting.
 - Among the smallest companies, `cast` looks for the one whose tightest change is longest. If it
   gives up the search for a smaller company, it says so.

@@ -56,6 +56,10 @@ Directions are in English, and doubt is settled in favor of being present. After
 `[Exit a Guard]` everyone still counts as there, and `[Enter a Guard]` brings on every guard it could
 mean. That can cost a doubling, so run `check` and reword what it points to.
 
+A clean `check` doesn't show that every direction was understood. One with no known name and none of
+the usual verbs, such as `[He steps in]`, moves nobody and gets no warning. Nor does a label in
+another style than the rest, unless its role is known from elsewhere.
+
 An entrance may say how or when, as in `[She comes in carrying a lamp]`, and still count. But a role
 with no speeches is only recognized from a plain wording, so bring it on as `[Enter a Servant]` at
 least once.
@@ -86,8 +90,8 @@ With any other wording, the direction is read as if "from offstage" weren't ther
 speech, such as `BOB [from offstage]:`, needs no such word.
 
 A direction that starts with a role and says "offstage" or "within" only puts that role there if it
-makes the sound, waits or has no verb. So `[Bob looks offstage]` and `[Bob hears a cry from offstage]`
-put Bob on stage.
+makes the sound, waits or has no verb. So `[Bob looks offstage]` and
+`[Bob hears a cry from offstage]` put Bob on stage.
 
 ### Props
 
@@ -104,8 +108,8 @@ The claims judge the code by the rules in src/rules.stet, which call none of it.
 - **Presence.** A role counts as present exactly from when it speaks, acts or may have entered until
   a clear exit or a heading, and for the time before a missing entrance. So an unclear exit takes
   nobody off, and neither a voice nor someone else's speech brings anyone on. An entrance with no
-  name counts for everyone who has been seen or heard in its scene. Otherwise a role is off stage
-  throughout a scene that never puts it there, and between a clear exit and its next entrance unless
+  name counts for everyone who has been seen or heard earlier in its scene. Otherwise a role is off
+  stage throughout a scene that never puts it there, and between a clear exit and its next entrance unless
   something shows that it may be back. At a spoken line, it's marked certain exactly when there's no
   doubt.
 - **Appearances** are exactly the stretches for which a role is on stage or heard, with the right
@@ -126,7 +130,8 @@ panics. These are only tested:
 - **Reading the text:** telling labels and directions from dialogue, who a name or a group stands
   for, what each direction means, and counting words. That a name in dialogue moves nobody is tried
   on generated speeches. The rules above for returning, sounds and props are tried on many
-  combinations of wordings, and so is that more words never make someone absent.
+  combinations of wordings. So is that more words never make someone absent, that whoever is said to
+  stay isn't taken off, and that people who pass each other share the stage.
 - **The printed reports,** with their names and line numbers, and the other kinds of warning. What
   all five commands print is compared with a plain model, on generated scripts that have groups,
   second names and silent roles.
