@@ -431,3 +431,75 @@ test "a silent role with a word to describe it is cast" with scenarios {
     expect run_command("cast -", input: input).stdout.contains("SERVANT")
   })
 }
+
+test "someone whom only a heading puts on stage is present" with scenarios {
+  input = """
+    SCENE 1
+    [Enter CY]
+    CY: Good night.
+    [Exit]
+    SCENE 2. The kitchen. Cy is asleep.
+    [Enter ANN]
+    ANN: Look at him.
+    [Exeunt]
+    """
+  present = """
+    Line  Speaker  On stage
+       1  --       SCENE 1
+       3  CY       CY
+       5  --       SCENE 2. The kitchen. Cy is asleep.
+       7  ANN      CY, ANN
+    """
+  with_tool(() => {
+    expect run_command("lines -", input: input) == prints(present)
+    expect not may_double(input, "CY", "ANN")
+  })
+}
+
+test "a heading only gets a warning about those whom it counts as present" with scenarios {
+  input = """
+    SCENE 1. A wood. Enter Cy and Ann.
+    CY: Good night.
+    ANN: Good night.
+    [Exeunt]
+    SCENE 2. Cy's house
+    [Enter ANN]
+    ANN: He is out.
+    [Exit]
+    SCENE 3. The kitchen. Cy is asleep.
+    [Enter ANN]
+    ANN: Look at him.
+    [Exeunt]
+    SCENE 4: The Return
+    [Enter ANN]
+    ANN: Home again.
+    [Exit]
+    """
+  with_tool(() => {
+    expect run_command("check -", input: input)
+      == CommandResult { ..prints("line 9: CY: on stage without entering"), exit_code: 1 }
+  })
+}
+
+test "a heading brings on a known role, and makes no new one" with scenarios {
+  input = """
+    SCENE 1. The Queen enters the city
+    [Enter BOB]
+    BOB: Here she comes.
+    [Exit]
+    SCENE 2. A wood. Enter Bob.
+    [Enter ANN]
+    ANN: Somebody is here.
+    [Exeunt]
+    """
+  company = """
+    2 actors can play 2 roles, with a changing gap of 0 words.
+
+    Actor  Roles
+        1  BOB
+        2  ANN
+    """
+  with_tool(() => {
+    expect run_command("cast - --gap 0", input: input) == prints(company)
+  })
+}
