@@ -9,7 +9,7 @@ pub data Snapshot {
   known_off: List<Text>,
   speakers: List<Text> = [],
   is_offstage: Bool = false,
-  is_heading: Bool = false,
+  heading: Text? = none,
   words: Int = 0,
 }
 
@@ -119,12 +119,12 @@ pub fn Stage.call(edit self, speakers: [Text], words: Int) {
   @moments.push(Snapshot { ..@snapshot(@those_off(speakers)), speakers, words, is_offstage: true })
 }
 
-pub fn Stage.new_scene(edit self) {
+pub fn Stage.new_scene(edit self, heading: Str) {
   @complain(@on.keys(), "no exit, counted as present until this heading")
   @on = Set()
   @certain = Set()
   @nearby = Set()
-  @moments.push(Snapshot { ..@snapshot(@cast), is_heading: true })
+  @moments.push(Snapshot { ..@snapshot(@cast), heading })
 }
 
 // The words that are spoken between two moments.

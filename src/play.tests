@@ -1,4 +1,5 @@
 import ./tracks
+import ./warnings { Problem }
 
 fn events_in(text: Str) -> List<Event> { Play(text).beats.map(beat => beat.event) }
 
@@ -534,4 +535,42 @@ test "an adjective in front of a silent role never makes anyone absent" {
   who = each("a ~Servant", "the ~Nurse", "two ~Soldiers", "her ~Maid", "a ~Lady Doctor")
   short = present_after(form.replace("~", who.replace("~", "")))
   expect present_after(form.replace("~", who.replace("~", "tall "))).has_all(short)
+}
+
+const title_words = """
+  . . . , Enter Enter enters Exit Exeunt leaves returns Return remains sleeps calls offstage all but
+  and with as to the a two he others Ann Cy Cy's Lovers Lord Lords Brown Queen Servant house
+  """
+
+// ANN, CY, MR BROWN and two lords are known by the time of the heading.
+fn opened_by(heading: Str) -> Play {
+  Play("ANN: a\nCY: a\nMR BROWN: a\n1 LORD: a\n2 LORD: a\n[LOVERS = Ann, Cy]\n{heading}\nALL: a")
+}
+
+// Whether the role is needed during the heading's line, where it is after it, and its warnings.
+fn effect_on(play: Play, role: Role) -> (Bool, stage.Presence?, List<Problem>) {
+  presence = stage.follow(play.beats, role)
+  start = play.beats.find_where(beat => beat.event is :new_scene) else panic("it has a heading")
+  problems = warnings.for_role(play.beats, role).map(warning => warning.problem)
+  (presence[start..].any(each => each != :absent), presence.last(), problems)
+}
+
+test "a heading does to a known role what it would in brackets, and nothing else" (
+  picks: List<u8>,
+) {
+  choices = title_words.words().list()
+  heading = "SCENE 2. {picks.map(pick => choices[Int(pick) % choices.size]).join(" ")}"
+  (untitled, bare, bracketed) = (opened_by("SCENE 2"), opened_by(heading), opened_by("[{heading}]"))
+  expect bare.roles == untitled.roles and bare.remarks.is_empty()
+  for role in 0..bare.roles.size {
+    (is_needed, after, problems) = effect_on(bracketed, role)
+    expect effect_on(bare, role)
+      == (is_needed, after, problems.filter(problem => problem != :named_while_off))
+  }
+}
+
+test "a heading that counts nobody is as if it had no title" {
+  title =
+    each("Cy's house", "The Return", "The Queen enters", "The Queen leaves", "A letter to Ann")
+  expect opened_by("SCENE 2. {title}").beats == opened_by("SCENE 2").beats
 }

@@ -55,6 +55,8 @@ pub type Step =
   | call(speaker: Name, about: Name)
   | pause
   | scene
+  | scene_with(Name)  // The heading shows them on stage.
+  | scene_entered_by(Name)
 
 fn Name.title(self) -> Text {
   match self {
@@ -142,7 +144,9 @@ fn Step.written(self) -> Text {
     :speak_and_exit(a) => ["{a.label()}: I must go. [Exit]"]
     :call(a, b) => ["{a.label()} [within]: Where is {b.label().replace(" ", "-")}?"]
     :pause => ["ALL: One two three four five six seven eight nine."]
-    :scene => ["SCENE 1"]
+    :scene => ["SCENE 1", "SCENE 1. Bob's house", "SCENE 1: The Return", "SCENE 1. Enter a Queen"]
+    :scene_with(a) => ["SCENE 1. A wood. {a.written()} asleep."]
+    :scene_entered_by(a) => ["SCENE 1. A wood. Enter {a.written()}."]
   }
 
   sim.one_of(forms)
@@ -197,7 +201,15 @@ fn Step.perform(self, edit stage: Stage, written: Str) {
     }
     :call(a, _) => stage.call(a.roles(), 3)
     :pause => stage.speak([], 9)
-    :scene => stage.new_scene()
+    :scene => stage.new_scene(written)
+    :scene_with(a) => {
+      stage.new_scene(written)
+      Step.sit(a).perform(edit stage, written)
+    }
+    :scene_entered_by(a) => {
+      stage.new_scene(written)
+      stage.enter(a.roles())
+    }
   }
 }
 

@@ -21,7 +21,7 @@ test "lines agrees with the model" (steps: List<Step>) {
   (parsed, stage) = rehearse(steps)
   var expected = List<List<Text>>()
   for moment in stage.moments {
-    if moment.is_heading { expected.push(["{moment.line}", "--", "SCENE 1"]) }
+    if moment.heading is some(heading) { expected.push(["{moment.line}", "--", heading]) }
     if moment.words == 0 { continue }
     speakers: Text = if moment.speakers.is_empty() {
       "ALL"
