@@ -11,14 +11,12 @@
 - Should `[The boy bows. Exit.]` be the last speaker's exit? It is if there's no such role as BOY,
   since it can't be told from `[The clock strikes. Exit.]`. The alternative is that both are
   unclear.
-- Should the names in a heading count, as in `SCENE 2. Cy is asleep`? They only do in brackets,
-  since headings so often have `Cy's house` or `Before Cy arrives`.
 - Should extras be counted? `[Enter three Guards]` adds no role if only a First Guard is known, and
   a silent crowd gets one actor, so the company can be too small, with no warning.
 
 ## Rules that must always hold
 1. No actor is given two roles that are on stage together, even if one of them has just come back
-   or come on without a word.
+   or come on without a word, or only the scene's heading says that one of them is there.
 2. No actor has less than the required gap to change from one role to another.
 3. Every role is given to exactly one actor.
 4. A name that's only mentioned in dialogue moves nobody.
@@ -29,6 +27,8 @@
 
 ## Other rules
 - A heading clears the stage, even after an unclear exit. `check` lists everyone it takes off.
+- A heading with no brackets never gets "can't tell who enters" or "named in a direction", even if it
+  also brings someone on, as `SCENE 2. Enter Ann and the others` does.
 - A bare `[Exit]` straight after one character's speech is theirs. Anywhere else it's unclear.
 - A voice from offstage needs the whole gap on each side.
 - The gap is 300 spoken words unless `--gap` says otherwise. An interval adds nothing to it.

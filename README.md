@@ -64,6 +64,22 @@ An entrance may say how or when, as in `[She comes in carrying a lamp]`, and sti
 with no speeches is only recognized from a plain wording, so bring it on as `[Enter a Servant]` at
 least once.
 
+### Headings
+
+A known role in a heading counts as it would in a direction, with the same warning. So
+`SCENE 2. A wood. Enter Cy and Ann.` brings both on, and `SCENE 2. The kitchen. Cy is asleep.` puts
+Cy on stage without entering.
+
+A heading with no brackets never makes a new role, and gets no warning about anyone whom it doesn't
+count as present. That keeps `SCENE 2. Cy's house` and `SCENE 4: The Return` silent, but it has
+limits:
+
+- `SCENE 1. Enter a Servant` casts nobody, unless SERVANT is known from elsewhere. Write
+  `SCENE 1 [Enter a Servant]`.
+- `SCENE 2. The death of Cy` leaves Cy off, with no warning. Add `[Enter Cy]` if he's there.
+- `SCENE 1. York` puts a role called YORK on stage, and `SCENE 2. Before Cy arrives` brings Cy on.
+  Reword the heading, or put its title on a line that starts with `# `.
+
 ### Returning
 
 The words for returning are *return*, *reappear* and *re-enter*, and *come* with *back*, *in*,

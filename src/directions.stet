@@ -1,6 +1,6 @@
 // Turns a bracketed direction into events. Anyone who may have come on is counted, while an exit
 // only takes people off if it has one of a few plain forms.
-part arrivals, exits, returns, voices
+part arrivals, exits, returns, titles, voices
 
 import ./clauses { Clause }
 import ./names { Names }

@@ -6,6 +6,7 @@ import ./words
 
 pub type Content =
   | heading(Text)
+  | title(Text)  // the words of a heading that has no brackets
   | label(Text)
   | dialogue(words: Size)
   | direction(Text)        // in brackets
@@ -130,6 +131,7 @@ fn Cutter.add_line(edit self, line: Str, starts_paragraph: Bool) {
   parsed = labels.parse(rest)
   if labels.is_heading(opening.trim(), starts_paragraph) {
     @add(:heading(opening.trim()))
+    @add(:title(opening.trim()))
     rest = rest[opening.size..]
   } else if parsed is some(label)
       and (label.style == @style or label.style == :colon)

@@ -23,7 +23,7 @@ test "a direction may span lines, and come before a label" {
 
 test "a heading may be in brackets, or have a direction after it" {
   expect contents("SCENE 1. A room [Enter Ann]")
-    == [:heading("SCENE 1. A room"), :direction("Enter Ann")]
+    == [:heading("SCENE 1. A room"), :title("SCENE 1. A room"), :direction("Enter Ann")]
   expect contents("[Act 2]") == [:heading("Act 2"), :direction("Act 2")]
 }
 

@@ -120,6 +120,9 @@ fn Reader.add(edit self, piece: Piece) {
       @headings[@beats.size] = title
       @record(Beat { line, event: :new_scene })
     }
+    :title(title) => for event in directions.interpret_title(@names, title) {
+      @record(Beat { line, event })
+    }
     :label(label) => {
       @finish_pending()
       speech = Speech {

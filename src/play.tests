@@ -542,6 +542,8 @@ const title_words = """
   and with as to the a two he others Ann Cy Cy's Lovers Lord Lords Brown Queen Servant house
   """
 
+type Title = List<u8> where it.size <= 60
+
 // ANN, CY, MR BROWN and two lords are known by the time of the heading.
 fn opened_by(heading: Str) -> Play {
   Play("ANN: a\nCY: a\nMR BROWN: a\n1 LORD: a\n2 LORD: a\n[LOVERS = Ann, Cy]\n{heading}\nALL: a")
@@ -555,9 +557,7 @@ fn effect_on(play: Play, role: Role) -> (Bool, stage.Presence?, List<Problem>) {
   (presence[start..].any(each => each != :absent), presence.last(), problems)
 }
 
-test "a heading does to a known role what it would in brackets, and nothing else" (
-  picks: List<u8>,
-) {
+test "a heading does to a known role what it would in brackets, and nothing else" (picks: Title) {
   choices = title_words.words().list()
   heading = "SCENE 2. {picks.map(pick => choices[Int(pick) % choices.size]).join(" ")}"
   (untitled, bare, bracketed) = (opened_by("SCENE 2"), opened_by(heading), opened_by("[{heading}]"))
@@ -573,4 +573,9 @@ test "a heading that counts nobody is as if it had no title" {
   title =
     each("Cy's house", "The Return", "The Queen enters", "The Queen leaves", "A letter to Ann")
   expect opened_by("SCENE 2. {title}").beats == opened_by("SCENE 2").beats
+}
+
+test "a new name in a heading is known before its entrance, as it is in brackets" {
+  heading = "SCENE 2. Exit Ann Lovers Enter Ann Lovers"
+  expect effect_on(opened_by(heading), 0) == effect_on(opened_by("[{heading}]"), 0)
 }
