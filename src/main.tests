@@ -503,3 +503,44 @@ test "a heading brings on a known role, and makes no new one" with scenarios {
     expect run_command("cast - --gap 0", input: input) == prints(company)
   })
 }
+
+test "the exit of someone who isn't a role doesn't take off the speaker" with scenarios {
+  direction = each("The boy bows. Exit.", "The boy stays a moment, then exits.")
+  input = """
+    [Enter ANN and BOB]
+    ANN: Go home.
+    [{direction}]
+    BOB: He has gone.
+    [Enter CY]
+    CY: Good morning.
+    [Exeunt]
+    """
+  with_tool(() => {
+    expect run_command("pairs - --gap 0", input: input) == prints("No two roles can be doubled.")
+  })
+}
+
+test "a bare exit is unclear after a sentence of more than one word" with scenarios {
+  input = """
+    [Enter ANN, BOB and CY]
+    ANN: I am going.
+    [Bows. Exit.]
+    BOB: And so am I.
+    [The clock strikes. Exit.]
+    CY: Is it so late?
+    [Flourish. Exeunt.]
+    [Enter ANN]
+    ANN: They have gone.
+    [Exit]
+    """
+  present = """
+    Line  Speaker  On stage
+       2  ANN      ANN, BOB, CY
+       4  BOB      BOB, CY
+       6  CY       BOB?, CY
+       9  ANN      ANN
+    """
+  with_tool(() => {
+    expect run_command("lines -", input: input) == prints(present)
+  })
+}
