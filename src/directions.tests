@@ -392,3 +392,37 @@ test "a sound that starts its sentence isn't taken for someone on stage" {
   sound = each("Laughter from Bob", "Shouts from Bob", "Sounds of Bob moving", "A scream from Bob")
   expect events_of("{sound} offstage") == [:voice([bob])]
 }
+
+test "after any sentence of several words, a bare exit takes nobody off" {
+  sentence = each(
+    "The boy bows",
+    "The clock strikes",
+    "Bows low",
+    "Bows, smiles",
+    "THE BOY BOWS",
+    "Thunder from offstage",
+    "The boy stays",
+    "Manet Cy",
+  )
+  form =
+    each("~. Exit", "~; exits", "~! Exeunt", "Pause. ~. Pause. Exit left", "~. Exeunt severally")
+  expect left_after(form.replace("~", sentence)) == "abclm"
+}
+
+test "an exit stays clear after single words, or if it says who leaves" {
+  words_alone = each("Bows.", "Thunder. Lightning.", "_Half-asleep_;", "(Bows).", "...")
+  expect left_after("{words_alone} Exit. The door slams.") == "BCLM"
+  expect left_after("{words_alone} Exeunt.") == ""
+  check_exits("""
+    ACLM  The boy bows. Exit Bob.
+    B     The clock strikes. Exeunt all but Bob.
+    """)
+}
+
+test "whatever someone else does before they leave, the speaker isn't taken off" {
+  who = each("The boy", "Bob", "He", "A Lord")
+  action = each("bows", "stays a moment", "remains", "enters", "returns a book")
+  expect left_after("{who} {action}{each(". Exit", ", then exits", " and exits")}")
+    .lower_ascii()
+    .has('a')
+}

@@ -52,6 +52,7 @@ pub type Step =
   | sit(Name)
   | speak(speaker: Name, about: Name)
   | speak_and_exit(Name)
+  | speak_before_an_exit(Name)  // The exit may be someone else's.
   | call(speaker: Name, about: Name)
   | pause
   | scene
@@ -141,7 +142,14 @@ fn Step.written(self) -> Text {
       "{a.label()}: Exit {b.label().replace(" ", "-")}, now.",
       "{a.label()}: Enter {b.label().replace(" ", "-")}: quick!",
     ]
-    :speak_and_exit(a) => ["{a.label()}: I must go. [Exit]"]
+    :speak_and_exit(a) => [
+      "{a.label()}: I must go. [Exit]",
+      "{a.label()}: I must go. [Bows. Exit.]",
+    ]
+    :speak_before_an_exit(a) => [
+      "{a.label()}: You must go. [The boy bows. Exit.]",
+      "{a.label()}: You must go. [The boys bow. Exeunt.]",
+    ]
     :call(a, b) => ["{a.label()} [within]: Where is {b.label().replace(" ", "-")}?"]
     :pause => ["ALL: One two three four five six seven eight nine."]
     :scene => ["SCENE 1", "SCENE 1. Bob's house", "SCENE 1: The Return", "SCENE 1. Enter a Queen"]
@@ -198,6 +206,10 @@ fn Step.perform(self, edit stage: Stage, written: Str) {
     :speak_and_exit(a) => {
       stage.speak(a.roles(), 3)
       if a is :one(_) { stage.leave(a.roles()) } else { stage.may_leave(copy stage.cast) }
+    }
+    :speak_before_an_exit(a) => {
+      stage.speak(a.roles(), 3)
+      stage.may_leave(copy stage.cast)
     }
     :call(a, _) => stage.call(a.roles(), 3)
     :pause => stage.speak([], 9)
