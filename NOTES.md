@@ -8,9 +8,9 @@
 - Should an entrance that has neither a known name nor a known verb get a warning? `[He steps in]`,
   `[He is back]`, `[Everyone is on stage]` and `[Brown sits]`, where the label is MR BROWN, now move
   nobody and get none. The alternative is to warn of every direction whose subject isn't known.
-- Should `[The boy bows. Exit.]` be the last speaker's exit? It is if there's no such role as BOY,
-  since it can't be told from `[The clock strikes. Exit.]`. The alternative is that both are
-  unclear.
+- Should `[Manet Ann. Exeunt.]` and `[Bob and Cy remain; exeunt]` be clear exits for the rest? They're
+  unclear, like any bare exit after a sentence of more than one word. The alternative is to except a
+  sentence that only says which known roles stay.
 - Should extras be counted? `[Enter three Guards]` adds no role if only a First Guard is known, and
   a silent crowd gets one actor, so the company can be too small, with no warning.
 
@@ -52,8 +52,9 @@
   lingers or turns back.
 - An exit and then an entrance in one direction share the stage if it says "as", "while", "when",
   "meanwhile", "at the same time" or the like. Otherwise they don't, and have 0 words between them.
-- A bare "Exit" or "Exeunt" is unclear if its direction has already been about someone, by name or
-  as "he", "she" or "they".
+- A bare "Exit" or "Exeunt" is unclear if its direction has an earlier sentence of more than one
+  word, or has already been about someone, by name or as "he", "she" or "they". So is the exit in
+  `[The boy stays a moment, then exits]`. A sentence ends at ".", ";" or "!".
 - L, R and C are places on the stage, unless a role has that name.
 - An unknown name that contains a known one, such as "Young Siward", or is part of one, as "Brown"
   is of MR BROWN, is a silent role. Its entrance counts the known one as present too, and "all but"

@@ -80,6 +80,17 @@ limits:
 - `SCENE 1. York` puts a role called YORK on stage, and `SCENE 2. Before Cy arrives` brings Cy on.
   Reword the heading, or put its title on a line that starts with `# `.
 
+### Exits with no name
+
+A bare "Exit" or "Exeunt" is unclear if its direction has an earlier sentence of more than one word.
+So `[The boy bows. Exit.]` takes nobody off, while `[Bows. Exit.]` and `[Flourish. Exeunt.]` are
+clear. The rule only counts words, so it has limits:
+
+- `[The clock strikes. Exit.]` and `[Bows low. Exit.]` are unclear too. Write `Exit Ann` or
+  `Exeunt all`.
+- `[Boy. Exit.]` and `[The boy bows.] [Exit.]` take off the last speaker with no warning, if there's
+  no role BOY. Write `[Enter a Boy]` and then `[Exit Boy]`.
+
 ### Returning
 
 The words for returning are *return*, *reappear* and *re-enter*, and *come* with *back*, *in*,

@@ -206,6 +206,47 @@ fn delay_exits(edit events: List<Event>, first: Size) {
   }
 }
 
+// `tokens` is how it's to be read, and `word_count` is how many words were written.
+data Sentence { tokens: List<Token>, word_count: Size }
+
+fn sentences_of(names: Names, direction: Str) -> List<Sentence> {
+  words.split(direction).split_where(token => token.key == ".").map(written => Sentence {
+    tokens: without_from_offstage(names, written),
+    word_count: written.count(token => token.is_word()),
+  })
+}
+
+fn add_clause(
+  edit events: List<Event>,
+  edit names: Names,
+  clause: Clause,
+  edit implied: Implied,
+  places: [Place],
+) {
+  earlier = events.size
+  match clause.movement {
+    some(:comes) => add_entrance(edit events, edit names, clause)
+    some(:goes) => add_exit(edit events, names, clause, implied, places)
+    some(:stays) | none => add_business(edit events, names, clause.before + clause.after)
+    some(:may_come) => add_doubtful_entrance(edit events, edit names, clause)
+  }
+
+  if clause.movement is some(:comes) | none and clause.is_simultaneous() {
+    delay_exits(edit events, earlier)
+  }
+
+  if may_undo_exit(events, clause) { add_return(edit events, names, clause) }
+
+  // Once the direction has been about somebody, an exit with no names may be theirs. If they were
+  // said to stay, "exeunt" still means all the rest.
+  has_pronoun = clause.before.any(token => token.key is "he" | "she" | "they")
+  if clause.movement == :stays {
+    if not is_all_manner(names, clause.before) { implied.speaker = none }
+  } else if events.size > earlier or has_pronoun {
+    implied = Implied { speaker: none, everyone: false }
+  }
+}
+
 // `speaker` is whoever a bare "Exit" would mean, and `places` is where each role was before the
 // direction. A role is added to `names` for each newcomer.
 pub fn interpret(
@@ -214,34 +255,19 @@ pub fn interpret(
   speaker: Role? = none,
   places: [Place] = [],
 ) -> List<Event> {
-  tokens = without_from_offstage(names, words.split(direction))
-  all_clauses = clauses.split(tokens)
-  var events = List<Event>(), implied = Implied { speaker, everyone: true }
-  for clause in all_clauses {
-    earlier = events.size
-    match clause.movement {
-      some(:comes) => add_entrance(edit events, edit names, clause)
-      some(:goes) => add_exit(edit events, names, clause, implied, places)
-      some(:stays) | none => add_business(edit events, names, clause.before + clause.after)
-      some(:may_come) => add_doubtful_entrance(edit events, edit names, clause)
+  sentences = sentences_of(names, direction)
+  var events = List<Event>(), implied = Implied { speaker, everyone: true }, stays = List<Clause>()
+  for sentence in sentences {
+    for clause in clauses.split(sentence.tokens) {
+      add_clause(edit events, edit names, clause, edit implied, places)
+      if clause.movement == :stays { stays.push(clause) }
     }
 
-    if clause.movement is some(:comes) | none and clause.is_simultaneous() {
-      delay_exits(edit events, earlier)
-    }
-
-    if may_undo_exit(events, clause) { add_return(edit events, names, clause) }
-
-    // Once the direction has been about somebody, an exit with no names may be theirs.
-    has_pronoun = clause.before.any(token => token.key is "he" | "she" | "they")
-    if (events.size > earlier or has_pronoun) and clause.movement != :stays {
-      implied = Implied { speaker: none, everyone: false }
-    }
+    // "The boy bows" can't be told from "The clock strikes", so either may be about somebody.
+    if sentence.word_count > 1 { implied = Implied { speaker: none, everyone: false } }
   }
 
-  for clause in all_clauses {
-    if clause.movement == :stays { apply_stay(edit events, names, clause) }
-  }
+  for clause in stays { apply_stay(edit events, names, clause) }
 
   events
 }

@@ -124,7 +124,8 @@ test "everyone, and all but some" {
     B     Exeunt all but Bob, who remains
     LM    Exeunt all save the Lords
     B     Exeunt. Manet Bob.
-    BC    Bob and Cy remain; exeunt
+    BC    Bob and Cy remain, exeunt
+    BC    Exeunt; Bob and Cy remain
     ABCL  Exeunt Lords; First Lord stays
     """)
 }
@@ -144,6 +145,7 @@ test "unclear exits take nobody off" {
     abclm Exeunt both
     abclm Both exit
     abclm Bob and Cy fight. Exeunt.
+    abclm Bob and Cy remain; exeunt
     AbCLM Bob rings, the maid curtsies and exits
     AbCLM Exit Young Bob
     AbCLM Exit Bob?
