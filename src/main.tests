@@ -544,3 +544,32 @@ test "a bare exit is unclear after a sentence of more than one word" with scenar
     expect run_command("lines -", input: input) == prints(present)
   })
 }
+
+test "everyone is present if a direction says that they're on stage" with scenarios {
+  input = """
+    [Enter ANN]
+    ANN: Good night.
+    [Everyone on stage freezes]
+    ANN: It is cold.
+    [Exit]
+    [Enter BOB]
+    BOB: Good night.
+    [Exit]
+    SCENE 2
+    [Morning. Everyone is on stage.]
+    ANN: Hurrah!
+    [Exeunt]
+    """
+  present = """
+    Line  Speaker  On stage
+       2  ANN      ANN
+       4  ANN      ANN
+       7  BOB      BOB
+       9  --       SCENE 2
+      11  ANN      ANN, BOB?
+    """
+  with_tool(() => {
+    expect run_command("lines -", input: input) == prints(present)
+    expect not may_double(input, "ANN", "BOB")
+  })
+}
