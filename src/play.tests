@@ -579,3 +579,50 @@ test "a new name in a heading is known before its entrance, as it is in brackets
   heading = "SCENE 2. Exit Ann Lovers Enter Ann Lovers"
   expect effect_on(opened_by(heading), 0) == effect_on(opened_by("[{heading}]"), 0)
 }
+
+fn everyone_on_stage() -> Text {
+  "{each("Everyone is", "everybody is", "All are")} {each("on stage", "onstage", "on-stage", "discovered")}"
+}
+
+test "saying that everyone is on stage is the same as Enter all, wherever it's said" {
+  form = each(
+    "[~]",
+    "[Morning. ~. A bell rings.]",
+    "[Exit Ann; ~]",
+    "[~. Exit Bob.]",
+    "[~ dancing]",
+    "[~, Bob in front]",
+    "[~, unseen]",
+    "[~ with a Servant]",
+    "SCENE 2. ~.",
+  )
+  script = "BOB: Hi [Exit]\nCY: Hi\nSCENE 1\n[Enter Ann]\nANN: Hi\n{form}\nANN: Hi"
+  said = script.replace("~", everyone_on_stage())
+  (plain, other) = if each(false, true) {
+    (Play(script.replace("~", "Enter all").upper_ascii()), Play(said.upper_ascii()))
+  } else {
+    (Play(script.replace("~", "Enter all")), Play(said))
+  }
+
+  expect (other.roles, other.beats, other.remarks) == (plain.roles, plain.beats, plain.remarks)
+}
+
+test "more words around everyone's being on stage never make anyone absent" {
+  lead = each("", "Morning, ", "As the curtain rises, ", "Ann exits as ", "Ann sits, and ")
+  who = each("everyone is", "everyone is already", "all are now", "all, at last, are back")
+  expect present_after("{lead}{who} on stage{how_or_when()}") == Set.of(["CY", "ANN", "BOB"])
+}
+
+test "other talk of everyone brings nobody on" {
+  direction = each(
+    "Everyone on stage freezes",
+    "All is quiet",
+    "All is quiet on stage",
+    "Everyone is silent",
+    "All are on their feet",
+    "Everyone is not on stage",
+    "Everyone is. On stage, a lamp",
+  )
+  expect present_after(direction) == Set.of(["ANN"])
+  expect Play("[Enter Ann]\n[{direction}]").remarks.is_empty()
+}
