@@ -6,7 +6,7 @@
   `[Exeunt Lords]` so often means just the lords who are present. But an absent lover can then be
   doubled with Bob. The alternative is to presume them all present, with a warning.
 - Should an entrance that has neither a known name nor a known verb get a warning? `[He steps in]`,
-  `[He is back]`, `[Everyone is on stage]` and `[Brown sits]`, where the label is MR BROWN, now move
+  `[He is back]` and `[Brown sits]`, where the label is MR BROWN, now move
   nobody and get none. The alternative is to warn of every direction whose subject isn't known.
 - Should `[Manet Ann. Exeunt.]` and `[Bob and Cy remain; exeunt]` be clear exits for the rest? They're
   unclear, like any bare exit after a sentence of more than one word. The alternative is to except a
@@ -43,6 +43,8 @@
 - So does a verb that only may be an entrance, as in `[She appears at the window]`, unless it has a
   plain object or goal: "returns the book", "goes back to her chair", "appears to be". With a name,
   as in `[Ann comes in carrying a lamp]`, it shows that she's on stage, but isn't her entrance.
+- "Everyone is on stage" is read as "Enter all" in the middle of a sentence too, and with a word for
+  how or when inside it, as in `[As the curtain rises, everyone is already on stage]`.
 - After an exit, a word for returning in the same direction is such an entrance, whatever follows
   it, unless it's plainly about named roles. It isn't plain where it could be about either of two,
   as in `[Bob exits as Ann sits and returns]`, and "Ann returns with him" isn't only about Ann.

@@ -143,6 +143,51 @@ fn add_doubtful_entrance(edit events: List<Event>, edit names: Names, clause: Cl
   if is_entrance and is_unnamed { events.push(:unnamed_entrance) }
 }
 
+// Skips words that only say how or when, such as "already" and ", at last,".
+fn after_adverbs(tokens: [Token]) -> [Token] {
+  from tokens
+
+  end = tokens.find_where(token => {
+    token.key is not "," | "already" | "still" | "back" and not without_adverbs([token]).is_empty()
+  })
+
+  tokens[end else tokens.size..]
+}
+
+// What follows "everyone is on stage" or the like, if the words start with that.
+fn after_everyone_on_stage(tokens: [Token]) -> [Token]? {
+  from tokens
+
+  verb = match (try tokens.first()).key {
+    "everyone" | "everybody" => "is"
+    "all" => "are"
+    else => return none
+  }
+
+  predicate = after_adverbs(tokens[1..])
+  if predicate.first()?.key != verb { return none }
+  place = after_adverbs(predicate[1..])
+  if place.first()?.key is some("onstage" | "on-stage" | "discovered") { return place[1..] }
+  if words.phrase_key(place.first_items(2)) == "on stage" { place[2..] } else { none }
+}
+
+// Puts "Enter all" in place of "everyone is on stage". It starts a sentence, since whatever came
+// before, as in "Morning, everyone is on stage", would be taken for the one who enters.
+fn with_enter_all(direction: [Token]) -> List<Token> {
+  var reworded = List<Token>(), rest = direction
+  while rest is [first, ..] {
+    if after_everyone_on_stage(rest) is some(after) {
+      reworded.append(words.split(". Enter all"))
+      rest = after
+    } else {
+      reworded.push(first)
+      rest = rest[1..]
+    }
+  }
+
+  reworded
+}
+
 // A note that starts with a verb of coming on, and so may be about the speaker.
 pub data OwnEntrance {
   says_enter: Bool,  // No other verb is so sure to be an entrance.

@@ -211,7 +211,7 @@ data Sentence { tokens: List<Token>, word_count: Size }
 
 fn sentences_of(names: Names, direction: Str) -> List<Sentence> {
   words.split(direction).split_where(token => token.key == ".").map(written => Sentence {
-    tokens: without_from_offstage(names, written),
+    tokens: without_from_offstage(names, with_enter_all(written)),
     word_count: written.count(token => token.is_word()),
   })
 }

@@ -111,7 +111,7 @@ pub fn without_from_offstage(names: Names, direction: [Token]) -> List<Token> {
 // Tells "Enter Bob, unseen" and "Bob calls, from offstage" from a mark on the current speech, such
 // as "to Bob, from offstage". Beside a label, only an entrance is more than a mark.
 pub fn is_more_than_a_mark(names: Names, note: Str, follows_label: Bool) -> Bool {
-  tokens = without_adverbs(words.split(note))
+  tokens = without_adverbs(with_enter_all(words.split(note)))
   if clauses.split(tokens).any(has_verb_of_coming) { return true }
   tokens.split_where(token => token.key is "," | ".").any(phrase => {
     not known_roles(people.read_list(names, phrase).parties).is_empty()
