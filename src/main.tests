@@ -573,3 +573,21 @@ test "everyone is present if a direction says that they're on stage" with scenar
     expect not may_double(input, "ANN", "BOB")
   })
 }
+
+test "ALL on an empty stage is reported, once for the speech" with scenarios {
+  input = """
+    [Enter ANN and BOB]
+    ANN: Good night.
+    BOB: Good night.
+    ALL: Sleep well.
+    [Exeunt]
+    ALL (off): Goodbye!
+    SCENE 2
+    ALL: Hurrah for the morning,
+      and hurrah for the sun!
+    """
+  with_tool(() => {
+    expect run_command("check -", input: input)
+      == CommandResult { ..prints("line 8: ALL: speaks without entering"), exit_code: 1 }
+  })
+}
