@@ -127,6 +127,14 @@ pub fn Stage.new_scene(edit self, heading: Str) {
   @moments.push(Snapshot { ..@snapshot(@cast), heading })
 }
 
+// The lines at which ALL speaks with nobody there. That's only known once the play is over, since
+// someone may turn out to have been there all along.
+pub fn Stage.speeches_by_nobody(self) -> List<Int> {
+  @moments
+    .filter(moment => moment.words > 0 and not moment.is_offstage and moment.present.is_empty())
+    .map(moment => moment.line)
+}
+
 // The words that are spoken between two moments.
 pub fn Stage.words_between(self, earlier: Int, later: Int) -> Int {
   @moments[earlier + 1..later].sum(moment => moment.words)

@@ -55,6 +55,7 @@ pub type Step =
   | speak_before_an_exit(Name)  // The exit may be someone else's.
   | call(speaker: Name, about: Name)
   | pause
+  | pause_offstage
   | scene
   | scene_with(Name)  // The heading shows them on stage.
   | scene_entered_by(Name)
@@ -152,6 +153,7 @@ fn Step.written(self) -> Text {
     ]
     :call(a, b) => ["{a.label()} [within]: Where is {b.label().replace(" ", "-")}?"]
     :pause => ["ALL: One two three four five six seven eight nine."]
+    :pause_offstage => ["ALL (off): One two three four five six seven eight nine."]
     :scene => ["SCENE 1", "SCENE 1. Bob's house", "SCENE 1: The Return", "SCENE 1. Enter a Queen"]
     :scene_with(a) => ["SCENE 1. A wood. {a.written()} asleep."]
     :scene_entered_by(a) => ["SCENE 1. A wood. Enter {a.written()}."]
@@ -213,6 +215,7 @@ fn Step.perform(self, edit stage: Stage, written: Str) {
     }
     :call(a, _) => stage.call(a.roles(), 3)
     :pause => stage.speak([], 9)
+    :pause_offstage => stage.call([], 9)
     :scene => stage.new_scene(written)
     :scene_with(a) => {
       stage.new_scene(written)
@@ -229,10 +232,10 @@ fn Step.perform(self, edit stage: Stage, written: Str) {
 fn curtain_calls() -> List<Step> {
   var steps: List<Step> = [:scene]
   for person in [Person.ann, :bob, :first_guard, :second_guard] {
-    steps.extend([Step.pause, :call(:one(person), :one(person))])
+    steps.extend([Step.pause_offstage, :call(:one(person), :one(person))])
   }
 
-  steps.extend([Step.pause, :enter(:one(:servant), :one(:servant))])
+  steps.extend([Step.pause_offstage, :enter(:one(:servant), :one(:servant))])
   steps
 }
 

@@ -46,7 +46,7 @@ test "lines agrees with the model" (steps: List<Step>) {
 
 // The warnings in any order. People who have the same one on a line share it.
 fn warnings_of(stage: Stage) -> List<Text> {
-  var expected = List<Text>()
+  var expected = stage.speeches_by_nobody().map(line => "line {line}: ALL: speaks without entering")
   for complaint in stage.complaints {
     people =
       stage.cast.filter(person => stage.complaints.has(model.Complaint { ..complaint, person }))
@@ -60,7 +60,7 @@ fn warnings_of(stage: Stage) -> List<Text> {
 test "check agrees with the model" (steps: List<Step>) {
   (parsed, stage) = rehearse(steps)
   found = doubts(parsed)
-  expected: List<Text> = if stage.complaints.is_empty() {
+  expected: List<Text> = if warnings_of(stage).is_empty() {
     ["No warnings."]
   } else {
     warnings_of(stage)
@@ -68,6 +68,25 @@ test "check agrees with the model" (steps: List<Step>) {
 
   expect check(found).lines().map(row => "{row}").sorted() == expected.sorted()
   expect found.map(doubt => doubt.line).is_sorted()
+}
+
+test "a speech by ALL is reported once, at the first line where lines shows it with nobody" {
+  label = each("ALL", "BOTH", "EVERYONE", "OMNES", "ALL (off)", "ALL (entering)", "ALL and BOB")
+  before =
+    each("", "[Enter Ann]", "[Enter Ann] [He exits]", "[Enter Ann] [Exit Ann]", "ANN (off): a")
+  speech =
+    each("a", "...", "\na", "a\nb (gaily) c", "a [Exeunt]\nb\nc", "a [Enter Cy]\nb [Exeunt] c")
+  after = each("", "ANN: a")
+  parsed = Play("{before}\n{label}: {speech}\n{after}\nSCENE 2\n[Enter Bob]\nBOB: a")
+  unpeopled = rows_of(lines(parsed)).filter(row => row[1..] == ["ALL", "nobody"])
+  reported = check(doubts(parsed)).lines().filter(row => row.contains("ALL")).map(row => "{row}")
+  expect reported
+    == unpeopled.first_items(1).map(row => "line {row[0]}: ALL: speaks without entering")
+}
+
+test "each of several speeches by ALL is reported" {
+  expect check(doubts(Play("ANN (off): a\nALL: b\nc\nALL: d")))
+    == "line 2: ALL: speaks without entering\nline 4: ALL: speaks without entering\n"
 }
 
 test "roles agrees with the model" (steps: List<Step>) {
