@@ -21,7 +21,8 @@
 3. Every role is given to exactly one actor.
 4. A name that's only mentioned in dialogue moves nobody.
 5. After an unclear exit, the character counts as still present, until a clear exit or a heading.
-6. Everyone who speaks on stage without entering is reported, and counts as present.
+6. Everyone who speaks on stage without entering is reported, and counts as present. ALL on an empty
+   stage is reported too, and brings nobody on.
 7. A prop in lower case that someone enters with never costs an actor.
 8. More words about how or when someone comes on never turn them from present to absent.
 
@@ -30,6 +31,8 @@
 - A heading with no brackets never gets "can't tell who enters" or "named in a direction", even if it
   also brings someone on, as `SCENE 2. Enter Ann and the others` does.
 - A bare `[Exit]` straight after one character's speech is theirs. Anywhere else it's unclear.
+- A speech by ALL, BOTH, EVERYONE or OMNES is reported once, at its first line for which `lines`
+  shows "nobody". So it isn't if someone is presumed to be there, or if it's from offstage.
 - A voice from offstage needs the whole gap on each side.
 - The gap is 300 spoken words unless `--gap` says otherwise. An interval adds nothing to it.
 - Someone who speaks, acts or exits without entering is presumed present since the latest heading,

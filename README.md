@@ -42,7 +42,7 @@ has warnings, 2 for a bad command line or script, and 3 if the output can't be w
 | For | Write |
 |-|-|
 | A speech | `ANN: Hello.`, on as many lines as it needs. A whole script may use `Ann:`, `ANN.` or `ANN` on its own line instead, though those are easier to confuse with dialogue |
-| Several speakers | `ANN and BOB:`, or `ALL:` |
+| Several speakers | `ANN and BOB:`, or `ALL:`, which brings nobody on and gets a warning if the stage is empty |
 | A voice from offstage | `ANN [within]:`, `ANN (off):`, `ANN (O.S.):`, `ANN'S VOICE:` or `[Ann calls from offstage]` |
 | An entrance | `[Enter Ann, Bob and a Servant]` or `[Ann enters]`. A name with no speeches is a silent role |
 | An exit | `[Exit Ann]`, `[Ann and Bob go out]`, or `[Exit]` for whoever has just spoken |
@@ -153,7 +153,8 @@ The claims judge the code by the rules in src/rules.stet, which call none of it.
 - **Warnings.** A speaker gets "speaks without entering" exactly when they haven't come on, or have
   been taken off since. Whoever is on had a clear entrance or has a warning. An unclear exit is
   reported for exactly those who have come on and whom it could mean, and a heading for those whom
-  it takes off.
+  it takes off. A speech by ALL is reported, just once, exactly when some of it is spoken on stage
+  with no role present or presumed.
 
 The proofs stop short of the text at both ends, and don't show that the program finishes or never
 panics. These are only tested:

@@ -55,7 +55,7 @@ fn Reader.speak(edit self, line: Size, count: Size) {
   event: Event = if speech.is_offstage { :voice(speech.speakers) } else { :speech(speech.speakers) }
   speech.is_pending = false
   @soloist = speech.soloist()
-  @record(Beat { line, event, words: count })
+  @record(Beat { line, event, words: count, label_line: speech.line })
 }
 
 // A label with no words, as in "ANN: ...", still shows that its speaker is there.

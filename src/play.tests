@@ -7,8 +7,8 @@ test "each line of dialogue is a beat" {
   play = Play("\u{feff}ACT I\n[Enter Ann]\nANN: One two\nthree. [Exit].")
   expect play.roles == ["ANN"] and play.headings.get(0) == "ACT I" and play.remarks.is_empty()
   expect play.beats[2..4] == [
-    Beat { line: 3, event: :speech([0]), words: 2 },
-    Beat { line: 4, event: :speech([0]), words: 1 },
+    Beat { line: 3, event: :speech([0]), words: 2, label_line: 3 },
+    Beat { line: 4, event: :speech([0]), words: 1, label_line: 3 },
   ]
   expect play.beats.last()?.event == :exit([0])
 }

@@ -30,6 +30,11 @@ pub fn doubts(play: Play) -> List<Doubt> {
     all.push(Doubt { line, message: "{list_roles(play, roles)}: {problem.message}" })
   }
 
+  for at in warnings.for_all(play.beats, play.roles.size) {
+    message = "ALL: {Problem.speaks_without_entering.message}"
+    all.push(Doubt { line: play.beats[at].line, message })
+  }
+
   all.sorted_by(doubt => doubt.line)
 }
 

@@ -28,8 +28,9 @@ pub type Event =
   | unclear_exit(List<Role>)  // The list is empty if it could be anyone.
   | new_scene
 
-// One event, with its line in the file and the number of words that are spoken during it.
-pub data Beat { line: Size, event: Event, words: Size = 0 }
+// One event, with its line in the file and the number of words that are spoken during it. The
+// beats of one speech have the same `label_line`.
+pub data Beat { line: Size, event: Event, words: Size = 0, label_line: Size = 0 }
 
 // The number of words that are spoken in the first `count` beats.
 pub spec fn words_before(beats: [Beat], count: Int) -> Int {

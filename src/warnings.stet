@@ -88,3 +88,61 @@ pub fn for_role(beats: [Beat], role: Role) -> List<Warning> {
 
   warnings
 }
+
+// A label such as ALL speaks on stage at this beat, and none of the roles is there or presumed to
+// be.
+spec fn is_spoken_by_nobody(beats: [Beat], role_count: Size, at: Int) -> Bool {
+  0 <= at < beats.size
+    and beats[at].event is :speech([])
+    and every role in 0..role_count { not rules.is_on_stage(beats, role, at) }
+}
+
+fn spoken_by_nobody(beats: [Beat], role_count: Size) -> List<Size> {
+  claim every at: Size { result.has(at) == is_spoken_by_nobody(beats, role_count, at) }
+
+  var found = List<Size>()
+  for at, beat in beats {
+    if beat.event is :speech([]) { found.push(at) }
+  }
+
+  for role in 0..role_count {
+    if found.is_empty() { break }
+    presence = stage.follow(beats, role)
+    found.retain(at => presence[at] is :absent | :heard)
+  }
+
+  found
+}
+
+// The beats at which to report that ALL speaks without entering.
+pub fn for_all(beats: [Beat], role_count: Size) -> List<Size> {
+  // Every speech on an empty stage is reported, and nothing else is.
+  claim every at in result { is_spoken_by_nobody(beats, role_count, at) }
+  claim every at in 0..beats.size {
+    if is_spoken_by_nobody(beats, role_count, at) {
+      any each in result { beats[each].label_line == beats[at].label_line }
+    }
+  }
+
+  // No speech is reported twice.
+  claim every later, at in result {
+    every earlier in 0..later { beats[result[earlier]].label_line != beats[at].label_line }
+  }
+
+  var first_beats = List<Size>(), labels = Set<Size>()
+  found = spoken_by_nobody(beats, role_count)
+  for done, at in found {
+    invariant every each in first_beats { found.has(each) }
+    invariant every line: Size {
+      labels.has(line) == any each in first_beats { beats[each].label_line == line }
+    }
+
+    invariant every k in 0..done { labels.has(beats[found[k]].label_line) }
+
+    if labels.has(beats[at].label_line) { continue }
+    labels.add(beats[at].label_line)
+    first_beats.push(at)
+  }
+
+  first_beats
+}
