@@ -103,6 +103,8 @@ fn presume_missing_entrances(edit presence: List<Presence>, beats: [Beat], role:
     invariant lacks_entrance
       == (at < beats.size
         and (rules.is_seen(beats[at].event, role) or rules.lacks_entrance(beats, role, at)))
+
+    // The later beats are finished, and the earlier ones are untouched.
     invariant every k, was in old presence {
       presence[k] == if k >= at and rules.lacks_entrance(beats, role, k) { :presumed } else { was }
     }

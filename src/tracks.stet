@@ -57,6 +57,8 @@ pub fn Track.new(beats: [Beat], role: Role) -> Track {
     invariant spoken == words_before(beats, now) and is_in_order(appearances)
     invariant every appearance in appearances { appearance.last < now and appearance.end <= spoken }
     invariant every appearance in appearances { appearance.is_run_of(beats, role) }
+
+    // Only an appearance that reaches the latest beat can still go on.
     invariant every appearance in appearances {
       appearance.last + 1 == now or not is_needed(beats, role, appearance.last + 1)
     }
