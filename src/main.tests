@@ -591,3 +591,19 @@ test "ALL on an empty stage is reported, once for the speech" with scenarios {
       == CommandResult { ..prints("line 8: ALL: speaks without entering"), exit_code: 1 }
   })
 }
+
+test "an entrance in capitals isn't a definition because it has an equals sign" with scenarios {
+  input = """
+    [Enter ANN]
+    ANN: Who can solve it?
+    [BOB ENTERS AND WRITES E = MC2]
+    ANN: Quite right.
+    [Exeunt]
+    [Enter BOB]
+    BOB: It was easy.
+    [Exit]
+    """
+  with_tool(() => {
+    expect run_command("pairs - --gap 0", input: input) == prints("No two roles can be doubled.")
+  })
+}
