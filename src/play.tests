@@ -626,3 +626,20 @@ test "other talk of everyone brings nobody on" {
   expect present_after(direction) == Set.of(["ANN"])
   expect Play("[Enter Ann]\n[{direction}]").remarks.is_empty()
 }
+
+test "an equals sign after a verb of entering or exiting changes nothing, in any case" {
+  verb = each(
+    "Enter Enters Entered Entering Re-enter Re-enters Re-entering Reenter Reenters Reentered".words()
+        .list()
+      + "Exit Exits Exited Exiting Exeunt".words().list()
+  )
+  form = each("~ = Cy", "~ Bob = Cy", "Bob ~ and Writes E = MC2", "Bob, _~_, X = Y = Z")
+  direction = form.replace("~", verb)
+  script = "ANN: Hi\n[{each(direction, direction.upper_ascii())}]\nBOB: Hi"
+  expect Play(script) == Play(script.replace("=", ""))
+}
+
+test "a name that only looks like such a verb can be defined" {
+  name = each("ENTERTAINERS", "CENTER", "CARPENTERS", "BREXIT", "THE RETURNED")
+  expect events_in("[{name} = Ann, Bob]\n{name}: Hi") == [:speech([0, 1])]
+}
