@@ -131,6 +131,17 @@ with a capital does. `[Bob enters with a Servant and a tray]` adds SERVANT and n
 props in lower case, even "a bible", and silent people with a capital. A role that's already known
 is found there in either case.
 
+### An equals sign
+
+A bracket that has a form of *enter*, *re-enter*, *exit* or *exeunt* before its "=" is a direction,
+and never a definition. So `[BOB ENTERS AND WRITES E = MC2]` brings Bob on. The limits are:
+
+- With another verb, or with the verb after the "=", a direction in capitals is still read as a
+  definition. `[BOB COMES IN AND WRITES E = MC2]` leaves Bob off and adds a role MC2, with no
+  warning. Write the direction in lower case, or write "equals".
+- A group or a second name can't have one of those words in it. Write `[LEAVERS = Ann, Bob]`, and
+  not `[EXIT PARTY = Ann, Bob]`.
+
 ## What's proved, and what's tested
 
 Once a script has been read into entrances, exits and speeches, these are proved for every script.

@@ -153,9 +153,16 @@ fn plural(noun: Str) -> Text {
 // A direction such as [LOVERS = Hermia, Lysander].
 data Definition { line: Size, name: Text, members: List<List<Token>> }
 
-// An ordinary direction may have an equals sign too, as in [Enter Ann, who writes x = 2].
+fn is_enter_or_exit(token: Token) -> Bool {
+  token.key.trim_prefix("re-").trim_prefix("re") is "enter" | "enters" | "entered" | "entering"
+    | "exit" | "exits" | "exited" | "exiting" | "exeunt"
+}
+
+// An ordinary direction may have an equals sign too, as in [Ann writes x = 2]. In capitals, only
+// its verb can tell it from a name.
 pub fn is_definition(direction: Str) -> Bool {
   (name, some(_)) = direction.cut('=') else return false
+  if words.split(name).any(is_enter_or_exit) { return false }
   words.count(name) <= 1 or labels.is_name(name)
 }
 
