@@ -1,18 +1,12 @@
 # Notes
 
 ## Open questions
-- When a group leaves and only some of its members have entered, as in `[Enter Bob]` and then
-  `[Exeunt Lovers]`, were the rest there too? For now they weren't, and there's no warning, since
-  `[Exeunt Lords]` so often means just the lords who are present. But an absent lover can then be
-  doubled with Bob. The alternative is to presume them all present, with a warning.
-- Should an entrance that has neither a known name nor a known verb get a warning? `[He steps in]`,
-  `[He is back]` and `[Brown sits]`, where the label is MR BROWN, now move
-  nobody and get none. The alternative is to warn of every direction whose subject isn't known.
 - Should `[Manet Ann. Exeunt.]` and `[Bob and Cy remain; exeunt]` be clear exits for the rest? They're
   unclear, like any bare exit after a sentence of more than one word. The alternative is to except a
   sentence that only says which known roles stay.
-- Should extras be counted? `[Enter three Guards]` adds no role if only a First Guard is known, and
-  a silent crowd gets one actor, so the company can be too small, with no warning.
+- Should `[Everyone is on the stage]`, `[Everyone is asleep on stage]` and `[All but Ann are on
+  stage]` be read as `[Enter all]` too? They aren't among the wordings that are, so the first two
+  move nobody, with no warning, and the third counts only Ann.
 
 ## Rules that must always hold
 1. No actor is given two roles that are on stage together, even if one of them has just come back
@@ -37,12 +31,15 @@
 - The gap is 300 spoken words unless `--gap` says otherwise. An interval adds nothing to it.
 - Someone who speaks, acts or exits without entering is presumed present since the latest heading,
   exit that would have taken them off, or line of theirs from offstage.
-- So is the whole of a group that leaves or stays behind when none of its members is on stage.
+- So is the whole of a group that leaves or stays behind when none of its members is on stage. If
+  only some of them have entered, the rest weren't there, and there's no warning.
+- `[He steps in]`, `[He is back]` and `[Brown sits]`, where the label is MR BROWN, move nobody and
+  get no warning.
 - A direction that names a role counts it as present, unless the name is possessive or follows "of",
   "from", "for", "about" or "to". A role's body or ghost counts as the role. Dying isn't an exit.
-- An entrance that names nobody, such as `[She returns]`, brings on all who have left or been heard
-  in that scene. So does company with no name, as in `[Enter Ann and the others]` or
-  `[Ann enters with him]`.
+- An entrance that names nobody, such as `[She returns]`, brings on all who have left that scene,
+  and anyone who has only been heard in it. So does company with no name, as in
+  `[Enter Ann and the others]` or `[Ann enters with him]`.
 - So does a verb that only may be an entrance, as in `[She appears at the window]`, unless it has a
   plain object or goal: "returns the book", "goes back to her chair", "appears to be". With a name,
   as in `[Ann comes in carrying a lamp]`, it shows that she's on stage, but isn't her entrance.
@@ -82,8 +79,10 @@
   exit.
 - A silent role may have one adjective after its article, as in "an old Servant". Its entrance is
   then unclear.
-- A silent crowd, such as "Attendants", is one role. Its size isn't known, so `[Exeunt two
-  Attendants]` is an unclear exit, and `[Exeunt the two Attendants]` is a clear one.
+- A word with a capital beside a name may be taken as part of it, as in `[Enter Bob Sheepishly]`.
+- Extras aren't counted. A silent crowd, such as "Attendants", is one role, and
+  `[Enter three Guards]` adds none once a First Guard is known. A crowd's size isn't known, so
+  `[Exeunt two Attendants]` is an unclear exit, and `[Exeunt the two Attendants]` is a clear one.
 - Words in parentheses within a line aren't counted as spoken, and move nobody but the speaker, as
   in `(entering)`. Words from offstage are counted. A hyphenated word is one.
 - A word for a sound only makes a voice of "from offstage" in its own sentence, and never of someone

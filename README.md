@@ -56,10 +56,6 @@ Directions are in English, and doubt is settled in favor of being present. After
 `[Exit a Guard]` everyone still counts as there, and `[Enter a Guard]` brings on every guard it could
 mean. That can cost a doubling, so run `check` and reword what it points to.
 
-A clean `check` doesn't show that every direction was understood. One with no known name and none of
-the usual verbs, such as `[He steps in]`, moves nobody and gets no warning. Nor does a label in
-another style than the rest, unless its role is known from elsewhere.
-
 An entrance may say how or when, as in `[She comes in carrying a lamp]`, and still count. But a role
 with no speeches is only recognized from a plain wording, so bring it on as `[Enter a Servant]` at
 least once.
@@ -67,6 +63,24 @@ least once.
 `[Everyone is on stage]` is read as `[Enter all]`, which presumes every role present, with a warning.
 The same goes for "everybody is" and "all are", and for "onstage", "on-stage" and "discovered", in
 any sentence of a direction. `[Everyone on stage freezes]` and `[All is quiet]` bring nobody on.
+
+### Limits
+
+A clean `check` doesn't show that every direction was understood.
+
+- When a group leaves and only some of its members have entered, the rest weren't there, and there's
+  no warning. If they were, bring them on with `[Enter the Lovers]`, or name them, as in
+  `[Exeunt Ann and Bob]`.
+- A direction with no known name and none of the usual verbs moves nobody and gets no warning. For
+  `[He steps in]` or `[He is back]`, write `[Enter Bob]`. For `[Brown sits]`, where the label is
+  MR BROWN, write `[Mr Brown sits]`, or define `[Brown = Mr Brown]`.
+- Extras aren't counted, so the company can be too small. A silent crowd is one role, and
+  `[Enter three Guards]` adds none once a First Guard is known. Write
+  `[Enter First Guard, Second Guard and Third Guard]`.
+- A word with a capital beside a name may be taken as part of it, so `[Enter Bob Sheepishly]` adds
+  a role BOB SHEEPISHLY. Write `[Enter Bob sheepishly]`.
+- A label in another style than the rest is read as dialogue, and gets no warning unless its role is
+  known from elsewhere. Keep to one style.
 
 ### Headings
 
@@ -83,6 +97,8 @@ limits:
 - `SCENE 2. The death of Cy` leaves Cy off, with no warning. Add `[Enter Cy]` if he's there.
 - `SCENE 1. York` puts a role called YORK on stage, and `SCENE 2. Before Cy arrives` brings Cy on.
   Reword the heading, or put its title on a line that starts with `# `.
+- `Scene 2. Cy is asleep` is only a heading after a blank line, and otherwise it's read as dialogue.
+  Leave a blank line, or write `SCENE`.
 
 ### Exits with no name
 
@@ -138,7 +154,7 @@ and never a definition. So `[BOB ENTERS AND WRITES E = MC2]` brings Bob on. The 
 
 - With another verb, or with the verb after the "=", a direction in capitals is still read as a
   definition. `[BOB COMES IN AND WRITES E = MC2]` leaves Bob off and adds a role MC2, with no
-  warning. Write the direction in lower case, or write "equals".
+  warning at that line. Write the direction in lower case, or write "equals".
 - A group or a second name can't have one of those words in it. Write `[LEAVERS = Ann, Bob]`, and
   not `[EXIT PARTY = Ann, Bob]`.
 
@@ -170,9 +186,10 @@ The claims judge the code by the rules in src/rules.stet, which call none of it.
 The proofs stop short of the text at both ends, and don't show that the program finishes or never
 panics. These are only tested:
 
-- **Reading the text:** telling labels and directions from dialogue, who a name or a group stands
-  for, what each direction means, and counting words. That a name in dialogue moves nobody is tried
-  on generated speeches. The rules above for returning, sounds and props are tried on many
+- **Reading the text:** telling labels and directions from dialogue, which lines make one speech,
+  who a name or a group stands for, what each direction or heading means, and counting words. That a
+  name in dialogue moves nobody is tried on generated speeches. The rules above for "everyone is on
+  stage", headings, exits with no name, returning, sounds, props and "=" are tried on many
   combinations of wordings. So is that more words never make someone absent, that whoever is said to
   stay isn't taken off, and that people who pass each other share the stage.
 - **The printed reports,** with their names and line numbers, and the other kinds of warning. What

@@ -643,3 +643,23 @@ test "a name that only looks like such a verb can be defined" {
   name = each("ENTERTAINERS", "CENTER", "CARPENTERS", "BREXIT", "THE RETURNED")
   expect events_in("[{name} = Ann, Bob]\n{name}: Hi") == [:speech([0, 1])]
 }
+
+// The next two tests have their words from the limits in README.md.
+test "a direction with no known name or verb moves nobody, until it's reworded" {
+  script = "MR BROWN: Hi\nSCENE 2\n[~]"
+  play = Play(script.replace("~", each("He steps in", "He is back", "Brown sits")))
+  expect play.beats.last()?.event == :new_scene and play.remarks.is_empty()
+
+  reworded = each("Mr Brown sits", "Brown = Mr Brown] [Brown sits")
+  expect events_in(script.replace("~", reworded)).last() == :business([0])
+}
+
+test "the cast has no uncounted extra and no adverb, once a direction is reworded" {
+  (direction, count) = each(
+    ("Enter three Guards", 2),
+    ("Enter First Guard, Second Guard and Third Guard", 4),
+    ("Enter Bob Sheepishly", 3),
+    ("Enter Bob sheepishly", 2),
+  )
+  expect Play("[{direction}]\nFIRST GUARD: Hi\nBOB: Hi").roles.size == count
+}
