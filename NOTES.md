@@ -1,9 +1,9 @@
 # Notes
 
 ## Open questions
-- Should `[Manet Ann. Exeunt.]` and `[Bob and Cy remain; exeunt]` be clear exits for the rest? They're
-  unclear, like any bare exit after a sentence of more than one word. The alternative is to except a
-  sentence that only says which known roles stay.
+- Should `[Manet Ann. Exeunt.]` and `[Bob and Cy remain; exeunt]` be clear exits for the rest?
+  They're unclear, like any bare exit after a sentence of more than one word. The alternative is to
+  except a sentence that only says which known roles stay.
 - Should `[Everyone is on the stage]`, `[Everyone is asleep on stage]` and `[All but Ann are on
   stage]` be read as `[Enter all]` too? They aren't among the wordings that are, so the first two
   move nobody, with no warning, and the third counts only Ann.
@@ -22,8 +22,8 @@
 
 ## Other rules
 - A heading clears the stage, even after an unclear exit. `check` lists everyone it takes off.
-- A heading with no brackets never gets "can't tell who enters" or "named in a direction", even if it
-  also brings someone on, as `SCENE 2. Enter Ann and the others` does.
+- A heading with no brackets never gets "can't tell who enters" or "named in a direction", even if
+  it also brings someone on, as `SCENE 2. Enter Ann and the others` does.
 - A bare `[Exit]` straight after one character's speech is theirs. Anywhere else it's unclear.
 - A speech by ALL, BOTH, EVERYONE or OMNES is reported once, at its first line for which `lines`
   shows "nobody". So it isn't if someone is presumed to be there, or if it's from offstage.
@@ -43,11 +43,11 @@
 - So does a verb that only may be an entrance, as in `[She appears at the window]`, unless it has a
   plain object or goal: "returns the book", "goes back to her chair", "appears to be". With a name,
   as in `[Ann comes in carrying a lamp]`, it shows that she's on stage, but isn't her entrance.
-- "Everyone is on stage" is read as "Enter all" in the middle of a sentence too, and with a word for
-  how or when inside it, as in `[As the curtain rises, everyone is already on stage]`.
 - After an exit, a word for returning in the same direction is such an entrance, whatever follows
   it, unless it's plainly about named roles. It isn't plain where it could be about either of two,
   as in `[Bob exits as Ann sits and returns]`, and "Ann returns with him" isn't only about Ann.
+- "Everyone is on stage" is read as "Enter all" in the middle of a sentence too, and with a word for
+  how or when inside it, as in `[As the curtain rises, everyone is already on stage]`.
 - An exit is unclear if someone who may be among the leavers stays, as in `[Exeunt Lords; one
   remains]`, or if "all but Ann, who" goes on to anyone else.
 - An exit is unclear if its sentence goes on to say that the leaver stops, pauses, hesitates, halts,
@@ -56,7 +56,8 @@
   "meanwhile", "at the same time" or the like. Otherwise they don't, and have 0 words between them.
 - A bare "Exit" or "Exeunt" is unclear if its direction has an earlier sentence of more than one
   word, or has already been about someone, by name or as "he", "she" or "they". So is the exit in
-  `[The boy stays a moment, then exits]`. A sentence ends at ".", ";" or "!".
+  `[The boy stays a moment, then exits]`. A sentence ends at ".", ";" or "!". "Exit left", "Exit
+  with Bob" and "Exeunt except Ann" are bare too, since they don't say whose exit it is.
 - L, R and C are places on the stage, unless a role has that name.
 - An unknown name that contains a known one, such as "Young Siward", or is part of one, as "Brown"
   is of MR BROWN, is a silent role. Its entrance counts the known one as present too, and "all but"

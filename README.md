@@ -60,9 +60,10 @@ An entrance may say how or when, as in `[She comes in carrying a lamp]`, and sti
 with no speeches is only recognized from a plain wording, so bring it on as `[Enter a Servant]` at
 least once.
 
-`[Everyone is on stage]` is read as `[Enter all]`, which presumes every role present, with a warning.
-The same goes for "everybody is" and "all are", and for "onstage", "on-stage" and "discovered", in
-any sentence of a direction. `[Everyone on stage freezes]` and `[All is quiet]` bring nobody on.
+`[Everyone is on stage]` is read as `[Enter all]`, which presumes every role present, with a
+warning. The same goes for "everybody is" and "all are", and for "onstage", "on-stage" and
+"discovered", in any sentence of a direction. `[Everyone on stage freezes]` and `[All is quiet]`
+bring nobody on.
 
 ### Limits
 

@@ -6,10 +6,10 @@ import ./words
 
 pub type Content =
   | heading(Text)
-  | title(Text)  // the words of a heading that has no brackets
   | label(Text)
   | dialogue(words: Size)
   | direction(Text)        // in brackets
+  | title(Text)            // the words of a heading that has no brackets
   | note(Text)             // in parentheses
   | label_lookalike(Text)  // This dialogue starts like a label in another style.
   | unreadable_label       // This dialogue has capitals and then a colon, as in "J. DOE:".
