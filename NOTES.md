@@ -1,12 +1,11 @@
 # Notes
 
 ## Open questions
-- Should `[Manet Ann. Exeunt.]` and `[Bob and Cy remain; exeunt]` be clear exits for the rest?
-  They're unclear, like any bare exit after a sentence of more than one word. The alternative is to
-  except a sentence that only says which known roles stay.
-- Should `[Everyone is on the stage]`, `[Everyone is asleep on stage]` and `[All but Ann are on
-  stage]` be read as `[Enter all]` too? They aren't among the wordings that are, so the first two
-  move nobody, with no warning, and the third counts only Ann.
+- In a company file, what should `Guards` mean when it's both a silent crowd, which `roles` prints,
+  and the group that also has FIRST GUARD? It's just the crowd, which couldn't otherwise be named
+  alone. So `never Guards` then leaves the actor free to play FIRST GUARD.
+- Should a company line with no colon, such as `Tom plays Bob`, be refused? It's all taken as a name,
+  so that actor has no conditions.
 
 ## Rules that must always hold
 1. No actor is given two roles that are on stage together, even if one of them has just come back
@@ -19,6 +18,8 @@
    stage is reported too, and brings nobody on.
 7. A prop in lower case that someone enters with never costs an actor.
 8. More words about how or when someone comes on never turn them from present to absent.
+9. Every condition in a company file is obeyed, or the file is refused. None is ever bent to save an
+   actor, and rules 1 to 3 hold whatever the file says.
 
 ## Other rules
 - A heading clears the stage, even after an unclear exit. `check` lists everyone it takes off.
@@ -46,8 +47,9 @@
 - After an exit, a word for returning in the same direction is such an entrance, whatever follows
   it, unless it's plainly about named roles. It isn't plain where it could be about either of two,
   as in `[Bob exits as Ann sits and returns]`, and "Ann returns with him" isn't only about Ann.
-- "Everyone is on stage" is read as "Enter all" in the middle of a sentence too, and with a word for
-  how or when inside it, as in `[As the curtain rises, everyone is already on stage]`.
+- "Everyone is on stage", or "on the stage", is read as "Enter all" in the middle of a sentence too,
+  and with a word for how or when inside it, as in
+  `[As the curtain rises, everyone is already on stage]`.
 - An exit is unclear if someone who may be among the leavers stays, as in `[Exeunt Lords; one
   remains]`, or if "all but Ann, who" goes on to anyone else.
 - An exit is unclear if its sentence goes on to say that the leaver stops, pauses, hesitates, halts,
@@ -97,3 +99,10 @@
   gives up the search for a smaller company, it says so.
 - A script is refused if its brackets don't match, it has no roles, or a definition is empty,
   repeated or used by an earlier one.
+- With `--company`, `cast` looks for the fewest new actors, and then for the longest tightest change
+  that isn't between two roles fixed by `plays`. Then nobody is left without a role who could take
+  an unfixed one from an actor with several. It only says that it gave up on the first of these.
+- A change between two fixed roles still needs the gap, and is still listed.
+- In a company file, a colon or ";" with nothing after it is an empty condition, and a comma with no
+  role beside it is refused too. N is written in digits. A "#" may be indented.
+- A role that one list names twice, as `plays Lovers, Ann` does, counts once.
