@@ -61,9 +61,9 @@ with no speeches is only recognized from a plain wording, so bring it on as `[En
 least once.
 
 `[Everyone is on stage]` is read as `[Enter all]`, which presumes every role present, with a
-warning. The same goes for "everybody is" and "all are", and for "onstage", "on-stage" and
-"discovered", in any sentence of a direction. `[Everyone on stage freezes]` and `[All is quiet]`
-bring nobody on.
+warning. The same goes for "everybody is" and "all are", and for "on the stage", "onstage",
+"on-stage" and "discovered", in any sentence of a direction. `[Everyone on stage freezes]` and
+`[All is quiet]` bring nobody on.
 
 ### Limits
 
@@ -75,6 +75,10 @@ A clean `check` doesn't show that every direction was understood.
 - A direction with no known name and none of the usual verbs moves nobody and gets no warning. For
   `[He steps in]` or `[He is back]`, write `[Enter Bob]`. For `[Brown sits]`, where the label is
   MR BROWN, write `[Mr Brown sits]`, or define `[Brown = Mr Brown]`.
+- `[Everyone is asleep on stage]` brings nobody on, and gets no warning. Write
+  `[Everyone is on stage, asleep]`.
+- `[All but Ann are on stage]` counts Ann as present, and nobody else. Name those who are there, as
+  in `[Enter Bob and Cy]`.
 - Extras aren't counted, so the company can be too small. A silent crowd is one role, and
   `[Enter three Guards]` adds none once a First Guard is known. Write
   `[Enter First Guard, Second Guard and Third Guard]`.
@@ -109,6 +113,8 @@ clear. The rule only counts words, so it has limits:
 
 - `[The clock strikes. Exit.]` and `[Bows low. Exit.]` are unclear too. Write `Exit Ann` or
   `Exeunt all`.
+- So is `[Manet Ann. Exeunt.]`, which takes nobody off. Write `[Exeunt. Manet Ann]` or
+  `[Exeunt all but Ann]`.
 - `[Boy. Exit.]` and `[The boy bows.] [Exit.]` take off the last speaker with no warning, if there's
   no role BOY. Write `[Enter a Boy]` and then `[Exit Boy]`.
 

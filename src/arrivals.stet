@@ -168,6 +168,7 @@ fn after_everyone_on_stage(tokens: [Token]) -> [Token]? {
   if predicate.first()?.key != verb { return none }
   place = after_adverbs(predicate[1..])
   if place.first()?.key is some("onstage" | "on-stage" | "discovered") { return place[1..] }
+  if words.phrase_key(place.first_items(3)) == "on the stage" { return place[3..] }
   if words.phrase_key(place.first_items(2)) == "on stage" { place[2..] } else { none }
 }
 

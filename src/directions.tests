@@ -146,6 +146,7 @@ test "unclear exits take nobody off" {
     abclm Both exit
     abclm Bob and Cy fight. Exeunt.
     abclm Bob and Cy remain; exeunt
+    abclm Manet Ann. Exeunt.
     AbCLM Bob rings, the maid curtsies and exits
     AbCLM Exit Young Bob
     AbCLM Exit Bob?

@@ -574,6 +574,28 @@ test "everyone is present if a direction says that they're on stage" with scenar
   })
 }
 
+test "everyone is present if a direction says that they're on the stage" with scenarios {
+  input = """
+    [Enter Ann and Bob]
+    ANN: Good night.
+    BOB: Good night.
+    [Exeunt]
+    SCENE 2
+    [Everyone is on the stage]
+    ANN: Good morning.
+    """
+  present = """
+    Line  Speaker  On stage
+       2  ANN      ANN, BOB
+       3  BOB      ANN, BOB
+       5  --       SCENE 2
+       7  ANN      ANN, BOB?
+    """
+  with_tool(() => {
+    expect run_command("lines -", input: input) == prints(present)
+  })
+}
+
 test "ALL on an empty stage is reported, once for the speech" with scenarios {
   input = """
     [Enter ANN and BOB]

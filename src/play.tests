@@ -581,7 +581,8 @@ test "a new name in a heading is known before its entrance, as it is in brackets
 }
 
 fn everyone_on_stage() -> Text {
-  "{each("Everyone is", "everybody is", "All are")} {each("on stage", "onstage", "on-stage", "discovered")}"
+  who = each("Everyone is", "everybody is", "All are")
+  "{who} {each("on stage", "on the stage", "onstage", "on-stage", "discovered")}"
 }
 
 test "saying that everyone is on stage is the same as Enter all, wherever it's said" {
@@ -610,7 +611,8 @@ test "saying that everyone is on stage is the same as Enter all, wherever it's s
 test "more words around everyone's being on stage never make anyone absent" {
   lead = each("", "Morning, ", "As the curtain rises, ", "Ann exits as ", "Ann sits, and ")
   who = each("everyone is", "everyone is already", "all are now", "all, at last, are back")
-  expect present_after("{lead}{who} on stage{how_or_when()}") == Set.of(["CY", "ANN", "BOB"])
+  place = each("on stage", "on the stage")
+  expect present_after("{lead}{who} {place}{how_or_when()}") == Set.of(["CY", "ANN", "BOB"])
 }
 
 test "other talk of everyone brings nobody on" {
@@ -621,6 +623,9 @@ test "other talk of everyone brings nobody on" {
     "Everyone is silent",
     "All are on their feet",
     "Everyone is not on stage",
+    "Everyone on the stage freezes",
+    "Everyone is on the stairs",
+    "Everyone is asleep on stage",
     "Everyone is. On stage, a lamp",
   )
   expect present_after(direction) == Set.of(["ANN"])
