@@ -7,6 +7,7 @@ import ./words { Token }
 
 pub type Names {
   pub readonly roles: List<Text> = [],
+  printed: Map<Text, Role> = Map(),  // each role, under the key of its name in `roles`
   meanings: Map<Text, List<Role>> = Map(),
   families: Map<Text, List<Role>> = Map(),   // FIRST WITCH and SECOND WITCH are under "witch".
   defined: Set<Text> = Set(),                // the names that definitions give a meaning to
@@ -23,6 +24,13 @@ fn without_the(name: [Token]) -> [Token] {
 fn key_of(name: [Token]) -> Text { words.phrase_key(without_the(name)) }
 
 pub fn Names.meaning(self, name: [Token]) -> List<Role>? { @meanings.get(key_of(name)) }
+
+// What a name stands for outside the script. A role's own name means just that role, even if it's a
+// crowd such as GUARDS that a FIRST GUARD has joined.
+pub fn Names.roles_called(self, written: Str) -> List<Role>? {
+  name = words.split(written)
+  if @printed.get(key_of(name)) is some(role) { [role] } else { @meaning(name) }
+}
 
 // The roles that a name such as Witch could be any one of: those that are numbered, or else those
 // that a definition of WITCHES lists.
@@ -63,6 +71,7 @@ fn Names.find_or_add(edit self, name: [Token]) -> List<Role> {
   if @meaning(name) is some(roles) { return roles }
   role = @roles.size
   @roles.push(unicode.upper(name.map(token => token.text[..]).join(" ")))
+  @printed[key_of(words.split(@roles[role]))] = role
   @define(name, [role])
   [role]
 }

@@ -17,6 +17,7 @@ pub table Remark   | message: Str {
 
 pub data Play {
   roles: List<Text>,
+  names: Names,
   beats: List<Beat>,
   headings: Map<Size, Text>,      // by the position of their beats
   remarks: List<(Size, Remark)>,  // with their lines
@@ -174,6 +175,7 @@ pub fn Play.new(text: Str) -> Play {
   reader.finish_pending()
   Play {
     roles: reader.names.roles,
+    names: reader.names,
     beats: reader.beats,
     headings: reader.headings,
     remarks: Set.of(reader.remarks).keys(),
