@@ -1,5 +1,6 @@
 // The actors in a real company, and the conditions on what they play.
 import ./script { Role }
+import ./tracks { Track, are_apart, can_double }
 
 // An actor in the company file. Each list of roles is sorted, and has no repeats.
 pub data Member {
@@ -9,4 +10,61 @@ pub data Member {
   only: List<Role>? = none,
   barred: List<Role> = [],  // the roles under `never`
   at_most: Size? = none,
+}
+
+// Why an actor can't have the roles under their `plays`.
+pub type Obstacle =
+  | taken(Role, by: Size)  // An earlier actor plays it.
+  | barred(Role)
+  | too_many
+  | clash(Role, Role)
+
+pub data Contradiction { member: Size, obstacle: Obstacle }
+
+// Whether the actor at this position can have all that they play. If everyone can, the whole file
+// can be obeyed, since new actors could take the other roles.
+pub spec fn can_have_own(members: [Member], at: Int, all_tracks: [Track], gap: Int) -> Bool {
+  if at < 0 or at >= members.size { return false }
+  member = members[at]
+  (member.at_most is not some(limit) or member.plays.size <= limit) and every role in member.plays {
+    role < all_tracks.size
+      and not member.barred.has(role)
+      and (every earlier in 0..at { not members[earlier].plays.has(role) })
+      and every other in member.plays {
+        other < all_tracks.size
+          and (role == other or are_apart(all_tracks[role], all_tracks[other], gap))
+      }
+  }
+}
+
+fn find_obstacle(members: [Member], at: Size, all_tracks: [Track], gap: Size) -> Obstacle? {
+  claim (result is none) == can_have_own(members, at, all_tracks, gap)
+
+  member = members[at]
+  if member.at_most is some(limit) and member.plays.size > limit { return :too_many }
+  for role in member.plays {
+    if member.barred.has(role) { return :barred(role) }
+    if members[..at].find_where(earlier => earlier.plays.has(role)) is some(by) {
+      return :taken(role, by)
+    }
+
+    for other in member.plays {
+      if other != role and not can_double(all_tracks[role], all_tracks[other], gap) {
+        return :clash(role, other)
+      }
+    }
+  }
+
+  none
+}
+
+// Fails at the first actor whose `plays` can't be obeyed.
+pub fn check(members: [Member], all_tracks: [Track], gap: Size) {
+  claim succeeds == every at in 0..members.size { can_have_own(members, at, all_tracks, gap) }
+
+  for at in 0..members.size {
+    if find_obstacle(members, at, all_tracks, gap) is some(obstacle) {
+      fail Contradiction { member: at, obstacle }
+    }
+  }
 }
