@@ -11,33 +11,58 @@ pub data Grouping {
   is_smallest: Bool,     // This is false if the search for a smaller company was given up.
 }
 
-// An attempt to fit all the roles into a company of `size` actors.
+// What the search may give an actor: the roles that suit them, and how many they have room for.
+pub data Scope { suits: List<Bool>, room: Size }
+
+pub fn unlimited(role_count: Size) -> Scope {
+  Scope { suits: List.filled(role_count, true), room: role_count }
+}
+
+// An attempt to fit all the roles into a company.
 type Attempt {
   clashes: [List<Role>],
-  size: Size,
+  scopes: [Scope],
+  twins: List<Size?>,  // For each actor, the last one before them who has the same scope.
   actor_of: List<Size?>,
-  // For each role and actor, how many of the actor's roles clash with it.
+  loads: List<Size>,  // For each actor, how many roles they have.
+  // For each role and actor, how many things keep them apart: each of the actor's roles that
+  // clashes with it, its not suiting them, and their having no room.
   blockers: List<List<Int>>,
   choices: List<Int>,  // For each role, how many actors have no blockers.
   dead_ends_left: Int,
 }
 
-type Outcome = found(List<Size>) | impossible | gave_up
+pub type Outcome = found(List<Size>) | impossible | gave_up
+
+fn Attempt.block(edit self, role: Role, actor: Size) {
+  if @blockers[role][actor] == 0 { @choices[role] -= 1 }
+  @blockers[role][actor] += 1
+}
+
+fn Attempt.unblock(edit self, role: Role, actor: Size) {
+  @blockers[role][actor] -= 1
+  if @blockers[role][actor] == 0 { @choices[role] += 1 }
+}
+
+fn Attempt.is_full(self, actor: Size) -> Bool { @loads[actor] == @scopes[actor].room }
 
 fn Attempt.give(edit self, role: Role, actor: Size) {
   @actor_of[role] = actor
-  for other in @clashes[role] {
-    if @blockers[other][actor] == 0 { @choices[other] -= 1 }
-    @blockers[other][actor] += 1
+  @loads[actor] += 1
+  for other in @clashes[role] { @block(other, actor) }
+  if @is_full(actor) {
+    for other in 0..@actor_of.size { @block(other, actor) }
   }
 }
 
 fn Attempt.take_back(edit self, role: Role, actor: Size) {
-  @actor_of[role] = none
-  for other in @clashes[role] {
-    @blockers[other][actor] -= 1
-    if @blockers[other][actor] == 0 { @choices[other] += 1 }
+  if @is_full(actor) {
+    for other in 0..@actor_of.size { @unblock(other, actor) }
   }
+
+  for other in @clashes[role] { @unblock(other, actor) }
+  @loads[actor] -= 1
+  @actor_of[role] = none
 }
 
 // The role without an actor that has the fewest choices, and then the most clashes.
@@ -54,15 +79,16 @@ fn Attempt.hardest_role(self) -> Role? {
   hardest
 }
 
-// Casts the remaining roles, given that the first `hired` actors have a role already.
-fn Attempt.complete(edit self, hired: Size) -> Outcome {
+// Casts the remaining roles.
+fn Attempt.complete(edit self) -> Outcome {
   role = @hardest_role() else return :found(@actor_of.filter_map(actor => actor))
-
-  // Actors with no role yet are all alike, so only one of them is tried.
-  for actor in 0..min(hired + 1, @size) {
+  for actor in 0..@scopes.size {
     if @blockers[role][actor] > 0 { continue }
+
+    // Actors with the same scope and no role yet are all alike, so only one of them is tried.
+    if @twins[actor] is some(twin) and @loads[twin] == 0 { continue }
     @give(role, actor)
-    outcome = @complete(max(hired, actor + 1))
+    outcome = @complete()
     if outcome is not :impossible { return outcome }
     @take_back(role, actor)
   }
@@ -71,21 +97,44 @@ fn Attempt.complete(edit self, hired: Size) -> Outcome {
   if @dead_ends_left < 0 { :gave_up } else { :impossible }
 }
 
-fn fit(clashes: [List<Role>], size: Size, dead_ends: Int) -> Outcome {
+fn twins_among(scopes: [Scope]) -> List<Size?> {
+  var twins = List<Size?>(), latest = Map<Scope, Size>()
+  for actor, scope in scopes {
+    twins.push(latest.get(scope))
+    latest[scope] = actor
+  }
+
+  twins
+}
+
+// Looks for an actor for each role, given a scope for each actor.
+pub fn fit_into(clashes: [List<Role>], scopes: [Scope], dead_ends: Int) -> Outcome {
   var attempt = Attempt {
     clashes,
-    size,
+    scopes,
+    twins: twins_among(scopes),
     actor_of: List.filled(clashes.size, none),
-    blockers: List.filled(clashes.size, List.filled(size, 0)),
-    choices: List.filled(clashes.size, size),
+    loads: List.filled(scopes.size, 0),
+    blockers: List.filled(clashes.size, List.filled(scopes.size, 0)),
+    choices: List.filled(clashes.size, scopes.size),
     dead_ends_left: dead_ends,
   }
 
-  attempt.complete(0)
+  for actor, scope in scopes {
+    for role, suits in scope.suits {
+      if not suits or scope.room == 0 { attempt.block(role, actor) }
+    }
+  }
+
+  attempt.complete()
+}
+
+fn fit(clashes: [List<Role>], size: Size, dead_ends: Int) -> Outcome {
+  fit_into(clashes, List.filled(size, unlimited(clashes.size)), dead_ends)
 }
 
 // For each role, the others that it can't be doubled with.
-fn clashes_at(leeway: [List<Int>], gap: Int) -> List<List<Role>> {
+pub fn clashes_at(leeway: [List<Int>], gap: Int) -> List<List<Role>> {
   roles = script.all_roles(leeway.size)
   roles.map(role => roles.filter(other => other != role and leeway[role][other] < gap))
 }

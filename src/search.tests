@@ -1,4 +1,5 @@
 import sim
+import ./puzzles
 
 type Few = Int where 0 <= it <= 6
 
@@ -51,4 +52,12 @@ test "a search that's given up says so" {
 
   hurried = group(ring, 0, dead_ends: 0)
   expect not hurried.is_smallest and least_leeway(ring, hurried.actor_of) == 9
+}
+
+test "roles are fitted to actors with scopes whenever they can be" (_round: u8) {
+  puzzle = puzzles.draw()
+  match fit_into(puzzle.clashes, puzzle.scopes, max_dead_ends) {
+    :found(actor_of) => expect puzzle.is_solved_by(actor_of)
+    outcome => expect outcome == :impossible and not puzzle.has_solution()
+  }
 }
