@@ -68,3 +68,12 @@ pub fn check(members: [Member], all_tracks: [Track], gap: Size) {
     }
   }
 }
+
+pub fn is_fixed(members: [Member], role: Role) -> Bool {
+  members.any(member => member.plays.has(role))
+}
+
+// Whether the actor may be given a role that isn't under their `plays`.
+pub fn Member.accepts(self, role: Role) -> Bool {
+  not @barred.has(role) and (@only is not some(roles) or roles.has(role))
+}

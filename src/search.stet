@@ -3,10 +3,10 @@
 import ./script { Role }
 
 // Coloring can take exponential time, so an attempt is given up after this many dead ends.
-const max_dead_ends = 50_000
+pub const max_dead_ends = 50_000
 
 pub data Grouping {
-  actor_of: List<Size>,  // Actors are numbered from 0, with none left out.
+  actor_of: List<Size>,  // Actors are numbered from 0.
   spare_words: Size,     // Every change has this many words more than the required gap.
   is_smallest: Bool,     // This is false if the search for a smaller company was given up.
 }
@@ -151,7 +151,7 @@ fn finds_crowd(leeway: [List<Int>], gap: Int, clashes: [List<Role>], size: Size)
   })
 }
 
-fn company_size(actor_of: [Size]) -> Size { Set.of(actor_of).size }
+pub fn company_size(actor_of: [Size]) -> Size { Set.of(actor_of).size }
 
 fn smallest_grouping(leeway: [List<Int>], gap: Size, dead_ends: Int) -> Grouping {
   clashes = clashes_at(leeway, gap)

@@ -1,0 +1,106 @@
+// Looks for the best casting of a real company, with as few new actors as it can. Like search.stet,
+// it only gives advice, so a mistake here can cost an actor but can't break a condition.
+import ./conditions { Member }
+import ./script { Role }
+import ./search { Grouping, Outcome, Scope }
+
+// What one of the company can take on beside their `plays`. For each open role, `leeway` is the
+// longest gap at which they can, which is negative if they never can.
+data Offer { leeway: List<Int>, room: Size }
+
+// The roles that no `plays` has fixed, which are numbered here by their positions in `roles`.
+// Actors are numbered as in `offers`, and new ones come after those.
+data Opening { roles: List<Role>, leeway: List<List<Int>>, offers: List<Offer>, dead_ends: Int }
+
+fn offer_of(member: Member, open: [Role], leeway: [List<Int>]) -> Offer {
+  Offer {
+    leeway: open.map(role => {
+      if not member.accepts(role) { return -1 }
+      member.plays.map(fixed => leeway[role][fixed]).min() else Int.max_value()
+    }),
+    room: if member.at_most is some(limit) {
+      min(limit - member.plays.size, open.size)
+    } else {
+      open.size
+    },
+  }
+}
+
+fn Opening.new(members: [Member], leeway: [List<Int>], dead_ends: Int) -> Opening {
+  roles = script.all_roles(leeway.size).filter(role => not conditions.is_fixed(members, role))
+  Opening {
+    roles,
+    leeway: roles.map(one => roles.map(other => leeway[one][other])),
+    offers: members.map(member => offer_of(member, roles, leeway)),
+    dead_ends,
+  }
+}
+
+fn Opening.new_actors(self, actor_of: [Size]) -> Size {
+  search.company_size(actor_of.filter(actor => actor >= @offers.size))
+}
+
+fn Opening.fit(self, new_actors: Size, gap: Int) -> Outcome {
+  var scopes = @offers.map(offer => {
+    Scope { suits: offer.leeway.map(words => words >= gap), room: offer.room }
+  })
+
+  scopes.grow_by(new_actors, search.unlimited(@roles.size))
+  search.fit_into(search.clashes_at(@leeway, gap), scopes, @dead_ends)
+}
+
+fn Opening.with_fewest_new(self, gap: Size) -> Grouping {
+  var actor_of: List<Size> = List.filled_by(@roles.size, at => @offers.size + at)
+  var low = 0, known_fewest = 0
+  while low < @new_actors(actor_of) {
+    middle = (low + @new_actors(actor_of)) / 2
+    match @fit(middle, gap) {
+      :found(better) => actor_of = better
+      :gave_up => low = middle + 1
+      :impossible => {
+        low = middle + 1
+        known_fewest = low
+      }
+    }
+  }
+
+  Grouping { actor_of, spare_words: 0, is_smallest: @new_actors(actor_of) == known_fewest }
+}
+
+// The gaps at which one more doubling stops being possible. The last leaves no change at all.
+fn longer_gaps(leeway: [List<Int>], gap: Size) -> List<Int> {
+  lengths = leeway.flat_map(row => row.filter(words => gap <= words < Int.max_value()))
+  Set.of(lengths).keys().sorted().map(words => words + 1)
+}
+
+// Looks for the fewest new actors, and then for the most time in the tightest change that isn't
+// between two fixed roles. The members must have passed `conditions.check`. They're the first
+// actors in the result, and `leeway` is as for `search.group`.
+pub fn group(
+  members: [Member],
+  leeway: [List<Int>],
+  gap: Size,
+  dead_ends: Int = search.max_dead_ends,
+) -> Grouping {
+  opening = Opening(members, leeway, dead_ends)
+  var best = opening.with_fewest_new(gap)
+  gaps = longer_gaps(leeway, gap)
+  var low = 0, high = gaps.size
+  while low < high {
+    middle = (low + high) / 2
+    if opening.fit(opening.new_actors(best.actor_of), gaps[middle]) is :found(actor_of) {
+      best = Grouping { ..best, actor_of, spare_words: gaps[middle] - gap }
+      low = middle + 1
+    } else {
+      high = middle
+    }
+  }
+
+  var actor_of: List<Size> = List.filled(leeway.size, 0)
+  for at, role in opening.roles { actor_of[role] = best.actor_of[at] }
+  for actor, member in members {
+    for role in member.plays { actor_of[role] = actor }
+  }
+
+  Grouping { ..best, actor_of }
+}

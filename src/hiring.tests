@@ -1,0 +1,36 @@
+fn actor(plays: [Role] = [], only: List<Role>? = none, at_most: Size? = none) -> Member {
+  Member { name: "", line: 1, plays, only, at_most }
+}
+
+// Each of three roles follows the one before, with these words in between.
+fn in_turn(first: Int, second: Int) -> List<List<Int>> {
+  [[-1, first, first + second], [first, -1, second], [first + second, second, -1]]
+}
+
+test "a role is left for the only actor who can't play any other" {
+  found = group([actor(), actor(only: [0]), actor(only: [0, 1])], in_turn(0, 0), 1)
+  expect found.actor_of == [1, 2, 0] and found.is_smallest
+}
+
+test "a new actor is added for what the company has no room for" {
+  found = group([actor([1], at_most: 1)], in_turn(5, 5), 0)
+  expect found.actor_of == [1, 0, 1] and found.is_smallest
+}
+
+test "a tight change between fixed roles doesn't excuse another" {
+  expect group([actor([0, 1]), actor()], in_turn(1, 9), 0).actor_of == [0, 0, 1]
+}
+
+test "no change at all is better than the longest" {
+  expect group([actor(), actor(), actor()], in_turn(1, 9), 0).actor_of.sorted() == [0, 1, 2]
+}
+
+test "a search for fewer new actors that's given up says so" {
+  // Five roles that clash in a ring need three actors, though no three of them all clash.
+  ring = List.filled_by(5, a => List.filled_by(5, b => if (a - b).abs() is 1 | 4 { -1 } else { 9 }))
+  expect group([actor()], ring, 0).is_smallest
+  expect not group([actor()], ring, 0, dead_ends: 0).is_smallest
+
+  // With no new actors, there can't be fewer.
+  expect group([actor(), actor(), actor()], ring, 0, dead_ends: 0).is_smallest
+}
