@@ -1,4 +1,8 @@
 // Gives the roles to actors. The claims here are the program's promise about doubling.
+part company_casting
+
+import ./conditions { Member, can_have_own }
+import ./hiring
 import ./rules { can_change }
 import ./script { Beat, Role }
 import ./search
@@ -104,6 +108,10 @@ spec fn could_merge(beats: [Beat], actor: [Role], colleague: [Role], gap: Int) -
   }
 }
 
+fn leeways(all_tracks: [Track]) -> List<List<Int>> {
+  all_tracks.map(one => all_tracks.map(other => tracks.leeway(one, other)))
+}
+
 pub fn propose(beats: [Beat], role_count: Size, gap: Size) -> Casting {
   // Every role is given to exactly one actor.
   claim every role in 0..role_count { times_cast(result.actors, role) == 1 }
@@ -125,8 +133,7 @@ pub fn propose(beats: [Beat], role_count: Size, gap: Size) -> Casting {
   }
 
   all_tracks = tracks.of_every_role(beats, role_count)
-  leeway = all_tracks.map(one => all_tracks.map(other => tracks.leeway(one, other)))
-  grouping = search.group(leeway, gap)
+  grouping = search.group(leeways(all_tracks), gap)
   singles = one_each(grouped_order(role_count, grouping))
   advised = in_order(first_fit(all_tracks, singles, gap + grouping.spare_words))
 

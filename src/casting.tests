@@ -49,3 +49,25 @@ test "a change back counts too, but a return in the same role doesn't" {
   found = changes.list(play([[0], [], [0], [], [], [1], [], [0]]), [[0, 1]])
   expect found.map(change => (change.from, change.to, change.words)) == [(1, 0, 10), (0, 1, 20)]
 }
+
+fn member(plays: [Role] = [], only: List<Role>? = none, at_most: Size? = none) -> Member {
+  Member { name: "", line: 1, plays, only, at_most }
+}
+
+test "new actors follow the company, in the order of their first roles" {
+  members = [member([2], at_most: 1), member(only: [])]
+  expect propose_for(members, play([[2, 1, 0], [0, 3]]), 4, 0).actors == [[2], [], [0], [1, 3]]
+}
+
+test "someone with no role takes one that isn't fixed, from an actor who has several" {
+  // Only role 0 appears, so no casting has a change to make, and all of them tie on that.
+  members = [member([1, 3]), member(only: [1, 3]), member(only: [2]), member(only: [2])]
+  expect propose_for(members, play([[0]]), 4, 0).actors == [[0, 1, 3], [], [2], []]
+}
+
+test "bad advice can't break a condition, or double two roles that meet" {
+  all_tracks = tracks.of_every_role(play([[0, 1], [2], [3], [4]]), 5)
+  members = [Member { ..member([0], at_most: 2), barred: [2] }, member(only: [])]
+  advice = search.Grouping { actor_of: [1, 0, 0, 0, 0], spare_words: 0, is_smallest: true }
+  expect cast_members(members, all_tracks, advice, 0) == ([[0, 3], []], [1, 2, 4])
+}
