@@ -1,6 +1,8 @@
 import cli
 import io
 import system
+import ./company_file
+import ./conditions { Member }
 import ./play { Play }
 import ./reports
 
@@ -18,6 +20,7 @@ const default_gap = 300
 data Cast {
   gap: Size = default_gap,  // spoken words that an actor needs between two roles
   changes: Size = 10,       // how many costume changes to list
+  company: cli.File?,       // the real actors, one on each line, with their conditions
 }
 
 data Pairs {
@@ -26,7 +29,7 @@ data Pairs {
 }
 
 Command is cli.Cli
-Cast is cli.Cli { gap as "--gap WORDS" }
+Cast is cli.Cli { gap as "--gap WORDS", company as "--company FILE" }
 Pairs is cli.Cli { gap as "--gap WORDS" }
 
 type Unreadable { message: Text }
@@ -44,13 +47,37 @@ fn read_play(file: cli.FileOrDash) -> Play {
   parsed
 }
 
+fn bad_company(line: Size, reason: Str) -> Unreadable {
+  Unreadable { message: "the company file, line {line}: {reason}" }
+}
+
+fn read_company(file: cli.File, parsed: Play) -> List<Member> {
+  bytes = io.read(file.path()) catch e { fail Unreadable { message: "{e}" } }
+  text = bytes.utf8() else fail Unreadable { message: "the company file isn't UTF-8 text" }
+  members = company_file.read(text, parsed.names) catch e { fail bad_company(e.line, e.reason) }
+  if members.is_empty() {
+    fail Unreadable { message: "the company file has no actors" }
+  }
+
+  members
+}
+
 data Output { text: Text, exit_code: u8 = 0 }
+
+fn run_cast(parsed: Play, options: Cast) -> Output {
+  file = options.company
+    else return Output { text: reports.cast(parsed, options.gap, options.changes) }
+  members = read_company(file, parsed)
+  report = reports.cast_company(parsed, members, options.gap, options.changes) catch e {
+    fail bad_company(members[e.member].line, reports.contradiction(parsed, members, e))
+  }
+
+  Output { text: report.text, exit_code: if report.new_actors == 0 { 0 } else { 1 } }
+}
 
 fn run(command: Command) -> Output {
   match command {
-    :cast(file, options) => Output {
-      text: reports.cast(read_play(file), options.gap, options.changes),
-    }
+    :cast(file, options) => run_cast(read_play(file), options)
     :check(file) => {
       doubts = reports.doubts(read_play(file))
       Output { text: reports.check(doubts), exit_code: if doubts.is_empty() { 0 } else { 1 } }

@@ -2,8 +2,9 @@
 // `replace_control_chars`, so that it can't send commands to a terminal.
 import printf
 import unicode
-import ./casting { Actor }
+import ./casting { Actor, Casting }
 import ./changes { Change }
+import ./conditions { Contradiction, Member }
 import ./play { Play }
 import ./script { Role }
 import ./stage { Presence }
@@ -140,18 +141,24 @@ pub fn pairs(play: Play, gap: Size, shows_all: Bool) -> Text {
   if rows.size == 1 { "No two roles can be doubled.\n" } else { unicode.format_table(rows, []) }
 }
 
-fn company_table(play: Play, actors: [Actor]) -> Text {
+// What the tables call each actor.
+data ActorColumn { labels: List<Text>, align: unicode.Align }
+
+fn company_table(play: Play, actors: [Actor], column: ActorColumn) -> Text {
   var rows: List<List<Text>> = [["Actor", "Roles"]]
-  for at, actor in actors { rows.push(["{at + 1}", list_roles(play, actor)]) }
-  unicode.format_table(rows, [:right])
+  for at, actor in actors {
+    rows.push([column.labels[at], if actor.is_empty() { "-" } else { list_roles(play, actor) }])
+  }
+
+  unicode.format_table(rows, [column.align])
 }
 
-fn changes_table(play: Play, shown: [Change]) -> Text {
+fn changes_table(play: Play, shown: [Change], column: ActorColumn) -> Text {
   var rows: List<List<Text>> = [["Words", "Actor", "Off as", "At line", "On as", "At line"]]
   for change in shown {
     rows.push([
       "{change.words}",
-      "{change.actor + 1}",
+      column.labels[change.actor],
       play.roles[change.from],
       "{play.beats[change.off].line}",
       play.roles[change.to],
@@ -159,22 +166,30 @@ fn changes_table(play: Play, shown: [Change]) -> Text {
     ])
   }
 
-  unicode.format_table(rows, [:right, :right, :left, :right, :left, :right])
+  unicode.format_table(rows, [:right, column.align, :left, :right, :left, :right])
 }
 
-pub fn cast(play: Play, gap: Size, max_changes: Size) -> Text {
-  proposal = casting.propose(play.beats, play.roles.size, gap)
+// All of the report that follows its opening words, which are such as "5 actors can play".
+fn describe_casting(
+  play: Play,
+  proposal: Casting,
+  column: ActorColumn,
+  gap: Size,
+  max_changes: Size,
+) -> Text {
+  proved require every roles in proposal.actors { changes.never_meet(play.beats, roles) }
+
   actors = proposal.actors
-  var report = "{actors.size.with_noun("actor", "actors")} can play {play.roles.size.with_noun("role", "roles")}"
+  var report = play.roles.size.with_noun("role", "roles")
   report.add(", with a changing gap of {gap.with_noun("word", "words")}.\n")
   if not proposal.is_smallest { report.add("The search was cut short, so fewer might do.\n") }
-  report.add("\n{company_table(play, actors)}")
+  report.add("\n{company_table(play, actors, column)}")
 
   all_changes = changes.list(play.beats, actors)
   shown = all_changes.first_items(max_changes)
   if not shown.is_empty() {
     report.add("\nTightest costume changes ({shown.size} of {all_changes.size}):\n")
-    report.add(changes_table(play, shown))
+    report.add(changes_table(play, shown, column))
   }
 
   doubt_count = doubts(play).size
@@ -185,4 +200,45 @@ pub fn cast(play: Play, gap: Size, max_changes: Size) -> Text {
   }
 
   report
+}
+
+pub fn cast(play: Play, gap: Size, max_changes: Size) -> Text {
+  proposal = casting.propose(play.beats, play.roles.size, gap)
+  size = proposal.actors.size
+  column = ActorColumn { labels: List.filled_by(size, at => "{at + 1}"), align: :right }
+  rest = describe_casting(play, proposal, column, gap, max_changes)
+  "{size.with_noun("actor", "actors")} can play {rest}"
+}
+
+pub data CompanyReport { text: Text, new_actors: Size }
+
+pub fn cast_company(play: Play, members: [Member], gap: Size, max_changes: Size) -> CompanyReport {
+  proposal = casting.propose_for(members, play.beats, play.roles.size, gap)
+  new_actors = proposal.actors.size - members.size
+  labels = members.map(member => member.name) + List.filled_by(new_actors, at => "+{at + 1}")
+  rest = describe_casting(play, proposal, ActorColumn { labels, align: :left }, gap, max_changes)
+  verdict: Text = if new_actors == 0 {
+    "can play"
+  } else {
+    "needs {new_actors.with_noun("more actor", "more actors")} to play"
+  }
+
+  CompanyReport { text: "The company of {members.size} {verdict} {rest}", new_actors }
+}
+
+// Says why an actor can't have the roles under their `plays`.
+pub fn contradiction(play: Play, members: [Member], found: Contradiction) -> Text {
+  member = members[found.member]
+  reason: Text = match found.obstacle {
+    :taken(role, by) =>
+      "{play.roles[role]}, and so does {members[by].name} on line {members[by].line}"
+    :barred(role) => "{play.roles[role]}, which is also under \"never\""
+    :too_many => "{member.plays.size} roles, which is more than \"at most\" allows"
+    :clash(one, other) => {
+      closest = describe_closest(play, Track(play.beats, one), Track(play.beats, other))
+      "{play.roles[one]} and {play.roles[other]}, which can't be doubled: {closest}"
+    }
+  }
+
+  "{member.name} plays {reason}"
 }
