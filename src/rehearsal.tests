@@ -67,12 +67,12 @@ fn Name.title(self) -> Text {
   }
 }
 
-fn Name.label(self) -> Text { @title().trim_prefix("the ").trim_prefix("a ").upper_ascii() }
+pub fn Name.label(self) -> Text { @title().trim_prefix("the ").trim_prefix("a ").upper_ascii() }
 
 // How a direction names them.
 fn Name.written(self) -> Text { sim.one_of([@title(), @label()]) }
 
-fn Name.roles(self) -> List<Text> {
+pub fn Name.roles(self) -> List<Text> {
   match self {
     :one(person) => [person.role]
     :several(group) => group.roles.split_text(", ").map(role => "{role}")

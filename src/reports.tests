@@ -1,4 +1,6 @@
 // Compares the printed reports with a plain model of the stage, on scripts written at random.
+import ./company_file
+import ./company_model { Audition }
 import ./model { Stage }
 import ./rehearsal { Step, rehearse }
 
@@ -181,6 +183,73 @@ test "cast agrees with the model" (steps: List<Step>, gap: Gap, max_changes: u8)
   }
 
   expect sections == expected
+}
+
+// Expects that the actors obey the file, and that no others would meet its three aims better.
+fn expect_best(audition: Audition, stage: Stage, actors: [List<Text>]) {
+  expect actors.join([]).sorted() == stage.cast.sorted()
+  for actor, roles in actors {
+    for at, role in roles { expect audition.may_add(actor, roles[..at], role) }
+  }
+
+  new_actors = actors.size - audition.players.size
+  expect new_actors == 0 or not audition.can_cast(new_actors - 1)
+
+  tightest = stage.changes(actors)
+    .first_where(change => {
+      not (audition.is_fixed(change.from) and audition.is_fixed(change.to))
+    })?.words
+
+  if tightest is some(words) { expect not audition.can_cast(new_actors, words + 1) }
+
+  spare =
+    actors.filter(roles => roles.size > 1).join([]).filter(role => not audition.is_fixed(role))
+  for actor, roles in actors {
+    if roles.is_empty() {
+      expect not spare.any(role => audition.may_add(actor, [], role))
+    }
+  }
+}
+
+test "casting a company agrees with the model" (steps: List<Step>, gap: Gap) {
+  (parsed, stage) = rehearse(steps)
+  (file, players) = company_model.draw_company()
+  audition = Audition(stage, players, gap)
+  members = company_file.read(file, parsed.names)
+  if not audition.can_cast(stage.cast.size) {
+    expect cast_company(parsed, members, gap, 1000) fails Contradiction { .. }
+    return
+  }
+
+  report = cast_company(parsed, members, gap, 1000)
+  sections = report.text.trim_end().split_text("\n\n").list()
+  rows = rows_of(sections[1])
+  actors =
+    rows.map(row => row[1].split_text(", ").filter(role => role != "-").map(role => "{role}"))
+  expect_best(audition, stage, actors)
+
+  added = List.filled_by(report.new_actors, at => "+{at + 1}")
+  expect rows.map(row => row[0]) == players.map(player => player.name) + added
+  positions = actors.map(roles => roles.filter_map(role => stage.cast.find(role)))
+  expect positions.all(roles => roles.is_sorted()) and positions[players.size..].is_sorted()
+
+  verdict: Text = match added.size {
+    0 => "can play"
+    1 => "needs 1 more actor to play"
+    else => "needs {added.size} more actors to play"
+  }
+
+  expect sections[0]
+    == "The company of {players.size} {verdict} 8 roles, with a changing gap of {gap.with_noun("word", "words")}."
+
+  expected = stage.changes(actors).map(change => {
+    var row = change_row(stage, change)
+    row[1] = rows[change.actor - 1][0]
+    row
+  })
+
+  printed = sections.filter_map(section => section.strip_prefix("Tightest")?.cut('\n').1)
+  expect printed.flat_map(table => rows_of(table)) == expected
 }
 
 const vocabulary: Str = """
