@@ -1,6 +1,7 @@
 // Looks for the best casting of a real company, with as few new actors as it can. Like search.stet,
 // it only gives advice, so a mistake here can cost an actor but can't break a condition.
 import ./conditions { Member }
+import ./reshuffle
 import ./script { Role }
 import ./search { Grouping, Outcome, Scope }
 
@@ -40,13 +41,19 @@ fn Opening.new_actors(self, actor_of: [Size]) -> Size {
   search.company_size(actor_of.filter(actor => actor >= @offers.size))
 }
 
-fn Opening.fit(self, new_actors: Size, gap: Int) -> Outcome {
+// `earlier` is the best casting so far.
+fn Opening.fit(self, new_actors: Size, gap: Int, earlier: [Size]) -> Outcome {
   var scopes = @offers.map(offer => {
     Scope { suits: offer.leeway.map(words => words >= gap), room: offer.room }
   })
 
   scopes.grow_by(new_actors, search.unlimited(@roles.size))
-  search.fit_into(search.clashes_at(@leeway, gap), scopes, @dead_ends)
+  clashes = search.clashes_at(@leeway, gap)
+  outcome = search.fit_into(clashes, scopes, @dead_ends)
+  if outcome is not :gave_up { return outcome }
+
+  // A move takes about as long as a dead end, so the same number of them is allowed.
+  :found(reshuffle.fit_into(clashes, scopes, earlier, @dead_ends) else return :gave_up)
 }
 
 fn Opening.with_fewest_new(self, gap: Size) -> Grouping {
@@ -54,7 +61,7 @@ fn Opening.with_fewest_new(self, gap: Size) -> Grouping {
   var low = 0, known_fewest = 0
   while low < @new_actors(actor_of) {
     middle = (low + @new_actors(actor_of)) / 2
-    match @fit(middle, gap) {
+    match @fit(middle, gap, actor_of) {
       :found(better) => actor_of = better
       :gave_up => low = middle + 1
       :impossible => {
@@ -88,7 +95,8 @@ pub fn group(
   var low = 0, high = gaps.size
   while low < high {
     middle = (low + high) / 2
-    if opening.fit(opening.new_actors(best.actor_of), gaps[middle]) is :found(actor_of) {
+    new_actors = opening.new_actors(best.actor_of)
+    if opening.fit(new_actors, gaps[middle], best.actor_of) is :found(actor_of) {
       best = Grouping { ..best, actor_of, spare_words: gaps[middle] - gap }
       low = middle + 1
     } else {

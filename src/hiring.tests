@@ -34,3 +34,12 @@ test "a search for fewer new actors that's given up says so" {
   // With no new actors, there can't be fewer.
   expect group([actor(), actor(), actor()], ring, 0, dead_ends: 0).is_smallest
 }
+
+test "the company's few places go to the roles that would need the most new actors" {
+  // Roles 0 to 9 all meet, and each could be played by anyone. Roles 10 to 19 meet nobody, but the
+  // search comes to them first, since only one actor in the company will take each.
+  leeway = List.filled_by(20, a => List.filled_by(20, b => if a < 10 and b < 10 { -1 } else { 9 }))
+  members = List.filled_by(8, at => actor(only: script.all_roles(10) + [10 + at], at_most: 1))
+  found = group(members, leeway, 0, dead_ends: 300)
+  expect Set.of(found.actor_of).size == 8 + 2
+}
