@@ -4,6 +4,7 @@ import ./conditions { Member }
 import ./reshuffle
 import ./script { Role }
 import ./search { Grouping, Outcome, Scope }
+import ./shortage
 
 // What one of the company can take on beside their `plays`. For each open role, `leeway` is the
 // longest gap at which they can, which is negative if they never can.
@@ -46,6 +47,8 @@ fn Opening.fit(self, new_actors: Size, gap: Int, earlier: [Size]) -> Outcome {
   var scopes = @offers.map(offer => {
     Scope { suits: offer.leeway.map(words => words >= gap), room: offer.room }
   })
+
+  if shortage.is_certain(@leeway, gap, scopes, new_actors) { return :impossible }
 
   scopes.grow_by(new_actors, search.unlimited(@roles.size))
   clashes = search.clashes_at(@leeway, gap)

@@ -41,5 +41,5 @@ test "the company's few places go to the roles that would need the most new acto
   leeway = List.filled_by(20, a => List.filled_by(20, b => if a < 10 and b < 10 { -1 } else { 9 }))
   members = List.filled_by(8, at => actor(only: script.all_roles(10) + [10 + at], at_most: 1))
   found = group(members, leeway, 0, dead_ends: 300)
-  expect Set.of(found.actor_of).size == 8 + 2
+  expect Set.of(found.actor_of).size == 8 + 2 and found.is_smallest
 }

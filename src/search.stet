@@ -139,16 +139,24 @@ pub fn clashes_at(leeway: [List<Int>], gap: Int) -> List<List<Role>> {
   roles.map(role => roles.filter(other => other != role and leeway[role][other] < gap))
 }
 
+// Picks some of the rivals that all clash with each other, as many as a quick look finds.
+pub fn crowd_among(
+  leeway: [List<Int>],
+  gap: Int,
+  clashes: [List<Role>],
+  rivals: [Role],
+) -> List<Role> {
+  var crowd = List<Role>()
+  for rival in rivals.sorted_by(role => -clashes[role].size) {
+    if crowd.all(role => leeway[rival][role] < gap) { crowd.push(rival) }
+  }
+
+  crowd
+}
+
 // Whether a quick look finds `size` roles that all clash, which rules out any smaller company.
 fn finds_crowd(leeway: [List<Int>], gap: Int, clashes: [List<Role>], size: Size) -> Bool {
-  clashes.any(rivals => {
-    var crowd = List<Role>()
-    for rival in rivals.sorted_by(role => -clashes[role].size) {
-      if crowd.all(role => leeway[rival][role] < gap) { crowd.push(rival) }
-    }
-
-    crowd.size + 1 >= size
-  })
+  clashes.any(rivals => crowd_among(leeway, gap, clashes, rivals).size + 1 >= size)
 }
 
 pub fn company_size(actor_of: [Size]) -> Size { Set.of(actor_of).size }
