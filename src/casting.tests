@@ -50,7 +50,11 @@ test "a change back counts too, but a return in the same role doesn't" {
   expect found.map(change => (change.from, change.to, change.words)) == [(1, 0, 10), (0, 1, 20)]
 }
 
-fn member(plays: [Role] = [], only: List<Role>? = none, at_most: Size? = none) -> Member {
+fn member(
+  plays: [Role] = [],
+  only: List<Role>? = none,
+  at_most: conditions.Limit? = none,
+) -> Member {
   Member { name: "", line: 1, plays, only, at_most }
 }
 

@@ -13,6 +13,22 @@ spec fn obeys(member: Member, actor: [Role]) -> Bool {
     and (member.at_most is not some(limit) or actor.size <= limit)
 }
 
+spec fn can_play(beats: [Beat], actor: [Role], gap: Int) -> Bool {
+  every from in actor {
+    every to in actor { from == to or can_change(beats, from, to, gap) }
+  }
+}
+
+// Whether the member could have just their `plays`, none of which an earlier member has.
+spec fn has_fair_plays(members: [Member], at: Int, beats: [Beat], gap: Int) -> Bool {
+  0 <= at < members.size
+    and obeys(members[at], members[at].plays)
+    and can_play(beats, members[at].plays, gap)
+    and every role in members[at].plays {
+      every earlier in 0..at { not members[earlier].plays.has(role) }
+    }
+}
+
 // The members come first, and only they may have no role.
 spec fn is_sound(members: [Member], all_tracks: [Track], actors: [Actor], gap: Int) -> Bool {
   members.size <= actors.size and every at, actor in actors {
@@ -23,6 +39,30 @@ spec fn is_sound(members: [Member], all_tracks: [Track], actors: [Actor], gap: I
 
 fn has_room(member: Member, actor: [Role]) -> Bool {
   member.at_most is not some(limit) or actor.size < limit
+}
+
+fn fixed_roles(members: [Member]) -> List<Actor> {
+  proved require every at, member in members {
+    every role in member.plays {
+      every earlier in 0..at { not members[earlier].plays.has(role) }
+    }
+  }
+
+  claim result.size == members.size and every at, member in members { result[at] == member.plays }
+  claim every role: Role {
+    times_cast(result, role) == if conditions.is_fixed(members, role) { 1 } else { 0 }
+  }
+
+  var actors = List<Actor>()
+  for at, member in members {
+    invariant every role: Role {
+      times_cast(actors, role) == if conditions.is_fixed(members[..at], role) { 1 } else { 0 }
+    }
+
+    actors.push(member.plays)
+  }
+
+  actors
 }
 
 // Gives each member their `plays`, and as much as they can take of what's advised. Also returns the
@@ -40,8 +80,14 @@ fn cast_members(
       == if role < all_tracks.size { 1 } else { 0 }
   }
 
-  var actors: List<Actor> = members.map(member => member.plays), rest = List<Role>()
-  for next in grouped_order(all_tracks.size, advice) {
+  order = grouped_order(all_tracks.size, advice)
+  var actors = fixed_roles(members), rest = List<Role>()
+  for done, next in order {
+    invariant every role: Role {
+      times_cast(actors, role) + rest.count_of(role)
+        == if conditions.is_fixed(members, role) { 1 } else { order[..done].count_of(role) }
+    }
+
     if conditions.is_fixed(members, next) { continue }
     at = advice.actor_of[next]
     if at < members.size
@@ -96,6 +142,41 @@ fn find_spare(members: [Member], actors: [Actor], idle: Member) -> (Size, Size)?
 
 // The first actors in the result are the members, in order. The rest are new.
 pub fn propose_for(members: [Member], beats: [Beat], role_count: Size, gap: Size) -> Casting {
+  require every member in members {
+    every role in member.plays { role < role_count }
+  }
+
+  // The file is only refused for a `plays` that can't be obeyed.
+  claim succeeds == every at in 0..members.size { has_fair_plays(members, at, beats, gap) }
+
+  // Every condition is obeyed, and no new actor is without a role.
+  claim if succeeds {
+    members.size <= result.actors.size and every at, actor in result.actors {
+      if at < members.size { obeys(members[at], actor) } else { not actor.is_empty() }
+    }
+  }
+
+  // Every role is given to exactly one actor.
+  claim if succeeds {
+    every role: Role {
+      times_cast(result.actors, role) == if role < role_count { 1 } else { 0 }
+    }
+  }
+
+  // No actor has two roles that share the stage, or that leave less than the gap for a change.
+  claim if succeeds {
+    every actor in result.actors { can_play(beats, actor, gap) }
+  }
+
+  // Nobody is left without a role if they could take an unfixed one from an actor who has several.
+  claim if succeeds {
+    every at, member in members {
+      if result.actors[at].is_empty() {
+        every actor in result.actors { not could_spare(members, actor, member) }
+      }
+    }
+  }
+
   all_tracks = tracks.of_every_role(beats, role_count)
   conditions.check(members, all_tracks, gap)
   advice = hiring.group(members, leeways(all_tracks), gap)

@@ -1,6 +1,6 @@
 // Reads a company file, which has a line such as "Priya: plays Queen; at most 1" for each actor.
 import unicode
-import ./conditions { Member }
+import ./conditions { Limit, Member }
 import ./names { Names }
 import ./script { Role }
 
@@ -42,7 +42,7 @@ fn read_roles(known: Names, line: Size, list: Str) -> List<Role> {
   found.keys().sorted()
 }
 
-fn read_limit(line: Size, digits: Str) -> Size {
+fn read_limit(line: Size, digits: Str) -> Limit {
   if digits.bytes.parse_size_clamped() is some(limit) and limit >= 1 { return limit }
   fail BadCompany { line, reason: "\"at most\" needs a number that's 1 or more, not {digits}" }
 }

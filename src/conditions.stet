@@ -2,6 +2,8 @@
 import ./script { Role }
 import ./tracks { Track, are_apart, can_double }
 
+pub type Limit = Size where it >= 1
+
 // An actor in the company file. Each list of roles is sorted, and has no repeats.
 pub data Member {
   name: Text,
@@ -9,8 +11,8 @@ pub data Member {
   plays: List<Role> = [],
   only: List<Role>? = none,
   barred: List<Role> = [],  // the roles under `never`
-  at_most: Size? = none,
-}
+  at_most: Limit? = none,
+} where every role in plays { plays.count(each => each == role) == 1 }
 
 // Why an actor can't have the roles under their `plays`.
 pub type Obstacle =
@@ -38,6 +40,7 @@ pub spec fn can_have_own(members: [Member], at: Int, all_tracks: [Track], gap: I
 }
 
 fn find_obstacle(members: [Member], at: Size, all_tracks: [Track], gap: Size) -> Obstacle? {
+  require at < members.size, every role in members[at].plays { role < all_tracks.size }
   claim (result is none) == can_have_own(members, at, all_tracks, gap)
 
   member = members[at]
@@ -60,6 +63,10 @@ fn find_obstacle(members: [Member], at: Size, all_tracks: [Track], gap: Size) ->
 
 // Fails at the first actor whose `plays` can't be obeyed.
 pub fn check(members: [Member], all_tracks: [Track], gap: Size) {
+  require every member in members {
+    every role in member.plays { role < all_tracks.size }
+  }
+
   claim succeeds == every at in 0..members.size { can_have_own(members, at, all_tracks, gap) }
 
   for at in 0..members.size {

@@ -1,4 +1,8 @@
-fn actor(plays: [Role] = [], only: List<Role>? = none, at_most: Size? = none) -> Member {
+fn actor(
+  plays: [Role] = [],
+  only: List<Role>? = none,
+  at_most: conditions.Limit? = none,
+) -> Member {
   Member { name: "", line: 1, plays, only, at_most }
 }
 
