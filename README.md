@@ -28,6 +28,7 @@ The script has 2 warnings. See `doubling check`.
 | Command | What it prints |
 |-|-|
 | `cast SCRIPT [--gap WORDS] [--changes N]` | The smallest company it can find, and its N tightest changes (10 by default) |
+| `cast SCRIPT --company FILE` | The same, with [your own actors](#casting-a-real-company) and as few new ones as it can find |
 | `check SCRIPT` | Who speaks without entering, and the directions that it wasn't sure of |
 | `lines SCRIPT` | Who is present at every spoken line. `?` marks someone who is only presumed to be |
 | `roles SCRIPT` | Each role's appearances, and the words spoken between them |
@@ -35,7 +36,72 @@ The script has 2 warnings. See `doubling check`.
 
 The gap is the number of spoken words that an actor needs between two roles: 300, or about two
 minutes, by default. SCRIPT is a UTF-8 file, or `-` for standard input. The exit code is 1 if `check`
-has warnings, 2 for a bad command line or script, and 3 if the output can't be written.
+has warnings or a company needs new actors, 2 for a bad command line, script or company file, and 3
+if the output can't be written.
+
+## Casting a real company
+
+A company file has an actor on each line: a name, and optionally a colon and conditions, separated
+by ";". Blank lines, and lines that start with "#", are ignored. This is examples/company.txt:
+
+```
+# The spring tour
+Priya: plays Queen; at most 1
+Tom: only Guards, Cook
+Sam Lee: plays Mara
+Kim: never Ferryman
+```
+
+    tmp/doubling cast examples/ferry.txt --gap 25 --company examples/company.txt
+
+```
+The company of 4 needs 2 more actors to play 8 roles, with a changing gap of 25 words.
+
+Actor    Roles
+Priya    QUEEN
+Tom      FIRST GUARD, COOK
+Sam Lee  MARA
+Kim      BOY
++1       SECOND GUARD, DUKE
++2       FERRYMAN
+
+Tightest costume changes (2 of 2):
+Words  Actor  Off as        At line  On as  At line
+   97  Tom    FIRST GUARD        12  COOK        33
+   97  +1     SECOND GUARD       12  DUKE        33
+
+The script has 2 warnings. See `doubling check`.
+```
+
+| Condition | The actor |
+|-|-|
+| `plays ROLES` | gets each of these, and may get more |
+| `only ROLES` | may get these, and no others except those under `plays` |
+| `never ROLES` | gets none of these, even if `only` lists them |
+| `at most N` | gets no more than N roles, where N is 1 or more |
+
+Roles are separated by commas, and named as `roles` prints them or by a second name. A group stands
+for all its members, unless its name is also a role's, as a silent crowd's may be. Roles and
+conditions may be in any case. Don't leave out the colon, or the whole line is taken for a name.
+
+New actors have no conditions, and are shown as `+1`, `+2` and so on. An actor with no role has `-`.
+The casting is chosen by these aims, in order:
+
+1. The fewest new actors. If the search for fewer is cut short, the report says so.
+2. The longest tightest change, leaving aside any between two roles that `plays` has fixed. In a
+   large play this search may be cut short too, and the report doesn't say so.
+3. Nobody is left without a role if they could take one, not fixed by `plays`, from an actor who has
+   several.
+
+No condition is ever bent. The file is refused, with the line and what's wrong, for:
+
+- a role that the script doesn't have;
+- a condition that's unknown, empty or given twice for one actor;
+- a name that's empty, starts with "+", or is repeated in any case;
+- a role that two actors play, or `plays` against the actor's own `never` or `at most`;
+- two roles under one `plays` that can't be doubled.
+
+A file that can't be read, or has no actors, is refused too.
 
 ## Writing the script
 
@@ -168,7 +234,8 @@ and never a definition. So `[BOB ENTERS AND WRITES E = MC2]` brings Bob on. The 
 ## What's proved, and what's tested
 
 Once a script has been read into entrances, exits and speeches, these are proved for every script.
-The claims judge the code by the rules in src/rules.stet, which call none of it.
+The claims judge the code by the rules in src/rules.stet and at the top of src/company_casting.stet,
+which call none of it.
 
 - **Presence.** A role counts as present exactly from when it speaks, acts or may have entered until
   a clear exit or a heading, and for the time before a missing entrance. So an unclear exit takes
@@ -181,7 +248,12 @@ The claims judge the code by the rules in src/rules.stet, which call none of it.
   counts of words. Two roles can be doubled exactly when they never meet and always leave the gap.
 - **The casting** gives every role to exactly one actor. No actor has two roles that are on stage or
   heard together, or that have less than the gap between them, and that includes presumed time.
-  Every actor has a role, and no two actors could be replaced by one who plays all of their roles.
+  Without `--company`, every actor has a role, and no two actors could be replaced by one who plays
+  all of their roles.
+- **A company's conditions,** once its file has been read, are all obeyed. From then on it's refused
+  exactly when someone's `plays` goes against their `never` or `at most`, has another actor's role,
+  or has two that can't be doubled. Every new actor has a role, and nobody is left without one who
+  could take an unfixed role from an actor with several.
 - **Costume changes.** Every change that an actor has to make is listed once, with the right number
   of words, the tightest first. Nothing else is listed.
 - **Warnings.** A speaker gets "speaks without entering" exactly when they haven't come on, or have
@@ -199,8 +271,11 @@ panics. These are only tested:
   stage", headings, exits with no name, returning, sounds, props and "=" are tried on many
   combinations of wordings. So is that more words never make someone absent, that whoever is said to
   stay isn't taken off, and that people who pass each other share the stage.
+- **Reading a company file,** and the line and the reason in a refusal.
 - **The printed reports,** with their names and line numbers, and the other kinds of warning. What
   all five commands print is compared with a plain model, on generated scripts that have groups,
   second names and silent roles.
 - **That the company is the smallest,** and its tightest change the longest. That's compared with
-  trying every grouping, for up to eight roles.
+  trying every grouping, for up to eight roles. So are a real company's new actors and its tightest
+  change, on generated company files. Three plays of 200 roles are cast with 40 actors, each in
+  under ten seconds.

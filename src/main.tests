@@ -37,6 +37,34 @@ test "cast shares out the roles, and lists the tightest changes" with scenarios 
   })
 }
 
+const touring_company: Str = embed "../examples/company.txt"
+
+test "the company in README.md is cast as it shows" with scenarios {
+  expected = """
+    The company of 4 needs 2 more actors to play 8 roles, with a changing gap of 25 words.
+
+    Actor    Roles
+    Priya    QUEEN
+    Tom      FIRST GUARD, COOK
+    Sam Lee  MARA
+    Kim      BOY
+    +1       SECOND GUARD, DUKE
+    +2       FERRYMAN
+
+    Tightest costume changes (2 of 2):
+    Words  Actor  Off as        At line  On as  At line
+       97  Tom    FIRST GUARD        12  COOK        33
+       97  +1     SECOND GUARD       12  DUKE        33
+
+    The script has 2 warnings. See `doubling check`.
+    """
+  with_tool(() => {
+    write_file("company", touring_company)
+    expect run_command("cast ferry --gap 25 --company company")
+      == CommandResult { ..prints(expected), exit_code: 1 }
+  })
+}
+
 test "check lists the warnings, and exits with 1 if there are any" with scenarios {
   expected = """
     line 25: MARA, FERRYMAN, BOY: unclear exit, counted as still present
