@@ -4,8 +4,8 @@
 - In a company file, what should `Guards` mean when it's both a silent crowd, which `roles` prints,
   and the group that also has FIRST GUARD? It's just the crowd, which couldn't otherwise be named
   alone. So `never Guards` then leaves the actor free to play FIRST GUARD.
-- Should a company line with no colon, such as `Tom plays Bob`, be refused? It's all taken as a name,
-  so that actor has no conditions.
+- Should a company line with no colon, such as `Tom plays Bob`, be refused? It's all taken as a
+  name, so that actor has no conditions.
 
 ## Rules that must always hold
 1. No actor is given two roles that are on stage together, even if one of them has just come back

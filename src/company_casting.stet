@@ -29,6 +29,13 @@ spec fn has_fair_plays(members: [Member], at: Int, beats: [Beat], gap: Int) -> B
     }
 }
 
+// Whether a member with no role could take one from this actor.
+spec fn could_spare(members: [Member], actor: [Role], idle: Member) -> Bool {
+  actor.size > 1 and any role in actor {
+    may_get(idle, role) and every member in members { not member.plays.has(role) }
+  }
+}
+
 // The members come first, and only they may have no role.
 spec fn is_sound(members: [Member], all_tracks: [Track], actors: [Actor], gap: Int) -> Bool {
   members.size <= actors.size and every at, actor in actors {
@@ -101,13 +108,6 @@ fn cast_members(
   }
 
   (actors, rest)
-}
-
-// Whether a member with no role could take one from this actor.
-spec fn could_spare(members: [Member], actor: [Role], idle: Member) -> Bool {
-  actor.size > 1 and any role in actor {
-    may_get(idle, role) and every member in members { not member.plays.has(role) }
-  }
 }
 
 // Taking a role from someone who has several never adds an actor, or makes a change tighter.

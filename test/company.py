@@ -22,7 +22,7 @@ def cast(scenes, company):
             written = [f"{word} {', '.join(values)}" for word, values in conditions.items()]
             print(f"A{at}: {'; '.join(written)}", file=file)
 
-    arguments = [os.environ["PROGRAM"], "cast", "play.txt", "--gap", "10", "--company", "company.txt"]
+    arguments = [os.environ["PROGRAM"], *"cast play.txt --gap 10 --company company.txt".split()]
     start = time.monotonic()
     run = subprocess.run(arguments, capture_output=True, text=True)
     assert time.monotonic() - start < 10
