@@ -1,17 +1,18 @@
 # Notes
 
 ## Open questions
-- In a company file, what should `Guards` mean when it's both a silent crowd, which `roles` prints,
-  and the group that also has FIRST GUARD? It's just the crowd, which couldn't otherwise be named
-  alone. So `never Guards` then leaves the actor free to play FIRST GUARD.
-- Should a company line with no colon, such as `Tom plays Bob`, be refused? It's all taken as a
-  name, so that actor has no conditions.
+- Should a cut role's words still count toward the gap? The ticket cuts a character "lines and
+  all", and none of its cases shows it either way. They don't count, since nobody will speak them.
+  So a cut can make a change tighter, and can even cost an actor.
+- Does a speech by ALL go when only cut roles are on stage? It does, since it's theirs. It stays if
+  any other role is there or presumed to be, if the stage was empty anyway, or if it's from offstage.
 
 ## Rules that must always hold
 1. No actor is given two roles that are on stage together, even if one of them has just come back
    or come on without a word, or only the scene's heading says that one of them is there.
-2. No actor has less than the required gap to change from one role to another.
-3. Every role is given to exactly one actor.
+2. No actor has less than the required gap to change from one role to another. Words that are cut
+   are no part of it.
+3. A cut role is never given to an actor, and every other role is given to exactly one.
 4. A name that's only mentioned in dialogue moves nobody.
 5. After an unclear exit, the character counts as still present, until a clear exit or a heading.
 6. Everyone who speaks on stage without entering is reported, and counts as present. ALL on an empty
@@ -106,3 +107,13 @@
 - In a company file, a colon or ";" with nothing after it is an empty condition, and a comma with no
   role beside it is refused too. N is written in digits. A "#" may be indented.
 - A role that one list names twice, as `plays Lovers, Ann` does, counts once.
+- A name that's both a silent crowd and a group means just the crowd, in a company file and in
+  `--cut`.
+- An actor's name can't contain ";", or the whole words "plays", "only", "never" or "at most", in any
+  case. Punctuation ends a word, but a hyphenated word is one, so `Tom (never Bob)` is refused and
+  `Jo Never-Smith` isn't.
+- A speech with several speakers is only cut if all of them are. `ALL and BOB:` is Bob's alone.
+- A cut moves nobody else. Directions are read as in the whole script, so a bare `[Exit]` after a cut
+  role's speech is still theirs.
+- `plays` is refused if any member of a group under it is cut. That's reported before anything else
+  that the same actor's `plays` goes against.
