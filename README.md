@@ -81,8 +81,9 @@ The script has 2 warnings. See `doubling check`.
 | `at most N` | gets no more than N roles, where N is 1 or more |
 
 Roles are separated by commas, and named as `roles` prints them or by a second name. A group stands
-for all its members, unless its name is also a role's, as a silent crowd's may be. Roles and
-conditions may be in any case. Don't leave out the colon, or the whole line is taken for a name.
+for all its members, but a name that's both a silent crowd and a group means just the crowd. So if
+`roles` prints both GUARDS and FIRST GUARD, `never Guards` doesn't bar FIRST GUARD. Roles and
+conditions may be in any case.
 
 New actors have no conditions, and are shown as `+1`, `+2` and so on. An actor with no role has `-`.
 The casting is chosen by these aims, in order:
@@ -98,6 +99,8 @@ No condition is ever bent. The file is refused, with the line and what's wrong, 
 - a role that the script doesn't have;
 - a condition that's unknown, empty or given twice for one actor;
 - a name that's empty, starts with "+", or is repeated in any case;
+- a name that contains ";", or the whole words "plays", "only", "never" or "at most" in any case,
+  since a colon may be missing, as in `Tom plays Bob`;
 - a role that two actors play, or `plays` against the actor's own `never` or `at most`;
 - two roles under one `plays` that can't be doubled.
 

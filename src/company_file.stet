@@ -3,6 +3,7 @@ import unicode
 import ./conditions { Limit, Member }
 import ./names { Names }
 import ./script { Role }
+import ./words
 
 pub data BadCompany { line: Size, reason: Text }
 
@@ -75,6 +76,16 @@ fn read_conditions(edit member: Member, known: Names, list: Str) {
   }
 }
 
+// Returns any part of a name that belongs in a condition.
+fn sign_of_condition(name: Str) -> Str? {
+  phrase = " {words.phrase_key(words.split(name))} "
+  for condition in Condition.all {
+    if phrase.contains(" {condition.keyword} ") { return condition.keyword }
+  }
+
+  if name.has(';') { ";" } else { none }
+}
+
 fn read_member(known: Names, line: Size, text: Str) -> Member {
   (name, list) = text.cut(':')
   var member = Member { name: unicode.trim(name), line }
@@ -84,6 +95,10 @@ fn read_member(known: Names, line: Size, text: Str) -> Member {
 
   if member.name.starts_with("+") {
     fail BadCompany { line, reason: "a name can't start with \"+\", which marks a new actor" }
+  }
+
+  if sign_of_condition(member.name) is some(sign) {
+    fail BadCompany { line, reason: "a name can't contain \"{sign}\": a colon may be missing" }
   }
 
   if list is some(written) { read_conditions(edit member, known, written) }

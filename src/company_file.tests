@@ -76,3 +76,24 @@ test "a line that can't be understood is refused" {
   expect members_in("Renée\n\n{line}") fails BadCompany { line: 3, reason: given }
     and given == reason
 }
+
+test "a name with a sign of a condition in it is refused" {
+  (name, sign) = each(
+    ("Tom plays Bob", "plays"),
+    ("Tom ONLY Bob", "only"),
+    ("Tom (Never Bob)", "never"),
+    ("Tom,never Bob", "never"),
+    ("Tom At \u{a0}most\t2", "at most"),
+    ("plays Bob", "plays"),
+    ("Tom plays", "plays"),
+    ("Only", "only"),
+    ("Tom; Kim", ";"),
+  )
+  expect members_in("Al\n{name}{each("", ": at most 1")}") fails BadCompany { line: 2, reason }
+    and reason == "a name can't contain \"{sign}\": a colon may be missing"
+}
+
+test "a name may have a condition's keyword inside a longer word" {
+  name = each("Al Playsted", "Connonly", "Neveró", "Jo Never-Smith", "Pat Most", "At Mostyn", "At")
+  expect members_in("{name}{each("", ": plays Ann; at most 1")}")[0].name == name
+}

@@ -822,3 +822,33 @@ test "a company file can't send commands to the terminal" with scenarios {
       and text.char_list().all(c => c == '\n' or not c.is_unsafe_to_print())
   })
 }
+
+const search_party = """
+  [Mrs Pepper = Cook]
+  SCENE 1
+  [Enter Queen, First Guard and Second Guard]
+  QUEEN: Find them, and bring them back.
+  FIRST GUARD: At once.
+  SECOND GUARD: We go.
+  [Exeunt]
+  SCENE 2
+  [Enter Ann]
+  ANN: He is late again.
+  [Enter Bob]
+  BOB: I came by the river.
+  [Exit Ann]
+  BOB: And I leave by the road, it seems.
+  [Exit]
+  SCENE 3
+  [Enter Cook]
+  COOK: The soup is cold.
+  [Exit]
+  """
+
+test "a company line that has lost its colon is refused" with scenarios {
+  with_tool(() => {
+    write_file("company", "Priya: plays Queen\nTom plays Bob\n")
+    expect run_command("cast - --gap 3 --company company", input: search_party)
+      == refuses("the company file, line 2: a name can't contain \"plays\": a colon may be missing")
+  })
+}
