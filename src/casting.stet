@@ -2,6 +2,7 @@
 part company_casting
 
 import ./conditions { Member, can_have_own }
+import ./cuts
 import ./hiring
 import ./rules { can_change }
 import ./script { Beat, Role }
@@ -68,12 +69,12 @@ spec fn is_playable(all_tracks: [Track], actor: [Role], gap: Int) -> Bool {
 }
 
 // Taken a group at a time, the roles need no more actors than there are groups.
-fn grouped_order(role_count: Size, grouping: search.Grouping) -> List<Role> {
+fn grouped_order(role_count: Size, cut: [Role], grouping: search.Grouping) -> List<Role> {
   claim every role: Role {
-    result.count_of(role) == if role < role_count { 1 } else { 0 }
+    result.count_of(role) == if role < role_count and not cut.has(role) { 1 } else { 0 }
   }
 
-  script.all_roles(role_count).sorted_by(role => grouping.actor_of[role])
+  cuts.kept_roles(role_count, cut).sorted_by(role => grouping.actor_of[role])
 }
 
 fn one_each(roles: [Role]) -> List<Actor> {
@@ -112,9 +113,11 @@ fn leeways(all_tracks: [Track]) -> List<List<Int>> {
   all_tracks.map(one => all_tracks.map(other => tracks.leeway(one, other)))
 }
 
-pub fn propose(beats: [Beat], role_count: Size, gap: Size) -> Casting {
-  // Every role is given to exactly one actor.
-  claim every role in 0..role_count { times_cast(result.actors, role) == 1 }
+pub fn propose(beats: [Beat], role_count: Size, gap: Size, cut: [Role] = []) -> Casting {
+  // A cut role is never given to an actor, and every other role is given to exactly one.
+  claim every role in 0..role_count {
+    times_cast(result.actors, role) == if cut.has(role) { 0 } else { 1 }
+  }
 
   // No actor has two roles that share the stage, or that leave less than the gap for a change.
   claim every actor in result.actors {
@@ -133,8 +136,8 @@ pub fn propose(beats: [Beat], role_count: Size, gap: Size) -> Casting {
   }
 
   all_tracks = tracks.of_every_role(beats, role_count)
-  grouping = search.group(leeways(all_tracks), gap)
-  singles = one_each(grouped_order(role_count, grouping))
+  grouping = search.group_kept(leeways(all_tracks), cut, gap)
+  singles = one_each(grouped_order(role_count, cut, grouping))
   advised = in_order(first_fit(all_tracks, singles, gap + grouping.spare_words))
 
   // If the search was cut short, it may have left two actors whose roles one could play.

@@ -39,6 +39,12 @@ test "of two companies of the same size, the one with more time to change is cho
   expect propose(play([[0, 1], [0], [2]]), 3, 0).actors.sorted() == [[0], [1, 2]]
 }
 
+test "a cut role gets no actor, and has no say in who is doubled" {
+  // With role 0, three actors would be needed, and the others could have one each.
+  casting = propose(play([[0, 1, 2], [1], [3]]), 4, 0, cut: [0])
+  expect casting.is_smallest and casting.actors == [[1], [2, 3]]
+}
+
 test "two actors are replaced by one who can play all of their roles" {
   all_tracks = tracks.of_every_role(play([[0, 1], [2], [], [], [3]]), 4)
   expect first_fit(all_tracks, [[0], [1], [2, 3]], 0) == [[0, 2, 3], [1]]
@@ -73,5 +79,16 @@ test "bad advice can't break a condition, or double two roles that meet" {
   all_tracks = tracks.of_every_role(play([[0, 1], [2], [3], [4]]), 5)
   members = [Member { ..member([0], at_most: 2), barred: [2] }, member(only: [])]
   advice = search.Grouping { actor_of: [1, 0, 0, 0, 0], spare_words: 0, is_smallest: true }
-  expect cast_members(members, all_tracks, advice, 0) == ([[0, 3], []], [1, 2, 4])
+  expect cast_members(members, all_tracks, advice, 0, []) == ([[0, 3], []], [1, 2, 4])
+}
+
+test "a cut role goes to no member and no new actor, even if it's all that one could play" {
+  members = [member(only: [0]), member(at_most: 1)]
+  expect propose_for(members, play([[0, 1, 2]]), 3, 0, cut: [0, 1]).actors == [[], [2]]
+}
+
+test "a cut role under plays is refused before anything else that's wrong with it" {
+  expect propose_for([member(), member([0, 1], at_most: 1)], play([[0, 1]]), 2, 0, cut: [
+    1,
+  ]) fails conditions.Contradiction { member: 1, obstacle: :cut(1) }
 }

@@ -19,13 +19,13 @@ spec fn can_play(beats: [Beat], actor: [Role], gap: Int) -> Bool {
   }
 }
 
-// Whether the member could have just their `plays`, none of which an earlier member has.
-spec fn has_fair_plays(members: [Member], at: Int, beats: [Beat], gap: Int) -> Bool {
+// Whether the member could have just their `plays`, none of which is cut or an earlier member's.
+spec fn has_fair_plays(members: [Member], at: Int, beats: [Beat], gap: Int, cut: [Role]) -> Bool {
   0 <= at < members.size
     and obeys(members[at], members[at].plays)
     and can_play(beats, members[at].plays, gap)
     and every role in members[at].plays {
-      every earlier in 0..at { not members[earlier].plays.has(role) }
+      not cut.has(role) and every earlier in 0..at { not members[earlier].plays.has(role) }
     }
 }
 
@@ -79,15 +79,16 @@ fn cast_members(
   all_tracks: [Track],
   advice: search.Grouping,
   gap: Size,
+  cut: [Role],
 ) -> (List<Actor>, List<Role>) {
-  proved require every at in 0..members.size { can_have_own(members, at, all_tracks, gap) }
+  proved require every at in 0..members.size { can_have_own(members, at, all_tracks, gap, cut) }
   claim result.0.size == members.size and is_sound(members, all_tracks, result.0, gap)
   claim every role: Role {
     times_cast(result.0, role) + result.1.count_of(role)
-      == if role < all_tracks.size { 1 } else { 0 }
+      == if role < all_tracks.size and not cut.has(role) { 1 } else { 0 }
   }
 
-  order = grouped_order(all_tracks.size, advice)
+  order = grouped_order(all_tracks.size, cut, advice)
   var actors = fixed_roles(members), rest = List<Role>()
   for done, next in order {
     invariant every role: Role {
@@ -141,13 +142,19 @@ fn find_spare(members: [Member], actors: [Actor], idle: Member) -> (Size, Size)?
 }
 
 // The first actors in the result are the members, in order. The rest are new.
-pub fn propose_for(members: [Member], beats: [Beat], role_count: Size, gap: Size) -> Casting {
+pub fn propose_for(
+  members: [Member],
+  beats: [Beat],
+  role_count: Size,
+  gap: Size,
+  cut: [Role] = [],
+) -> Casting {
   require every member in members {
     every role in member.plays { role < role_count }
   }
 
   // The file is only refused for a `plays` that can't be obeyed.
-  claim succeeds == every at in 0..members.size { has_fair_plays(members, at, beats, gap) }
+  claim succeeds == every at in 0..members.size { has_fair_plays(members, at, beats, gap, cut) }
 
   // Every condition is obeyed, and no new actor is without a role.
   claim if succeeds {
@@ -156,10 +163,10 @@ pub fn propose_for(members: [Member], beats: [Beat], role_count: Size, gap: Size
     }
   }
 
-  // Every role is given to exactly one actor.
+  // A cut role is never given to an actor, and every other role is given to exactly one.
   claim if succeeds {
     every role: Role {
-      times_cast(result.actors, role) == if role < role_count { 1 } else { 0 }
+      times_cast(result.actors, role) == if role < role_count and not cut.has(role) { 1 } else { 0 }
     }
   }
 
@@ -178,9 +185,9 @@ pub fn propose_for(members: [Member], beats: [Beat], role_count: Size, gap: Size
   }
 
   all_tracks = tracks.of_every_role(beats, role_count)
-  conditions.check(members, all_tracks, gap)
-  advice = hiring.group(members, leeways(all_tracks), gap)
-  (own, rest) = cast_members(members, all_tracks, advice, gap)
+  conditions.check(members, all_tracks, gap, cut)
+  advice = hiring.group(members, leeways(all_tracks), gap, cut)
+  (own, rest) = cast_members(members, all_tracks, advice, gap, cut)
   var actors = own + first_fit(all_tracks, one_each(rest), gap + advice.spare_words)
   employ_idle(members, all_tracks, edit actors, gap)
   Casting {

@@ -16,6 +16,7 @@ pub data Member {
 
 // Why an actor can't have the roles under their `plays`.
 pub type Obstacle =
+  | cut(Role)
   | taken(Role, by: Size)  // An earlier actor plays it.
   | barred(Role)
   | too_many
@@ -25,11 +26,18 @@ pub data Contradiction { member: Size, obstacle: Obstacle }
 
 // Whether the actor at this position can have all that they play. If everyone can, the whole file
 // can be obeyed, since new actors could take the other roles.
-pub spec fn can_have_own(members: [Member], at: Int, all_tracks: [Track], gap: Int) -> Bool {
+pub spec fn can_have_own(
+  members: [Member],
+  at: Int,
+  all_tracks: [Track],
+  gap: Int,
+  cut: [Role],
+) -> Bool {
   if at < 0 or at >= members.size { return false }
   member = members[at]
   (member.at_most is not some(limit) or member.plays.size <= limit) and every role in member.plays {
     role < all_tracks.size
+      and not cut.has(role)
       and not member.barred.has(role)
       and (every earlier in 0..at { not members[earlier].plays.has(role) })
       and every other in member.plays {
@@ -39,11 +47,18 @@ pub spec fn can_have_own(members: [Member], at: Int, all_tracks: [Track], gap: I
   }
 }
 
-fn find_obstacle(members: [Member], at: Size, all_tracks: [Track], gap: Size) -> Obstacle? {
+fn find_obstacle(
+  members: [Member],
+  at: Size,
+  all_tracks: [Track],
+  gap: Size,
+  cut: [Role],
+) -> Obstacle? {
   require at < members.size, every role in members[at].plays { role < all_tracks.size }
-  claim (result is none) == can_have_own(members, at, all_tracks, gap)
+  claim (result is none) == can_have_own(members, at, all_tracks, gap, cut)
 
   member = members[at]
+  if member.plays.first_where(role => cut.has(role)) is some(role) { return :cut(role) }
   if member.at_most is some(limit) and member.plays.size > limit { return :too_many }
   for role in member.plays {
     if member.barred.has(role) { return :barred(role) }
@@ -62,15 +77,15 @@ fn find_obstacle(members: [Member], at: Size, all_tracks: [Track], gap: Size) ->
 }
 
 // Fails at the first actor whose `plays` can't be obeyed.
-pub fn check(members: [Member], all_tracks: [Track], gap: Size) {
+pub fn check(members: [Member], all_tracks: [Track], gap: Size, cut: [Role] = []) {
   require every member in members {
     every role in member.plays { role < all_tracks.size }
   }
 
-  claim succeeds == every at in 0..members.size { can_have_own(members, at, all_tracks, gap) }
+  claim succeeds == every at in 0..members.size { can_have_own(members, at, all_tracks, gap, cut) }
 
   for at in 0..members.size {
-    if find_obstacle(members, at, all_tracks, gap) is some(obstacle) {
+    if find_obstacle(members, at, all_tracks, gap, cut) is some(obstacle) {
       fail Contradiction { member: at, obstacle }
     }
   }

@@ -1,6 +1,7 @@
 // Looks for the best casting of a real company, with as few new actors as it can. Like search.stet,
 // it only gives advice, so a mistake here can cost an actor but can't break a condition.
 import ./conditions { Member }
+import ./cuts
 import ./reshuffle
 import ./script { Role }
 import ./search { Grouping, Outcome, Scope }
@@ -10,8 +11,8 @@ import ./shortage
 // longest gap at which they can, which is negative if they never can.
 data Offer { leeway: List<Int>, room: Size }
 
-// The roles that no `plays` has fixed, which are numbered here by their positions in `roles`.
-// Actors are numbered as in `offers`, and new ones come after those.
+// The roles that aren't cut or fixed by `plays`, which are numbered here by their positions in
+// `roles`. Actors are numbered as in `offers`, and new ones come after those.
 data Opening { roles: List<Role>, leeway: List<List<Int>>, offers: List<Offer>, dead_ends: Int }
 
 fn offer_of(member: Member, open: [Role], leeway: [List<Int>]) -> Offer {
@@ -28,11 +29,11 @@ fn offer_of(member: Member, open: [Role], leeway: [List<Int>]) -> Offer {
   }
 }
 
-fn Opening.new(members: [Member], leeway: [List<Int>], dead_ends: Int) -> Opening {
-  roles = script.all_roles(leeway.size).filter(role => not conditions.is_fixed(members, role))
+fn Opening.new(members: [Member], leeway: [List<Int>], kept: [Role], dead_ends: Int) -> Opening {
+  roles = kept.filter(role => not conditions.is_fixed(members, role))
   Opening {
     roles,
-    leeway: roles.map(one => roles.map(other => leeway[one][other])),
+    leeway: search.among(leeway, roles),
     offers: members.map(member => offer_of(member, roles, leeway)),
     dead_ends,
   }
@@ -85,16 +86,18 @@ fn longer_gaps(leeway: [List<Int>], gap: Size) -> List<Int> {
 
 // Looks for the fewest new actors, and then for the most time in the tightest change that isn't
 // between two fixed roles. The members must have passed `conditions.check`. They're the first
-// actors in the result, and `leeway` is as for `search.group`.
+// actors in the result, and `leeway` and `cut` are as for `search.group_kept`.
 pub fn group(
   members: [Member],
   leeway: [List<Int>],
   gap: Size,
+  cut: [Role] = [],
   dead_ends: Int = search.max_dead_ends,
 ) -> Grouping {
-  opening = Opening(members, leeway, dead_ends)
+  kept = cuts.kept_roles(leeway.size, cut)
+  opening = Opening(members, leeway, kept, dead_ends)
   var best = opening.with_fewest_new(gap)
-  gaps = longer_gaps(leeway, gap)
+  gaps = longer_gaps(search.among(leeway, kept), gap)
   var low = 0, high = gaps.size
   while low < high {
     middle = (low + high) / 2

@@ -230,6 +230,7 @@ pub fn cast_company(play: Play, members: [Member], gap: Size, max_changes: Size)
 pub fn contradiction(play: Play, members: [Member], found: Contradiction) -> Text {
   member = members[found.member]
   reason: Text = match found.obstacle {
+    :cut(role) => "{play.roles[role]}, which is cut"
     :taken(role, by) =>
       "{play.roles[role]}, and so does {members[by].name} on line {members[by].line}"
     :barred(role) => "{play.roles[role]}, which is also under \"never\""

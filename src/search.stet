@@ -1,5 +1,6 @@
 // Looks for a small company, which is a matter of coloring a graph. Its answer is only advice to
 // casting.stet, so a mistake here can cost an actor but can't double two roles that clash.
+import ./cuts
 import ./script { Role }
 
 // Coloring can take exponential time, so an attempt is given up after this many dead ends.
@@ -198,4 +199,19 @@ pub fn group(leeway: [List<Int>], gap: Size, dead_ends: Int = max_dead_ends) -> 
   }
 
   best
+}
+
+// The leeways between just these roles, numbered by their positions in `roles`.
+pub fn among(leeway: [List<Int>], roles: [Role]) -> List<List<Int>> {
+  roles.map(one => roles.map(other => leeway[one][other]))
+}
+
+// Like `group`, for the roles that aren't cut. A cut role's entry in the result means nothing.
+pub fn group_kept(leeway: [List<Int>], cut: [Role], gap: Size) -> Grouping {
+  kept = cuts.kept_roles(leeway.size, cut)
+  best = group(among(leeway, kept), gap)
+  var actor_of: List<Size> = List.filled(leeway.size, 0)
+  for at, role in kept { actor_of[role] = best.actor_of[at] }
+
+  Grouping { ..best, actor_of }
 }
