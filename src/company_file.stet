@@ -28,19 +28,7 @@ fn read_keyword(text: Str) -> (Condition, Text)? {
 }
 
 fn read_roles(known: Names, line: Size, list: Str) -> List<Role> {
-  var found = Set<Role>()
-  for entry in list.split(',') {
-    name = entry.trim()
-    if name.is_empty() {
-      fail BadCompany { line, reason: "a comma needs a role on each side" }
-    }
-
-    roles = known.roles_called(name)
-      else fail BadCompany { line, reason: "the script has no role {name}" }
-    found.extend(roles)
-  }
-
-  found.keys().sorted()
+  known.roles_listed(list) catch e { fail BadCompany { line, reason: e.reason } }
 }
 
 fn read_limit(line: Size, digits: Str) -> Limit {

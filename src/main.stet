@@ -21,6 +21,7 @@ data Cast {
   gap: Size = default_gap,  // spoken words that an actor needs between two roles
   changes: Size = 10,       // how many costume changes to list
   company: cli.File?,       // the real actors, one on each line, with their conditions
+  cut: List<Text>,          // roles to leave out, lines and all, separated by commas
 }
 
 data Pairs {
@@ -29,7 +30,11 @@ data Pairs {
 }
 
 Command is cli.Cli
-Cast is cli.Cli { gap as "--gap WORDS", company as "--company FILE" }
+
+Cast is cli.Cli {
+  gap as "--gap WORDS", company as "--company FILE", cut as "--cut ROLES"
+}
+
 Pairs is cli.Cli { gap as "--gap WORDS" }
 
 type Unreadable { message: Text }
@@ -62,6 +67,17 @@ fn read_company(file: cli.File, parsed: Play) -> List<Member> {
   members
 }
 
+// `lists` has each use of --cut.
+fn apply_cut(take whole: Play, lists: [Text]) -> Play {
+  if lists.is_empty() { return whole }
+  cut = whole.names.roles_listed(lists.join(",")) catch e {
+    fail Unreadable { message: "--cut: {e.reason}" }
+  }
+
+  if cut.size == whole.roles.size { fail Unreadable { message: "--cut leaves no roles" } }
+  whole.without(cut)
+}
+
 data Output { text: Text, exit_code: u8 = 0 }
 
 fn run_cast(parsed: Play, options: Cast) -> Output {
@@ -77,7 +93,7 @@ fn run_cast(parsed: Play, options: Cast) -> Output {
 
 fn run(command: Command) -> Output {
   match command {
-    :cast(file, options) => run_cast(read_play(file), options)
+    :cast(file, options) => run_cast(apply_cut(read_play(file), options.cut), options)
     :check(file) => {
       doubts = reports.doubts(read_play(file))
       Output { text: reports.check(doubts), exit_code: if doubts.is_empty() { 0 } else { 1 } }

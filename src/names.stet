@@ -32,6 +32,22 @@ pub fn Names.roles_called(self, written: Str) -> List<Role>? {
   if @printed.get(key_of(name)) is some(role) { [role] } else { @meaning(name) }
 }
 
+pub data BadList { reason: Text }
+
+// Reads names that are separated by commas. The roles are in order, and have no repeats.
+pub fn Names.roles_listed(self, list: Str) -> List<Role> {
+  if unicode.trim(list).is_empty() { fail BadList { reason: "the list of roles is empty" } }
+  var found = Set<Role>()
+  for entry in list.split(',') {
+    name = unicode.trim(entry)
+    if name.is_empty() { fail BadList { reason: "a comma needs a role on each side" } }
+    roles = @roles_called(name) else fail BadList { reason: "the script has no role {name}" }
+    found.extend(roles)
+  }
+
+  found.keys().sorted()
+}
+
 // The roles that a name such as Witch could be any one of: those that are numbered, or else those
 // that a definition of WITCHES lists.
 pub fn Names.family(self, name: [Token]) -> List<Role>? {

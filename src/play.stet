@@ -1,4 +1,5 @@
 // Reads a whole script into its roles and beats.
+import ./cuts
 import ./directions
 import ./layout { Piece }
 import ./names { Names }
@@ -19,8 +20,15 @@ pub data Play {
   roles: List<Text>,
   names: Names,
   beats: List<Beat>,
-  headings: Map<Size, Text>,      // by the position of their beats
+  headings: Map<Size, Text>,  // by the position of their beats
   remarks: List<(Size, Remark)>,  // with their lines
+  cut: List<Role> = [],  // These need no actor, and their words have been taken out of `beats`.
+}
+
+// The play with these roles cut, lines and all.
+pub fn Play.without(take self, cut: [Role]) -> Play {
+  beats = cuts.without_lines(@beats, @roles.size, cut)
+  Play { ..self, beats, cut }
 }
 
 // The latest label. `is_pending` is true until it has a beat.

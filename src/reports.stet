@@ -180,10 +180,13 @@ fn describe_casting(
   proved require every roles in proposal.actors { changes.never_meet(play.beats, roles) }
 
   actors = proposal.actors
-  var report = play.roles.size.with_noun("role", "roles")
+  var report = (play.roles.size - play.cut.size).with_noun("role", "roles")
   report.add(", with a changing gap of {gap.with_noun("word", "words")}.\n")
   if not proposal.is_smallest { report.add("The search was cut short, so fewer might do.\n") }
   report.add("\n{company_table(play, actors, column)}")
+  if not play.cut.is_empty() {
+    report.add("\nCut: {printf.replace_control_chars(list_roles(play, play.cut))}\n")
+  }
 
   all_changes = changes.list(play.beats, actors)
   shown = all_changes.first_items(max_changes)
@@ -203,7 +206,7 @@ fn describe_casting(
 }
 
 pub fn cast(play: Play, gap: Size, max_changes: Size) -> Text {
-  proposal = casting.propose(play.beats, play.roles.size, gap)
+  proposal = casting.propose(play.beats, play.roles.size, gap, play.cut)
   size = proposal.actors.size
   column = ActorColumn { labels: List.filled_by(size, at => "{at + 1}"), align: :right }
   rest = describe_casting(play, proposal, column, gap, max_changes)
@@ -213,7 +216,7 @@ pub fn cast(play: Play, gap: Size, max_changes: Size) -> Text {
 pub data CompanyReport { text: Text, new_actors: Size }
 
 pub fn cast_company(play: Play, members: [Member], gap: Size, max_changes: Size) -> CompanyReport {
-  proposal = casting.propose_for(members, play.beats, play.roles.size, gap)
+  proposal = casting.propose_for(members, play.beats, play.roles.size, gap, play.cut)
   new_actors = proposal.actors.size - members.size
   labels = members.map(member => member.name) + List.filled_by(new_actors, at => "+{at + 1}")
   rest = describe_casting(play, proposal, ActorColumn { labels, align: :left }, gap, max_changes)
