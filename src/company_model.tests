@@ -12,13 +12,19 @@ pub data Player {
   at_most: Int? = none,
 }
 
-// Adds a condition with up to `most` names, and returns the roles that they stand for.
-fn add_list(edit written: List<Text>, keyword: Str, most: Int) -> List<Text> {
+// Returns a list of up to `most` names, and the roles that they stand for.
+pub fn draw_list(most: Int) -> (Text, List<Text>) {
   choices = Person.all.map(person => Name.one(person)) + [:several(sim.one_of(Group.all))]
   names = List.filled_by(1 + Sim.below(most), _ => sim.one_of(choices))
-  text = "{keyword} {names.map(name => name.label()).join(", ")}"
+  (names.map(name => name.label()).join(", "), names.flat_map(name => name.roles()))
+}
+
+// Adds a condition with up to `most` names, and returns the roles that they stand for.
+fn add_list(edit written: List<Text>, keyword: Str, most: Int) -> List<Text> {
+  (list, roles) = draw_list(most)
+  text = "{keyword} {list}"
   written.insert(Sim.below(written.size + 1), sim.one_of([text, text.lower_ascii()]))
-  names.flat_map(name => name.roles())
+  roles
 }
 
 // Returns a company file, and the actors in it.

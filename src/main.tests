@@ -969,3 +969,58 @@ test "a cut that can't be made is refused" with scenarios {
   )
   with_tool(() => { expect cut_from_party(roles) == refuses(message) })
 }
+
+const messenger = """
+  [Enter Ann and Bob]
+  ANN: Good night. [Exeunt]
+  [Enter Messenger]
+  MESSENGER: I bring news of the war. [Exit]
+  [Enter Bob]
+  BOB: Too late. [Exit]
+  [Enter Cy]
+  CY: Good morning. [Exit]
+  """
+
+test "a cut role's words give nobody time to change" with scenarios {
+  tighter = """
+    2 actors can play 3 roles, with a changing gap of 2 words.
+
+    Actor  Roles
+        1  ANN, CY
+        2  BOB
+
+    Cut: MESSENGER
+
+    Tightest costume changes (1 of 1):
+    Words  Actor  Off as  At line  On as  At line
+        2      1  ANN           2  CY           7
+    """
+  too_tight = "Tom plays ANN and CY, which can't be doubled: 2 words, from line 2 to 7"
+  with_tool(() => {
+    expect run_command("cast - --gap 2 --cut Messenger", input: messenger) == prints(tighter)
+    expect run_command("cast - --gap 3 --cut Messenger", input: messenger).stdout
+      .starts_with("3 actors can play 3 roles")
+
+    write_file("company", "Tom: plays Ann, Cy\nKim\nAl")
+    expect run_command("cast - --gap 3 --company company", input: messenger).exit_code == 0
+    expect run_command("cast - --gap 3 --company company --cut Messenger", input: messenger)
+      == refuses("the company file, line 1: {too_tight}")
+  })
+}
+
+test "cutting a silent crowd leaves the group of that name, and the warnings" with scenarios {
+  input = "[Enter Guards] [Enter First Guard]\nSCENE 2"
+  expected = """
+    1 actor can play 1 role, with a changing gap of 300 words.
+
+    Actor  Roles
+        1  FIRST GUARD
+
+    Cut: GUARDS
+
+    The script has 2 warnings. See `doubling check`.
+    """
+  with_tool(() => {
+    expect run_command("cast - --cut guards", input: input) == prints(expected)
+  })
+}

@@ -135,6 +135,18 @@ pub fn Stage.speeches_by_nobody(self) -> List<Int> {
     .map(moment => moment.line)
 }
 
+// The same evening without these people, or any speech that only they would make.
+pub fn Stage.without(self, cut: [Text]) -> Stage {
+  moments = @moments.map(moment => {
+    is_chorus = moment.speakers.is_empty() and not moment.is_offstage
+    voices = if is_chorus { moment.present.keys() } else { moment.speakers }
+    is_gone = not voices.is_empty() and voices.all(person => cut.has(person))
+    Snapshot { ..moment, words: if is_gone { 0 } else { moment.words } }
+  })
+
+  Stage { ..self, cast: @cast.filter(person => not cut.has(person)), moments }
+}
+
 // The words that are spoken between two moments.
 pub fn Stage.words_between(self, earlier: Int, later: Int) -> Int {
   @moments[earlier + 1..later].sum(moment => moment.words)

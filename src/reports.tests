@@ -159,13 +159,25 @@ fn change_row(stage: Stage, change: model.Change) -> List<Text> {
   ["{change.words}", "{change.actor}", change.from, "{off}", change.to, "{on}"]
 }
 
-test "cast agrees with the model" (steps: List<Step>, gap: Gap, max_changes: u8) {
-  (parsed, stage) = rehearse(steps)
+// Cuts a few roles from the play, and returns their names too.
+fn draw_cut(parsed: Play) -> (Play, List<Text>) {
+  (list, cut) = company_model.draw_list(3)
+  (parsed.without(parsed.names.roles_listed(list)), cut)
+}
+
+fn cut_section(whole: Stage, cut: [Text]) -> Text {
+  "Cut: {whole.cast.filter(role => cut.has(role)).join(", ")}"
+}
+
+fn expect_cast(parsed: Play, whole: Stage, cut: [Text], gap: Gap, max_changes: u8) {
+  stage = whole.without(cut)
   var sections = cast(parsed, gap, max_changes).trim_end().split_text("\n\n").map(each => "{each}")
   actors = rows_of(sections.remove(1))
   company = actors.map(row => row[1].split_text(", ").map(role => "{role}"))
   expect stage.best_companies(gap).has(company)
   expect actors.map(row => row[0]) == List.filled_by(actors.size, at => "{at + 1}")
+
+  if not cut.is_empty() { expect sections.remove(1) == cut_section(whole, cut) }
 
   all_changes = stage.changes(company)
   shown = all_changes.first_items(max_changes)
@@ -175,14 +187,29 @@ test "cast agrees with the model" (steps: List<Step>, gap: Gap, max_changes: u8)
     expect rows_of(printed else "") == shown.map(change => change_row(stage, change))
   }
 
-  sizes = "{company.size.with_noun("actor", "actors")} can play {stage.cast.size} roles"
+  sizes = "{company.size.with_noun("actor", "actors")} can play {stage.cast.size.with_noun("role", "roles")}"
   var expected: List<Text> = ["{sizes}, with a changing gap of {gap.with_noun("word", "words")}."]
-  count = warnings_of(stage).size
+  count = warnings_of(whole).size
   if count > 0 {
     expected.push("The script has {count.with_noun("warning", "warnings")}. See `doubling check`.")
   }
 
   expect sections == expected
+}
+
+test "cast agrees with the model" (steps: List<Step>, gap: Gap, max_changes: u8) {
+  (parsed, stage) = rehearse(steps)
+  expect_cast(parsed, stage, [], gap, max_changes)
+}
+
+test "cast agrees with the model when roles are cut" (
+  steps: List<Step>,
+  gap: Gap,
+  max_changes: u8,
+) {
+  (parsed, stage) = rehearse(steps)
+  (shorter, cut) = draw_cut(parsed)
+  expect_cast(shorter, stage, cut, gap, max_changes)
 }
 
 // Expects that the actors obey the file, and that no others would meet its three aims better.
@@ -211,12 +238,13 @@ fn expect_best(audition: Audition, stage: Stage, actors: [List<Text>]) {
   }
 }
 
-test "casting a company agrees with the model" (steps: List<Step>, gap: Gap) {
-  (parsed, stage) = rehearse(steps)
+fn expect_company_cast(parsed: Play, whole: Stage, cut: [Text], gap: Gap) {
+  stage = whole.without(cut)
   (file, players) = company_model.draw_company()
   audition = Audition(stage, players, gap)
   members = company_file.read(file, parsed.names)
-  if not audition.can_cast(stage.cast.size) {
+  plays_a_cut_role = cut.any(role => audition.is_fixed(role))
+  if plays_a_cut_role or not audition.can_cast(stage.cast.size) {
     expect cast_company(parsed, members, gap, 1000) fails Contradiction { .. }
     return
   }
@@ -227,6 +255,7 @@ test "casting a company agrees with the model" (steps: List<Step>, gap: Gap) {
   actors =
     rows.map(row => row[1].split_text(", ").filter(role => role != "-").map(role => "{role}"))
   expect_best(audition, stage, actors)
+  if not cut.is_empty() { expect sections[2] == cut_section(whole, cut) }
 
   added = List.filled_by(report.new_actors, at => "+{at + 1}")
   expect rows.map(row => row[0]) == players.map(player => player.name) + added
@@ -239,8 +268,9 @@ test "casting a company agrees with the model" (steps: List<Step>, gap: Gap) {
     else => "needs {added.size} more actors to play"
   }
 
+  count = stage.cast.size.with_noun("role", "roles")
   expect sections[0]
-    == "The company of {players.size} {verdict} 8 roles, with a changing gap of {gap.with_noun("word", "words")}."
+    == "The company of {players.size} {verdict} {count}, with a changing gap of {gap.with_noun("word", "words")}."
 
   expected = stage.changes(actors).map(change => {
     var row = change_row(stage, change)
@@ -250,6 +280,17 @@ test "casting a company agrees with the model" (steps: List<Step>, gap: Gap) {
 
   printed = sections.filter_map(section => section.strip_prefix("Tightest")?.cut('\n').1)
   expect printed.flat_map(table => rows_of(table)) == expected
+}
+
+test "casting a company agrees with the model" (steps: List<Step>, gap: Gap) {
+  (parsed, stage) = rehearse(steps)
+  expect_company_cast(parsed, stage, [], gap)
+}
+
+test "casting a company agrees with the model when roles are cut" (steps: List<Step>, gap: Gap) {
+  (parsed, stage) = rehearse(steps)
+  (shorter, cut) = draw_cut(parsed)
+  expect_company_cast(shorter, stage, cut, gap)
 }
 
 const vocabulary: Str = """
@@ -280,6 +321,7 @@ test "no report lets a script send commands to the terminal" {
     appearances(parsed),
     pairs(parsed, 0, true),
     cast(parsed, 0, 10),
+    cast(parsed.without(each([0], [1])), 0, 10),
     check(doubts(parsed)),
   )
   expect report.contains("BOB")
