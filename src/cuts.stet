@@ -69,3 +69,41 @@ pub fn without_lines(beats: [Beat], role_count: Size, cut: [Role]) -> List<Beat>
     if is_cut { Beat { ..beats[at], words: 0 } } else { beats[at] }
   })
 }
+
+spec fn has_same_events(one: [Beat], other: [Beat]) -> Bool {
+  one.size == other.size and every at in 0..one.size { one[at].event == other[at].event }
+}
+
+proof fn same_past(one: [Beat], other: [Beat], role: Role, count: Int) {
+  require has_same_events(one, other)
+  claim rules.is_nearby(one, role, count) == rules.is_nearby(other, role, count)
+  claim rules.is_on(one, role, count) == rules.is_on(other, role, count)
+
+  if count > 0 { same_past(one, other, role, count - 1) }
+}
+
+proof fn same_presence(one: [Beat], other: [Beat], role: Role, at: Int) {
+  require has_same_events(one, other)
+  claim rules.lacks_entrance(one, role, at) == rules.lacks_entrance(other, role, at)
+  claim rules.is_needed(one, role, at) == rules.is_needed(other, role, at)
+  decreases one.size - at
+
+  same_past(one, other, role, at)
+  same_past(one, other, role, at + 1)
+  if at < one.size { same_presence(one, other, role, at + 1) }
+}
+
+// Taking out lines takes nobody off stage and brings nobody on, so two roles that meet in the whole
+// script still do.
+pub proof fn a_cut_moves_nobody(
+  beats: [Beat],
+  role_count: Size,
+  cut: [Role],
+  role: Role,
+  at: Size,
+) {
+  claim rules.is_needed(without_lines(beats, role_count, cut), role, at)
+    == rules.is_needed(beats, role, at)
+
+  same_presence(without_lines(beats, role_count, cut), beats, role, at)
+}
