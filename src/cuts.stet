@@ -89,7 +89,6 @@ proof fn same_presence(one: [Beat], other: [Beat], role: Role, at: Int) {
   decreases one.size - at
 
   same_past(one, other, role, at)
-  same_past(one, other, role, at + 1)
   if at < one.size { same_presence(one, other, role, at + 1) }
 }
 
