@@ -107,12 +107,9 @@
 - In a company file, a colon or ";" with nothing after it is an empty condition, and a comma with no
   role beside it is refused too. N is written in digits. A "#" may be indented.
 - A role that one list names twice, as `plays Lovers, Ann` does, counts once.
-- A name that's both a silent crowd and a group means just the crowd, in a company file and in
-  `--cut`.
-- An actor's name can't contain ";", or the whole words "plays", "only", "never" or "at most", in any
-  case. Punctuation ends a word, but a hyphenated word is one, so `Tom (never Bob)` is refused and
-  `Jo Never-Smith` isn't.
-- A speech with several speakers is only cut if all of them are. `ALL and BOB:` is Bob's alone.
+- In an actor's name, punctuation ends a word, but a hyphenated word is one. So `Tom (never Bob)` is
+  refused, and `Jo Never-Smith` isn't.
+- A speech that's labeled `ALL and BOB:` is Bob's alone, so it goes if he's cut.
 - A cut moves nobody else. Directions are read as in the whole script, so a bare `[Exit]` after a cut
   role's speech is still theirs.
 - `plays` is refused if any member of a group under it is cut. That's reported before anything else

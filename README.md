@@ -29,6 +29,7 @@ The script has 2 warnings. See `doubling check`.
 |-|-|
 | `cast SCRIPT [--gap WORDS] [--changes N]` | The smallest company it can find, and its N tightest changes (10 by default) |
 | `cast SCRIPT --company FILE` | The same, with [your own actors](#casting-a-real-company) and as few new ones as it can find |
+| `cast SCRIPT --cut ROLES` | Either of those, with [some roles cut](#cutting-a-character), lines and all |
 | `check SCRIPT` | Who speaks without entering, and the directions that it wasn't sure of |
 | `lines SCRIPT` | Who is present at every spoken line. `?` marks someone who is only presumed to be |
 | `roles SCRIPT` | Each role's appearances, and the words spoken between them |
@@ -102,9 +103,47 @@ No condition is ever bent. The file is refused, with the line and what's wrong, 
 - a name that contains ";", or the whole words "plays", "only", "never" or "at most" in any case,
   since a colon may be missing, as in `Tom plays Bob`;
 - a role that two actors play, or `plays` against the actor's own `never` or `at most`;
-- two roles under one `plays` that can't be doubled.
+- two roles under one `plays` that can't be doubled;
+- a role under `plays` that's cut.
 
 A file that can't be read, or has no actors, is refused too.
+
+## Cutting a character
+
+`--cut` tries the play without some speaking or silent roles, with or without `--company`:
+
+    tmp/doubling cast examples/ferry.txt --gap 25 --company examples/company.txt --cut "Boy, Second Guard"
+
+```
+The company of 4 needs 1 more actor to play 6 roles, with a changing gap of 25 words.
+
+Actor    Roles
+Priya    QUEEN
+Tom      FIRST GUARD, COOK
+Sam Lee  MARA
+Kim      DUKE
++1       FERRYMAN
+
+Cut: SECOND GUARD, BOY
+
+Tightest costume changes (1 of 1):
+Words  Actor  Off as       At line  On as  At line
+   97  Tom    FIRST GUARD       12  COOK        33
+
+The script has 2 warnings. See `doubling check`.
+```
+
+Roles are named as in a company file, so a name that's both a silent crowd and a group means just the
+crowd here too. A role that's named twice counts once, and `--cut` may be repeated. A company file may
+still name a cut role under `only` or `never`.
+
+A cut role's lines go with it, so **its words no longer count toward anyone's changing gap.** A cut
+can therefore make a change tighter, and even cost an actor. A shared speech stays if any of its
+speakers does. A speech by ALL goes if it's spoken on stage with only cut roles present or presumed.
+Everyone else comes and goes as before, and the line numbers and the count of warnings are those of
+the whole script.
+
+A cut is refused for a role that the script doesn't have, an empty list or entry, or leaving no roles.
 
 ## Writing the script
 
@@ -249,14 +288,16 @@ which call none of it.
   doubt.
 - **Appearances** are exactly the stretches for which a role is on stage or heard, with the right
   counts of words. Two roles can be doubled exactly when they never meet and always leave the gap.
-- **The casting** gives every role to exactly one actor. No actor has two roles that are on stage or
-  heard together, or that have less than the gap between them, and that includes presumed time.
-  Without `--company`, every actor has a role, and no two actors could be replaced by one who plays
-  all of their roles.
+- **The casting** gives a cut role to nobody, and every other role to exactly one actor. No actor has
+  two roles that are on stage or heard together, or that have less than the gap between them, and
+  that includes presumed time. Without `--company`, every actor has a role, and no two actors could
+  be replaced by one who plays all of their roles.
+- **Cutting lines** takes out exactly the words that only cut roles would speak, and doesn't change
+  when any role is on stage or heard.
 - **A company's conditions,** once its file has been read, are all obeyed. From then on it's refused
-  exactly when someone's `plays` goes against their `never` or `at most`, has another actor's role,
-  or has two that can't be doubled. Every new actor has a role, and nobody is left without one who
-  could take an unfixed role from an actor with several.
+  exactly when someone's `plays` goes against their `never` or `at most`, has a cut role or another
+  actor's, or has two that can't be doubled. Every new actor has a role, and nobody is left without
+  one who could take an unfixed role from an actor with several.
 - **Costume changes.** Every change that an actor has to make is listed once, with the right number
   of words, the tightest first. Nothing else is listed.
 - **Warnings.** A speaker gets "speaks without entering" exactly when they haven't come on, or have
@@ -274,10 +315,11 @@ panics. These are only tested:
   stage", headings, exits with no name, returning, sounds, props and "=" are tried on many
   combinations of wordings. So is that more words never make someone absent, that whoever is said to
   stay isn't taken off, and that people who pass each other share the stage.
-- **Reading a company file,** and the line and the reason in a refusal.
+- **Reading a company file or `--cut`,** and the line and the reason in a refusal. So is that `cast`
+  then works from the roles that were named and the words that are left.
 - **The printed reports,** with their names and line numbers, and the other kinds of warning. What
   all five commands print is compared with a plain model, on generated scripts that have groups,
-  second names and silent roles.
+  second names and silent roles. For `cast`, that's with and without a cut.
 - **That the company is the smallest,** and its tightest change the longest. That's compared with
   trying every grouping, for up to eight roles. So are a real company's new actors and its tightest
   change, on generated company files. Three plays of 200 roles are cast with 40 actors, each in

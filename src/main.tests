@@ -65,6 +65,32 @@ test "the company in README.md is cast as it shows" with scenarios {
   })
 }
 
+test "the cut in README.md is cast as it shows" with scenarios {
+  expected = """
+    The company of 4 needs 1 more actor to play 6 roles, with a changing gap of 25 words.
+
+    Actor    Roles
+    Priya    QUEEN
+    Tom      FIRST GUARD, COOK
+    Sam Lee  MARA
+    Kim      DUKE
+    +1       FERRYMAN
+
+    Cut: SECOND GUARD, BOY
+
+    Tightest costume changes (1 of 1):
+    Words  Actor  Off as       At line  On as  At line
+       97  Tom    FIRST GUARD       12  COOK        33
+
+    The script has 2 warnings. See `doubling check`.
+    """
+  with_tool(() => {
+    write_file("company", touring_company)
+    expect run_command("cast ferry --gap 25 --company company --cut \"Boy, Second Guard\"")
+      == CommandResult { ..prints(expected), exit_code: 1 }
+  })
+}
+
 test "check lists the warnings, and exits with 1 if there are any" with scenarios {
   expected = """
     line 25: MARA, FERRYMAN, BOY: unclear exit, counted as still present
