@@ -275,46 +275,52 @@ and never a definition. So `[BOB ENTERS AND WRITES E = MC2]` brings Bob on. The 
 
 ## What's proved, and what's tested
 
-Once a script has been read into entrances, exits and speeches, these are proved for every script.
-The claims judge the code by the rules in src/rules.stet and at the top of src/company_casting.stet,
-which call none of it.
+The proofs start once a script has been read into entrances, exits and speeches, and hold for every
+such script. **Reading it is only tested.** A label or a direction that's misread can still give one
+actor two roles that meet, with no warning. [REVIEWS.md](REVIEWS.md) has known cases.
 
-- **Presence.** A role counts as present exactly from when it speaks, acts or may have entered until
-  a clear exit or a heading, and for the time before a missing entrance. So an unclear exit takes
-  nobody off, and neither a voice nor someone else's speech brings anyone on. An entrance with no
-  name counts for everyone who has been seen or heard earlier in its scene. Otherwise a role is off
-  stage throughout a scene that never puts it there, and between a clear exit and its next entrance unless
-  something shows that it may be back. At a spoken line, it's marked certain exactly when there's no
-  doubt.
+These are proved. The claims judge the code by separate rules, most of which are in src/rules.stet
+and at the top of src/company_casting.stet.
+
+- **Presence.** A role is present from when it speaks on stage, acts or may have entered, until a
+  clear exit or a heading. If its entrance is missing, it's also presumed present back to when it was
+  last known to be off. It's present at no other time. So an unclear exit takes nobody off, and
+  neither a voice nor someone else's speech brings anyone on. An entrance with no name counts for
+  everyone who has been seen or heard earlier in its scene. At a spoken line, a role that's present
+  is certain if it has clearly entered, spoken or acted, with no exit since that may be its own.
+  Otherwise it's only presumed.
 - **Appearances** are exactly the stretches for which a role is on stage or heard, with the right
   counts of words. Two roles can be doubled exactly when they never meet and always leave the gap.
 - **The casting** gives a cut role to nobody, and every other role to exactly one actor. No actor has
   two roles that are on stage or heard together, or that have less than the gap between them, and
   that includes presumed time. Without `--company`, every actor has a role, and no two actors could
   be replaced by one who plays all of their roles.
-- **Cutting lines** takes out exactly the words that only cut roles would speak, and doesn't change
-  when any role is on stage or heard.
-- **A company's conditions,** once its file has been read, are all obeyed. From then on it's refused
-  exactly when someone's `plays` goes against their `never` or `at most`, has a cut role or another
-  actor's, or has two that can't be doubled. Every new actor has a role, and nobody is left without
-  one who could take an unfixed role from an actor with several.
-- **Costume changes.** Every change that an actor has to make is listed once, with the right number
-  of words, the tightest first. Nothing else is listed.
-- **Warnings.** A speaker gets "speaks without entering" exactly when they haven't come on, or have
-  been taken off since. Whoever is on had a clear entrance or has a warning. An unclear exit is
-  reported for exactly those who have come on and whom it could mean, and a heading for those whom
-  it takes off. A speech by ALL is reported, just once, exactly when some of it is spoken on stage
-  with no role present or presumed.
+- **A cut** takes out the words of a speech if every role in its label is cut. It takes out those of
+  ALL or BOTH if they're spoken on stage with only cut roles there. All other words still count
+  toward the gap, even a `BOTH:` by two cut roles while a third listens. A cut doesn't change when
+  any role is on stage or heard.
+- **A company's conditions,** once its file has been read, are all obeyed. From then on the file is
+  refused exactly when someone's `plays` goes against their `never` or `at most`, has a cut role or
+  another actor's, or has two that can't be doubled. Every new actor has a role. Nobody is left
+  without one if they could take a role, not fixed by `plays`, from an actor who has several.
+- **Costume changes.** Every change that an actor has to make is found once, with the right number
+  of words, the tightest first. Nothing else is. `cast` prints only the first 10, unless `--changes`
+  asks for more or fewer.
+- **Warnings.** Someone who speaks on stage gets "speaks without entering" exactly when nothing has
+  brought them on, or they've been taken off since. Whoever is on had a clear entrance or has a
+  warning of some kind. An unclear exit is reported for those who have come on and whom it's taken
+  to be about, and a heading for those whom it takes off. A speech by ALL is reported, just once,
+  exactly when some of it is spoken on stage with no role present or presumed.
 
-The proofs stop short of the text at both ends, and don't show that the program finishes or never
-panics. These are only tested:
+The proofs don't show that the program finishes or never panics. These are only tested:
 
 - **Reading the text:** telling labels and directions from dialogue, which lines make one speech,
   who a name or a group stands for, what each direction or heading means, and counting words. That a
   name in dialogue moves nobody is tried on generated speeches. The rules above for "everyone is on
   stage", headings, exits with no name, returning, sounds, props and "=" are tried on many
-  combinations of wordings. So is that more words never make someone absent, that whoever is said to
-  stay isn't taken off, and that people who pass each other share the stage.
+  combinations of wordings. So is that people who pass each other share the stage. Two more rules
+  hold for the wordings that are tested, but fail for some others: that more words never make someone
+  absent, and that whoever is said to stay isn't taken off.
 - **Reading a company file or `--cut`,** and the line and the reason in a refusal. So is that `cast`
   then works from the roles that were named and the words that are left.
 - **The printed reports,** with their names and line numbers, and the other kinds of warning. What
