@@ -111,3 +111,126 @@ These are known limits or look deliberate, but could hurt. None gets a warning u
   the labels `ALL THREE:` and `ALL BUT ANN:`, with "speaks without entering".
 - **A character called PROLOGUE,** labeled on a line of its own, is read as a heading and clears the
   stage in mid-scene. `check` does warn.
+
+## 2027-01-08, second review, of commit 229d269
+
+The code is as it was for the review above, so its bugs are still open and aren't repeated. Tried,
+in the built program: labels with notes in all four styles, wrapped lines and lyrics; numbered roles
+and their plurals; directions about things and not people; 15 odd company files; pipes, links, a
+file cut short and a full disk; and a direction of 20,000 words. 400 plays of up to 120 roles were
+built from a known casting, and cast with and without a company. None took over 8 s, and every answer
+larger than the known one said that the search was cut short. There was no panic. Every bug below is
+in reading the script. In the first five, `check` says "No warnings" while two roles that meet are
+doubled.
+
+### Bugs, worst first
+
+**1. A numbered role is left out of its group if it's past the tenth, or has an irregular plural.**
+
+    [Enter Tenth Juror and Eleventh Juror]
+    TENTH JUROR: Guilty.
+    ELEVENTH JUROR: Not guilty.
+    [Exeunt]
+    [Enter Judge and the Jurors]
+    JUDGE: Sit down.
+    [Exeunt]
+
+By NOTES.md "a numbered name is in its group", so both jurors meet the judge, and it takes three
+actors. `cast --gap 0` asks for two, and gives one of them ELEVENTH JUROR and JUDGE. With all twelve
+jurors, `--cut Jurors` leaves the last two in, and `Tom: never Jurors; at most 1` gives Tom ELEVENTH
+JUROR, against rule 9.
+
+With `FIRST ROMAN` and `SECOND ROMAN` in that script, `[Enter Ann and the Romans]` brings on neither.
+It adds a role ROMANS, and FIRST ROMAN is doubled with ANN. So it goes for Germans, Humans, Monarchs,
+Heroes, Elves, Dwarves, Wolves, Mice, Men-at-Arms, Ladies-in-Waiting and Maids of Honor.
+
+**2. A label is lost if its note runs on to the next line, in every style but `ANN:`.**
+
+    [Enter Ann and Bob]
+    ANN. Good night.
+    BOB [crossing to the door and
+    opening it]. Good night.
+    [Exit]
+    [Enter Cy]
+    CY. Still up?
+    [Exeunt]
+
+The speech and the exit are Bob's, so Ann meets Cy. That's how it's read with lines 3 and 4 joined.
+As it stands they go to ANN, and `cast --gap 0` doubles her with CY. At the least it needs the warning
+that the `ANN:` style gets. A role whose only label is like this, such as a voice, is in no report.
+`BOB, aside.`, `Bob, aside:` and `Bob to Ann:` are lost in the same way, each in its own style.
+
+**3. Someone is taken off when it's their candle that goes out.**
+
+    [Enter Ann]
+    ANN: It is dark.
+    [Ann strikes a match, it flares and goes out]
+    [Enter Cy]
+    CY: Who is there?
+    [Exeunt]
+
+Ann never leaves, so it takes two actors. `cast --gap 0` gives both roles to one. She also gets a
+clear exit from `[Ann holds a candle that flickers and goes out]`,
+`[Ann rings and somebody knocks and runs off]` and `[Ann nods, so the waiter bows and leaves]`. In a
+play with roles called A, B and C, `[A dog barks and runs off]` takes A off.
+
+**4. Someone who goes out but stays in sight is taken off.** As line 3 of the last script, try
+`[Ann goes out and stays in the doorway]` or `[Exit Ann. She remains in the doorway]`. By NOTES.md
+an exit is unclear "if someone who may be among the leavers stays", so she meets Cy. Both are read
+as clear exits. So is `[Ann exits the wardrobe]`, which brings her into view.
+
+**5. Numbered roles that share a noun are misread.**
+
+    [Enter Guard 1 and Guard 2]
+    GUARD 1: All quiet.
+    GUARD 2: Too quiet.
+    [Exeunt]
+    [Enter Ann with Guard 1 and 2]
+    ANN: Let me go.
+    [Exeunt]
+
+Both guards meet Ann, so it takes three actors. `cast --gap 0` doubles GUARD 2 with ANN. The plural
+errs the other way. For two guards who speak, `[Enter Guards 1 and 2]` asks for a third actor, to
+play GUARDS 1, and `[Enter First and Second Guards]` asks for four, with FIRST and SECOND GUARDS.
+There `check` only says that the real guards' entrance is unclear.
+
+**6. Lyrics in capitals become roles, once there are more lines of them than labels.**
+
+    [Enter Ann and Bob]
+    ANN: Listen.
+    THE SUN IS UP
+    THE DAY IS NEW
+    I AM GOING HOME
+    BOB: Lovely.
+    [Exeunt]
+
+That's a common way to set out a musical, and it keeps to the `ANN:` style, which README.md offers
+as the safe one. It has two roles, and is read so if line 5 is removed. As it stands, `cast` asks for
+five actors, one to play THE SUN IS UP, and `check` says that each lyric "speaks without entering".
+A musical with 8 roles and 1,500 lines of lyrics needs 1,508 actors.
+
+**7. A sound or lighting cue gets an actor.** `[Music comes in]`, while Ann is alone on stage, makes
+`cast` ask for a second actor, to play MUSIC, with no warning. So do `[Silence returns]`,
+`[Moonlight enters through the window]`, `[A light appears]` and `[A letter arrives]`. And
+`[Writes 2 + 2 = 5]` adds a role called 5, though README.md gives that limit only for capitals.
+
+**8. A name with a dotless ı is two roles.** `[Enter Aydın]` and `AYDIN: Hello.` are one person, as
+case doesn't matter. `cast` asks for two actors, and prints AYDIN for each. `--cut Aydın` then lists
+AYDIN both as cut and as played, and `--cut Aydın,AYDIN` does the same.
+
+### For the owner to decide
+
+None of these gets a warning unless it says so.
+
+- **A change can look longer than it is.** `[Ann exits during the next speech]` takes her off before
+  it, so all of that speech counts as her time to change. `[Di wakes Bob]`, where he hasn't entered,
+  counts him only from that line, with a warning, while `[Bob wakes]` presumes that he was there
+  already.
+- **Someone on stage is missed** after `[A shot offstage wakes Cy]`, which makes Cy a voice, and after
+  `[Enter the Smiths]`, which adds a crowd and brings on neither MR SMITH nor MRS SMITH.
+- **A real company can be told to hire someone that it doesn't need.** That happened in 21 of the 400
+  plays, the smallest with 45 roles, and plain `cast` asked for too many in 9. The report does say
+  "cut short", but the search gave up in under a second, and there's no way to ask for a longer one.
+  In one play, `cast` asked for 9 actors, and `--company` with 8 bare names found that 8 would do.
+- **A line in a company file that isn't a person counts as an actor,** such as `-----` or a lone
+  zero-width space. So does `Sam  Lee`, with two spaces, beside `Sam Lee`.
