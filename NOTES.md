@@ -1,11 +1,7 @@
 # Notes
 
 ## Open questions
-- Should a cut role's words still count toward the gap? The ticket cuts a character "lines and
-  all", and none of its cases shows it either way. They don't count, since nobody will speak them.
-  So a cut can make a change tighter, and can even cost an actor.
-- Does a speech by ALL go when only cut roles are on stage? It does, since it's theirs. It stays if
-  any other role is there or presumed to be, if the stage was empty anyway, or if it's from offstage.
+None.
 
 ## Rules that must always hold
 1. No actor is given two roles that are on stage together, even if one of them has just come back
@@ -109,6 +105,10 @@
 - A role that one list names twice, as `plays Lovers, Ann` does, counts once.
 - In an actor's name, punctuation ends a word, but a hyphenated word is one. So `Tom (never Bob)` is
   refused, and `Jo Never-Smith` isn't.
+- A cut role's words don't count toward the gap, since nobody will speak them. So a cut can make a
+  change tighter, and can even cost an actor.
+- A speech by ALL goes when only cut roles are on stage. It stays if any other role is there or
+  presumed to be, if the stage was empty anyway, or if it's from offstage.
 - A speech that's labeled `ALL and BOB:` is Bob's alone, so it goes if he's cut.
 - A cut moves nobody else. Directions are read as in the whole script, so a bare `[Exit]` after a cut
   role's speech is still theirs.
