@@ -1050,3 +1050,73 @@ test "cutting a silent crowd leaves the group of that name, and the warnings" wi
     expect run_command("cast - --cut guards", input: input) == prints(expected)
   })
 }
+
+test "a guard who is left on watch is still there" with scenarios {
+  input = """
+    [Enter First Guard and Second Guard]
+    FIRST GUARD: All quiet.
+    SECOND GUARD: Then I am off.
+    [The Guards go out, leaving the First Guard on watch]
+    [Enter Ann]
+    ANN: Let me pass.
+    [Exeunt]
+    [Enter the Guards]
+    SECOND GUARD: Still quiet.
+    [The Guards go out]
+    [Enter Ann]
+    ANN: Gone at last.
+    [Exeunt]
+    """
+  expected = """
+    Line  Speaker       On stage
+       2  FIRST GUARD   FIRST GUARD, SECOND GUARD
+       3  SECOND GUARD  FIRST GUARD, SECOND GUARD
+       6  ANN           FIRST GUARD?, SECOND GUARD?, ANN
+       9  SECOND GUARD  FIRST GUARD, SECOND GUARD
+      12  ANN           ANN
+    """
+  with_tool(() => {
+    expect run_command("lines -", input: input) == prints(expected)
+  })
+}
+
+test "a group's exit is unclear if a member is mentioned, unless as entering" with scenarios {
+  input = """
+    [LOVERS = Ann, Bob]
+    [Enter First Guard and Second Guard]
+    FIRST GUARD: All quiet.
+    [Exeunt Guards, First Guard remaining]
+    [Exeunt]
+    [Enter First Guard and Second Guard]
+    FIRST GUARD: All quiet.
+    [Exeunt Guards, leaving a Guard on watch]
+    [Exeunt]
+    [Enter First Guard and Second Guard]
+    FIRST GUARD: All quiet.
+    [Exeunt the Guards apart from the First Guard]
+    [Exeunt]
+    [Enter First Guard and Second Guard]
+    FIRST GUARD: All quiet.
+    [The Guards go out while the First Guard keeps watch]
+    [Exeunt]
+    [Enter the Lovers]
+    ANN: Good night.
+    [The Lovers go out, leaving Ann]
+    [Exeunt]
+    [Enter the Lovers]
+    BOB: Good night again.
+    [Exeunt the Lovers, and Ann returns]
+    [Exeunt]
+    """
+  expected = """
+    line 4: FIRST GUARD, SECOND GUARD: unclear exit, counted as still present
+    line 8: FIRST GUARD, SECOND GUARD: unclear exit, counted as still present
+    line 12: FIRST GUARD, SECOND GUARD: unclear exit, counted as still present
+    line 16: FIRST GUARD, SECOND GUARD: unclear exit, counted as still present
+    line 20: ANN, BOB: unclear exit, counted as still present
+    """
+  with_tool(() => {
+    expect run_command("check -", input: input)
+      == CommandResult { ..prints(expected), exit_code: 1 }
+  })
+}
