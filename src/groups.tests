@@ -1,0 +1,105 @@
+// Groups, in whole scripts: who is in one, and who goes off with it.
+import ./play { Play }
+import ./stage { Presence }
+
+// Where each role is, once these directions have followed a heading. Ann is in no group.
+fn after(known: Str, directions: Str) -> Map<Text, Presence> {
+  play = Play("ANN: Hi\n{known}\nSCENE 2\n{directions}\nALL: Hi")
+  var places = Map<Text, Presence>()
+  for role, name in play.roles {
+    places[name] = stage.follow(play.beats, role).last() else panic("ALL has a beat")
+  }
+
+  places
+}
+
+const two_guards = "FIRST GUARD: Hi\nSECOND GUARD: Hi"
+
+// What makes each kind of group known, its name, and a way to speak of a member.
+fn group_and_member() -> (Str, Str, Str) {
+  each(
+    (two_guards, "Guards", "the First Guard"),
+    (two_guards, "Guards", "a guard"),
+    ("FIRST GUARD: Hi", "Guards", "the First Guard"),
+    ("[Enter First Guard and Second Guard]", "Guards", "Second Guard"),
+    ("PALACE GUARD 1: Hi\nPALACE GUARD 2: Hi", "Palace Guards", "a Palace Guard"),
+    ("[Enter Guards]", "Guards", "a Guard"),
+    ("[LOVERS = Bob, Cy]", "Lovers", "Cy"),
+    ("[LOVERS = Bob, Cy]", "Lovers", "a Lover"),
+    ("[LOVERS = Bob, Cy] [Captain = Cy]", "Lovers", "the Captain"),
+    ("[LOVERS = Bob, Cy] [FAMILY = Lovers, Di]", "Family", "the Lovers"),
+  )
+}
+
+test "a group's exit takes none of it off, whatever else its sentence says of a member" {
+  (known, group, member) = group_and_member()
+  going = each("Exeunt the {group}", "the {group} go out", "Exit Ann with the {group}")
+  sentence = each(
+    "{going}, leaving {member} on watch",
+    "{going}, {member} remaining",
+    "{going} apart from {member}",
+    "{going} without {member}",
+    "{going} while {member} keeps watch",
+    "{going}, and {member} stays",
+    "{going}, waving to {member}",
+    "{going}, {member}'s eyes on the door",
+    "{going}, and {member} starts to leave",
+    "{going}, and {member} returns to the fire",
+    "{going} as Ann enters and greets {member}",
+    "{member} keeps watch as {going}",
+  )
+  for name, place in after(known, "[Enter Ann and the {group}] [{sentence}]") {
+    if name != "ANN" { expect place != :absent }
+  }
+}
+
+test "such an exit is read as one with except is" {
+  (known, group, member) = group_and_member()
+  script = "{known}\nSCENE 2\n[Enter the {group}]\n[Exeunt the {group} ~ {member}]"
+  expect Play(script.replace("~", each("without", "other than", ", leaving")))
+    == Play(script.replace("~", "except"))
+}
+
+test "a group's exit is clear if a member is only said to leave or enter, or in another sentence" {
+  (known, group, member) =
+    each((two_guards, "Guards", "First Guard"), ("[LOVERS = Bob, Cy]", "Lovers", "Bob"))
+  rest = each(
+    " and {member}",
+    ", followed by {member}",
+    ", and {member} exits",
+    ", and {member} returns",
+    ", and {member} comes back at once",
+    ", {member} returning with a lamp",
+    " as {member} enters",
+    ", then enter {member}",
+    "; {member} remains",
+    ". {member} keeps watch",
+    ", leaving Ann on watch",
+  )
+  places = after(known, "[Enter Ann and the {group}] [Exeunt the {group}{rest}]")
+  expect places.get(if group == "Guards" { "SECOND GUARD" } else { "CY" }) == :absent
+}
+
+test "a member who comes on as the group goes off is left on stage" {
+  sentence = each(
+    "The Lovers go out as Bob enters",
+    "Bob enters as the Lovers go out",
+    "As Bob comes in, the Lovers leave",
+    "Bob appears at the window while the Lovers go out",
+  )
+  places = after("[LOVERS = Bob, Cy]", "[Enter Cy] [{sentence}]")
+  expect places.get("BOB") != :absent and places.get("CY") == :absent
+}
+
+test "only the exit of that member's group is in doubt" {
+  known = "{two_guards}\n[LOVERS = Bob, Cy] [Captain = Ann]"
+  going = "Exeunt Ann and the Lovers and the Guards through Bob's door, the Captain's hat falling"
+  places = after(known, "[Enter Ann, the Lovers and the Guards] [{going}]")
+  expect places.filter_map((name, place) => if place == :absent { none } else { some(name) })
+    == ["BOB", "CY"]
+}
+
+test "a group that hadn't entered was there before an unclear exit too" {
+  play = Play("[LOVERS = Bob, Cy]\nANN: Hi [Exit]\n[The Lovers go out, leaving Bob]")
+  for role in 0..play.roles.size { expect stage.follow(play.beats, role)[0] != :absent }
+}
