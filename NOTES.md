@@ -49,6 +49,10 @@ None.
   `[As the curtain rises, everyone is already on stage]`.
 - An exit is unclear if someone who may be among the leavers stays, as in `[Exeunt Lords; one
   remains]`, or if "all but Ann, who" goes on to anyone else.
+- A member who makes a group's exit unclear may be mentioned in any way: in a possessive, by a second
+  name, as "a Guard" or in a smaller group. "A Guard" is a member of a silent crowd of Guards too.
+  Anyone else who leaves with the group still has a clear exit.
+- A member who enters as the group leaves, as in `[Bob enters as the Lovers go out]`, stays present.
 - An exit is unclear if its sentence goes on to say that the leaver stops, pauses, hesitates, halts,
   lingers or turns back.
 - An exit and then an entrance in one direction share the stage if it says "as", "while", "when",

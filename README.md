@@ -226,6 +226,23 @@ clear. The rule only counts words, so it has limits:
 - `[Boy. Exit.]` and `[The boy bows.] [Exit.]` take off the last speaker with no warning, if there's
   no role BOY. Write `[Enter a Boy]` and then `[Exit Boy]`.
 
+### A group's exit
+
+A group's exit is unclear if the rest of its sentence mentions a member other than as leaving or
+entering. So the whole group counts as still present after
+`[The Guards go out, leaving the First Guard on watch]`, and `check` warns. The rule only looks for
+names, so it has limits:
+
+- `[Exeunt the Guards, the First Guard grumbling]` is unclear too. So it is with "led by the First
+  Guard", "the First Guard leaving last" or "leaving Ann on guard". Write
+  `[The First Guard grumbles. Exeunt the Guards]`, or "followed by the First Guard".
+- To take off just some, name them, as in `[Exit Second Guard]`, or write
+  `[Exeunt the Guards. The First Guard remains]`.
+- `[The Guards go out, leaving the tallest on watch]` takes them all off, with no warning. Call him
+  by his name.
+- Other sentences don't count. In `[The First Guard keeps watch. Exeunt the Guards]`, he goes off
+  with no warning. Write "remains".
+
 ### Returning
 
 The words for returning are *return*, *reappear* and *re-enter*, and *come* with *back*, *in*,

@@ -1,6 +1,6 @@
 // Turns a bracketed direction into events. Anyone who may have come on is counted, while an exit
 // only takes people off if it has one of a few plain forms.
-part arrivals, exits, returns, titles, voices
+part arrivals, exits, returns, stragglers, titles, voices
 
 import ./clauses { Clause }
 import ./names { Names }
@@ -221,12 +221,13 @@ fn add_clause(
   edit names: Names,
   clause: Clause,
   edit implied: Implied,
+  stragglers: Stragglers,
   places: [Place],
 ) {
   earlier = events.size
   match clause.movement {
     some(:comes) => add_entrance(edit events, edit names, clause)
-    some(:goes) => add_exit(edit events, names, clause, implied, places)
+    some(:goes) => add_exit(edit events, names, clause, implied, stragglers, places)
     some(:stays) | none => add_business(edit events, names, clause.before + clause.after)
     some(:may_come) => add_doubtful_entrance(edit events, edit names, clause)
   }
@@ -258,8 +259,10 @@ pub fn interpret(
   sentences = sentences_of(names, direction)
   var events = List<Event>(), implied = Implied { speaker, everyone: true }, stays = List<Clause>()
   for sentence in sentences {
-    for clause in clauses.split(sentence.tokens) {
-      add_clause(edit events, edit names, clause, edit implied, places)
+    parts = clauses.split(sentence.tokens)
+    stragglers = stragglers_in(names, parts, implied.speaker)
+    for clause in parts {
+      add_clause(edit events, edit names, clause, edit implied, stragglers, places)
       if clause.movement == :stays { stays.push(clause) }
     }
 

@@ -161,6 +161,7 @@ fn add_exit(
   names: Names,
   clause: Clause,
   implied: Implied,
+  stragglers: Stragglers,
   places: [Place],
 ) {
   if exceptions(names, clause, implied) is some(kept) {
@@ -175,7 +176,7 @@ fn add_exit(
   subject = subject_of(names, clause)
   crowds = people.partial_crowds(names, clause.before + clause.after)
   parties = leavers(names, clause, subject, implied.speaker).filter(party => not crowds.has(party))
-  leaving = known_roles(parties)
+  leaving = stragglers.leaving(parties)
   add_business(edit events, names, subject.lead_in)
   add(edit events, :business(shown_on_stage(parties, places, events)))
 

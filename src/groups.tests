@@ -1,5 +1,6 @@
 // Groups, in whole scripts: who is in one, and who goes off with it.
 import ./play { Play }
+import ./script { Beat }
 import ./stage { Presence }
 
 // Where each role is, once these directions have followed a heading. Ann is in no group.
@@ -53,11 +54,21 @@ test "a group's exit takes none of it off, whatever else its sentence says of a 
   }
 }
 
+// Leaves out the beats that only show someone to be on stage.
+fn moves_in(text: Str) -> List<Beat> {
+  Play(text).beats.filter(beat => beat.event is not :business(_))
+}
+
 test "such an exit is read as one with except is" {
   (known, group, member) = group_and_member()
   script = "{known}\nSCENE 2\n[Enter the {group}]\n[Exeunt the {group} ~ {member}]"
-  expect Play(script.replace("~", each("without", "other than", ", leaving")))
-    == Play(script.replace("~", "except"))
+  expect moves_in(script.replace("~", each("without", "other than", ", leaving")))
+    == moves_in(script.replace("~", "except"))
+}
+
+test "a group can go off with the speaker" {
+  expect moves_in("{two_guards}\nANN: Come. [Exit with the Guards]").last()?.event
+    == :exit([2, 0, 1])
 }
 
 test "a group's exit is clear if a member is only said to leave or enter, or in another sentence" {

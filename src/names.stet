@@ -56,6 +56,17 @@ pub fn Names.family(self, name: [Token]) -> List<Role>? {
   if @defined.has(plural(key)) { @meanings.get(plural(key)) } else { none }
 }
 
+// The silent crowd that a name could be one of, as Guard could of GUARDS.
+pub fn Names.crowd_of(self, name: [Token]) -> List<Role>? {
+  role = try @printed.get(plural(key_of(name)))
+  if @namesakes.has(role) { [role] } else { none }
+}
+
+// Whether it's a role's own name or one that's defined, and so not just what its kind is called.
+pub fn Names.is_given(self, name: [Token]) -> Bool {
+  @printed.has(key_of(name)) or @defined.has(key_of(name))
+}
+
 // The roles that a name could be short for, as Brown could for MR BROWN.
 fn Names.with_longer_name(self, name: [Token]) -> List<Role> {
   short = " {key_of(name)} "

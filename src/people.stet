@@ -227,10 +227,15 @@ pub data Named { seen: List<Role> = [], spoken_of: List<Role> = [] }
 
 pub fn Named.all(self) -> List<Role> { @seen + @spoken_of }
 
+fn without_possessive(name: [Token]) -> List<Token> {
+  last = name.size - 1
+  name[..last] + [Token { ..name[last], key: name[last].key.trim_suffix("'s") }]
+}
+
 // The owner in a possessive at the start, such as "Mrs Brown's", and its size.
 fn known_owner(names: Names, tokens: [Token]) -> (List<Role>, Size)? {
   last = try name_reach(names, tokens).find_where(token => token.key.ends_with("'s"))
-  owner = tokens[..last] + [Token { ..tokens[last], key: tokens[last].key.trim_suffix("'s") }]
+  owner = without_possessive(tokens[..last + 1])
   (try (names.meaning(owner) else names.family(owner)), owner.size)
 }
 
@@ -270,4 +275,34 @@ pub fn named_in(names: Names, tokens: [Token]) -> Named {
   }
 
   named
+}
+
+// One use of a name, from token `start` up to `end`. `is_group` is for "the Guards" and "a Guard",
+// even if just one guard is known.
+pub data Mention { roles: List<Role>, start: Size, end: Size, is_group: Bool }
+
+fn mention_at(names: Names, tokens: [Token], start: Size) -> Mention? {
+  for size in reverse 1..=name_reach(names, tokens[start..]).size {
+    if size == 1 and starts_with_article(tokens[start..]) { break }
+    written = tokens[start..start + size]
+    owner = without_possessive(written)
+    name = if names.meaning(written) is none { owner[..] } else { written }
+    roles = names.meaning(name) else names.family(name) else names.crowd_of(name) else continue
+    is_group = roles.size > 1 or not names.is_given(name)
+    return Mention { roles, start, end: start + size, is_group }
+  }
+
+  none
+}
+
+// Every use of a name, in order, whatever is said of it.
+pub fn mentions(names: Names, tokens: [Token]) -> List<Mention> {
+  var found = List<Mention>()
+  for at in 0..tokens.size {
+    if at >= (found.last()?.end else 0) and mention_at(names, tokens, at) is some(mention) {
+      found.push(mention)
+    }
+  }
+
+  found
 }
