@@ -1120,3 +1120,86 @@ test "a group's exit is unclear if a member is mentioned, unless as entering" wi
       == CommandResult { ..prints(expected), exit_code: 1 }
   })
 }
+
+test "a juror after the tenth is one of the Jurors" with scenarios {
+  input = """
+    [Enter Tenth Juror, Eleventh Juror and Twentieth Juror]
+    TENTH JUROR: Guilty.
+    ELEVENTH JUROR: Not guilty.
+    TWENTIETH JUROR: Undecided.
+    [Exeunt]
+    [Enter Judge and the Jurors]
+    JUDGE: Sit down.
+    [Exeunt]
+    """
+  expected = """
+    1 actor can play 1 role, with a changing gap of 0 words.
+
+    Actor  Roles
+        1  JUDGE
+
+    Cut: TENTH JUROR, ELEVENTH JUROR, TWENTIETH JUROR
+    """
+  with_tool(() => {
+    expect run_command("cast - --gap 0 --cut Jurors", input: input) == prints(expected)
+  })
+}
+
+test "numbered roles come on with their group, whatever its plural is" with scenarios {
+  input = """
+    [Enter First Roman and Second Roman]
+    FIRST ROMAN: Here.
+    [Exeunt]
+    [Enter Ann and the Romans]
+    ANN: Come along.
+    [Exeunt]
+    [Enter First Hero and Second Hero]
+    FIRST HERO: Here.
+    [Exeunt]
+    [Enter Ann and the Heroes]
+    ANN: Come along.
+    [Exeunt]
+    [Enter First Elf and Second Elf]
+    FIRST ELF: Here.
+    [Exeunt]
+    [Enter Ann and the Elves]
+    ANN: Come along.
+    [Exeunt]
+    [Enter First Mouse and Second Mouse]
+    FIRST MOUSE: Here.
+    [Exeunt]
+    [Enter Ann and the Mice]
+    ANN: Come along.
+    [Exeunt]
+    [Enter First Man-at-Arms and Second Man-at-Arms]
+    FIRST MAN-AT-ARMS: Here.
+    [Exeunt]
+    [Enter Ann and the Men-at-Arms]
+    ANN: Come along.
+    [Exeunt]
+    [Enter First Maid of Honor and Second Maid of Honor]
+    FIRST MAID OF HONOR: Here.
+    [Exeunt]
+    [Enter Ann and the Maids of Honor]
+    ANN: Come along.
+    [Exeunt]
+    """
+  expected = """
+    Line  Speaker              On stage
+       2  FIRST ROMAN          FIRST ROMAN, SECOND ROMAN
+       5  ANN                  FIRST ROMAN, ANN, SECOND ROMAN
+       8  FIRST HERO           FIRST HERO, SECOND HERO
+      11  ANN                  ANN, FIRST HERO, SECOND HERO
+      14  FIRST ELF            FIRST ELF, SECOND ELF
+      17  ANN                  ANN, FIRST ELF, SECOND ELF
+      20  FIRST MOUSE          FIRST MOUSE, SECOND MOUSE
+      23  ANN                  ANN, FIRST MOUSE, SECOND MOUSE
+      26  FIRST MAN-AT-ARMS    FIRST MAN-AT-ARMS, SECOND MAN-AT-ARMS
+      29  ANN                  ANN, FIRST MAN-AT-ARMS, SECOND MAN-AT-ARMS
+      32  FIRST MAID OF HONOR  FIRST MAID OF HONOR, SECOND MAID OF HONOR
+      35  ANN                  ANN, FIRST MAID OF HONOR, SECOND MAID OF HONOR
+    """
+  with_tool(() => {
+    expect run_command("lines -", input: input) == prints(expected)
+  })
+}
