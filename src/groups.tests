@@ -114,3 +114,80 @@ test "a group that hadn't entered was there before an unclear exit too" {
   play = Play("[LOVERS = Bob, Cy]\nANN: Hi [Exit]\n[The Lovers go out, leaving Bob]")
   for role in 0..play.roles.size { expect stage.follow(play.beats, role)[0] != :absent }
 }
+
+// Checks that the group's name stands for just these two, wherever a group can be named.
+fn check_group(group: Str, one: Str, other: Str) {
+  known = each("{one}: Hi\n{other}: Hi".upper_ascii(), "[Enter {one} and {other}]")
+  play = Play("{known}\nSCENE 2\n[Enter the {group}]\n[Exeunt the {group}]")
+  expect play.roles.size == 2 and play.names.roles_listed(group) == [0, 1]
+  expect play.beats.last_items(2).map(beat => beat.event) == [:entrance([0, 1]), :exit([0, 1])]
+
+  labeled = Play("{group}: Hi\n{one}: Hi\n{other}: Hi".upper_ascii())
+  expect labeled.roles.size == 2 and labeled.beats[0].event == :speech([0, 1])
+}
+
+test "every ordinal up to the twentieth puts a role in its group" {
+  ordinals = """
+    Second Third Fourth Fifth Sixth Seventh Eighth Ninth Tenth Eleventh Twelfth Thirteenth
+    Fourteenth Fifteenth Sixteenth Seventeenth Eighteenth Nineteenth Twentieth 21st
+    """
+  check_group("Jurors", "First Juror", "{each(ordinals.words().list())} Juror")
+}
+
+test "a noun with s or es added names its group, however it ends" {
+  stem = each("Zor", "Palace Zor")
+  ending = each("a b ch d e f fe g h ife ild l man n o ouse p s sh t x y ay z".words().list())
+  noun = "{stem}{ending}"
+  check_group("{noun}{each("s", "es")}", "First {noun}", "Second {noun}")
+}
+
+fn noun_and_plural() -> (Str, Str) {
+  each(
+    ("Roman", "Romans"),
+    ("Monarch", "Monarchs"),
+    ("Hero", "Heroes"),
+    ("Witch", "Witches"),
+    ("Watchman", "Watchmen"),
+    ("Child", "Children"),
+    ("Lady", "Ladies"),
+    ("Elf", "Elves"),
+    ("Dwarf", "Dwarves"),
+    ("Thief", "Thieves"),
+    ("Fishwife", "Fishwives"),
+    ("Knife", "Knives"),
+    ("Mouse", "Mice"),
+    ("Field Mouse", "Field Mice"),
+    ("Man-at-Arms", "Men-at-Arms"),
+    ("Lady-in-Waiting", "Ladies-in-Waiting"),
+    ("Passer-by", "Passers-by"),
+    ("Maid of Honor", "Maids of Honor"),
+    ("Wolf of Rome", "Wolves of Rome"),
+  )
+}
+
+test "a noun's plural names its group, however its roles are numbered" {
+  (noun, plural) = noun_and_plural()
+  (one, other) = each(("First {noun}", "2nd {noun}"), ("{noun} 1", "{noun} Two"))
+  check_group(plural, one, other)
+}
+
+test "a noun may be any member of the group that's defined as its plural" {
+  (noun, plural) = noun_and_plural()
+  play = Play("[{plural} = Bob, Cy]\n[Enter a {noun}]")
+  expect play.roles == ["BOB", "CY"] and play.beats[0].event == :possible_entrance([0, 1])
+}
+
+test "a defined name isn't taken for the plural of a word that it only starts with" {
+  (name, word) = each(("JAMES", "Jam"), ("FATES", "Fat"), ("PRINCESS", "Princes"))
+  expect Play("[{name} = Bob]\n[Enter the {word}]").roles.size == 2
+}
+
+test "any other group has to be defined" {
+  (group, one, other) = each(
+    ("Geese", "First Goose", "Second Goose"),
+    ("Jurors", "Twenty-First Juror", "Juror Thirteen"),
+  )
+  script = "[Enter {one} and {other}]\n[Exeunt]\n[Enter the {group}]"
+  expect Play(script).roles.size == 3
+  expect Play("[{group} = {one}, {other}]\n{script}").beats.last()?.event == :entrance([0, 1])
+}
