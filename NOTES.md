@@ -65,7 +65,9 @@ None.
 - An unknown name that contains a known one, such as "Young Siward", or is part of one, as "Brown"
   is of MR BROWN, is a silent role. Its entrance counts the known one as present too, and "all but"
   spares both. `[Brown = Mr Brown]` makes them one role.
-- Once GUARDS is defined, "a Guard" may be any of its members, unless there are numbered guards.
+- Once GUARDS is defined, "a Guard" may be any of its members, unless there are numbered guards. That
+  goes for any plural that would name a numbered group, if English could spell it so: ELVES and
+  HEROES have "an Elf" and "a Hero", but JAMES has no "Jam".
 - "The" in front of a name changes nothing, except that after "THE" a known name is taken as soon as
   it's found, unless "OF" and another name follow.
 - A numbered name is in its group even if it's silent or a second name. Once there's a First Guard,

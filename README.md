@@ -195,6 +195,22 @@ A clean `check` doesn't show that every direction was understood.
 - A label in another style than the rest is read as dialogue, and gets no warning unless its role is
   known from elsewhere. Keep to one style.
 
+### Numbered roles
+
+A role is numbered by an ordinal in front, from "First" to "Twentieth" or in digits, or by a number
+behind, from "One" to "Twelve" or in digits. Its noun with "s" or "es" added always names its group.
+So do plurals such as Watchmen, Children, Ladies, Elves, Wives and Mice, and a plural first word, as
+in Men-at-Arms and Maids of Honor. The limits are:
+
+- Any other group has to be defined. `[Enter the Geese]` adds a role GEESE and leaves FIRST GOOSE
+  off, with no warning. Write `[GEESE = First Goose, Second Goose]`.
+- TWENTY-FIRST JUROR and JUROR THIRTEEN aren't among the Jurors. Write `JUROR 21` and `JUROR 13`,
+  or define the group.
+- A silent role's name can't start with a digit, so `[Enter 2nd Guard]` casts nobody new. Write
+  `[Enter Second Guard]` or `[Enter Guard 2]`.
+- A word that's spelled like such a plural names the group too. With a FIRST STAR, `[Ann stares]`
+  counts the stars as present, with a warning. Use another word.
+
 ### Headings
 
 A known role in a heading counts as it would in a direction, with the same warning. So

@@ -117,12 +117,15 @@ test "a group that hadn't entered was there before an unclear exit too" {
 
 // Checks that the group's name stands for just these two, wherever a group can be named.
 fn check_group(group: Str, one: Str, other: Str) {
-  known = each("{one}: Hi\n{other}: Hi".upper_ascii(), "[Enter {one} and {other}]")
+  labels = "{one}: Hi\n{other}: Hi".upper_ascii()
+
+  // A name that starts with a digit is only learned from a label.
+  known = if other[0].is_digit() { labels } else { each(labels, "[Enter {one} and {other}]") }
   play = Play("{known}\nSCENE 2\n[Enter the {group}]\n[Exeunt the {group}]")
   expect play.roles.size == 2 and play.names.roles_listed(group) == [0, 1]
   expect play.beats.last_items(2).map(beat => beat.event) == [:entrance([0, 1]), :exit([0, 1])]
 
-  labeled = Play("{group}: Hi\n{one}: Hi\n{other}: Hi".upper_ascii())
+  labeled = Play("{group.upper_ascii()}: Hi\n{labels}")
   expect labeled.roles.size == 2 and labeled.beats[0].event == :speech([0, 1])
 }
 
@@ -167,7 +170,11 @@ fn noun_and_plural() -> (Str, Str) {
 
 test "a noun's plural names its group, however its roles are numbered" {
   (noun, plural) = noun_and_plural()
-  (one, other) = each(("First {noun}", "2nd {noun}"), ("{noun} 1", "{noun} Two"))
+  (one, other) = each(
+    ("First {noun}", "Second {noun}"),
+    ("1st {noun}", "2nd {noun}"),
+    ("{noun} 1", "{noun} Two"),
+  )
   check_group(plural, one, other)
 }
 

@@ -2,6 +2,7 @@
 import unicode
 import ./labels
 import ./layout { BadScript, Piece }
+import ./plurals
 import ./script { Role }
 import ./words { Token }
 
@@ -53,12 +54,13 @@ pub fn Names.roles_listed(self, list: Str) -> List<Role> {
 pub fn Names.family(self, name: [Token]) -> List<Role>? {
   key = key_of(name)
   if @families.get(key) is some(roles) { return roles }
-  if @defined.has(plural(key)) { @meanings.get(plural(key)) } else { none }
+  if @defined.is_empty() { return none }
+  @meanings.get(try plurals.of(key).first_where(plural => @defined.has(plural)))
 }
 
 // The silent crowd that a name could be one of, as Guard could of GUARDS.
 pub fn Names.crowd_of(self, name: [Token]) -> List<Role>? {
-  role = try @printed.get(plural(key_of(name)))
+  role = try plurals.of(key_of(name)).filter_map(plural => @printed.get(plural)).first()
   if @namesakes.has(role) { [role] } else { none }
 }
 
@@ -90,7 +92,9 @@ fn Names.define(edit self, name: [Token], roles: [Role]) {
   @longest = max(@longest, name.size)
   key = family_key(name) else return
   for role in roles { @families.get_or_insert(key, []).push_unique(role) }
-  if not @defined.has(plural(key)) { @widen(plural(key), roles) }
+  for group in plurals.group_names(key) {
+    if not @defined.has(group) { @widen(group, roles) }
+  }
 }
 
 // Returns what the name stands for, which is a new role if it's unknown.
@@ -154,11 +158,12 @@ pub fn Names.speakers(self, label: Str) -> List<Role> {
   speakers
 }
 
-fn is_ordinal(token: Token) -> Bool {
-  token.is_numeric()
-    or token.key is "first" | "second" | "third" | "fourth" | "fifth" | "sixth" | "seventh"
-      | "eighth" | "ninth" | "tenth"
-}
+const ordinal_words = words.set("""
+  first second third fourth fifth sixth seventh eighth ninth tenth eleventh twelfth thirteenth
+  fourteenth fifteenth sixteenth seventeenth eighteenth nineteenth twentieth
+  """)
+
+fn is_ordinal(token: Token) -> Bool { token.is_numeric() or ordinal_words.has(token.key) }
 
 // This is "witch" for FIRST WITCH, 1 WITCH or WITCH 1.
 fn family_key(full_name: [Token]) -> Text? {
@@ -166,24 +171,6 @@ fn family_key(full_name: [Token]) -> Text? {
   if name.size < 2 { return none }
   if is_ordinal(name[0]) { return key_of(name[1..]) }
   if name[name.size - 1].number() is none { none } else { key_of(name[..name.size - 1]) }
-}
-
-fn plural(noun: Str) -> Text {
-  for (one, many) in [
-    ("man", "men"),
-    ("child", "children"),
-    ("thief", "thieves"),
-    ("wife", "wives"),
-  ] {
-    if noun.strip_suffix(one) is some(stem) { return "{stem}{many}" }
-  }
-
-  if ["s", "x", "ch", "sh"].any(ending => noun.ends_with(ending)) { return "{noun}es" }
-  if noun.strip_suffix("y") is some(stem) and stem.bytes.last() is not some('a' | 'e' | 'o' | 'u') {
-    return "{stem}ies"
-  }
-
-  "{noun}s"
 }
 
 // A direction such as [LOVERS = Hermia, Lysander].
@@ -241,11 +228,12 @@ pub fn Names.new(pieces: [Piece]) -> Names {
     pieces.flat_map(piece => if piece.content is :label(label) { speaker_names(label) } else { [] })
   definitions = pieces.filter_map(piece => definition_in(piece))
   defined = Set.of(definitions.map(definition => key_of(words.split(definition.name))))
-  plurals = Set.of(speakers.filter_map(name => family_key(name).map(key => plural(key))))
+  nouns = Set.of(speakers.filter_map(name => family_key(name)))
+  groups = Set.of(nouns.keys().flat_map(noun => plurals.group_names(noun)))
 
   var names = Names { defined }
   for name in speakers {
-    if not defined.has(key_of(name)) and not plurals.has(key_of(name)) {
+    if not defined.has(key_of(name)) and not groups.has(key_of(name)) {
       _ = names.find_or_add(name)
     }
   }
