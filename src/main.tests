@@ -1203,3 +1203,48 @@ test "numbered roles come on with their group, whatever its plural is" with scen
     expect run_command("lines -", input: input) == prints(expected)
   })
 }
+
+test "someone is present or heard though offstage or unseen is set off" with scenarios {
+  input = """
+    [Enter Bob]
+    BOB: Anyone home?
+    [Exit Bob]
+    [Enter Ann]
+    ANN: Who is there?
+    [Offstage, Bob's voice is heard]
+    Only the wind.
+    [From offstage, Bob's voice is heard]
+    Only the wind.
+    [We hear Bob singing, offstage]
+    Only the wind.
+    [Bob's voice (offstage)]
+    Only the wind.
+    [Behind the curtain stands Bob, unseen]
+    Or the cat.
+    [Exeunt]
+    [Enter Ann]
+    ANN: I will look.
+    [Exit Ann]
+    [Offstage, calling to Bob]
+    Is that you?
+    """
+  expected = """
+    Line  Speaker    On stage
+       2  BOB        BOB
+       5  ANN        ANN
+       6  BOB (off)  ANN
+       7  ANN        ANN
+       8  BOB (off)  ANN
+       9  ANN        ANN
+      10  BOB (off)  ANN
+      11  ANN        ANN
+      12  BOB (off)  ANN
+      13  ANN        ANN
+      15  ANN        BOB?, ANN
+      18  ANN        ANN
+      21  ANN (off)  nobody
+    """
+  with_tool(() => {
+    expect run_command("lines -", input: input) == prints(expected)
+  })
+}
