@@ -1,11 +1,13 @@
 # Notes
 
 ## Open questions
-None.
+- Who is offstage in `[Calling to Bob, offstage]`? It's taken to be the speaker, as it is in
+  `[Offstage, calling to Bob]`, so Bob isn't counted. If the word is meant for him, that goes against
+  rule 10, and the script has to say `[Calling to Bob, who is offstage]`.
 
 ## Rules that must always hold
-1. No actor is given two roles that are on stage together, even if one of them has just come back
-   or come on without a word, or only the scene's heading says that one of them is there.
+1. No actor is given two roles that are on stage or heard together, even if one of them has just come
+   back or come on without a word, or only the scene's heading says that one of them is there.
 2. No actor has less than the required gap to change from one role to another. Words that are cut
    are no part of it.
 3. A cut role is never given to an actor, and every other role is given to exactly one.
@@ -17,6 +19,7 @@ None.
 8. More words about how or when someone comes on never turn them from present to absent.
 9. Every condition in a company file is obeyed, or the file is refused. None is ever bent to save an
    actor, and rules 1 to 3 hold whatever the file says.
+10. Someone whom a direction calls "unseen" or "offstage" is never lost: they're present or heard.
 
 ## Other rules
 - A heading clears the stage, even after an unclear exit. `check` lists everyone it takes off.
@@ -95,8 +98,13 @@ None.
   who comes on, as in `[Bob runs on from offstage, shouting]`.
 - An offstage mark lasts to the end of its speech, or until a note that starts with "entering",
   "coming in", "returning" or the like. Beside a label, such a note is an entrance if it has no
-  object. Words that have an entrance, as `[Enter Bob, unseen]` has, aren't a mark. Nor, once the
-  speech has begun, are those with a named subject.
+  object. Words that have an entrance, as `[Enter Bob, unseen]` has, aren't a mark. Nor are those
+  that name a role other than as the speaker's object, as in "calling Bob" or "in Bob's room".
+- Beside a label, a mark may also name its own speaker, or say what goes on meanwhile, as in
+  `ANN [off, Bob listening]:`. In parentheses there, it may name anyone.
+- Someone who is only spoken of in a direction is heard if "offstage" follows their name, or if they
+  make a sound and the direction says "offstage", "unseen" or the like. They count as present if
+  "unseen" follows their name.
 - Exactly the gap is enough. With `--gap 0`, roles only have to avoid meeting.
 - Among the smallest companies, `cast` looks for the one whose tightest change is longest. If it
   gives up the search for a smaller company, it says so.

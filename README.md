@@ -288,6 +288,13 @@ A direction that starts with a role and says "offstage" or "within" only puts th
 makes the sound, waits or has no verb. So `[Bob looks offstage]` and
 `[Bob hears a cry from offstage]` put Bob on stage.
 
+"Offstage" may be set off at either end, so `[Offstage, Bob's voice is heard]` and
+`[Bob's voice (offstage)]` make Bob a voice, and `[Behind the curtain stands Bob, unseen]` counts him
+as present. But where a name is only the object of what the speaker does, as in
+`[Offstage, calling to Bob]` or `[Calling to Bob, offstage]`, it's the speaker who is marked. If Bob
+is the one, write `[Calling to Bob, who is offstage]`. Use brackets for anyone but the speaker, since
+`(Bob calls, offstage)` moves nobody and gets no warning.
+
 ### Props
 
 After *with*, and for the rest of that list, a word in lower case never makes a new role, and a word

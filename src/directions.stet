@@ -1,6 +1,6 @@
 // Turns a bracketed direction into events. Anyone who may have come on is counted, while an exit
 // only takes people off if it has one of a few plain forms.
-part arrivals, exits, returns, stragglers, titles, voices
+part arrivals, exits, marks, returns, stragglers, titles, voices
 
 import ./clauses { Clause }
 import ./names { Names }
@@ -104,7 +104,9 @@ fn add_named_in_passing(edit events: List<Event>, names: Names, tokens: [Token],
 }
 
 // Adds a clause in which nobody comes or goes.
-fn add_business(edit events: List<Event>, names: Names, tokens: [Token]) {
+fn add_business(edit events: List<Event>, names: Names, clause: [Token]) {
+  reworded = with_offstage_joined(names, clause)
+  tokens = if reworded is some(joined) { joined[..] } else { clause }
   lead = people.read_list(names, after_manner(names, tokens))
 
   // In "Ann sits as a shot is heard", it isn't Ann who is offstage.
@@ -272,5 +274,5 @@ pub fn interpret(
 
   for clause in stays { apply_stay(edit events, names, clause) }
 
-  events
+  with_those_out_of_sight(events, names, direction)
 }

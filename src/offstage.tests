@@ -65,6 +65,9 @@ test "nobody who is called offstage or unseen is lost, and the speaker stays on 
     "Ann sits, and Bob's voice is heard ~",
     "Ann waves to Bob, ~",
     "Ann waves to Bob, who is ~",
+    "Calling to Bob, who is ~",
+    "Listening to Bob sing, ~",
+    "~, a laughing Bob calls",
     "Ann throws a rose to Bob ~",
     "The figure of Bob, ~",
     "The light shifts to Bob, ~",
@@ -74,6 +77,12 @@ test "nobody who is called offstage or unseen is lost, and the speaker stays on 
   ann_enters = play.beats.find_where(beat => beat.event == :entrance([ann])) else panic("she does")
   expect stage.follow(play.beats, bob)[ann_enters..].any(presence => presence != :absent)
   expect play.beats.last()?.event == :speech([ann])
+}
+
+test "any word that would mark a speaker has someone else's voice heard" {
+  place = each("off", "O.S.", "V.O.", "within", "still off")
+  direction = each("Bob's voice ({place})", "{place}, Bob's voice is heard")
+  expect events_in("BOB: Hi\nANN: Hi [{direction}] Hi")[2..] == [:voice([bob]), :speech([ann])]
 }
 
 test "a name that's only the speaker's object leaves a mark as it is" {

@@ -72,23 +72,23 @@ fn Reader.finish_pending(edit self) {
   if @speech is some(speech) and speech.is_pending { @speak(speech.line, 0) }
 }
 
-const offstage_words = words.set("off offstage off-stage within unseen os vo")
+// Whether a note says that it's the speaker who is offstage.
+fn Speech.is_marked_by(self, names: Names, note: Str, has_brackets: Bool) -> Bool {
+  if not directions.says_offstage(note)
+      or directions.is_more_than_a_mark(names, note, @is_pending) {
+    return false
+  }
 
-const voice_words =
-  words.set("from stage still voice heard calling calls shouting singing left right")
+  if not @is_pending { return not directions.may_place_another(names, note, none) }
 
-// As in "within" or "angrily, from offstage", but not "taking off her hat".
-fn says_offstage(note: Str) -> Bool {
-  words.split(note.replace(".", "")).split_where(token => token.key == ",").any(phrase => {
-    phrase.any(token => offstage_words.has(token.key))
-      and phrase.all(token => offstage_words.has(token.key) or voice_words.has(token.key))
-  })
+  // Parentheses can't place anyone else, so beside a label they're taken to be about its speaker.
+  not has_brackets or not directions.may_place_another(names, note, @speakers[..])
 }
 
 // Applies a note that says where the speaker is, and returns whether that's all that it says.
-fn Reader.place_speaker(edit self, line: Size, note: Str) -> Bool {
+fn Reader.place_speaker(edit self, line: Size, note: Str, has_brackets: Bool) -> Bool {
   edit speech = @speech else return false
-  if says_offstage(note) and not directions.is_more_than_a_mark(@names, note, speech.is_pending) {
+  if speech.is_marked_by(@names, note, has_brackets) {
     speech.is_offstage = true
     @soloist = none
     return true
@@ -106,7 +106,10 @@ fn Reader.place_speaker(edit self, line: Size, note: Str) -> Bool {
 }
 
 fn Reader.direct(edit self, line: Size, direction: Str) {
-  if names.is_definition(direction) or @place_speaker(line, direction) { return }
+  if names.is_definition(direction) or @place_speaker(line, direction, has_brackets: true) {
+    return
+  }
+
   for event in directions.interpret(edit @names, direction, @soloist, @places) {
     if event is not :entrance(_) { @finish_pending() }
     if event is :unnamed_entrance { @remarks.push((line, :unnamed_entrance)) }
@@ -147,7 +150,7 @@ fn Reader.add(edit self, piece: Piece) {
     :direction(direction) => @direct(line, direction)
     :note(note) => {
       earlier = @beats.size
-      if @place_speaker(line, note) { return }
+      if @place_speaker(line, note, has_brackets: false) { return }
       has_moved_speaker = @beats.size > earlier
       if directions.may_bring_on_a_role(@names, note)
           or (reads_like_direction(note) and not has_moved_speaker) {

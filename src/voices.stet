@@ -75,10 +75,9 @@ fn places_a_sound(names: Names, before: [Token], after: [Token]) -> Bool {
 // The words before and after the first "from offstage", however it's spelled.
 fn cut_from_offstage(tokens: [Token]) -> ([Token], [Token])? {
   for at, token in tokens {
-    if token.key != "from" { continue }
-    rest = tokens[at + 1..]
-    if rest.first()?.key is some("offstage" | "off-stage") { return (tokens[..at], rest[1..]) }
-    if words.phrase_key(rest.first_items(2)) == "off stage" { return (tokens[..at], rest[2..]) }
+    if token.key == "from" and after_offstage(tokens[at + 1..]) is some(after) {
+      return (tokens[..at], after)
+    }
   }
 
   none
@@ -108,13 +107,76 @@ pub fn without_from_offstage(names: Names, direction: [Token]) -> List<Token> {
   kept
 }
 
-// Tells "Enter Bob, unseen" and "Bob calls, from offstage" from a mark on the current speech, such
-// as "to Bob, from offstage". Beside a label, only an entrance is more than a mark.
-pub fn is_more_than_a_mark(names: Names, note: Str, follows_label: Bool) -> Bool {
-  tokens = without_adverbs(with_enter_all(words.split(note)))
-  if clauses.split(tokens).any(has_verb_of_coming) { return true }
-  tokens.split_where(token => token.key is "," | ".").any(phrase => {
-    not known_roles(people.read_list(names, phrase).parties).is_empty()
-      and (not follows_label or comes_on(names, phrase))
-  })
+// What follows "offstage", however it's spelled, if the words start with that.
+fn after_offstage(tokens: [Token]) -> [Token]? {
+  from tokens
+
+  if tokens.first()?.key is some("offstage" | "off-stage") { return tokens[1..] }
+  if words.phrase_key(tokens.first_items(2)) == "off stage" { tokens[2..] } else { none }
+}
+
+// Rewords "Offstage, Bob sings" and "Bob sings (offstage)" as "Bob sings offstage". In the middle,
+// as in "Ann waits, offstage, Bob sings", it could belong to either side.
+fn with_offstage_joined(names: Names, tokens: [Token]) -> List<Token>? {
+  for at in 0..tokens.size {
+    if at > 0 and tokens[at - 1].key != "," { continue }
+    after = after_offstage(tokens[at..]) else continue
+    (before, rest) = (tokens[..max(at - 1, 0)], after_manner(names, after))
+    if rest.is_empty() { return before + words.split("offstage") }
+    is_set_off = after[..after.size - rest.size].any(token => token.key == ",")
+    if is_set_off and is_all_manner(names, before) { return rest + words.split("offstage") }
+  }
+
+  none
+}
+
+fn ends_phrase(token: Token) -> Bool { token.key == "." or clauses.is_joiner(token) }
+
+// Those whom a direction calls unseen, and those whom it calls offstage or has make a sound there.
+data OutOfSight { unseen: List<Role> = [], heard: List<Role> = [] }
+
+fn out_of_sight(names: Names, text: Str) -> OutOfSight {
+  direction = words.split(text)
+  has_place = says_offstage(text)
+    or direction.any(token => token.key == "unseen")
+    or direction.split_where(ends_phrase).any(is_offstage)
+  var found = OutOfSight {}
+  if not has_place { return found }
+  for mention in people.mentions(names, direction) {
+    (before, after) = (direction[..mention.start], direction[mention.end..])
+    is_addressed = before.last()?.key is some("to" | "for" | "about")
+    makes_sound = after[..after.find_where(ends_phrase) else after.size].any(is_sound)
+      or (not is_addressed and before[before.find_last_where(ends_phrase) else 0..].any(is_sound))
+    is_owner = direction[mention.end - 1].key.ends_with("'s")
+    end = after.find_where(token => token.key is not "," | "who" | "is" | "are" | "still")
+    said = after[end else after.size..]
+    if makes_sound or (not is_owner and after_offstage(said) is not none) {
+      found.heard.extend(mention.roles)
+    } else if not is_owner and said.first()?.key == "unseen" {
+      found.unseen.extend(mention.roles)
+    }
+  }
+
+  found
+}
+
+// A name that's only spoken of puts nobody anywhere, unless its owner is said to be out of sight,
+// as in "Ann sits, and Bob's voice is heard offstage" or "Ann waves to Bob, who is unseen".
+fn with_those_out_of_sight(take events: List<Event>, names: Names, direction: Str) -> List<Event> {
+  if not events.any(event => event is :mention(_)) { return events }
+  hidden = out_of_sight(names, direction)
+  var placed = List<Event>()
+  for event in take events {
+    :mention(roles) = event else {
+      placed.push(event)
+      continue
+    }
+
+    add(edit placed, :possible_entrance(roles.filter(role => hidden.unseen.has(role))))
+    add(edit placed, :voice(roles.filter(role => hidden.heard.has(role))))
+    rest = roles.filter(role => not hidden.unseen.has(role) and not hidden.heard.has(role))
+    add(edit placed, :mention(rest))
+  }
+
+  placed
 }
