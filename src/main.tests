@@ -1248,3 +1248,50 @@ test "someone is present or heard though offstage or unseen is set off" with sce
     expect run_command("lines -", input: input) == prints(expected)
   })
 }
+
+test "a name goes on past its abbreviation" with scenarios {
+  input = """
+    [Enter Ann]
+    Ann: Hi.
+    [Enter Col. Pickering]
+    Col. Pickering: Good morning to you.
+    [Exit]
+    [Enter Gen. Smith and Gen. Jones]
+    Gen. Smith: Still here?
+    [Exeunt]
+    [Enter Juror No. 8 and Juror No. 9]
+    Juror No. 8: Not guilty.
+    [Exeunt]
+    [Enter Ann and the Jurors]
+    Ann: Thank you.
+    [Exeunt]
+    """
+  expected = """
+    Line  Speaker        On stage
+       2  ANN            ANN
+       4  COL PICKERING  ANN, COL PICKERING
+       7  GEN SMITH      ANN, GEN SMITH, GEN JONES
+      10  JUROR NO 8     JUROR NO 8, JUROR NO 9
+      13  ANN            ANN, JUROR NO 8, JUROR NO 9
+    """
+  with_tool(() => {
+    expect run_command("lines -", input: input) == prints(expected)
+  })
+}
+
+test "a label with an unknown abbreviation is reported" with scenarios {
+  input = """
+    [Enter Ann]
+    Ann: Hi.
+    Brig. Stone: Good morning.
+    Ann: Who said that?
+    [Exit Ann]
+    """
+  expected = """
+    line 3: looks like a label, but was read as dialogue
+    """
+  with_tool(() => {
+    expect run_command("check -", input: input)
+      == CommandResult { ..prints(expected), exit_code: 1 }
+  })
+}
