@@ -81,6 +81,9 @@
   it starts a sentence and has capitals and a colon. It also warns of a parenthesis that isn't
   closed on its line, whose words count as spoken, and of many entrances and exits that have no
   brackets.
+- A line that starts as `Brig. Stone:` does gets its warning in a script of any style. It gets none
+  if its first word is a common exclamation, as in `Yes. Listen:`.
+- `NO. 8:` with no noun is a role, and is in no group.
 - A line that starts with "and", "of" or a lower-case "the" is never a label. One that starts with
   "Act 1, Scene 2" and goes on in lower case is only a heading after a blank line.
 - "Carrying", "holding" and "bearing" lead to props as "with" does. A noun with a verb of its own

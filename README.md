@@ -211,6 +211,20 @@ in Men-at-Arms and Maids of Honor. The limits are:
 - A word that's spelled like such a plural names the group too. With a FIRST STAR, `[Ann stares]`
   counts the stars as present, with a warning. Use another word.
 
+### Abbreviations
+
+A name goes on past Mr., Mrs., Ms., Dr., St., Mme., Mlle., Prof., Rev., Capt., Sgt., Lt., Col., Gen.,
+Maj., Lieut., Cpl., Pvt., Adm., Insp., Det., Gov. and Fr., and past "No." before a number in digits.
+So `JUROR NO. 8:` is the role JUROR NO 8, and one of the Jurors. The limits are:
+
+- With any other abbreviation, a label such as `Brig. Stone:` is read as dialogue, and `check` warns.
+  Write `Brig Stone:`, or the whole word.
+- There's no warning in a direction, where `[Enter Brig. Stone]` adds a role BRIG. Nor is there
+  for `BRIG. STONE.` in the `ANN.` style, or if most labels are like `JUROR NO. EIGHT:`. Those are
+  read as BRIG and JUROR NO. Leave out the period, and write the number in digits.
+- A period after a listed word ends no sentence, so `[Enter Col. Ann sits]` adds a role COL ANN. If
+  someone is called Col or Gen, write `[Enter Col] [Ann sits]`.
+
 ### Headings
 
 A known role in a heading counts as it would in a direction, with the same warning. So

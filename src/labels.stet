@@ -30,9 +30,9 @@ pub fn Label.continues_a_sentence(self) -> Bool {
   first.key is "and" | "," | "of" or first.text == "the"
 }
 
-// This allows for a name such as McDUFF.
+// This allows for names such as McDUFF and JUROR No. 8.
 fn is_in_capitals(name: Str) -> Bool {
-  words.split(name).filter(token => token.is_capitalized()).all(token => {
+  words.split(name.replace(" No.", " NO.")).filter(token => token.is_capitalized()).all(token => {
     letters = token.text.char_list()
     letters.count(c => unicode.is_upper(c)) > letters.count(c => unicode.is_lower(c))
   })
@@ -40,16 +40,19 @@ fn is_in_capitals(name: Str) -> Bool {
 
 // Tells "CAPT. HOOK: Go on" from "CAPT. Go on", where the abbreviation is the whole name.
 fn is_title(word: Str, after: Str) -> Bool {
+  if words.is_number_sign(word, after) { return true }
   next = after.words().first() else return false
   words.is_abbreviation(word)
     and next.size > 1
     and (is_in_capitals(next) or not is_in_capitals(word))
 }
 
+const name_ends = ascii_set(":([")
+
 fn name_size(line: Str) -> Size {
   var word_start = 0
   for at, byte in line.bytes {
-    if byte is ':' | '(' | '[' { return at }
+    if name_ends.has(byte) { return at }
     if byte == '.' and not is_title(line[word_start..at], line[at + 1..]) { return at }
     if byte is ' ' | '.' { word_start = at + 1 }
   }
@@ -88,6 +91,20 @@ pub fn parse(line: Str) -> Label? {
     notes,
     speech: if style == :own_line { rest } else { rest[1..] },
   }
+}
+
+const exclamations = words.set("""
+  yes no oh ah well good right fine now so stop wait look listen come go please sorry thanks hello
+  """)
+
+// Whether the line starts as "Brig. Stone:" does, with a name that has an unknown abbreviation.
+// "Yes. Listen:" is likelier to be dialogue.
+pub fn has_unknown_abbreviation(line: Str) -> Bool {
+  name = line[..line.find_in(name_ends) else return false]
+  if name_size(line) == name.size or after_notes(line[name.size..])?.get(0) != ':' { return false }
+  [first, second, ..] = words.split(name).filter(token => token.is_word()) else return false
+  is_name(name.replace(".", " "))
+    and (not exclamations.has(first.key) or second.number() is not none)
 }
 
 // A script keeps to one style, so that a line of dialogue such as "BOB." isn't taken for a label.

@@ -33,11 +33,20 @@ fn Cutter.add(edit self, take content: Content) { @pieces.push(Piece { line: @li
 
 const sentence_ends = ascii_set(".!?")
 
+// In "JUROR NO. 8", the period ends no sentence.
+fn last_sentence(text: Str) -> Str {
+  match text.split_in(sentence_ends).list() {
+    [.., name, number] if words.is_number_sign(name.words().last() else "", number) => name
+    [.., last] => last
+    [] => text
+  }
+}
+
 // Notices a label that doesn't start its line, or that's parted from its colon by a wrapped note.
 fn Cutter.look_for_labels(edit self, text: Str) {
   for at, part in text.split(':').list() {
     if at > 0 and @follows_capitals { @add(:unreadable_label) }
-    sentence = (part.split_in(sentence_ends).last() else part).trim()
+    sentence = last_sentence(part).trim()
     if not part.is_blank() {
       @follows_capitals = sentence.size > 1 and is_all_capitals(sentence)
     }
@@ -141,6 +150,8 @@ fn Cutter.add_line(edit self, line: Str, starts_paragraph: Bool) {
     @add_speech(label.notes)
     rest = label.speech
   } else if opening.cut(':') is (name, some(_)) and is_all_capitals(name) {
+    @add(:unreadable_label)
+  } else if labels.has_unknown_abbreviation(rest) {
     @add(:unreadable_label)
   } else if is_like_direction(opening.cut('(').0) {
     @add(:direction_lookalike)

@@ -165,12 +165,16 @@ const ordinal_words = words.set("""
 
 fn is_ordinal(token: Token) -> Bool { token.is_numeric() or ordinal_words.has(token.key) }
 
-// This is "witch" for FIRST WITCH, 1 WITCH or WITCH 1.
+// This is "witch" for FIRST WITCH, 1 WITCH, WITCH 1 or WITCH NO 1.
 fn family_key(full_name: [Token]) -> Text? {
   name = without_the(full_name)
   if name.size < 2 { return none }
   if is_ordinal(name[0]) { return key_of(name[1..]) }
-  if name[name.size - 1].number() is none { none } else { key_of(name[..name.size - 1]) }
+  number = name[name.size - 1]
+  if number.number() is none { return none }
+  has_sign = words.is_number_sign(name[name.size - 2].key, number.key)
+  noun = name[..name.size - if has_sign { 2 } else { 1 }]
+  if noun.is_empty() { none } else { key_of(noun) }
 }
 
 // A direction such as [LOVERS = Hermia, Lysander].

@@ -18,7 +18,13 @@ fn is_word_char(c: Char) -> Bool { not c.is_space() and not unicode.is_punctuati
 // Whether a period after this word belongs to it, and so ends no sentence or label.
 pub fn is_abbreviation(word: Str) -> Bool {
   word.lower_ascii() is "mr" | "mrs" | "ms" | "dr" | "st" | "mme" | "mlle" | "prof" | "rev" | "capt"
-    | "sgt" | "lt"
+    | "sgt" | "lt" | "col" | "gen" | "maj" | "lieut" | "cpl" | "pvt" | "adm" | "insp" | "det"
+    | "gov" | "fr"
+}
+
+// The period of "No." belongs to it too, if digits come `after` the period.
+pub fn is_number_sign(word: Str, after: Str) -> Bool {
+  word.equals_no_case_ascii("no") and after.trim_start().get(0) is some('0'..='9')
 }
 
 // The size of the word that the text starts with, including any apostrophe or hyphen inside it.
@@ -58,7 +64,10 @@ pub fn split(text: Str) -> List<Token> {
       }
 
       tokens.push(token)
-      if is_abbreviation(word) { rest = rest.trim_prefix(".") }
+      if rest.strip_prefix(".") is some(after)
+          and (is_abbreviation(word) or is_number_sign(word, after)) {
+        rest = after
+      }
     }
   }
 }
