@@ -1295,3 +1295,31 @@ test "a label with an unknown abbreviation is reported" with scenarios {
       == CommandResult { ..prints(expected), exit_code: 1 }
   })
 }
+
+test "lyrics in capitals are the singer's words" with scenarios {
+  input = """
+    [Enter Ann and Bob]
+    ANN: Listen.
+    THE SUN IS UP
+    THE DAY IS NEW
+
+    I AM GOING HOME
+    AND SO ARE YOU
+    [Exit Ann]
+    BOB: Lovely.
+    THE SUN IS DOWN
+    THE DAY IS DONE
+    [Enter Ann]
+    ANN: Again!
+    [Exeunt]
+    """
+  expected = """
+    Role  From line  To line  Words since last  Appearance
+    ANN           1        8                 -  on stage
+    ANN          12       14                 9  on stage
+    BOB           1       14                 -  on stage
+    """
+  with_tool(() => {
+    expect run_command("roles -", input: input) == prints(expected)
+  })
+}
