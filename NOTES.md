@@ -84,6 +84,8 @@
 - A line that starts as `Brig. Stone:` does gets its warning in a script of any style. It gets none
   if its first word is a common exclamation, as in `Yes. Listen:`.
 - `NO. 8:` with no noun is a role, and is in no group.
+- In choosing a label style, the next line is found by leaving aside comments, notes in parentheses
+  and lines with no words, as well as directions.
 - A line that starts with "and", "of" or a lower-case "the" is never a label. One that starts with
   "Act 1, Scene 2" and goes on in lower case is only a heading after a blank line.
 - "Carrying", "holding" and "bearing" lead to props as "with" does. A noun with a verb of its own

@@ -225,6 +225,20 @@ So `JUROR NO. 8:` is the role JUROR NO 8, and one of the Jurors. The limits are:
 - A period after a listed word ends no sentence, so `[Enter Col. Ann sits]` adds a role COL ANN. If
   someone is called Col or Gen, write `[Enter Col] [Ann sits]`.
 
+### Lyrics
+
+A script's label style is the one that most of its lines fit. A line with no lower case and no colon
+only counts if the next line, leaving aside blank lines and directions, has lower case and isn't a
+label. If that leaves no label at all, every line counts. So in the `ANN:` and `Ann:` styles, lyrics
+in capitals are the singer's words. The limits are:
+
+- Among names on lines of their own, a lyric in capitals is still a role. So is `THE SUN IS UP.` in
+  the `ANN.` style. Use the `ANN:` style, or write the lyrics in lower case.
+- A lyric still counts if a spoken line with no label follows it, or if it has a direction in lower
+  case beside it. Should those outnumber the labels, the lyrics become roles. Repeat the singer's
+  label when the song ends, and give directions their own lines.
+- In any style, a lyric such as `I SAY: GO` has a label. Leave out the colon.
+
 ### Headings
 
 A known role in a heading counts as it would in a direction, with the same warning. So

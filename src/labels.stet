@@ -107,9 +107,57 @@ pub fn has_unknown_abbreviation(line: Str) -> Bool {
     and (not exclamations.has(first.key) or second.number() is not none)
 }
 
+// What's left of each line without its directions, which may span lines, and its notes.
+fn without_directions(lines: [Str]) -> List<Text> {
+  var kept = List<Text>(), is_open = false
+  for line in lines {
+    var text = ""
+    for at, part in line.split('[').list() {
+      if at > 0 { is_open = true }
+      outside = if is_open { part.cut(']').1 else continue } else { part }
+      is_open = false
+      text.add(without_notes(outside))
+    }
+
+    kept.push(text)
+  }
+
+  kept
+}
+
+fn without_notes(text: Str) -> Text {
+  var kept = "", rest = text
+  while rest.cut('(') is (before, some(inside)) and inside.cut(')') is (_, some(after)) {
+    kept.add(before)
+    rest = after
+  }
+
+  kept + rest
+}
+
+fn has_lower_case(text: Str) -> Bool { text.char_list().any(c => unicode.is_lower(c)) }
+
+// Whether the first of these lines that has any words is plainly what someone says.
+fn starts_with_speech(lines: [Text]) -> Bool {
+  line = lines.first_where(line => words.count(line) > 0) else return false
+  has_lower_case(line) and parse(unicode.trim(line))?.continues_a_sentence() != false
+}
+
 // A script keeps to one style, so that a line of dialogue such as "BOB." isn't taken for a label.
+// A line such as "THE SUN IS UP" may be a lyric, so it only counts if a speech comes next.
 pub fn usual_style(lines: [Str]) -> Style {
-  styles = lines.filter(line => not is_heading(line)).filter_map(line => parse(line)?.style)
+  spoken = without_directions(lines)
+  var possible = List<Style>(), likely = List<Style>()
+  for at, line in lines {
+    if is_heading(line) { continue }
+    style = parse(line)?.style else continue
+    possible.push(style)
+    if line.has(':') or has_lower_case(line) or starts_with_speech(spoken[at + 1..]) {
+      likely.push(style)
+    }
+  }
+
+  styles = if likely.is_empty() { possible } else { likely }
   Style.all.min_by(style => -styles.count(each => each == style)) else panic("there are styles")
 }
 
