@@ -135,11 +135,11 @@ fn without_notes(text: Str) -> Text {
   kept + rest
 }
 
-fn has_lower_case(text: Str) -> Bool { text.char_list().any(c => unicode.is_lower(c)) }
+fn has_lower_case(text: Str) -> Bool { text.chars.any(c => unicode.is_lower(c)) }
 
 // Whether the first of these lines that has any words is plainly what someone says.
 fn starts_with_speech(lines: [Text]) -> Bool {
-  line = lines.first_where(line => words.count(line) > 0) else return false
+  line = lines.first_where(line => words.has_any(line)) else return false
   has_lower_case(line) and parse(unicode.trim(line))?.continues_a_sentence() != false
 }
 

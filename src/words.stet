@@ -72,9 +72,11 @@ pub fn split(text: Str) -> List<Token> {
   }
 }
 
-pub fn Token.is_word(self) -> Bool {
-  @text.char_list().any(c => unicode.is_letter(c) or unicode.is_digit(c))
+pub fn has_any(text: Str) -> Bool {
+  text.chars.any(c => unicode.is_letter(c) or unicode.is_digit(c))
 }
+
+pub fn Token.is_word(self) -> Bool { has_any(@text) }
 
 pub fn Token.is_capitalized(self) -> Bool { @text.char_list().any(c => unicode.is_upper(c)) }
 
