@@ -35,12 +35,14 @@ fn current_phrase(tokens: [Token]) -> [Token] {
 fn is_ing_form(token: Token) -> Bool { token.key.size > 4 and token.key.ends_with("ing") }
 
 const object_words = words.set("to for about at after with of from in on like")
+const fillers = words.set("a an the his her their other and then as if")
 
 // Whether a name is only the object of what the speaker does, given the words that lead to it in
 // its phrase. So it is after "calling" or "angry with", but not "we hear" or "hiding there is".
 fn is_speakers_object(phrase: [Token], is_possessive: Bool) -> Bool {
   lead = phrase.filter(token => {
-    token.key is not "a" | "an" | "and" | "then" | "as" | "if"
+    not fillers.has(token.key)
+      and not is_count(token)
       and (object_words.has(token.key) or not without_adverbs([token]).is_empty())
   })
 

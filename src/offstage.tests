@@ -92,6 +92,9 @@ test "a name that's only the speaker's object leaves a mark as it is" {
     "calls out to Bob and Cy",
     "she shouts for Bob",
     "as if to Bob",
+    "to her Bob",
+    "calling to the other Guards",
+    "with two Guards",
     "angry with Bob",
     "throwing a shoe at Bob",
     "imitating Bob's voice",
@@ -101,7 +104,7 @@ test "a name that's only the speaker's object leaves a mark as it is" {
   )
   mark = each("Offstage, {said}", "{said}, offstage", "unseen, {said}")
   speech = each("ANN: Hi [{mark}] Hi", "ANN [{mark}]: Hi", "ANN ({mark}): Hi")
-  events = events_in("BOB: Hi\nCY: Hi\n{speech}")
+  events = events_in("[GUARDS = Bob, Cy]\nBOB: Hi\nCY: Hi\n{speech}")
   expect events.last() == :voice([2]) and not events.has(:voice([bob]))
 }
 
