@@ -219,9 +219,10 @@ So `JUROR NO. 8:` is the role JUROR NO 8, and one of the Jurors. The limits are:
 
 - With any other abbreviation, a label such as `Brig. Stone:` is read as dialogue, and `check` warns.
   Write `Brig Stone:`, or the whole word.
-- There's no warning in a direction, where `[Enter Brig. Stone]` adds a role BRIG. Nor is there
-  for `BRIG. STONE.` in the `ANN.` style, or if most labels are like `JUROR NO. EIGHT:`. Those are
-  read as BRIG and JUROR NO. Leave out the period, and write the number in digits.
+- There's no warning in a direction, where `[Enter Brig. Stone]` adds a role BRIG, or for
+  `BRIG. STONE.` in the `ANN.` style, which is BRIG's label. Leave out the period there too.
+- A jury labeled `JUROR NO. EIGHT:` and so on is still one role, JUROR NO, though `check` warns.
+  Write `JUROR NO. 8:` or `JUROR EIGHT:`.
 - A period after a listed word ends no sentence, so `[Enter Col. Ann sits]` adds a role COL ANN. If
   someone is called Col or Gen, write `[Enter Col] [Ann sits]`.
 
@@ -385,10 +386,11 @@ The proofs don't show that the program finishes or never panics. These are only 
 - **Reading the text:** telling labels and directions from dialogue, which lines make one speech,
   who a name or a group stands for, what each direction or heading means, and counting words. That a
   name in dialogue moves nobody is tried on generated speeches. The rules above for "everyone is on
-  stage", headings, exits with no name, returning, sounds, props and "=" are tried on many
-  combinations of wordings. So is that people who pass each other share the stage. Two more rules
-  hold for the wordings that are tested, but fail for some others: that more words never make someone
-  absent, and that whoever is said to stay isn't taken off.
+  stage", numbered roles, abbreviations, lyrics, headings, exits with no name, a group's exit,
+  returning, sounds, props and "=" are tried on many combinations of wordings. So is that people who
+  pass each other share the stage. Three more rules hold for the wordings that are tested, but fail
+  for some others: that more words never make someone absent, that whoever is said to stay isn't
+  taken off, and that whoever is called offstage or unseen is present or heard.
 - **Reading a company file or `--cut`,** and the line and the reason in a refusal. So is that `cast`
   then works from the roles that were named and the words that are left.
 - **The printed reports,** with their names and line numbers, and the other kinds of warning. What

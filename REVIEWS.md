@@ -1,5 +1,7 @@
 # Reviews
 
+Bugs 1, 2 and 3 of the first review, and 1 and 6 of the second, have been fixed. The rest are open.
+
 ## 2027-01-08, of commit 622d96e
 
 Tried, in the built program: about 150 wordings of exits, entrances and voices; the label styles,
