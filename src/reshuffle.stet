@@ -47,6 +47,15 @@ fn Shuffle.cheapest_actor(edit self, role: Role) -> Size? {
   @dice.choice(cheapest)
 }
 
+fn Shuffle.any_actor(edit self, role: Role) -> Size? {
+  var possible = List<Size>()
+  for actor, price in @costs(role) {
+    if price is not none { possible.push(actor) }
+  }
+
+  @dice.choice(possible)
+}
+
 fn Shuffle.push_out(edit self, role: Role, actor: Size) {
   @roles_of[actor].retain(other => other != role)
   @actor_of[role] = none
@@ -67,7 +76,11 @@ fn Shuffle.give(edit self, role: Role, actor: Size) {
   @actor_of[role] = actor
 }
 
-// Returns an actor for each role, or none if that takes more moves. It starts from as much of
+// The cheapest moves can go round in a circle. So up to this many more are made once they've run
+// out, some of them at random.
+const last_tries = 500
+
+// Returns an actor for each role, or none if it runs out of moves. It starts from as much of
 // `earlier` as still fits, which is a casting for another company or gap.
 pub fn fit_into(
   clashes: [List<Role>],
@@ -91,9 +104,11 @@ pub fn fit_into(
     }
   }
 
-  for _ in 0..moves {
+  for done in 0..moves + min(moves, last_tries) {
     role = shuffle.waiting.pop_front() else break
-    shuffle.give(role, try shuffle.cheapest_actor(role))
+    is_random = done >= moves and shuffle.dice.below(4) == 0
+    actor = if is_random { shuffle.any_actor(role) } else { shuffle.cheapest_actor(role) }
+    shuffle.give(role, try actor)
   }
 
   if shuffle.waiting.is_empty() { shuffle.actor_of.filter_map(actor => actor) } else { none }
