@@ -1,10 +1,5 @@
 # Notes
 
-## Open questions
-- Who is offstage in `[Calling to Bob, offstage]`? It's taken to be the speaker, as it is in
-  `[Offstage, calling to Bob]`, so Bob isn't counted. If the word is meant for him, that goes against
-  rule 10, and the script has to say `[Calling to Bob, who is offstage]`.
-
 ## Rules that must always hold
 1. No actor is given two roles that are on stage or heard together, even if one of them has just come
    back or come on without a word, or only the scene's heading says that one of them is there.
@@ -20,6 +15,7 @@
 9. Every condition in a company file is obeyed, or the file is refused. None is ever bent to save an
    actor, and rules 1 to 3 hold whatever the file says.
 10. Someone whom a direction calls "unseen" or "offstage" is never lost: they're present or heard.
+    In `[Calling to Bob, offstage]`, that's the speaker.
 
 ## Other rules
 - A heading clears the stage, even after an unclear exit. `check` lists everyone it takes off.
