@@ -37,6 +37,36 @@ test "cast shares out the roles, and lists the tightest changes" with scenarios 
   })
 }
 
+test "cast counts a hyphenated word as one, and no word in parentheses" with scenarios {
+  input = """
+    [Enter Ann and Cy]
+    ANN: Good night.
+    [Exit]
+    CY: A well-earned (yawning) rest.
+    [Enter Bob]
+    BOB: Still up?
+    [Exit]
+    CY: There goes the other one.
+    [Enter Ann]
+    ANN: My hat.
+    [Exeunt]
+    """
+  expected = """
+    2 actors can play 3 roles, with a changing gap of 3 words.
+
+    Actor  Roles
+        1  ANN, BOB
+        2  CY
+
+    Tightest costume changes (1 of 2):
+    Words  Actor  Off as  At line  On as  At line
+        3      1  ANN           3  BOB          5
+    """
+  with_tool(() => {
+    expect run_command("cast - --gap 3 --changes 1", input: input) == prints(expected)
+  })
+}
+
 const touring_company: Str = embed "../examples/company.txt"
 
 test "the company in README.md is cast as it shows" with scenarios {
@@ -102,6 +132,33 @@ test "check lists the warnings, and exits with 1 if there are any" with scenario
   })
 }
 
+test "check reports each kind of doubt in the order of the script" with scenarios {
+  input = """
+    [Enter Ann]
+    ANN: A letter.
+    [Ann reads a letter from Bob]
+    [Enter Ann]
+    ANN: He is coming (or so
+    he says.
+    Enter Bob
+    SCENE 2
+    [Enter Bob]
+    BOB: Here I am.
+    [Exit]
+    """
+  expected = """
+    line 3: BOB: named in a direction, but not counted as present
+    line 4: ANN: enters without having left
+    line 5: this ( isn't closed on its line, so its words are counted as spoken
+    line 7: looks like a direction, but moves nobody without [ ]
+    line 8: ANN: no exit, counted as present until this heading
+    """
+  with_tool(() => {
+    expect run_command("check -", input: input)
+      == CommandResult { ..prints(expected), exit_code: 1 }
+  })
+}
+
 test "lines shows who is present" with scenarios {
   input = """
     ACT I
@@ -120,6 +177,56 @@ test "lines shows who is present" with scenarios {
        4  ALL        BOB, ANN
        6  ANN        BOB?, ANN
        8  CY         CY
+    """
+  with_tool(() => {
+    expect run_command("lines -", input: input) == prints(expected)
+  })
+}
+
+test "lines keeps on stage whoever is excepted from an exit or remains after it" with scenarios {
+  input = """
+    # Ann, Bob and Cy
+    [Enter Ann, Bob
+    and Cy]
+    ANN. Leave us.
+    [Exeunt all but Ann and Bob]
+    BOB. Must I stay?
+    [Exeunt. Manet Bob]
+    BOB. It seems so.
+    """
+  expected = """
+    Line  Speaker  On stage
+       4  ANN      ANN, BOB, CY
+       6  BOB      ANN, BOB
+       8  BOB      BOB
+    """
+  with_tool(() => {
+    expect run_command("lines -", input: input) == prints(expected)
+  })
+}
+
+test "lines tells a voice in a label or a direction from a mark on the speech" with scenarios {
+  input = """
+    [Enter Ann]
+    ANN: Who is there?
+    BOB'S VOICE: Only me.
+    ANN: Stay there.
+    [Calling to Bob, who is offstage]
+    [Exit Ann]
+    [Enter Cy]
+    CY: Nobody home.
+    ANN: [Calling to Bob, offstage] Come on! (entering) Hello, Cy.
+    [Exeunt]
+    """
+  expected = """
+    Line  Speaker    On stage
+       2  ANN        ANN
+       3  BOB (off)  ANN
+       4  ANN        ANN
+       5  BOB (off)  ANN
+       8  CY         CY
+       9  ANN (off)  CY
+       9  ANN        ANN, CY
     """
   with_tool(() => {
     expect run_command("lines -", input: input) == prints(expected)
@@ -149,6 +256,39 @@ test "roles measures the words between appearances" with scenarios {
   })
 }
 
+test "roles says who is only heard, who is partly presumed and who never appears" with scenarios {
+  input = """
+    [GHOSTS = Di, Eve]
+    [Enter Ann]
+    ANN
+    Who is there?
+    BOB (off)
+    Only me.
+    ANN
+    And who else?
+    [Exit]
+    SCENE 2
+    [Enter Ann]
+    ANN
+    Still nobody.
+    CY
+    Look again.
+    [Exeunt]
+    """
+  expected = """
+    Role  From line  To line  Words since last  Appearance
+    ANN           2        9                 -  on stage
+    ANN          11       16                 0  on stage
+    BOB           6        6                 -  voice only
+    CY           11       16                 -  partly presumed
+    DI            -        -                 -  never appears
+    EVE           -        -                 -  never appears
+    """
+  with_tool(() => {
+    expect run_command("roles -", input: input) == prints(expected)
+  })
+}
+
 test "pairs says why roles can or can't be doubled" with scenarios {
   expected = """
     Role  With  Doubles  Closest
@@ -164,6 +304,28 @@ test "pairs says why roles can or can't be doubled" with scenarios {
   })
 }
 
+test "pairs keeps apart those who pass each other, and gives 0 words to those who follow"
+    with scenarios {
+  input = """
+    [Enter Ann]
+    ANN: Good night.
+    [Ann exits as Bob enters]
+    BOB: Missed her.
+    [Exit Bob. Enter Cy]
+    CY: Missed him.
+    [Exit]
+    """
+  expected = """
+    Role  With  Doubles  Closest
+    ANN   BOB   no       together at line 3
+    ANN   CY    yes      2 words, from line 3 to 5
+    BOB   CY    no       0 words, from line 5 to 5
+    """
+  with_tool(() => {
+    expect run_command("pairs - --gap 1 --all", input: input) == prints(expected)
+  })
+}
+
 test "a script that can't be read is refused" with scenarios {
   with_tool(() => {
     write_file("latin", [0xe9])
@@ -171,6 +333,10 @@ test "a script that can't be read is refused" with scenarios {
     expect run_command("lines x") == refuses("\"x\": no such file or folder")
     expect run_command("lines -", input: "A: Hi\n[Exit")
       == refuses("line 2: this [ is never closed")
+    expect run_command(
+      "cast -",
+      input: "[Enter Ann]\nANN: Hello. [She waves\nBOB: Hello.\n[Exeunt]",
+    ) == refuses("line 2: this [ is never closed")
     expect run_command("lines -", input: "")
       == refuses("found no roles: expected labels like ANN: or directions like [Enter ANN]")
   })
