@@ -4,6 +4,7 @@ part arrivals, exits, marks, returns, stragglers, titles, voices
 
 import ./clauses { Clause }
 import ./names { Names }
+import ./offstage_words
 import ./people { Party }
 import ./script { Event, Role }
 import ./stage { Place }
@@ -111,8 +112,9 @@ fn add_business(edit events: List<Event>, names: Names, clause: [Token]) {
 
   // In "Ann sits as a shot is heard", it isn't Ann who is offstage.
   middle = lead.rest[..max(lead.rest.size - 2, 0)]
-  has_offstage =
-    is_offstage(tokens) and not middle.any(clauses.is_joiner) and not arrives(names, tokens)
+  has_offstage = offstage_words.are_in_clause(tokens)
+    and not middle.any(clauses.is_joiner)
+    and not arrives(names, tokens)
   has_subject = lead.parties.any(party => party is not :stranger(_))
   if has_offstage and (not has_subject or puts_subject_offstage(lead.rest)) {
     add(edit events, :voice(people.named_in(names, tokens).all()))

@@ -2,19 +2,6 @@
 // the same word in it.
 part of directions
 
-const offstage_words = words.set("off offstage off-stage within unseen os vo")
-
-const voice_words =
-  words.set("from stage still voice heard calling calls shouting singing left right")
-
-// As in "within" or "angrily, from offstage", but not "taking off her hat".
-pub fn says_offstage(note: Str) -> Bool {
-  words.split(note.replace(".", "")).split_where(token => token.key == ",").any(phrase => {
-    phrase.any(token => offstage_words.has(token.key))
-      and phrase.all(token => offstage_words.has(token.key) or voice_words.has(token.key))
-  })
-}
-
 // Tells "Enter Bob, unseen" and "Bob calls, from offstage" from a mark on the current speech, such
 // as "to Bob, from offstage". Beside a label, only an entrance is more than a mark.
 pub fn is_more_than_a_mark(names: Names, note: Str, follows_label: Bool) -> Bool {

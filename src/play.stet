@@ -3,6 +3,7 @@ import ./cuts
 import ./directions
 import ./layout { Piece }
 import ./names { Names }
+import ./offstage_words
 import ./script { Beat, Event, Role }
 import ./stage { Place }
 import ./words
@@ -74,7 +75,7 @@ fn Reader.finish_pending(edit self) {
 
 // Whether a note says that it's the speaker who is offstage.
 fn Speech.is_marked_by(self, names: Names, note: Str, has_brackets: Bool) -> Bool {
-  if not directions.says_offstage(note)
+  if not offstage_words.fill_a_phrase(note)
       or directions.is_more_than_a_mark(names, note, @is_pending) {
     return false
   }

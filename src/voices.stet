@@ -40,12 +40,6 @@ fn comes_on(names: Names, tokens: [Token]) -> Bool {
   false
 }
 
-fn is_offstage(tokens: [Token]) -> Bool {
-  tokens.any(token => token.key is "offstage" | "off-stage")
-    or tokens.last()?.key is some("within" | "heard")
-    or words.phrase_key(tokens.last_items(2)) is "off stage" | ", off"
-}
-
 // Whether the words after a subject say that it's offstage, as "calls offstage" and "waits within"
 // do, and "looks offstage" and "hears a cry within" don't.
 fn puts_subject_offstage(predicate: [Token]) -> Bool {
@@ -55,7 +49,8 @@ fn puts_subject_offstage(predicate: [Token]) -> Bool {
   }) else return true
 
   (is_sound(verb) and verb.key is not "hear" | "hears")
-    or verb.key is "offstage" | "off-stage" | "off" | "within" | "wait" | "waits" | "waiting"
+    or verb.key is "wait" | "waits" | "waiting"
+    or offstage_words.is_place(verb)
 }
 
 // Tells "Ann runs on from within" and "Ann creeps in looking offstage" from "Ann waits in silence
@@ -75,7 +70,7 @@ fn places_a_sound(names: Names, before: [Token], after: [Token]) -> Bool {
 // The words before and after the first "from offstage", however it's spelled.
 fn cut_from_offstage(tokens: [Token]) -> ([Token], [Token])? {
   for at, token in tokens {
-    if token.key == "from" and after_offstage(tokens[at + 1..]) is some(after) {
+    if token.key == "from" and offstage_words.strip_from_start(tokens[at + 1..]) is some(after) {
       return (tokens[..at], after)
     }
   }
@@ -107,20 +102,12 @@ pub fn without_from_offstage(names: Names, direction: [Token]) -> List<Token> {
   kept
 }
 
-// What follows "offstage", however it's spelled, if the words start with that.
-fn after_offstage(tokens: [Token]) -> [Token]? {
-  from tokens
-
-  if tokens.first()?.key is some("offstage" | "off-stage") { return tokens[1..] }
-  if words.phrase_key(tokens.first_items(2)) == "off stage" { tokens[2..] } else { none }
-}
-
 // Rewords "Offstage, Bob sings" and "Bob sings (offstage)" as "Bob sings offstage". In the middle,
 // as in "Ann waits, offstage, Bob sings", it could belong to either side.
 fn with_offstage_joined(names: Names, tokens: [Token]) -> List<Token>? {
   for at in 0..tokens.size {
     if at > 0 and tokens[at - 1].key != "," { continue }
-    after = after_offstage(tokens[at..]) else continue
+    after = offstage_words.strip_from_start(tokens[at..]) else continue
     (before, rest) = (tokens[..max(at - 1, 0)], after_manner(names, after))
     if rest.is_empty() { return before + words.split("offstage") }
     is_set_off = after[..after.size - rest.size].any(token => token.key == ",")
@@ -137,9 +124,9 @@ data OutOfSight { unseen: List<Role> = [], heard: List<Role> = [] }
 
 fn out_of_sight(names: Names, text: Str) -> OutOfSight {
   direction = words.split(text)
-  has_place = says_offstage(text)
-    or direction.any(token => token.key == "unseen")
-    or direction.split_where(ends_phrase).any(is_offstage)
+  has_place = offstage_words.fill_a_phrase(text)
+    or direction.any(offstage_words.is_unseen)
+    or direction.split_where(ends_phrase).any(offstage_words.are_in_clause)
   var found = OutOfSight {}
   if not has_place { return found }
   for mention in people.mentions(names, direction) {
@@ -150,9 +137,9 @@ fn out_of_sight(names: Names, text: Str) -> OutOfSight {
     is_owner = direction[mention.end - 1].key.ends_with("'s")
     end = after.find_where(token => token.key is not "," | "who" | "is" | "are" | "still")
     said = after[end else after.size..]
-    if makes_sound or (not is_owner and after_offstage(said) is not none) {
+    if makes_sound or (not is_owner and offstage_words.strip_from_start(said) is not none) {
       found.heard.extend(mention.roles)
-    } else if not is_owner and said.first()?.key == "unseen" {
+    } else if not is_owner and said is [word, ..] and offstage_words.is_unseen(word) {
       found.unseen.extend(mention.roles)
     }
   }
