@@ -2,15 +2,31 @@
 // the same word in it.
 part of directions
 
-// Tells "Enter Bob, unseen" and "Bob calls, from offstage" from a mark on the current speech, such
-// as "to Bob, from offstage". Beside a label, only an entrance is more than a mark.
-pub fn is_more_than_a_mark(names: Names, note: Str, follows_label: Bool) -> Bool {
-  tokens = without_adverbs(with_enter_all(words.split(note)))
-  if clauses.split(tokens).any(has_verb_of_coming) { return true }
-  tokens.split_where(token => token.key is "," | ".").any(phrase => {
-    not known_roles(people.read_list(names, phrase).parties).is_empty()
-      and (not follows_label or comes_on(names, phrase))
-  })
+// Where a note stands. The nearer it is to the label, the likelier it is to be about the speaker.
+pub type NotePosition = within_speech | brackets_by_label(speakers: [Role]) | parentheses_by_label
+
+// Whether a note says that it's the speaker who is offstage. So "to Bob, from offstage" does, but
+// "Enter Bob, unseen" and "Bob calls, from offstage" don't.
+pub fn is_mark(names: Names, note: Str, position: NotePosition) -> Bool {
+  if not offstage_words.fill_a_phrase(note) { return false }
+  written = words.split(note)
+  tokens = without_adverbs(with_enter_all(written))
+  if clauses.split(tokens).any(has_verb_of_coming) { return false }
+
+  // Beside a label, a phrase may start with a role, so long as it doesn't bring them on.
+  for phrase in tokens.split_where(token => token.key is "," | ".") {
+    if known_roles(people.read_list(names, phrase).parties).is_empty() { continue }
+    if position is :within_speech or comes_on(names, phrase) { return false }
+  }
+
+  match position {
+    :within_speech => names_only_objects(names, written, _ => false)
+    :brackets_by_label(speakers) =>
+      names_only_objects(names, written, mention => suits_label(written, mention, speakers))
+
+    // Parentheses can't place anyone else, so whoever they name, they're about the speaker.
+    :parentheses_by_label => true
+  }
 }
 
 // The words since the last comma or period.
@@ -46,38 +62,36 @@ fn is_speakers_object(phrase: [Token], is_possessive: Bool) -> Bool {
   lead.size <= 2 and object_words.has(last.key) and last.key is not "of" | "on"
 }
 
-// As in "as Bob listens" or "Bob listening", given the words on each side of the name.
-fn goes_on_meanwhile(before: [Token], after: [Token]) -> Bool {
-  if before is [first, ..] { return clauses.is_conjunction(first) }
-  after is [verb, ..] and is_ing_form(verb) and not is_sound(verb)
-}
-
-// Whether a note may be saying that someone other than the speaker is offstage or unseen. `labeled`
-// has the speakers, if it stands beside their label.
-pub fn may_place_another(names: Names, note: Str, labeled: [Role]?) -> Bool {
-  tokens = words.split(note)
+// Whether every name in a note is the speaker's object, or else is excused.
+fn names_only_objects(names: Names, note: [Token], is_excused: fn(people.Mention) -> Bool) -> Bool {
   var object_end: Size? = none
-  for mention in people.mentions(names, tokens) {
-    (before, after) = (current_phrase(tokens[..mention.start]), tokens[mention.end..])
-    last = tokens[mention.end - 1]
+  for mention in people.mentions(names, note) {
+    (before, after) = (current_phrase(note[..mention.start]), note[mention.end..])
 
     // In "to Bob, Cy and Di", the later names go as the first does.
     is_listed = object_end is some(end)
-      and tokens[end..mention.start].all(token => token.key is "," | "and")
+      and note[end..mention.start].all(token => token.key is "," | "and")
       and after.first()?.key is none | some("," | "and" | ".")
-    is_possessive = last.key.ends_with("'s")
+    is_possessive = note[mention.end - 1].key.ends_with("'s")
     has_own_verb =
       not is_possessive and after is [next, ..] and (is_sound(next) or next.key == "is")
     if is_listed or (is_speakers_object(before, is_possessive) and not has_own_verb) {
       object_end = mention.end
-      continue
+    } else if not is_excused(mention) {
+      return false
     }
-
-    // "Voice off" is a mark even in a play that has a VOICE.
-    speakers = labeled else return true
-    is_own = is_sound(last) or mention.roles.any(role => speakers.has(role))
-    if not is_own and not goes_on_meanwhile(before, after) { return true }
   }
 
-  false
+  true
+}
+
+// Beside a label, a mark may name its own speaker, or say what goes on meanwhile, as in "as Bob
+// listens" or "Bob listening". "Voice off" is a mark even in a play that has a VOICE.
+fn suits_label(note: [Token], mention: people.Mention, speakers: [Role]) -> Bool {
+  if is_sound(note[mention.end - 1]) or mention.roles.any(role => speakers.has(role)) {
+    return true
+  }
+
+  if current_phrase(note[..mention.start]) is [first, ..] { return clauses.is_conjunction(first) }
+  note.get(mention.end) is some(verb) and is_ing_form(verb) and not is_sound(verb)
 }

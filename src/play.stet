@@ -3,7 +3,6 @@ import ./cuts
 import ./directions
 import ./layout { Piece }
 import ./names { Names }
-import ./offstage_words
 import ./script { Beat, Event, Role }
 import ./stage { Place }
 import ./words
@@ -73,23 +72,16 @@ fn Reader.finish_pending(edit self) {
   if @speech is some(speech) and speech.is_pending { @speak(speech.line, 0) }
 }
 
-// Whether a note says that it's the speaker who is offstage.
-fn Speech.is_marked_by(self, names: Names, note: Str, has_brackets: Bool) -> Bool {
-  if not offstage_words.fill_a_phrase(note)
-      or directions.is_more_than_a_mark(names, note, @is_pending) {
-    return false
-  }
-
-  if not @is_pending { return not directions.may_place_another(names, note, none) }
-
-  // Parentheses can't place anyone else, so beside a label they're taken to be about its speaker.
-  not has_brackets or not directions.may_place_another(names, note, @speakers[..])
+// Where a note stands if it comes next.
+fn Speech.note_position(self, has_brackets: Bool) -> directions.NotePosition {
+  if not @is_pending { return :within_speech }
+  if has_brackets { :brackets_by_label(@speakers) } else { :parentheses_by_label }
 }
 
 // Applies a note that says where the speaker is, and returns whether that's all that it says.
 fn Reader.place_speaker(edit self, line: Size, note: Str, has_brackets: Bool) -> Bool {
   edit speech = @speech else return false
-  if speech.is_marked_by(@names, note, has_brackets) {
+  if directions.is_mark(@names, note, speech.note_position(has_brackets)) {
     speech.is_offstage = true
     @soloist = none
     return true
