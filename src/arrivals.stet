@@ -106,6 +106,29 @@ fn reads_like_entrance(names: Names, clause: Clause) -> Bool {
     or not people.named_in(names, clause.before).seen.is_empty()
 }
 
+fn has_verb_of_coming(clause: Clause) -> Bool {
+  clause.movement == :comes or (clause.movement == :may_come and not clause.is_participle())
+}
+
+// As in "Bob staggers in singing", but not "Bob calls in" or "Bob goes on singing".
+fn comes_on(names: Names, tokens: [Token]) -> Bool {
+  for clause in clauses.split(tokens) {
+    if has_verb_of_coming(clause) and not people.named_in(names, clause.before).seen.is_empty() {
+      return true
+    }
+  }
+
+  lead = people.read_list(names, after_manner(names, tokens))
+  if lead.parties.is_empty() { return false }
+  for at, token in lead.rest {
+    if is_main_sound(token) { return false }
+    if token.key is "go" | "goes" | "keep" | "keeps" | "join" | "joins" | "is" | "are" { continue }
+    if lead.rest.get(at + 1)?.key is some("in" | "on" | "onto" | "into" | "onstage") { return true }
+  }
+
+  false
+}
+
 // Whether the events leave the role off the stage, even if they name it.
 fn puts_off(events: [Event], role: Role) -> Bool {
   events.any(event => match event {

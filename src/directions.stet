@@ -1,11 +1,11 @@
 // Turns a bracketed direction into events. Anyone who may have come on is counted, while an exit
 // only takes people off if it has one of a few plain forms.
-part arrivals, exits, marks, returns, stragglers, titles, voices
+part arrivals, exits, marks, offstage, returns, sounds, stragglers, titles
 
 import ./clauses { Clause }
 import ./names { Names }
 import ./offstage_words
-import ./people { Party }
+import ./people { Named, Party }
 import ./script { Event, Role }
 import ./stage { Place }
 import ./words { Token }
@@ -98,36 +98,18 @@ fn add(edit events: List<Event>, take event: Event) {
   }
 }
 
-fn add_named_in_passing(edit events: List<Event>, names: Names, tokens: [Token], listed: [Role]) {
-  named = people.named_in(names, tokens)
+// Adds those who are named but aren't `listed` in an event of their own.
+fn add_named_in_passing(edit events: List<Event>, named: Named, listed: [Role]) {
   add(edit events, :possible_entrance(named.seen.filter(role => not listed.has(role))))
   add(edit events, :mention(named.spoken_of.filter(role => not listed.has(role))))
 }
 
 // Adds a clause in which nobody comes or goes.
 fn add_business(edit events: List<Event>, names: Names, clause: [Token]) {
-  reworded = with_offstage_joined(names, clause)
-  tokens = if reworded is some(joined) { joined[..] } else { clause }
-  lead = people.read_list(names, after_manner(names, tokens))
-
-  // In "Ann sits as a shot is heard", it isn't Ann who is offstage.
-  middle = lead.rest[..max(lead.rest.size - 2, 0)]
-  has_offstage = offstage_words.are_in_clause(tokens)
-    and not middle.any(clauses.is_joiner)
-    and not arrives(names, tokens)
-  has_subject = lead.parties.any(party => party is not :stranger(_))
-  if has_offstage and (not has_subject or puts_subject_offstage(lead.rest)) {
-    add(edit events, :voice(people.named_in(names, tokens).all()))
-    return
-  }
-
-  // In "Ann hears Bob offstage", it's only Bob.
-  actors = individuals(lead.parties)
-  has_voices = has_offstage and lead.rest.any(is_sound)
-  voices: List<Role> = if has_voices { people.named_in(names, lead.rest).all() } else { [] }
-  add(edit events, :business(actors))
-  add_named_in_passing(edit events, names, tokens, actors + voices)
-  add(edit events, :voice(voices))
+  found = whereabouts_in(names, clause)
+  add(edit events, :business(found.acting))
+  add_named_in_passing(edit events, found.named, found.acting + found.heard)
+  add(edit events, :voice(found.heard))
 }
 
 // Whether the verb has others after it, as in "Ann exits with Bob".
@@ -177,11 +159,12 @@ fn add_entrance(edit events: List<Event>, edit names: Names, clause: Clause) {
 
   add_newcomers(edit names, clause, is_unnamed and not is_aside)
   tokens = clause.before + clause.after
-  possible.extend(namesakes(names, certain + people.named_in(names, tokens).seen))
+  named = people.named_in(names, tokens)
+  possible.extend(namesakes(names, certain + named.seen))
   if is_unnamed and tokens.any(is_everyone) { possible = script.all_roles(names.roles.size) }
   add(edit events, :entrance(certain))
   add(edit events, :possible_entrance(possible))
-  add_named_in_passing(edit events, names, tokens, certain + possible)
+  add_named_in_passing(edit events, named, certain + possible)
   if is_unnamed or has_unnamed_company(clause.after) { events.push(:unnamed_entrance) }
 }
 
@@ -252,15 +235,12 @@ fn add_clause(
   }
 }
 
-// `speaker` is whoever a bare "Exit" would mean, and `places` is where each role was before the
-// direction. A role is added to `names` for each newcomer.
-pub fn interpret(
+fn read_sentences(
   edit names: Names,
-  direction: Str,
-  speaker: Role? = none,
-  places: [Place] = [],
+  sentences: [Sentence],
+  speaker: Role?,
+  places: [Place],
 ) -> List<Event> {
-  sentences = sentences_of(names, direction)
   var events = List<Event>(), implied = Implied { speaker, everyone: true }, stays = List<Clause>()
   for sentence in sentences {
     parts = clauses.split(sentence.tokens)
@@ -276,5 +256,19 @@ pub fn interpret(
 
   for clause in stays { apply_stay(edit events, names, clause) }
 
-  with_those_out_of_sight(events, names, direction)
+  events
+}
+
+// `speaker` is whoever a bare "Exit" would mean, and `places` is where each role was before the
+// direction. A role is added to `names` for each newcomer.
+pub fn interpret(
+  edit names: Names,
+  direction: Str,
+  speaker: Role? = none,
+  places: [Place] = [],
+) -> List<Event> {
+  // These three lines hold steps 2, 3 and 4 of offstage.stet, in turn.
+  sentences = sentences_of(names, direction)
+  events = read_sentences(edit names, sentences, speaker, places)
+  place_those_spoken_of(events, names, direction)
 }

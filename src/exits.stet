@@ -182,8 +182,9 @@ fn add_exit(
 
   tokens = clause.before[if subject.parties.is_empty() { 0 } else { subject.lead_in.size }..]
     + clause.after
-  add_named_in_passing(edit events, names, tokens, leaving)
-  doubtful = people.named_in(names, tokens).seen.filter(role => not leaving.has(role))
+  named = people.named_in(names, tokens)
+  add_named_in_passing(edit events, named, leaving)
+  doubtful = named.seen.filter(role => not leaving.has(role))
   if not doubtful.is_empty() or not are_known(parties) {
     events.push(:unclear_exit(if tokens.any(is_everyone) { [] } else { doubtful }))
   }

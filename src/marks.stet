@@ -1,5 +1,5 @@
 // Tells a mark on the current speech, such as "offstage, calling to Bob", from a direction that has
-// the same word in it.
+// the same word in it. This is step 1 of offstage.stet.
 part of directions
 
 // Where a note stands. The nearer it is to the label, the likelier it is to be about the speaker.

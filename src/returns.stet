@@ -47,11 +47,7 @@ fn antecedent(names: Names, earlier: [Token]) -> Role? {
   if words.phrase_key(earlier.last_items(2)) != ", who" { return none }
   phrase = last_phrase(earlier[..earlier.size - 2])
   if not (try phrase.last()).is_capitalized() { return none }
-  if people.named_in(names, phrase) is people.Named { seen: [role], spoken_of: [] } {
-    role
-  } else {
-    none
-  }
+  if people.named_in(names, phrase) is Named { seen: [role], spoken_of: [] } { role } else { none }
 }
 
 // Who a verb of coming is plainly about. It's nobody if it could be about someone who has just
