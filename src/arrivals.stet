@@ -69,11 +69,6 @@ fn has_unnamed_company(after: [Token]) -> Bool {
   false
 }
 
-// The roles that these may also be, such as Ann for "Queen Ann".
-fn namesakes(names: Names, roles: [Role]) -> List<Role> {
-  Set.of(roles).keys().flat_map(role => names.namesakes_of(role))
-}
-
 const circumstances = words.set("""
   room stage way same next following moment instant later time worse sound
   """)
@@ -91,8 +86,6 @@ fn has_object_or_goal(clause: Clause) -> Bool {
     else => false
   }
 }
-
-fn is_anyone(token: Token) -> Bool { token.key is "he" | "she" | "they" or is_everyone(token) }
 
 // Whether a doubtful verb would be an entrance, if fewer words came after it.
 fn reads_like_entrance(names: Names, clause: Clause) -> Bool {
@@ -118,7 +111,7 @@ fn comes_on(names: Names, tokens: [Token]) -> Bool {
     }
   }
 
-  lead = people.read_list(names, after_manner(names, tokens))
+  lead = leading_list(names, tokens)
   if lead.parties.is_empty() { return false }
   for at, token in lead.rest {
     if is_main_sound(token) { return false }
@@ -152,7 +145,7 @@ fn add_doubtful_entrance(edit events: List<Event>, edit names: Names, clause: Cl
     script.all_roles(names.roles.size)
   } else {
     named = people.named_in(names, clause.before + clause.after).seen
-    roles.filter(role => puts_off(events, role)) + namesakes(names, roles + named)
+    roles.filter(role => puts_off(events, role)) + names.namesakes_of(roles + named)
   }
 
   add(edit events, :possible_entrance(possible))
@@ -164,17 +157,6 @@ fn add_doubtful_entrance(edit events: List<Event>, edit names: Names, clause: Cl
     not people.named_in(names, about).seen.is_empty() and not (about + clause.before).any(is_anyone)
   is_unnamed = (roles.is_empty() and not is_named) or has_unnamed_company(clause.after)
   if is_entrance and is_unnamed { events.push(:unnamed_entrance) }
-}
-
-// Skips words that only say how or when, such as "already" and ", at last,".
-fn after_adverbs(tokens: [Token]) -> [Token] {
-  from tokens
-
-  end = tokens.find_where(token => {
-    token.key is not "," | "already" | "still" | "back" and not without_adverbs([token]).is_empty()
-  })
-
-  tokens[end else tokens.size..]
 }
 
 // What follows "everyone is on stage" or the like, if the words start with that.

@@ -21,6 +21,11 @@ pub fn Clause.is_participle(self) -> Bool {
   ["ing", "ed", "ought"].any(ending => @verb[0].key.ends_with(ending))
 }
 
+// Whether the verb has others after it, as in "Ann exits with Bob".
+pub fn Clause.has_company(self) -> Bool {
+  @after.first_where(token => token.is_word())?.key is some("with" | "followed")
+}
+
 // Whether it may happen while what came before it is still going on.
 pub fn Clause.is_simultaneous(self) -> Bool {
   @verb.any(token => token.key.ends_with("ing"))

@@ -1,47 +1,14 @@
 // Turns a bracketed direction into events. Anyone who may have come on is counted, while an exit
 // only takes people off if it has one of a few plain forms.
-part arrivals, exits, marks, offstage, returns, sounds, stragglers, titles
+part arrivals, exits, marks, offstage, phrases, returns, sounds, stragglers, titles
 
 import ./clauses { Clause }
 import ./names { Names }
 import ./offstage_words
-import ./people { Named, Party }
+import ./people { Named, Party, are_known, individuals, known_roles }
 import ./script { Event, Role }
 import ./stage { Place }
 import ./words { Token }
-
-fn known_roles(parties: [Party]) -> List<Role> {
-  parties.flat_map(party => if party is :known(roles) { roles } else { [] })
-}
-
-// Naming a group doesn't show that every one of its members is on stage.
-fn individuals(parties: [Party]) -> List<Role> {
-  parties.filter_map(party => if party is :known([role]) { some(role) } else { none })
-}
-
-fn is_everyone(token: Token) -> Bool { token.key is "all" | "omnes" | "everyone" | "everybody" }
-
-// "C" stands for center, unless it's the name of a role.
-fn after_manner(names: Names, tokens: [Token]) -> [Token] {
-  from tokens
-
-  end = tokens.find_where(token => {
-    if people.is_manner(token) { names.meaning([token]) is not none } else { token.key != "," }
-  })
-
-  tokens[end else tokens.size..]
-}
-
-// The people in a phrase that has nothing else, such as "suddenly Ann and Bob both".
-fn only_people(names: Names, phrase: [Token]) -> List<Party>? {
-  listing = people.read_list(names, after_manner(names, phrase))
-  if listing.parties.is_empty() or not after_manner(names, listing.rest).is_empty() { return none }
-  listing.parties
-}
-
-fn starts_noun(token: Token) -> Bool {
-  token.is_capitalized() or token.key is "the" | "a" | "an" | "his" | "her"
-}
 
 // Whether the words bring in someone new, whom a later verb could be about.
 fn may_have_subject(names: Names, tokens: [Token]) -> Bool {
@@ -77,7 +44,7 @@ fn subject_of(names: Names, clause: Clause) -> Subject {
   }
 
   // Ann takes her bag and exits.
-  lead = people.read_list(names, after_manner(names, before))
+  lead = leading_list(names, before)
   if may_have_subject(names, lead.rest)
       or not after_manner(names, before[joiner + 1..]).is_empty() {
     return unknown
@@ -112,11 +79,6 @@ fn add_business(edit events: List<Event>, names: Names, clause: [Token]) {
   add(edit events, :voice(found.heard))
 }
 
-// Whether the verb has others after it, as in "Ann exits with Bob".
-fn has_company(clause: Clause) -> Bool {
-  clause.after.first_where(token => token.is_word())?.key is some("with" | "followed")
-}
-
 // Leaves out what only seems to come on by itself, as the candle does in "Bob with a tray and a
 // candle enters". In "Bob enters with a tray and a servant enters", the servant has his own verb.
 fn subject_without_props(subject: [Party], clause: Clause) -> List<Party> {
@@ -143,8 +105,8 @@ fn add_entrance(edit events: List<Event>, edit names: Names, clause: Clause) {
   is_aside =
     clause.after.first()?.text is some("," | "and") and not is_all_manner(names, clause.before)
   is_unnamed =
-    parties.is_empty() and (has_company(clause) or following.parties.is_empty() or is_aside)
-  if parties.is_empty() or has_company(clause) {
+    parties.is_empty() and (clause.has_company() or following.parties.is_empty() or is_aside)
+  if parties.is_empty() or clause.has_company() {
     parties.extend(following.parties + people.later_strangers(names, following.rest))
   }
 
@@ -160,7 +122,7 @@ fn add_entrance(edit events: List<Event>, edit names: Names, clause: Clause) {
   add_newcomers(edit names, clause, is_unnamed and not is_aside)
   tokens = clause.before + clause.after
   named = people.named_in(names, tokens)
-  possible.extend(namesakes(names, certain + named.seen))
+  possible.extend(names.namesakes_of(certain + named.seen))
   if is_unnamed and tokens.any(is_everyone) { possible = script.all_roles(names.roles.size) }
   add(edit events, :entrance(certain))
   add(edit events, :possible_entrance(possible))

@@ -32,8 +32,6 @@ fn is_broken_off(names: Names, after: [Token]) -> Bool {
 // Who an exit with no names would mean: "Exit" the speaker, and "Exeunt" everyone.
 data Implied { speaker: Role?, everyone: Bool }
 
-fn is_all_manner(names: Names, tokens: [Token]) -> Bool { after_manner(names, tokens).is_empty() }
-
 // Whether the words are only about the last person named, as ", who kneels and prays" is.
 fn is_about_nobody_else(names: Names, tokens: [Token]) -> Bool {
   for at in 1..tokens.size {
@@ -64,10 +62,6 @@ fn exceptions(names: Names, clause: Clause, implied: Implied) -> List<Party>? {
   if is_whole and are_known(kept.parties) { kept.parties } else { none }
 }
 
-fn are_known(parties: [Party]) -> Bool {
-  not parties.is_empty() and parties.all(party => party is :known(_))
-}
-
 // The people who are listed after the verb, as far as it's certain that they leave. In "Exit Ann,
 // Bob watching", the list runs on into something else, so at most the first `certain` are.
 fn listed_leavers(names: Names, after: [Token], certain: Size) -> List<Party> {
@@ -85,10 +79,6 @@ fn listed_leavers(names: Names, after: [Token], certain: Size) -> List<Party> {
   listing.parties.first_items(if is_pair { certain } else { min(certain, 1) })
 }
 
-fn is_count(token: Token) -> Bool {
-  token.number() is not none or token.key is "some" | "several" | "few"
-}
-
 // As in "Exeunt Lords, one remaining" or "leaving two on guard".
 fn leaves_some_behind(tokens: [Token]) -> Bool {
   for at in 1..tokens.size {
@@ -104,7 +94,7 @@ fn leavers(names: Names, clause: Clause, subject: Subject, speaker: Role?) -> Li
   tokens = clause.before + clause.after
   if tokens.any(token => hedges.has(token.key)) or leaves_some_behind(tokens) { return [] }
   if is_broken_off(names, clause.after) { return [] }
-  companions: List<Party> = if has_company(clause) {
+  companions: List<Party> = if clause.has_company() {
     listed_leavers(names, clause.after, 0)
   } else {
     []
@@ -117,7 +107,7 @@ fn leavers(names: Names, clause: Clause, subject: Subject, speaker: Role?) -> Li
     return []
   }
 
-  is_bare = has_company(clause)
+  is_bare = clause.has_company()
     or is_all_manner(names, clause.after)
     or (clause.after[0].key == ","
       and people.read_list(names, clause.after[1..]).parties.is_empty())
@@ -167,7 +157,7 @@ fn add_exit(
   if exceptions(names, clause, implied) is some(kept) {
     add(edit events, :business(shown_on_stage(kept, places, events)))
     staying = known_roles(kept)
-    spared = namesakes(names, staying).filter(role => not staying.has(role))
+    spared = names.namesakes_of(staying).filter(role => not staying.has(role))
     if not spared.is_empty() { events.push(:unclear_exit(spared)) }
     events.push(:exit_all_but(staying + spared))
     return
@@ -213,7 +203,7 @@ fn apply_stay(edit events: List<Event>, names: Names, clause: Clause) {
   stayers =
     only_people(names, if clause.before.is_empty() { clause.after } else { clause.before }) else []
   named = people.named_in(names, clause.before + clause.after).all()
-  spared = namesakes(names, named).filter(role => not named.has(role))
+  spared = names.namesakes_of(named).filter(role => not named.has(role))
   if not spared.is_empty() and events.any(is_departure) { events.push(:unclear_exit(spared)) }
   kept = named + spared
   for edit event in events {

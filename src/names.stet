@@ -121,7 +121,10 @@ pub fn Names.add_silent(edit self, name: [Token], contained: [Role]) -> List<Rol
   roles
 }
 
-pub fn Names.namesakes_of(self, role: Role) -> List<Role> { @namesakes.get(role) else [] }
+// The roles that these may also be, such as Ann for "Queen Ann".
+pub fn Names.namesakes_of(self, roles: [Role]) -> List<Role> {
+  Set.of(roles).keys().flat_map(role => @namesakes.get(role) else [])
+}
 
 // Splits a list such as "ANN, BOB and CY".
 fn listed_names(list: [Token]) -> List<List<Token>> {

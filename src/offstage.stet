@@ -60,7 +60,7 @@ data Whereabouts { acting: List<Role> = [], heard: List<Role>, named: Named = Na
 fn whereabouts_in(names: Names, clause: [Token]) -> Whereabouts {
   reworded = with_offstage_joined(names, clause)
   tokens = if reworded is some(joined) { joined[..] } else { clause }
-  lead = people.read_list(names, after_manner(names, tokens))
+  lead = leading_list(names, tokens)
   named = people.named_in(names, tokens)
 
   // In "Ann sits as a shot is heard", it isn't Ann who is offstage.

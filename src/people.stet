@@ -9,6 +9,19 @@ pub type Party =
   | some_of(List<Role>)    // "two Witches", when there are three
   | stranger(List<Token>)  // a name that's new
 
+pub fn known_roles(parties: [Party]) -> List<Role> {
+  parties.flat_map(party => if party is :known(roles) { roles } else { [] })
+}
+
+// Naming a group doesn't show that every one of its members is on stage.
+pub fn individuals(parties: [Party]) -> List<Role> {
+  parties.filter_map(party => if party is :known([role]) { some(role) } else { none })
+}
+
+pub fn are_known(parties: [Party]) -> Bool {
+  not parties.is_empty() and parties.all(party => party is :known(_))
+}
+
 // `rest` is whatever follows the list.
 pub data Listing { parties: List<Party>, rest: [Token] }
 

@@ -6,32 +6,6 @@ fn may_undo_exit(events: [Event], clause: Clause) -> Bool {
     and events.any(event => event is :exit(_) | :exit_all_but(_) | :unclear_exit(_))
 }
 
-fn is_pronoun(token: Token) -> Bool { token.key is "he" | "she" | "they" | "him" | "them" }
-
-const time_words = words.set("""
-  at once last after pause moment moments minute minutes seconds soon immediately
-  """)
-
-// Leaves out words such as "a moment later" and "wearily".
-fn without_adverbs(tokens: [Token]) -> List<Token> {
-  var kept = List<Token>()
-  for token in tokens {
-    if time_words.has(token.key) {
-      while kept.last()?.key is some("a" | "few" | "short" | "long") { _ = kept.pop() }
-    } else if not people.is_manner(token)
-        and (token.is_capitalized() or not token.key.ends_with("ly")) {
-      kept.push(token)
-    }
-  }
-
-  kept
-}
-
-// The words after the last comma, "and" or the like.
-fn last_phrase(tokens: [Token]) -> [Token] {
-  tokens[tokens.find_last_where(clauses.is_joiner).map(at => at + 1) else 0..]
-}
-
 // Who the sentence has been about, as in "Ann sits, returning to her book".
 fn continuing_subject(names: Names, clause: Clause) -> List<Party> {
   tokens = without_adverbs(clause.earlier).filter(token => token.key is not "enter" | "who")
@@ -62,7 +36,7 @@ fn plain_subject(names: Names, clause: Clause) -> List<Party> {
   if words.phrase_key(last_phrase(before)) is "" | "who" {
     if verb is "re-enter" | "reenter" and clause.after.first()?.text != "," {
       after = without_adverbs(clause.after)
-      return people.read_list(names, after_manner(names, after)).parties
+      return leading_list(names, after).parties
     }
 
     return if clause.follows_exit { [] } else { continuing_subject(names, clause) }

@@ -10,7 +10,7 @@ fn movers(names: Names, clause: Clause, speaker: Role?) -> List<Party> {
     some(:goes) => leavers(names, clause, subject_of(names, clause), speaker)
     some(:comes) => {
       subject = subject_of(names, clause).parties
-      if not subject.is_empty() and not has_company(clause) { return subject }
+      if not subject.is_empty() and not clause.has_company() { return subject }
       subject + people.read_following(names, clause.after).parties
     }
     some(:may_come) => {
@@ -45,7 +45,7 @@ fn stragglers_in(names: Names, sentence: [Clause], speaker: Role?) -> Stragglers
     }
   }
 
-  mentioned = unexplained.flat_map(roles => roles + namesakes(names, roles))
+  mentioned = unexplained.flat_map(roles => roles + names.namesakes_of(roles))
   Stragglers { doubted: groups.filter(group => group.any(role => mentioned.has(role))), passing }
 }
 
