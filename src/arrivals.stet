@@ -2,39 +2,6 @@
 // still counted, though perhaps only as presumed.
 part of directions
 
-// The strangers who may be the subject, as in "A moment later a Servant enters".
-fn new_subjects(names: Names, clause: Clause) -> List<Party> {
-  subject = plain_subject(names, clause)
-  moves = clause.movement == :comes or (clause.verb.size > 1 and not clause.is_participle())
-  if moves
-      and not subject.is_empty()
-      and not last_phrase(without_adverbs(clause.before)).is_empty() {
-    return subject_without_props(subject, clause)
-  }
-
-  // Enter, from the left, a servant.
-  if clause.earlier.is_empty() and clause.verb[0].key.ends_with("enter") {
-    at = clause.after.find_where(token => people.is_manner(token) or token.key is "once" | "last")
-    rest = after_manner(names, clause.after[(at else return []) + 1..])
-    return people.without_props(people.read_list(names, rest).parties, clause.after)
-  }
-
-  // In "A Servant with a tray enters", the props stand between the subject and the verb.
-  has_props = last_phrase(clause.before).any(people.leads_to_props)
-  parties = if subject.is_empty() and has_props {
-    continuing_subject(names, clause)
-  } else {
-    subject
-  }
-
-  // Only a capital tells "A Ghost appears on the wall" from "A smile appears on her face", and it
-  // tells nothing in "Smoke appears under the door" or in a direction that's all in capitals.
-  if clause.verb[0].is_capitalized() { return [] }
-  parties.filter(party => {
-    party is :stranger([word, ..]) and word.is_capitalized() and clause.earlier.first() != word
-  })
-}
-
 // Adds the silent roles that other words have parted from the verb, as in "Ann enters at once with
 // a Servant". From then on they're found like any other name.
 fn add_newcomers(edit names: Names, clause: Clause, lacks_subject: Bool) {

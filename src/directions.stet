@@ -1,6 +1,6 @@
 // Turns a bracketed direction into events. Anyone who may have come on is counted, while an exit
 // only takes people off if it has one of a few plain forms.
-part arrivals, exits, marks, offstage, phrases, returns, sounds, stragglers, titles
+part arrivals, exits, marks, offstage, phrases, returns, sounds, stragglers, subjects, titles
 
 import ./clauses { Clause }
 import ./names { Names }
@@ -9,49 +9,6 @@ import ./people { Named, Party, are_known, individuals, known_roles }
 import ./script { Event, Role }
 import ./stage { Place }
 import ./words { Token }
-
-// Whether the words bring in someone new, whom a later verb could be about.
-fn may_have_subject(names: Names, tokens: [Token]) -> Bool {
-  for at, token in tokens {
-    if token.key is "he" | "she" | "who" | "which" { return true }
-    if starts_noun(token) and at > 0 and clauses.is_joiner(tokens[at - 1]) { return true }
-  }
-
-  not people.named_in(names, tokens).seen.is_empty()
-}
-
-// Who a clause's verb is about. `lead_in` is any earlier part that's about something else.
-data Subject { parties: List<Party>, lead_in: [Token] = [] }
-
-fn subject_of(names: Names, clause: Clause) -> Subject {
-  from clause
-
-  before = clause.before
-  if only_people(names, before) is some(parties) { return Subject { parties } }
-  unknown = Subject { parties: [], lead_in: before }
-
-  // Ann sits as Bob and Cy exit.
-  if before.find_last_where(clauses.is_conjunction) is some(at) {
-    parties = only_people(names, before[at + 1..]) else return unknown
-    return Subject { parties, lead_in: before[..at] }
-  }
-
-  // Ann sits, and Bob exits.
-  joiner = before.find_last_where(clauses.is_joiner) else return unknown
-  if not clause.verb[0].key.ends_with("s") { return unknown }
-  if only_people(names, before[joiner + 1..]) is some(parties) {
-    return Subject { parties, lead_in: before[..joiner] }
-  }
-
-  // Ann takes her bag and exits.
-  lead = leading_list(names, before)
-  if may_have_subject(names, lead.rest)
-      or not after_manner(names, before[joiner + 1..]).is_empty() {
-    return unknown
-  }
-
-  if lead.parties is [:known([_])] { Subject { parties: lead.parties } } else { unknown }
-}
 
 // Leaves out an event that would be about nobody.
 fn add(edit events: List<Event>, take event: Event) {
@@ -77,24 +34,6 @@ fn add_business(edit events: List<Event>, names: Names, clause: [Token]) {
   add(edit events, :business(found.acting))
   add_named_in_passing(edit events, found.named, found.acting + found.heard)
   add(edit events, :voice(found.heard))
-}
-
-// Leaves out what only seems to come on by itself, as the candle does in "Bob with a tray and a
-// candle enters". In "Bob enters with a tray and a servant enters", the servant has his own verb.
-fn subject_without_props(subject: [Party], clause: Clause) -> List<Party> {
-  earlier = clause.earlier
-  phrase = earlier[earlier.find_last_where(clauses.is_conjunction) else 0..]
-  [.., last] = subject else return []
-  at = phrase.find_where(people.leads_to_props) else return subject
-  has_earlier_verb = phrase[..at].any(token => {
-    token.key is "enter" | "exit" or (token.key.ends_with("s") and not token.is_capitalized())
-  })
-
-  if has_earlier_verb and not clause.is_participle() {
-    people.without_props(subject[..subject.size - 1], phrase) + [last]
-  } else {
-    people.without_props(subject, phrase)
-  }
 }
 
 fn add_entrance(edit events: List<Event>, edit names: Names, clause: Clause) {
