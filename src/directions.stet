@@ -1,6 +1,16 @@
 // Turns a bracketed direction into events. Anyone who may have come on is counted, while an exit
 // only takes people off if it has one of a few plain forms.
-part arrivals, exits, marks, offstage, phrases, returns, sounds, stragglers, subjects, titles
+part entrances
+part exits
+part marks
+part notes
+part offstage
+part phrases
+part returns
+part sounds
+part stragglers
+part subjects
+part titles
 
 import ./clauses { Clause }
 import ./names { Names }
@@ -34,64 +44,6 @@ fn add_business(edit events: List<Event>, names: Names, clause: [Token]) {
   add(edit events, :business(found.acting))
   add_named_in_passing(edit events, found.named, found.acting + found.heard)
   add(edit events, :voice(found.heard))
-}
-
-fn add_entrance(edit events: List<Event>, edit names: Names, clause: Clause) {
-  var parties = subject_without_props(subject_of(names, clause).parties, clause)
-  following = people.read_following(names, clause.after)
-
-  // In "He enters, Ann watching", the name that follows isn't the subject.
-  is_aside =
-    clause.after.first()?.text is some("," | "and") and not is_all_manner(names, clause.before)
-  is_unnamed =
-    parties.is_empty() and (clause.has_company() or following.parties.is_empty() or is_aside)
-  if parties.is_empty() or clause.has_company() {
-    parties.extend(following.parties + people.later_strangers(names, following.rest))
-  }
-
-  var certain = known_roles(parties), possible = List<Role>()
-  for party in parties {
-    match party {
-      :known(_) => {}
-      :some_of(roles) => possible.extend(roles)
-      :stranger(name) => certain.extend(names.add_silent(name, people.named_in(names, name).all()))
-    }
-  }
-
-  add_newcomers(edit names, clause, is_unnamed and not is_aside)
-  tokens = clause.before + clause.after
-  named = people.named_in(names, tokens)
-  possible.extend(names.namesakes_of(certain + named.seen))
-  if is_unnamed and tokens.any(is_everyone) { possible = script.all_roles(names.roles.size) }
-  add(edit events, :entrance(certain))
-  add(edit events, :possible_entrance(possible))
-  add_named_in_passing(edit events, named, certain + possible)
-  if is_unnamed or has_unnamed_company(clause.after) { events.push(:unnamed_entrance) }
-}
-
-fn is_departure(event: Event) -> Bool { event is :exit(_) | :exit_all_but(_) }
-
-// Who the event puts on stage, or may.
-fn placed_by(event: Event) -> List<Role> {
-  if event is :entrance(roles) | :possible_entrance(roles) | :business(roles) { roles } else { [] }
-}
-
-// In "Ann exits as Bob enters", the two pass on stage. So the exits that lead up to a clause, whose
-// events start at `first`, are put off until after it.
-fn delay_exits(edit events: List<Event>, first: Size) {
-  last_entrance =
-    events[..first].find_last_where(event => event is :entrance(_) | :unnamed_entrance)
-  recent = events.split_off(last_entrance else 0)
-  events.append(recent.filter(event => not is_departure(event)))
-  for at, event in recent {
-    if is_departure(event) {
-      events.push(sparing(event, recent[at..].flat_map(placed_by)))
-    }
-  }
-
-  if recent.last() == :unnamed_entrance and recent.any(is_departure) {
-    events.push(:unnamed_entrance)
-  }
 }
 
 // `tokens` is how it's to be read, and `word_count` is how many words were written.

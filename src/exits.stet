@@ -191,6 +191,31 @@ fn sparing(take event: Event, kept: [Role]) -> Event {
   }
 }
 
+fn is_departure(event: Event) -> Bool { event is :exit(_) | :exit_all_but(_) }
+
+// Who the event puts on stage, or may.
+fn placed_by(event: Event) -> List<Role> {
+  if event is :entrance(roles) | :possible_entrance(roles) | :business(roles) { roles } else { [] }
+}
+
+// In "Ann exits as Bob enters", the two pass on stage. So the exits that lead up to a clause, whose
+// events start at `first`, are put off until after it.
+fn delay_exits(edit events: List<Event>, first: Size) {
+  last_entrance =
+    events[..first].find_last_where(event => event is :entrance(_) | :unnamed_entrance)
+  recent = events.split_off(last_entrance else 0)
+  events.append(recent.filter(event => not is_departure(event)))
+  for at, event in recent {
+    if is_departure(event) {
+      events.push(sparing(event, recent[at..].flat_map(placed_by)))
+    }
+  }
+
+  if recent.last() == :unnamed_entrance and recent.any(is_departure) {
+    events.push(:unnamed_entrance)
+  }
+}
+
 // Whether a subject such as "one" or "he" could be among those who leave.
 fn may_be_among(subject: [Token], leaving: [Role]) -> Bool {
   not leaving.is_empty()

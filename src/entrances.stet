@@ -1,6 +1,39 @@
-// Entrances that have more words than the plain forms. Whoever a shorter wording would bring on is
-// still counted, though perhaps only as presumed.
+// Entrances. Whoever a plain form would bring on is still counted when it has more words, though
+// perhaps only as presumed.
 part of directions
+
+fn add_entrance(edit events: List<Event>, edit names: Names, clause: Clause) {
+  var parties = subject_without_props(subject_of(names, clause).parties, clause)
+  following = people.read_following(names, clause.after)
+
+  // In "He enters, Ann watching", the name that follows isn't the subject.
+  is_aside =
+    clause.after.first()?.text is some("," | "and") and not is_all_manner(names, clause.before)
+  is_unnamed =
+    parties.is_empty() and (clause.has_company() or following.parties.is_empty() or is_aside)
+  if parties.is_empty() or clause.has_company() {
+    parties.extend(following.parties + people.later_strangers(names, following.rest))
+  }
+
+  var certain = known_roles(parties), possible = List<Role>()
+  for party in parties {
+    match party {
+      :known(_) => {}
+      :some_of(roles) => possible.extend(roles)
+      :stranger(name) => certain.extend(names.add_silent(name, people.named_in(names, name).all()))
+    }
+  }
+
+  add_newcomers(edit names, clause, is_unnamed and not is_aside)
+  tokens = clause.before + clause.after
+  named = people.named_in(names, tokens)
+  possible.extend(names.namesakes_of(certain + named.seen))
+  if is_unnamed and tokens.any(is_everyone) { possible = script.all_roles(names.roles.size) }
+  add(edit events, :entrance(certain))
+  add(edit events, :possible_entrance(possible))
+  add_named_in_passing(edit events, named, certain + possible)
+  if is_unnamed or has_unnamed_company(clause.after) { events.push(:unnamed_entrance) }
+}
 
 // Adds the silent roles that other words have parted from the verb, as in "Ann enters at once with
 // a Servant". From then on they're found like any other name.
@@ -159,44 +192,4 @@ fn with_enter_all(direction: [Token]) -> List<Token> {
   }
 
   reworded
-}
-
-// A note that starts with a verb of coming on, and so may be about the speaker.
-pub data OwnEntrance {
-  says_enter: Bool,  // No other verb is so sure to be an entrance.
-  has_object: Bool,  // as in "entering the figures"
-  is_whole: Bool,    // The note says no more, except how they come.
-}
-
-const arrival_verbs = words.set("""
-  re-entering re-enters appearing appears reappearing reappears returning returns
-  """)
-
-// These need "in" or the like after them.
-const moving_verbs = words.set("""
-  coming comes running runs rushing rushes hurrying hurries walking walks stepping steps
-  """)
-
-pub fn own_entrance(names: Names, note: Str) -> OwnEntrance? {
-  tokens = without_from_offstage(names, words.split(note)).filter(token => token.key != ".")
-  phrase = after_manner(names, tokens)
-  verb = (try phrase.first()).key
-  says_enter = verb is "entering" | "enters"
-  has_particle =
-    moving_verbs.has(verb) and phrase.get(1)?.key is some("in" | "on" | "onstage" | "back")
-  if not says_enter and not arrival_verbs.has(verb) and not has_particle { return none }
-  after = phrase[if has_particle { 2 } else { 1 }..]
-  OwnEntrance {
-    says_enter,
-    has_object: not clauses.has_no_object(after),
-    is_whole: is_all_manner(names, after),
-  }
-}
-
-// As in "Bob comes in" or "entering with Bob", but not "coming back to Bob".
-pub fn may_bring_on_a_role(names: Names, note: Str) -> Bool {
-  clauses.split(words.split(note)).any(clause => {
-    clause.movement is some(:comes | :may_come)
-      and not people.named_in(names, clause.sentence).seen.is_empty()
-  })
 }
