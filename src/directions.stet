@@ -15,7 +15,7 @@ part titles
 import ./clauses { Clause }
 import ./names { Names }
 import ./offstage_words
-import ./people { Named, Party, are_known, individuals, known_roles }
+import ./people { NameUse, Named, Party, are_known, individuals, known_roles }
 import ./script { Event, Role }
 import ./stage { Place }
 import ./words { Token }

@@ -22,7 +22,7 @@ pub fn is_mark(names: Names, note: Str, position: NotePosition) -> Bool {
   match position {
     :within_speech => names_only_objects(names, written, _ => false)
     :brackets_by_label(speakers) =>
-      names_only_objects(names, written, mention => suits_label(written, mention, speakers))
+      names_only_objects(names, written, name => suits_label(written, name, speakers))
 
     // Parentheses can't place anyone else, so whoever they name, they're about the speaker.
     :parentheses_by_label => true
@@ -63,21 +63,20 @@ fn is_speakers_object(phrase: [Token], is_possessive: Bool) -> Bool {
 }
 
 // Whether every name in a note is the speaker's object, or else is excused.
-fn names_only_objects(names: Names, note: [Token], is_excused: fn(people.Mention) -> Bool) -> Bool {
+fn names_only_objects(names: Names, note: [Token], is_excused: fn(NameUse) -> Bool) -> Bool {
   var object_end: Size? = none
-  for mention in people.mentions(names, note) {
-    (before, after) = (current_phrase(note[..mention.start]), note[mention.end..])
+  for name in people.name_uses(names, note, :loose) {
+    (before, after) = (current_phrase(note[..name.start]), note[name.end..])
 
     // In "to Bob, Cy and Di", the later names go as the first does.
     is_listed = object_end is some(end)
-      and note[end..mention.start].all(token => token.key is "," | "and")
+      and note[end..name.start].all(token => token.key is "," | "and")
       and after.first()?.key is none | some("," | "and" | ".")
-    is_possessive = note[mention.end - 1].key.ends_with("'s")
     has_own_verb =
-      not is_possessive and after is [next, ..] and (is_sound(next) or next.key == "is")
-    if is_listed or (is_speakers_object(before, is_possessive) and not has_own_verb) {
-      object_end = mention.end
-    } else if not is_excused(mention) {
+      not name.is_possessive and after is [next, ..] and (is_sound(next) or next.key == "is")
+    if is_listed or (is_speakers_object(before, name.is_possessive) and not has_own_verb) {
+      object_end = name.end
+    } else if not is_excused(name) {
       return false
     }
   }
@@ -87,11 +86,9 @@ fn names_only_objects(names: Names, note: [Token], is_excused: fn(people.Mention
 
 // Beside a label, a mark may name its own speaker, or say what goes on meanwhile, as in "as Bob
 // listens" or "Bob listening". "Voice off" is a mark even in a play that has a VOICE.
-fn suits_label(note: [Token], mention: people.Mention, speakers: [Role]) -> Bool {
-  if is_sound(note[mention.end - 1]) or mention.roles.any(role => speakers.has(role)) {
-    return true
-  }
+fn suits_label(note: [Token], name: NameUse, speakers: [Role]) -> Bool {
+  if is_sound(note[name.end - 1]) or name.roles.any(role => speakers.has(role)) { return true }
 
-  if current_phrase(note[..mention.start]) is [first, ..] { return clauses.is_conjunction(first) }
-  note.get(mention.end) is some(verb) and is_ing_form(verb) and not is_sound(verb)
+  if current_phrase(note[..name.start]) is [first, ..] { return clauses.is_conjunction(first) }
+  note.get(name.end) is some(verb) and is_ing_form(verb) and not is_sound(verb)
 }

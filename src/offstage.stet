@@ -146,18 +146,18 @@ fn out_of_sight(names: Names, text: Str) -> OutOfSight {
     or direction.split_where(ends_phrase).any(offstage_words.are_in_clause)
   var found = OutOfSight {}
   if not has_place { return found }
-  for mention in people.mentions(names, direction) {
-    (before, after) = (direction[..mention.start], direction[mention.end..])
+  for name in people.name_uses(names, direction, :loose) {
+    (before, after) = (direction[..name.start], direction[name.end..])
     is_addressed = before.last()?.key is some("to" | "for" | "about")
     makes_sound = after[..after.find_where(ends_phrase) else after.size].any(is_sound)
       or (not is_addressed and before[before.find_last_where(ends_phrase) else 0..].any(is_sound))
-    is_owner = direction[mention.end - 1].key.ends_with("'s")
     end = after.find_where(token => token.key is not "," | "who" | "is" | "are" | "still")
     said = after[end else after.size..]
-    if makes_sound or (not is_owner and offstage_words.strip_from_start(said) is not none) {
-      found.heard.extend(mention.roles)
-    } else if not is_owner and said is [word, ..] and offstage_words.is_unseen(word) {
-      found.unseen.extend(mention.roles)
+    if makes_sound
+        or (not name.is_possessive and offstage_words.strip_from_start(said) is not none) {
+      found.heard.extend(name.roles)
+    } else if not name.is_possessive and said is [word, ..] and offstage_words.is_unseen(word) {
+      found.unseen.extend(name.roles)
     }
   }
 

@@ -71,14 +71,22 @@ fn name_reach(names: Names, tokens: [Token]) -> [Token] {
   tokens.first_items(names.longest + if tokens.first()?.key == "the" { 1 } else { 0 })
 }
 
-// The longest known name at the start, and its size.
-fn known_name(names: Names, tokens: [Token]) -> (List<Role>, Size)? {
+// The longest run of words at the start that has a `meaning`, and its size.
+fn longest_name(
+  names: Names,
+  tokens: [Token],
+  meaning: fn([Token]) -> List<Role>?,
+) -> (List<Role>, Size)? {
   for size in reverse 1..=name_reach(names, tokens).size {
     if size == 1 and starts_with_article(tokens) { break }
-    if names.meaning(tokens[..size]) is some(roles) { return (roles, size) }
+    if meaning(tokens[..size]) is some(roles) { return (roles, size) }
   }
 
   none
+}
+
+fn known_name(names: Names, tokens: [Token]) -> (List<Role>, Size)? {
+  longest_name(names, tokens, name => names.meaning(name))
 }
 
 // Reads a name with no article or number in front of it.
@@ -99,7 +107,7 @@ fn read_name(names: Names, tokens: [Token]) -> (Party, Size)? {
     if not runs_on { return (:known(roles), size) }
   }
 
-  if (try title.last()).key.ends_with("'s") { return none }
+  if (try title.last()).is_possessive() { return none }
   if names.family(title) is some(roles) { return (:some_of(roles), title.size) }
   (:stranger(title), title.size)
 }
@@ -235,10 +243,13 @@ pub fn later_strangers(names: Names, tokens: [Token]) -> List<Party> {
   strangers
 }
 
-// `seen` may be on stage. `spoken_of` are only named as in "a letter from Ann" or "Ann's hat".
-pub data Named { seen: List<Role> = [], spoken_of: List<Role> = [] }
+// One use of a name, from token `start` up to `end`.
+pub data NameUse { roles: List<Role>, start: Size, end: Size, is_possessive: Bool }
 
-pub fn Named.all(self) -> List<Role> { @seen + @spoken_of }
+// How readily words are taken for a name.
+pub type Search =
+  | strict  // What this finds is put on stage, or gets a warning.
+  | loose   // What this finds is only a reason for doubt, so it can afford to find more.
 
 fn without_possessive(name: [Token]) -> List<Token> {
   last = name.size - 1
@@ -247,10 +258,63 @@ fn without_possessive(name: [Token]) -> List<Token> {
 
 // The owner in a possessive at the start, such as "Mrs Brown's", and its size.
 fn known_owner(names: Names, tokens: [Token]) -> (List<Role>, Size)? {
-  last = try name_reach(names, tokens).find_where(token => token.key.ends_with("'s"))
+  last = try name_reach(names, tokens).find_where(token => token.is_possessive())
   owner = without_possessive(tokens[..last + 1])
   (try (names.meaning(owner) else names.family(owner)), owner.size)
 }
+
+// Finds a known name, one word such as "Guard" for any of a group, or an owner if that's longer.
+fn strict_use_at(names: Names, tokens: [Token], start: Size) -> NameUse? {
+  rest = tokens[start..]
+  plain = known_name(names, rest) else names.family(rest[..1]).map(family => (family, 1))
+  owner = known_owner(names, rest)
+  is_possessive = (owner?.1 else 0) > (plain?.1 else 0)
+  (roles, size) = try (if is_possessive { owner } else { plain })
+  NameUse { roles, start, end: start + size, is_possessive }
+}
+
+// A possessive stands for its owner, unless it's a name as it's written.
+fn name_in(names: Names, written: [Token]) -> List<Token> {
+  if names.meaning(written) is none { without_possessive(written) } else { written }
+}
+
+// Also finds several words for any of a group, as in "a Palace Guard", one of a silent crowd, as in
+// "a Guard" for GUARDS, and an owner whose name has a possessive in it, as in "Ann's Father's hat".
+fn loose_use_at(names: Names, tokens: [Token], start: Size) -> NameUse? {
+  (roles, size) = try longest_name(names, tokens[start..], written => {
+    name = name_in(names, written)
+    names.meaning(name) else names.family(name) else names.crowd_of(name)
+  })
+
+  end = start + size
+  NameUse { roles, start, end, is_possessive: tokens[end - 1].is_possessive() }
+}
+
+// Every use of a name, in order, whatever is said of it.
+pub fn name_uses(names: Names, tokens: [Token], search: Search) -> List<NameUse> {
+  var found = List<NameUse>()
+  for at in 0..tokens.size {
+    if at < (found.last()?.end else 0) { continue }
+    next = match search {
+      :strict => strict_use_at(names, tokens, at)
+      :loose => loose_use_at(names, tokens, at)
+    }
+
+    found.push(next else continue)
+  }
+
+  found
+}
+
+// This is true of "the Guards" and "a Guard", even if just one guard is known.
+pub fn NameUse.is_group(self, names: Names, tokens: [Token]) -> Bool {
+  @roles.size > 1 or not names.is_given(name_in(names, tokens[@start..@end]))
+}
+
+// `seen` may be on stage. `spoken_of` are only named as in "a letter from Ann" or "Ann's hat".
+pub data Named { seen: List<Role> = [], spoken_of: List<Role> = [] }
+
+pub fn Named.all(self) -> List<Role> { @seen + @spoken_of }
 
 // Whether a name that follows is only referred to. In "one of the Lords", it's more than that.
 fn leads_to_reference(before: [Token]) -> Bool {
@@ -262,60 +326,16 @@ fn leads_to_reference(before: [Token]) -> Bool {
   before.last()?.key is some("from" | "for" | "about" | "to")
 }
 
-// Finds every known name, wherever it is.
+// Sorts everyone who is named by whether the words around their name could put them on stage.
 pub fn named_in(names: Names, tokens: [Token]) -> Named {
-  var named = Named {}, at = 0
-  while at < tokens.size {
-    plain = known_name(names, tokens[at..])
-      else names.family(tokens[at..at + 1]).map(family => (family, 1))
-      else ([], 0)
-    owner = known_owner(names, tokens[at..]) else ([], 0)
-    is_possessive = owner.1 > plain.1
-    (roles, size) = if is_possessive { owner } else { (plain.0, max(plain.1, 1)) }
-
-    is_indirect = is_possessive or leads_to_reference(tokens[..at])
-    nearby = tokens[max(at - 2, 0)..min(at + size + 1, tokens.size)]
+  var named = Named {}
+  for name in name_uses(names, tokens, :strict) {
+    is_indirect = name.is_possessive or leads_to_reference(tokens[..name.start])
+    nearby = tokens[max(name.start - 2, 0)..min(name.end + 1, tokens.size)]
     is_bodily = nearby.any(token => token.key is "body" | "bodies" | "corpse" | "ghost")
-    for role in roles {
-      if is_indirect and not is_bodily {
-        named.spoken_of.push_unique(role)
-      } else {
-        named.seen.push_unique(role)
-      }
-    }
-
-    at += size
+    edit roles = if is_indirect and not is_bodily { named.spoken_of } else { named.seen }
+    for role in name.roles { roles.push_unique(role) }
   }
 
   named
-}
-
-// One use of a name, from token `start` up to `end`. `is_group` is for "the Guards" and "a Guard",
-// even if just one guard is known.
-pub data Mention { roles: List<Role>, start: Size, end: Size, is_group: Bool }
-
-fn mention_at(names: Names, tokens: [Token], start: Size) -> Mention? {
-  for size in reverse 1..=name_reach(names, tokens[start..]).size {
-    if size == 1 and starts_with_article(tokens[start..]) { break }
-    written = tokens[start..start + size]
-    owner = without_possessive(written)
-    name = if names.meaning(written) is none { owner[..] } else { written }
-    roles = names.meaning(name) else names.family(name) else names.crowd_of(name) else continue
-    is_group = roles.size > 1 or not names.is_given(name)
-    return Mention { roles, start, end: start + size, is_group }
-  }
-
-  none
-}
-
-// Every use of a name, in order, whatever is said of it.
-pub fn mentions(names: Names, tokens: [Token]) -> List<Mention> {
-  var found = List<Mention>()
-  for at in 0..tokens.size {
-    if at >= (found.last()?.end else 0) and mention_at(names, tokens, at) is some(mention) {
-      found.push(mention)
-    }
-  }
-
-  found
 }

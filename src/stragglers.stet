@@ -24,11 +24,11 @@ fn movers(names: Names, clause: Clause, speaker: Role?) -> List<Party> {
 // A group is doubted if a sentence mentions one of its members other than as leaving or entering.
 fn stragglers_in(names: Names, sentence: [Clause], speaker: Role?) -> Stragglers {
   exit = sentence.first_where(clause => clause.movement == :goes) else return Stragglers {}
-  mentions = people.mentions(names, exit.sentence)
-  groups = mentions.filter(mention => mention.is_group).map(mention => mention.roles)
+  used = people.name_uses(names, exit.sentence, :loose)
+  groups = used.filter(name => name.is_group(names, exit.sentence)).map(name => name.roles)
   if groups.is_empty() { return Stragglers {} }
 
-  var unexplained = mentions.map(mention => mention.roles)
+  var unexplained = used.map(name => name.roles)
   var entered = List<Role>(), passing = List<Role>()
   for clause in sentence {
     parties = movers(names, clause, speaker)

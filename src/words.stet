@@ -80,6 +80,8 @@ pub fn Token.is_word(self) -> Bool { has_any(@text) }
 
 pub fn Token.is_capitalized(self) -> Bool { @text.char_list().any(c => unicode.is_upper(c)) }
 
+pub fn Token.is_possessive(self) -> Bool { @key.ends_with("'s") }
+
 // As in 2 or 2nd.
 pub fn Token.is_numeric(self) -> Bool { @key.get(0) is some('0'..='9') }
 
