@@ -13,8 +13,9 @@ pub type Names {
   families: Map<Text, List<Role>> = Map(),   // FIRST WITCH and SECOND WITCH are under "witch".
   defined: Set<Text> = Set(),                // the names that definitions give a meaning to
   listed_in: Map<Text, List<Text>> = Map(),  // the definitions that have each name as a member
-  namesakes: Map<Role, List<Role>> = Map(),
-  pub readonly longest: Size = 0,  // No name has more tokens than this.
+  silent: Set<Role> = Set(),                 // the roles that are only known from an entrance
+  namesakes: Map<Role, List<Role>> = Map(),  // the other roles that each silent one may be
+  pub readonly longest: Size = 0,            // No name has more tokens than this.
 }
 
 // THE KING and King are the same name.
@@ -61,7 +62,7 @@ pub fn Names.family(self, name: [Token]) -> List<Role>? {
 // The silent crowd that a name could be one of, as Guard could of GUARDS.
 pub fn Names.crowd_of(self, name: [Token]) -> List<Role>? {
   role = try plurals.of(key_of(name)).filter_map(plural => @printed.get(plural)).first()
-  if @namesakes.has(role) { [role] } else { none }
+  if @silent.has(role) { [role] } else { none }
 }
 
 // Whether it's a role's own name or one that's defined, and so not just what its kind is called.
@@ -116,8 +117,9 @@ pub fn Names.add_silent(edit self, name: [Token], contained: [Role]) -> List<Rol
 
   // A silent Second Guard may be whoever is labeled GUARD 2, but not the silent First Guard.
   family: List<Role> = if family_key(name) is some(key) { @families.get(key) else [] } else { [] }
-  others = namesakes.filter(role => not (family.has(role) and @namesakes.has(role)))
+  others = namesakes.filter(role => not (family.has(role) and @silent.has(role)))
   for role in roles { @namesakes.get_or_insert(role, []).extend(others) }
+  @silent.extend(roles)
   roles
 }
 
