@@ -1,20 +1,20 @@
 // Cuts a script's text into headings, labels, dialogue and directions, without yet asking who
 // anyone is.
 import unicode
-import ./labels { Style }
+import ./labels { Label, Style }
 import ./words
 
 pub type Content =
   | heading(Text)
   | label(Text)
   | dialogue(words: Size)
-  | direction(Text)        // in brackets
-  | title(Text)            // the words of a heading that has no brackets
-  | note(Text)             // in parentheses
-  | label_lookalike(Text)  // This dialogue starts like a label in another style.
-  | unreadable_label       // This dialogue has capitals and then a colon, as in "J. DOE:".
-  | direction_lookalike    // This dialogue reads like an entrance or an exit.
-  | open_parenthesis       // It isn't closed on its line, so it's read as dialogue.
+  | direction(Text)  // in brackets
+  | title(Text)  // the words of a heading that has no brackets
+  | note(Text)  // in parentheses
+  | label_lookalike(Text)  // This dialogue starts like a label in another style, if that's a role.
+  | unreadable_label  // It has what may be anyone's label, such as "J. DOE:" or "Brig. Stone:".
+  | direction_lookalike  // This dialogue reads like an entrance or an exit.
+  | open_parenthesis  // It isn't closed on its line, so it's read as dialogue.
 
 pub data Piece { line: Size, content: Content }
 pub data BadScript { line: Size, reason: Text }
@@ -132,6 +132,24 @@ fn is_like_direction(text: Str) -> Bool {
       or tokens.last()?.key is some("enters" | "re-enters" | "exits"))
 }
 
+// What a line of dialogue may have been meant as. `parsed` is any label that it starts with, which
+// wasn't taken because it has another style or continues a sentence.
+fn doubt_about(line: Str, parsed: Label?) -> Content? {
+  opening = line.cut('[').0
+  like_direction = is_like_direction(opening.cut('(').0)
+  like_any_label = (opening.cut(':') is (name, some(_)) and is_all_capitals(name))
+    or labels.has_unknown_abbreviation(line)
+    or (parsed?.style == :colon and not like_direction)
+  if like_any_label { return :unreadable_label }
+  if like_direction { return :direction_lookalike }
+  if parsed is some(label) { return :label_lookalike(label.name) }
+
+  // BOB, aside: Hello.
+  if not line.has(':') { return none }
+  first = try line.words().first()
+  if is_all_capitals(first) { :label_lookalike(first) } else { none }
+}
+
 fn Cutter.add_line(edit self, line: Str, starts_paragraph: Bool) {
   var rest = @finish_direction(line)
   while rest.strip_prefix("[") is some(after) { rest = @start_direction(after) }
@@ -149,16 +167,8 @@ fn Cutter.add_line(edit self, line: Str, starts_paragraph: Bool) {
     @follows_capitals = false
     @add_speech(label.notes)
     rest = label.speech
-  } else if opening.cut(':') is (name, some(_)) and is_all_capitals(name) {
-    @add(:unreadable_label)
-  } else if labels.has_unknown_abbreviation(rest) {
-    @add(:unreadable_label)
-  } else if is_like_direction(opening.cut('(').0) {
-    @add(:direction_lookalike)
-  } else if parsed is some(label) {
-    @add(if label.style == :colon { :unreadable_label } else { :label_lookalike(label.name) })
-  } else if rest.has(':') and rest.words().first() is some(first) and is_all_capitals(first) {
-    @add(:label_lookalike(first))
+  } else if doubt_about(rest, parsed) is some(doubt) {
+    @add(doubt)
   }
 
   @add_speech(rest)
