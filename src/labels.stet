@@ -1,5 +1,6 @@
 // Recognizes speaker labels and headings, a line at a time.
 import unicode
+import ./spans
 import ./words { Token }
 
 // The ways to write a label. Where a script has as many of two, the earlier is taken.
@@ -60,6 +61,7 @@ fn name_size(line: Str) -> Size {
   line.size
 }
 
+// A label's notes are only skipped here, so one may have brackets in it, as "(to [Bob])" has.
 fn after_notes(text: Str) -> Str? {
   var rest = text
   while rest.get(0) is some('(' | '[') {
@@ -107,34 +109,6 @@ pub fn has_unknown_abbreviation(line: Str) -> Bool {
     and (not exclamations.has(first.key) or second.number() is not none)
 }
 
-// What's left of each line without its directions, which may span lines, and its notes.
-fn without_directions(lines: [Str]) -> List<Text> {
-  var kept = List<Text>(), is_open = false
-  for line in lines {
-    var text = ""
-    for at, part in line.split('[').list() {
-      if at > 0 { is_open = true }
-      outside = if is_open { part.cut(']').1 else continue } else { part }
-      is_open = false
-      text.add(without_notes(outside))
-    }
-
-    kept.push(text)
-  }
-
-  kept
-}
-
-fn without_notes(text: Str) -> Text {
-  var kept = "", rest = text
-  while rest.cut('(') is (before, some(inside)) and inside.cut(')') is (_, some(after)) {
-    kept.add(before)
-    rest = after
-  }
-
-  kept + rest
-}
-
 fn has_lower_case(text: Str) -> Bool { text.chars.any(c => unicode.is_lower(c)) }
 
 // Whether the first of these lines that has any words is plainly what someone says.
@@ -146,7 +120,7 @@ fn starts_with_speech(lines: [Text]) -> Bool {
 // A script keeps to one style, so that a line of dialogue such as "BOB." isn't taken for a label.
 // A line such as "THE SUN IS UP" may be a lyric, so it only counts if a speech comes next.
 pub fn usual_style(lines: [Str]) -> Style {
-  spoken = without_directions(lines)
+  spoken = spans.spoken_on(lines)
   var possible = List<Style>(), likely = List<Style>()
   for at, line in lines {
     if is_heading(line) { continue }

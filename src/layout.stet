@@ -2,6 +2,7 @@
 // anyone is.
 import unicode
 import ./labels { Label, Style }
+import ./spans
 import ./words
 
 pub type Content =
@@ -53,43 +54,25 @@ fn Cutter.look_for_labels(edit self, text: Str) {
   }
 }
 
-fn Cutter.add_words(edit self, text: Str) {
+fn Cutter.add_dialogue(edit self, text: Str) {
+  if text.has('(') { @add(:open_parenthesis) }
   @look_for_labels(text)
   count = words.count(text)
   if count > 0 { @add(:dialogue(count)) }
-}
-
-fn Cutter.add_dialogue(edit self, text: Str) {
-  if text.has(']') {
-    fail BadScript { line: @line, reason: "this ] has no [ before it" }
-  }
-
-  var rest = text
-  while rest.cut('(') is (spoken, some(inside)) and inside.cut(')') is (note, some(after)) {
-    @add_words(spoken)
-    @add(:note(note))
-    rest = after
-  }
-
-  if rest.has('(') { @add(:open_parenthesis) }
-  @add_words(rest)
 }
 
 fn OpenDirection.never_closed(self) -> BadScript {
   BadScript { line: @line, reason: "this [ is never closed" }
 }
 
-// Reads on to the end of the open direction, if there is one, and returns the rest of the line.
-fn Cutter.finish_direction(edit self, text: Str) -> Str {
-  from text
-
-  var open = @open.take() else return text
-  (inside, after) = text.cut(']')
-  if inside.has('[') { fail open.never_closed() }
-  open.text.add(" {inside}")
-  rest = after else {
+// Adds one line's share of a direction.
+fn Cutter.extend_direction(edit self, text: Str, is_closed: Bool) {
+  var open = @open.take() else panic("a direction is open")
+  if text.has('[') { fail open.never_closed() }
+  open.text.add(" {text}")
+  if not is_closed {
     @open = open
-    return ""
+    return
   }
 
   direction = unicode.words(open.text).join(" ")
@@ -98,25 +81,34 @@ fn Cutter.finish_direction(edit self, text: Str) -> Str {
   }
 
   @pieces.push(Piece { line: open.line, content: :direction(direction) })
-  unicode.trim(rest)
 }
 
-fn Cutter.start_direction(edit self, text: Str) -> Str {
+// Adds the first span of the text, and returns the rest.
+fn Cutter.add_span(edit self, text: Str, in_direction: Bool = false) -> Str {
   from text
 
-  @open = OpenDirection { line: @line, text: "" }
-  @finish_direction(text)
-}
-
-// Adds text in which dialogue and directions alternate.
-fn Cutter.add_speech(edit self, text: Str) {
-  var rest = text
-  while rest.cut('[') is (dialogue, some(after)) {
-    @add_dialogue(dialogue)
-    rest = @start_direction(after)
+  (span, rest) = spans.cut_first(text, in_direction)
+  match span {
+    :spoken(inside) | :note(inside) if inside.has(']') => fail BadScript {
+      line: @line,
+      reason: "this ] has no [ before it",
+    }
+    :spoken(dialogue) => @add_dialogue(dialogue)
+    :note(note) => @add(:note(note))
+    :direction(inside, is_closed) => {
+      if not in_direction { @open = OpenDirection { line: @line, text: "" } }
+      @extend_direction(inside, is_closed)
+      return unicode.trim(rest)
+    }
   }
 
-  @add_dialogue(rest)
+  rest
+}
+
+// Adds text in which dialogue, notes and directions alternate.
+fn Cutter.add_speech(edit self, text: Str) {
+  var rest = text
+  while not rest.is_empty() { rest = @add_span(rest) }
 }
 
 fn is_all_capitals(text: Str) -> Bool {
@@ -151,8 +143,8 @@ fn doubt_about(line: Str, parsed: Label?) -> Content? {
 }
 
 fn Cutter.add_line(edit self, line: Str, starts_paragraph: Bool) {
-  var rest = @finish_direction(line)
-  while rest.strip_prefix("[") is some(after) { rest = @start_direction(after) }
+  var rest = if @open is none { line } else { @add_span(line, in_direction: true) }
+  while rest.starts_with("[") { rest = @add_span(rest) }
 
   opening = rest.cut('[').0
   parsed = labels.parse(rest)
