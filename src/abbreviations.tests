@@ -22,13 +22,13 @@ fn check_read_as_plain_names(one: Str, other: Str) {
   expect play.beats == Play(script_with("Bob", "Cy", style)).beats and play.remarks.is_empty()
 }
 
-test "each known title is part of its name, in any style" {
-  titles = """
+test "each known abbreviation is part of its name, in any style" {
+  abbreviations = """
     Mr Mrs Ms Dr St Mme Mlle Prof Rev Capt Sgt Lt
     Col Gen Maj Lieut Cpl Pvt Adm Insp Det Gov Fr
     """
-  title = each(titles.words().list())
-  check_read_as_plain_names("{title}. Smith", "{title}. Jones")
+  abbreviation = each(abbreviations.words().list())
+  check_read_as_plain_names("{abbreviation}. Smith", "{abbreviation}. Jones")
 }
 
 test "so is No. before digits" {

@@ -40,7 +40,7 @@ fn is_in_capitals(name: Str) -> Bool {
 }
 
 // Tells "CAPT. HOOK: Go on" from "CAPT. Go on", where the abbreviation is the whole name.
-fn is_title(word: Str, after: Str) -> Bool {
+fn is_period_in_name(word: Str, after: Str) -> Bool {
   if words.is_number_sign(word, after) { return true }
   next = after.words().first() else return false
   words.is_abbreviation(word)
@@ -54,7 +54,7 @@ fn name_size(line: Str) -> Size {
   var word_start = 0
   for at, byte in line.bytes {
     if name_ends.has(byte) { return at }
-    if byte == '.' and not is_title(line[word_start..at], line[at + 1..]) { return at }
+    if byte == '.' and not is_period_in_name(line[word_start..at], line[at + 1..]) { return at }
     if byte is ' ' | '.' { word_start = at + 1 }
   }
 

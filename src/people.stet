@@ -46,7 +46,7 @@ fn could_be_name(token: Token) -> Bool {
 }
 
 // The size of the run of capitalized words at the start, as in "Duke of York".
-fn title_size(tokens: [Token]) -> Size {
+fn capitalized_size(tokens: [Token]) -> Size {
   var size = 0
   for at, token in tokens {
     if could_be_name(token) and (token.is_capitalized() or (size > 0 and token.is_numeric())) {
@@ -61,7 +61,7 @@ fn title_size(tokens: [Token]) -> Size {
 
 // Tells "a torch" and "A Servant" from a role that's called A.
 fn starts_with_article(tokens: [Token]) -> Bool {
-  tokens[0].text == "a" or (tokens[0].text == "A" and title_size(tokens[1..]) > 0)
+  tokens[0].text == "a" or (tokens[0].text == "A" and capitalized_size(tokens[1..]) > 0)
 }
 
 // The tokens at the start that a known name could take up, along with any "the".
@@ -91,25 +91,25 @@ fn known_name(names: Names, tokens: [Token]) -> (List<Role>, Size)? {
 
 // Reads a name with no article or number in front of it.
 fn read_name(names: Names, tokens: [Token]) -> (Party, Size)? {
-  title = tokens[..title_size(tokens)]
+  run = tokens[..capitalized_size(tokens)]
 
-  // A known name has to be the whole title, since King Lear's Fool isn't the King, and nor is the
-  // King of France. After "THE", capitals don't show where a title ends, but "OF" shows that it
+  // A known name has to be the whole run, since King Lear's Fool isn't the King, and nor is the
+  // King of France. After "THE", capitals don't show where a name ends, but "OF" shows that it
   // goes on.
-  title_end = if tokens.first()?.text is some("the" | "The") {
-    1 + title_size(tokens[1..])
+  run_end = if tokens.first()?.text is some("the" | "The") {
+    1 + capitalized_size(tokens[1..])
   } else {
-    title.size
+    run.size
   }
 
-  if known_name(names, tokens) is some((roles, size)) and size >= title_end {
-    runs_on = tokens.get(size)?.key == "of" and title_size(tokens[size + 1..]) > 0
+  if known_name(names, tokens) is some((roles, size)) and size >= run_end {
+    runs_on = tokens.get(size)?.key == "of" and capitalized_size(tokens[size + 1..]) > 0
     if not runs_on { return (:known(roles), size) }
   }
 
-  if (try title.last()).is_possessive() { return none }
-  if names.family(title) is some(roles) { return (:some_of(roles), title.size) }
-  (:stranger(title), title.size)
+  if (try run.last()).is_possessive() { return none }
+  if names.family(run) is some(roles) { return (:some_of(roles), run.size) }
+  (:stranger(run), run.size)
 }
 
 // Reads the name after an article or a number. A new one may have an adjective, as in "old

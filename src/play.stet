@@ -118,11 +118,11 @@ fn reads_like_direction(note: Str) -> Bool {
 fn Reader.add(edit self, piece: Piece) {
   line = piece.line
   match piece.content {
-    :heading(title) => {
+    :heading(heading) => {
       @finish_pending()
       @speech = none
       @soloist = none
-      @headings[@beats.size] = title
+      @headings[@beats.size] = heading
       @record(Beat { line, event: :new_scene })
     }
     :title(title) => for event in directions.interpret_title(@names, title) {

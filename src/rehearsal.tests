@@ -4,7 +4,7 @@ import ./model { Stage }
 import ./play { Play }
 
 // A role is silent in any script that happens to give it no speech.
-pub table Person | title: Str        | role: Str {
+pub table Person | wording: Str      | role: Str {
   ann            | "Ann"             | "ANN"
   lady_ann       | "Lady Ann"        | "ANN"
   bob            | "Bob"             | "BOB"
@@ -18,7 +18,7 @@ pub table Person | title: Str        | role: Str {
   page           | "the Page"        | "PAGE"
 }
 
-pub table Group | title: Str      | roles: Str {
+pub table Group | wording: Str    | roles: Str {
   lovers        | "the Lovers"    | "ANN, BOB"
   household     | "the Household" | "ANN, BOB, PAGE"
   guards        | "the Guards"    | "FIRST GUARD, SECOND GUARD, THIRD GUARD, CY"
@@ -60,17 +60,19 @@ pub type Step =
   | scene_with(Name)  // The heading shows them on stage.
   | scene_entered_by(Name)
 
-fn Name.title(self) -> Text {
+fn Name.wording(self) -> Text {
   match self {
-    :one(person) => person.title
-    :several(group) => group.title
+    :one(person) => person.wording
+    :several(group) => group.wording
   }
 }
 
-pub fn Name.label(self) -> Text { @title().trim_prefix("the ").trim_prefix("a ").upper_ascii() }
+pub fn Name.label(self) -> Text {
+  @wording().trim_prefix("the ").trim_prefix("a ").upper_ascii()
+}
 
 // How a direction names them.
-fn Name.written(self) -> Text { sim.one_of([@title(), @label()]) }
+fn Name.written(self) -> Text { sim.one_of([@wording(), @label()]) }
 
 pub fn Name.roles(self) -> List<Text> {
   match self {
