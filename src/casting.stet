@@ -136,7 +136,7 @@ pub fn propose(beats: [Beat], role_count: Size, gap: Size, cut: [Role] = []) -> 
   }
 
   all_tracks = tracks.of_every_role(beats, role_count)
-  grouping = search.group_kept(leeways(all_tracks), cut, gap)
+  grouping = search.group(leeways(all_tracks), gap, cut)
   singles = one_each(grouped_order(role_count, cut, grouping))
   advised = in_order(first_fit(all_tracks, singles, gap + grouping.spare_words))
 

@@ -78,15 +78,9 @@ fn Opening.with_fewest_new(self, gap: Size) -> Grouping {
   Grouping { actor_of, spare_words: 0, is_smallest: @new_actors(actor_of) == known_fewest }
 }
 
-// The gaps at which one more doubling stops being possible. The last leaves no change at all.
-fn longer_gaps(leeway: [List<Int>], gap: Size) -> List<Int> {
-  lengths = leeway.flat_map(row => row.filter(words => gap <= words < Int.max_value()))
-  Set.of(lengths).keys().sorted().map(words => words + 1)
-}
-
 // Looks for the fewest new actors, and then for the most time in the tightest change that isn't
 // between two fixed roles. The members must have passed `conditions.check`. They're the first
-// actors in the result, and `leeway` and `cut` are as for `search.group_kept`.
+// actors in the result, and `leeway` and `cut` are as for `search.group`.
 pub fn group(
   members: [Member],
   leeway: [List<Int>],
@@ -96,25 +90,19 @@ pub fn group(
 ) -> Grouping {
   kept = cuts.kept_roles(leeway.size, cut)
   opening = Opening(members, leeway, kept, dead_ends)
-  var best = opening.with_fewest_new(gap)
-  gaps = longer_gaps(search.among(leeway, kept), gap)
-  var low = 0, high = gaps.size
-  while low < high {
-    middle = (low + high) / 2
-    new_actors = opening.new_actors(best.actor_of)
-    if opening.fit(new_actors, gaps[middle], best.actor_of) is :found(actor_of) {
-      best = Grouping { ..best, actor_of, spare_words: gaps[middle] - gap }
-      low = middle + 1
-    } else {
-      high = middle
-    }
-  }
+  fewest_new = opening.with_fewest_new(gap)
 
-  var actor_of: List<Size> = List.filled(leeway.size, 0)
-  for at, role in opening.roles { actor_of[role] = best.actor_of[at] }
+  // A real company may have actors to spare, and so need no change at all. Each gap is one word
+  // longer than a change, so that the last rules them all out.
+  longer_gaps = search.change_lengths(search.among(leeway, kept), gap).map(words => words + 1)
+  best = search.with_longest_gap(fewest_new, gap, longer_gaps, (longer, earlier) => {
+    opening.fit(opening.new_actors(earlier), longer, earlier)
+  })
+
+  var grouping = best.renumbered(opening.roles, leeway.size)
   for actor, member in members {
-    for role in member.plays { actor_of[role] = actor }
+    for role in member.plays { grouping.actor_of[role] = actor }
   }
 
-  Grouping { ..best, actor_of }
+  grouping
 }

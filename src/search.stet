@@ -178,19 +178,39 @@ fn smallest_grouping(leeway: [List<Int>], gap: Size, dead_ends: Int) -> Grouping
   Grouping { actor_of, spare_words: 0, is_smallest: true }
 }
 
-// Looks for the fewest actors, and then for the most time in their tightest change.
-// `leeway[a][b]` is the longest gap at which roles a and b can be doubled.
-pub fn group(leeway: [List<Int>], gap: Size, dead_ends: Int = max_dead_ends) -> Grouping {
-  var best = smallest_grouping(leeway, gap, dead_ends)
-  var longer_gaps = leeway.flat_map(row => row.filter(words => gap < words < Int.max_value()))
-  longer_gaps.sort()
-  longer_gaps.dedup()
+// The leeways between just these roles, numbered by their positions in `roles`.
+pub fn among(leeway: [List<Int>], roles: [Role]) -> List<List<Int>> {
+  roles.map(one => roles.map(other => leeway[one][other]))
+}
 
-  var low = 0, high = longer_gaps.size
+// Undoes the numbering of `among`. The entry of a role that isn't in `roles` means nothing.
+pub fn Grouping.renumbered(self, roles: [Role], role_count: Size) -> Grouping {
+  var actor_of: List<Size> = List.filled(role_count, 0)
+  for at, role in roles { actor_of[role] = @actor_of[at] }
+
+  Grouping { ..self, actor_of }
+}
+
+// Each number of words that a change could have, from `least` upward.
+pub fn change_lengths(leeway: [List<Int>], least: Int) -> List<Int> {
+  var lengths = leeway.flat_map(row => row.filter(words => least <= words < Int.max_value()))
+  lengths.sort_by_int(words => words)
+  lengths.dedup()
+  lengths
+}
+
+// Improves a grouping for `gap`, by bisecting `longer_gaps` for the longest at which `refit` finds
+// a casting. `refit` is given that gap and the best casting so far.
+pub fn with_longest_gap(
+  take start: Grouping,
+  gap: Size,
+  longer_gaps: [Int],
+  refit: fn(Int, [Size]) -> Outcome,
+) -> Grouping {
+  var best = start, low = 0, high = longer_gaps.size
   while low < high {
     middle = (low + high) / 2
-    clashes = clashes_at(leeway, longer_gaps[middle])
-    if fit(clashes, company_size(best.actor_of), dead_ends) is :found(actor_of) {
+    if refit(longer_gaps[middle], best.actor_of) is :found(actor_of) {
       best = Grouping { ..best, actor_of, spare_words: longer_gaps[middle] - gap }
       low = middle + 1
     } else {
@@ -201,17 +221,25 @@ pub fn group(leeway: [List<Int>], gap: Size, dead_ends: Int = max_dead_ends) -> 
   best
 }
 
-// The leeways between just these roles, numbered by their positions in `roles`.
-pub fn among(leeway: [List<Int>], roles: [Role]) -> List<List<Int>> {
-  roles.map(one => roles.map(other => leeway[one][other]))
-}
-
-// Like `group`, for the roles that aren't cut. A cut role's entry in the result means nothing.
-pub fn group_kept(leeway: [List<Int>], cut: [Role], gap: Size) -> Grouping {
+// Looks for the fewest actors, and then for the most time in their tightest change.
+// `leeway[a][b]` is the longest gap at which roles a and b can be doubled. A cut role's entry in
+// the result means nothing.
+pub fn group(
+  leeway: [List<Int>],
+  gap: Size,
+  cut: [Role] = [],
+  dead_ends: Int = max_dead_ends,
+) -> Grouping {
   kept = cuts.kept_roles(leeway.size, cut)
-  best = group(among(leeway, kept), gap)
-  var actor_of: List<Size> = List.filled(leeway.size, 0)
-  for at, role in kept { actor_of[role] = best.actor_of[at] }
+  kept_leeway = among(leeway, kept)
+  smallest = smallest_grouping(kept_leeway, gap, dead_ends)
 
-  Grouping { ..best, actor_of }
+  // The smallest company has no actor to spare, so it can't do without its changes. That makes the
+  // longest change the last gap that's worth trying.
+  longer_gaps = change_lengths(kept_leeway, gap + 1)
+  best = with_longest_gap(smallest, gap, longer_gaps, (longer, earlier) => {
+    fit(clashes_at(kept_leeway, longer), company_size(earlier), dead_ends)
+  })
+
+  best.renumbered(kept, leeway.size)
 }
