@@ -140,24 +140,25 @@ pub fn clashes_at(leeway: [List<Int>], gap: Int) -> List<List<Role>> {
   roles.map(role => roles.filter(other => other != role and leeway[role][other] < gap))
 }
 
-// Picks some of the rivals that all clash with each other, as many as a quick look finds.
-pub fn crowd_among(
+// A clique is a list of roles that all clash with each other. This picks one from the rivals, as
+// large as a quick look finds.
+pub fn clique_among(
   leeway: [List<Int>],
   gap: Int,
   clashes: [List<Role>],
   rivals: [Role],
 ) -> List<Role> {
-  var crowd = List<Role>()
+  var clique = List<Role>()
   for rival in rivals.sorted_by(role => -clashes[role].size) {
-    if crowd.all(role => leeway[rival][role] < gap) { crowd.push(rival) }
+    if clique.all(role => leeway[rival][role] < gap) { clique.push(rival) }
   }
 
-  crowd
+  clique
 }
 
 // Whether a quick look finds `size` roles that all clash, which rules out any smaller company.
-fn finds_crowd(leeway: [List<Int>], gap: Int, clashes: [List<Role>], size: Size) -> Bool {
-  clashes.any(rivals => crowd_among(leeway, gap, clashes, rivals).size + 1 >= size)
+fn finds_clique(leeway: [List<Int>], gap: Int, clashes: [List<Role>], size: Size) -> Bool {
+  clashes.any(rivals => clique_among(leeway, gap, clashes, rivals).size + 1 >= size)
 }
 
 pub fn company_size(actor_of: [Size]) -> Size { Set.of(actor_of).size }
@@ -167,7 +168,7 @@ fn smallest_grouping(leeway: [List<Int>], gap: Size, dead_ends: Int) -> Grouping
   var actor_of = script.all_roles(leeway.size)
   loop {
     size = company_size(actor_of)
-    if size == 0 or finds_crowd(leeway, gap, clashes, size) { break }
+    if size == 0 or finds_clique(leeway, gap, clashes, size) { break }
     match fit(clashes, size - 1, dead_ends) {
       :found(smaller) => actor_of = smaller
       :impossible => break

@@ -1,5 +1,5 @@
 // Shows by counting that a company is too small, where the search would have to try every way to
-// seat it. A crowd is a list of roles that all clash, so each actor can have only one of them.
+// seat it. The roles in a clique all clash, so each actor can have only one of them.
 import graph
 import ./script { Role }
 import ./search { Scope }
@@ -22,15 +22,15 @@ fn Pipes.add_inlet(edit self, to: Size, capacity: Size) -> Size {
   node
 }
 
-// Whether all of these crowds' roles could be cast, if only those in the same crowd clashed. It's a
-// flow from each role, through an actor's one place in its crowd, to that actor's room.
-fn can_seat(crowds: [List<Role>], scopes: [Scope], new_actors: Size) -> Bool {
+// Whether all of these cliques' roles could be cast, if only those in the same clique clashed. It's
+// a flow from each role, through an actor's one place in its clique, to that actor's room.
+fn can_seat(cliques: [List<Role>], scopes: [Scope], new_actors: Size) -> Bool {
   var pipes = Pipes {}
   actors = scopes.map(scope => pipes.add_inlet(sink, scope.room))
-  for crowd in crowds {
+  for clique in cliques {
     places = actors.map(actor => pipes.add_inlet(actor, 1))
     newcomers = pipes.add_inlet(sink, new_actors)
-    for role in crowd {
+    for role in clique {
       node = pipes.add_inlet(newcomers, 1)
       pipes.connect(source, node, 1)
       for actor, scope in scopes {
@@ -40,16 +40,16 @@ fn can_seat(crowds: [List<Role>], scopes: [Scope], new_actors: Size) -> Bool {
   }
 
   network = graph.Network.from_edges(pipes.node_count, pipes.edges) else panic("all nodes exist")
-  network.max_flow(source, sink, pipes.capacities).total == crowds.sum(crowd => crowd.size)
+  network.max_flow(source, sink, pipes.capacities).total == cliques.sum(clique => clique.size)
 }
 
-// Keeps each role in just one crowd, favoring the largest.
-fn without_overlaps(take crowds: List<List<Role>>) -> List<List<Role>> {
+// Keeps each role in just one clique, favoring the largest.
+fn without_overlaps(take cliques: List<List<Role>>) -> List<List<Role>> {
   var apart = List<List<Role>>()
-  while crowds.max_by(crowd => crowd.size) is some(largest) and not largest.is_empty() {
+  while cliques.max_by(clique => clique.size) is some(largest) and not largest.is_empty() {
     taken = Set.of(largest)
     apart.push(largest)
-    for edit crowd in crowds { crowd.retain(role => not taken.has(role)) }
+    for edit clique in cliques { clique.retain(role => not taken.has(role)) }
   }
 
   apart
@@ -59,10 +59,10 @@ fn without_overlaps(take crowds: List<List<Role>>) -> List<List<Role>> {
 // If it's false, they still may not be able to.
 pub fn is_certain(leeway: [List<Int>], gap: Int, scopes: [Scope], new_actors: Size) -> Bool {
   clashes = search.clashes_at(leeway, gap)
-  crowds = Set.of(script.all_roles(leeway.size).map(role => {
-    (search.crowd_among(leeway, gap, clashes, clashes[role]) + [role]).sorted()
+  cliques = Set.of(script.all_roles(leeway.size).map(role => {
+    (search.clique_among(leeway, gap, clashes, clashes[role]) + [role]).sorted()
   })).keys()
 
-  not can_seat(without_overlaps(crowds), scopes, new_actors)
-    or crowds.any(crowd => not can_seat([crowd], scopes, new_actors))
+  not can_seat(without_overlaps(cliques), scopes, new_actors)
+    or cliques.any(clique => not can_seat([clique], scopes, new_actors))
 }
