@@ -1,4 +1,5 @@
 import ./changes
+import ./helpers { member }
 
 // A play in which each scene has these roles on stage, and ten words.
 fn play(scenes: [List<Role>]) -> List<Beat> {
@@ -54,14 +55,6 @@ test "two actors are replaced by one who can play all of their roles" {
 test "a change back counts too, but a return in the same role doesn't" {
   found = changes.list(play([[0], [], [0], [], [], [1], [], [0]]), [[0, 1]])
   expect found.map(change => (change.from, change.to, change.words)) == [(1, 0, 10), (0, 1, 20)]
-}
-
-fn member(
-  plays: [Role] = [],
-  only: List<Role>? = none,
-  at_most: conditions.Limit? = none,
-) -> Member {
-  Member { name: "", line: 1, plays, only, at_most }
 }
 
 test "new actors follow the company, in the order of their first roles" {

@@ -1,17 +1,12 @@
 // Groups, in whole scripts: who is in one, and who goes off with it.
+import ./helpers { presence_at_end }
 import ./play { Play }
 import ./script { Beat }
 import ./stage { Presence }
 
 // Where each role is, once these directions have followed a heading. Ann is in no group.
 fn after(known: Str, directions: Str) -> Map<Text, Presence> {
-  play = Play("ANN: Hi\n{known}\nSCENE 2\n{directions}\nALL: Hi")
-  var places = Map<Text, Presence>()
-  for role, name in play.roles {
-    places[name] = stage.follow(play.beats, role).last() else panic("ALL has a beat")
-  }
-
-  places
+  presence_at_end("ANN: Hi\n{known}\nSCENE 2\n{directions}\nALL: Hi")
 }
 
 const two_guards = "FIRST GUARD: Hi\nSECOND GUARD: Hi"

@@ -1,6 +1,6 @@
 // "Offstage" and "unseen", in whole scripts: whom they're about, wherever they stand.
+import ./helpers { events_in }
 import ./play { Play }
-import ./script { Event }
 import ./stage
 
 const bob = 0
@@ -11,8 +11,6 @@ fn setting() -> Text {
   before = each("ANN: Hi\n[~]\nHi", "ANN: [~] Hi", "[~]\nANN: Hi")
   "[Enter Bob]\nBOB: Hi [Exit]\n[Enter Ann]\n{before}"
 }
-
-fn events_in(text: Str) -> List<Event> { Play(text).beats.map(beat => beat.event) }
 
 test "offstage means the same when it's set off" {
   script = setting()

@@ -1,7 +1,6 @@
+import ./helpers { events_in, how_or_when, present_after }
 import ./tracks
 import ./warnings { Problem }
-
-fn events_in(text: Str) -> List<Event> { Play(text).beats.map(beat => beat.event) }
 
 test "each line of dialogue is a beat" {
   play = Play("\u{feff}ACT I\n[Enter Ann]\nANN: One two\nthree. [Exit].")
@@ -153,17 +152,6 @@ test "leaving with a prop is a clear exit" {
     == [:entrance([0]), :business([0]), :exit([0])]
 }
 
-// Who is present once the direction is over. Before it, Bob has left, and Ann has spoken.
-fn present_after(direction: Str) -> Set<Text> {
-  play = Play("CY: Hi\nSCENE 2\n[Enter Ann and Bob]\n[Exit Bob]\nANN: Hi\n[{direction}]\nANN: Hi")
-  var present = Set<Text>()
-  for role, name in play.roles {
-    if stage.follow(play.beats, role).last() is some(:present | :presumed) { present.add(name) }
-  }
-
-  present
-}
-
 // Each has a ~ where more words can go.
 const entrances = """
   Enter Cy~
@@ -186,23 +174,6 @@ const entrances = """
   Tom walks in~
   Ann exits as he comes in~
   """
-
-fn how_or_when() -> Text {
-  each(
-    " at once",
-    " a moment later",
-    " the next morning",
-    " carrying a lamp",
-    " soaked",
-    " at the window",
-    " to great applause",
-    " looking offstage",
-    ", Ann watching",
-    " from offstage",
-    ", from off stage",
-    ", unseen",
-  )
-}
 
 test "more words after the verb of an entrance never make anyone absent" {
   form = each(entrances.lines())
