@@ -1,17 +1,30 @@
-// These tests run the real main on a simulated machine.
+// Each command, run by the real main on a simulated machine. The tests of one subject, such as
+// exits or a company, are in that subject's file, and use the helpers here.
 import tasks
 import server/scenarios { CommandResult, run_command, start_command, write_file }
 
 const ferry: Str = embed "../examples/ferry.txt"
 
-fn with_tool(scene: fn()) {
+pub fn with_tool(scene: fn()) {
   scenarios.run(main, autostart: false, files: [("ferry", ferry)], scene)
 }
 
-fn prints(text: Str) -> CommandResult { CommandResult { stdout: "{text}\n" } }
+pub fn prints(text: Str) -> CommandResult { CommandResult { stdout: "{text}\n" } }
 
-fn refuses(message: Str) -> CommandResult {
+pub fn refuses(message: Str) -> CommandResult {
   CommandResult { exit_code: 2, stderr: "doubling: {message}\n" }
+}
+
+// Whether `pairs` lets one actor play the two roles, even with no gap.
+pub fn may_double(input: Str, one: Str, other: Str) -> Bool {
+  rows = run_command("pairs - --gap 0 --all", input: input).stdout
+    .lines()
+    .map(row => row.words().list().join(" "))
+  answer = rows
+      .filter_map(row => row.strip_prefix("{one} {other} ") else row.strip_prefix("{other} {one} "))
+      .first()
+    else panic("both are roles")
+  answer.starts_with("yes")
 }
 
 test "cast shares out the roles, and lists the tightest changes" with scenarios {
@@ -64,60 +77,6 @@ test "cast counts a hyphenated word as one, and no word in parentheses" with sce
     """
   with_tool(() => {
     expect run_command("cast - --gap 3 --changes 1", input: input) == prints(expected)
-  })
-}
-
-const touring_company: Str = embed "../examples/company.txt"
-
-test "the company in README.md is cast as it shows" with scenarios {
-  expected = """
-    The company of 4 needs 2 more actors to play 8 roles, with a changing gap of 25 words.
-
-    Actor    Roles
-    Priya    QUEEN
-    Tom      FIRST GUARD, COOK
-    Sam Lee  MARA
-    Kim      BOY
-    +1       SECOND GUARD, DUKE
-    +2       FERRYMAN
-
-    Tightest costume changes (2 of 2):
-    Words  Actor  Off as        At line  On as  At line
-       97  Tom    FIRST GUARD        12  COOK        33
-       97  +1     SECOND GUARD       12  DUKE        33
-
-    The script has 2 warnings. See `doubling check`.
-    """
-  with_tool(() => {
-    write_file("company", touring_company)
-    expect run_command("cast ferry --gap 25 --company company")
-      == CommandResult { ..prints(expected), exit_code: 1 }
-  })
-}
-
-test "the cut in README.md is cast as it shows" with scenarios {
-  expected = """
-    The company of 4 needs 1 more actor to play 6 roles, with a changing gap of 25 words.
-
-    Actor    Roles
-    Priya    QUEEN
-    Tom      FIRST GUARD, COOK
-    Sam Lee  MARA
-    Kim      DUKE
-    +1       FERRYMAN
-
-    Cut: SECOND GUARD, BOY
-
-    Tightest costume changes (1 of 1):
-    Words  Actor  Off as       At line  On as  At line
-       97  Tom    FIRST GUARD       12  COOK        33
-
-    The script has 2 warnings. See `doubling check`.
-    """
-  with_tool(() => {
-    write_file("company", touring_company)
-    expect run_command("cast ferry --gap 25 --company company --cut \"Boy, Second Guard\"")
-      == CommandResult { ..prints(expected), exit_code: 1 }
   })
 }
 
@@ -504,18 +463,6 @@ test "a group that leaves is just its members who are there, if any are" with sc
   })
 }
 
-// Whether `pairs` lets one actor play the two roles, even with no gap.
-fn may_double(input: Str, one: Str, other: Str) -> Bool {
-  rows = run_command("pairs - --gap 0 --all", input: input).stdout
-    .lines()
-    .map(row => row.words().list().join(" "))
-  answer = rows
-      .filter_map(row => row.strip_prefix("{one} {other} ") else row.strip_prefix("{other} {one} "))
-      .first()
-    else panic("both are roles")
-  answer.starts_with("yes")
-}
-
 // Di enters after the direction, so she can't be doubled with anyone whom it leaves on stage.
 fn before_di(direction: Str) -> Text {
   """
@@ -847,373 +794,6 @@ test "an entrance in capitals isn't a definition because it has an equals sign" 
     """
   with_tool(() => {
     expect run_command("pairs - --gap 0", input: input) == prints("No two roles can be doubled.")
-  })
-}
-
-const runaways = """
-  [LOVERS = Ann, Bob]
-  [Her Majesty = Queen]
-  SCENE 1
-  [Enter Queen and Guard]
-  QUEEN: Find them, and bring them back.
-  GUARD: At once.
-  [Exit Guard]
-  QUEEN: Nobody runs from my house.
-  [Exit]
-  SCENE 2
-  [Enter Ann]
-  ANN: He is late again.
-  [Enter Bob]
-  BOB: I came by the river.
-  [Exit Ann]
-  BOB: And I leave by the road, it seems.
-  [Exit]
-  SCENE 3
-  [Enter Cook]
-  COOK: The soup is cold.
-  [Exit]
-  """
-
-fn cast_runaways(company: Str, gap: Int = 3) -> CommandResult {
-  write_file("company", company)
-  run_command("cast - --gap {gap} --company company", input: runaways)
-}
-
-test "a company is cast by name, with the most time to change" with scenarios {
-  company = """
-    Priya: plays Queen; at most 1
-    Tom: plays Bob
-    Sam Lee
-    """
-  expected = """
-    The company of 3 can play 5 roles, with a changing gap of 3 words.
-
-    Actor    Roles
-    Priya    QUEEN
-    Tom      GUARD, BOB
-    Sam Lee  ANN, COOK
-
-    Tightest costume changes (2 of 2):
-    Words  Actor    Off as  At line  On as  At line
-        8  Sam Lee  ANN          15  COOK        19
-        9  Tom      GUARD         7  BOB         13
-    """
-  with_tool(() => { expect cast_runaways(company) == prints(expected) })
-}
-
-test "new actors are added where the company falls short, and the exit code is 1" with scenarios {
-  company = """
-    Priya: At most 1; plays her majesty
-    Tom: never Lovers
-    """
-  expected = """
-    The company of 2 needs 2 more actors to play 5 roles, with a changing gap of 3 words.
-
-    Actor  Roles
-    Priya  QUEEN
-    Tom    GUARD, COOK
-    +1     ANN
-    +2     BOB
-
-    Tightest costume changes (1 of 1):
-    Words  Actor  Off as  At line  On as  At line
-       22  Tom    GUARD         7  COOK        19
-    """
-  with_tool(() => {
-    expect cast_runaways(company) == CommandResult { ..prints(expected), exit_code: 1 }
-  })
-}
-
-test "a tight change that plays has fixed is listed, and doesn't excuse another" with scenarios {
-  company = """
-    Sam: plays Ann
-    Tom: plays Guard
-    Priya: plays Bob, Queen
-    """
-  expected = """
-    The company of 3 can play 5 roles, with a changing gap of 3 words.
-
-    Actor  Roles
-    Sam    ANN
-    Tom    GUARD, COOK
-    Priya  QUEEN, BOB
-
-    Tightest costume changes (2 of 2):
-    Words  Actor  Off as  At line  On as  At line
-        4  Priya  QUEEN         9  BOB         13
-       22  Tom    GUARD         7  COOK        19
-    """
-  with_tool(() => { expect cast_runaways(company) == prints(expected) })
-}
-
-test "an actor whom no role suits is listed with none" with scenarios {
-  company = """
-    # Spring tour
-
-    Priya: only Queen, Bob
-    Tom: plays Ann; only guard, cook
-    Lee: only Lovers; never Bob
-    Kim: only COOK
-    """
-  expected = """
-    The company of 4 can play 5 roles, with a changing gap of 3 words.
-
-    Actor  Roles
-    Priya  QUEEN, BOB
-    Tom    GUARD, ANN
-    Lee    -
-    Kim    COOK
-
-    Tightest costume changes (2 of 2):
-    Words  Actor  Off as  At line  On as  At line
-        4  Priya  QUEEN         9  BOB         13
-        5  Tom    GUARD         7  ANN         11
-    """
-  with_tool(() => { expect cast_runaways(company) == prints(expected) })
-}
-
-test "a company file that can't be obeyed is refused, with the line and the reason" with scenarios {
-  (conditions, gap, reason) = each(
-    ("plays Lovers", 3, "Priya plays ANN and BOB, which can't be doubled: together at line 13"),
-    (
-      "plays Queen, Bob",
-      5,
-      "Priya plays QUEEN and BOB, which can't be doubled: 4 words, from line 9 to 13",
-    ),
-    ("never BUTLER", 3, "the script has no role BUTLER"),
-    ("plays Cook", 3, "Priya plays COOK, and so does Tom on line 1"),
-    ("plays Bob; never Lovers", 3, "Priya plays BOB, which is also under \"never\""),
-    (
-      "at most 1; plays Queen, Bob",
-      3,
-      "Priya plays 2 roles, which is more than \"at most\" allows",
-    ),
-  )
-  first = if conditions == "plays Cook" { "Tom: plays Cook" } else { "Tom" }
-  with_tool(() => {
-    expect cast_runaways("{first}\nPriya: {conditions}\n", gap)
-      == refuses("the company file, line 2: {reason}")
-  })
-}
-
-test "a company file that can't be read, or has no actors, is refused" with scenarios {
-  with_tool(() => {
-    write_file("latin", [0xe9])
-    expect run_command("cast ferry --company latin") == refuses("the company file isn't UTF-8 text")
-    expect run_command("cast ferry --company x") == refuses("\"x\": no such file or folder")
-    expect cast_runaways(each("", "# Nobody yet\n \n")) == refuses("the company file has no actors")
-  })
-}
-
-test "a company file can't send commands to the terminal" with scenarios {
-  control = each("\u{1b}c", "\u{7}", "\u{9b}2J")
-  with_tool(() => {
-    shown = cast_runaways(each("Tom{control}: plays Guard, Cook", "Al: never Tom{control}"))
-    text = shown.stdout + shown.stderr
-    expect text.contains("Tom")
-      and text.char_list().all(c => c == '\n' or not c.is_unsafe_to_print())
-  })
-}
-
-const search_party = """
-  [Mrs Pepper = Cook]
-  SCENE 1
-  [Enter Queen, First Guard and Second Guard]
-  QUEEN: Find them, and bring them back.
-  FIRST GUARD: At once.
-  SECOND GUARD: We go.
-  [Exeunt]
-  SCENE 2
-  [Enter Ann]
-  ANN: He is late again.
-  [Enter Bob]
-  BOB: I came by the river.
-  [Exit Ann]
-  BOB: And I leave by the road, it seems.
-  [Exit]
-  SCENE 3
-  [Enter Cook]
-  COOK: The soup is cold.
-  [Exit]
-  """
-
-test "a company line that has lost its colon is refused" with scenarios {
-  with_tool(() => {
-    write_file("company", "Priya: plays Queen\nTom plays Bob\n")
-    expect run_command("cast - --gap 3 --company company", input: search_party)
-      == refuses("the company file, line 2: a name can't contain \"plays\": a colon may be missing")
-  })
-}
-
-fn cut_from_party(roles: Str, company: Str? = none) -> CommandResult {
-  var command = "cast - --gap 3 --cut '{roles}'"
-  if company is some(text) {
-    write_file("company", text)
-    command.add(" --company company")
-  }
-
-  run_command(command, input: search_party)
-}
-
-test "a cut role gets no actor, and is listed below those who do" with scenarios {
-  expected = """
-    2 actors can play 4 roles, with a changing gap of 3 words.
-
-    Actor  Roles
-        1  QUEEN, BOB
-        2  ANN, COOK
-
-    Cut: FIRST GUARD, SECOND GUARD
-
-    Tightest costume changes (2 of 2):
-    Words  Actor  Off as  At line  On as  At line
-        4      1  QUEEN         7  BOB         11
-        8      2  ANN          13  COOK        17
-    """
-  with_tool(() => {
-    expect cut_from_party("Guards") == prints(expected)
-    expect run_command(
-      "cast - --gap 3 --cut 'second guard' --cut 'first guard'",
-      input: search_party,
-    ) == prints(expected)
-  })
-}
-
-test "a cut may use second names and groups, and a role counts once" with scenarios {
-  expected = """
-    2 actors can play 3 roles, with a changing gap of 3 words.
-
-    Actor  Roles
-        1  QUEEN, BOB
-        2  ANN
-
-    Cut: FIRST GUARD, SECOND GUARD, COOK
-
-    Tightest costume changes (1 of 1):
-    Words  Actor  Off as  At line  On as  At line
-        4      1  QUEEN         7  BOB         11
-    """
-  with_tool(() => {
-    expect cut_from_party("mrs pepper, SECOND GUARD,guards") == prints(expected)
-  })
-}
-
-test "a company file may name a cut role under never" with scenarios {
-  expected = """
-    The company of 2 can play 4 roles, with a changing gap of 3 words.
-
-    Actor  Roles
-    Priya  QUEEN, BOB
-    Tom    ANN, COOK
-
-    Cut: FIRST GUARD, SECOND GUARD
-
-    Tightest costume changes (2 of 2):
-    Words  Actor  Off as  At line  On as  At line
-        4  Priya  QUEEN         7  BOB         11
-        8  Tom    ANN          13  COOK        17
-    """
-  with_tool(() => {
-    expect cut_from_party("Guards", "Priya: plays Queen\nTom: never Guards\n") == prints(expected)
-  })
-}
-
-test "a company file may name a cut role under only, and may still fall short" with scenarios {
-  company = "Priya: plays Queen; at most 1\nTom: only Ann, Cook, Second Guard\n"
-  expected = """
-    The company of 2 needs 1 more actor to play 5 roles, with a changing gap of 3 words.
-
-    Actor  Roles
-    Priya  QUEEN
-    Tom    ANN, COOK
-    +1     FIRST GUARD, BOB
-
-    Cut: SECOND GUARD
-
-    Tightest costume changes (2 of 2):
-    Words  Actor  Off as       At line  On as  At line
-        4  +1     FIRST GUARD        7  BOB         11
-        8  Tom    ANN               13  COOK        17
-    """
-  with_tool(() => {
-    expect cut_from_party("Second Guard", company)
-      == CommandResult { ..prints(expected), exit_code: 1 }
-  })
-}
-
-test "a cut role under plays is refused, with the line and the role" with scenarios {
-  with_tool(() => {
-    expect cut_from_party("Cook", "Priya: plays Queen\nTom: plays Mrs Pepper\n")
-      == refuses("the company file, line 2: Tom plays COOK, which is cut")
-    expect cut_from_party("Second Guard", "Tom: plays Guards")
-      == refuses("the company file, line 1: Tom plays SECOND GUARD, which is cut")
-  })
-}
-
-test "a cut that can't be made is refused" with scenarios {
-  (roles, message) = each(
-    ("Cook, Hamlet", "--cut: the script has no role Hamlet"),
-    ("", "--cut: the list of roles is empty"),
-    (" \u{a0}", "--cut: the list of roles is empty"),
-    ("Cook,", "--cut: a comma needs a role on each side"),
-    ("Cook, ,Ann", "--cut: a comma needs a role on each side"),
-    ("Queen, Guards, Ann, Bob, Cook", "--cut leaves no roles"),
-  )
-  with_tool(() => { expect cut_from_party(roles) == refuses(message) })
-}
-
-const messenger = """
-  [Enter Ann and Bob]
-  ANN: Good night. [Exeunt]
-  [Enter Messenger]
-  MESSENGER: I bring news of the war. [Exit]
-  [Enter Bob]
-  BOB: Too late. [Exit]
-  [Enter Cy]
-  CY: Good morning. [Exit]
-  """
-
-test "a cut role's words give nobody time to change" with scenarios {
-  tighter = """
-    2 actors can play 3 roles, with a changing gap of 2 words.
-
-    Actor  Roles
-        1  ANN, CY
-        2  BOB
-
-    Cut: MESSENGER
-
-    Tightest costume changes (1 of 1):
-    Words  Actor  Off as  At line  On as  At line
-        2      1  ANN           2  CY           7
-    """
-  too_tight = "Tom plays ANN and CY, which can't be doubled: 2 words, from line 2 to 7"
-  with_tool(() => {
-    expect run_command("cast - --gap 2 --cut Messenger", input: messenger) == prints(tighter)
-    expect run_command("cast - --gap 3 --cut Messenger", input: messenger).stdout
-      .starts_with("3 actors can play 3 roles")
-
-    write_file("company", "Tom: plays Ann, Cy\nKim\nAl")
-    expect run_command("cast - --gap 3 --company company", input: messenger).exit_code == 0
-    expect run_command("cast - --gap 3 --company company --cut Messenger", input: messenger)
-      == refuses("the company file, line 1: {too_tight}")
-  })
-}
-
-test "cutting a silent crowd leaves the group of that name, and the warnings" with scenarios {
-  input = "[Enter Guards] [Enter First Guard]\nSCENE 2"
-  expected = """
-    1 actor can play 1 role, with a changing gap of 300 words.
-
-    Actor  Roles
-        1  FIRST GUARD
-
-    Cut: GUARDS
-
-    The script has 2 warnings. See `doubling check`.
-    """
-  with_tool(() => {
-    expect run_command("cast - --cut guards", input: input) == prints(expected)
   })
 }
 
