@@ -1,18 +1,42 @@
+// Helpers that read a single direction, for the tests of each part of this module.
 import ./layout
 
-const ann = 0
-const bob = 1
-const cy = 2
-const lords: List<Role> = [3, 4]
-const newcomer = 5
+// A whole script can use these numbers too, if it has their labels in this order.
+pub const bob = 0
+pub const ann = 1
+pub const cy = 2
+pub const lords: List<Role> = [3, 4]
+pub const newcomer = 5
 
-fn company() -> Names {
-  Names(layout.cut("ANN:\nBOB:\nCY:\nFIRST LORD:\nSECOND LORD:"))
+pub fn company() -> Names {
+  Names(layout.cut("BOB:\nANN:\nCY:\nFIRST LORD:\nSECOND LORD:"))
 }
 
-fn events_of(direction: Str) -> List<Event> {
+pub fn events_of(direction: Str) -> List<Event> {
   var known = company()
   interpret(edit known, direction)
+}
+
+// Who is left after a direction that follows Ann's speech, with everyone on stage. A and B are Ann
+// and Bob, and so on, and the Lords are L and M. Lower case is for those who may have gone.
+pub fn left_after(direction: Str) -> Text {
+  var known = company(), remaining = ""
+  events = interpret(edit known, direction, ann)
+  for (role, letter) in [(ann, "A"), (bob, "B"), (cy, "C"), (lords[0], "L"), (lords[1], "M")] {
+    var place = Place.on
+    for event in events { place = place.after(event, role) }
+    if place == :on { remaining.add(letter) }
+    if place == :maybe_on { remaining.add(letter.lower_ascii()) }
+  }
+
+  remaining
+}
+
+pub fn check_exits(cases: Str) {
+  for line in cases.lines() {
+    direction = line[line.find_or_end(' ')..]
+    expect left_after(direction) + direction == line
+  }
 }
 
 test "group entrances" {
@@ -56,36 +80,6 @@ test "other directions" {
   expect events_of("Thunder. A long pause.").is_empty()
   expect events_of("Ann sits as a shot is heard") == [:business([ann])]
   expect events_of("Ann reads a letter from Cy") == [:business([ann]), :mention([cy])]
-  expect events_of(
-    each(
-      "Bob waits in silence offstage",
-      "Bob cries within",
-      "Bob's voice is heard",
-      "Bob sings offstage",
-    )
-  ) == [:voice([bob])]
-}
-
-// Who is left after a direction that follows Ann's speech, with everyone on stage. A and B are Ann
-// and Bob, and so on, and the Lords are L and M. Lower case is for those who may have gone.
-fn left_after(direction: Str) -> Text {
-  var known = company(), remaining = ""
-  events = interpret(edit known, direction, ann)
-  for role, letter in ["A", "B", "C", "L", "M"] {
-    var place = Place.on
-    for event in events { place = place.after(event, role) }
-    if place == :on { remaining.add(letter) }
-    if place == :maybe_on { remaining.add(letter.lower_ascii()) }
-  }
-
-  remaining
-}
-
-fn check_exits(cases: Str) {
-  for line in cases.lines() {
-    direction = line[line.find_or_end(' ')..]
-    expect left_after(direction) + direction == line
-  }
 }
 
 test "clear exits" {
@@ -231,63 +225,7 @@ test "a return that's plainly someone else's leaves an exit clear" {
     """)
 }
 
-fn from_offstage() -> Text { each(" from offstage", " from off stage", " from Off-Stage") }
-
-test "with no word for a sound, from offstage changes nothing" {
-  form = each(
-    "Bob runs on~",
-    "Bob staggers in~, soaked",
-    "Bob carries Cy in~",
-    "Bob emerges~",
-    "Bob throws a shoe~",
-    "Bob comes in~ carrying a lamp",
-    "He runs on~",
-    "Enter~ Bob and a Servant",
-    "Bob enters~ with Cy",
-    "Bob goes out and returns~",
-    "A cry is heard. Bob runs on~",
-  )
-  expect events_of(form.replace("~", from_offstage())) == events_of(form.replace("~", ""))
-}
-
-test "a sound from offstage is a voice" {
-  form = each(
-    "Bob calls~",
-    "Bob shouts angrily~",
-    "Bob sings~",
-    "Bob is heard~",
-    "Bob is heard coming in~",
-    "Bob's voice~",
-    "Bob's voice drifts in~",
-    "Bob's voice comes in faintly~",
-    "Bob calls in~",
-    "Bob goes on singing~",
-    "Bob~ calls",
-    "~ comes the voice of Bob",
-  )
-  expect events_of(form.replace("~", from_offstage())) == [:voice([bob])]
-}
-
-test "someone who comes on isn't a voice, whatever sound they make" {
-  form = each(
-    "Bob runs on~, shouting",
-    "Bob emerges~ with a cry",
-    "Bob staggers in~ and shouts",
-    "Bob staggers in singing~",
-    "Bob dances singing in~",
-    "Bob staggers in at a call~",
-    "~ Bob staggers in singing",
-    "Hearing a shout Bob runs on~",
-    "Bob staggers in from within",
-    "Bob staggers in from far offstage",
-    "Bob creeps in without being heard",
-  )
-  var place = Place.away
-  for event in events_of(form.replace("~", from_offstage())) { place = place.after(event, bob) }
-  expect place.is_present()
-}
-
-// The next two tests have their words from README.md, and not from the code.
+// This has its words from README.md, and not from the code.
 test "every listed word for returning undoes an exit" {
   plain: List<Text> = ["return", "reappear", "re-enter"]
   var verbs = List<Text>()
@@ -301,19 +239,6 @@ test "every listed word for returning undoes an exit" {
 
   tail = each("", " the hall", " at once")
   expect left_after("Exit Bob. He {each(verbs)}{tail}") == "AbCLM"
-}
-
-test "every listed word for a sound makes a voice" {
-  verbs = """
-    call shout sing scream yell speak say talk answer whisper laugh sob groan moan cough whistle knock
-    """
-  var sounds = "voice sound noise song laughter heard cry cries crying reply replies replying"
-  for verb in verbs.words() {
-    sounds.add(" {verb} {verb}s {verb.trim_suffix("e").replace("sob", "sobb")}ing")
-  }
-
-  expect events_of("Bob {each(sounds.words().list())} from offstage") == [:voice([bob])]
-  expect events_of("We hear Bob from offstage") == [:voice([bob])]
 }
 
 test "someone who is brought back in another's company isn't lost" {
@@ -364,36 +289,6 @@ test "an exit that's broken off is unclear, whatever form it has" {
 
 test "an exit that's broken off by someone else is unclear" {
   expect left_after(each("As Bob exits, Ann stops him", "Bob leaves, and he halts")).has('b')
-}
-
-test "whoever does something toward the wings is on stage, as if the place weren't given" {
-  action = each(
-    "looks",
-    "anxiously points",
-    "throws a shoe",
-    "waves to someone",
-    "hears a cry from",
-    "listens to a noise",
-    "jumps at a knock",
-  )
-  place = each("offstage", "off-stage", "off stage", "within")
-  expect events_of("Bob {action} {place}") == events_of("Bob {action}")
-}
-
-test "whoever listens to a voice is on stage, and its owner is heard" {
-  form = each("Ann hears Bob", "Ann hears Bob's voice from", "Ann listens to Bob singing")
-  expect events_of("{form} offstage") == [:business([ann]), :voice([bob])]
-}
-
-test "someone who makes a sound offstage, or is just there, isn't on stage" {
-  action =
-    each("", "is", "remains", "can be heard", "is still singing", "angrily calls", "starts to sing")
-  expect events_of("Bob {action} offstage") == [:voice([bob])]
-}
-
-test "a sound that starts its sentence isn't taken for someone on stage" {
-  sound = each("Laughter from Bob", "Shouts from Bob", "Sounds of Bob moving", "A scream from Bob")
-  expect events_of("{sound} offstage") == [:voice([bob])]
 }
 
 test "after any sentence of several words, a bare exit takes nobody off" {

@@ -411,40 +411,6 @@ test "someone who comes back in a later direction isn't doubled with those besid
   })
 }
 
-fn arrival(direction: Str) -> Text {
-  """
-    [Enter ANN]
-    ANN: Where is he?
-    [Bob calls from offstage.]
-    {direction}
-    ANN: There you are.
-    [Enter CY]
-    CY: Good morning to you both.
-    [Exeunt]
-    [Enter BOB]
-    BOB: Alone at last.
-    [Exit]
-    """
-}
-
-test "someone who comes on from offstage is present" with scenarios {
-  input = arrival(each("[Bob runs on from offstage.]", "[Bob staggers in from offstage, soaked.]"))
-  present = """
-    Line  Speaker    On stage
-       2  ANN        ANN
-       3  BOB (off)  ANN
-       5  ANN        ANN, BOB
-       7  CY         ANN, CY, BOB
-      10  BOB        BOB
-    """
-  after_a_line = arrival("ANN: That is his voice.\n[Bob staggers in from offstage, soaked.]")
-  with_tool(() => {
-    expect run_command("lines -", input: input) == prints(present)
-    expect run_command("pairs - --gap 0", input: after_a_line)
-      == prints("No two roles can be doubled.")
-  })
-}
-
 test "a group that leaves or stays without having entered was on stage" with scenarios {
   direction = each("Exeunt Lovers", "Exeunt Ann and the Lovers", "Exeunt all but the Lovers")
   input = "[LOVERS = Bob, Cy]\n[Enter Ann]\nANN: Go.\n[{direction}]"
@@ -504,18 +470,6 @@ test "someone else's exit doesn't take off the last speaker" with scenarios {
 test "those who come back as the others aren't doubled with whoever brings them" with scenarios {
   input = "[Enter Ann and Bob]\nANN: Find Di. [Exit Bob]\n[Enter Di and the others]\nDI: Here."
   with_tool(() => { expect not may_double(input, "DI", "BOB") })
-}
-
-test "someone who looks offstage is on stage" with scenarios {
-  input = """
-    [Bob looks offstage]
-    [Enter Ann]
-    ANN: What is he looking at?
-    [Exeunt]
-    [Enter Bob]
-    BOB: Alone at last.
-    """
-  with_tool(() => { expect not may_double(input, "ANN", "BOB") })
 }
 
 test "two who pass in the doorway aren't doubled" with scenarios {
@@ -944,51 +898,6 @@ test "numbered roles come on with their group, whatever its plural is" with scen
       29  ANN                  ANN, FIRST MAN-AT-ARMS, SECOND MAN-AT-ARMS
       32  FIRST MAID OF HONOR  FIRST MAID OF HONOR, SECOND MAID OF HONOR
       35  ANN                  ANN, FIRST MAID OF HONOR, SECOND MAID OF HONOR
-    """
-  with_tool(() => {
-    expect run_command("lines -", input: input) == prints(expected)
-  })
-}
-
-test "someone is present or heard though offstage or unseen is set off" with scenarios {
-  input = """
-    [Enter Bob]
-    BOB: Anyone home?
-    [Exit Bob]
-    [Enter Ann]
-    ANN: Who is there?
-    [Offstage, Bob's voice is heard]
-    Only the wind.
-    [From offstage, Bob's voice is heard]
-    Only the wind.
-    [We hear Bob singing, offstage]
-    Only the wind.
-    [Bob's voice (offstage)]
-    Only the wind.
-    [Behind the curtain stands Bob, unseen]
-    Or the cat.
-    [Exeunt]
-    [Enter Ann]
-    ANN: I will look.
-    [Exit Ann]
-    [Offstage, calling to Bob]
-    Is that you?
-    """
-  expected = """
-    Line  Speaker    On stage
-       2  BOB        BOB
-       5  ANN        ANN
-       6  BOB (off)  ANN
-       7  ANN        ANN
-       8  BOB (off)  ANN
-       9  ANN        ANN
-      10  BOB (off)  ANN
-      11  ANN        ANN
-      12  BOB (off)  ANN
-      13  ANN        ANN
-      15  ANN        BOB?, ANN
-      18  ANN        ANN
-      21  ANN (off)  nobody
     """
   with_tool(() => {
     expect run_command("lines -", input: input) == prints(expected)

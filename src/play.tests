@@ -12,19 +12,6 @@ test "each line of dialogue is a beat" {
   expect play.beats.last()?.event == :exit([0])
 }
 
-test "voices from offstage" {
-  speech = each(
-    "ANN [within]: Hi",
-    "ANN (O.S.): Hi",
-    "ANN: (crossly, from off stage) Hi",
-    "ANN:\n[_Within._] Hi",
-    "ANN'S VOICE: Hi",
-  )
-  expect events_in("{speech}\nANN: Hi") == [:voice([0]), :speech([0])]
-  expect events_in(each("ANN (taking off her hat): Hi", "ANN: [Knocking within] Hi"))
-    == [:speech([0])]
-}
-
 test "a speaker may enter during a speech" {
   expect events_in("ANN (off): Coming! (entering) Here.")
     == [:voice([0]), :entrance([0]), :speech([0])]
@@ -213,23 +200,10 @@ test "a verb that only looks like an entrance brings nobody on" {
   expect Play("[Enter Ann]\n[{direction}]").remarks.is_empty()
 }
 
-test "an entrance isn't taken for an offstage mark on the speech before it" {
-  expect present_after("Enter Cy, from offstage").has("CY")
-}
-
 test "a speaker who enters is on stage, whatever more the note says" {
   note = "entering{how_or_when()}"
   script = each("ANN (off): Hi ({note}) Hi", "ANN (off): Hi [{note}] Hi", "ANN [{note}]: Hi")
   expect events_in(script).last() == :speech([0])
-}
-
-test "an offstage mark is told from someone else's voice" {
-  mark = each("from offstage", "to Bob, from offstage", "returning, off", "off, Bob listening")
-  expect events_in("ANN [{mark}]: Hi\nBOB: Hi") == [:voice([0]), :speech([1])]
-
-  call = each("Bob calls, from offstage", "From offstage, Bob calls", "Bob, from offstage, calls")
-  expect events_in("ANN: Hi [{call}] Hi\nBOB: Hi")
-    == [:speech([0]), :voice([1]), :speech([0]), :speech([1])]
 }
 
 test "a capital near a verb of coming isn't always a new role" {
