@@ -1,5 +1,7 @@
-// Groups, in whole scripts: who is in one, and who goes off with it.
-import ./helpers { presence_at_end }
+// Groups, in whole scripts: who goes off with one, and who is in it.
+import server/scenarios { CommandResult, run_command }
+import ./helpers { events_in, presence_at_end }
+import ./main { may_double, prints, with_tool }
 import ./play { Play }
 import ./script { Beat }
 import ./stage { Presence }
@@ -47,6 +49,76 @@ test "a group's exit takes none of it off, whatever else its sentence says of a 
   for name, place in after(known, "[Enter Ann and the {group}] [{sentence}]") {
     if name != "ANN" { expect place != :absent }
   }
+}
+
+test "a guard who is left on watch is still there" with scenarios {
+  input = """
+    [Enter First Guard and Second Guard]
+    FIRST GUARD: All quiet.
+    SECOND GUARD: Then I am off.
+    [The Guards go out, leaving the First Guard on watch]
+    [Enter Ann]
+    ANN: Let me pass.
+    [Exeunt]
+    [Enter the Guards]
+    SECOND GUARD: Still quiet.
+    [The Guards go out]
+    [Enter Ann]
+    ANN: Gone at last.
+    [Exeunt]
+    """
+  expected = """
+    Line  Speaker       On stage
+       2  FIRST GUARD   FIRST GUARD, SECOND GUARD
+       3  SECOND GUARD  FIRST GUARD, SECOND GUARD
+       6  ANN           FIRST GUARD?, SECOND GUARD?, ANN
+       9  SECOND GUARD  FIRST GUARD, SECOND GUARD
+      12  ANN           ANN
+    """
+  with_tool(() => {
+    expect run_command("lines -", input: input) == prints(expected)
+  })
+}
+
+test "a group's exit is unclear if a member is mentioned, unless as entering" with scenarios {
+  input = """
+    [LOVERS = Ann, Bob]
+    [Enter First Guard and Second Guard]
+    FIRST GUARD: All quiet.
+    [Exeunt Guards, First Guard remaining]
+    [Exeunt]
+    [Enter First Guard and Second Guard]
+    FIRST GUARD: All quiet.
+    [Exeunt Guards, leaving a Guard on watch]
+    [Exeunt]
+    [Enter First Guard and Second Guard]
+    FIRST GUARD: All quiet.
+    [Exeunt the Guards apart from the First Guard]
+    [Exeunt]
+    [Enter First Guard and Second Guard]
+    FIRST GUARD: All quiet.
+    [The Guards go out while the First Guard keeps watch]
+    [Exeunt]
+    [Enter the Lovers]
+    ANN: Good night.
+    [The Lovers go out, leaving Ann]
+    [Exeunt]
+    [Enter the Lovers]
+    BOB: Good night again.
+    [Exeunt the Lovers, and Ann returns]
+    [Exeunt]
+    """
+  expected = """
+    line 4: FIRST GUARD, SECOND GUARD: unclear exit, counted as still present
+    line 8: FIRST GUARD, SECOND GUARD: unclear exit, counted as still present
+    line 12: FIRST GUARD, SECOND GUARD: unclear exit, counted as still present
+    line 16: FIRST GUARD, SECOND GUARD: unclear exit, counted as still present
+    line 20: ANN, BOB: unclear exit, counted as still present
+    """
+  with_tool(() => {
+    expect run_command("check -", input: input)
+      == CommandResult { ..prints(expected), exit_code: 1 }
+  })
 }
 
 // Leaves out the beats that only show someone to be on stage.
@@ -110,6 +182,68 @@ test "a group that hadn't entered was there before an unclear exit too" {
   for role in 0..play.roles.size { expect stage.follow(play.beats, role)[0] != :absent }
 }
 
+test "a group that leaves or stays without having entered was on stage" with scenarios {
+  direction = each("Exeunt Lovers", "Exeunt Ann and the Lovers", "Exeunt all but the Lovers")
+  input = "[LOVERS = Bob, Cy]\n[Enter Ann]\nANN: Go.\n[{direction}]"
+  with_tool(() => {
+    expect run_command("pairs - --gap 0", input: input) == prints("No two roles can be doubled.")
+    expect run_command("check -", input: input).stdout
+      == "line 4: BOB, CY: on stage without entering\n"
+  })
+}
+
+test "a group that leaves is just its members who are there, if any are" with scenarios {
+  between = each("] [", ". ")
+  input = "[LORDS = Ann, Bob, Cy]\n[Enter Ann and Bob{between}Exeunt Lords]"
+  with_tool(() => {
+    expect run_command("check -", input: input) == prints("No warnings.")
+  })
+}
+
+test "part of a group never takes all of it off, however the group came to be known" {
+  group = each("[Enter Guards]", "1 GUARD: a\n2 GUARD: a\n3 GUARD: a", "[GUARDS = Bob, Cy, Di]")
+  form = each("Exeunt ~", "~ go out", "Exit Ann with ~", "Exeunt Ann and ~")
+  part = each("two Guards", "2 guards", "some Guards", "several Guards", "two of the Guards")
+  play = Play("{group}\n[Enter Ann and the Guards]\n[{form.replace("~", part)}]\nALL: Hi")
+  for role, name in play.roles {
+    if name != "ANN" { expect stage.follow(play.beats, role).last() == :presumed }
+  }
+}
+
+test "the whole of a crowd can leave" {
+  crowd = each("Guards", "the Guards", "the two Guards")
+  expect events_in("[Enter two Guards]\n[Exeunt {crowd}]").last() == :exit([0])
+}
+
+test "a crowd isn't doubled while some of it is still on stage" with scenarios {
+  input = "[Enter Ann and four Guards]\nANN: Fetch Di.\n[Exeunt two Guards]\n[Enter Di]\nDI: Here."
+  with_tool(() => { expect not may_double(input, "DI", "GUARDS") })
+}
+
+test "a numbered role is in its group, however it came to be known" {
+  second = each(
+    "SECOND GUARD: Hi",
+    "THE SECOND GUARD: Hi",
+    "[Enter a Second Guard]",
+    "[SECOND GUARD = Bob]",
+    "[WATCH = Second Guard]",
+  )
+  expect events_in("[Enter the Guards]\nFIRST GUARD: Hi\n{second}")[0] == :entrance([0, 1])
+  expect events_in("[Enter a Guard]\nFIRST GUARD: Hi\n{second}")[0] is :possible_entrance(roles)
+    and Set.of(roles) == Set.of([0, 1])
+}
+
+test "silent numbered roles make a group, or join the crowd of that name" {
+  (numbered, crowd) = ("[Enter First Guard and Second Guard]", "[Enter Guards]")
+  expect events_in("{numbered}\n{crowd}") == [:entrance([0, 1]), :entrance([0, 1])]
+  expect events_in("{crowd}\n{numbered}") == [:entrance([0, 1, 2]), :entrance([1, 2])]
+  expect events_in("{numbered}\n[Enter Second Guard]").last() == :entrance([1])
+}
+
+test "a group that's defined takes in no numbered role" {
+  expect events_in("[GUARDS = Ann]\n[Enter Guards]\n[Enter First Guard]")[0] == :entrance([0])
+}
+
 // Checks that the group's name stands for just these two, wherever a group can be named.
 fn check_group(group: Str, one: Str, other: Str) {
   labels = "{one}: Hi\n{other}: Hi".upper_ascii()
@@ -130,6 +264,30 @@ test "every ordinal up to the twentieth puts a role in its group" {
     Fourteenth Fifteenth Sixteenth Seventeenth Eighteenth Nineteenth Twentieth 21st
     """
   check_group("Jurors", "First Juror", "{each(ordinals.words().list())} Juror")
+}
+
+test "a juror after the tenth is one of the Jurors" with scenarios {
+  input = """
+    [Enter Tenth Juror, Eleventh Juror and Twentieth Juror]
+    TENTH JUROR: Guilty.
+    ELEVENTH JUROR: Not guilty.
+    TWENTIETH JUROR: Undecided.
+    [Exeunt]
+    [Enter Judge and the Jurors]
+    JUDGE: Sit down.
+    [Exeunt]
+    """
+  expected = """
+    1 actor can play 1 role, with a changing gap of 0 words.
+
+    Actor  Roles
+        1  JUDGE
+
+    Cut: TENTH JUROR, ELEVENTH JUROR, TWENTIETH JUROR
+    """
+  with_tool(() => {
+    expect run_command("cast - --gap 0 --cut Jurors", input: input) == prints(expected)
+  })
 }
 
 test "a noun with s or es added names its group, however it ends" {
@@ -171,6 +329,65 @@ test "a noun's plural names its group, however its roles are numbered" {
     ("{noun} 1", "{noun} Two"),
   )
   check_group(plural, one, other)
+}
+
+test "numbered roles come on with their group, whatever its plural is" with scenarios {
+  input = """
+    [Enter First Roman and Second Roman]
+    FIRST ROMAN: Here.
+    [Exeunt]
+    [Enter Ann and the Romans]
+    ANN: Come along.
+    [Exeunt]
+    [Enter First Hero and Second Hero]
+    FIRST HERO: Here.
+    [Exeunt]
+    [Enter Ann and the Heroes]
+    ANN: Come along.
+    [Exeunt]
+    [Enter First Elf and Second Elf]
+    FIRST ELF: Here.
+    [Exeunt]
+    [Enter Ann and the Elves]
+    ANN: Come along.
+    [Exeunt]
+    [Enter First Mouse and Second Mouse]
+    FIRST MOUSE: Here.
+    [Exeunt]
+    [Enter Ann and the Mice]
+    ANN: Come along.
+    [Exeunt]
+    [Enter First Man-at-Arms and Second Man-at-Arms]
+    FIRST MAN-AT-ARMS: Here.
+    [Exeunt]
+    [Enter Ann and the Men-at-Arms]
+    ANN: Come along.
+    [Exeunt]
+    [Enter First Maid of Honor and Second Maid of Honor]
+    FIRST MAID OF HONOR: Here.
+    [Exeunt]
+    [Enter Ann and the Maids of Honor]
+    ANN: Come along.
+    [Exeunt]
+    """
+  expected = """
+    Line  Speaker              On stage
+       2  FIRST ROMAN          FIRST ROMAN, SECOND ROMAN
+       5  ANN                  FIRST ROMAN, ANN, SECOND ROMAN
+       8  FIRST HERO           FIRST HERO, SECOND HERO
+      11  ANN                  ANN, FIRST HERO, SECOND HERO
+      14  FIRST ELF            FIRST ELF, SECOND ELF
+      17  ANN                  ANN, FIRST ELF, SECOND ELF
+      20  FIRST MOUSE          FIRST MOUSE, SECOND MOUSE
+      23  ANN                  ANN, FIRST MOUSE, SECOND MOUSE
+      26  FIRST MAN-AT-ARMS    FIRST MAN-AT-ARMS, SECOND MAN-AT-ARMS
+      29  ANN                  ANN, FIRST MAN-AT-ARMS, SECOND MAN-AT-ARMS
+      32  FIRST MAID OF HONOR  FIRST MAID OF HONOR, SECOND MAID OF HONOR
+      35  ANN                  ANN, FIRST MAID OF HONOR, SECOND MAID OF HONOR
+    """
+  with_tool(() => {
+    expect run_command("lines -", input: input) == prints(expected)
+  })
 }
 
 test "a noun may be any member of the group that's defined as its plural" {

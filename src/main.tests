@@ -411,24 +411,6 @@ test "someone who comes back in a later direction isn't doubled with those besid
   })
 }
 
-test "a group that leaves or stays without having entered was on stage" with scenarios {
-  direction = each("Exeunt Lovers", "Exeunt Ann and the Lovers", "Exeunt all but the Lovers")
-  input = "[LOVERS = Bob, Cy]\n[Enter Ann]\nANN: Go.\n[{direction}]"
-  with_tool(() => {
-    expect run_command("pairs - --gap 0", input: input) == prints("No two roles can be doubled.")
-    expect run_command("check -", input: input).stdout
-      == "line 4: BOB, CY: on stage without entering\n"
-  })
-}
-
-test "a group that leaves is just its members who are there, if any are" with scenarios {
-  between = each("] [", ". ")
-  input = "[LORDS = Ann, Bob, Cy]\n[Enter Ann and Bob{between}Exeunt Lords]"
-  with_tool(() => {
-    expect run_command("check -", input: input) == prints("No warnings.")
-  })
-}
-
 // Di enters after the direction, so she can't be doubled with anyone whom it leaves on stage.
 fn before_di(direction: Str) -> Text {
   """
@@ -454,11 +436,6 @@ test "someone who turns back at the door isn't doubled with whoever enters next"
   with_tool(() => {
     expect not may_double(before_di("Cy, leaving, stops at the door"), "DI", "CY")
   })
-}
-
-test "a crowd isn't doubled while some of it is still on stage" with scenarios {
-  input = "[Enter Ann and four Guards]\nANN: Fetch Di.\n[Exeunt two Guards]\n[Enter Di]\nDI: Here."
-  with_tool(() => { expect not may_double(input, "DI", "GUARDS") })
 }
 
 test "someone else's exit doesn't take off the last speaker" with scenarios {
@@ -748,159 +725,6 @@ test "an entrance in capitals isn't a definition because it has an equals sign" 
     """
   with_tool(() => {
     expect run_command("pairs - --gap 0", input: input) == prints("No two roles can be doubled.")
-  })
-}
-
-test "a guard who is left on watch is still there" with scenarios {
-  input = """
-    [Enter First Guard and Second Guard]
-    FIRST GUARD: All quiet.
-    SECOND GUARD: Then I am off.
-    [The Guards go out, leaving the First Guard on watch]
-    [Enter Ann]
-    ANN: Let me pass.
-    [Exeunt]
-    [Enter the Guards]
-    SECOND GUARD: Still quiet.
-    [The Guards go out]
-    [Enter Ann]
-    ANN: Gone at last.
-    [Exeunt]
-    """
-  expected = """
-    Line  Speaker       On stage
-       2  FIRST GUARD   FIRST GUARD, SECOND GUARD
-       3  SECOND GUARD  FIRST GUARD, SECOND GUARD
-       6  ANN           FIRST GUARD?, SECOND GUARD?, ANN
-       9  SECOND GUARD  FIRST GUARD, SECOND GUARD
-      12  ANN           ANN
-    """
-  with_tool(() => {
-    expect run_command("lines -", input: input) == prints(expected)
-  })
-}
-
-test "a group's exit is unclear if a member is mentioned, unless as entering" with scenarios {
-  input = """
-    [LOVERS = Ann, Bob]
-    [Enter First Guard and Second Guard]
-    FIRST GUARD: All quiet.
-    [Exeunt Guards, First Guard remaining]
-    [Exeunt]
-    [Enter First Guard and Second Guard]
-    FIRST GUARD: All quiet.
-    [Exeunt Guards, leaving a Guard on watch]
-    [Exeunt]
-    [Enter First Guard and Second Guard]
-    FIRST GUARD: All quiet.
-    [Exeunt the Guards apart from the First Guard]
-    [Exeunt]
-    [Enter First Guard and Second Guard]
-    FIRST GUARD: All quiet.
-    [The Guards go out while the First Guard keeps watch]
-    [Exeunt]
-    [Enter the Lovers]
-    ANN: Good night.
-    [The Lovers go out, leaving Ann]
-    [Exeunt]
-    [Enter the Lovers]
-    BOB: Good night again.
-    [Exeunt the Lovers, and Ann returns]
-    [Exeunt]
-    """
-  expected = """
-    line 4: FIRST GUARD, SECOND GUARD: unclear exit, counted as still present
-    line 8: FIRST GUARD, SECOND GUARD: unclear exit, counted as still present
-    line 12: FIRST GUARD, SECOND GUARD: unclear exit, counted as still present
-    line 16: FIRST GUARD, SECOND GUARD: unclear exit, counted as still present
-    line 20: ANN, BOB: unclear exit, counted as still present
-    """
-  with_tool(() => {
-    expect run_command("check -", input: input)
-      == CommandResult { ..prints(expected), exit_code: 1 }
-  })
-}
-
-test "a juror after the tenth is one of the Jurors" with scenarios {
-  input = """
-    [Enter Tenth Juror, Eleventh Juror and Twentieth Juror]
-    TENTH JUROR: Guilty.
-    ELEVENTH JUROR: Not guilty.
-    TWENTIETH JUROR: Undecided.
-    [Exeunt]
-    [Enter Judge and the Jurors]
-    JUDGE: Sit down.
-    [Exeunt]
-    """
-  expected = """
-    1 actor can play 1 role, with a changing gap of 0 words.
-
-    Actor  Roles
-        1  JUDGE
-
-    Cut: TENTH JUROR, ELEVENTH JUROR, TWENTIETH JUROR
-    """
-  with_tool(() => {
-    expect run_command("cast - --gap 0 --cut Jurors", input: input) == prints(expected)
-  })
-}
-
-test "numbered roles come on with their group, whatever its plural is" with scenarios {
-  input = """
-    [Enter First Roman and Second Roman]
-    FIRST ROMAN: Here.
-    [Exeunt]
-    [Enter Ann and the Romans]
-    ANN: Come along.
-    [Exeunt]
-    [Enter First Hero and Second Hero]
-    FIRST HERO: Here.
-    [Exeunt]
-    [Enter Ann and the Heroes]
-    ANN: Come along.
-    [Exeunt]
-    [Enter First Elf and Second Elf]
-    FIRST ELF: Here.
-    [Exeunt]
-    [Enter Ann and the Elves]
-    ANN: Come along.
-    [Exeunt]
-    [Enter First Mouse and Second Mouse]
-    FIRST MOUSE: Here.
-    [Exeunt]
-    [Enter Ann and the Mice]
-    ANN: Come along.
-    [Exeunt]
-    [Enter First Man-at-Arms and Second Man-at-Arms]
-    FIRST MAN-AT-ARMS: Here.
-    [Exeunt]
-    [Enter Ann and the Men-at-Arms]
-    ANN: Come along.
-    [Exeunt]
-    [Enter First Maid of Honor and Second Maid of Honor]
-    FIRST MAID OF HONOR: Here.
-    [Exeunt]
-    [Enter Ann and the Maids of Honor]
-    ANN: Come along.
-    [Exeunt]
-    """
-  expected = """
-    Line  Speaker              On stage
-       2  FIRST ROMAN          FIRST ROMAN, SECOND ROMAN
-       5  ANN                  FIRST ROMAN, ANN, SECOND ROMAN
-       8  FIRST HERO           FIRST HERO, SECOND HERO
-      11  ANN                  ANN, FIRST HERO, SECOND HERO
-      14  FIRST ELF            FIRST ELF, SECOND ELF
-      17  ANN                  ANN, FIRST ELF, SECOND ELF
-      20  FIRST MOUSE          FIRST MOUSE, SECOND MOUSE
-      23  ANN                  ANN, FIRST MOUSE, SECOND MOUSE
-      26  FIRST MAN-AT-ARMS    FIRST MAN-AT-ARMS, SECOND MAN-AT-ARMS
-      29  ANN                  ANN, FIRST MAN-AT-ARMS, SECOND MAN-AT-ARMS
-      32  FIRST MAID OF HONOR  FIRST MAID OF HONOR, SECOND MAID OF HONOR
-      35  ANN                  ANN, FIRST MAID OF HONOR, SECOND MAID OF HONOR
-    """
-  with_tool(() => {
-    expect run_command("lines -", input: input) == prints(expected)
   })
 }
 

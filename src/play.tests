@@ -246,30 +246,6 @@ test "in capitals, the word after a known name isn't taken for part of it" {
   expect Play("[ENTER THE DUKE WEEPING]\nDUKE: Hi").roles == ["DUKE"]
 }
 
-test "a numbered role is in its group, however it came to be known" {
-  second = each(
-    "SECOND GUARD: Hi",
-    "THE SECOND GUARD: Hi",
-    "[Enter a Second Guard]",
-    "[SECOND GUARD = Bob]",
-    "[WATCH = Second Guard]",
-  )
-  expect events_in("[Enter the Guards]\nFIRST GUARD: Hi\n{second}")[0] == :entrance([0, 1])
-  expect events_in("[Enter a Guard]\nFIRST GUARD: Hi\n{second}")[0] is :possible_entrance(roles)
-    and Set.of(roles) == Set.of([0, 1])
-}
-
-test "silent numbered roles make a group, or join the crowd of that name" {
-  (numbered, crowd) = ("[Enter First Guard and Second Guard]", "[Enter Guards]")
-  expect events_in("{numbered}\n{crowd}") == [:entrance([0, 1]), :entrance([0, 1])]
-  expect events_in("{crowd}\n{numbered}") == [:entrance([0, 1, 2]), :entrance([1, 2])]
-  expect events_in("{numbered}\n[Enter Second Guard]").last() == :entrance([1])
-}
-
-test "a group that's defined takes in no numbered role" {
-  expect events_in("[GUARDS = Ann]\n[Enter Guards]\n[Enter First Guard]")[0] == :entrance([0])
-}
-
 const dialogue_words = """
   Ann BOB Cy Guards Servant Enter Exit Exeunt enters exits returns all but Manet offstage within
   voice ACT Scene 2 , . : ! = 's
@@ -305,21 +281,6 @@ test "a speech that runs on into a name has no new speaker" {
 }
 
 expect Play("BOB: Hi\nANN: I saw Cy\nand BOB: he ran.").remarks == [(3, :like_a_label)]
-
-test "part of a group never takes all of it off, however the group came to be known" {
-  group = each("[Enter Guards]", "1 GUARD: a\n2 GUARD: a\n3 GUARD: a", "[GUARDS = Bob, Cy, Di]")
-  form = each("Exeunt ~", "~ go out", "Exit Ann with ~", "Exeunt Ann and ~")
-  part = each("two Guards", "2 guards", "some Guards", "several Guards", "two of the Guards")
-  play = Play("{group}\n[Enter Ann and the Guards]\n[{form.replace("~", part)}]\nALL: Hi")
-  for role, name in play.roles {
-    if name != "ANN" { expect stage.follow(play.beats, role).last() == :presumed }
-  }
-}
-
-test "the whole of a crowd can leave" {
-  crowd = each("Guards", "the Guards", "the two Guards")
-  expect events_in("[Enter two Guards]\n[Exeunt {crowd}]").last() == :exit([0])
-}
 
 test "what a role is called doesn't change a plain direction" {
   name = each("B", "C", "L", "R", "Center", "Will")
