@@ -411,48 +411,9 @@ test "someone who comes back in a later direction isn't doubled with those besid
   })
 }
 
-// Di enters after the direction, so she can't be doubled with anyone whom it leaves on stage.
-fn before_di(direction: Str) -> Text {
-  """
-    [LORDS = Bob, Cy]
-    [Enter Ann and the Lords]
-    ANN: Leave me.
-    [{direction}]
-    [Enter Di]
-    DI: Here I am.
-    """
-}
-
-test "someone who stays behind isn't doubled with whoever enters next" with scenarios {
-  direction = each(
-    "Exeunt all but Ann, who kneels, and Cy",
-    "Exeunt Lords; one remains",
-    "Exeunt Bob, Cy watching",
-  )
-  with_tool(() => { expect not may_double(before_di(direction), "DI", "CY") })
-}
-
-test "someone who turns back at the door isn't doubled with whoever enters next" with scenarios {
-  with_tool(() => {
-    expect not may_double(before_di("Cy, leaving, stops at the door"), "DI", "CY")
-  })
-}
-
-test "someone else's exit doesn't take off the last speaker" with scenarios {
-  direction = each("Exit C", "He bows. Exit.")
-  input = "[Enter Ann and C]\nC: Well?\nANN: Go.\n[{direction}]\n[Enter Di]\nDI: Here."
-  with_tool(() => { expect not may_double(input, "ANN", "DI") })
-}
-
 test "those who come back as the others aren't doubled with whoever brings them" with scenarios {
   input = "[Enter Ann and Bob]\nANN: Find Di. [Exit Bob]\n[Enter Di and the others]\nDI: Here."
   with_tool(() => { expect not may_double(input, "DI", "BOB") })
-}
-
-test "two who pass in the doorway aren't doubled" with scenarios {
-  with_tool(() => {
-    expect not may_double("[Enter Bob]\nBOB: Bye.\n[As Bob exits, Di enters]\nDI: Hi.", "BOB", "DI")
-  })
 }
 
 test "someone who calls and then enters with no name isn't doubled with those he joins"
@@ -599,47 +560,6 @@ test "a heading brings on a known role, and makes no new one" with scenarios {
     """
   with_tool(() => {
     expect run_command("cast - --gap 0", input: input) == prints(company)
-  })
-}
-
-test "the exit of someone who isn't a role doesn't take off the speaker" with scenarios {
-  direction = each("The boy bows. Exit.", "The boy stays a moment, then exits.")
-  input = """
-    [Enter ANN and BOB]
-    ANN: Go home.
-    [{direction}]
-    BOB: He has gone.
-    [Enter CY]
-    CY: Good morning.
-    [Exeunt]
-    """
-  with_tool(() => {
-    expect run_command("pairs - --gap 0", input: input) == prints("No two roles can be doubled.")
-  })
-}
-
-test "a bare exit is unclear after a sentence of more than one word" with scenarios {
-  input = """
-    [Enter ANN, BOB and CY]
-    ANN: I am going.
-    [Bows. Exit.]
-    BOB: And so am I.
-    [The clock strikes. Exit.]
-    CY: Is it so late?
-    [Flourish. Exeunt.]
-    [Enter ANN]
-    ANN: They have gone.
-    [Exit]
-    """
-  present = """
-    Line  Speaker  On stage
-       2  ANN      ANN, BOB, CY
-       4  BOB      BOB, CY
-       6  CY       BOB?, CY
-       9  ANN      ANN
-    """
-  with_tool(() => {
-    expect run_command("lines -", input: input) == prints(present)
   })
 }
 

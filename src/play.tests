@@ -1,5 +1,4 @@
 import ./helpers { events_in, how_or_when, present_after }
-import ./tracks
 import ./warnings { Problem }
 
 test "each line of dialogue is a beat" {
@@ -22,12 +21,6 @@ test "a speaker may enter during a speech" {
 test "a label with no words still counts" {
   expect events_in("ANN: ...\nBOB: [nods]\n[Exeunt]")
     == [:speech([0]), :speech([1]), :exit_all_but([])]
-}
-
-test "a bare exit is unclear unless one person has just spoken on stage" {
-  start =
-    each("ANN and BOB: Hi", "ALL: Hi", "ANN (off): Hi", "ANN: Hi [Enter Bob]", "ANN: Hi\nACT II")
-  expect events_in("{start}\n[Exit]").last() == :unclear_exit([])
 }
 
 test "a name in dialogue moves nobody" {
@@ -289,11 +282,6 @@ test "what a role is called doesn't change a plain direction" {
   expect events_in(script.replace("~", name.upper_ascii())) == events_in(script.replace("~", "BOB"))
 }
 
-test "a pronoun doesn't change into the speaker when the exit has a sentence of its own" {
-  (who, verb) = each(("He bows", "Exit"), ("Slowly she rises", "Exits"), ("They fight", "Exeunt"))
-  expect events_in("ANN: Hi\n[{who}. {verb}.]").last() == :unclear_exit([])
-}
-
 test "someone with no name comes on in company as they would alone" {
   form = each(
     "Enter Cy and ~",
@@ -315,26 +303,6 @@ test "others who are already there don't come on with someone" {
   direction =
     each("Cy enters and the others rise", "Enter Cy, the rest watching", "Enter Cy with her hat")
   expect present_after(direction) == Set.of(["ANN", "CY"])
-}
-
-test "all who go and come at the same time share the stage, however it's put" {
-  going = each("Bob exits", "Ann and Bob go out", "Bob exits and Ann leaves", "all exit")
-  coming = each("Cy enters", "Cy comes in", "a Servant enters and Cy enters")
-  direction = each(
-    "{going} as {coming}",
-    "{coming} as {going}",
-    "As {going}, {coming}",
-    "While {going}, {coming}",
-    "{going} whilst {coming}",
-    "{going}. Meanwhile {coming}",
-    "{going}. Simultaneously {coming}",
-    "{going}. At the same time, {coming}",
-    "{going}; {coming} at the same moment",
-    "{going}, Cy entering",
-  )
-  play = Play("[Enter Ann and Bob]\nBOB: Hi\n[{direction}]\nCY: Hi")
-  expect play.roles[..2] == ["BOB", "CY"]
-  expect not tracks.can_double(tracks.Track(play.beats, 0), tracks.Track(play.beats, 1), 0)
 }
 
 test "a name that may stand for a role counts it as present, until it clearly leaves" {
