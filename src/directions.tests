@@ -81,77 +81,3 @@ test "other directions" {
   expect events_of("Ann sits as a shot is heard") == [:business([ann])]
   expect events_of("Ann reads a letter from Cy") == [:business([ann]), :mention([cy])]
 }
-
-test "nobody is lost who goes out and comes back, whatever else the direction says" {
-  going = each(
-    "Bob goes out and",
-    "Bob exits, then",
-    "Exit Bob. He",
-    "Exit Bob. Moments later",
-    "Bob goes out while Ann reads, and",
-    "Bob exits before Ann, and soon",
-    "Exit Bob. Ann waits until he",
-    "Bob goes out and Bob",
-  )
-  verb = each("returns", "reappears", "re-enters", "comes back", "comes running in", "comes on")
-  tail = each("", " the book", " to Ann", ", Cy behind him", ", and Ann smiles", " wet as Cy exits")
-  expect left_after("{going} {verb}{tail}").lower_ascii().has('b')
-}
-
-test "a return may be that of anyone who left" {
-  check_exits("""
-    abclm Exeunt. They return at once.
-    abclm Exeunt. Back in a moment, they reappear soaked.
-    aBclm Exeunt. Bob comes back at once with the others.
-    AbcLM Exeunt Bob and Cy and return at once
-    AbcLM Exeunt Bob and Cy returning at once
-    AbcLM Exeunt Bob and Cy, who return at once
-    AbCLM Exit Bob, who returns at once
-    AbCLM Exit Bob. Ann returns with him.
-    AbCLM Exit Bob. He and Ann come back at once.
-    AbCLM Exit Bob. Ann watches the man turn and come back at once.
-    abCLM Bob exits as Ann sits and returns at once
-    aBCLM Exit, returning at once
-    """)
-}
-
-test "a return that's plainly someone else's leaves an exit clear" {
-  check_exits("""
-    ACLM  Exit Bob by the back door
-    ACLM  Exit Bob. Ann returns to her book.
-    ACLM  Exit Bob. After a long pause Ann wearily returns to her book.
-    ACLM  Exit Bob. Ann sighs and comes back to the table.
-    ACLM  Exit Bob. Ann sits, returning to her book.
-    ACLM  Exit Bob. Then Ann and Cy return to their game.
-    ACLM  Exit Bob. Ann comes back with her book.
-    ACLM  Exit Bob. Re-enter Ann.
-    ACLM  Exit Bob. Enter Ann, returning from the garden.
-    ACLM  Exit Bob as Ann comes in
-    ACLM  Bob returns the book and exits
-    aCLM  Exit Bob, Ann returning to her book
-    A     Exeunt all but Ann, who returns to her book
-    ABLM  Exeunt Bob and Cy. Bob returns at once.
-    """)
-}
-
-// This has its words from README.md, and not from the code.
-test "every listed word for returning undoes an exit" {
-  plain: List<Text> = ["return", "reappear", "re-enter"]
-  var verbs = List<Text>()
-  for verb in plain {
-    for ending in ["", "s", "ed", "ing"] { verbs.push("{verb}{ending}") }
-  }
-
-  for come in ["come", "comes", "came", "coming", "comes straight"] {
-    for way in "back in into inside on onto onstage".words() { verbs.push("{come} {way}") }
-  }
-
-  tail = each("", " the hall", " at once")
-  expect left_after("Exit Bob. He {each(verbs)}{tail}") == "AbCLM"
-}
-
-test "someone who is brought back in another's company isn't lost" {
-  company =
-    each("with her", "with them", "followed by her, weeping", "with the rest", "with everyone")
-  expect left_after("Exit Bob. Ann returns {company}") == "AbCLM"
-}

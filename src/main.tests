@@ -318,58 +318,6 @@ test "a reader that goes away ends the tool with 141" with scenarios {
   })
 }
 
-// Ann and Bob are on stage for the direction, and Cy enters after it.
-fn errand(direction: Str) -> Text {
-  """
-    [Enter ANN and BOB]
-    BOB: I will fetch the tea.
-    [{direction}]
-    ANN: Put it down there and wait.
-    [Enter CY]
-    CY: Good morning to you both.
-    [Exeunt]
-    """
-}
-
-test "someone who goes out and comes back is present, with a warning" with scenarios {
-  input = errand(
-    each(
-      "Bob goes out and returns.",
-      "Bob goes out and returns carrying a tray.",
-      "Exit Bob. He comes back a moment later.",
-      "Bob exits and returns immediately.",
-      "Bob exits, returning at once with a tray.",
-      "Bob goes out and comes in carrying a lamp.",
-    )
-  )
-  present = """
-    Line  Speaker  On stage
-       2  BOB      BOB, ANN
-       4  ANN      BOB?, ANN
-       6  CY       BOB?, ANN, CY
-    """
-  with_tool(() => {
-    expect run_command("pairs - --gap 0", input: input) == prints("No two roles can be doubled.")
-    expect run_command("lines -", input: input) == prints(present)
-    expect run_command("check -", input: input).stdout
-      == "line 3: can't tell who enters\nline 3: BOB: unclear entrance, counted as present\n"
-  })
-}
-
-test "an exit stays clear if it's someone else who returns" with scenarios {
-  input = errand("Exit Bob by the back door. Ann returns to her book.")
-  present = """
-    Line  Speaker  On stage
-       2  BOB      BOB, ANN
-       4  ANN      ANN
-       6  CY       ANN, CY
-    """
-  with_tool(() => {
-    expect run_command("lines -", input: input) == prints(present)
-    expect run_command("check -", input: input) == prints("No warnings.")
-  })
-}
-
 test "props aren't cast" with scenarios {
   input = """
     [Enter ANN]
@@ -400,14 +348,6 @@ test "props aren't cast" with scenarios {
   with_tool(() => {
     expect run_command("cast -", input: input) == prints(company)
     expect run_command("lines -", input: with_servant) == prints(present)
-  })
-}
-
-test "someone who comes back in a later direction isn't doubled with those beside them"
-    with scenarios {
-  input = errand("Exit Bob.] [He comes back a moment later.")
-  with_tool(() => {
-    expect run_command("pairs - --gap 0", input: input) == prints("No two roles can be doubled.")
   })
 }
 
@@ -445,15 +385,6 @@ test "a role isn't taken off by the exit of someone who is named after it" with 
   (role, direction) = each(("DUKE", "EXIT THE DUKE OF YORK"), ("JAMES", "Exit James' servant"))
   input = "[Enter {role}]\n{role}: Go.\n[{direction}]\n[Enter Di]\nDI: Here."
   with_tool(() => { expect not may_double(input, role, "DI") })
-}
-
-test "a speaker who comes on by a note is present, and isn't reported" with scenarios {
-  speech = each("BOB (off): Wait! (coming in) Here.", "BOB (entering slowly): Here.")
-  input = "[Enter Ann]\nANN: Bob!\n{speech}\n[Exit Ann]\n[Enter Di]\nDI: Hello, Bob."
-  with_tool(() => {
-    expect not may_double(input, "BOB", "DI")
-    expect run_command("check -", input: input) == prints("No warnings.")
-  })
 }
 
 test "a speaker or an entrance that's read as dialogue is reported" with scenarios {

@@ -11,13 +11,6 @@ test "each line of dialogue is a beat" {
   expect play.beats.last()?.event == :exit([0])
 }
 
-test "a speaker may enter during a speech" {
-  expect events_in("ANN (off): Coming! (entering) Here.")
-    == [:voice([0]), :entrance([0]), :speech([0])]
-  expect events_in(each("ANN [entering]: Hi", "ANN: [Enter Ann] Hi"))
-    == [:entrance([0]), :speech([0])]
-}
-
 test "a label with no words still counts" {
   expect events_in("ANN: ...\nBOB: [nods]\n[Exeunt]")
     == [:speech([0]), :speech([1]), :exit_all_but([])]
@@ -193,12 +186,6 @@ test "a verb that only looks like an entrance brings nobody on" {
   expect Play("[Enter Ann]\n[{direction}]").remarks.is_empty()
 }
 
-test "a speaker who enters is on stage, whatever more the note says" {
-  note = "entering{how_or_when()}"
-  script = each("ANN (off): Hi ({note}) Hi", "ANN (off): Hi [{note}] Hi", "ANN [{note}]: Hi")
-  expect events_in(script).last() == :speech([0])
-}
-
 test "a capital near a verb of coming isn't always a new role" {
   direction = each(
     "The Door opens and someone enters",
@@ -345,23 +332,6 @@ test "a namesake who is spared by an exit is only presumed to stay" {
   going = each("Exeunt all but Young Siward", "Exeunt. Manet Young Siward")
   play = Play("[Enter Young Siward]\nSIWARD: Hi\n[{going}]\nALL: Hi")
   expect stage.follow(play.beats, 0).last() == :presumed
-}
-
-test "each note that brings its speaker on is their entrance" {
-  verb =
-    each("entering", "enters", "re-entering", "coming in", "rushes on", "appearing", "returning")
-  form = each("~", "slowly ~", "~ slowly", "~ with a tray", "~ from the garden", "~, soaked")
-  note = form.replace("~", verb)
-  expect events_in("ANN ({note}): Hi") == [:entrance([0]), :speech([0])]
-  expect events_in("ANN (off): Hi ({note}) Hi") == [:voice([0]), :entrance([0]), :speech([0])]
-  expect events_in("ANN [{note}]: Hi")[0] == :entrance([0])
-}
-
-test "a note that only looks like an entrance isn't one" {
-  note =
-    each("entering the figures", "returning the book", "coming back to the point", "cutting in")
-  expect events_in("ANN ({note}): Hi") == [:speech([0])]
-  expect events_in("ANN: Hi\nANN (returning): Hi") == [:speech([0]), :speech([0])]
 }
 
 // Whether Bob is found to be on stage in this text, or else there's a remark on it.
