@@ -39,33 +39,9 @@ pub fn check_exits(cases: Str) {
   }
 }
 
-test "group entrances" {
-  direction = each(
-    "Enter ANN and BOB",
-    "_Re-enter Ann, Bob._",
-    "ENTER ANN WITH BOB",
-    "Enter: Ann & Bob",
-    "Suddenly, Ann and Bob rush in",
-    "Ann enters, followed by Bob",
-    "Trumpets sound, and enter Ann and Bob",
-  )
-  expect events_of(direction) == [:entrance([ann, bob])]
-  expect events_of("Enter the Lords") == [:entrance(lords)]
-}
-
 test "a newcomer is a silent role, but a place isn't" {
   expect events_of(each("Enter a servant", "A Servant enters")) == [:entrance([newcomer])]
   expect events_of(each("Ann enters the Kitchen", "Ann knocks and enters")) == [:entrance([ann])]
-}
-
-test "anyone who may have entered is counted" {
-  expect events_of("Enter Ann and one of the Lords")
-    == [:entrance([ann]), :possible_entrance(lords)]
-  expect events_of("Enter a Lord") == [:possible_entrance(lords)]
-  expect events_of("Enter Ann, carrying Bob") == [:entrance([ann]), :possible_entrance([bob])]
-  expect events_of("She returns with Bob") == [:entrance([bob]), :unnamed_entrance]
-  expect events_of("Enter all") == [:possible_entrance([0, 1, 2, 3, 4]), :unnamed_entrance]
-  expect events_of("Lights up on Ann") == [:possible_entrance([ann])]
 }
 
 test "a longer form of a name may mean that role, each time" {

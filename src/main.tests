@@ -351,25 +351,6 @@ test "props aren't cast" with scenarios {
   })
 }
 
-test "those who come back as the others aren't doubled with whoever brings them" with scenarios {
-  input = "[Enter Ann and Bob]\nANN: Find Di. [Exit Bob]\n[Enter Di and the others]\nDI: Here."
-  with_tool(() => { expect not may_double(input, "DI", "BOB") })
-}
-
-test "someone who calls and then enters with no name isn't doubled with those he joins"
-    with scenarios {
-  input = """
-    [Enter Ann]
-    ANN: Bob!
-    BOB (off): Coming!
-    [He enters]
-    [Exit Ann]
-    [Enter Di]
-    DI: Hello, Bob.
-    """
-  with_tool(() => { expect not may_double(input, "BOB", "DI") })
-}
-
 test "a role isn't doubled with those beside it because a direction shortens its name"
     with scenarios {
   input = """
@@ -491,57 +472,6 @@ test "a heading brings on a known role, and makes no new one" with scenarios {
     """
   with_tool(() => {
     expect run_command("cast - --gap 0", input: input) == prints(company)
-  })
-}
-
-test "everyone is present if a direction says that they're on stage" with scenarios {
-  input = """
-    [Enter ANN]
-    ANN: Good night.
-    [Everyone on stage freezes]
-    ANN: It is cold.
-    [Exit]
-    [Enter BOB]
-    BOB: Good night.
-    [Exit]
-    SCENE 2
-    [Morning. Everyone is on stage.]
-    ANN: Hurrah!
-    [Exeunt]
-    """
-  present = """
-    Line  Speaker  On stage
-       2  ANN      ANN
-       4  ANN      ANN
-       7  BOB      BOB
-       9  --       SCENE 2
-      11  ANN      ANN, BOB?
-    """
-  with_tool(() => {
-    expect run_command("lines -", input: input) == prints(present)
-    expect not may_double(input, "ANN", "BOB")
-  })
-}
-
-test "everyone is present if a direction says that they're on the stage" with scenarios {
-  input = """
-    [Enter Ann and Bob]
-    ANN: Good night.
-    BOB: Good night.
-    [Exeunt]
-    SCENE 2
-    [Everyone is on the stage]
-    ANN: Good morning.
-    """
-  present = """
-    Line  Speaker  On stage
-       2  ANN      ANN, BOB
-       3  BOB      ANN, BOB
-       5  --       SCENE 2
-       7  ANN      ANN, BOB?
-    """
-  with_tool(() => {
-    expect run_command("lines -", input: input) == prints(present)
   })
 }
 

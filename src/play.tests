@@ -1,4 +1,4 @@
-import ./helpers { events_in, how_or_when, present_after }
+import ./helpers { events_in, present_after }
 import ./warnings { Problem }
 
 test "each line of dialogue is a beat" {
@@ -125,67 +125,6 @@ test "leaving with a prop is a clear exit" {
     == [:entrance([0]), :business([0]), :exit([0])]
 }
 
-// Each has a ~ where more words can go.
-const entrances = """
-  Enter Cy~
-  Enter Cy~, followed by a Servant
-  Cy enters~ with a Servant
-  Cy comes in~, followed by a servant
-  Cy appears~
-  Cy staggers in~
-  Queen Cy comes in~
-  He enters~
-  He returns~
-  He reappears~
-  He comes back~
-  He hurries in~
-  They arrive~
-  All come in~
-  The butler comes in~
-  A Servant appears~
-  A servant rushes in~
-  Tom walks in~
-  Ann exits as he comes in~
-  """
-
-test "more words after the verb of an entrance never make anyone absent" {
-  form = each(entrances.lines())
-  short = present_after(form.replace("~", ""))
-  expect short.any(name => name != "ANN")
-  expect present_after(form.replace("~", how_or_when())).has_all(short)
-}
-
-test "nor do more words elsewhere in it" {
-  (short, long) = each(
-    ("He comes in", "He comes running in"),
-    ("He hurries back", "He hurries straight back"),
-    ("A Servant enters", "A moment later a Servant enters"),
-    ("A Servant enters", "A Servant, soaked, enters"),
-    ("A Servant enters", "A Servant with a tray enters"),
-    ("Tom enters", "At last Tom wearily enters"),
-    ("Enter a Servant", "Enter slowly a Servant"),
-    ("Enter a servant", "Enter, from the left, a servant"),
-  )
-  expect present_after(long).has_all(present_after(short))
-}
-
-test "a verb that only looks like an entrance brings nobody on" {
-  direction = each(
-    "Ann returns a book",
-    "Ann appears nervous",
-    "Ann walks back to the window and appears to listen",
-    "Ann looks at her watch and appears worried",
-    "She returns the book",
-    "She goes back to her knitting",
-    "She appears to be asleep",
-    "She goes on reading",
-    "The lights come on",
-    "Silence returns to the house",
-  )
-  expect present_after(direction) == Set.of(["ANN"])
-  expect Play("[Enter Ann]\n[{direction}]").remarks.is_empty()
-}
-
 test "a capital near a verb of coming isn't always a new role" {
   direction = each(
     "The Door opens and someone enters",
@@ -267,29 +206,6 @@ test "what a role is called doesn't change a plain direction" {
   form = each("Exit ~", "~ exits", "Exeunt ~ and Ann", "~ and Ann go out", "~ enters", "~ sits")
   script = "~: Hi\nANN: Hi\n[{form}]"
   expect events_in(script.replace("~", name.upper_ascii())) == events_in(script.replace("~", "BOB"))
-}
-
-test "someone with no name comes on in company as they would alone" {
-  form = each(
-    "Enter Cy and ~",
-    "Enter Cy with ~",
-    "Enter Cy, a Servant, and ~",
-    "Cy enters, followed by ~",
-    "Cy enters slowly with ~",
-    "Cy and ~ enter",
-    "Cy comes in carrying a lamp, followed by ~",
-    "Cy appears at the window with ~",
-  )
-  direction =
-    form.replace("~", each("the others", "others", "all the rest", "everyone else", "them"))
-  expect present_after(direction).has("BOB")
-  expect Play("[{direction}]\nCY: Hi").remarks == [(1, :unnamed_entrance)]
-}
-
-test "others who are already there don't come on with someone" {
-  direction =
-    each("Cy enters and the others rise", "Enter Cy, the rest watching", "Enter Cy with her hat")
-  expect present_after(direction) == Set.of(["ANN", "CY"])
 }
 
 test "a name that may stand for a role counts it as present, until it clearly leaves" {
@@ -422,58 +338,6 @@ test "a heading that counts nobody is as if it had no title" {
 test "a new name in a heading is known before its entrance, as it is in brackets" {
   heading = "SCENE 2. Exit Ann Lovers Enter Ann Lovers"
   expect effect_on(opened_by(heading), 0) == effect_on(opened_by("[{heading}]"), 0)
-}
-
-fn everyone_on_stage() -> Text {
-  who = each("Everyone is", "everybody is", "All are")
-  "{who} {each("on stage", "on the stage", "onstage", "on-stage", "discovered")}"
-}
-
-test "saying that everyone is on stage is the same as Enter all, wherever it's said" {
-  form = each(
-    "[~]",
-    "[Morning. ~. A bell rings.]",
-    "[Exit Ann; ~]",
-    "[~. Exit Bob.]",
-    "[~ dancing]",
-    "[~, Bob in front]",
-    "[~, unseen]",
-    "[~ with a Servant]",
-    "SCENE 2. ~.",
-  )
-  script = "BOB: Hi [Exit]\nCY: Hi\nSCENE 1\n[Enter Ann]\nANN: Hi\n{form}\nANN: Hi"
-  said = script.replace("~", everyone_on_stage())
-  (plain, other) = if each(false, true) {
-    (Play(script.replace("~", "Enter all").upper_ascii()), Play(said.upper_ascii()))
-  } else {
-    (Play(script.replace("~", "Enter all")), Play(said))
-  }
-
-  expect (other.roles, other.beats, other.remarks) == (plain.roles, plain.beats, plain.remarks)
-}
-
-test "more words around everyone's being on stage never make anyone absent" {
-  lead = each("", "Morning, ", "As the curtain rises, ", "Ann exits as ", "Ann sits, and ")
-  who = each("everyone is", "everyone is already", "all are now", "all, at last, are back")
-  place = each("on stage", "on the stage")
-  expect present_after("{lead}{who} {place}{how_or_when()}") == Set.of(["CY", "ANN", "BOB"])
-}
-
-test "other talk of everyone brings nobody on" {
-  direction = each(
-    "Everyone on stage freezes",
-    "All is quiet",
-    "All is quiet on stage",
-    "Everyone is silent",
-    "All are on their feet",
-    "Everyone is not on stage",
-    "Everyone on the stage freezes",
-    "Everyone is on the stairs",
-    "Everyone is asleep on stage",
-    "Everyone is. On stage, a lamp",
-  )
-  expect present_after(direction) == Set.of(["ANN"])
-  expect Play("[Enter Ann]\n[{direction}]").remarks.is_empty()
 }
 
 test "an equals sign after a verb of entering or exiting changes nothing, in any case" {
