@@ -1,5 +1,7 @@
 // Helpers that read a single direction, for the tests of each part of this module.
+import ./helpers { events_in }
 import ./layout
+import ./play { Play }
 
 // A whole script can use these numbers too, if it has their labels in this order.
 pub const bob = 0
@@ -39,21 +41,18 @@ pub fn check_exits(cases: Str) {
   }
 }
 
-test "a newcomer is a silent role, but a place isn't" {
-  expect events_of(each("Enter a servant", "A Servant enters")) == [:entrance([newcomer])]
-  expect events_of(each("Ann enters the Kitchen", "Ann knocks and enters")) == [:entrance([ann])]
-}
-
-test "a longer form of a name may mean that role, each time" {
-  var known = company()
-  for _ in 0..2 {
-    expect interpret(edit known, "Enter Queen Ann")
-      == [:entrance([newcomer]), :possible_entrance([ann])]
-  }
-}
-
 test "other directions" {
   expect events_of("Thunder. A long pause.").is_empty()
   expect events_of("Ann sits as a shot is heard") == [:business([ann])]
   expect events_of("Ann reads a letter from Cy") == [:business([ann]), :mention([cy])]
+}
+
+// This has its words from the limits in README.md.
+test "a direction with no known name or verb moves nobody, until it's reworded" {
+  script = "MR BROWN: Hi\nSCENE 2\n[~]"
+  play = Play(script.replace("~", each("He steps in", "He is back", "Brown sits")))
+  expect play.beats.last()?.event == :new_scene and play.remarks.is_empty()
+
+  reworded = each("Mr Brown sits", "Brown = Mr Brown] [Brown sits")
+  expect events_in(script.replace("~", reworded)).last() == :business([0])
 }

@@ -1,6 +1,6 @@
 // Who an entrance brings on, however it is worded.
 import server/scenarios { run_command }
-import ./directions { ann, bob, events_of, lords }
+import ./directions { ann, bob, company, events_of, lords, newcomer }
 import ./helpers { how_or_when, present_after }
 import ./main { may_double, prints, with_tool }
 import ./play { Play }
@@ -27,6 +27,14 @@ test "anyone who may have entered is counted" {
   expect events_of("She returns with Bob") == [:entrance([bob]), :unnamed_entrance]
   expect events_of("Enter all") == [:possible_entrance([0, 1, 2, 3, 4]), :unnamed_entrance]
   expect events_of("Lights up on Ann") == [:possible_entrance([ann])]
+}
+
+test "a longer form of a name may mean that role, each time" {
+  var known = company()
+  for _ in 0..2 {
+    expect interpret(edit known, "Enter Queen Ann")
+      == [:entrance([newcomer]), :possible_entrance([ann])]
+  }
 }
 
 // Each has a ~ where more words can go.

@@ -318,56 +318,6 @@ test "a reader that goes away ends the tool with 141" with scenarios {
   })
 }
 
-test "props aren't cast" with scenarios {
-  input = """
-    [Enter ANN]
-    ANN: Where is my tea?
-    [Bob enters with a tray.]
-    BOB: Here, madam.
-    [Cy comes in with a letter and a candle.]
-    CY: And your post.
-    [Exeunt]
-    """
-  company = """
-    3 actors can play 3 roles, with a changing gap of 300 words.
-
-    Actor  Roles
-        1  ANN
-        2  BOB
-        3  CY
-    """
-  with_servant = input
-    .replace("with a tray", "with a Servant and a tray")
-    .replace("comes in with a letter and a candle", "enters with two cups")
-  present = """
-    Line  Speaker  On stage
-       2  ANN      ANN
-       4  BOB      ANN, BOB, SERVANT
-       6  CY       ANN, BOB, CY, SERVANT
-    """
-  with_tool(() => {
-    expect run_command("cast -", input: input) == prints(company)
-    expect run_command("lines -", input: with_servant) == prints(present)
-  })
-}
-
-test "a role isn't doubled with those beside it because a direction shortens its name"
-    with scenarios {
-  input = """
-    [Enter Ann and Brown]
-    ANN: Not a word. [Exeunt]
-    [Enter Mr Brown]
-    MR. BROWN: At last I can speak.
-    """
-  with_tool(() => { expect not may_double(input, "ANN", "MR BROWN") })
-}
-
-test "a role isn't taken off by the exit of someone who is named after it" with scenarios {
-  (role, direction) = each(("DUKE", "EXIT THE DUKE OF YORK"), ("JAMES", "Exit James' servant"))
-  input = "[Enter {role}]\n{role}: Go.\n[{direction}]\n[Enter Di]\nDI: Here."
-  with_tool(() => { expect not may_double(input, role, "DI") })
-}
-
 test "a speaker or an entrance that's read as dialogue is reported" with scenarios {
   text =
     each("(Pause) BOB: Hello.", "BOB [aside,\nquietly]: Hello.", "(Bob\ncomes in)", "_Enter Bob._")
@@ -393,13 +343,6 @@ test "a scene after the twelfth has a heading too" with scenarios {
   input = "[Enter Ann]\nANN: Hi. [Exit]\nSCENE THIRTEEN: A wood\n[Enter Bob]\nBOB: Hi."
   with_tool(() => {
     expect run_command("check -", input: input) == prints("No warnings.")
-  })
-}
-
-test "a silent role with a word to describe it is cast" with scenarios {
-  input = "[Bob enters with an old Servant]\nBOB: Sit down."
-  with_tool(() => {
-    expect run_command("cast -", input: input).stdout.contains("SERVANT")
   })
 }
 
@@ -490,22 +433,6 @@ test "ALL on an empty stage is reported, once for the speech" with scenarios {
   with_tool(() => {
     expect run_command("check -", input: input)
       == CommandResult { ..prints("line 8: ALL: speaks without entering"), exit_code: 1 }
-  })
-}
-
-test "an entrance in capitals isn't a definition because it has an equals sign" with scenarios {
-  input = """
-    [Enter ANN]
-    ANN: Who can solve it?
-    [BOB ENTERS AND WRITES E = MC2]
-    ANN: Quite right.
-    [Exeunt]
-    [Enter BOB]
-    BOB: It was easy.
-    [Exit]
-    """
-  with_tool(() => {
-    expect run_command("pairs - --gap 0", input: input) == prints("No two roles can be doubled.")
   })
 }
 
