@@ -1,5 +1,7 @@
 // Names with a period in them, in whole scripts.
+import server/scenarios { CommandResult, run_command }
 import ./labels
+import ./main { prints, with_tool }
 import ./play { Play }
 
 // Two people with the names `one` and `other` come, speak and go, in each style of label.
@@ -36,6 +38,36 @@ test "so is No. before digits" {
   check_read_as_plain_names("{noun}No. 8", "{noun}No. 12")
 }
 
+test "a name goes on past its abbreviation" with scenarios {
+  input = """
+    [Enter Ann]
+    Ann: Hi.
+    [Enter Col. Pickering]
+    Col. Pickering: Good morning to you.
+    [Exit]
+    [Enter Gen. Smith and Gen. Jones]
+    Gen. Smith: Still here?
+    [Exeunt]
+    [Enter Juror No. 8 and Juror No. 9]
+    Juror No. 8: Not guilty.
+    [Exeunt]
+    [Enter Ann and the Jurors]
+    Ann: Thank you.
+    [Exeunt]
+    """
+  expected = """
+    Line  Speaker        On stage
+       2  ANN            ANN
+       4  COL PICKERING  ANN, COL PICKERING
+       7  GEN SMITH      ANN, GEN SMITH, GEN JONES
+      10  JUROR NO 8     JUROR NO 8, JUROR NO 9
+      13  ANN            ANN, JUROR NO 8, JUROR NO 9
+    """
+  with_tool(() => {
+    expect run_command("lines -", input: input) == prints(expected)
+  })
+}
+
 test "a role that's numbered with No. is in its group, however that's spelled" {
   label = each("JUROR NO. 8", "JUROR NO.8", "JUROR No. 8", "JUROR NO 8")
   play = Play("JUDGE: Hi\nJUDGE: Hi\n{label}: Hi\n[Enter Juror No. 9]\n[Exit Juror No. 8]")
@@ -55,6 +87,23 @@ test "a label with any other abbreviation is reported, in any case" {
   line = "{each(name, name.upper_ascii())}{each("", " (aside)", " [aside]")}: Good day."
   usual = each("Ann", "ANN")
   expect Play("{usual}: Hi\n{line}\n{usual}: Hi\n{usual}: Hi").remarks == [(2, :like_a_label)]
+}
+
+test "a label with an unknown abbreviation is reported" with scenarios {
+  input = """
+    [Enter Ann]
+    Ann: Hi.
+    Brig. Stone: Good morning.
+    Ann: Who said that?
+    [Exit Ann]
+    """
+  expected = """
+    line 3: looks like a label, but was read as dialogue
+    """
+  with_tool(() => {
+    expect run_command("check -", input: input)
+      == CommandResult { ..prints(expected), exit_code: 1 }
+  })
 }
 
 test "a numbered label that doesn't start its line is reported" {

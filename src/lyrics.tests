@@ -1,4 +1,6 @@
 // Lines in capitals, in whole scripts: which are labels, and which are sung.
+import server/scenarios { run_command }
+import ./main { prints, with_tool }
 import ./play { Play }
 
 // What a song may have in it. The lyrics are between < and >.
@@ -37,6 +39,34 @@ test "a song is read the same in capitals as in lower case" (
   sung = Play(with_lyrics(script, lyric => lyric.upper_ascii()))
   expect sung.roles == ["ANN"]
   expect sung == Play(with_lyrics(script, lyric => lyric.lower_ascii()))
+}
+
+test "lyrics in capitals are the singer's words" with scenarios {
+  input = """
+    [Enter Ann and Bob]
+    ANN: Listen.
+    THE SUN IS UP
+    THE DAY IS NEW
+
+    I AM GOING HOME
+    AND SO ARE YOU
+    [Exit Ann]
+    BOB: Lovely.
+    THE SUN IS DOWN
+    THE DAY IS DONE
+    [Enter Ann]
+    ANN: Again!
+    [Exeunt]
+    """
+  expected = """
+    Role  From line  To line  Words since last  Appearance
+    ANN           1        8                 -  on stage
+    ANN          12       14                 9  on stage
+    BOB           1       14                 -  on stage
+    """
+  with_tool(() => {
+    expect run_command("roles -", input: input) == prints(expected)
+  })
 }
 
 test "a lyric has no say in the style, whatever comes between it and the next label" {

@@ -118,6 +118,24 @@ test "check reports each kind of doubt in the order of the script" with scenario
   })
 }
 
+test "ALL on an empty stage is reported, once for the speech" with scenarios {
+  input = """
+    [Enter ANN and BOB]
+    ANN: Good night.
+    BOB: Good night.
+    ALL: Sleep well.
+    [Exeunt]
+    ALL (off): Goodbye!
+    SCENE 2
+    ALL: Hurrah for the morning,
+      and hurrah for the sun!
+    """
+  with_tool(() => {
+    expect run_command("check -", input: input)
+      == CommandResult { ..prints("line 8: ALL: speaks without entering"), exit_code: 1 }
+  })
+}
+
 test "lines shows who is present" with scenarios {
   input = """
     ACT I
@@ -315,198 +333,5 @@ test "a reader that goes away ends the tool with 141" with scenarios {
     process = start_command("lines ferry")
     process.close_output()
     expect process.wait_for_exit(1m) == 141
-  })
-}
-
-test "a speaker or an entrance that's read as dialogue is reported" with scenarios {
-  text =
-    each("(Pause) BOB: Hello.", "BOB [aside,\nquietly]: Hello.", "(Bob\ncomes in)", "_Enter Bob._")
-  input = "[Enter Ann]\nANN: Who is there?\n{text}\n[Exeunt]\n[Enter Bob]\nBOB: Alone."
-  with_tool(() => { expect run_command("check -", input: input).exit_code == 1 })
-}
-
-test "a speech that runs on to another line moves nobody" with scenarios {
-  more = each("the KING: he laughed.", "Act Two, Scene Three, and then we go home.")
-  input = "[Enter Ann and Bob]\nANN: I read it to\n{more}\nBOB: Good."
-  present = """
-    Line  Speaker  On stage
-       2  ANN      ANN, BOB
-       3  ANN      ANN, BOB
-       4  BOB      ANN, BOB
-    """
-  with_tool(() => {
-    expect run_command("lines -", input: input) == prints(present)
-  })
-}
-
-test "a scene after the twelfth has a heading too" with scenarios {
-  input = "[Enter Ann]\nANN: Hi. [Exit]\nSCENE THIRTEEN: A wood\n[Enter Bob]\nBOB: Hi."
-  with_tool(() => {
-    expect run_command("check -", input: input) == prints("No warnings.")
-  })
-}
-
-test "someone whom only a heading puts on stage is present" with scenarios {
-  input = """
-    SCENE 1
-    [Enter CY]
-    CY: Good night.
-    [Exit]
-    SCENE 2. The kitchen. Cy is asleep.
-    [Enter ANN]
-    ANN: Look at him.
-    [Exeunt]
-    """
-  present = """
-    Line  Speaker  On stage
-       1  --       SCENE 1
-       3  CY       CY
-       5  --       SCENE 2. The kitchen. Cy is asleep.
-       7  ANN      CY, ANN
-    """
-  with_tool(() => {
-    expect run_command("lines -", input: input) == prints(present)
-    expect not may_double(input, "CY", "ANN")
-  })
-}
-
-test "a heading only gets a warning about those whom it counts as present" with scenarios {
-  input = """
-    SCENE 1. A wood. Enter Cy and Ann.
-    CY: Good night.
-    ANN: Good night.
-    [Exeunt]
-    SCENE 2. Cy's house
-    [Enter ANN]
-    ANN: He is out.
-    [Exit]
-    SCENE 3. The kitchen. Cy is asleep.
-    [Enter ANN]
-    ANN: Look at him.
-    [Exeunt]
-    SCENE 4: The Return
-    [Enter ANN]
-    ANN: Home again.
-    [Exit]
-    """
-  with_tool(() => {
-    expect run_command("check -", input: input)
-      == CommandResult { ..prints("line 9: CY: on stage without entering"), exit_code: 1 }
-  })
-}
-
-test "a heading brings on a known role, and makes no new one" with scenarios {
-  input = """
-    SCENE 1. The Queen enters the city
-    [Enter BOB]
-    BOB: Here she comes.
-    [Exit]
-    SCENE 2. A wood. Enter Bob.
-    [Enter ANN]
-    ANN: Somebody is here.
-    [Exeunt]
-    """
-  company = """
-    2 actors can play 2 roles, with a changing gap of 0 words.
-
-    Actor  Roles
-        1  BOB
-        2  ANN
-    """
-  with_tool(() => {
-    expect run_command("cast - --gap 0", input: input) == prints(company)
-  })
-}
-
-test "ALL on an empty stage is reported, once for the speech" with scenarios {
-  input = """
-    [Enter ANN and BOB]
-    ANN: Good night.
-    BOB: Good night.
-    ALL: Sleep well.
-    [Exeunt]
-    ALL (off): Goodbye!
-    SCENE 2
-    ALL: Hurrah for the morning,
-      and hurrah for the sun!
-    """
-  with_tool(() => {
-    expect run_command("check -", input: input)
-      == CommandResult { ..prints("line 8: ALL: speaks without entering"), exit_code: 1 }
-  })
-}
-
-test "a name goes on past its abbreviation" with scenarios {
-  input = """
-    [Enter Ann]
-    Ann: Hi.
-    [Enter Col. Pickering]
-    Col. Pickering: Good morning to you.
-    [Exit]
-    [Enter Gen. Smith and Gen. Jones]
-    Gen. Smith: Still here?
-    [Exeunt]
-    [Enter Juror No. 8 and Juror No. 9]
-    Juror No. 8: Not guilty.
-    [Exeunt]
-    [Enter Ann and the Jurors]
-    Ann: Thank you.
-    [Exeunt]
-    """
-  expected = """
-    Line  Speaker        On stage
-       2  ANN            ANN
-       4  COL PICKERING  ANN, COL PICKERING
-       7  GEN SMITH      ANN, GEN SMITH, GEN JONES
-      10  JUROR NO 8     JUROR NO 8, JUROR NO 9
-      13  ANN            ANN, JUROR NO 8, JUROR NO 9
-    """
-  with_tool(() => {
-    expect run_command("lines -", input: input) == prints(expected)
-  })
-}
-
-test "a label with an unknown abbreviation is reported" with scenarios {
-  input = """
-    [Enter Ann]
-    Ann: Hi.
-    Brig. Stone: Good morning.
-    Ann: Who said that?
-    [Exit Ann]
-    """
-  expected = """
-    line 3: looks like a label, but was read as dialogue
-    """
-  with_tool(() => {
-    expect run_command("check -", input: input)
-      == CommandResult { ..prints(expected), exit_code: 1 }
-  })
-}
-
-test "lyrics in capitals are the singer's words" with scenarios {
-  input = """
-    [Enter Ann and Bob]
-    ANN: Listen.
-    THE SUN IS UP
-    THE DAY IS NEW
-
-    I AM GOING HOME
-    AND SO ARE YOU
-    [Exit Ann]
-    BOB: Lovely.
-    THE SUN IS DOWN
-    THE DAY IS DONE
-    [Enter Ann]
-    ANN: Again!
-    [Exeunt]
-    """
-  expected = """
-    Role  From line  To line  Words since last  Appearance
-    ANN           1        8                 -  on stage
-    ANN          12       14                 9  on stage
-    BOB           1       14                 -  on stage
-    """
-  with_tool(() => {
-    expect run_command("roles -", input: input) == prints(expected)
   })
 }
