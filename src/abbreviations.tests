@@ -33,7 +33,7 @@ test "each known abbreviation is part of its name, in any style" {
   check_read_as_plain_names("{abbreviation}. Smith", "{abbreviation}. Jones")
 }
 
-test "so is No. before digits" {
+test "No. before digits is part of a name, in any style" {
   noun = each("Juror ", "Police Officer ", "")
   check_read_as_plain_names("{noun}No. 8", "{noun}No. 12")
 }
@@ -76,20 +76,20 @@ test "a role that's numbered with No. is in its group, however that's spelled" {
   expect play.names.roles_listed("Juror No. 8") == [1]
 }
 
-test "any other no is just a word" {
+test "no is just a word unless digits follow its period" {
   play = Play("[Enter Ann and Bob]\nANN: Hi\nBOB: Hi\nNO. 8: Hi\n[Ann says no. Exit Bob]")
   expect play.beats.last_items(3).map(beat => beat.event)
     == [:business([0]), :business([1]), :exit([1])]
 }
 
-test "a label with any other abbreviation is reported, in any case" {
+test "a label with an abbreviation that isn't listed is reported, in any case" {
   name = each("Brig. Stone", "J. R. Stone", "Maj.-Gen. Stone", "Old Msgr. de Vere", "No. Eight")
   line = "{each(name, name.upper_ascii())}{each("", " (aside)", " [aside]")}: Good day."
   usual = each("Ann", "ANN")
   expect Play("{usual}: Hi\n{line}\n{usual}: Hi\n{usual}: Hi").remarks == [(2, :like_a_label)]
 }
 
-test "a label with an unknown abbreviation is reported" with scenarios {
+test "check points to a label with an unknown abbreviation" with scenarios {
   input = """
     [Enter Ann]
     Ann: Hi.

@@ -18,7 +18,7 @@ test "a name between two verbs goes with the one that keeps it on stage" {
   expect shown("Enter Ann, Bob and Cy exit") == ["<enter>ann , bob", "cy<exit>"]
 }
 
-test "words that only look like movement" {
+test "words that only look like movement aren't a clause's verb" {
   direction = each("ann leaves a note", "ann runs out of ink", "ann points to the exit", "ann goes")
   expect shown(direction) == ["{direction}<>"]
 }

@@ -41,7 +41,7 @@ pub fn check_exits(cases: Str) {
   }
 }
 
-test "other directions" {
+test "a direction in which nobody moves shows who acts and who is spoken of" {
   expect events_of("Thunder. A long pause.").is_empty()
   expect events_of("Ann sits as a shot is heard") == [:business([ann])]
   expect events_of("Ann reads a letter from Cy") == [:business([ann]), :mention([cy])]

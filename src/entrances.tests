@@ -5,7 +5,7 @@ import ./helpers { how_or_when, present_after }
 import ./main { may_double, prints, with_tool }
 import ./play { Play }
 
-test "group entrances" {
+test "an entrance brings on everyone whom it lists" {
   direction = each(
     "Enter ANN and BOB",
     "_Re-enter Ann, Bob._",
@@ -67,7 +67,7 @@ test "more words after the verb of an entrance never make anyone absent" {
   expect present_after(form.replace("~", how_or_when())).has_all(short)
 }
 
-test "nor do more words elsewhere in it" {
+test "more words before or inside the verb of an entrance never make anyone absent" {
   (short, long) = each(
     ("He comes in", "He comes running in"),
     ("He hurries back", "He hurries straight back"),
@@ -175,7 +175,7 @@ test "more words around everyone's being on stage never make anyone absent" {
   expect present_after("{lead}{who} {place}{how_or_when()}") == Set.of(["CY", "ANN", "BOB"])
 }
 
-test "other talk of everyone brings nobody on" {
+test "talk of everyone brings nobody on unless it says that they're on stage" {
   direction = each(
     "Everyone on stage freezes",
     "All is quiet",

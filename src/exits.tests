@@ -6,7 +6,7 @@ import ./main { may_double, prints, with_tool }
 import ./play { Play }
 import ./tracks
 
-test "clear exits" {
+test "a clear exit takes off just those whom it names as leaving" {
   check_exits("""
     ACLM  Exit Bob
     ACLM  Exit Bob, pursued by a bear
@@ -65,7 +65,7 @@ test "an exit may be clear for some and not for others" {
     """)
 }
 
-test "everyone, and all but some" {
+test "an exit of everyone leaves only those who are excepted or remain" {
   expect left_after(each("Exeunt", "Exeunt omnes", "All exit", "Flourish. Exeunt severally.")) == ""
   check_exits("""
     BC    Exeunt all but Bob and Cy

@@ -126,7 +126,7 @@ fn moves_in(text: Str) -> List<Beat> {
   Play(text).beats.filter(beat => beat.event is not :business(_))
 }
 
-test "such an exit is read as one with except is" {
+test "a group's exit that mentions a member is read as if it said except" {
   (known, group, member) = group_and_member()
   script = "{known}\nSCENE 2\n[Enter the {group}]\n[Exeunt the {group} ~ {member}]"
   expect moves_in(script.replace("~", each("without", "other than", ", leaving")))
@@ -169,7 +169,7 @@ test "a member who comes on as the group goes off is left on stage" {
   expect places.get("BOB") != :absent and places.get("CY") == :absent
 }
 
-test "only the exit of that member's group is in doubt" {
+test "mentioning a member only casts doubt on the exit of their own group" {
   known = "{two_guards}\n[LOVERS = Bob, Cy] [Captain = Ann]"
   going = "Exeunt Ann and the Lovers and the Guards through Bob's door, the Captain's hat falling"
   places = after(known, "[Enter Ann, the Lovers and the Guards] [{going}]")
@@ -177,7 +177,7 @@ test "only the exit of that member's group is in doubt" {
     == ["BOB", "CY"]
 }
 
-test "a group that hadn't entered was there before an unclear exit too" {
+test "a group that hadn't entered was on stage before its unclear exit" {
   play = Play("[LOVERS = Bob, Cy]\nANN: Hi [Exit]\n[The Lovers go out, leaving Bob]")
   for role in 0..play.roles.size { expect stage.follow(play.beats, role)[0] != :absent }
 }
@@ -210,7 +210,7 @@ test "part of a group never takes all of it off, however the group came to be kn
   }
 }
 
-test "the whole of a crowd can leave" {
+test "the whole of a silent crowd can leave" {
   crowd = each("Guards", "the Guards", "the two Guards")
   expect events_in("[Enter two Guards]\n[Exeunt {crowd}]").last() == :exit([0])
 }
@@ -401,7 +401,7 @@ test "a defined name isn't taken for the plural of a word that it only starts wi
   expect Play("[{name} = Bob]\n[Enter the {word}]").roles.size == 2
 }
 
-test "any other group has to be defined" {
+test "a group has to be defined if its plural or its numbers aren't recognized" {
   (group, one, other) = each(
     ("Geese", "First Goose", "Second Goose"),
     ("Jurors", "Twenty-First Juror", "Juror Thirteen"),

@@ -1,4 +1,4 @@
-test "each style of label" {
+test "a label is read in each of the four styles" {
   expect parse("ANN: Hi: you")
     == Label { style: :colon, name: "ANN", notes: "", speech: " Hi: you" }
   expect parse("Duke of York: Hi")?.style == :mixed_case
@@ -22,7 +22,7 @@ test "the commonest style is the script's" {
   expect usual_style(["ACT I", "SCENE I", "ANN. Who?"]) == :period
 }
 
-test "headings" {
+test "an act, a scene or an epilogue is a heading" {
   heading = each(
     "ACT I",
     "SCENE 2. A room",

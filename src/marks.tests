@@ -2,7 +2,7 @@
 import ./directions { ann, bob }
 import ./helpers { events_in, present_after }
 
-test "voices from offstage" {
+test "a speech that's marked as offstage is a voice, until the next label" {
   speech = each(
     "ANN [within]: Hi",
     "ANN (O.S.): Hi",

@@ -47,7 +47,7 @@ test "an equals sign after a verb of entering or exiting changes nothing, in any
   expect Play(script) == Play(script.replace("=", ""))
 }
 
-test "a name that only looks like such a verb can be defined" {
+test "a name that only looks like a verb of entering or exiting can be defined" {
   name = each("ENTERTAINERS", "CENTER", "CARPENTERS", "BREXIT", "THE RETURNED")
   expect events_in("[{name} = Ann, Bob]\n{name}: Hi") == [:speech([0, 1])]
 }

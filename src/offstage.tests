@@ -186,7 +186,7 @@ test "offstage means the same when it's set off" {
   expect events_in(script.replace("~", set_off)) == events_in(script.replace("~", "{said} {place}"))
 }
 
-test "whoever hears it is still on stage" {
+test "whoever hears a voice is still on stage when offstage is set off" {
   direction = each("Offstage, Ann hears Bob", "Ann hears Bob (offstage)")
   expect events_in("BOB: Hi\nANN: Hi [{direction}]")[2..] == [:business([ann]), :voice([bob])]
 }

@@ -32,7 +32,7 @@ test "a plain noun is a person, unless it's carried" {
     == [stranger("Servant"), stranger("Duke of York")]
 }
 
-test "names outside a list" {
+test "a name outside a list is either seen or only spoken of" {
   expect named_in(company(), words.split("gives Lady Macbeth a note from Macbeth, in A's hat"))
     == Named { seen: [1], spoken_of: [0, 5] }
   expect named_in(company(), words.split(each("the body of Macbeth", "Macbeth's ghost"))).seen

@@ -88,7 +88,7 @@ test "what someone comes on with is never a role, and the people with them are" 
   expect is_cy_on == direction.contains("Cy")
 }
 
-test "a known role or a capital is still found after with" {
+test "a known role or a name with a capital is found among props" {
   entrance = each("Enter Bob", "Bob enters")
   expect events_in("[{entrance} with a servant]\nBOB: Hi\nSERVANT: Hi")[0] == :entrance([0, 1])
   expect Play("[{entrance} with a tray and a Servant]").roles == ["BOB", "SERVANT"]
