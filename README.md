@@ -1,7 +1,25 @@
 # doubling
 
-Follows a play's stage directions to learn who is present at every line, and which roles one actor
-could share.
+A small theater often has more characters than actors, so one actor plays several roles. That's
+called *doubling*. It only works if those roles are never on stage together, and if there's time to
+change costume between them.
+
+This program works that out from the script. It follows the entrances and exits to learn who is
+present at every line. Then it shares out the roles among as few actors as it can, and lists the
+tightest costume changes.
+
+## Casting a play
+
+A script is a text file, with a label before each speech and its stage directions in brackets. These
+lines are from [examples/ferry.txt](examples/ferry.txt):
+
+```
+[Enter MARA.]
+MARA: Hello! Is there a boat?
+FERRYMAN [offstage]: There is a boat, and it is staying where it is!
+```
+
+To cast that play, build the program and run it from this folder:
 
     stet build -o tmp/doubling
     tmp/doubling cast examples/ferry.txt --gap 25
@@ -25,6 +43,15 @@ Words  Actor  Off as        At line  On as  At line
 The script has 2 warnings. See `doubling check`.
 ```
 
+Time is measured in spoken words. The *gap* is the number of words that an actor needs between two
+roles, and unless you give `--gap` it's 300, or about two minutes. Among the smallest companies,
+`cast` looks for the one whose tightest change is longest. Here that's actor 4, who leaves as the
+Second Guard at line 12 and has 53 words in which to become the Boy. If the search for a smaller
+company is cut short, the report says so.
+
+Before you rely on a casting, run `tmp/doubling check examples/ferry.txt`, or the same for your own
+script, and read the [limits](#limits). These are all of the commands:
+
 | Command | What it prints |
 |-|-|
 | `cast SCRIPT [--gap WORDS] [--changes N]` | The smallest company it can find, and its N tightest changes (10 by default) |
@@ -35,10 +62,71 @@ The script has 2 warnings. See `doubling check`.
 | `roles SCRIPT` | Each role's appearances, and the words spoken between them |
 | `pairs SCRIPT [--gap WORDS] [--all]` | The pairs of roles that can be doubled, or with `--all` why the rest can't |
 
-The gap is the number of spoken words that an actor needs between two roles: 300, or about two
-minutes, by default. SCRIPT is a UTF-8 file, or `-` for standard input. The exit code is 1 if `check`
-has warnings or a company needs new actors, 2 for a bad command line, script or company file, and 3
-if the output can't be written.
+SCRIPT is a UTF-8 file, or `-` for standard input. The exit code is 1 if `check` has warnings or a
+company needs new actors, 2 for a bad command line, script or company file, and 3 if the output
+can't be written.
+
+## What's proved, and what's tested
+
+It's proved that no actor is given two roles that meet, or less than the gap to change between them.
+The proofs start once a script has been read into entrances, exits and speeches, and hold for every
+such script. **Reading it is only tested.** A label or a direction that's misread can still give one
+actor two roles that meet, with no warning. [REVIEWS.md](REVIEWS.md) has known cases.
+
+Here is all that's proved. A role is *presumed* present when the script leaves that in doubt.
+[Companies](#casting-a-real-company) and [cuts](#cutting-a-character) are explained below. The claims
+judge the code by separate rules, most of which are in src/rules.stet and at the top of
+src/company_casting.stet.
+
+- **Presence.** A role is present from when it speaks on stage, acts or may have entered, until a
+  clear exit or a heading. If its entrance is missing, it's also presumed present back to when it was
+  last known to be off. It's present at no other time. So an unclear exit takes nobody off, and
+  neither a voice nor someone else's speech brings anyone on. An entrance with no name counts for
+  everyone who has been seen or heard earlier in its scene. At a spoken line, a role that's present
+  is certain if it has clearly entered, spoken or acted, with no exit since that may be its own.
+  Otherwise it's only presumed.
+- **Appearances** are exactly the stretches for which a role is on stage or heard, with the right
+  counts of words. Two roles can be doubled exactly when they never meet and always leave the gap.
+- **The casting** gives a cut role to nobody, and every other role to exactly one actor. No actor has
+  two roles that are on stage or heard together, or that have less than the gap between them, and
+  that includes presumed time. Without `--company`, every actor has a role, and no two actors could
+  be replaced by one who plays all of their roles.
+- **A cut** takes out the words of a speech if every role in its label is cut. It takes out those of
+  ALL or BOTH if they're spoken on stage with only cut roles there. All other words still count
+  toward the gap, even a `BOTH:` by two cut roles while a third listens. A cut doesn't change when
+  any role is on stage or heard.
+- **A company's conditions,** once its file has been read, are all obeyed. From then on the file is
+  refused exactly when someone's `plays` goes against their `never` or `at most`, has a cut role or
+  another actor's, or has two that can't be doubled. Every new actor has a role. Nobody is left
+  without one if they could take a role, not fixed by `plays`, from an actor who has several.
+- **Costume changes.** Every change that an actor has to make is found once, with the right number
+  of words, the tightest first. Nothing else is. `cast` prints only the first 10, unless `--changes`
+  asks for more or fewer.
+- **Warnings.** Someone who speaks on stage gets "speaks without entering" exactly when nothing has
+  brought them on, or they've been taken off since. Whoever is on had a clear entrance or has a
+  warning of some kind. An unclear exit is reported for those who have come on and whom it's taken
+  to be about, and a heading for those whom it takes off. A speech by ALL is reported, just once,
+  exactly when some of it is spoken on stage with no role present or presumed.
+
+The proofs don't show that the program finishes or never panics. These are only tested:
+
+- **Reading the text:** telling labels and directions from dialogue, which lines make one speech,
+  who a name or a group stands for, what each direction or heading means, and counting words. That a
+  name in dialogue moves nobody is tried on generated speeches. The rules below for "everyone is on
+  stage", numbered roles, abbreviations, lyrics, headings, exits with no name, a group's exit,
+  returning, sounds, props and "=" are tried on many combinations of wordings. So is that people who
+  pass each other share the stage. Three more rules hold for the wordings that are tested, but fail
+  for some others: that more words never make someone absent, that whoever is said to stay isn't
+  taken off, and that whoever is called offstage or unseen is present or heard.
+- **Reading a company file or `--cut`,** and the line and the reason in a refusal. So is that `cast`
+  then works from the roles that were named and the words that are left.
+- **The printed reports,** with their names and line numbers, and the other kinds of warning. What
+  all five commands print is compared with a plain model, on generated scripts that have groups,
+  second names and silent roles. For `cast`, that's with and without a cut.
+- **That the company is the smallest,** and its tightest change the longest. That's compared with
+  trying every grouping, for up to eight roles. So are a real company's new actors and its tightest
+  change, on generated company files. Three plays of 200 roles are cast with 40 actors, each in
+  under ten seconds.
 
 ## Casting a real company
 
@@ -173,7 +261,7 @@ warning. The same goes for "everybody is" and "all are", and for "on the stage",
 "on-stage" and "discovered", in any sentence of a direction. `[Everyone on stage freezes]` and
 `[All is quiet]` bring nobody on.
 
-### Limits
+## Limits
 
 A clean `check` doesn't show that every direction was understood.
 
@@ -194,6 +282,8 @@ A clean `check` doesn't show that every direction was understood.
   a role BOB SHEEPISHLY. Write `[Enter Bob sheepishly]`.
 - A label in another style than the rest is read as dialogue, and gets no warning unless its role is
   known from elsewhere. Keep to one style.
+
+## Fine points of wording
 
 ### Numbered roles
 
@@ -341,62 +431,3 @@ and never a definition. So `[BOB ENTERS AND WRITES E = MC2]` brings Bob on. The 
   warning at that line. Write the direction in lower case, or write "equals".
 - A group or a second name can't have one of those words in it. Write `[LEAVERS = Ann, Bob]`, and
   not `[EXIT PARTY = Ann, Bob]`.
-
-## What's proved, and what's tested
-
-The proofs start once a script has been read into entrances, exits and speeches, and hold for every
-such script. **Reading it is only tested.** A label or a direction that's misread can still give one
-actor two roles that meet, with no warning. [REVIEWS.md](REVIEWS.md) has known cases.
-
-These are proved. The claims judge the code by separate rules, most of which are in src/rules.stet
-and at the top of src/company_casting.stet.
-
-- **Presence.** A role is present from when it speaks on stage, acts or may have entered, until a
-  clear exit or a heading. If its entrance is missing, it's also presumed present back to when it was
-  last known to be off. It's present at no other time. So an unclear exit takes nobody off, and
-  neither a voice nor someone else's speech brings anyone on. An entrance with no name counts for
-  everyone who has been seen or heard earlier in its scene. At a spoken line, a role that's present
-  is certain if it has clearly entered, spoken or acted, with no exit since that may be its own.
-  Otherwise it's only presumed.
-- **Appearances** are exactly the stretches for which a role is on stage or heard, with the right
-  counts of words. Two roles can be doubled exactly when they never meet and always leave the gap.
-- **The casting** gives a cut role to nobody, and every other role to exactly one actor. No actor has
-  two roles that are on stage or heard together, or that have less than the gap between them, and
-  that includes presumed time. Without `--company`, every actor has a role, and no two actors could
-  be replaced by one who plays all of their roles.
-- **A cut** takes out the words of a speech if every role in its label is cut. It takes out those of
-  ALL or BOTH if they're spoken on stage with only cut roles there. All other words still count
-  toward the gap, even a `BOTH:` by two cut roles while a third listens. A cut doesn't change when
-  any role is on stage or heard.
-- **A company's conditions,** once its file has been read, are all obeyed. From then on the file is
-  refused exactly when someone's `plays` goes against their `never` or `at most`, has a cut role or
-  another actor's, or has two that can't be doubled. Every new actor has a role. Nobody is left
-  without one if they could take a role, not fixed by `plays`, from an actor who has several.
-- **Costume changes.** Every change that an actor has to make is found once, with the right number
-  of words, the tightest first. Nothing else is. `cast` prints only the first 10, unless `--changes`
-  asks for more or fewer.
-- **Warnings.** Someone who speaks on stage gets "speaks without entering" exactly when nothing has
-  brought them on, or they've been taken off since. Whoever is on had a clear entrance or has a
-  warning of some kind. An unclear exit is reported for those who have come on and whom it's taken
-  to be about, and a heading for those whom it takes off. A speech by ALL is reported, just once,
-  exactly when some of it is spoken on stage with no role present or presumed.
-
-The proofs don't show that the program finishes or never panics. These are only tested:
-
-- **Reading the text:** telling labels and directions from dialogue, which lines make one speech,
-  who a name or a group stands for, what each direction or heading means, and counting words. That a
-  name in dialogue moves nobody is tried on generated speeches. The rules above for "everyone is on
-  stage", numbered roles, abbreviations, lyrics, headings, exits with no name, a group's exit,
-  returning, sounds, props and "=" are tried on many combinations of wordings. So is that people who
-  pass each other share the stage. Three more rules hold for the wordings that are tested, but fail
-  for some others: that more words never make someone absent, that whoever is said to stay isn't
-  taken off, and that whoever is called offstage or unseen is present or heard.
-- **Reading a company file or `--cut`,** and the line and the reason in a refusal. So is that `cast`
-  then works from the roles that were named and the words that are left.
-- **The printed reports,** with their names and line numbers, and the other kinds of warning. What
-  all five commands print is compared with a plain model, on generated scripts that have groups,
-  second names and silent roles. For `cast`, that's with and without a cut.
-- **That the company is the smallest,** and its tightest change the longest. That's compared with
-  trying every grouping, for up to eight roles. So are a real company's new actors and its tightest
-  change, on generated company files. Three plays of 200 roles are cast with 40 actors, each in
-  under ten seconds.
