@@ -71,7 +71,7 @@ can't be written.
 It's proved that no actor is given two roles that meet, or less than the gap to change between them.
 The proofs start once a script has been read into entrances, exits and speeches, and hold for every
 such script. **Reading it is only tested.** A label or a direction that's misread can still give one
-actor two roles that meet, with no warning. [REVIEWS.md](REVIEWS.md) has known cases.
+actor two roles that meet, with no warning. The [limits](#limits) list the known cases.
 
 Here is all that's proved. A role is *presumed* present when the script leaves that in doubt.
 [Companies](#casting-a-real-company) and [cuts](#cutting-a-character) are explained below. The claims
@@ -115,9 +115,10 @@ The proofs don't show that the program finishes or never panics. These are only 
   name in dialogue moves nobody is tried on generated speeches. The rules below for "everyone is on
   stage", numbered roles, abbreviations, lyrics, headings, exits with no name, a group's exit,
   returning, sounds, props and "=" are tried on many combinations of wordings. So is that people who
-  pass each other share the stage. Three more rules hold for the wordings that are tested, but fail
-  for some others: that more words never make someone absent, that whoever is said to stay isn't
-  taken off, and that whoever is called offstage or unseen is present or heard.
+  pass each other share the stage. Four more rules hold for the wordings that are tested, but fail
+  for some in the [limits](#limits): that a prop never costs an actor, that more words never make
+  someone absent, that whoever is said to stay isn't taken off, and that whoever is called offstage
+  or unseen is present or heard.
 - **Reading a company file or `--cut`,** and the line and the reason in a refusal. So is that `cast`
   then works from the roles that were named and the words that are left.
 - **The printed reports,** with their names and line numbers, and the other kinds of warning. What
@@ -226,10 +227,11 @@ crowd here too. A role that's named twice counts once, and `--cut` may be repeat
 still name a cut role under `only` or `never`.
 
 A cut role's lines go with it, so **its words no longer count toward anyone's changing gap.** A cut
-can therefore make a change tighter, and even cost an actor. A shared speech stays if any of its
-speakers does. A speech by ALL goes if it's spoken on stage with only cut roles present or presumed.
-Everyone else comes and goes as before, and the line numbers and the count of warnings are those of
-the whole script.
+can therefore make a change tighter, and even cost an actor. A shared speech stays if any of the
+roles named in its label does, so `ALL and BOB:` goes with Bob. A speech by ALL goes if it's spoken on
+stage with only cut roles present or presumed, and stays if the stage was empty anyway. Everyone else
+comes and goes as before, and the line numbers and the count of warnings are those of the whole
+script.
 
 A cut is refused for a role that the script doesn't have, an empty list or entry, or leaving no roles.
 
@@ -263,25 +265,93 @@ warning. The same goes for "everybody is" and "all are", and for "on the stage",
 
 ## Limits
 
-A clean `check` doesn't show that every direction was understood.
+These wordings are known to be misread. Most of them get no warning, so a clean `check` doesn't show
+that every direction was understood. The [fine points](#fine-points-of-wording) have further limits
+of their own.
 
-- When a group leaves and only some of its members have entered, the rest weren't there, and there's
-  no warning. If they were, bring them on with `[Enter the Lovers]`, or name them, as in
-  `[Exeunt Ann and Bob]`.
-- A direction with no known name and none of the usual verbs moves nobody and gets no warning. For
-  `[He steps in]` or `[He is back]`, write `[Enter Bob]`. For `[Brown sits]`, where the label is
-  MR BROWN, write `[Mr Brown sits]`, or define `[Brown = Mr Brown]`.
-- `[Everyone is asleep on stage]` brings nobody on, and gets no warning. Write
-  `[Everyone is on stage, asleep]`.
-- `[All but Ann are on stage]` counts Ann as present, and nobody else. Name those who are there, as
-  in `[Enter Bob and Cy]`.
-- Extras aren't counted, so the company can be too small. A silent crowd is one role, and
-  `[Enter three Guards]` adds none once a First Guard is known. Write
-  `[Enter First Guard, Second Guard and Third Guard]`.
-- A word with a capital beside a name may be taken as part of it, so `[Enter Bob Sheepishly]` adds
-  a role BOB SHEEPISHLY. Write `[Enter Bob sheepishly]`.
-- A label in another style than the rest is read as dialogue, and gets no warning unless its role is
-  known from elsewhere. Keep to one style.
+### Two roles that meet may be doubled
+
+Someone is taken off too soon:
+
+| The script says | What happens | Write instead |
+|-|-|-|
+| `[Bob goes out and stays in the doorway]`, `[Exit Bob. He remains in the doorway]` or `[Bob goes out. He stops at the door]` | Bob is taken off | `[Bob stands in the doorway]` |
+| `[Ann and Bob go out, and Bob stops at the door]` | Bob is taken off too, as he is whenever a name comes between the exit and the stop | `[Exit Ann. Bob stops at the door]` |
+| `[Bob strikes a match, it flares and goes out]` or `[Bob nods, so the waiter bows and leaves]` | Bob is taken off | `[Bob strikes a match. It dies]`, or `[Exit Waiter]` once he has entered |
+| `[Bob exits the wardrobe]` | Bob is taken off | `[Bob climbs out of the wardrobe]` |
+| `[Bob exits during the next speech]` | He's taken off at once, so that speech counts as time to change | `[Exit Bob]`, after the speech |
+| `[Exeunt. She is left alone]` | Everyone is taken off | `[Exeunt all but Ann]` |
+| `[A dog barks and runs off]`, if a role is called A | A is taken off | `[A dog barks]` |
+
+A speech goes to the wrong person, and so does any `[Exit]` after it:
+
+| The script says | What happens | Write instead |
+|-|-|-|
+| `BOB, aside.`, `Bob, aside:` or `Bob to Ann:` | It's read as dialogue | `BOB (aside).` or `Bob (to Ann):` |
+| A label whose note wraps onto the next line | It's read as dialogue, and only the `ANN:` style gets a warning | The whole label on one line |
+| A label in another style than the rest | It's read as dialogue, with no warning unless its role is known from elsewhere | Every label in one style |
+| `PROLOGUE`, as a label on its own line | It's read as a heading, and clears the stage | `THE PROLOGUE` |
+
+Someone who is there isn't counted:
+
+| The script says | What happens | Write instead |
+|-|-|-|
+| `[Enter Ann with Guard 1 and 2]` | Guard 2 is left off | `[Enter Ann with Guard 1 and Guard 2]` |
+| `[Enter the Smiths]` | It adds a role SMITHS, and leaves Mr. and Mrs. Smith off | The same, with `[SMITHS = Mr. Smith, Mrs. Smith]` |
+| `[Enter Bob and his wife]` or `[Enter Bob leading a Boy]` | No wife or boy is cast | `[Enter Bob and his Wife]` or `[Enter Bob and a Boy]` |
+| `[He steps in]` or `[He is back]` | Nobody comes on, as in any direction with no known name and none of the usual verbs | `[Enter Bob]` |
+| `[Brown sits]`, where the label is MR BROWN | He isn't counted | `[Mr Brown sits]`, or define `[Brown = Mr Brown]` |
+| `[Everyone is asleep on stage]` | Nobody comes on | `[Everyone is on stage, asleep]` |
+| `[All but Ann are on stage]` | Ann is counted, and nobody else | `[Enter Bob and Cy]` |
+| `[Exeunt the Lovers]`, when only some have entered | The rest weren't there | `[Enter the Lovers]` before it, or `[Exeunt Ann and Bob]` |
+| `[Ann wakes Bob]`, when he hasn't entered | He's only counted from that line | `[Bob wakes]` |
+| `[Enter three Guards]` | Extras aren't counted. A silent crowd is one role, and this adds none once a First Guard is known | `[Enter First Guard, Second Guard and Third Guard]` |
+
+#### More words can lose an entrance
+
+| The script says | What happens | Write instead |
+|-|-|-|
+| `[He comes back to the table]`, after an earlier direction took him off | He stays off, though `[He comes back]` brings him on | `[Enter Bob]` |
+| `[Enter a servant carrying a lamp]` | No servant is cast, though `check` warns | `[Enter a Servant carrying a lamp]` |
+
+#### Someone offstage or unseen can be lost
+
+| The script says | What happens | Write instead |
+|-|-|-|
+| `(Bob calls, offstage)` | Bob isn't heard, since parentheses can only place the speaker | `[Bob calls offstage]` |
+| `[A Servant calls offstage]`, if he never speaks or enters | No servant is cast | `SERVANT (off): ...` |
+| `[Ann waves to Bob; he is unseen]` | Bob isn't counted, though `check` warns | `[Ann waves to Bob, who is unseen]` |
+| `[A shot offstage wakes Bob]` | Bob is only heard, and isn't on stage | `[A shot offstage. Bob wakes]` |
+
+### The company may be too large
+
+| The script says | What happens | Write instead |
+|-|-|-|
+| `[Bob goes out into the garden]` or `[Bob withdraws]` | It's no exit, and gets no warning | `[Exit Bob into the garden]` or `[Exit Bob]` |
+| `[The Guards go out without the First Guard]` | It's no exit, and gets no warning | `[Exit Second Guard]` |
+| `[Enter Bob, a book and a candle in hand]` | It adds a role BOOK | `[Enter Bob with a book and a candle]` |
+| `[Enter Mr. and Mrs. Smith]` | It adds a role MR | `[Enter Mr. Smith and Mrs. Smith]` |
+| `[Enter Guards 1 and 2]` or `[Enter First and Second Guards]` | It adds roles such as GUARDS 1 | `[Enter Guard 1 and Guard 2]` |
+| `[Music comes in]` or `[A letter arrives]` | It adds a role MUSIC or LETTER | `[Music]`, or any verb that isn't one of coming |
+| `[Offstage, Bob enters]` | It adds a role OFFSTAGE | `[Bob enters from offstage]` |
+| `[Enter Bob, a lawyer]` or `[Enter Ann, Queen of Spain]` | It adds a role LAWYER or QUEEN OF SPAIN | `[Enter Bob, who is a lawyer]` or `[Enter Ann]` |
+| `[Enter Bob Sheepishly]` | It adds a role BOB SHEEPISHLY, since a word with a capital may be part of a name | `[Enter Bob sheepishly]` |
+| `[Writes 2 + 2 = 5]` | It's read as a definition, and adds a role 5 | `[Writes 2 + 2 equals 5]` |
+| `ALL THREE:` or `ALL BUT ANN:` | It adds a role of that name | `ALL:`, or the speakers' names |
+| `[Enter Aydın]`, with the label `AYDIN:` | The dotless ı makes them two roles | `[Enter AYDIN]` |
+| A byte order mark after the first line, as joined files may have | It's read as a letter, so a label adds a role and a heading is dialogue | The script without it |
+
+A large play can also defeat the search, which then says that it was cut short. There's no way to
+ask for a longer one, but `--company` with fewer actors sometimes finds a smaller casting.
+
+### A cut or a company may be misread
+
+| The file says | What happens | Write instead |
+|-|-|-|
+| `ALL and BOB:` | The speech is Bob's alone, so it goes if he's cut | `ALL:`, or the speakers' names |
+| `BOTH:` while a third role listens, or `ALL (off):` | Its words still count toward the gap when its speakers are cut | The speakers' names |
+| `-----`, or any other line of a company file that isn't a person | It counts as an actor | `# -----` |
+| One actor's name twice, with different spacing inside it | It counts as two actors | One line for each actor |
 
 ## Fine points of wording
 
@@ -411,8 +481,7 @@ makes the sound, waits or has no verb. So `[Bob looks offstage]` and
 `[Bob's voice (offstage)]` make Bob a voice, and `[Behind the curtain stands Bob, unseen]` counts him
 as present. But where a name is only the object of what the speaker does, as in
 `[Offstage, calling to Bob]` or `[Calling to Bob, offstage]`, it's the speaker who is marked. If Bob
-is the one, write `[Calling to Bob, who is offstage]`. Use brackets for anyone but the speaker, since
-`(Bob calls, offstage)` moves nobody and gets no warning.
+is the one, write `[Calling to Bob, who is offstage]`.
 
 ### Props
 
