@@ -276,7 +276,7 @@ Someone is taken off too soon:
 | The script says | What happens | Write instead |
 |-|-|-|
 | `[Bob goes out and stays in the doorway]`, `[Exit Bob. He remains in the doorway]` or `[Bob goes out. He stops at the door]` | Bob is taken off | `[Bob stands in the doorway]` |
-| `[Ann and Bob go out, and Bob stops at the door]` | Bob is taken off too, as he is whenever a name comes between the exit and the stop | `[Exit Ann. Bob stops at the door]` |
+| `[Ann and Bob go out, and Bob stops at the door]` | Bob is taken off too | `[Exit Ann. Bob stops at the door]` |
 | `[Bob strikes a match, it flares and goes out]` or `[Bob nods, so the waiter bows and leaves]` | Bob is taken off | `[Bob strikes a match. It dies]`, or `[Exit Waiter]` once he has entered |
 | `[Bob exits the wardrobe]` | Bob is taken off | `[Bob climbs out of the wardrobe]` |
 | `[Bob exits during the next speech]` | He's taken off at once, so that speech counts as time to change | `[Exit Bob]`, after the speech |
@@ -332,7 +332,7 @@ Someone who is there isn't counted:
 | `[Enter Bob, a book and a candle in hand]` | It adds a role BOOK | `[Enter Bob with a book and a candle]` |
 | `[Enter Mr. and Mrs. Smith]` | It adds a role MR | `[Enter Mr. Smith and Mrs. Smith]` |
 | `[Enter Guards 1 and 2]` or `[Enter First and Second Guards]` | It adds roles such as GUARDS 1 | `[Enter Guard 1 and Guard 2]` |
-| `[Music comes in]` or `[A letter arrives]` | It adds a role MUSIC or LETTER | `[Music]`, or any verb that isn't one of coming |
+| `[Music comes in]` or `[A letter arrives]` | It adds a role MUSIC or LETTER | `[Music]` or `[A letter is on the mat]` |
 | `[Offstage, Bob enters]` | It adds a role OFFSTAGE | `[Bob enters from offstage]` |
 | `[Enter Bob, a lawyer]` or `[Enter Ann, Queen of Spain]` | It adds a role LAWYER or QUEEN OF SPAIN | `[Enter Bob, who is a lawyer]` or `[Enter Ann]` |
 | `[Enter Bob Sheepishly]` | It adds a role BOB SHEEPISHLY, since a word with a capital may be part of a name | `[Enter Bob sheepishly]` |
