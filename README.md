@@ -45,9 +45,9 @@ The script has 2 warnings. See `doubling check`.
 
 Time is measured in spoken words. The *gap* is the number of words that an actor needs between two
 roles, and unless you give `--gap` it's 300, or about two minutes. Among the smallest companies,
-`cast` looks for the one whose tightest change is longest. Here that's actor 4, who leaves as the
-Second Guard at line 12 and has 53 words in which to become the Boy. If the search for a smaller
-company is cut short, the report says so.
+`cast` looks for the one whose tightest change is longest. Here the tightest falls to actor 4,
+who leaves as the Second Guard at line 12 and has 53 words in which to become the Boy. If the search
+for a smaller company is cut short, the report says so.
 
 Before you rely on a casting, run `tmp/doubling check examples/ferry.txt`, or the same for your own
 script, and read the [limits](#limits). These are all of the commands:
@@ -71,11 +71,11 @@ can't be written.
 It's proved that no actor is given two roles that meet, or less than the gap to change between them.
 The proofs start once a script has been read into entrances, exits and speeches, and hold for every
 such script. **Reading it is only tested.** A label or a direction that's misread can still give one
-actor two roles that meet, with no warning. The [limits](#limits) list the known cases.
+actor two roles that meet, with no warning. The [limits](#limits) say what to avoid.
 
 Here is all that's proved. A role is *presumed* present when the script leaves that in doubt.
-[Companies](#casting-a-real-company) and [cuts](#cutting-a-character) are explained below. The claims
-judge the code by separate rules, most of which are in src/rules.stet and at the top of
+[Companies](#casting-a-real-company) and [cuts](#cutting-a-character) are explained below. The
+claims judge the code by separate rules, most of which are in src/rules.stet and at the top of
 src/company_casting.stet.
 
 - **Presence.** A role is present from when it speaks on stage, acts or may have entered, until a

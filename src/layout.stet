@@ -12,8 +12,8 @@ pub type Content =
   | direction(Text)  // in brackets
   | title(Text)  // the words of a heading that has no brackets
   | note(Text)  // in parentheses
-  | label_lookalike(Text)  // This dialogue starts like a label in another style, if that's a role.
-  | unreadable_label  // It has what may be anyone's label, such as "J. DOE:" or "Brig. Stone:".
+  | label_lookalike(Text)  // This dialogue starts like a label, but only if this is a known role.
+  | unreadable_label  // This dialogue looks like a label whoever it names, as "Brig. Stone:" does.
   | direction_lookalike  // This dialogue reads like an entrance or an exit.
   | open_parenthesis  // It isn't closed on its line, so it's read as dialogue.
 

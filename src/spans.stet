@@ -1,7 +1,7 @@
 // Tells what's spoken from what's in brackets or parentheses.
 
-// A stretch of one line. A direction may run on to later lines, but a note has to be closed on its
-// own line and before any direction, or else it's spoken.
+// A stretch of one line. A direction may run on to later lines, but a note has to be closed on the
+// same line and before any direction, or else it's spoken.
 pub type Span = spoken(Str) | note(Str) | direction(Str, is_closed: Bool)
 
 const openers = ascii_set("([")
